@@ -1,0 +1,178 @@
+// Reads pasted text into scans. A line that can't be read is reported, and never guessed at.
+import time { Date, TimeOfDay }
+import unicode
+import ./items { Item, Kind }
+import ./scans { Action, Scan }
+
+pub data Problem { line: Int, message: Text }
+pub data Reading { scans: List<Scan> = [], problems: List<Problem> = [] }
+
+type Unreadable { message: Text }
+type Verb = pack | unpack | see | count | empty
+
+// The day that scans get if the text has no date at all.
+pub const undated = Date { year: 1970, month: 1, day: 1 }
+
+const linking_words: List<Text> = ["in", "into", "on", "onto", "to", "from", "off", "at"]
+
+table verb_named(word: Str) -> Verb? {
+  "pack" or "packed" or "load" or "loaded" => :pack
+  "unpack" or "unpacked" or "unload" or "unloaded" => :unpack
+  "seen" or "scan" or "scanned" or "location" or "arrived" => :see
+  "count" or "counted"                     => :count
+  "empty" or "emptied"                     => :empty
+  else                                     => none
+}
+
+// What one line needs to know from the others.
+type Reader { day: Date, kinds: Map<Text, Kind>, spellings: Map<Text, Text> = Map() }
+
+pub fn read_scans(text: Str) -> Reading {
+  lines = text.lines().map(split_words)
+  first_day = lines.filter_map(words => leading_date(words)).first() else undated
+  var reader = Reader { day: first_day, kinds: declared_kinds(lines) }, reading = Reading {}
+  for index, words in lines {
+    line = index + 1
+    scan = reader.read_line(line, words) catch problem {
+      reading.problems.push(Problem { line, message: problem.message })
+      continue
+    }
+
+    if scan is some(found) { reading.scans.push(found) }
+  }
+
+  reading
+}
+
+// Labels are compared without regard to case.
+pub fn tidy_label(label: Str) -> Text { unicode.trim(label).upper_ascii() }
+
+// Commas, semicolons and tabs separate words as spaces do, so rows from a spreadsheet can be
+// pasted.
+fn split_words(line: Str) -> List<Text> {
+  var plain = Text(line)
+  for separator in [",", ";", "\"", "\u{a0}", "\u{feff}"] { plain = plain.replace(separator, " ") }
+  if plain.trim().starts_with("#") { return [] }
+  plain.words().list().map(word => Text(word))
+}
+
+fn leading_date(words: [Text]) -> Date? { Date.parse((try words.first()).first_bytes(10)) }
+
+// A line such as "bag 7731 7732" gives a kind to labels that don't show theirs.
+fn declared_kind(words: [Text]) -> Kind? { items.kind_named((try words.first()).lower_ascii()) }
+
+fn declared_kinds(lines: [List<Text>]) -> Map<Text, Kind> {
+  var kinds = Map<Text, Kind>()
+  for words in lines {
+    kind = declared_kind(words) else continue
+    for label in words[1..] { kinds[tidy_label(label)] = kind }
+  }
+
+  kinds
+}
+
+// Returns none for a line that holds no scan, such as a comment or a date by itself.
+fn Reader.read_line(edit self, line: Int, all_words: [Text]) -> Scan? {
+  var words = all_words.list()
+  if declared_kind(words) is not none {
+    if words.any(word => verb_named(word.lower_ascii()) is not none) { fail needs_time() }
+    return none
+  }
+
+  if words.first() is some(first) and Date.parse(first) is some(day) {
+    @day = day
+    _ = words.remove(0)
+  }
+
+  if words.is_empty() { return none }
+  when = @read_time(words.remove(0))
+  verb = take_verb(edit words)
+  item = @take_item(edit words, "Say what was scanned.")
+  action = @take_action(verb, item, edit words)
+  place = @read_place(words)
+  if action == :seen and place is none {
+    fail Unreadable { message: "Say where {item.name} was seen." }
+  }
+
+  if not scans.makes_sense(item, action) { fail Unreadable { message: explain(item, action) } }
+  Scan { line, time: when, item, action, place }
+}
+
+fn needs_time() -> Unreadable {
+  Unreadable { message: "Begin with a time, such as 08:15 or 2027-01-08 08:15." }
+}
+
+// A time with no date belongs to the last date above it, and one with a zone is turned into UTC.
+fn Reader.read_time(edit self, word: Str) -> Moment {
+  (date, after_date) = word.cut('T')
+  if after_date is not none { @day = Date.parse(date) else fail needs_time() }
+  if time.parse(word) is some(exact) { return exact }
+  clock = after_date else word
+  padded = if clock.find(':') == 1 { "0{clock}" } else { Text(clock) }
+  @day.at(TimeOfDay.parse(padded) else fail needs_time())
+}
+
+// The verb may come before or after the first label.
+fn take_verb(edit words: List<Text>) -> Verb {
+  for index in 0..min(2, words.size) {
+    verb = verb_named(words[index].lower_ascii()) else continue
+    _ = words.remove(index)
+    return verb
+  }
+
+  fail Unreadable { message: "Say what happened: pack, unpack, seen, count or empty." }
+}
+
+fn is_linking(word: Str) -> Bool { linking_words.has(word.lower_ascii()) }
+
+fn Reader.take_item(self, edit words: List<Text>, if_absent: Str) -> Item {
+  if words.is_empty() or is_linking(words[0]) { fail Unreadable { message: if_absent } }
+  name = tidy_label(words.remove(0))
+  Item { kind: @kinds.get(name) else items.kind_from_label(name), name }
+}
+
+fn Reader.take_action(self, verb: Verb, item: Item, edit words: List<Text>) -> Action {
+  match verb {
+    :see => :seen
+    :empty => :counted(0)
+    :count => :counted(take_count(edit words, item))
+    :pack => :packed(@take_container(edit words, "Say what {item.name} was packed into."))
+    :unpack => :unpacked(@take_container(edit words, "Say what {item.name} came out of."))
+  }
+}
+
+fn Reader.take_container(self, edit words: List<Text>, if_absent: Str) -> Item {
+  if words.first() is some(first) and is_linking(first) { _ = words.remove(0) }
+  @take_item(edit words, if_absent)
+}
+
+fn take_count(edit words: List<Text>, item: Item) -> Size {
+  if not words.is_empty()
+      and words.remove(0).to_int() is some(number)
+      and Size.of(number) is some(count) {
+    return count
+  }
+
+  fail Unreadable { message: "Say how many things were in {item.name}." }
+}
+
+// "LEEDS HUB" and "Leeds Hub" are one place, which keeps the spelling that came first.
+fn Reader.read_place(edit self, words: [Text]) -> Text? {
+  start = if words.first() is some(first) and is_linking(first) { 1 } else { 0 }
+  name = words[start..].join(" ")
+  if name.is_empty() { return none }
+  @spellings.get_or_insert(unicode.name_key(name), name)
+}
+
+fn explain(item: Item, action: Action) -> Text {
+  container = match action {
+    :packed(other) | :unpacked(other) => other
+    else => item
+  }
+
+  if container.kind == :parcel {
+    "{container.name} isn't known as a container. If it's one, add a line such as “bag {container.name}”."
+  } else {
+    "A {item.kind.name} doesn't go inside a {container.kind.name}."
+  }
+}

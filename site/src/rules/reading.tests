@@ -1,0 +1,82 @@
+fn only_scan(text: Str) -> Scan {
+  reading = read_scans(text)
+  expect reading.problems == [] and reading.scans.size == 1
+  reading.scans[0]
+}
+
+fn problem_with(text: Str) -> Text {
+  reading = read_scans(text)
+  expect reading.scans == [] and reading.problems.size == 1
+  reading.problems[0].message
+}
+
+fn times_in(text: Str) -> List<Text> {
+  read_scans(text).scans.map(scan => Text(time.format_ms(scan.time).first_bytes(19)))
+}
+
+test "a scan reads the same as a sentence, a CSV row or a spreadsheet's row" {
+  text = each(
+    "2027-01-08 08:15 pack P-1 into BAG-2 at Leeds Hub",
+    "2027-01-08 8:15 p-1 Packed in bag-2 Leeds Hub",
+    "\u{feff}2027-01-08T08:15:00,PACK,P-1,BAG-2,\"Leeds Hub\"\r\n",
+    "2027-01-08T09:15:00+01:00\tload\tP-1\tBAG-2\tLeeds Hub",
+  )
+  scan = only_scan(text)
+  expect scan.time == time.parse("2027-01-08T08:15:00Z")
+  expect scan.item == Item { kind: :parcel, name: "P-1" } and scan.place == "Leeds Hub"
+  expect scan.action == :packed(Item { kind: :bag, name: "BAG-2" })
+}
+
+test "each verb gives its action" {
+  cage = Item { kind: :cage, name: "CAGE-1" }
+  expect only_scan("08:00 unpack BAG-1 from CAGE-1").action == :unpacked(cage)
+  expect only_scan("08:00 unpack BAG-1 from CAGE-1").place is none
+  expect only_scan("08:00 seen CAGE-1 at York").action == :seen
+  expect only_scan("08:00 count CAGE-1 4 at York").action == :counted(4)
+  expect only_scan("08:00 empty CAGE-1").action == :counted(0)
+}
+
+test "a time takes the date above it, or else the first in the text" {
+  text = "22:00 seen A X\n2027-01-08 23:00 seen A X\n23:30 seen A X\n2027-01-09\n00:10:05 seen A X"
+  expect times_in(text)
+    == ["2027-01-08T22:00:00", "2027-01-08T23:00:00", "2027-01-08T23:30:00", "2027-01-09T00:10:05"]
+}
+
+test "a label's kind can be declared anywhere in the text" {
+  expect only_scan("08:00 pack 1 into 77\nsack 76, 77").container()?.kind == :bag
+}
+
+test "a place keeps its first spelling" {
+  reading = read_scans("08:00 seen A Leeds Hub\n09:00 seen A LEEDS  hub")
+  expect reading.scans.map(scan => scan.place) == [some("Leeds Hub"), some("Leeds Hub")]
+}
+
+test "a bad line is explained" {
+  expect problem_with("time,event,item").starts_with("Begin with a time")
+  expect problem_with("25:00 seen A X").starts_with("Begin with a time")
+  expect problem_with("2027-02-30 08:00 seen A X").starts_with("Begin with a time")
+  expect problem_with("bag 7 seen at York").starts_with("Begin with a time")
+  expect problem_with("08:00 threw P-1").starts_with("Say what happened")
+  expect problem_with("08:00 seen at York") == "Say what was scanned."
+  expect problem_with("08:00 seen P-1") == "Say where P-1 was seen."
+  expect problem_with("08:00 pack P-1 into") == "Say what P-1 was packed into."
+  expect problem_with("08:00 count BAG-1 -1") == "Say how many things were in BAG-1."
+  expect problem_with("08:00 pack P-1 into X9").starts_with("X9 isn't known as a container.")
+  expect problem_with("08:00 empty P-1").starts_with("P-1 isn't known as a container.")
+  expect problem_with("08:00 pack CAGE-1 into BAG-1") == "A cage doesn't go inside a bag."
+  expect problem_with("08:00 pack BAG-1 into BAG-1") == "A bag doesn't go inside a bag."
+}
+
+test "a bad line doesn't stop the others, and lines keep their numbers" {
+  reading = read_scans("# Friday\n\nnonsense\n08:00 seen A X")
+  expect reading.problems.map(problem => problem.line) == [3]
+  expect reading.scans.map(scan => scan.line) == [4]
+}
+
+test "a line that begins with a time is either a scan or a problem" (picks: List<u8>, rest: Text) {
+  words = ["pack", "unpack", "count", "seen", "into", "at", "P-1", "BAG-1", "VAN1", "3", "é", "T"]
+  line = picks.map(pick => words[pick % words.size]).join(" ")
+  reading = read_scans("08:00 {line}")
+  expect reading.scans.size + reading.problems.size == 1
+  _ = read_scans(rest)
+}

@@ -1,0 +1,31 @@
+// What a single scan says.
+import ./items { Item }
+
+pub type Action =
+  | seen
+  | packed(into: Item)
+  | unpacked(from: Item)
+  // Someone counted the things directly inside a container. A count of 0 says that it's empty.
+  | counted(Size)
+
+pub data Scan { line: Int, time: Moment, item: Item, action: Action, place: Text? = none }
+  where makes_sense(@item, @action)
+
+pub fn makes_sense(item: Item, action: Action) -> Bool {
+  match action {
+    :seen => true
+    :packed(container) | :unpacked(container) => item.fits_in(container)
+    :counted(_) => item.kind != :parcel
+  }
+}
+
+// The second label that's read when something is packed or unpacked.
+pub fn Scan.container(self) -> Item? {
+  match @action {
+    :packed(container) | :unpacked(container) => container
+    else => none
+  }
+}
+
+// Whether the scanner read this item's own label.
+pub fn Scan.reads(self, item: Item) -> Bool { @item == item or @container() == item }
