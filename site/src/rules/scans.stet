@@ -29,3 +29,8 @@ pub fn Scan.container(self) -> Item? {
 
 // Whether the scanner read this item's own label.
 pub fn Scan.reads(self, item: Item) -> Bool { @item == item or @container() == item }
+
+pub type Evidence = direct | assumed(via: Item)
+
+// A scan as it bears on one item. `position` is the scan's place in its list.
+pub data Sighting { scan: Scan, position: Size, evidence: Evidence }

@@ -1,0 +1,45 @@
+// Helpers for the tests of the rules.
+import ./items { Item, Kind }
+import ./reading
+import ./scans { Action, Scan }
+
+pub fn named(name: Str) -> Item { Item { kind: items.kind_from_label(name), name } }
+
+pub fn scans_in(text: Str) -> List<Scan> {
+  found = reading.read_scans(text)
+  expect found.problems == []
+  found.scans
+}
+
+// There are few labels and places, so that generated scans often run into each other.
+pub const labels: List<Text> = ["P1", "P2", "P3", "BAG1", "BAG2", "CAGE1", "CAGE2", "VAN1", "VAN2"]
+const places: List<Text?> = ["Leeds", "York", "Hull", none]
+
+pub data Step { verb: u8, item: u8, other: u8, place: u8 }
+
+pub fn label_for(pick: u8) -> Item { named(labels[pick % labels.size]) }
+
+// Makes a scan of each step, two to a minute. A step that makes no sense becomes a location scan.
+pub fn scans_from(steps: [Step]) -> List<Scan> {
+  var made = List<Scan>()
+  for index, step in steps {
+    (first, second) = (label_for(step.item), label_for(step.other))
+    (item, other) = if second.fits_in(first) { (second, first) } else { (first, second) }
+    wanted: Action = match step.verb % 6 {
+      0 | 1 | 2 => :packed(other)
+      3 => :unpacked(other)
+      4 => :counted(step.other % 2)
+      else => :seen
+    }
+
+    made.push(Scan {
+      line: index + 1,
+      time: reading.undated.start_of_day() + 1m * (index / 2),
+      item,
+      action: if scans.makes_sense(item, wanted) { wanted } else { :seen },
+      place: places[step.place % places.size],
+    })
+  }
+
+  made
+}

@@ -1,0 +1,133 @@
+// Plays scans in order, and keeps track of what's inside what and when each thing was last seen.
+import ./items { Item }
+import ./meaning { is_honest, is_recorded_inside, last_scan_reaches, recorded_holder }
+import ./scans { Scan, Sighting }
+
+// `since` is the position of the scan that put the item there.
+type Link { holder: Item, since: Size }
+
+pub type Ledger {
+  pub readonly scans: List<Scan>,
+  links: Map<Item, Link>,
+  last_read: Map<Item, Size>,
+}
+  // The ledger says just what the scans say.
+  claim every item: Item { @links.get(item)?.holder == recorded_holder(@scans, item) }
+  // A link has held without a break since it was made.
+  claim every item, link in @links {
+    link.since < @scans.size and every position in link.since..@scans.size {
+      recorded_holder(@scans[..position + 1], item) == link.holder
+    }
+  }
+  // `last_read` has the last scan that read each label.
+  claim every item, position in @last_read {
+    position < @scans.size and @scans[position].reads(item)
+  }
+  claim every item: Item {
+    every position, scan in @scans {
+      if scan.reads(item) { @last_read.get(item) is some(last) and position <= last }
+    }
+  }
+
+pub fn Ledger.new() -> Ledger {
+  claim result.scans.is_empty()
+
+  Ledger { scans: [], links: Map(), last_read: Map() }
+}
+
+pub fn Ledger.after(scans: [Scan]) -> Ledger {
+  claim result.scans == scans
+
+  var ledger = Ledger()
+  for scan in scans { ledger.add(scan) }
+  ledger
+}
+
+pub fn Ledger.add(edit self, scan: Scan) {
+  claim @scans == old @scans + [scan]
+
+  position = @scans.size
+  match scan.action {
+    :packed(holder) => @links[scan.item] = Link { holder, since: position }
+    :unpacked(_) => _ = @links.swap_remove(scan.item)
+    :counted(0) => @links.retain((_, link) => link.holder != scan.item)
+    :counted(_) | :seen => {}
+  }
+
+  @last_read[scan.item] = position
+  if scan.container() is some(container) { @last_read[container] = position }
+  @scans.push(scan)
+}
+
+// Everything that has been scanned so far, in the order that it first was.
+pub fn Ledger.items(self) -> List<Item> { @last_read.keys() }
+
+pub fn Ledger.holder(self, item: Item) -> Item? {
+  claim result == recorded_holder(@scans, item)
+
+  @links.get(item)?.holder
+}
+
+// What's directly inside a container.
+pub fn Ledger.contents(self, container: Item) -> List<Item> {
+  claim every item: Item {
+    result.has(item) == (recorded_holder(@scans, item) == container)
+  }
+
+  var inside = List<Item>()
+  for item, link in @links {
+    if link.holder == container { inside.push(item) }
+  }
+
+  inside
+}
+
+// The containers around an item, from the innermost outward.
+pub fn Ledger.containers_around(self, item: Item) -> List<Item> {
+  claim every container: Item {
+    result.has(container) == is_recorded_inside(@scans, item, container)
+  }
+
+  holder = @holder(item) else return []
+  [holder] + @containers_around(holder)
+}
+
+// The last scan that read the item's own label.
+pub fn Ledger.last_direct(self, item: Item) -> Sighting? {
+  claim if result is some(sighting) {
+    sighting.evidence == :direct and is_honest(sighting, @scans, item)
+  }
+
+  claim every position, scan in @scans {
+    if scan.reads(item) { result is some(sighting) and position <= sighting.position }
+  }
+
+  position = try @last_read.get(item)
+  Sighting { scan: @scans[position], position, evidence: :direct }
+}
+
+// The item's last direct scan, or a later one that it inherits from the container that it's in now.
+pub fn Ledger.last_sighting(self, item: Item) -> Sighting? {
+  claim if result is some(sighting) { is_honest(sighting, @scans, item) }
+  claim last_scan_reaches(@scans, item)
+    == (result is some(last) and last.position == @scans.size - 1)
+
+  own = @last_direct(item)
+  link = @links.get(item) else return own
+  outer = @last_sighting(link.holder) else return own
+  if outer.position < link.since { return own }
+  if own is some(direct) and direct.position >= outer.position { return own }
+  via = match outer.evidence {
+    :direct => link.holder
+    :assumed(container) => container
+  }
+
+  Sighting { ..outer, evidence: :assumed(via) }
+}
+
+// Whatever has been scanned, no two containers both list the same item.
+pub proof fn is_in_one_container_at_most(ledger: Ledger, item: Item, first: Item, second: Item) {
+  claim if ledger.contents(first).has(item) and ledger.contents(second).has(item) {
+    first == second
+  }
+}

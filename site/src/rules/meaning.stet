@@ -1,0 +1,46 @@
+// What a list of scans means, said as plainly as possible. None of this runs on the page. The
+// claims in ledger.stet and trails.stet hold the real code to it.
+import ./items { Item }
+import ./scans { Scan, Sighting }
+
+// The container that an item is recorded as directly inside, once these scans have happened.
+pub spec fn recorded_holder(scans: [Scan], item: Item) -> Item? {
+  claim if result is some(holder) { item.fits_in(holder) }
+
+  last = scans.last() else return none
+  before = recorded_holder(scans[..scans.size - 1], item)
+  match last.action {
+    :packed(container) if last.item == item => container
+    :unpacked(_) if last.item == item => none
+    :counted(0) if before == last.item => none
+    else => before
+  }
+}
+
+// Whether an item is recorded as inside a container, at any depth.
+pub spec fn is_recorded_inside(scans: [Scan], item: Item, container: Item) -> Bool {
+  decreases Int(items.Kind.truck) - Int(item.kind)
+
+  holder = recorded_holder(scans, item) else return false
+  holder == container or is_recorded_inside(scans, holder, container)
+}
+
+// A sighting is direct only if the item's own label was read. Any other is assumed, and comes from
+// a container that the item was recorded as inside at that very scan.
+pub spec fn is_honest(sighting: Sighting, scans: [Scan], item: Item) -> Bool {
+  scan = scans.get(sighting.position) else return false
+  sighting.scan == scan and match sighting.evidence {
+    :direct => scan.reads(item)
+    :assumed(via) => not scan.reads(item)
+      and scan.reads(via)
+      and is_recorded_inside(scans[..sighting.position + 1], item, via)
+  }
+}
+
+// Whether the last of these scans read the item, or a container that it's recorded as inside.
+pub spec fn last_scan_reaches(scans: [Scan], item: Item) -> Bool {
+  scan = scans.last() else return false
+  scan.reads(item)
+    or is_recorded_inside(scans, item, scan.item)
+    or (scan.container() is some(container) and is_recorded_inside(scans, item, container))
+}

@@ -1,0 +1,28 @@
+// An item's trail is every scan that bears on it, whether direct or assumed.
+import ./items { Item }
+import ./ledger { Ledger }
+import ./meaning { is_honest, last_scan_reaches }
+import ./scans { Scan, Sighting }
+
+pub fn trail(scans: [Scan], item: Item) -> List<Sighting> {
+  claim every sighting in result { is_honest(sighting, scans, item) }
+
+  // No scan that reaches the item is left out, and they're in order.
+  claim every position in 0..scans.size {
+    if last_scan_reaches(scans[..position + 1], item) {
+      any sighting in result { sighting.position == position }
+    }
+  }
+
+  claim every index in 1..result.size { result[index - 1].position < result[index].position }
+
+  var ledger = Ledger(), sightings = List<Sighting>()
+  for position, scan in scans {
+    ledger.add(scan)
+    if ledger.last_sighting(item) is some(sighting) and sighting.position == position {
+      sightings.push(sighting)
+    }
+  }
+
+  sightings
+}
