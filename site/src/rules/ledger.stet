@@ -10,6 +10,7 @@ pub type Ledger {
   pub readonly scans: List<Scan>,
   links: Map<Item, Link>,
   last_read: Map<Item, Size>,
+  dropped: Set<Item>,
 }
   // The ledger says just what the scans say.
   claim every item: Item { @links.get(item)?.holder == recorded_holder(@scans, item) }
@@ -32,7 +33,7 @@ pub type Ledger {
 pub fn Ledger.new() -> Ledger {
   claim result.scans.is_empty()
 
-  Ledger { scans: [], links: Map(), last_read: Map() }
+  Ledger { scans: [], links: Map(), last_read: Map(), dropped: Set() }
 }
 
 pub fn Ledger.after(scans: [Scan]) -> Ledger {
@@ -47,6 +48,11 @@ pub fn Ledger.add(edit self, scan: Scan) {
   claim @scans == old @scans + [scan]
 
   position = @scans.size
+  if scan.action == :counted(0) {
+    for item in @contents(scan.item) { @dropped.add(item) }
+  }
+
+  for item in scan.labels() { _ = @dropped.swap_remove(item) }
   match scan.action {
     :packed(holder) => @links[scan.item] = Link { holder, since: position }
     :unpacked(_) => _ = @links.swap_remove(scan.item)
@@ -67,6 +73,9 @@ pub fn Ledger.holder(self, item: Item) -> Item? {
 
   @links.get(item)?.holder
 }
+
+// Whether the item's container was found empty, and the item hasn't been scanned since.
+pub fn Ledger.is_unaccounted_for(self, item: Item) -> Bool { @dropped.has(item) }
 
 // What's directly inside a container.
 pub fn Ledger.contents(self, container: Item) -> List<Item> {

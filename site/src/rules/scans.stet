@@ -8,8 +8,15 @@ pub type Action =
   // Someone counted the things directly inside a container. A count of 0 says that it's empty.
   | counted(Size)
 
-pub data Scan { line: Int, time: Moment, item: Item, action: Action, place: Text? = none }
-  where makes_sense(@item, @action)
+pub data Scan {
+  line: Int,
+  time: Moment,
+  item: Item,
+  action: Action,
+  place: Text? = none,
+  // The line gave no place, so this one was carried over from an earlier scan.
+  is_place_guessed: Bool = false,
+} where makes_sense(@item, @action)
 
 pub fn makes_sense(item: Item, action: Action) -> Bool {
   match action {
@@ -29,6 +36,11 @@ pub fn Scan.container(self) -> Item? {
 
 // Whether the scanner read this item's own label.
 pub fn Scan.reads(self, item: Item) -> Bool { @item == item or @container() == item }
+
+// The labels that were read.
+pub fn Scan.labels(self) -> List<Item> {
+  if @container() is some(container) { [@item, container] } else { [@item] }
+}
 
 pub type Evidence = direct | assumed(via: Item)
 

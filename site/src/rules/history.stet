@@ -1,0 +1,67 @@
+// The scan history: every pasted scan, once, in order of time. Nothing can change one once it's
+// made.
+import ./items { Item }
+import ./ledger { Ledger }
+import ./scans { Scan }
+
+pub type History { pub readonly scans: List<Scan> }
+
+// Scans with the same time stay in the order that they were pasted in.
+pub fn History.of(pasted: [Scan]) -> History {
+  History { scans: with_places(without_repeats(pasted.sorted_by(scan => scan.time))) }
+}
+
+// The different times at which something was scanned.
+pub fn History.moments(self) -> List<Moment> {
+  var times = List<Moment>()
+  for scan in @scans {
+    if times.last() != scan.time { times.push(scan.time) }
+  }
+
+  times
+}
+
+// Everything that was ever scanned.
+pub fn History.items(self) -> List<Item> { Ledger.after(@scans).items() }
+
+// How many of these scans had happened once `time` was over.
+pub fn count_until(scans: [Scan], time: Moment) -> Size {
+  claim result <= scans.size
+
+  scans.find_where(scan => scan.time > time) else scans.size
+}
+
+// Exports often overlap, so a scan that only repeats the item's previous one is dropped.
+fn without_repeats(scans: [Scan]) -> List<Scan> {
+  var kept = List<Scan>(), previous = Map<Item, Scan>()
+  for scan in scans {
+    if previous.get(scan.item) is some(earlier) and Scan { ..earlier, line: scan.line } == scan {
+      continue
+    }
+
+    previous[scan.item] = scan
+    kept.push(scan)
+  }
+
+  kept
+}
+
+// A scan with no place probably happened wherever one of its labels was last seen.
+fn with_places(scans: [Scan]) -> List<Scan> {
+  var ledger = Ledger()
+  for scan in scans {
+    if scan.place is none and last_place(ledger, scan.labels()) is some(place) {
+      ledger.add(Scan { ..scan, place, is_place_guessed: true })
+    } else {
+      ledger.add(scan)
+    }
+  }
+
+  ledger.scans
+}
+
+fn last_place(ledger: Ledger, labels: [Item]) -> Text? {
+  sightings = labels.filter_map(item => ledger.last_sighting(item))
+  placed = sightings.filter(sighting => sighting.scan.place is not none)
+  (try placed.max_by(sighting => sighting.position)).scan.place
+}
