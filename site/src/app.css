@@ -1,0 +1,23 @@
+.app {
+  display: grid;
+  grid-template: auto minmax(0, 1fr) / minmax(0, 1fr);
+  gap: 12px;
+  max-width: 1800px;
+  height: 100dvh;
+  min-height: 720px;
+  margin-inline: auto;
+  padding: 12px 16px 16px;
+}
+
+.masthead { display: flex; flex-wrap: wrap; align-items: center; gap: 8px 12px }
+.masthead hgroup { display: block; flex: 1 1 14rem }
+.masthead h1 { font-size: 1.3rem; line-height: 1.2; letter-spacing: -0.02em }
+.masthead p { margin: 0; color: var(--muted-foreground); font-size: 0.92rem }
+
+main {
+  display: grid;
+  grid-template: auto minmax(0, 1fr) / minmax(0, 1fr);
+  gap: 12px;
+}
+
+main > section { display: flex; flex-direction: column; min-height: 0 }

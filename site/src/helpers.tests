@@ -1,0 +1,33 @@
+// Helpers for the page's tests.
+import json
+import test_tabs { BrowserTab, css, open_blank_tab }
+import ./rules/inquiry { Inquiry }
+
+// Opens the page with these scans already saved.
+pub fn open_with(log: Str, missing: List<Text> = []) -> BrowserTab {
+  tab = open_blank_tab()
+  tab.store(:local, "inquiry", json.encode(Inquiry { log, missing }))
+  tab.visit("/")
+  tab
+}
+
+pub fn row_of(label: Str) -> Text { css(".nesting [data-label='{label}']") }
+
+// The outline's rows on one line, with a dot before each for every level that it's inside.
+pub fn outline_of(tab: BrowserTab) -> Text {
+  names = tab.texts(css(".nesting .spot, .nesting .entry .label"))
+  names
+    .map(name => {
+      if tab.count(row_of(name)) == 0 { return name }
+      level = tab.attribute(css("[role=treeitem]:has([data-label='{name}'])"), "aria-level")
+      ".".repeat((level?.to_int() else panic("a row has no level")) - 1) + name
+    })
+    .join(" ")
+}
+
+// How the outline says that an item was last seen.
+pub fn seen(tab: BrowserTab, label: Str) -> Text {
+  tab.texts(css(".nesting [data-label='{label}'] .seen > *")).join(" ")
+}
+
+pub fn time_shown(tab: BrowserTab) -> Text { tab.texts(css(".now")).join("") }

@@ -1,0 +1,58 @@
+// What the clerk is looking at: which moment, and which item. None of it is saved.
+import ./desk
+import ./rules/history
+import ./rules/items { Item }
+import ./rules/ledger { Ledger }
+import ./rules/outline
+import ./sample
+
+const playing_step = 800ms
+
+var chosen_time: Moment? = if desk.is_sample { sample.opening_time } else { none }
+pub var is_playing = false
+pub var selected: Item? = none
+
+pub live last_step = max(0, desk.moments.size - 1)
+
+// The position in `desk.moments` of the moment that's shown, which is the last until one is chosen.
+pub live step = if @chosen_time is some(time) {
+  desk.moments.find_last_where(moment => moment <= time) else 0
+} else {
+  @last_step
+}
+
+pub live now = desk.moments.get(@step)
+
+live scans_so_far = if @now is some(time) {
+  desk.record.scans[..history.count_until(desk.record.scans, time)].list()
+} else {
+  []
+}
+
+pub live scans_now = @scans_so_far.filter(scan => scan.time == @now)
+pub live entries = outline.outline(Ledger.after(@scans_so_far))
+
+pub fn go_to(time: Moment) {
+  @chosen_time = time
+  @is_playing = false
+}
+
+pub fn go_to_step(wanted: Int) { go_to(desk.moments.get(wanted) else return) }
+
+pub fn select(item: Item?) { @selected = item }
+
+pub fn play_or_pause() {
+  if not @is_playing and @step == @last_step { go_to_step(0) }
+  @is_playing = not @is_playing
+}
+
+task play {
+  run while @is_playing
+
+  while @step < @last_step {
+    await sleep(playing_step)
+    @chosen_time = desk.moments.get(@step + 1)
+  }
+
+  @is_playing = false
+}

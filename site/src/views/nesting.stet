@@ -1,0 +1,156 @@
+// The outline of places, containers and parcels at the moment that's shown.
+import icons { Icon }
+import extra/tree_view
+import extra/viewers/trees
+import ../desk
+import ../rules/items { Item }
+import ../rules/outline { Entry, Spot }
+import ../viewing
+import ./marks { EvidenceTag, KindIcon }
+import ./words
+
+// A closed container shows a mark for each of its parcels, up to this many.
+const most_pips = 12
+
+// One row of the tree. A label never has a space in it, so it can't clash with a place's id.
+data Node { id: Text, label: Text, parent: Text?, is_branch: Bool, starts_open: Bool }
+
+// The branches that the clerk has opened or closed, which stay that way as time moves.
+var opened_by_hand = Map<Text, Bool>()
+
+live by_label = Map.of(viewing.entries.values(), entry => (entry.item.name, entry))
+live nodes = spots().map(spot_node) + viewing.entries.values().map(entry => item_node(entry))
+live open_ids = @nodes.filter(node => is_open(node)).map(node => node.id)
+
+fn is_missing(item: Item) -> Bool { desk.missing.has(item) }
+
+fn missing_in(entry: Entry) -> Int { entry.parcels.count(parcel => is_missing(parcel)) }
+
+fn is_open(node: Node) -> Bool {
+  node.is_branch and (@opened_by_hand.get(node.id) else node.starts_open)
+}
+
+fn keep_open(ids: [Text]) {
+  wanted = Set.of(ids)
+  for node in copy @nodes {
+    if node.is_branch and wanted.has(node.id) != is_open(node) {
+      @opened_by_hand[node.id] = wanted.has(node.id)
+    }
+  }
+}
+
+// The spots that are supposed to have a missing parcel come first.
+fn spots() -> List<Spot> {
+  entries = viewing.entries.values()
+  wanted = entries.filter(entry => is_missing(entry.item)).map(entry => entry.spot)
+  var all = List<Spot>()
+  for entry in entries {
+    if not all.has(entry.spot) { all.push(entry.spot) }
+  }
+
+  all.sorted_by(spot => (spot != :unaccounted, not wanted.has(spot), spot_label(spot)))
+}
+
+fn spot_label(spot: Spot) -> Text {
+  match spot {
+    :at(place) => place
+    :unplaced => "Place not recorded"
+    :unaccounted => "Unaccounted for"
+  }
+}
+
+fn spot_id(spot: Spot) -> Text {
+  match spot {
+    :at(place) => "at {place}"
+    :unplaced => "no place"
+    :unaccounted => "not found"
+  }
+}
+
+fn spot_node(spot: Spot) -> Node {
+  Node {
+    id: spot_id(spot),
+    label: spot_label(spot),
+    parent: none,
+    is_branch: true,
+    starts_open: true,
+  }
+}
+
+fn item_node(entry: Entry) -> Node {
+  Node {
+    id: entry.item.name,
+    label: entry.item.name,
+    parent: entry.holder?.name else spot_id(entry.spot),
+    is_branch: entry.item.kind != :parcel,
+    starts_open: entry.item.kind != :bag or missing_in(entry) > 0,
+  }
+}
+
+pub view Nesting() {
+  live content = trees.from_records(
+    @nodes,
+    node => trees.Item { id: node.id, label: node.label, is_branch: node.is_branch },
+    node => node.parent,
+  )
+  live tree = tree_view.tree(
+    @content,
+    selected: viewing.selected?.name,
+    open: @open_ids,
+    selects_branches: true,
+    on.select: viewing.select(@by_label.get(value)?.item),
+    on.open: keep_open(value),
+  )
+
+  <tree_view.Rows tree={@tree} label="Containers and parcels" class="nesting">
+    view row(it) {
+      <tree_view.TreeRow tree={@tree} row={it}><RowText row={it}/></tree_view.TreeRow>
+    }
+  </tree_view.Rows>
+}
+
+view RowText(row: tree_view.Row) {
+  if @by_label.get(row.id) is some(entry) {
+    <ItemRow entry={entry} is_closed={row.is_open == false}/>
+  } else {
+    is_lost = row.id == spot_id(:unaccounted)
+    <span class="spot" class.lost={is_lost}>
+      <Icon name={if is_lost { icons.circle_question_mark } else { icons.map_pin }}/>
+      {row.label}
+    </span>
+  }
+}
+
+view ItemRow(entry: Entry, is_closed: Bool) {
+  live scan = entry.sighting.scan
+
+  <span
+    class="entry"
+    class.missing={is_missing(entry.item)}
+    class.fresh={@scan.time == viewing.now and entry.sighting.evidence == :direct}
+    data-label={entry.item.name}
+  >
+    <KindIcon kind={entry.item.kind}/>
+    <b class="label">{entry.item.name}</b>
+    if is_missing(entry.item) { <span class="flag">"missing"</span> }
+    if is_closed { <Pips parcels={entry.parcels}/> }
+    <span class="seen">
+      if @scan.place is some(place) and entry.spot != :at(place) {
+        <span class="elsewhere">{words.place(@scan)}</span>
+      }
+      <EvidenceTag evidence={entry.sighting.evidence}/>
+      <time>{words.when(@scan.time)}</time>
+    </span>
+  </span>
+}
+
+view Pips(parcels: [Item]) {
+  live shown = parcels.sorted_by(parcel => not is_missing(parcel))
+
+  <span class="pips" role="img" aria-label={parcels.size.with_noun("parcel", "parcels")}>
+    for parcel in @shown[..min(most_pips, @shown.size)] key parcel.name {
+      <i class.missing={is_missing(parcel)}></i>
+    }
+    if parcels.size > most_pips { "+{parcels.size - most_pips}" }
+  </span>
+}

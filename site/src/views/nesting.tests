@@ -1,0 +1,44 @@
+import test_tabs { css, open_tab }
+import ../helpers { open_with, outline_of, row_of, seen }
+
+with test_tabs
+
+const journey = """
+  08:00 pack P1 BAG1 Leeds
+  08:10 pack BAG1 VAN1 Leeds
+  09:00 seen VAN1 York
+  09:30 unpack BAG1 VAN1 York
+  10:00 seen VAN1 Hull
+  10:30 empty BAG1 York
+  """
+
+test "the sample opens where only the truck has been scanned" {
+  tab = open_tab("/")
+  expect seen(tab, "TRUCK-7") == "Scanned 13:05"
+  expect seen(tab, "P-105") == "Assumed from TRUCK-7 13:05"
+  expect tab.texts(css(".entry.missing .label")) == ["P-103", "P-105", "P-106", "P-107", "P-120"]
+}
+
+test "the outline changes with the moment" {
+  tab = open_with(journey, missing: ["P1"])
+  expect outline_of(tab) == "Unaccounted for .P1 Hull .VAN1 York .BAG1"
+  expect seen(tab, "P1") == "Leeds Scanned 08:00"
+  tab.click("Earlier")
+  expect outline_of(tab) == "York .BAG1 ..P1 Hull .VAN1"
+  expect seen(tab, "P1") == "Assumed from BAG1 09:30"
+  tab.type("Moment", "2")
+  expect outline_of(tab) == "York .VAN1 ..BAG1 ...P1"
+  expect seen(tab, "P1") == "Assumed from VAN1 09:00"
+  tab.type("Moment", "0")
+  expect outline_of(tab) == "Leeds .BAG1 ..P1" and seen(tab, "P1") == "Scanned 08:00"
+}
+
+test "a bag with nothing missing starts closed, and stays open once it's opened" {
+  tab = open_with(journey)
+  tab.click("Earlier")
+  expect outline_of(tab) == "Hull .VAN1 York .BAG1"
+  expect tab.name_of(css(".pips")) == "1 parcel"
+  tab.click(row_of("BAG1"))
+  tab.type("Moment", "2")
+  expect outline_of(tab) == "York .VAN1 ..BAG1 ...P1"
+}
