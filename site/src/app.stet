@@ -1,4 +1,8 @@
 // Last Seen Inside What: a page that tells real sightings of parcels from assumed ones.
+import widgets/dialog
+import widgets/toasts
+import ./desk
+import ./views/pasting { NoScans, ScanButtons, ScanEditor }
 import ./views/nesting { Nesting }
 import ./views/timeline { Timeline }
 
@@ -10,10 +14,18 @@ view Page() {
         <h1>"Last Seen Inside What"</h1>
         <p>"Tracking says the parcel arrived. Was it scanned, or only its truck?"</p>
       </hgroup>
+      <ScanButtons/>
     </header>
-    <main>
-      <Timeline/>
-      <section class="panel"><Nesting/></section>
-    </main>
+    if desk.moments.is_empty() { <NoScans/> } else { <Workspace/> }
+    <ScanEditor/>
+    <dialog.ConfirmDialog/>
+    <toasts.ToastList/>
   </div>
+}
+
+view Workspace() {
+  <main>
+    <Timeline/>
+    <section class="panel"><Nesting/></section>
+  </main>
 }

@@ -8,7 +8,7 @@ import ./sample
 
 const playing_step = 800ms
 
-var chosen_time: Moment? = if desk.is_sample { sample.opening_time } else { none }
+var chosen_time = opening_time()
 pub var is_playing = false
 pub var selected: Item? = none
 
@@ -31,6 +31,14 @@ live scans_so_far = if @now is some(time) {
 
 pub live scans_now = @scans_so_far.filter(scan => scan.time == @now)
 pub live entries = outline.outline(Ledger.after(@scans_so_far))
+
+fn opening_time() -> Moment? {
+  if desk.is_sample { sample.opening_time } else { none }
+}
+
+pub fn start_over() {
+  (@chosen_time, @is_playing, @selected) = (opening_time(), false, none)
+}
 
 pub fn go_to(time: Moment) {
   @chosen_time = time

@@ -1,0 +1,69 @@
+import test_tabs { css, open_tab, role }
+import ../helpers { open_with, outline_of, row_of, time_shown }
+
+with test_tabs
+
+const log = "08:00 pack P1 BAG1 Leeds\n09:00 seen BAG1 York"
+
+test "pasted scans replace the sample, and are there after a reload" {
+  tab = open_tab("/")
+  tab.click("Paste new scans")
+  expect tab.is_disabled("Start a new inquiry")
+  tab.paste("Scans", log)
+  expect tab.texts(css(".tally")) == ["2 scans read"]
+  tab.click("Start a new inquiry")
+  expect outline_of(tab) == "York .BAG1" and time_shown(tab) == "09:00"
+  tab.reload()
+  expect outline_of(tab) == "York .BAG1"
+}
+
+test "replacing an inquiry can be undone" {
+  tab = open_with(log, missing: ["P1"])
+  tab.click("Load the sample")
+  expect time_shown(tab) == "13:05" and tab.is_visible("Sample data")
+  tab.click("Undo")
+  expect outline_of(tab) == "York .BAG1 ..P1"
+}
+
+test "a line that can't be read is pointed out, and the rest are used" {
+  tab = open_with(log, missing: ["P1"])
+  tab.click("Edit scans")
+  tab.type("Scans", "{log}\n09:30 seen BAG1\n10:00 seen BAG1 Hull")
+  expect tab.texts(css(".problems li")) == ["Line 3: Say where BAG1 was seen."]
+  expect tab.texts(css(".tally")) == ["3 scans read, and 1 line will be skipped"]
+  tab.click("Save")
+  expect outline_of(tab) == "Hull .BAG1 ..P1"
+  tab.click("1 line skipped")
+  expect tab.value("Scans").contains("09:30 seen BAG1\n")
+}
+
+test "a half-finished edit isn't lost or saved by accident" {
+  tab = open_with(log)
+  tab.click("Edit scans")
+  tab.type("Scans", "10:00 seen VAN1 Hull")
+  tab.click("Cancel")
+  tab.click("Keep editing")
+  expect tab.value("Scans") == "10:00 seen VAN1 Hull"
+  tab.click("Cancel")
+  tab.click("Discard")
+  expect outline_of(tab) == "York .BAG1"
+  tab.click("Edit scans")
+  expect tab.value("Scans") == log
+}
+
+test "a dropped file is added below what's there" {
+  tab = open_with(log)
+  tab.click("Edit scans")
+  tab.add_file("more.csv", "text/csv", "10:00,seen,BAG1,Hull".bytes)
+  tab.drop_files("Scans", ["more.csv"])
+  tab.click("Save")
+  expect outline_of(tab) == "Hull .BAG1"
+}
+
+test "with no scans, the page says what to do" {
+  tab = open_with(log)
+  tab.click("Edit scans")
+  tab.type("Scans", "")
+  tab.click("Save")
+  expect tab.is_visible("There are no scans yet")
+}
