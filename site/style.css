@@ -12,6 +12,7 @@
   --sheet: light-dark(#fffdf9, #1e2226);
   --rule: light-dark(#ded6c7, #363c42);
   --labels: ui-monospace, "SF Mono", "Cascadia Mono", Menlo, Consolas, "DejaVu Sans Mono", monospace;
+  --secondary: light-dark(#e4dccb, #30363b);
   --font-size: 14px;
   --radius: 8px;
 }
@@ -41,3 +42,18 @@ time { font-variant-numeric: tabular-nums; white-space: nowrap }
 
 .tag.direct { background: var(--direct); color: var(--sheet) }
 .tag.assumed { border: 1px dashed; color: var(--assumed); font-weight: 500 }
+
+.panel h3 {
+  margin: 0;
+  color: var(--muted-foreground);
+  font-size: 0.78rem;
+  font-weight: 700;
+  letter-spacing: 0.06em;
+  text-transform: uppercase;
+}
+
+.panel :is(p, h4) { margin: 0 }
+
+.bare { margin: 0; padding: 0; list-style: none }
+
+.hint { color: var(--muted-foreground); font-size: 0.92rem }

@@ -16,8 +16,12 @@
 
 main {
   display: grid;
-  grid-template: auto minmax(0, 1fr) / minmax(0, 1fr);
+  grid-template: auto minmax(0, 1fr) / minmax(0, 1.25fr) minmax(0, 1fr) minmax(0, 0.9fr);
   gap: 12px;
 }
 
 main > section { display: flex; flex-direction: column; min-height: 0 }
+
+.across { grid-column: 1 / -1 }
+
+.scrolls { flex: 1; min-height: 0; padding: 12px 16px; overflow: auto }

@@ -2,6 +2,8 @@
 import widgets/dialog
 import widgets/toasts
 import ./desk
+import ./views/clues { Clues }
+import ./views/missing { MissingPicker }
 import ./views/pasting { NoScans, ScanButtons, ScanEditor }
 import ./views/nesting { Nesting }
 import ./views/timeline { Timeline }
@@ -25,7 +27,9 @@ view Page() {
 
 view Workspace() {
   <main>
-    <Timeline/>
+    <div class="across"><Timeline/></div>
     <section class="panel"><Nesting/></section>
+    <section class="panel"><div class="scrolls"><Clues/></div></section>
+    <section class="panel"><div class="scrolls"><MissingPicker/></div></section>
   </main>
 }

@@ -3,11 +3,16 @@ import storage
 import ./rules/history { History }
 import ./rules/inquiry { Inquiry }
 import ./rules/items { Item }
+import ./rules/ledger { Ledger }
+import ./rules/mismatches
+import ./rules/partings
 import ./rules/reading
+import ./rules/sharing
 import ./sample
 
 live saved = storage.slot("inquiry", sample.inquiry())
 
+pub live inquiry = @saved.value
 pub live log = @saved.value.log
 pub live is_sample = @log == sample.inquiry().log
 pub live pasted = reading.read_scans(@log)
@@ -15,8 +20,16 @@ pub live record = History.of(@pasted.scans)
 pub live moments = @record.moments()
 pub live missing = @saved.value.missing.map(name => Item { kind: :parcel, name })
 
-pub live inquiry = @saved.value
+live at_end = Ledger.after(@record.scans)
+live cargoes = sharing.cargoes(@record.scans)
+pub live known_items = @at_end.items()
+pub live mismatched = mismatches.mismatches(@record.scans)
+pub live clues = partings.clues(@at_end, @mismatched, @missing)
+pub live never_scanned = @missing.filter(parcel => @at_end.last_direct(parcel) is none)
+pub live shared = sharing.shared_containers(@cargoes, @missing)
 
 pub fn open(other: Inquiry) { @saved.set(other) }
 
 pub fn change_log(text: Str) { @saved.change(it => it.log = text) }
+
+pub fn set_missing(labels: [Text]) { @saved.change(it => it.missing = Set.of(labels).keys()) }

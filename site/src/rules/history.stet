@@ -21,9 +21,6 @@ pub fn History.moments(self) -> List<Moment> {
   times
 }
 
-// Everything that was ever scanned.
-pub fn History.items(self) -> List<Item> { Ledger.after(@scans).items() }
-
 // How many of these scans had happened once `time` was over.
 pub fn count_until(scans: [Scan], time: Moment) -> Size {
   claim result <= scans.size

@@ -10,7 +10,7 @@ pub type Ledger {
   pub readonly scans: List<Scan>,
   links: Map<Item, Link>,
   last_read: Map<Item, Size>,
-  dropped: Set<Item>,
+  dropped: Map<Item, Item>,
 }
   // The ledger says just what the scans say.
   claim every item: Item { @links.get(item)?.holder == recorded_holder(@scans, item) }
@@ -33,7 +33,7 @@ pub type Ledger {
 pub fn Ledger.new() -> Ledger {
   claim result.scans.is_empty()
 
-  Ledger { scans: [], links: Map(), last_read: Map(), dropped: Set() }
+  Ledger { scans: [], links: Map(), last_read: Map(), dropped: Map() }
 }
 
 pub fn Ledger.after(scans: [Scan]) -> Ledger {
@@ -49,7 +49,7 @@ pub fn Ledger.add(edit self, scan: Scan) {
 
   position = @scans.size
   if scan.action == :counted(0) {
-    for item in @contents(scan.item) { @dropped.add(item) }
+    for item in @contents(scan.item) { @dropped[item] = scan.item }
   }
 
   for item in scan.labels() { _ = @dropped.swap_remove(item) }
@@ -74,8 +74,9 @@ pub fn Ledger.holder(self, item: Item) -> Item? {
   @links.get(item)?.holder
 }
 
-// Whether the item's container was found empty, and the item hasn't been scanned since.
-pub fn Ledger.is_unaccounted_for(self, item: Item) -> Bool { @dropped.has(item) }
+// The container that was found empty when it should have held the item, unless the item has been
+// scanned since.
+pub fn Ledger.missed_from(self, item: Item) -> Item? { @dropped.get(item) }
 
 // What's directly inside a container.
 pub fn Ledger.contents(self, container: Item) -> List<Item> {

@@ -42,6 +42,6 @@ pub fn outline(ledger: Ledger) -> Map<Item, Entry> {
 }
 
 fn spot_of(ledger: Ledger, outermost: Item) -> Spot {
-  if ledger.is_unaccounted_for(outermost) { return :unaccounted }
+  if ledger.missed_from(outermost) is not none { return :unaccounted }
   if ledger.last_direct(outermost)?.scan.place is some(place) { :at(place) } else { :unplaced }
 }

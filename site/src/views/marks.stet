@@ -1,7 +1,9 @@
 // The small marks that mean the same thing everywhere on the page.
 import icons { Icon }
-import ../rules/items { Kind }
+import ../rules/items { Item, Kind }
 import ../rules/scans { Evidence }
+import ../viewing
+import ./words
 
 pub view KindIcon(kind: Kind) {
   match kind {
@@ -18,4 +20,16 @@ pub view EvidenceTag(evidence: Evidence) {
     :direct => <span class="tag direct">"Scanned"</span>
     :assumed(via) => <span class="tag assumed">"Assumed from {via.name}"</span>
   }
+}
+
+pub view TimeLink(time: Moment) {
+  <button class="link" title="Show this moment" on.click={viewing.go_to(time)}>
+    <time>{words.when(time)}</time>
+  </button>
+}
+
+pub view ItemLink(item: Item) {
+  <button class="link label" title="Show its trail" on.click={viewing.select(item)}>
+    {item.name}
+  </button>
 }

@@ -1,6 +1,8 @@
 // How times, places and scans are put into words.
 import time
 import ../desk
+import ../rules/items { Item }
+import ../rules/mismatches { Mismatch }
 import ../rules/scans { Scan }
 
 live spans_days =
@@ -41,5 +43,24 @@ pub fn event(scan: Scan) -> Text {
     :unpacked(container) => "{name} unpacked from {container.name}"
     :counted(0) => "{name} found empty"
     :counted(count) => "{name} counted with {count} inside"
+  }
+}
+
+// Gives "A", "A and B" or "A, B and C", and cuts a long list short.
+pub fn names(things: [Item]) -> Text {
+  all = things.map(item => item.name)
+  if all.size <= 1 { return all.join("") }
+  if all.size > 5 { return "{all[..4].join(", ")} and {all.size - 4} more" }
+  "{all[..all.size - 1].join(", ")} and {all[all.size - 1]}"
+}
+
+// Says what was expected in place of a scan that doesn't add up.
+pub fn expectation(mismatch: Mismatch) -> Text {
+  match mismatch {
+    :wrong_container(some(holder)) => "it should have been in {holder.name}"
+    :wrong_container(none) => "it shouldn't have been in anything"
+    :elsewhere(holder, there) => "it should have been in {holder.name}, last seen at {there}"
+    :miscount(0, _) => "it should have been empty"
+    :miscount(recorded, _) => "it should have held {recorded}"
   }
 }

@@ -1,0 +1,69 @@
+// Finds where each missing parcel parted company with what was supposed to be carrying it.
+import ./items { Item }
+import ./ledger { Ledger }
+import ./mismatches { Mismatch }
+import ./scans { Scan, Sighting }
+
+// The scan at which something should have turned up in its container, and didn't. It's certain if a
+// count came up short. Otherwise the container was only opened, and the thing may still be in it.
+pub data Absence { container: Item, noticed: Sighting, is_certain: Bool }
+
+// `item` is a missing parcel, or a container that went missing with it. If there's no absence, the
+// item is in no container, and its trail just ends at `last_sure`.
+pub data Parting { item: Item, last_sure: Sighting, absence: Absence? }
+
+pub data Clue { parting: Parting, parcels: List<Item> }
+
+// Groups the parcels that parted company together, with the largest group first. A parcel that was
+// never scanned is in none.
+pub fn clues(ledger: Ledger, mismatched: Map<Int, Mismatch>, missing: [Item]) -> List<Clue> {
+  var found = Map<Item, Clue>()
+  for parcel in missing {
+    parting = parting_of(ledger, mismatched, parcel) else continue
+    found.get_or_insert(parting.item, Clue { parting, parcels: [] }).parcels.push(parcel)
+  }
+
+  found.values().sorted_by(clue => -clue.parcels.size)
+}
+
+// Works outward from the parcel to the first container that's in doubt. A container that was only
+// opened gives way to one further out that was counted short.
+fn parting_of(ledger: Ledger, mismatched: Map<Int, Mismatch>, item: Item) -> Parting? {
+  own = try ledger.last_direct(item)
+  container = (ledger.holder(item) else ledger.missed_from(item))
+    else return Parting { item, last_sure: own, absence: none }
+
+  inner = watch_container(ledger.scans, mismatched, item, own, container)
+  if inner.is_certain() { return inner }
+  outer = try parting_of(ledger, mismatched, container)
+  if inner.absence is none or outer.is_certain() { outer } else { inner }
+}
+
+fn Parting.is_certain(self) -> Bool { @absence?.is_certain == true }
+
+// Follows what happened to a container after the scan that last read the item in it.
+fn watch_container(
+  scans: [Scan],
+  mismatched: Map<Int, Mismatch>,
+  item: Item,
+  own: Sighting,
+  container: Item,
+) -> Parting {
+  var parting = Parting { item, last_sure: own, absence: none }
+  for position in own.position + 1..scans.size {
+    scan = scans[position]
+    is_counted = scan.item == container and scan.action is :counted(_)
+    if not is_counted and scan.action != :unpacked(container) { continue }
+    here = Sighting { scan, position, evidence: :assumed(container) }
+    is_short = mismatched.get(position) is some(mismatch) and mismatch.is_shortage()
+    if is_counted and not is_short {
+      parting = Parting { item, last_sure: here, absence: none }
+    } else if not parting.is_certain() {
+      parting.absence = Absence { container, noticed: here, is_certain: is_short }
+    }
+
+    if scan.action == :counted(0) { break }
+  }
+
+  parting
+}
