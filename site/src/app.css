@@ -25,3 +25,5 @@ main > section { display: flex; flex-direction: column; min-height: 0 }
 .across { grid-column: 1 / -1 }
 
 .scrolls { flex: 1; min-height: 0; padding: 12px 16px; overflow: auto }
+
+.tabs { flex: none; margin: 0; padding-inline: 16px }

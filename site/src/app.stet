@@ -1,7 +1,10 @@
 // Last Seen Inside What: a page that tells real sightings of parcels from assumed ones.
 import widgets/dialog
+import widgets/tabs
 import widgets/toasts
 import ./desk
+import ./viewing { Panel }
+import ./views/trail { Trail }
 import ./views/clues { Clues }
 import ./views/missing { MissingPicker }
 import ./views/pasting { NoScans, ScanButtons, ScanEditor }
@@ -29,7 +32,28 @@ view Workspace() {
   <main>
     <div class="across"><Timeline/></div>
     <section class="panel"><Nesting/></section>
-    <section class="panel"><div class="scrolls"><Clues/></div></section>
+    <Evidence/>
     <section class="panel"><div class="scrolls"><MissingPicker/></div></section>
   </main>
+}
+
+view Evidence() {
+  <section class="panel">
+    <tabs.Tabs
+      id="evidence"
+      class="tabs"
+      aria-label="Evidence"
+      items={Panel.all}
+      selected={viewing.panel}
+      on.select={viewing.show_panel(value)}
+    >
+      view label(panel) { {panel.title} }
+    </tabs.Tabs>
+    <tabs.Panel id="evidence" class="scrolls" key={viewing.panel}>
+      match viewing.panel {
+        :clues => <Clues/>
+        :trail => <Trail/>
+      }
+    </tabs.Panel>
+  </section>
 }

@@ -33,3 +33,10 @@ pub fn open(other: Inquiry) { @saved.set(other) }
 pub fn change_log(text: Str) { @saved.change(it => it.log = text) }
 
 pub fn set_missing(labels: [Text]) { @saved.change(it => it.missing = Set.of(labels).keys()) }
+
+pub fn mark_missing(label: Str, is_missing: Bool) {
+  @saved.change(it => {
+    it.missing.retain(other => other != label)
+    if is_missing { it.missing.push(label) }
+  })
+}

@@ -8,9 +8,15 @@ import ./sample
 
 const playing_step = 800ms
 
+pub table Panel | title: Str {
+  clues         | "Clues"
+  trail         | "Trail"
+}
+
 var chosen_time = opening_time()
 pub var is_playing = false
 pub var selected: Item? = none
+pub var panel = Panel.clues
 
 pub live last_step = max(0, desk.moments.size - 1)
 
@@ -37,7 +43,7 @@ fn opening_time() -> Moment? {
 }
 
 pub fn start_over() {
-  (@chosen_time, @is_playing, @selected) = (opening_time(), false, none)
+  (@chosen_time, @is_playing, @selected, @panel) = (opening_time(), false, none, :clues)
 }
 
 pub fn go_to(time: Moment) {
@@ -47,7 +53,9 @@ pub fn go_to(time: Moment) {
 
 pub fn go_to_step(wanted: Int) { go_to(desk.moments.get(wanted) else return) }
 
-pub fn select(item: Item?) { @selected = item }
+pub fn select(item: Item) { (@selected, @panel) = (item, :trail) }
+
+pub fn show_panel(chosen: Panel) { @panel = chosen }
 
 pub fn play_or_pause() {
   if not @is_playing and @step == @last_step { go_to_step(0) }

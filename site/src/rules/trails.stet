@@ -26,3 +26,26 @@ pub fn trail(scans: [Scan], item: Item) -> List<Sighting> {
 
   sightings
 }
+
+// Sightings in a row that say the same thing. Each direct one is a stop by itself.
+pub data Stop { first: Sighting, last: Sighting, count: Int }
+
+pub fn stops(sightings: [Sighting]) -> List<Stop> {
+  var found = List<Stop>()
+  for sighting in sightings {
+    if edit found.last() is some(stop) and repeats(stop.last, sighting) {
+      stop.last = sighting
+      stop.count += 1
+    } else {
+      found.push(Stop { first: sighting, last: sighting, count: 1 })
+    }
+  }
+
+  found
+}
+
+fn repeats(earlier: Sighting, later: Sighting) -> Bool {
+  later.evidence != :direct
+    and later.evidence == earlier.evidence
+    and later.scan.place == earlier.scan.place
+}

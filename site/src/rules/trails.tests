@@ -34,3 +34,9 @@ test "a container inherits nothing from what's inside it" {
 test "a label that was never scanned has no trail" {
   expect trail_of("P2", "08:00 pack P1 BAG1") == []
 }
+
+test "assumed sightings at one place make one stop" {
+  text = "08:00 pack P1 BAG1 Leeds\n08:01 pack P2 BAG1 Leeds\n08:02 pack P3 BAG1 Leeds\n09:00 seen BAG1 York"
+  expect stops(trail(scans_in(text), named("P1"))).map(stop => stop.count) == [1, 2, 1]
+  expect stops(trail(scans_in(text), named("BAG1"))).size == 4
+}

@@ -98,7 +98,7 @@ pub view Nesting() {
     selected: viewing.selected?.name,
     open: @open_ids,
     selects_branches: true,
-    on.select: viewing.select(@by_label.get(value)?.item),
+    on.select: if @by_label.get(value) is some(entry) { viewing.select(entry.item) },
     on.open: keep_open(value),
   )
 

@@ -1,4 +1,4 @@
-.timeline { padding: 10px 16px }
+.timeline { padding: 8px 16px 6px }
 
 header { display: flex; align-items: center; gap: 14px }
 
@@ -8,4 +8,18 @@ header { display: flex; align-items: center; gap: 14px }
 .now { font: 700 1.5rem var(--labels); letter-spacing: -0.04em }
 .headline { flex: 1; min-width: 0; overflow: hidden; text-overflow: ellipsis; white-space: nowrap }
 
-input { width: 100% }
+/* The slider scrolls with the lanes, so that a scroll bar can't put them out of line. */
+.chart { --lane-title: 7.5rem; --thumb: 16px; max-height: min(13.5rem, 24dvh); overflow: hidden auto }
+
+.slider {
+  position: sticky;
+  top: 0;
+  z-index: 2;
+  display: grid;
+  grid-template-columns: var(--lane-title) minmax(0, 1fr);
+  align-items: center;
+  background: var(--sheet);
+}
+
+.slider small { color: var(--muted-foreground); line-height: 1.2 }
+.slider input { width: 100%; margin: 0 }

@@ -1,7 +1,8 @@
-// The controls that choose a moment.
+// The controls that choose a moment, above a chart of the missing parcels' trails.
 import icons { Icon }
 import ../desk
 import ../viewing
+import ./lanes { Lanes, Legend }
 import ./words
 
 pub view Timeline() {
@@ -9,7 +10,21 @@ pub view Timeline() {
     <header>
       <Transport/>
       <Headline/>
+      <Legend/>
     </header>
+    <div class="chart">
+      <Slider/>
+      <Lanes/>
+    </div>
+  </section>
+}
+
+view Slider() {
+  first = desk.moments.first() else return
+  last = desk.moments.last() else return
+
+  <div class="slider">
+    <small>"{words.when(first)} – {words.when(last)}"</small>
     <input
       type="range"
       aria-label="Moment"
@@ -19,7 +34,7 @@ pub view Timeline() {
       value={viewing.step}
       on.input={viewing.go_to_step(value)}
     />
-  </section>
+  </div>
 }
 
 view Transport() {

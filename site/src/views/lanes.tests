@@ -1,0 +1,37 @@
+import test_tabs { BrowserTab, css, open_tab }
+import ../helpers { open_with, time_shown }
+
+with test_tabs
+
+// Five moments, so each step is a quarter of the width.
+const log = """
+  07:00 seen VAN1 Hull
+  08:00 pack P1 VAN1 Leeds
+  09:00 seen VAN1 York
+  10:00 empty VAN1 Derby
+  11:00 seen VAN1 Hull
+  """
+
+fn style_of(tab: BrowserTab, part: Str) -> Text {
+  tab.attribute(css(".track {part}"), "style") else ""
+}
+
+test "a lane draws each sighting, and the stretch where the parcel parted company" {
+  tab = open_with(log, missing: ["P1"])
+  expect style_of(tab, ".dot.direct") == "left: 25%;"
+  expect style_of(tab, ".dot:not(.direct)") == "left: 50%;"
+  expect style_of(tab, ".gap") == "left: 25%; width: 50%;"
+  expect style_of(tab, ".playhead") == "left: 100%;"
+  expect tab.texts(css(".track .place")) == ["Leeds", "York"]
+}
+
+test "a click on a lane goes to that moment" {
+  tab = open_with(log, missing: ["P1"])
+  tab.click(css(".track"))
+  expect time_shown(tab) == "09:00"
+}
+
+test "parcels that traveled alike share a lane" {
+  tab = open_tab("/")
+  expect tab.texts(css(".lane button")) == ["P-105 +2", "P-103", "P-120"]
+}

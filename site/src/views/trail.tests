@@ -1,0 +1,34 @@
+import test_tabs { css, open_tab, role }
+import ../helpers { open_with, row_of }
+
+with test_tabs
+
+const log = """
+  08:00 pack P1 BAG1 Leeds
+  08:05 pack P2 BAG1 Leeds
+  08:06 pack P3 BAG1 Leeds
+  08:10 pack BAG1 VAN1
+  09:00 seen VAN1 York
+  """
+
+test "a trail sets the last real scan beside the last assumed one" {
+  tab = open_with(log, missing: ["P1"])
+  tab.click(row_of("P1"))
+  expect tab.texts(css(".summary :is(dt, dd)"))
+    == ["Last really scanned", "Leeds 08:00", "Last assumed", "York 09:00"]
+  expect tab.texts(css(".stops .where > *"))
+    == ["Leeds", "Scanned", "Leeds", "Assumed from BAG1", "York", "Assumed from VAN1"]
+  expect tab.texts(css(".stops .hint"))
+    == ["P1 packed into BAG1", "P2 packed into BAG1, and 2 more by 08:10", "VAN1 scanned"]
+  tab.click("Earlier")
+  expect tab.texts(css(".stops .later b")) == ["York"]
+}
+
+test "a parcel can be marked as missing from its trail, and as found again" {
+  tab = open_with(log, missing: ["P1"])
+  tab.click(row_of("P2"))
+  tab.click(role(:switch, "Missing"))
+  expect tab.texts(css(".entry.missing .label")) == ["P1", "P2"]
+  tab.click(role(:switch, "Missing"))
+  expect tab.texts(css(".entry.missing .label")) == ["P1"]
+}
