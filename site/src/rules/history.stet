@@ -5,10 +5,12 @@ import ./ledger { Ledger }
 import ./scans { Scan }
 
 pub type History { pub readonly scans: List<Scan> }
+  claim every scan in @scans { scan.is_real() }
 
 // Scans with the same time stay in the order that they were pasted in.
 pub fn History.of(pasted: [Scan]) -> History {
-  History { scans: with_places(without_repeats(pasted.sorted_by(scan => scan.time))) }
+  tidied = with_places(without_repeats(pasted.sorted_by(scan => scan.time)))
+  History { scans: tidied.filter(scan => scan.is_real()) }
 }
 
 // The different times at which something was scanned.

@@ -52,16 +52,20 @@ pub fn Ledger.add(edit self, scan: Scan) {
     for item in @contents(scan.item) { @dropped[item] = scan.item }
   }
 
-  for item in scan.labels() { _ = @dropped.swap_remove(item) }
   match scan.action {
-    :packed(holder) => @links[scan.item] = Link { holder, since: position }
+    :packed(holder) | :supposed(holder) => @links[scan.item] = Link { holder, since: position }
     :unpacked(_) => _ = @links.swap_remove(scan.item)
     :counted(0) => @links.retain((_, link) => link.holder != scan.item)
     :counted(_) | :seen => {}
   }
 
-  @last_read[scan.item] = position
-  if scan.container() is some(container) { @last_read[container] = position }
+  if scan.is_real() { @last_read[scan.item] = position }
+  _ = @dropped.swap_remove(scan.item)
+  if scan.container() is some(container) {
+    @last_read[container] = position
+    _ = @dropped.swap_remove(container)
+  }
+
   @scans.push(scan)
 }
 
@@ -77,6 +81,11 @@ pub fn Ledger.holder(self, item: Item) -> Item? {
 // The container that was found empty when it should have held the item, unless the item has been
 // scanned since.
 pub fn Ledger.missed_from(self, item: Item) -> Item? { @dropped.get(item) }
+
+// Whether it's only a theory that has the item in its container.
+pub fn Ledger.is_supposed(self, item: Item) -> Bool {
+  @links.get(item) is some(link) and not @scans[link.since].is_real()
+}
 
 // What's directly inside a container.
 pub fn Ledger.contents(self, container: Item) -> List<Item> {

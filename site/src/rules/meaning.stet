@@ -10,7 +10,7 @@ pub spec fn recorded_holder(scans: [Scan], item: Item) -> Item? {
   last = scans.last() else return none
   before = recorded_holder(scans[..scans.size - 1], item)
   match last.action {
-    :packed(container) if last.item == item => container
+    :packed(container) | :supposed(container) if last.item == item => container
     :unpacked(_) if last.item == item => none
     :counted(0) if before == last.item => none
     else => before
@@ -40,6 +40,7 @@ pub spec fn is_honest(sighting: Sighting, scans: [Scan], item: Item) -> Bool {
 // Whether the last of these scans read the item, or a container that it's recorded as inside.
 pub spec fn last_scan_reaches(scans: [Scan], item: Item) -> Bool {
   scan = scans.last() else return false
+  if not scan.is_real() { return false }
   scan.reads(item)
     or is_recorded_inside(scans, item, scan.item)
     or (scan.container() is some(container) and is_recorded_inside(scans, item, container))

@@ -25,9 +25,14 @@ pub fn Mismatch.is_shortage(self) -> Bool {
   self is :miscount(recorded, counted) and counted < recorded
 }
 
+// How many things would have to be somewhere else for the scan to add up.
+pub fn Mismatch.extent(self) -> Int {
+  if self is :miscount(recorded, counted) { (Int(recorded) - counted).abs() } else { 1 }
+}
+
 fn mismatch(ledger: Ledger, scan: Scan) -> Mismatch? {
   // The scans may begin partway through a journey, so nothing is expected of a new label.
-  if ledger.last_direct(scan.item) is none { return none }
+  if not scan.is_real() or ledger.last_direct(scan.item) is none { return none }
   if scan.container() is some(container) and ledger.containers_around(scan.item).has(container) {
     return none
   }

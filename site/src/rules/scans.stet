@@ -7,6 +7,8 @@ pub type Action =
   | unpacked(from: Item)
   // Someone counted the things directly inside a container. A count of 0 says that it's empty.
   | counted(Size)
+  // A theory's stand-in for a packing scan. No label was read, so it's a sighting of nothing.
+  | supposed(into: Item)
 
 pub data Scan {
   line: Int,
@@ -21,10 +23,12 @@ pub data Scan {
 pub fn makes_sense(item: Item, action: Action) -> Bool {
   match action {
     :seen => true
-    :packed(container) | :unpacked(container) => item.fits_in(container)
+    :packed(container) | :unpacked(container) | :supposed(container) => item.fits_in(container)
     :counted(_) => item.kind != :parcel
   }
 }
+
+pub fn Scan.is_real(self) -> Bool { @action is not :supposed(_) }
 
 // The second label that's read when something is packed or unpacked.
 pub fn Scan.container(self) -> Item? {
@@ -35,10 +39,13 @@ pub fn Scan.container(self) -> Item? {
 }
 
 // Whether the scanner read this item's own label.
-pub fn Scan.reads(self, item: Item) -> Bool { @item == item or @container() == item }
+pub fn Scan.reads(self, item: Item) -> Bool {
+  @is_real() and (@item == item or @container() == item)
+}
 
 // The labels that were read.
 pub fn Scan.labels(self) -> List<Item> {
+  if not @is_real() { return [] }
   if @container() is some(container) { [@item, container] } else { [@item] }
 }
 

@@ -24,12 +24,7 @@ view LaneRow(lane: Lane) {
       {first.name}
       if lane.parcels.size > 1 { <small>" +{lane.parcels.size - 1}"</small> }
     </button>
-    <div
-      class="track"
-      role="img"
-      aria-label="The trail of {words.names(lane.parcels)}"
-      on.click={go_to_share(event.x / event.width)}
-    >
+    <div class="track" role="presentation" on.click={go_to_share(event.x / event.width)}>
       <Drawing track={lane.track}/>
       <i class="playhead" style.left="{percent(viewing.step)}%"></i>
     </div>

@@ -41,6 +41,7 @@ pub fn event(scan: Scan) -> Text {
     :seen => "{name} scanned"
     :packed(container) => "{name} packed into {container.name}"
     :unpacked(container) => "{name} unpacked from {container.name}"
+    :supposed(container) => "{name} supposed to be in {container.name}"
     :counted(0) => "{name} found empty"
     :counted(count) => "{name} counted with {count} inside"
   }

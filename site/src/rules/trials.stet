@@ -1,0 +1,169 @@
+// Tests a theory, by playing the later scans with it and without it and seeing which add up.
+import ./history { History }
+import ./items { Item }
+import ./ledger { Ledger }
+import ./mismatches { Mismatch }
+import ./scans { Scan }
+import ./theories { Theory }
+
+pub type Bearing = supports | neutral | against
+
+pub type Point =
+  // The scan didn't add up, and the theory makes it better.
+  | explains(Mismatch)
+  // The item wasn't in its recorded container, which any theory that moves it would explain.
+  | fits_absence
+  | clashes(Mismatch)
+  // Everything else came out of the theory's container, and the item didn't.
+  | not_scanned_out
+  // The item itself was packed or unpacked, so the theory says nothing of what came after.
+  | ends
+
+pub data Finding { scan: Scan, point: Point }
+
+pub data Trial {
+  theory: Theory,
+  // Where the item and the container were at the theory's moment, if those places differ.
+  apart: (Text, Text)?,
+  findings: List<Finding>,
+  // The scan that says where the container took the item, unless the theory has ended.
+  destination: Scan?,
+  // The first chance that the item had to get into the container, if that's another moment.
+  first_chance: Moment?,
+}
+
+pub type Verdict = supported | mixed | possible | contradicted
+
+pub table Point.bearing(self) -> Bearing {
+  :explains(_)                    => :supports
+  :fits_absence or :ends          => :neutral
+  :clashes(_) or :not_scanned_out => :against
+}
+
+table weigh(has_support: Bool, has_objection: Bool) -> Verdict {
+  true  | false => :supported
+  true  | true  => :mixed
+  false | false => :possible
+  false | true  => :contradicted
+}
+
+pub fn Trial.verdict(self) -> Verdict {
+  weigh(@has(:supports), @has(:against) or @apart is not none)
+}
+
+fn Trial.has(self, bearing: Bearing) -> Bool { @findings.any(it => it.point.bearing() == bearing) }
+
+pub fn try_theory(theory: Theory, record: History) -> Trial {
+  start = theory.position_in(record)
+  supposed = theory.applied_to(record)
+  places = places_of(Ledger.after(record.scans[..start]), theory)
+  var findings = compare(theory, record.scans, supposed, start)
+  has_ended = record.scans[start..].any(scan => moves(scan, theory.item))
+  if not has_ended {
+    add_openings(edit findings, theory.item, record.scans, supposed, start)
+  }
+
+  chance = first_chance(theory, record.scans, start)
+  Trial {
+    theory,
+    apart: if places is some((here, there)) and here != there { places } else { none },
+    findings: findings.sorted_by(it => it.scan.time),
+    destination: if has_ended { none } else { destination(theory, supposed, start) },
+    first_chance: if chance == theory.from { none } else { chance },
+  }
+}
+
+fn moves(scan: Scan, item: Item) -> Bool { scan.item == item and scan.container() is not none }
+
+fn compare(theory: Theory, real: [Scan], supposed: [Scan], start: Size) -> List<Finding> {
+  (on_record, in_theory) = (mismatches.mismatches(real), mismatches.mismatches(supposed))
+  var findings = List<Finding>(), has_ended = false
+  for position in start..real.size {
+    scan = real[position]
+    is_end = not has_ended and moves(scan, theory.item)
+    has_ended = has_ended or is_end
+
+    // The theory's stand-in puts each later scan one position further on.
+    if difference(on_record.get(position), in_theory.get(position + 1)) is some(point) {
+      findings.push(Finding { scan, point })
+    } else if is_end {
+      findings.push(Finding { scan, point: :ends })
+    }
+  }
+
+  findings
+}
+
+// A scan that fits neither the record nor the theory, each for its own reason, counts against.
+fn difference(on_record: Mismatch?, in_theory: Mismatch?) -> Point? {
+  if on_record == in_theory { return none }
+  if on_record is some(mismatch) and (in_theory?.extent() else 0) < mismatch.extent() {
+    return if mismatch.is_shortage() { :fits_absence } else { :explains(mismatch) }
+  }
+
+  :clashes(try in_theory)
+}
+
+// Where nobody counts, the only sign of an absence is that everything else was unpacked.
+fn add_openings(
+  edit findings: List<Finding>,
+  item: Item,
+  real: [Scan],
+  supposed: [Scan],
+  start: Size,
+) {
+  if not findings.any(it => it.point == :fits_absence)
+      and left_behind(item, real, start) is some(scan) {
+    findings.push(Finding { scan, point: :fits_absence })
+  }
+
+  if left_behind(item, supposed, start) is some(scan) {
+    findings.push(Finding { scan, point: :not_scanned_out })
+  }
+}
+
+// The first unpacking from `start` on that left the item alone in its container.
+fn left_behind(item: Item, scans: [Scan], start: Size) -> Scan? {
+  var ledger = Ledger.after(scans[..start])
+  for scan in scans[start..] {
+    ledger.add(scan)
+    if scan.action is :unpacked(container)
+        and ledger.holder(item) == container
+        and ledger.contents(container).size == 1 {
+      return scan
+    }
+  }
+
+  none
+}
+
+fn destination(theory: Theory, supposed: [Scan], start: Size) -> Scan? {
+  later = supposed[start..]
+  emptied = later.first_where(scan => scan.item == theory.container and scan.action == :counted(0))
+  if emptied is some(scan) { return scan }
+  Ledger.after(supposed).last_sighting(theory.container)?.scan
+}
+
+// Where the item and the container were last seen, if both are known.
+fn places_of(ledger: Ledger, theory: Theory) -> (Text, Text)? {
+  (
+    try ledger.last_sighting(theory.item)?.scan.place,
+    try ledger.last_sighting(theory.container)?.scan.place,
+  )
+}
+
+// The first moment, since the item was last packed, at which it and the container were at one
+// place.
+fn first_chance(theory: Theory, real: [Scan], start: Size) -> Moment? {
+  packed =
+    real[..start].find_last_where(scan => scan.item == theory.item and scan.action is :packed(_))
+  var ledger = Ledger()
+  for position, scan in real {
+    ledger.add(scan)
+    is_last_of_moment = real.get(position + 1)?.time != scan.time
+    if position < (packed else 0) or not is_last_of_moment { continue }
+    if places_of(ledger, theory) is some((here, there)) and here == there { return scan.time }
+  }
+
+  none
+}

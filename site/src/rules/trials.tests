@@ -1,0 +1,99 @@
+import time
+import ./examples { Step, label_for, named, scans_from, scans_in }
+
+// Two bags are packed at Leeds. BAG1 goes to Hull, and BAG2 to York.
+const morning = """
+  08:00 pack P1 BAG1 Leeds
+  08:00 pack P2 BAG1 Leeds
+  08:05 pack P3 BAG2 Leeds
+  09:00 seen BAG1 Hull
+  09:00 seen BAG2 York
+
+  """
+
+fn at(clock: Str) -> Moment {
+  time.parse("1970-01-01T{clock}:00Z") else panic("that's a time")
+}
+
+// Supposes that P1 was in BAG2.
+fn trial_after(lines: Str, from: Str = "08:05") -> Trial {
+  try_theory(
+    Theory { item: named("P1"), container: named("BAG2"), from: at(from) },
+    History.of(scans_in(morning + lines)),
+  )
+}
+
+fn outcome(lines: Str) -> (Verdict, List<Bearing>) {
+  trial = trial_after(lines)
+  (trial.verdict(), trial.findings.map(it => it.point.bearing()))
+}
+
+test "with no scan either way, a theory is possible, and leads where its bag went" {
+  expect outcome("") == (:possible, [])
+  expect trial_after("").destination?.place == "York"
+}
+
+test "a later scan of the parcel supports a theory that has it there" {
+  expect outcome(each("10:00 seen P1 York", "10:00 unpack P1 BAG2", "10:00 pack P1 VAN1 York"))
+    == (:supported, [:supports])
+}
+
+test "a later scan of the parcel anywhere else contradicts it" {
+  line = each(
+    "10:00 seen P1 Hull",
+    "10:00 seen P1 Derby",
+    "10:00 unpack P1 BAG1",
+    "10:00 unpack P1 BAG3",
+  )
+  expect outcome(line) == (:contradicted, [:against])
+}
+
+test "one too many in the new bag is support, but one too few in the old bag isn't" {
+  expect outcome("10:00 count BAG2 2") == (:supported, [:supports])
+  expect outcome("10:00 count BAG1 1") == (:possible, [:neutral])
+}
+
+test "a count that matches the record is against it" {
+  expect outcome(each("10:00 count BAG1 2", "10:00 count BAG2 1", "10:00 empty BAG2"))
+    == (:contradicted, [:against])
+}
+
+test "a bag that's unpacked without the parcel is a sign that it wasn't there" {
+  expect outcome("10:00 unpack P2 BAG1") == (:possible, [:neutral])
+  expect outcome("10:00 unpack P3 BAG2") == (:contradicted, [:against])
+}
+
+test "a theory leads no further than where its bag was emptied" {
+  trial = trial_after("10:00 count BAG2 2\n10:10 empty BAG2 York\n11:00 seen BAG2 Derby")
+  expect trial.verdict() == :mixed and trial.destination?.place == "York"
+}
+
+test "a theory ends when the parcel is next handled" {
+  trial = trial_after("08:30 pack P1 BAG3 Leeds")
+  expect trial.findings.map(it => it.point) == [:ends] and trial.destination is none
+}
+
+test "a parcel can't get into a bag in another town, and an earlier chance is offered" {
+  trial = trial_after("", from: "09:00")
+  expect trial.apart == some(("Hull", "York")) and trial.verdict() == :contradicted
+  expect trial.first_chance == at("08:05") and trial_after("").first_chance is none
+}
+
+test "a theory is only judged by real scans that come after it" (
+  steps: List<Step>,
+  item: u8,
+  container: u8,
+  minute: u8,
+) {
+  if not label_for(item).fits_in(label_for(container)) { return }
+  record = History.of(scans_from(steps))
+  theory = Theory {
+    item: label_for(item),
+    container: label_for(container),
+    from: at("00:00") + 1m * (minute % 8),
+  }
+
+  for finding in try_theory(theory, record).findings {
+    expect record.scans.has(finding.scan) and finding.scan.time > theory.from
+  }
+}
