@@ -4,6 +4,7 @@ import widgets/tabs
 import widgets/toasts
 import ./desk
 import ./viewing { Panel }
+import ./views/trials { Trials }
 import ./views/trail { Trail }
 import ./views/clues { Clues }
 import ./views/missing { MissingPicker }
@@ -47,12 +48,16 @@ view Evidence() {
       selected={viewing.panel}
       on.select={viewing.show_panel(value)}
     >
-      view label(panel) { {panel.title} }
+      view label(panel) {
+        {panel.title}
+        if panel == :theories and not desk.theories.is_empty() { " ({desk.theories.size})" }
+      }
     </tabs.Tabs>
     <tabs.Panel id="evidence" class="scrolls" key={viewing.panel}>
       match viewing.panel {
         :clues => <Clues/>
         :trail => <Trail/>
+        :theories => <Trials/>
       }
     </tabs.Panel>
   </section>

@@ -8,6 +8,8 @@ import ./rules/mismatches
 import ./rules/partings
 import ./rules/reading
 import ./rules/sharing
+import ./rules/theories { Theory }
+import ./rules/trials
 import ./sample
 
 live saved = storage.slot("inquiry", sample.inquiry())
@@ -28,6 +30,10 @@ pub live clues = partings.clues(@at_end, @mismatched, @missing)
 pub live never_scanned = @missing.filter(parcel => @at_end.last_direct(parcel) is none)
 pub live shared = sharing.shared_containers(@cargoes, @missing)
 
+// This is a live value of its own, so that the trials aren't run again at every save.
+pub live theories = @saved.value.theories.filter(theory => theory.applies_to(@record))
+pub live tried = @theories.map(theory => trials.try_theory(theory, @record))
+
 pub fn open(other: Inquiry) { @saved.set(other) }
 
 pub fn change_log(text: Str) { @saved.change(it => it.log = text) }
@@ -40,3 +46,7 @@ pub fn mark_missing(label: Str, is_missing: Bool) {
     if is_missing { it.missing.push(label) }
   })
 }
+
+pub fn suppose(theory: Theory) { @saved.change(it => it.suppose(theory)) }
+
+pub fn forget(theory: Theory) { @saved.change(it => it.forget(theory)) }

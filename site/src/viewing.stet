@@ -1,9 +1,10 @@
-// What the clerk is looking at: which moment, and which item. None of it is saved.
+// What the clerk is looking at: which moment, which item and which theory. None of it is saved.
 import ./desk
 import ./rules/history
 import ./rules/items { Item }
 import ./rules/ledger { Ledger }
 import ./rules/outline
+import ./rules/theories { Theory }
 import ./sample
 
 const playing_step = 800ms
@@ -11,12 +12,14 @@ const playing_step = 800ms
 pub table Panel | title: Str {
   clues         | "Clues"
   trail         | "Trail"
+  theories      | "Theories"
 }
 
 var chosen_time = opening_time()
 pub var is_playing = false
 pub var selected: Item? = none
 pub var panel = Panel.clues
+var chosen_theory: Theory? = none
 
 pub live last_step = max(0, desk.moments.size - 1)
 
@@ -29,13 +32,22 @@ pub live step = if @chosen_time is some(time) {
 
 pub live now = desk.moments.get(@step)
 
+// The theory that the outline shows in place of the record.
+pub live theory = desk.theories.first_where(it => it == @chosen_theory)
+
+pub live scans = if @theory is some(shown) {
+  shown.applied_to(desk.record)
+} else {
+  desk.record.scans
+}
+
 live scans_so_far = if @now is some(time) {
-  desk.record.scans[..history.count_until(desk.record.scans, time)].list()
+  @scans[..history.count_until(@scans, time)].list()
 } else {
   []
 }
 
-pub live scans_now = @scans_so_far.filter(scan => scan.time == @now)
+pub live scans_now = @scans_so_far.filter(scan => scan.time == @now and scan.is_real())
 pub live entries = outline.outline(Ledger.after(@scans_so_far))
 
 fn opening_time() -> Moment? {
@@ -43,7 +55,8 @@ fn opening_time() -> Moment? {
 }
 
 pub fn start_over() {
-  (@chosen_time, @is_playing, @selected, @panel) = (opening_time(), false, none, :clues)
+  (@chosen_time, @is_playing) = (opening_time(), false)
+  (@selected, @panel, @chosen_theory) = (none, :clues, none)
 }
 
 pub fn go_to(time: Moment) {
@@ -56,6 +69,13 @@ pub fn go_to_step(wanted: Int) { go_to(desk.moments.get(wanted) else return) }
 pub fn select(item: Item) { (@selected, @panel) = (item, :trail) }
 
 pub fn show_panel(chosen: Panel) { @panel = chosen }
+
+pub fn show_record() { @chosen_theory = none }
+
+pub fn show_theory(shown: Theory) {
+  (@chosen_theory, @selected, @panel) = (shown, shown.item, :theories)
+  go_to(if @now is some(time) and time > shown.from { time } else { shown.from })
+}
 
 pub fn play_or_pause() {
   if not @is_playing and @step == @last_step { go_to_step(0) }

@@ -2,6 +2,7 @@
 import ./items { Item }
 import ./partings { Clue }
 import ./scans { Scan, Sighting }
+import ./theories { Theory }
 import ./trails
 
 pub data Dot { step: Int, is_direct: Bool }
@@ -35,6 +36,13 @@ pub fn lanes(scans: [Scan], moments: [Moment], clues: [Clue]) -> List<Lane> {
   }
 
   found
+}
+
+pub fn supposed_lane(theory: Theory, supposed: [Scan], moments: [Moment]) -> Lane {
+  Lane {
+    parcels: [theory.item],
+    track: track_of(trails.trail(supposed, theory.item), moments, none),
+  }
 }
 
 fn step_of(moments: [Moment], sighting: Sighting) -> Int {

@@ -15,6 +15,8 @@ pub data Entry {
   holder: Item?,
   spot: Spot,
   sighting: Sighting,
+  // A theory has moved it, or a container around it.
+  is_supposed: Bool,
   // The parcels inside it, at any depth.
   parcels: List<Item> = [],
 }
@@ -29,6 +31,7 @@ pub fn outline(ledger: Ledger) -> Map<Item, Entry> {
       holder: ledger.holder(item),
       spot: spot_of(ledger, around.last() else item),
       sighting: ledger.last_sighting(item) else panic("every item in a ledger has been scanned"),
+      is_supposed: ([item] + around).any(it => ledger.is_supposed(it)),
     }
 
     if item.kind == :parcel {

@@ -1,6 +1,8 @@
 .lane { display: grid; grid-template-columns: var(--lane-title) minmax(0, 1fr); align-items: center }
 .lane button { display: block; overflow: hidden; color: var(--missing); text-align: start; text-overflow: ellipsis }
-.lane small { color: var(--muted-foreground) }
+.lane.supposed { --assumed: var(--theory) }
+.supposed :is(button, small) { color: var(--theory) }
+.lane small { font: 0.8rem var(--font-sans); color: var(--muted-foreground) }
 
 .track { position: relative; height: 42px; margin-inline: calc(var(--thumb) / 2); cursor: pointer }
 .track > * { position: absolute; top: 50%; pointer-events: none }

@@ -5,6 +5,7 @@ import ../viewing
 import ./words
 
 live all_lanes = lanes.lanes(desk.record.scans, desk.moments, desk.clues)
+live theory_lane = viewing.theory.map(it => lanes.supposed_lane(it, viewing.scans, desk.moments))
 
 fn percent(steps: Int) -> F64 { F64(steps) * 100.0 / F64(max(1, viewing.last_step)) }
 
@@ -13,15 +14,17 @@ fn go_to_share(share: F64) {
 }
 
 pub view Lanes() {
+  if @theory_lane is some(lane) { <LaneRow lane={lane} is_supposed/> }
   for index, lane in @all_lanes key index { <LaneRow lane={lane}/> }
 }
 
-view LaneRow(lane: Lane) {
+view LaneRow(lane: Lane, is_supposed: Bool = false) {
   first = lane.parcels.first() else return
 
-  <div class="lane">
+  <div class="lane" class.supposed={is_supposed}>
     <button class="plain label" title={words.names(lane.parcels)} on.click={viewing.select(first)}>
       {first.name}
+      if is_supposed { <small>" in theory"</small> }
       if lane.parcels.size > 1 { <small>" +{lane.parcels.size - 1}"</small> }
     </button>
     <div class="track" role="presentation" on.click={go_to_share(event.x / event.width)}>

@@ -14,3 +14,6 @@
 .pips { display: flex; align-items: center; gap: 2px; color: var(--muted-foreground); font-size: 0.75rem }
 .pips i { width: 7px; height: 7px; border-radius: 2px; background: light-dark(#c4ab82, #8a7858) }
 .pips i.missing { background: var(--missing) }
+
+.entry.supposed { color: var(--theory) }
+.flag.theory { padding: 0 6px; border-radius: 4px; background: var(--theory); color: var(--sheet); white-space: nowrap }

@@ -1,12 +1,15 @@
 // The outline of places, containers and parcels at the moment that's shown.
 import icons { Icon }
 import extra/tree_view
+import extra/tree_view/movable
 import extra/viewers/trees
+import widgets/toasts
 import ../desk
 import ../rules/items { Item }
 import ../rules/outline { Entry, Spot }
 import ../viewing
 import ./marks { EvidenceTag, KindIcon }
+import ./supposing
 import ./words
 
 // A closed container shows a mark for each of its parcels, up to this many.
@@ -87,6 +90,13 @@ fn item_node(entry: Entry) -> Node {
   }
 }
 
+fn drop(move: movable.Move) {
+  item = @by_label.get(move.id)?.item else return toasts.show("A place can't be moved.")
+  container = @by_label.get(move.parent else "")?.item
+    else return toasts.show("To test a theory, drop {item.name} onto a container.")
+  supposing.suppose(copy item, copy container)
+}
+
 pub view Nesting() {
   live content = trees.from_records(
     @nodes,
@@ -102,11 +112,15 @@ pub view Nesting() {
     on.open: keep_open(value),
   )
 
-  <tree_view.Rows tree={@tree} label="Containers and parcels" class="nesting">
-    view row(it) {
-      <tree_view.TreeRow tree={@tree} row={it}><RowText row={it}/></tree_view.TreeRow>
-    }
-  </tree_view.Rows>
+  <supposing.Banner/>
+  <movable.Movable
+    tree={@tree}
+    label="Containers and parcels"
+    class="nesting"
+    on.move={drop(value)}
+  >
+    view text(row) { <RowText row={row}/> }
+  </movable.Movable>
 }
 
 view RowText(row: tree_view.Row) {
@@ -128,15 +142,19 @@ view ItemRow(entry: Entry, is_closed: Bool) {
     class="entry"
     class.missing={is_missing(entry.item)}
     class.fresh={@scan.time == viewing.now and entry.sighting.evidence == :direct}
+    class.supposed={entry.is_supposed}
     data-label={entry.item.name}
   >
     <KindIcon kind={entry.item.kind}/>
     <b class="label">{entry.item.name}</b>
     if is_missing(entry.item) { <span class="flag">"missing"</span> }
+    if entry.is_supposed { <span class="flag theory">"in theory"</span> }
     if is_closed { <Pips parcels={entry.parcels}/> }
     <span class="seen">
       if @scan.place is some(place) and entry.spot != :at(place) {
         <span class="elsewhere">{words.place(@scan)}</span>
+      } else if @scan.is_place_guessed {
+        <span class="elsewhere">"place guessed"</span>
       }
       <EvidenceTag evidence={entry.sighting.evidence}/>
       <time>{words.when(@scan.time)}</time>

@@ -6,6 +6,7 @@ import ../rules/scans { Sighting }
 import ../rules/trails { Stop }
 import ../viewing
 import ./marks { EvidenceTag, KindIcon, TimeLink }
+import ./supposing
 import ./words
 
 pub view Trail() {
@@ -41,6 +42,7 @@ view ItemTrail(item: Item) {
     </header>
     if @sightings.is_empty() { <p class="hint">"No scan mentions it."</p> }
     <Summary sightings={@sightings}/>
+    <supposing.ContainerPicker item={item} key={item.name}/>
     <ol class="bare stops">
       for stop in @stops key stop.first.position row_height 52 { <StopRow stop={stop}/> }
     </ol>

@@ -1,0 +1,117 @@
+import json
+import test_tabs { BrowserTab, css, open_tab, role }
+import ../helpers { open_with, outline_of, row_of, seen }
+import ../rules/inquiry { Inquiry }
+
+with test_tabs
+
+const log = """
+  08:00 pack P1 BAG1 Leeds
+  08:00 pack P2 BAG2 Leeds
+  09:00 seen BAG1 Hull
+  09:00 seen BAG2 York
+  10:00 count BAG2 2 York
+  """
+
+fn open_at_leeds() -> BrowserTab {
+  tab = open_with(log, missing: ["P1"])
+  tab.type("Moment", "0")
+  tab
+}
+
+fn saved(tab: BrowserTab) -> Inquiry { json.decode<Inquiry>(tab.stored(:local, "inquiry") else "") }
+
+fn verdicts(tab: BrowserTab) -> List<Text> { tab.texts(css(".trial :is(h4, .verdict)")) }
+
+test "dragging a parcel into another bag tests that against the later scans" {
+  tab = open_at_leeds()
+  tab.drag(row_of("P1"), row_of("BAG2"))
+  expect verdicts(tab) == ["P1 in BAG2", "Supported"]
+  expect tab.texts(css(".findings p"))
+    == ["10:00 BAG2 counted with 2 inside at York. P1 would explain one too many."]
+  expect tab.texts(css(".destination b")) == ["York"]
+  tab.click("Later")
+  expect outline_of(tab) == "York .BAG2 ..P1 ..P2 Hull .BAG1"
+  expect seen(tab, "P1") == "Assumed from BAG2 09:00"
+  expect tab.texts(css(".entry.supposed .label")) == ["P1"]
+  expect tab.texts(css(".lane.supposed .place")) == ["Leeds", "York"]
+}
+
+test "a theory leaves the scans alone, and is kept until it's discarded" {
+  tab = open_at_leeds()
+  tab.drag(row_of("P1"), row_of("BAG2"))
+  expect saved(tab).log == log
+  tab.click("Back to the scans")
+  expect outline_of(tab) == "Leeds .BAG1 ..P1 .BAG2"
+  tab.reload()
+  tab.click("Theories (1)")
+  tab.click("Show P1 in BAG2 in the outline")
+  expect outline_of(tab) == "York .BAG2 ..P1 ..P2 Hull .BAG1"
+  tab.click("Discard P1 in BAG2")
+  expect outline_of(tab) == "Hull .BAG1 ..P1 York .BAG2"
+  expect saved(tab) == Inquiry { log, missing: ["P1"] }
+}
+
+test "a theory that's made too late can be moved to the first chance" {
+  tab = open_tab("/")
+  tab.resize(1440, 1000)
+  tab.drag(row_of("P-103"), row_of("BAG-14"))
+  expect verdicts(tab) == ["P-103 in BAG-14", "Mixed evidence"]
+  expect tab.is_visible(
+    "At that moment P-103 was last placed at Bristol depot, and BAG-14 at Newcastle depot."
+  )
+  tab.click("Test from 06:12")
+  expect verdicts(tab) == ["P-103 in BAG-14", "Supported"]
+  tab.drag(row_of("P-103"), row_of("BAG-13"))
+  expect verdicts(tab) == ["P-103 in BAG-13", "Doesn't fit", "P-103 in BAG-14", "Supported"]
+}
+
+test "dragging it back shows the scans again, and the same theory isn't listed twice" {
+  tab = open_at_leeds()
+  tab.drag(row_of("P1"), row_of("BAG2"))
+  tab.drag(row_of("P1"), row_of("BAG1"))
+  expect tab.is_visible("That's where the scans have P1.") and tab.count(css(".supposed")) == 0
+  tab.drag(row_of("P1"), row_of("BAG2"))
+  expect verdicts(tab) == ["P1 in BAG2", "Supported"]
+}
+
+test "a drop that makes no sense is explained, and makes no theory" {
+  tab = open_at_leeds()
+  tab.drag(row_of("BAG1"), row_of("BAG2"))
+  expect tab.is_visible("A bag doesn't go inside a bag.")
+  tab.drag(row_of("P1"), css(".spot"))
+  expect tab.is_visible("To test a theory, drop P1 onto a container.")
+  expect saved(tab).theories == [] and outline_of(tab) == "Leeds .BAG1 ..P1 .BAG2"
+}
+
+test "Escape calls off a drag" {
+  tab = open_at_leeds()
+  tab.hover(row_of("P1"))
+  tab.pointer_down()
+  tab.hover(row_of("BAG2"))
+  tab.press("escape")
+  tab.pointer_up()
+  expect saved(tab).theories == []
+}
+
+test "a theory can be made without dragging" {
+  tab = open_at_leeds()
+  tab.click(row_of("P1"))
+  tab.type("Suppose it was in", "bag")
+  expect tab.texts(role(:option)) == ["BAG2"]
+  tab.press("enter")
+  expect verdicts(tab) == ["P1 in BAG2", "Supported"]
+}
+
+test "a theory is judged again when the scans change, and goes if its bag does" {
+  tab = open_at_leeds()
+  tab.drag(row_of("P1"), row_of("BAG2"))
+  tab.click("Edit scans")
+  tab.type("Scans", log.replace("BAG2 2", "BAG2 1"))
+  tab.click("Save")
+  expect verdicts(tab) == ["P1 in BAG2", "Doesn't fit"]
+  tab.click("Edit scans")
+  tab.type("Scans", "08:00 pack P1 BAG1 Leeds")
+  tab.click("Save")
+  expect verdicts(tab) == [] and outline_of(tab) == "Leeds .BAG1 ..P1"
+}
