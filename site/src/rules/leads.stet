@@ -1,0 +1,96 @@
+// Turns clues and theories into leads, each of which is one reason to look for one parcel
+// somewhere.
+import ./items { Item }
+import ./ledger { Ledger }
+import ./partings { Clue, Parting }
+import ./scans { Scan }
+import ./trails
+import ./trials { Trial, Verdict }
+
+// The points are a rule of thumb for putting places in order, and aren't probabilities.
+pub table Why      | points: Int {
+  supported_theory | 20
+  mixed_theory     | 8
+  trail_ends       | 8
+  last_together    | 5
+  possible_theory  | 4
+  may_be_inside    | 4
+  first_missed     | 3
+  own_last_scan    | 2
+  passed_through   | 1
+}
+
+// `item` is the parcel or a container around it, and `scan` gives the place.
+pub data Reason { why: Why, item: Item, container: Item? = none, scan: Scan }
+
+pub data Lead { parcel: Item, reason: Reason }
+
+pub fn Lead.place(self) -> Text { @reason.scan.place else "Place not recorded" }
+
+pub fn from_clue(ledger: Ledger, clue: Clue) -> List<Lead> {
+  reasons = reasons_for(ledger, clue.parting)
+  var found = List<Lead>()
+  for parcel in clue.parcels {
+    for reason in reasons { found.push(Lead { parcel, reason }) }
+
+    // The parcel may never have gone into the container that went missing.
+    if parcel != clue.parting.item and ledger.last_direct(parcel) is some(own) {
+      found.push(Lead {
+        parcel,
+        reason: Reason { why: :own_last_scan, item: parcel, scan: own.scan },
+      })
+    }
+  }
+
+  found
+}
+
+fn reasons_for(ledger: Ledger, parting: Parting) -> List<Reason> {
+  (item, sure) = (parting.item, parting.last_sure)
+  absence = parting.absence else return [Reason { why: :trail_ends, item, scan: sure.scan }]
+  together = Reason { why: :last_together, item, container: absence.container, scan: sure.scan }
+  var reasons: List<Reason> = [
+    together,
+    Reason { ..together, why: :first_missed, scan: absence.noticed.scan },
+  ]
+  if not absence.is_certain and ledger.last_sighting(item) is some(last) {
+    reasons.push(Reason { ..together, why: :may_be_inside, scan: last.scan })
+  }
+
+  for stop in trails.stops(trails.trail(ledger.scans, item)) {
+    if sure.position < stop.last.position and stop.first.position < absence.noticed.position {
+      reasons.push(Reason { ..together, why: :passed_through, scan: stop.first.scan })
+    }
+  }
+
+  reasons
+}
+
+table why_for(verdict: Verdict) -> Why? {
+  :supported    => :supported_theory
+  :mixed        => :mixed_theory
+  :possible     => :possible_theory
+  :contradicted => none
+}
+
+// A theory about a container is a lead for each missing parcel that's recorded inside it.
+pub fn from_trial(ledger: Ledger, trial: Trial, missing: [Item]) -> List<Lead> {
+  claim if trial.verdict() == :contradicted { result.is_empty() }
+
+  why = why_for(trial.verdict()) else return []
+  scan = trial.destination else return []
+  item = trial.theory.item
+  reason = Reason { why, item, container: trial.theory.container, scan }
+  moved = missing.filter(parcel => parcel == item or ledger.containers_around(parcel).has(item))
+  moved.map(parcel => Lead { parcel, reason })
+}
+
+// Keeps a parcel's best lead at each place, so that a place doesn't rise just by scanning often.
+pub fn strongest(all: [Lead]) -> List<Lead> {
+  var best = Map<(Text, Item), Lead>()
+  for lead in all.sorted_by(it => -it.reason.why.points) {
+    _ = best.get_or_insert((lead.place(), lead.parcel), lead)
+  }
+
+  best.values()
+}

@@ -1,0 +1,60 @@
+import ./examples { Step, named, scans_from, scans_in }
+import ./history { History }
+import ./mismatches
+import ./theories { Theory }
+
+fn leads_for_p1(scans: [Scan]) -> List<Lead> {
+  ledger = Ledger.after(scans)
+  clues = partings.clues(ledger, mismatches.mismatches(scans), [named("P1")])
+  strongest(clues.flat_map(clue => from_clue(ledger, clue)))
+}
+
+fn described(found: [Lead]) -> List<Text> {
+  found.map(lead => "{lead.place()} {lead.reason.why.name}")
+}
+
+fn leads_after(lines: Str) -> List<Text> {
+  start = "07:00 pack P1 BAG1 Ripon\n08:00 pack BAG1 VAN1 Leeds\n08:00 pack P2 VAN1 Leeds\n09:00 seen VAN1 York\n"
+  described(leads_for_p1(scans_in(start + lines)))
+}
+
+test "if nothing was opened, look where the trail ends" {
+  expect leads_after("") == ["York trail_ends", "Ripon own_last_scan"]
+}
+
+test "if the bag was certainly gone, look along the way, and no further" {
+  expect leads_after("10:00 count VAN1 1 Hull\n11:00 seen VAN1 Derby")
+    == ["Leeds last_together", "Hull first_missed", "Ripon own_last_scan", "York passed_through"]
+}
+
+test "if it was only left behind, look in the van too" {
+  expect leads_after("10:00 unpack P2 VAN1 Hull\n11:00 seen VAN1 Derby") == [
+    "Leeds last_together",
+    "Derby may_be_inside",
+    "Hull first_missed",
+    "Ripon own_last_scan",
+    "York passed_through",
+  ]
+}
+
+test "a theory about a bag leads to its missing parcels alone" {
+  record = History.of(
+    scans_in(
+      "08:00 pack P1 BAG1 Leeds\n08:00 pack P2 BAG1\n08:00 seen VAN1 Leeds\n09:00 seen VAN1 York"
+    )
+  )
+  trial = trials.try_theory(
+    Theory { item: named("BAG1"), container: named("VAN1"), from: record.scans[0].time },
+    record,
+  )
+  found = from_trial(Ledger.after(record.scans), trial, [named("P1"), named("P9")])
+  expect found.map(lead => lead.parcel.name) == ["P1"]
+    and described(found) == ["York possible_theory"]
+}
+
+test "a missing parcel that was ever scanned has somewhere to be looked for" (steps: List<Step>) {
+  scans = scans_from(steps)
+  found = leads_for_p1(scans)
+  expect found.is_empty() == not scans.any(scan => scan.reads(named("P1")))
+  expect Set.of(found.map(lead => lead.place())).size == found.size
+}
