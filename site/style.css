@@ -12,7 +12,6 @@
   --sheet: light-dark(#fffdf9, #1e2226);
   --rule: light-dark(#ded6c7, #363c42);
   --labels: ui-monospace, "SF Mono", "Cascadia Mono", Menlo, Consolas, "DejaVu Sans Mono", monospace;
-  --secondary: light-dark(#e9e2d3, #30363b);
   --font-size: 14px;
   --radius: 8px;
 }

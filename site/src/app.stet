@@ -5,6 +5,7 @@ import widgets/toasts
 import ./desk
 import ./viewing { Panel }
 import ./views/trials { Trials }
+import ./views/places { Places }
 import ./views/trail { Trail }
 import ./views/clues { Clues }
 import ./views/missing { MissingPicker }
@@ -34,7 +35,7 @@ view Workspace() {
     <div class="across"><Timeline/></div>
     <section class="panel"><Nesting/></section>
     <Evidence/>
-    <section class="panel"><div class="scrolls"><MissingPicker/></div></section>
+    <section class="panel"><div class="scrolls"><MissingPicker/><Places/></div></section>
   </main>
 }
 

@@ -3,10 +3,12 @@ import storage
 import ./rules/history { History }
 import ./rules/inquiry { Inquiry }
 import ./rules/items { Item }
+import ./rules/leads
 import ./rules/ledger { Ledger }
 import ./rules/mismatches
 import ./rules/partings
 import ./rules/reading
+import ./rules/search
 import ./rules/sharing
 import ./rules/theories { Theory }
 import ./rules/trials
@@ -30,9 +32,14 @@ pub live clues = partings.clues(@at_end, @mismatched, @missing)
 pub live never_scanned = @missing.filter(parcel => @at_end.last_direct(parcel) is none)
 pub live shared = sharing.shared_containers(@cargoes, @missing)
 
-// This is a live value of its own, so that the trials aren't run again at every save.
 pub live theories = @saved.value.theories.filter(theory => theory.applies_to(@record))
 pub live tried = @theories.map(theory => trials.try_theory(theory, @record))
+
+live clue_leads = @clues.flat_map(clue => leads.from_clue(@at_end, clue))
+live theory_leads = @tried.flat_map(trial => leads.from_trial(@at_end, trial, @missing))
+
+pub live places =
+  search.places_to_search(leads.strongest(@clue_leads + @theory_leads), @saved.value.searched)
 
 pub fn open(other: Inquiry) { @saved.set(other) }
 
@@ -41,10 +48,16 @@ pub fn change_log(text: Str) { @saved.change(it => it.log = text) }
 pub fn set_missing(labels: [Text]) { @saved.change(it => it.missing = Set.of(labels).keys()) }
 
 pub fn mark_missing(label: Str, is_missing: Bool) {
-  @saved.change(it => {
-    it.missing.retain(other => other != label)
-    if is_missing { it.missing.push(label) }
-  })
+  @saved.change(it => set_listed(edit it.missing, label, is_missing))
+}
+
+pub fn mark_searched(place: Str, is_searched: Bool) {
+  @saved.change(it => set_listed(edit it.searched, place, is_searched))
+}
+
+fn set_listed(edit names: List<Text>, name: Str, is_listed: Bool) {
+  names.retain(other => other != name)
+  if is_listed { names.push(name) }
 }
 
 pub fn suppose(theory: Theory) { @saved.change(it => it.suppose(theory)) }

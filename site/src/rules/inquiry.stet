@@ -9,6 +9,8 @@ pub data Inquiry {
   missing: List<Text> = [],
   // The newest is first.
   theories: List<Theory> = [],
+  // The places that have been ticked off.
+  searched: List<Text> = [],
 }
 
 pub Inquiry is Json

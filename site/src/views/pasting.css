@@ -1,4 +1,5 @@
 .buttons { display: flex; flex-wrap: wrap; align-items: center; gap: 8px }
+.buttons button:not(.primary, .ghost) { background: var(--sheet); box-shadow: inset 0 0 0 1px var(--rule) }
 .skipped { color: var(--assumed) }
 
 main.empty { align-content: center; justify-content: center }

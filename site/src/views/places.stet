@@ -1,0 +1,122 @@
+// The result of the inquiry: where to search, best first, and why.
+import icons { Icon }
+import widgets/toasts
+import ../desk
+import ../rules/items { Item }
+import ../rules/leads { Reason }
+import ../rules/search { Place }
+import ./words
+
+// The parcels that are sought at one place for the same reason.
+data Errand { reason: Reason, parcels: List<Item> }
+
+fn errands(place: Place) -> List<Errand> {
+  var found = List<Errand>()
+  for lead in place.leads {
+    if edit found.first_where(it => it.reason == lead.reason) is some(errand) {
+      errand.parcels.push(lead.parcel)
+    } else {
+      found.push(Errand { reason: lead.reason, parcels: [lead.parcel] })
+    }
+  }
+
+  found
+}
+
+fn explain(errand: Errand) -> Text {
+  reason = errand.reason
+  item = if errand.parcels == [reason.item] { "it" } else { reason.item.name }
+  container = reason.container?.name else ""
+  when = words.when(reason.scan.time)
+  sentence = match reason.why {
+    :supported_theory => "look in {container}, on a theory that later scans support."
+    :mixed_theory => "look in {container}, on a theory with mixed evidence."
+    :possible_theory => "look in {container}, on a theory that nothing rules out."
+    :trail_ends if item == "it" => "it was last scanned here at {when}, outside any container."
+    :trail_ends => "look in {item}, last scanned here at {when}."
+    :last_together => "{item} was last known to be with {container} here, at {when}."
+    :may_be_inside => "{item} may still be in {container}, assumed here at {when}."
+    :first_missed => "{item} should have come out of {container} here, at {when}."
+    :own_last_scan => "last really scanned here, at {when}."
+    :passed_through => "{item} is assumed to have passed through at {when}."
+  }
+
+  if reason.scan.is_place_guessed { "{sentence} The place is a guess." } else { sentence }
+}
+
+fn as_text(all: [Place]) -> Text {
+  var text = "Places to search\n"
+  for index, place in all {
+    text.add("\n{index + 1}. {place.name}{if place.is_searched { " (searched)" } else { "" }}\n")
+    for errand in errands(place) {
+      text.add("   {errand.parcels.map(parcel => parcel.name).join(", ")}: {explain(errand)}\n")
+    }
+  }
+
+  text
+}
+
+action copy_list() {
+  skip if running
+
+  if await Clipboard.write(as_text(desk.places)) {
+    toasts.show("Copied the list.", kind: :success)
+  } else {
+    toasts.show("This browser wouldn't copy it.", kind: :error)
+  }
+}
+
+pub view Places() {
+  live most_points = desk.places.map(place => place.points).max() else 1
+
+  <header>
+    <h2>"Where to search"</h2>
+    <button class="small ghost" disabled={desk.places.is_empty()} on.click={copy_list()}>
+      <Icon name={icons.clipboard_list}/>
+      "Copy the list"
+    </button>
+  </header>
+  if desk.places.is_empty() {
+    <p class="hint">
+      "Add a missing parcel that appears in the scans, and the places to look for it are listed here."
+    </p>
+  }
+  <ol class="bare places">
+    for index, place in desk.places key place.name {
+      <PlaceRow place={place} rank={index + 1} percent={place.points * 100 / @most_points}/>
+    }
+  </ol>
+}
+
+view PlaceRow(place: Place, rank: Int, percent: Int) {
+  <li class="place" class.searched={place.is_searched}>
+    <span class="rank">{rank}</span>
+    <h4>{place.name}</h4>
+    <label>
+      <input
+        type="checkbox"
+        aria-label="Searched {place.name}"
+        checked={place.is_searched}
+        on.change={desk.mark_searched(place.name, checked)}
+      />
+      "Searched"
+    </label>
+    if not place.is_searched {
+      <span
+        class="strength"
+        role="img"
+        aria-label="{place.points} points"
+        title="{place.points} points"
+      >
+        <i style.width="{percent}%"></i>
+      </span>
+      <ul class="bare">
+        for index, errand in errands(place) key index {
+          <li data-why={errand.reason.why.name}>
+            <b>"{words.names(errand.parcels)}: "</b>{explain(errand)}
+          </li>
+        }
+      </ul>
+    }
+  </li>
+}

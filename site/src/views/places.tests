@@ -1,0 +1,74 @@
+import test_tabs { BrowserTab, css, open_tab }
+import ../helpers { open_with, row_of }
+
+with test_tabs
+
+fn ranking(tab: BrowserTab) -> List<Text> { tab.texts(css(".places h4")) }
+
+fn strength(tab: BrowserTab, rank: Int) -> Text {
+  tab.name_of(css(".places > li:nth-child({rank}) .strength"))
+}
+
+test "the sample's places are in the order worked out by hand" {
+  tab = open_tab("/")
+  expect ranking(tab) == [
+    "Derby cross-dock", "Leeds hub", "Bristol depot", "Worcester yard", "Exeter garage",
+    "Sheffield gate",
+  ]
+
+  // Derby has 3 × 5 + 2 × 1, Leeds has 2 × 5 + 3 × 2, and Bristol has 5 × 3.
+  expect List.filled_by(6, index => strength(tab, index + 1))
+    == ["17 points", "16 points", "15 points", "5 points", "4 points", "2 points"]
+  expect tab.attribute(css(".places > li:nth-child(4) i"), "style") == "width: 29%;"
+  expect tab.texts(css(".places > li:first-child li")) == [
+    "P-105, P-106 and P-107: BAG-12 was last known to be with CAGE-3 here, at 09:58.",
+    "P-103: it is assumed to have passed through at 09:30.",
+    "P-120: it is assumed to have passed through at 09:30.",
+  ]
+}
+
+test "a supported theory goes to the top, and a contradicted one adds nothing" {
+  tab = open_tab("/")
+  tab.resize(1440, 1100)
+  before = ranking(tab)
+  tab.click(css(".parting button", text: "06:12"))
+  tab.drag(row_of("P-103"), row_of("BAG-13"))
+  expect ranking(tab) == before
+  tab.drag(row_of("P-103"), row_of("BAG-14"))
+  expect ranking(tab) == ["Newcastle depot"] + before
+  expect tab.is_visible("P-103: look in BAG-14, on a theory that later scans support.")
+  tab.click("Discard P-103 in BAG-14")
+  expect ranking(tab) == before
+}
+
+const log = "08:00 pack P1 VAN1 Leeds\n09:00 seen VAN1 York\n09:10 empty VAN1"
+
+test "a place that's been searched drops to the end, and stays there after a reload" {
+  tab = open_with(log, missing: ["P1"])
+  expect ranking(tab) == ["Leeds", "York"]
+  tab.click("Searched Leeds")
+  tab.reload()
+  expect ranking(tab) == ["York", "Leeds"]
+  tab.click("Searched Leeds")
+  expect ranking(tab) == ["Leeds", "York"]
+}
+
+test "the list can be copied for whoever does the searching" {
+  tab = open_with(log, missing: ["P1"])
+  tab.click("Copy the list")
+  expect tab.copied() == """
+    Places to search
+
+    1. Leeds
+       P1: it was last known to be with VAN1 here, at 08:00.
+
+    2. York
+       P1: it should have come out of VAN1 here, at 09:10. The place is a guess.
+
+    """
+}
+
+test "with nothing missing there's nowhere to search" {
+  tab = open_with(log)
+  expect ranking(tab) == [] and tab.is_disabled("Copy the list")
+}
