@@ -6,6 +6,7 @@ import ./desk
 import ./viewing { Panel }
 import ./views/trials { Trials }
 import ./views/places { Places }
+import ./views/scan_table { ScanTable }
 import ./views/trail { Trail }
 import ./views/clues { Clues }
 import ./views/missing { MissingPicker }
@@ -59,6 +60,7 @@ view Evidence() {
         :clues => <Clues/>
         :trail => <Trail/>
         :theories => <Trials/>
+        :scans => <ScanTable/>
       }
     </tabs.Panel>
   </section>
