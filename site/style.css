@@ -22,16 +22,16 @@ time { font-variant-numeric: tabular-nums; white-space: nowrap }
 
 .panel {
   min-width: 0;
+  overflow: clip;
   background: var(--sheet);
   border: 1px solid var(--rule);
   border-radius: 12px;
 }
 
-.label { font: 600 0.93em var(--labels); white-space: nowrap }
+.label { font-family: var(--labels); font-weight: 600; white-space: nowrap }
 
 .tag {
   padding: 1px 8px;
-  border: 1px solid transparent;
   border-radius: 99px;
   font-size: 0.78rem;
   font-weight: 600;
@@ -40,7 +40,7 @@ time { font-variant-numeric: tabular-nums; white-space: nowrap }
 }
 
 .tag.direct { background: var(--direct); color: var(--sheet) }
-.tag.assumed { border: 1px dashed; color: var(--assumed); font-weight: 500 }
+.tag.assumed { padding-inline: 0; color: var(--assumed); font-style: italic; font-weight: 500 }
 
 .panel h3 {
   margin: 0;

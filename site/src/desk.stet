@@ -23,6 +23,7 @@ pub live pasted = reading.read_scans(@log)
 pub live record = History.of(@pasted.scans)
 pub live moments = @record.moments()
 pub live missing = @saved.value.missing.map(name => Item { kind: :parcel, name })
+live missing_set = Set.of(@missing)
 
 live at_end = Ledger.after(@record.scans)
 live cargoes = sharing.cargoes(@record.scans)
@@ -41,14 +42,16 @@ live theory_leads = @tried.flat_map(trial => leads.from_trial(@at_end, trial, @m
 pub live places =
   search.places_to_search(leads.strongest(@clue_leads + @theory_leads), @saved.value.searched)
 
+pub fn is_missing(item: Item) -> Bool { @missing_set.has(item) }
+
 pub fn open(other: Inquiry) { @saved.set(other) }
 
 pub fn change_log(text: Str) { @saved.change(it => it.log = text) }
 
 pub fn set_missing(labels: [Text]) { @saved.change(it => it.missing = Set.of(labels).keys()) }
 
-pub fn mark_missing(label: Str, is_missing: Bool) {
-  @saved.change(it => set_listed(edit it.missing, label, is_missing))
+pub fn mark_missing(label: Str, is_lost: Bool) {
+  @saved.change(it => set_listed(edit it.missing, label, is_lost))
 }
 
 pub fn mark_searched(place: Str, is_searched: Bool) {

@@ -5,15 +5,10 @@ import extra/tree_view/movable
 import extra/viewers/trees
 import widgets/toasts
 import ../desk
-import ../rules/items { Item }
 import ../rules/outline { Entry, Spot }
 import ../viewing
-import ./marks { EvidenceTag, KindIcon }
+import ./rows { ItemRow, Wall }
 import ./supposing
-import ./words
-
-// A closed container shows a mark for each of its parcels, up to this many.
-const most_pips = 12
 
 // One row of the tree. A label never has a space in it, so it can't clash with a place's id.
 data Node { id: Text, label: Text, parent: Text?, is_branch: Bool, starts_open: Bool }
@@ -23,11 +18,10 @@ var opened_by_hand = Map<Text, Bool>()
 
 live by_label = Map.of(viewing.entries.values(), entry => (entry.item.name, entry))
 live nodes = spots().map(spot_node) + viewing.entries.values().map(entry => item_node(entry))
+live last_child = Map.of(@nodes, node => (node.parent else "", node.id))
 live open_ids = @nodes.filter(node => is_open(node)).map(node => node.id)
 
-fn is_missing(item: Item) -> Bool { desk.missing.has(item) }
-
-fn missing_in(entry: Entry) -> Int { entry.parcels.count(parcel => is_missing(parcel)) }
+fn missing_in(entry: Entry) -> Int { entry.parcels.count(parcel => desk.is_missing(parcel)) }
 
 fn is_open(node: Node) -> Bool {
   node.is_branch and (@opened_by_hand.get(node.id) else node.starts_open)
@@ -45,7 +39,7 @@ fn keep_open(ids: [Text]) {
 // The spots that are supposed to have a missing parcel come first.
 fn spots() -> List<Spot> {
   entries = viewing.entries.values()
-  wanted = entries.filter(entry => is_missing(entry.item)).map(entry => entry.spot)
+  wanted = entries.filter(entry => desk.is_missing(entry.item)).map(entry => entry.spot)
   var all = List<Spot>()
   for entry in entries {
     if not all.has(entry.spot) { all.push(entry.spot) }
@@ -90,6 +84,24 @@ fn item_node(entry: Entry) -> Node {
   }
 }
 
+// The tree is a flat list of rows, so each row draws its own slice of every box that it's in.
+fn walls(entry: Entry, row: tree_view.Row) -> List<Wall> {
+  var found = List<Wall>(), inner = entry, depth: Int = row.depth
+  var is_bottom = row.is_open != true or not @last_child.has(row.id)
+  if entry.item.kind != :parcel {
+    found.push(Wall { depth, evidence: entry.sighting.evidence, is_top: true, is_bottom })
+  }
+
+  while inner.holder is some(holder) {
+    is_bottom = is_bottom and @last_child.get(holder.name) == inner.item.name
+    inner = @by_label.get(holder.name) else break
+    depth -= 1
+    found.push(Wall { depth, evidence: inner.sighting.evidence, is_top: false, is_bottom })
+  }
+
+  found
+}
+
 fn drop(move: movable.Move) {
   item = @by_label.get(move.id)?.item else return toasts.show("A place can't be moved.")
   container = @by_label.get(move.parent else "")?.item
@@ -125,7 +137,7 @@ pub view Nesting() {
 
 view RowText(row: tree_view.Row) {
   if @by_label.get(row.id) is some(entry) {
-    <ItemRow entry={entry} is_closed={row.is_open == false}/>
+    <ItemRow entry={entry} is_closed={row.is_open == false} walls={walls(entry, row)}/>
   } else {
     is_lost = row.id == spot_id(:unaccounted)
     <span class="spot" class.lost={is_lost}>
@@ -133,42 +145,4 @@ view RowText(row: tree_view.Row) {
       {row.label}
     </span>
   }
-}
-
-view ItemRow(entry: Entry, is_closed: Bool) {
-  live scan = entry.sighting.scan
-
-  <span
-    class="entry"
-    class.missing={is_missing(entry.item)}
-    class.fresh={@scan.time == viewing.now and entry.sighting.evidence == :direct}
-    class.supposed={entry.is_supposed}
-    data-label={entry.item.name}
-  >
-    <KindIcon kind={entry.item.kind}/>
-    <b class="label">{entry.item.name}</b>
-    if is_missing(entry.item) { <span class="flag">"missing"</span> }
-    if entry.is_supposed { <span class="flag theory">"in theory"</span> }
-    if is_closed { <Pips parcels={entry.parcels}/> }
-    <span class="seen">
-      if @scan.place is some(place) and entry.spot != :at(place) {
-        <span class="elsewhere">{words.place(@scan)}</span>
-      } else if @scan.is_place_guessed {
-        <span class="elsewhere">"place guessed"</span>
-      }
-      <EvidenceTag evidence={entry.sighting.evidence}/>
-      <time>{words.when(@scan.time)}</time>
-    </span>
-  </span>
-}
-
-view Pips(parcels: [Item]) {
-  live shown = parcels.sorted_by(parcel => not is_missing(parcel))
-
-  <span class="pips" role="img" aria-label={parcels.size.with_noun("parcel", "parcels")}>
-    for parcel in @shown[..min(most_pips, @shown.size)] key parcel.name {
-      <i class.missing={is_missing(parcel)}></i>
-    }
-    if parcels.size > most_pips { "+{parcels.size - most_pips}" }
-  </span>
 }

@@ -42,3 +42,14 @@ test "a bag with nothing missing starts closed, and stays open once it's opened"
   tab.type("Moment", "2")
   expect outline_of(tab) == "York .VAN1 ..BAG1 ...P1"
 }
+
+test "a box encloses just what's in its container, and is dashed if that's assumed" {
+  tab = open_with(
+    "08:00 pack P1 BAG1\n08:00 pack P2 BAG1\n08:10 pack BAG1 VAN1\n08:10 pack P3 VAN1\n09:00 seen VAN1 York",
+    missing: ["P1"],
+  )
+  expect tab.texts(css(".entry:has(.wall.assumed) .label")) == ["BAG1", "P1", "P2"]
+  expect tab.texts(css(".entry:has(.wall.assumed.bottom) .label")) == ["P2"]
+  expect tab.texts(css(".entry:has(.wall.depth-1.top) .label")) == ["VAN1"]
+  expect tab.texts(css(".entry:has(.wall.depth-1.bottom) .label")) == ["P3"]
+}

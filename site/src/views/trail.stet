@@ -33,7 +33,7 @@ view ItemTrail(item: Item) {
           <input
             type="checkbox"
             role="switch"
-            checked={desk.missing.has(item)}
+            checked={desk.is_missing(item)}
             on.change={desk.mark_missing(item.name, checked)}
           />
           "Missing"
