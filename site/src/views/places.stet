@@ -3,42 +3,41 @@ import icons { Icon }
 import widgets/toasts
 import ../desk
 import ../rules/items { Item }
-import ../rules/leads { Reason }
+import ../rules/leads { Lead, Why }
 import ../rules/search { Place }
 import ./words
 
 // The parcels that are sought at one place for the same reason.
-data Errand { reason: Reason, parcels: List<Item> }
+data Errand { why: Why, sentence: Text, parcels: List<Item> = [] }
 
 fn errands(place: Place) -> List<Errand> {
-  var found = List<Errand>()
+  var found = Map<Text, Errand>()
   for lead in place.leads {
-    if edit found.first_where(it => it.reason == lead.reason) is some(errand) {
-      errand.parcels.push(lead.parcel)
-    } else {
-      found.push(Errand { reason: lead.reason, parcels: [lead.parcel] })
-    }
+    sentence = explain(lead)
+    found.get_or_insert(sentence, Errand { why: lead.reason.why, sentence }).parcels
+      .push(lead.parcel)
   }
 
-  found
+  found.values()
 }
 
-fn explain(errand: Errand) -> Text {
-  reason = errand.reason
-  item = if errand.parcels == [reason.item] { "it" } else { reason.item.name }
+// This follows the parcel's label, so it only names what was lost if that's a whole container.
+fn explain(lead: Lead) -> Text {
+  reason = lead.reason
+  subject = if reason.item == lead.parcel { "" } else { "{reason.item.name} " }
   container = reason.container?.name else ""
   when = words.when(reason.scan.time)
   sentence = match reason.why {
     :supported_theory => "look in {container}, on a theory that later scans support."
     :mixed_theory => "look in {container}, on a theory with mixed evidence."
     :possible_theory => "look in {container}, on a theory that nothing rules out."
-    :trail_ends if item == "it" => "it was last scanned here at {when}, outside any container."
-    :trail_ends => "look in {item}, last scanned here at {when}."
-    :last_together => "{item} was last known to be with {container} here, at {when}."
-    :may_be_inside => "{item} may still be in {container}, assumed here at {when}."
-    :first_missed => "{item} should have come out of {container} here, at {when}."
+    :trail_ends if subject == "" => "last scanned here at {when}, outside any container."
+    :trail_ends => "look in {reason.item.name}, last scanned here at {when}."
+    :last_together => "{subject}last known to be in {container} here, at {when}."
+    :may_be_inside => "{subject}may still be in {container}, assumed here at {when}."
+    :first_missed => "{subject}didn't turn up in {container} at {when}."
     :own_last_scan => "last really scanned here, at {when}."
-    :passed_through => "{item} is assumed to have passed through at {when}."
+    :passed_through => "assumed to have passed through at {when}."
   }
 
   if reason.scan.is_place_guessed { "{sentence} The place is a guess." } else { sentence }
@@ -49,7 +48,7 @@ fn as_text(all: [Place]) -> Text {
   for index, place in all {
     text.add("\n{index + 1}. {place.name}{if place.is_searched { " (searched)" } else { "" }}\n")
     for errand in errands(place) {
-      text.add("   {errand.parcels.map(parcel => parcel.name).join(", ")}: {explain(errand)}\n")
+      text.add("   {errand.parcels.map(parcel => parcel.name).join(", ")}: {errand.sentence}\n")
     }
   }
 
@@ -112,8 +111,8 @@ view PlaceRow(place: Place, rank: Int, percent: Int) {
       </span>
       <ul class="bare">
         for index, errand in errands(place) key index {
-          <li data-why={errand.reason.why.name}>
-            <b>"{words.names(errand.parcels)}: "</b>{explain(errand)}
+          <li data-why={errand.why.name}>
+            <b>"{words.names(errand.parcels)}: "</b>{errand.sentence}
           </li>
         }
       </ul>

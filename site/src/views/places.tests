@@ -21,9 +21,8 @@ test "the sample's places are in the order worked out by hand" {
     == ["17 points", "16 points", "15 points", "5 points", "4 points", "2 points"]
   expect tab.attribute(css(".places > li:nth-child(4) i"), "style") == "width: 29%;"
   expect tab.texts(css(".places > li:first-child li")) == [
-    "P-105, P-106 and P-107: BAG-12 was last known to be with CAGE-3 here, at 09:58.",
-    "P-103: it is assumed to have passed through at 09:30.",
-    "P-120: it is assumed to have passed through at 09:30.",
+    "P-105, P-106 and P-107: BAG-12 last known to be in CAGE-3 here, at 09:58.",
+    "P-103 and P-120: assumed to have passed through at 09:30.",
   ]
 }
 
@@ -60,10 +59,10 @@ test "the list can be copied for whoever does the searching" {
     Places to search
 
     1. Leeds
-       P1: it was last known to be with VAN1 here, at 08:00.
+       P1: last known to be in VAN1 here, at 08:00.
 
     2. York
-       P1: it should have come out of VAN1 here, at 09:10. The place is a guess.
+       P1: didn't turn up in VAN1 at 09:10. The place is a guess.
 
     """
 }
