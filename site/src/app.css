@@ -27,3 +27,16 @@ main > section { display: flex; flex-direction: column; min-height: 0 }
 .scrolls { flex: 1; min-height: 0; padding: 12px 16px; overflow: auto }
 
 .tabs { flex: none; margin: 0; padding-inline: 16px }
+
+/* On a smaller screen the panels wrap, and the page itself scrolls. */
+@media (max-width: 1100px) {
+  .app { height: auto; min-height: 100dvh }
+  main { grid-template: auto / repeat(2, minmax(0, 1fr)) }
+  main > section { height: min(38rem, 75dvh) }
+  main > .result { grid-column: 1 / -1; height: auto }
+}
+
+@media (max-width: 760px) {
+  .app { padding: 10px 8px }
+  main { grid-template-columns: minmax(0, 1fr) }
+}

@@ -34,9 +34,11 @@ view Page() {
 view Workspace() {
   <main>
     <div class="across"><Timeline/></div>
-    <section class="panel"><Nesting/></section>
+    <section class="panel" aria-label="Outline"><Nesting/></section>
     <Evidence/>
-    <section class="panel"><div class="scrolls"><MissingPicker/><Places/></div></section>
+    <section class="panel result" aria-label="Where to search">
+      <div class="scrolls"><MissingPicker/><Places/></div>
+    </section>
   </main>
 }
 

@@ -13,7 +13,7 @@ pub table Panel | title: Str {
   clues         | "Clues"
   trail         | "Trail"
   theories      | "Theories"
-  scans | "All scans"
+  scans         | "All scans"
 }
 
 var chosen_time = opening_time()

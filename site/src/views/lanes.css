@@ -1,4 +1,5 @@
 .lane { display: grid; grid-template-columns: var(--lane-title) minmax(0, 1fr); align-items: center }
+.lane + .lane { border-top: 1px solid color-mix(in srgb, var(--rule) 55%, transparent) }
 .lane button { display: block; overflow: hidden; color: var(--missing); text-align: start; text-overflow: ellipsis }
 .lane.supposed { --assumed: var(--theory) }
 .supposed :is(button, small) { color: var(--theory) }
@@ -22,10 +23,10 @@
 
 .track .gap { translate: 0 -50% }
 
-.track .playhead { top: 0; height: 100%; border-inline-start: 2px solid var(--primary); translate: -1px }
+.track .playhead { top: 0; height: 100%; width: 16px; background: color-mix(in srgb, var(--primary-text) 16%, transparent); translate: -50% }
 
 .track .place {
-  top: 1px;
+  top: 2px;
   overflow: hidden;
   color: var(--muted-foreground);
   font-size: 11px;
@@ -35,9 +36,15 @@
   translate: -4px;
 }
 
-.track .below { top: 28px }
+.track .below { top: 27px }
 .track .at-edge { min-width: max-content; translate: calc(4px - 100%) }
 
 .legend { display: flex; flex-wrap: wrap; gap: 0 14px; color: var(--muted-foreground); font-size: 0.85rem }
 .legend li { display: flex; align-items: center; gap: 6px }
 .legend .gap { width: 22px }
+
+/* A phone has no room for names along a lane, and the trail gives them. */
+@media (max-width: 760px) {
+  .track { height: 26px }
+  .track .place, .lane.supposed small { display: none }
+}

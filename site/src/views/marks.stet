@@ -18,7 +18,9 @@ pub view KindIcon(kind: Kind) {
 pub view EvidenceTag(evidence: Evidence) {
   match evidence {
     :direct => <span class="tag direct">"Scanned"</span>
-    :assumed(via) => <span class="tag assumed">"Assumed from {via.name}"</span>
+    :assumed(via) => <span class="tag assumed">
+      "Assumed" <span class="via">" from {via.name}"</span>
+    </span>
   }
 }
 

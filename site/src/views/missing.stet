@@ -32,7 +32,7 @@ pub view MissingPicker() {
     <h3>"Missing parcels"</h3>
     <combobox.MultiSelect
       aria-label="Missing parcels"
-      placeholder="Type or paste labels"
+      placeholder="Add labels"
       allows_custom
       chosen={desk.missing.map(parcel => option(parcel.name))}
       options={@matches[..min(most_suggestions, @matches.size)].map(item => option(item.name))}

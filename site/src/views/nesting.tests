@@ -53,3 +53,10 @@ test "a box encloses just what's in its container, and is dashed if that's assum
   expect tab.texts(css(".entry:has(.wall.depth-1.top) .label")) == ["VAN1"]
   expect tab.texts(css(".entry:has(.wall.depth-1.bottom) .label")) == ["P3"]
 }
+
+test "a real scan says so if it wasn't at the place that it's listed under" {
+  tab = open_with("08:00 seen BAG1 Leeds\n08:10 pack P1 BAG1\n09:00 seen P1 York", missing: ["P1"])
+  expect outline_of(tab) == "Leeds .BAG1 ..P1"
+  expect seen(tab, "P1") == "York Scanned 09:00"
+    and seen(tab, "BAG1") == "place guessed Scanned 08:10"
+}

@@ -1,5 +1,5 @@
-.entry { display: flex; flex: 1; align-items: center; gap: 6px; min-width: 0; padding-inline-end: 14px }
-.entry .label { min-width: 3.5em; overflow: hidden; text-overflow: ellipsis }
+.entry { display: flex; flex: 1; align-items: center; gap: 6px; min-width: 0; padding-inline-end: 14px; white-space: nowrap }
+.entry .label { flex: none; max-width: 55%; overflow: hidden; text-overflow: ellipsis }
 .entry.missing { color: var(--missing) }
 .entry.supposed { color: var(--theory) }
 
@@ -36,10 +36,16 @@
 .flag { font-size: 0.78rem }
 .flag.theory { padding: 0 6px; border-radius: 4px; background: var(--theory); color: var(--sheet); line-height: 1.4 }
 
-.seen { display: flex; align-items: center; gap: 8px; margin-inline-start: auto }
+.seen { display: flex; align-items: center; gap: 8px; min-width: 0; margin-inline-start: auto }
 .seen time, .elsewhere { color: var(--muted-foreground); font-size: 0.85rem }
+.elsewhere { overflow: hidden; text-overflow: ellipsis }
 .fresh .seen time { color: var(--direct); font-weight: 700 }
 
 .pips { display: flex; align-items: center; gap: 2px; color: var(--muted-foreground); font-size: 0.75rem }
 .pips i { width: 7px; height: 7px; border-radius: 2px; background: light-dark(#c4ab82, #8a7858) }
 .pips i.missing { background: var(--missing) }
+
+/* In a narrow outline, the word "Assumed" keeps its room and the details give theirs up. */
+@container (max-width: 440px) {
+  .seen :global(.via), .supposed .flag:not(.theory) { display: none }
+}

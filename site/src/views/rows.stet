@@ -24,7 +24,12 @@ pub view ItemRow(entry: Entry, is_closed: Bool, walls: [Wall]) {
     data-label={entry.item.name}
   >
     for wall in walls key wall.depth {
-      <i class="wall depth-{wall.depth}" class.assumed={wall.evidence != :direct} class.top={wall.is_top} class.bottom={wall.is_bottom}></i>
+      <i
+        class="wall depth-{wall.depth}"
+        class.assumed={wall.evidence != :direct}
+        class.top={wall.is_top}
+        class.bottom={wall.is_bottom}
+      ></i>
     }
     <KindIcon kind={entry.item.kind}/>
     <b class="label">{entry.item.name}</b>
@@ -32,15 +37,20 @@ pub view ItemRow(entry: Entry, is_closed: Bool, walls: [Wall]) {
     if entry.is_supposed { <span class="flag theory">"in theory"</span> }
     if is_closed { <Pips parcels={entry.parcels}/> }
     <span class="seen">
-      if @scan.place is some(place) and entry.spot != :at(place) {
-        <span class="elsewhere">{words.place(@scan)}</span>
-      } else if @scan.is_place_guessed {
-        <span class="elsewhere">"place guessed"</span>
-      }
+      if place_note(entry) is some(note) { <span class="elsewhere" title={note}>{note}</span> }
       <EvidenceTag evidence={entry.sighting.evidence}/>
       <time>{words.when(@scan.time)}</time>
     </span>
   </span>
+}
+
+// A real scan would seem to be at the place that it's listed under, so say when it wasn't.
+fn place_note(entry: Entry) -> Text? {
+  scan = entry.sighting.scan
+  if entry.sighting.evidence != :direct or (entry.spot == :unplaced and scan.place is none) { return none }
+  place = scan.place else return "no place"
+  if entry.spot != :at(place) { return words.place(scan) }
+  if scan.is_place_guessed { "place guessed" } else { none }
 }
 
 view Pips(parcels: [Item]) {
