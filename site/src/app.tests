@@ -1,4 +1,5 @@
 import test_tabs { css, open_tab }
+import ./helpers { open_with }
 
 with test_tabs
 
@@ -14,4 +15,41 @@ test "no run of clicks and typing breaks the page" {
   set_time_limit(120s)
   tab = open_tab("/")
   tab.run_random_steps(80)
+}
+
+// Each of 2,000 parcels goes by bag, cage and truck from Leeds to a depot, and every 50th is lost.
+fn busy_day() -> Text {
+  var lines = List<Text>()
+  for bag in 0..100 {
+    (minute, cage, truck) = ((bag % 60).zero_pad(2), "CAGE{bag / 5}", "TRUCK{bag / 25}")
+    for parcel in bag * 20..bag * 20 + 20 {
+      second = (parcel % 20).zero_pad(2)
+      lines.push("0{4 + bag / 60}:{minute}:{second} pack P{parcel} BAG{bag} Leeds")
+      if parcel % 50 != 0 {
+        lines.push("{14 + bag / 60}:{minute}:{second} unpack P{parcel} BAG{bag}")
+      }
+    }
+
+    lines.extend([
+      "06:{minute} pack BAG{bag} {cage}",
+      "07:00 pack {cage} {truck}",
+      "11:00 seen {truck} Depot {bag / 25}",
+      "12:00 unpack {cage} {truck}",
+      "13:{minute} unpack BAG{bag} {cage}",
+      "16:{minute} empty BAG{bag}",
+    ])
+  }
+
+  lines.join("\n")
+}
+
+test "a day of 4,000 scans can be browsed and theorized about" {
+  set_time_limit(120s)
+  tab = open_with(busy_day(), missing: List.filled_by(40, index => "P{index * 50}"))
+  expect tab.texts(css(".places h4")) == ["Leeds", "Depot 0", "Depot 1", "Depot 2", "Depot 3"]
+  for _ in 0..5 { tab.click("Earlier") }
+  tab.click(css(".lane button", text: "P50"))
+  tab.type("Suppose it was in", "BAG99")
+  tab.press("enter")
+  expect tab.texts(css(".verdict")) == ["Doesn't fit"]
 }
