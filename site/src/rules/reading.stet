@@ -85,7 +85,8 @@ fn Reader.read_line(edit self, line: Int, all_words: [Text]) -> Scan? {
   }
 
   if words.is_empty() { return none }
-  when = @read_time(words.remove(0))
+  written = @read_time(words.remove(0))
+  when = written + take_half_day(edit words, written)
   verb = take_verb(edit words)
   item = @take_item(edit words, "Say what was scanned.")
   action = @take_action(verb, item, edit words)
@@ -112,6 +113,16 @@ fn Reader.read_time(edit self, word: Str) -> Moment {
   @day.at(TimeOfDay.parse(padded) else fail needs_time())
 }
 
+// How far an "am" or a "pm" moves the time before it. Left in the line, it would pass for a label.
+fn take_half_day(edit words: List<Text>, written: Moment) -> Duration {
+  suffix = words.first()?.lower_ascii() else return 0s
+  if suffix is not "am" | "pm" | "utc" | "gmt" { return 0s }
+  _ = words.remove(0)
+  hour = time.time_of_day(written).hour
+  if suffix == "pm" and hour < 12 { return 12h }
+  if suffix == "am" and hour == 12 { -12h } else { 0s }
+}
+
 // The verb may come before or after the first label.
 fn take_verb(edit words: List<Text>) -> Verb {
   for index in 0..min(2, words.size) {
@@ -127,7 +138,19 @@ fn is_linking(word: Str) -> Bool { linking_words.has(word.lower_ascii()) }
 
 fn Reader.take_item(self, edit words: List<Text>, if_absent: Str) -> Item {
   if words.is_empty() or is_linking(words[0]) { fail Unreadable { message: if_absent } }
-  name = tidy_label(words.remove(0))
+  word = words.remove(0)
+  kind = items.kind_named(word.lower_ascii()) else return @item_labeled(word)
+  if words.is_empty() or not words[0].bytes.any(byte => byte.is_digit()) {
+    return @item_labeled(word)
+  }
+
+  // "truck TRUCK-7" and "truck 7" both mean TRUCK-7.
+  next = @item_labeled(words.remove(0))
+  if next.kind == kind { next } else { @item_labeled("{word}-{next.name}") }
+}
+
+fn Reader.item_labeled(self, label: Str) -> Item {
+  name = tidy_label(label)
   Item { kind: @kinds.get(name) else items.kind_from_label(name), name }
 }
 

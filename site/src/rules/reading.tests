@@ -42,6 +42,21 @@ test "a time takes the date above it, or else the first in the text" {
     == ["2027-01-08T22:00:00", "2027-01-08T23:00:00", "2027-01-08T23:30:00", "2027-01-09T00:10:05"]
 }
 
+test "a time may say am or pm" {
+  text =
+    "12:10 AM seen A X\n8:00 am seen A X\n12:10 pm seen A X\n8:00 PM seen A X\n20:30 UTC seen A X"
+  expect times_in(text).map(it => Text(it[11..16])) == ["00:10", "08:00", "12:10", "20:00", "20:30"]
+  expect read_scans(text).scans.all(scan => scan.item.name == "A")
+}
+
+test "a label may be written after its kind" {
+  scan = only_scan(
+    each("08:00 pack parcel P1 into truck 7 at Leeds", "08:00 pack P1 truck TRUCK-7 Leeds")
+  )
+  expect scan.item.name == "P1" and scan.container()?.name == "TRUCK-7" and scan.place == "Leeds"
+  expect only_scan("08:00 seen van Leeds").item == Item { kind: :truck, name: "VAN" }
+}
+
 test "a label's kind can be declared anywhere in the text" {
   expect only_scan("08:00 pack 1 into 77\nsack 76, 77").container()?.kind == :bag
 }
