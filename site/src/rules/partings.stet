@@ -55,7 +55,11 @@ fn watch_container(
     is_counted = scan.item == container and scan.action is :counted(_)
     if not is_counted and scan.action != :unpacked(container) { continue }
     here = Sighting { scan, position, evidence: :assumed(container) }
-    is_short = mismatched.get(position) is some(mismatch) and mismatch.is_shortage()
+    miscount = mismatched.get(position)
+    is_short = miscount?.is_shortage() == true
+
+    // A count that's too high means that the record is incomplete, so it settles nothing.
+    if miscount is some(:miscount(_, _)) and not is_short { continue }
     if is_counted and not is_short {
       parting = Parting { item, last_sure: here, absence: none }
     } else if not parting.is_certain() {

@@ -42,6 +42,10 @@ test "a full count narrows the search, and clears an earlier doubt" {
   expect parting_after("09:00 unpack P2 BAG1\n10:00 count BAG1 1") == "VAN1 3 ends"
 }
 
+test "a count that's too high doesn't vouch for the parcel" {
+  expect parting_after("09:00 count BAG1 19\n10:00 empty BAG1") == "P1 1-5 left BAG1"
+}
+
 test "parcels that went missing together share a clue" {
   scans = scans_in("07:00 seen P3 Hull\n08:00 pack P1 BAG1\n08:00 pack P2 BAG1")
   found = clues_in(scans, ["P3", "P1", "P9", "P2"])
