@@ -22,12 +22,20 @@ pub live is_sample = @log == sample.inquiry().log
 pub live pasted = reading.read_scans(@log)
 pub live record = History.of(@pasted.scans)
 pub live moments = @record.moments()
-pub live missing = @saved.value.missing.map(name => Item { kind: :parcel, name })
+
+pub live missing = @saved.value.missing
+  .filter(name => not is_container(name))
+  .map(name => Item { kind: :parcel, name })
+
 live missing_set = Set.of(@missing)
 
 live at_end = Ledger.after(@record.scans)
 live cargoes = sharing.cargoes(@record.scans)
 pub live known_items = @at_end.items()
+
+live container_labels =
+  Set.of(@known_items.filter(item => item.kind != :parcel).map(item => item.name))
+
 pub live mismatched = mismatches.mismatches(@record.scans)
 pub live clues = partings.clues(@at_end, @mismatched, @missing)
 pub live never_scanned = @missing.filter(parcel => @at_end.last_direct(parcel) is none)
@@ -41,6 +49,8 @@ live theory_leads = @tried.flat_map(trial => leads.from_trial(@at_end, trial, @m
 
 pub live places =
   search.places_to_search(leads.strongest(@clue_leads + @theory_leads), @saved.value.searched)
+
+pub fn is_container(label: Str) -> Bool { @container_labels.has(label) }
 
 pub fn is_missing(item: Item) -> Bool { @missing_set.has(item) }
 

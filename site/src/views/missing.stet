@@ -8,18 +8,14 @@ const most_suggestions = 30
 
 fn option(label: Str) -> Option { Option { value: label, label } }
 
-fn is_container(label: Str) -> Bool {
-  desk.known_items.any(item => item.name == label and item.kind != :parcel)
-}
-
 // A pasted list may have spaces between its labels.
 fn choose(options: [Option]) {
   labels = options.flat_map(it => it.value.words().list().map(word => reading.tidy_label(word)))
-  if labels.first_where(label => is_container(label)) is some(container) {
+  if labels.first_where(label => desk.is_container(label)) is some(container) {
     toasts.show("{container} is a container. Add the parcels that were in it.", kind: :warning)
   }
 
-  desk.set_missing(labels.filter(label => not is_container(label)))
+  desk.set_missing(labels.filter(label => not desk.is_container(label)))
 }
 
 pub view MissingPicker() {

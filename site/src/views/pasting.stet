@@ -40,7 +40,19 @@ fn open(inquiry: Inquiry) {
   viewing.start_over()
 }
 
-fn load_sample() { replace_inquiry(sample.inquiry(), "Loaded the sample.") }
+action load_sample() {
+  skip if running
+
+  if desk.log.is_blank()
+      or await dialog.confirm(
+        "Replace your inquiry with the sample?",
+        detail: "Your scans, missing parcels and theories will go.",
+        accept: "Replace it",
+        is_destructive: true,
+      ) {
+    replace_inquiry(sample.inquiry(), "Loaded the sample.")
+  }
+}
 
 pub view ScanButtons() {
   live skipped = desk.pasted.problems.size
@@ -117,6 +129,9 @@ view Editor(is_new: Bool) {
 
   <dialog.AlertDialog class="editor" aria-label={@title} on.close={close()}>
     <h2>{@title}</h2>
+    if is_new and not desk.is_sample and not desk.log.is_blank() {
+      <p>"This replaces the inquiry that's open. To add scans to that one, use Edit scans."</p>
+    }
     <div class="halves">
       <uploads.DropZone class="field" on.files={for file in value { add_file(file) }}>
         <code_view.CodeField

@@ -17,9 +17,10 @@ test "pasted scans replace the sample, and are there after a reload" {
   expect outline_of(tab) == "York .BAG1"
 }
 
-test "replacing an inquiry can be undone" {
+test "replacing an inquiry is confirmed first, and can be undone" {
   tab = open_with(log, missing: ["P1"])
   tab.click("Load the sample")
+  tab.click("Replace it")
   expect time_shown(tab) == "13:05" and tab.is_visible("Sample data")
   tab.click("Undo")
   expect outline_of(tab) == "York .BAG1 ..P1"
@@ -66,4 +67,24 @@ test "with no scans, the page says what to do" {
   tab.type("Scans", "")
   tab.click("Save")
   expect tab.is_visible("There are no scans yet")
+}
+
+test "scans that are too many to save can still be worked on" {
+  tab = open_tab("/")
+  tab.set_storage_full(true)
+  tab.click("Paste new scans")
+  tab.paste("Scans", log)
+  tab.click("Start a new inquiry")
+  tab.paste(css(".picker input"), "P1,")
+  expect outline_of(tab) == "York .BAG1 ..P1"
+}
+
+test "one tab's edit keeps what another has noted meanwhile" {
+  tab = open_with(log)
+  other = open_tab("/")
+  tab.click("Edit scans")
+  tab.type("Scans", "{log}\n10:00 seen BAG1 Hull")
+  other.paste(css(".picker input"), "P1,")
+  tab.click("Save")
+  expect outline_of(tab) == "Hull .BAG1 ..P1" and outline_of(other) == "Hull .BAG1 ..P1"
 }

@@ -47,7 +47,10 @@ pub view ItemRow(entry: Entry, is_closed: Bool, walls: [Wall]) {
 // A real scan would seem to be at the place that it's listed under, so say when it wasn't.
 fn place_note(entry: Entry) -> Text? {
   scan = entry.sighting.scan
-  if entry.sighting.evidence != :direct or (entry.spot == :unplaced and scan.place is none) { return none }
+  if entry.sighting.evidence != :direct or (entry.spot == :unplaced and scan.place is none) {
+    return none
+  }
+
   place = scan.place else return "no place"
   if entry.spot != :at(place) { return words.place(scan) }
   if scan.is_place_guessed { "place guessed" } else { none }

@@ -42,7 +42,9 @@ view ItemTrail(item: Item) {
     </header>
     if @sightings.is_empty() { <p class="hint">"No scan mentions it."</p> }
     <Summary sightings={@sightings}/>
-    if viewing.theory is not none { <p class="hint">"This is the trail in the scans, without your theory."</p> }
+    if viewing.theory is not none {
+      <p class="hint">"This is the trail in the scans, without your theory."</p>
+    }
     <supposing.ContainerPicker item={item} key={item.name}/>
     <ol class="bare stops">
       for stop in @stops key stop.first.position row_height 52 { <StopRow stop={stop}/> }
