@@ -4,15 +4,15 @@ import widgets/tabs
 import widgets/toasts
 import ./desk
 import ./viewing { Panel }
-import ./views/trials { Trials }
-import ./views/places { Places }
-import ./views/scan_table { ScanTable }
-import ./views/trail { Trail }
 import ./views/clues { Clues }
 import ./views/missing { MissingPicker }
-import ./views/pasting { NoScans, ScanButtons, ScanEditor }
 import ./views/nesting { Nesting }
+import ./views/pasting { NoScans, ScanButtons, ScanEditor }
+import ./views/places { Places }
+import ./views/scan_table { ScanTable }
 import ./views/timeline { Timeline }
+import ./views/trail { Trail }
+import ./views/trials { Trials }
 
 view Page() {
   <div class="app">

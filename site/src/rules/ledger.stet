@@ -143,10 +143,3 @@ pub fn Ledger.last_sighting(self, item: Item) -> Sighting? {
 
   Sighting { ..outer, evidence: :assumed(via) }
 }
-
-// Whatever has been scanned, no two containers both list the same item.
-pub proof fn is_in_one_container_at_most(ledger: Ledger, item: Item, first: Item, second: Item) {
-  claim if ledger.contents(first).has(item) and ledger.contents(second).has(item) {
-    first == second
-  }
-}

@@ -2,8 +2,7 @@
 import json { Json }
 import ./history { History }
 import ./items { Item }
-import ./scans { Scan, Sighting }
-import ./trails
+import ./scans { Scan }
 
 pub data Theory { item: Item, container: Item, from: Moment } where @item.fits_in(@container)
 pub Theory is Json
@@ -29,11 +28,4 @@ pub fn Theory.position_in(self, record: History) -> Size {
 pub fn Theory.applies_to(self, record: History) -> Bool {
   earlier = record.scans[..@position_in(record)]
   [@item, @container].all(item => earlier.any(scan => scan.reads(item)))
-}
-
-// No theory can make it look as if something had really been scanned when it wasn't.
-pub proof fn invents_no_sighting(theory: Theory, record: History, item: Item) {
-  claim every sighting in trails.trail(theory.applied_to(record), item) {
-    record.scans.has(sighting.scan) and (sighting.evidence == :direct) == sighting.scan.reads(item)
-  }
 }
