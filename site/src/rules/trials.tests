@@ -79,6 +79,14 @@ test "a parcel can't get into a bag in another town, and an earlier chance is of
   expect trial.first_chance == at("08:05") and trial_after("").first_chance is none
 }
 
+test "a chance from before the parcel was last packed isn't offered" {
+  trial = trial_after(
+    "10:00 pack P1 BAG3 Hull\n11:00 seen BAG2 Hull\n12:00 seen BAG2 York",
+    from: "12:00",
+  )
+  expect trial.first_chance == at("11:00")
+}
+
 test "a theory is only judged by real scans that come after it" (
   steps: List<Step>,
   item: u8,

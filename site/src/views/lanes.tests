@@ -22,7 +22,9 @@ test "a lane draws each sighting, and the stretch where the parcel parted compan
   expect style_of(tab, ".dot:not(.direct)") == "left: 50%;"
   expect style_of(tab, ".gap") == "left: 25%; width: 50%;"
   expect style_of(tab, ".playhead") == "left: 100%;"
+  expect style_of(tab, ".leg") == "left: 25%; width: 25%;"
   expect tab.texts(css(".track .place")) == ["Leeds", "York"]
+  expect style_of(tab, ".place.below") == "left: 50%; max-width: 50%;"
 }
 
 test "a click on a lane goes to that moment" {

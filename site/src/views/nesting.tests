@@ -60,3 +60,10 @@ test "a real scan says so if it wasn't at the place that it's listed under" {
   expect seen(tab, "P1") == "York Scanned 09:00"
     and seen(tab, "BAG1") == "place guessed Scanned 08:10"
 }
+
+test "a closed container marks which of its parcels are missing" {
+  tab = open_with("08:00 pack P1 BAG1\n08:00 pack P2 BAG1\n08:00 pack P3 BAG1", missing: ["P2"])
+  tab.click(row_of("BAG1"))
+  tab.press("left")
+  expect tab.count(css(".pips i")) == 3 and tab.count(css(".pips i.missing")) == 1
+}

@@ -115,3 +115,14 @@ test "a theory is judged again when the scans change, and goes if its bag does" 
   tab.click("Save")
   expect verdicts(tab) == [] and outline_of(tab) == "Leeds .BAG1 ..P1"
 }
+
+test "a bag that's moved takes its parcels into the theory" {
+  tab = open_with("08:00 seen VAN1 Leeds\n{log}", missing: ["P1"])
+  tab.type("Moment", "0")
+  tab.drag(row_of("BAG1"), row_of("VAN1"))
+  expect tab.texts(css(".entry.supposed .label")) == ["BAG1", "P1"]
+  expect tab.texts(css(".findings p")) == [
+    "09:00 BAG1 scanned at Hull. On this theory, it should have been in VAN1, last seen at Leeds.",
+  ]
+  expect verdicts(tab) == ["BAG1 in VAN1", "Doesn't fit"] and tab.count(css(".destination")) == 0
+}
