@@ -2,6 +2,7 @@
 import widgets/dialog
 import widgets/tabs
 import widgets/toasts
+import widgets/tooltips
 import ./desk
 import ./viewing { Panel }
 import ./views/clues { Clues }
@@ -28,6 +29,7 @@ view Page() {
     <ScanEditor/>
     <dialog.ConfirmDialog/>
     <toasts.ToastList/>
+    <tooltips.Tooltips/>
   </div>
 }
 

@@ -22,7 +22,11 @@ view LaneRow(lane: Lane, is_supposed: Bool = false) {
   first = lane.parcels.first() else return
 
   <div class="lane" class.supposed={is_supposed}>
-    <button class="plain label" title={words.names(lane.parcels)} on.click={viewing.select(first)}>
+    <button
+      class="plain label"
+      data-tip={words.names(lane.parcels)}
+      on.click={viewing.select(first)}
+    >
       {first.name}
       if is_supposed { <small>" in theory"</small> }
       if lane.parcels.size > 1 { <small>" +{lane.parcels.size - 1}"</small> }

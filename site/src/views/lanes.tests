@@ -1,4 +1,4 @@
-import test_tabs { BrowserTab, css, open_tab }
+import test_tabs { BrowserTab, css, open_tab, role, wait }
 import ../helpers { open_with, time_shown }
 
 with test_tabs
@@ -36,4 +36,11 @@ test "a click on a lane goes to that moment" {
 test "parcels that traveled alike share a lane" {
   tab = open_tab("/")
   expect tab.texts(css(".lane button")) == ["P-105 +2", "P-103", "P-120"]
+}
+
+test "a shared lane's tooltip names its parcels" {
+  tab = open_tab("/")
+  tab.hover(css(".lane button", text: "P-105 +2"))
+  wait(1s)
+  expect tab.texts(role(:tooltip)) == ["P-105, P-106 and P-107"]
 }

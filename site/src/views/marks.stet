@@ -25,13 +25,13 @@ pub view EvidenceTag(evidence: Evidence) {
 }
 
 pub view TimeLink(time: Moment) {
-  <button class="link" title="Show this moment" on.click={viewing.go_to(time)}>
+  <button class="link" data-tip="Show this moment" on.click={viewing.go_to(time)}>
     <time>{words.when(time)}</time>
   </button>
 }
 
 pub view ItemLink(item: Item) {
-  <button class="link label" title="Show its trail" on.click={viewing.select(item)}>
+  <button class="link label" data-tip="Show its trail" on.click={viewing.select(item)}>
     {item.name}
   </button>
 }

@@ -105,7 +105,7 @@ view PlaceRow(place: Place, rank: Int, percent: Int) {
         class="strength"
         role="img"
         aria-label="{place.points} points"
-        title="{place.points} points"
+        data-tip="{place.points} points"
       >
         <i style.width="{percent}%"></i>
       </span>

@@ -37,7 +37,7 @@ pub view ItemRow(entry: Entry, is_closed: Bool, walls: [Wall]) {
     if entry.is_supposed { <span class="flag theory">"in theory"</span> }
     if is_closed { <Pips parcels={entry.parcels}/> }
     <span class="seen">
-      if place_note(entry) is some(note) { <span class="elsewhere" title={note}>{note}</span> }
+      if place_note(entry) is some(note) { <span class="elsewhere" data-tip={note}>{note}</span> }
       <EvidenceTag evidence={entry.sighting.evidence}/>
       <time>{words.when(@scan.time)}</time>
     </span>
