@@ -11,6 +11,14 @@ test "the page fits a phone, and still says what's assumed" {
   expect tab.texts(css("[data-label='P-103'] .tag")) == ["Assumed"]
 }
 
+test "a long label never pushes the word Assumed out of its row" {
+  log = "2027-01-08 22:00 pack JD0146000038281234567 BAG1\n22:10 pack BAG1 VAN1\n2027-01-09 03:00 seen VAN1 York"
+  tab = open_with(log, missing: ["JD0146000038281234567"])
+  tab.resize(390, 800)
+  expect not tab.overflows_horizontally(css(".entry.missing"))
+  expect not tab.overflows_horizontally(css("html"))
+}
+
 test "no run of clicks and typing breaks the page" {
   set_time_limit(120s)
   tab = open_tab("/")

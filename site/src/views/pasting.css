@@ -25,4 +25,5 @@ footer { display: flex; flex-wrap: wrap; align-items: center; gap: 8px }
 
 @media (max-width: 760px) {
   .halves { grid-template-columns: minmax(0, 1fr) }
+  footer { position: sticky; bottom: -1.5rem; padding-block: 10px; background: var(--popover) }
 }

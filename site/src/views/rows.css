@@ -1,5 +1,5 @@
 .entry { display: flex; flex: 1; align-items: center; gap: 6px; min-width: 0; padding-inline-end: 14px; white-space: nowrap }
-.entry .label { flex: none; max-width: 55%; overflow: hidden; text-overflow: ellipsis }
+.entry .label { overflow: hidden; text-overflow: ellipsis }
 .entry.missing { color: var(--missing) }
 .entry.supposed { color: var(--theory) }
 
@@ -36,9 +36,9 @@
 .flag { font-size: 0.78rem }
 .flag.theory { padding: 0 6px; border-radius: 4px; background: var(--theory); color: var(--sheet); line-height: 1.4 }
 
-.seen { display: flex; align-items: center; gap: 8px; min-width: 0; margin-inline-start: auto }
+.seen { display: flex; flex: none; align-items: center; gap: 8px; margin-inline-start: auto }
 .seen time, .elsewhere { color: var(--muted-foreground); font-size: 0.85rem }
-.elsewhere { overflow: hidden; text-overflow: ellipsis }
+.elsewhere { max-width: 24cqw; overflow: hidden; text-overflow: ellipsis }
 .fresh .seen time { color: var(--direct); font-weight: 700 }
 
 .pips { display: flex; align-items: center; gap: 2px; color: var(--muted-foreground); font-size: 0.75rem }

@@ -9,7 +9,7 @@ header { display: flex; align-items: center; gap: 14px }
 .headline { flex: 1 1 14rem; min-width: 0; overflow: hidden; text-overflow: ellipsis; white-space: nowrap }
 
 /* The slider scrolls with the lanes, so that a scroll bar can't put them out of line. */
-.chart { --lane-title: 7.5rem; --thumb: 16px; max-height: min(13.5rem, 24dvh); overflow: hidden auto }
+.chart { --lane-title: 9.5rem; --thumb: 16px; max-height: min(13.5rem, 24dvh); overflow: hidden auto }
 
 .slider {
   position: sticky;

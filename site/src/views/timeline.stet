@@ -21,10 +21,9 @@ pub view Timeline() {
 
 view Slider() {
   first = desk.moments.first() else return
-  last = desk.moments.last() else return
 
   <div class="slider">
-    <small>"{words.when(first)} – {words.when(last)}"</small>
+    <small>"From {words.when(first)}"</small>
     <input
       type="range"
       aria-label="Moment"
