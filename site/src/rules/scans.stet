@@ -40,6 +40,13 @@ pub fn Scan.container(self) -> Item? {
 
 // Whether the scanner read this item's own label.
 pub fn Scan.reads(self, item: Item) -> Bool {
+  // The other claims rest on this function, so it has one of its own.
+  claim result == match @action {
+    :seen | :counted(_) => item == @item
+    :packed(container) | :unpacked(container) => item == @item or item == container
+    :supposed(_) => false
+  }
+
   @is_real() and (@item == item or @container() == item)
 }
 
