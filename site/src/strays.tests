@@ -1,0 +1,97 @@
+// What the page says when something is really scanned away from its container.
+import test_tabs { BrowserTab, css }
+import ./helpers { open_with, outline_of, seen }
+
+with test_tabs
+
+fn ranking(tab: BrowserTab) -> List<Text> { tab.texts(css(".places h4")) }
+
+fn reasons(tab: BrowserTab) -> List<Text> { tab.texts(css(".place li")) }
+
+fn clue(tab: BrowserTab) -> List<Text> { tab.texts(css(".parting h4, .parting .stop > *")) }
+
+const bag_at_hull = """
+  06:00 pack P1 BAG1 Leeds
+  06:30 pack BAG1 TRUCK1 Leeds
+  09:00 seen TRUCK1 Bristol
+  10:00 seen BAG1 Hull
+  12:00 seen TRUCK1 Exeter
+  """
+
+const parcel_at_hull = "08:00 pack P1 BAG1 Leeds\n09:00 seen BAG1 York\n10:00 seen P1 Hull"
+
+test "a bag that turns up at the wrong depot is searched for there first" {
+  tab = open_with(bag_at_hull, missing: ["P1"])
+  expect ranking(tab) == ["Hull", "Exeter", "Leeds"]
+  expect clue(tab)
+    == ["BAG1 strayed from TRUCK1", "Bristol", "TRUCK1 scanned 09:00", "Hull", "BAG1 scanned 10:00"]
+  tab.click("Copy the list")
+  expect tab.copied() == """
+    Places to search
+
+    1. Hull
+       P1: look in BAG1, really scanned here at 10:00, away from TRUCK1.
+
+    2. Exeter
+       P1: BAG1 may still be in TRUCK1, assumed here at 12:00.
+
+    3. Leeds
+       P1: last really scanned here, at 06:00.
+
+    """
+  expect reasons(tab)[0] == "P1: look in BAG1, really scanned here at 10:00, away from TRUCK1."
+}
+
+test "a bag that has strayed stays in its truck in the outline" {
+  tab = open_with(bag_at_hull, missing: ["P1"])
+  expect outline_of(tab) == "Exeter .TRUCK1 ..BAG1 ...P1"
+  expect seen(tab, "BAG1").starts_with("Assumed") and seen(tab, "P1").starts_with("Assumed")
+}
+
+test "a parcel that's scanned away from its bag is searched for there first" {
+  tab = open_with(parcel_at_hull, missing: ["P1"])
+  expect ranking(tab) == ["Hull"]
+  expect tab.texts(css(".oddities p"))
+    == ["P1 scanned at Hull, but it should have been in BAG1, last seen at York."]
+}
+
+test "a parcel isn't said to have been with its bag where it strayed" {
+  tab = open_with("{parcel_at_hull}\n11:00 empty BAG1 York", missing: ["P1"])
+  expect clue(tab)
+    == ["P1 strayed from BAG1", "York", "BAG1 scanned 09:00", "Hull", "P1 scanned 10:00"]
+  expect ranking(tab) == ["Hull", "York"]
+  expect reasons(tab)
+    == ["P1: really scanned here at 10:00, away from BAG1.", "P1: didn't turn up in BAG1 at 11:00."]
+  expect tab.count(css(".lane .gap")) == 0
+}
+
+test "the clue says when the container's place was only assumed" {
+  tab = open_with(bag_at_hull.replace("seen BAG1", "seen P1"), missing: ["P1"])
+  expect clue(tab)
+    == ["P1 strayed from BAG1", "Bristol", "BAG1 assumed 09:00", "Hull", "P1 scanned 10:00"]
+}
+
+test "a bag that's scanned just ahead of its truck hasn't strayed" {
+  log = """
+    06:00 pack P1 BAG1 Leeds
+    06:30 pack BAG1 TRUCK1 Leeds
+    09:00 seen BAG1 Bristol
+    09:05 seen TRUCK1 Bristol
+    12:00 seen TRUCK1 Exeter
+    """
+  tab = open_with(log, missing: ["P1"])
+  expect ranking(tab) == ["Exeter", "Leeds"] and clue(tab)[0] == "The trail ends with TRUCK1"
+}
+
+test "a bag that was short before it strayed isn't followed" {
+  log = """
+    06:00 pack P1 BAG1 Leeds
+    06:00 pack P2 BAG1 Leeds
+    06:30 pack BAG1 TRUCK1 Leeds
+    07:00 count BAG1 1 Leeds
+    09:00 seen TRUCK1 Bristol
+    10:00 seen BAG1 Hull
+    """
+  tab = open_with(log, missing: ["P1"])
+  expect ranking(tab) == ["Leeds"] and clue(tab)[0] == "P1 parted from BAG1"
+}
