@@ -34,9 +34,21 @@ These are proved, for any list of scans.
 - **It inherits a container's scans only while it's recorded as inside,** at any depth. It inherits nothing before it's packed or after it's unpacked, and its trail leaves out no scan that does reach it.
 - **An inherited sighting is always marked as assumed.** A sighting is direct only if the parcel's own label was read. That the page draws the mark is only tested.
 - **Testing a theory never alters the scan history.** A theory is tried on a copy, which has every real scan unchanged and in order, and it can't make anything look really scanned. Adding or discarding one changes nothing in the inquiry but its list of theories.
-- **The search list is in order of points,** with searched places last, and has every lead that it's given. A theory that's judged not to fit gives no lead. Finding the leads and judging theories are only tested.
+- **The search list is in order of points,** with searched places last, and has every lead that it's given. A stray's lead has more points than any other but a supported theory's. A theory that's judged not to fit gives no lead. Finding the leads and judging theories are only tested.
 
-Also only tested are reading and sorting the scans, guessing places, finding partings, shared containers and scans that don't add up, arranging the outline, saving, and everything that's drawn. The page tests compare the sample's clues and ranking with answers worked out by hand, and include a day of 4,000 scans.
+Also only tested are reading and sorting the scans, guessing places, finding partings, strays, shared containers and scans that don't add up, arranging the outline, saving, and everything that's drawn. The page tests compare the sample's clues and ranking with answers worked out by hand, and include a day of 4,000 scans.
+
+## Things that stray
+
+Scans can't always settle whether two things traveled together, so the page goes by this rule. A thing has *strayed* if the last scan to read its label names a place, while the container that it was then recorded in had last been seen, really or by assumption, somewhere else. It hasn't strayed if that container's next sighting is at the same place, or a later count of that container comes out right.
+
+- When a missing parcel has strayed, or a container around it has, the place of that scan is the parcel's strongest lead, below only a supported theory. If several have strayed, the innermost counts.
+- A strayed container gives no such lead for a parcel that a short count or an empty scan shows to have left it, or to have left a container inside it.
+- A scan that packs or unpacks a thing never shows it to have strayed, since it's then in the container that was read with it, or in none.
+- A count only vouches for what's still recorded inside, so finding a bag empty twice clears nothing.
+- The outline and the trail still have a strayed thing in its container.
+
+**The limit:** the rule can be wrong both ways. A bag that's scanned on its truck, at a stop where the truck itself isn't scanned, is taken to have strayed. A real stray is missed if its old container is next seen at the same place, if something else makes up the count, or if its last scan names no place.
 
 ## Where the brief was silent
 

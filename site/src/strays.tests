@@ -95,3 +95,13 @@ test "a bag that was short before it strayed isn't followed" {
   tab = open_with(log, missing: ["P1"])
   expect ranking(tab) == ["Leeds"] and clue(tab)[0] == "P1 parted from BAG1"
 }
+
+test "a stray with a long label fits a phone" {
+  label = "JD0146000038281234567"
+  tab = open_with(parcel_at_hull.replace("P1", label).replace("BAG1", "BAG-{label}"), missing: [
+    label,
+  ])
+  tab.resize(390, 800)
+  expect not tab.overflows_horizontally(css(".parting"))
+  expect not tab.overflows_horizontally(css(".clues"))
+}

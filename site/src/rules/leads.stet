@@ -10,6 +10,7 @@ import ./trials { Trial, Verdict }
 // The points are a rule of thumb for putting places in order, and aren't probabilities.
 pub table Why      | points: Int {
   supported_theory | 20
+  strayed          | 12
   mixed_theory     | 8
   trail_ends       | 8
   last_together    | 5
@@ -19,6 +20,13 @@ pub table Why      | points: Int {
   own_last_scan    | 2
   passed_through   | 1
 }
+
+// Only a supported theory outranks the scan at which something strayed.
+claim every why: Why {
+  (why.points >= Why.strayed.points) == (why is :supported_theory | :strayed)
+}
+
+claim Why.supported_theory.points > Why.strayed.points
 
 // `item` is the parcel or a container around it, and `scan` gives the place.
 pub data Reason { why: Why, item: Item, container: Item? = none, scan: Scan }
@@ -47,19 +55,21 @@ pub fn from_clue(ledger: Ledger, clue: Clue) -> List<Lead> {
 
 fn reasons_for(ledger: Ledger, parting: Parting) -> List<Reason> {
   (item, sure) = (parting.item, parting.last_sure)
-  absence = parting.absence else return [Reason { why: :trail_ends, item, scan: sure.scan }]
-  together = Reason { why: :last_together, item, container: absence.container, scan: sure.scan }
-  var reasons: List<Reason> = [
-    together,
-    Reason { ..together, why: :first_missed, scan: absence.noticed.scan },
-  ]
-  if not absence.is_certain and ledger.last_sighting(item) is some(last) {
-    reasons.push(Reason { ..together, why: :may_be_inside, scan: last.scan })
+  container = (parting.stray?.container else parting.absence?.container)
+    else return [Reason { why: :trail_ends, item, scan: sure.scan }]
+
+  why: Why = if parting.stray is none { :last_together } else { :strayed }
+  first = Reason { why, item, container, scan: sure.scan }
+  var reasons: List<Reason> = [first]
+  if not parting.is_certain() and ledger.last_sighting(item) is some(last) {
+    reasons.push(Reason { ..first, why: :may_be_inside, scan: last.scan })
   }
 
+  absence = parting.absence else return reasons
+  reasons.push(Reason { ..first, why: :first_missed, scan: absence.noticed.scan })
   for stop in trails.stops(trails.trail(ledger.scans, item)) {
     if sure.position < stop.last.position and stop.first.position < absence.noticed.position {
-      reasons.push(Reason { ..together, why: :passed_through, scan: stop.first.scan })
+      reasons.push(Reason { ..first, why: :passed_through, scan: stop.first.scan })
     }
   }
 

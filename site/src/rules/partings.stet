@@ -3,23 +3,27 @@ import ./items { Item }
 import ./ledger { Ledger }
 import ./mismatches { Mismatch }
 import ./scans { Scan, Sighting }
+import ./strays { Stray }
 
 // The scan at which something should have turned up in its container, and didn't. It's certain if a
 // count came up short. Otherwise the container was only opened, and the thing may still be in it.
 pub data Absence { container: Item, noticed: Sighting, is_certain: Bool }
 
-// `item` is a missing parcel, or a container that went missing with it. If there's no absence, the
-// item is in no container, and its trail just ends at `last_sure`.
-pub data Parting { item: Item, last_sure: Sighting, absence: Absence? }
+// `item` is a missing parcel, or a container that went missing with it. If it has strayed, it was
+// away from its container at `last_sure`. Otherwise, if there's no absence, the item is in no
+// container, and its trail just ends at `last_sure`.
+pub data Parting { item: Item, last_sure: Sighting, absence: Absence?, stray: Stray? = none }
 
 pub data Clue { parting: Parting, parcels: List<Item> }
 
 // Groups the parcels that parted company together, with the largest group first. A parcel that was
 // never scanned is in none.
 pub fn clues(ledger: Ledger, mismatched: Map<Int, Mismatch>, missing: [Item]) -> List<Clue> {
+  suspects = Set.of(missing.flat_map(parcel => [parcel] + ledger.containers_around(parcel)))
+  strayed = strays.strays(ledger.scans, suspects)
   var found = Map<Item, Clue>()
   for parcel in missing {
-    parting = parting_of(ledger, mismatched, parcel) else continue
+    parting = parting_of(ledger, mismatched, strayed, parcel) else continue
     found.get_or_insert(parting.item, Clue { parting, parcels: [] }).parcels.push(parcel)
   }
 
@@ -27,19 +31,25 @@ pub fn clues(ledger: Ledger, mismatched: Map<Int, Mismatch>, missing: [Item]) ->
 }
 
 // Works outward from the parcel to the first container that's in doubt. A container that was only
-// opened gives way to one further out that was counted short.
-fn parting_of(ledger: Ledger, mismatched: Map<Int, Mismatch>, item: Item) -> Parting? {
+// opened gives way to one further out that was counted short or has strayed.
+fn parting_of(
+  ledger: Ledger,
+  mismatched: Map<Int, Mismatch>,
+  strayed: Map<Item, Stray>,
+  item: Item,
+) -> Parting? {
   own = try ledger.last_direct(item)
   container = (ledger.holder(item) else ledger.missed_from(item))
     else return Parting { item, last_sure: own, absence: none }
 
   inner = watch_container(ledger.scans, mismatched, item, own, container)
+  if strayed.get(item) is some(stray) { return Parting { ..inner, stray } }
   if inner.is_certain() { return inner }
-  outer = try parting_of(ledger, mismatched, container)
-  if inner.absence is none or outer.is_certain() { outer } else { inner }
+  outer = try parting_of(ledger, mismatched, strayed, container)
+  if inner.absence is none or outer.is_certain() or outer.stray is not none { outer } else { inner }
 }
 
-fn Parting.is_certain(self) -> Bool { @absence?.is_certain == true }
+pub fn Parting.is_certain(self) -> Bool { @absence?.is_certain == true }
 
 // Follows what happened to a container after the scan that last read the item in it.
 fn watch_container(

@@ -1,13 +1,10 @@
 // Holds the search list to the README's rule on straying, by a slow model of that rule. The model
-// uses only the ledger and the trails, which are proved.
+// shares only the ledger and the trails with the code, and those are proved.
 import ./examples { Step, named, scans_from, scans_in }
 import ./history { History }
-import ./items { Item }
 import ./leads
-import ./ledger { Ledger }
 import ./mismatches
 import ./partings
-import ./scans { Scan, Sighting }
 import ./search { Place }
 import ./trails { trail }
 
@@ -81,4 +78,59 @@ test "nothing is said to have been with its container where it strayed" (steps: 
       if lead.reason.why == :last_together { expect scan_astray(log, lead.reason.item) is none }
     }
   }
+}
+
+test "no place is said to have a stray unless it does" (steps: List<Step>) {
+  for log in histories(steps) {
+    found = places_for(log, named("P1")).flat_map(place => place.leads)
+    expect found.any(lead => lead.reason.why == :strayed)
+      == (innermost_astray(log, named("P1")) is not none)
+  }
+}
+
+// The best lead for P1, after it has gone to York in a bag in a cage in a van.
+fn best_after(lines: Str) -> Text {
+  start = "07:00 pack P1 BAG1 Leeds/07:00 pack P2 BAG1/07:10 pack BAG1 CAGE1/07:20 pack CAGE1 VAN1"
+  log = History.of(scans_in("{start}/08:00 seen VAN1 York/{lines}".replace("/", "\n"))).scans
+  best = places_for(log, named("P1"))[0].leads[0]
+  "{best.place()} {best.reason.item.name} {best.reason.why.name}"
+}
+
+test "any scan that reads a container can show that it strayed" {
+  line = each("seen BAG1", "unpack P2 BAG1", "pack P3 BAG1", "count BAG1 2", "count BAG1 3")
+  expect best_after("09:00 {line} Hull") == "Hull BAG1 strayed"
+}
+
+test "a thing that's packed or unpacked somewhere else hasn't strayed" {
+  expect best_after("09:00 unpack BAG1 CAGE1 Hull") == "Hull BAG1 trail_ends"
+  expect best_after("09:00 pack BAG1 VAN2 Hull/10:00 seen VAN2 Derby") == "Derby VAN2 trail_ends"
+}
+
+test "only the last scan of a thing counts, and only if it names a place" {
+  expect best_after("09:00 seen BAG1 Hull/10:00 seen BAG1 York") == "York VAN1 trail_ends"
+  expect best_after("09:00 seen BAG1 Hull/10:00 pack P3 BAG1") == "York VAN1 trail_ends"
+}
+
+test "only the container's next sighting clears a stray, even if it's assumed" {
+  expect best_after("09:00 seen P1 Hull/10:00 seen VAN1 Hull") == "Hull VAN1 trail_ends"
+  expect best_after("09:00 seen P1 Hull/10:00 seen VAN1 Derby/11:00 seen VAN1 Hull")
+    == "Hull P1 strayed"
+}
+
+test "a right count clears a stray, while it's still recorded inside" {
+  expect best_after("09:00 seen P1 Hull/10:00 count BAG1 2 York") == "York VAN1 trail_ends"
+  expect best_after("09:00 seen P1 Hull/10:00 count BAG1 3 York") == "Hull P1 strayed"
+  expect best_after("09:00 seen P1 Hull/10:00 empty BAG1 York/11:00 empty BAG1 York")
+    == "Hull P1 strayed"
+}
+
+test "the innermost stray counts" {
+  expect best_after("09:00 seen BAG1 Hull/10:00 seen CAGE1 Derby") == "Hull BAG1 strayed"
+}
+
+test "a strayed cage is followed unless the parcel is known to have left it" {
+  expect best_after("08:30 unpack P2 BAG1/09:00 seen CAGE1 Hull") == "Hull CAGE1 strayed"
+  expect best_after("09:00 seen CAGE1 Hull/10:00 empty VAN1 York") == "Hull CAGE1 strayed"
+  expect best_after("08:30 count BAG1 1/09:00 seen CAGE1 Hull") == "Leeds P1 last_together"
+  expect best_after("09:00 empty CAGE1 Hull") == "Leeds BAG1 last_together"
 }

@@ -11,7 +11,7 @@
 .gap .stop:last-child { grid-area: 1 / 3; text-align: end }
 
 .stop { display: grid; align-content: start }
-.stop small { color: var(--muted-foreground) }
+.stop small { color: var(--muted-foreground); overflow-wrap: anywhere }
 
 .shared { display: grid; grid-template-columns: auto auto 1fr auto; gap: 6px 8px }
 .shared li { display: grid; grid-column: 1 / -1; grid-template-columns: subgrid; place-items: center start }

@@ -1,7 +1,8 @@
 // What the scans suggest about the missing parcels, before any theory.
 import ../desk
+import ../rules/items { Item }
 import ../rules/partings { Absence, Clue }
-import ../rules/scans { Scan }
+import ../rules/scans { Scan, Sighting }
 import ../rules/sharing { Shared }
 import ./marks { ItemLink, KindIcon, TimeLink }
 import ./words
@@ -36,7 +37,13 @@ view PartingCard(clue: Clue) {
   live sure = clue.parting.last_sure.scan
 
   <article class="parting">
-    if clue.parting.absence is some(absence) {
+    if clue.parting.stray is some(stray) {
+      <h4><ItemLink item={@item}/> " strayed from " <ItemLink item={stray.container}/></h4>
+      <div class="gap">
+        <End title={how_seen(stray.container, stray.expected)} scan={stray.expected.scan}/>
+        <End title={how_seen(@item, stray.found)} scan={stray.found.scan}/>
+      </div>
+    } else if clue.parting.absence is some(absence) {
       <h4>
         <ItemLink item={@item}/>
         if absence.is_certain { " parted from " } else { " may have parted from " }
@@ -54,6 +61,10 @@ view PartingCard(clue: Clue) {
       <p class="hint">"Recorded inside: {words.names(clue.parcels)}"</p>
     }
   </article>
+}
+
+fn how_seen(item: Item, sighting: Sighting) -> Text {
+  if sighting.evidence == :direct { "{item.name} scanned" } else { "{item.name} assumed" }
 }
 
 fn how_noticed(absence: Absence) -> Str {

@@ -31,6 +31,8 @@ fn explain(lead: Lead) -> Text {
     :supported_theory => "look in {container}, on a theory that later scans support."
     :mixed_theory => "look in {container}, on a theory with mixed evidence."
     :possible_theory => "look in {container}, on a theory that nothing rules out."
+    :strayed if subject == "" => "really scanned here at {when}, away from {container}."
+    :strayed => "look in {reason.item.name}, really scanned here at {when}, away from {container}."
     :trail_ends if subject == "" => "last scanned here at {when}, outside any container."
     :trail_ends => "look in {reason.item.name}, last scanned here at {when}."
     :last_together => "{subject}last known to be in {container} here, at {when}."

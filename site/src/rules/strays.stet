@@ -1,0 +1,45 @@
+// Finds the things that were really scanned at one place, while their container was at another.
+import ./items { Item }
+import ./ledger { Ledger }
+import ./scans { Scan, Sighting }
+import ./trails
+
+// `found` is the last scan to read the thing, and `expected` is its container's last sighting then.
+pub data Stray { container: Item, expected: Sighting, found: Sighting }
+
+// Has an entry for each of the suspects that has strayed.
+pub fn strays(scans: [Scan], suspects: Set<Item>) -> Map<Item, Stray> {
+  var ledger = Ledger(), apart = Map<Item, Stray>()
+  for scan in scans {
+    // A count that comes out right vouches for all that's recorded inside.
+    if scan.action is :counted(count) {
+      inside = ledger.contents(scan.item)
+      if inside.size == count { apart.retain((item, _) => not inside.has(item)) }
+    }
+
+    ledger.add(scan)
+    for item in scan.labels().filter(label => suspects.has(label)) {
+      _ = apart.swap_remove(item)
+      if scanned_apart(ledger, item) is some(stray) { apart[item] = stray }
+    }
+  }
+
+  apart.retain((_, stray) => not has_caught_up(scans, stray))
+  apart
+}
+
+// The ledger has just read the item. If that packed or unpacked it, it's not apart from anything.
+fn scanned_apart(ledger: Ledger, item: Item) -> Stray? {
+  found = try ledger.last_direct(item)
+  if found.scan.is_place_guessed { return none }
+  container = try ledger.holder(item)
+  expected = try ledger.last_sighting(container)
+  (here, there) = (try found.scan.place, try expected.scan.place)
+  if here == there { none } else { Stray { container, expected, found } }
+}
+
+// Things that arrive together are often scanned from the inside out.
+fn has_caught_up(scans: [Scan], stray: Stray) -> Bool {
+  next = trails.trail(scans, stray.container).first_where(it => it.position > stray.found.position)
+  next?.scan.place == stray.found.scan.place
+}
