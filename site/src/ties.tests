@@ -1,0 +1,22 @@
+// What the page makes of scans that have the same time.
+import test_tabs { BrowserTab, css }
+import ./helpers { open_with, outline_of }
+
+with test_tabs
+
+const moved_at_york = """
+  08:00 pack P1 BAG1 Leeds
+  09:00 unpack P1 BAG1 York
+  09:00 pack P1 BAG2 York
+  10:00 seen BAG2 Hull
+  """
+
+fn expect_p1_at_hull(tab: BrowserTab) {
+  expect tab.texts(css(".oddities p")) == []
+  expect outline_of(tab).contains("Hull .BAG2 ..P1")
+  expect tab.texts(css(".places h4")) == ["Hull", "York"]
+}
+
+test "an export that's pasted twice adds up" {
+  expect_p1_at_hull(open_with("{moved_at_york}\n{moved_at_york}", missing: ["P1"]))
+}
