@@ -1,4 +1,5 @@
-import ./examples { Step, scans_from, scans_in }
+import ./examples { Step, named, scans_from, scans_in }
+import ./mismatches { mismatches }
 
 fn lines_kept(text: Str) -> List<Int> { History.of(scans_in(text)).scans.map(scan => scan.line) }
 
@@ -39,5 +40,50 @@ test "a history is in order, and every pasted scan is in it" (steps: List<Step>)
       other => (other.time, other.item, other.action) == (scan.time, scan.item, scan.action)
         and (scan.place is none or (other.place == scan.place and not other.is_place_guessed))
     )
+  }
+}
+
+// There are few things and few times, so that drawn lines often tie and repeat.
+const crowded_lines: List<Text> = [
+  "09:00 pack P1 BAG1 York", "09:00 unpack P1 BAG1 York", "09:00 pack P1 BAG2 York",
+  "09:00 unpack P1 BAG2", "09:00 empty BAG1 York", "09:00 pack P2 BAG1", "09:00 unpack P2 BAG1",
+  "09:00 seen P1 Hull", "09:00 count BAG1 1", "09:00 empty BAG2", "08:00 pack P1 BAG1 Leeds",
+  "08:00 pack P2 BAG1 Leeds", "2027-01-08", "2027-01-09", "",
+]
+
+fn crowded_text(picks: [u8]) -> Text {
+  picks.map(pick => "{crowded_lines[pick % crowded_lines.size]}\n").join("")
+}
+
+// The outline, the clues and the list all come from the history.
+test "any text gives the same history when it's pasted twice" (picks: List<u8>) {
+  text = crowded_text(picks)
+  expect History.of(scans_in(text + text)) == History.of(scans_in(text))
+}
+
+// A minute in which P1, which starts in BAG1, is unpacked and packed by turns, and adds up.
+fn busy_minute(bags: [u8]) -> List<Text> {
+  var lines: List<Text> = ["09:00 unpack P1 BAG1 York"]
+  for bag in bags {
+    lines.extend(["09:00 pack P1 BAG{bag % 3} York", "09:00 unpack P1 BAG{bag % 3} York"])
+  }
+
+  lines
+}
+
+type Bags = List<u8> where it.size <= 5
+
+test "exports that overlap anywhere invent no problem, and lose no bag" (
+  bags: Bags,
+  is_packed: Bool,
+) {
+  lines = busy_minute(bags) + if is_packed { ["09:00 pack P1 BAG1 York"] } else { [] }
+  for end in 0..=lines.size {
+    for start in 0..=end {
+      text = "08:00 pack P1 BAG1 York\n{lines[..end].join("\n")}\n{lines[start..].join("\n")}"
+      kept = History.of(scans_in(text)).scans
+      expect mismatches(kept).is_empty()
+      expect Ledger.after(kept).holder(named("P1")) == if is_packed { named("BAG1") } else { none }
+    }
   }
 }
