@@ -36,7 +36,7 @@ These are proved, for any list of scans.
 - **Testing a theory never alters the scan history.** A theory is tried on a copy, which has every real scan unchanged and in order, and it can't make anything look really scanned. Adding or discarding one changes nothing in the inquiry but its list of theories.
 - **The search list is in order of points,** with searched places last, and has every lead that it's given. A stray's lead has more points than any other but a supported theory's. A theory that's judged not to fit gives no lead. Finding the leads and judging theories are only tested.
 
-Also only tested are reading and sorting the scans, guessing places, finding partings, strays, shared containers and scans that don't add up, arranging the outline, saving, and everything that's drawn. The page tests compare the sample's clues and ranking with answers worked out by hand, and include a day of 4,000 scans.
+Also only tested are reading and sorting the scans, dropping copies, guessing places, finding partings, strays, shared containers and scans that don't add up, arranging the outline, saving, and everything that's drawn. The page tests compare the sample's clues and ranking with answers worked out by hand, and include a day of 4,000 scans.
 
 ## Things that stray
 
@@ -50,13 +50,19 @@ Scans can't always settle whether two things traveled together, so the page goes
 
 **The limit:** the rule can be wrong both ways. A bag that's scanned on its truck, at a stop where the truck itself isn't scanned, is taken to have strayed. A real stray is missed if its old container is next seen at the same place, if something else makes up the count, or if its last scan names no place.
 
+## Scans with the same time
+
+**A scan that's pasted twice counts once,** so pasting everything twice changes nothing. A repeated line only counts if it moves the thing back into a container or back out of it, as in pack, unpack, pack. Even then, a run of one thing's scans that comes straight after the same run is taken for a copy.
+
+**The limit:** a real pack, unpack, pack, unpack of one parcel and one bag, all with one time, counts as one pack and one unpack. And if just the pack of a pack and unpack is pasted again, it's taken as real. Times with seconds settle the first, and the second needs the extra line deleted.
+
 ## Where the brief was silent
 
 - A container only holds smaller kinds: parcel, bag, cage, truck. A bag in a bag is refused. A label's kind comes from how it begins, or from a line such as `bag 7731`.
 - A packing or unpacking scan reads both labels. Packing something takes it out of its old container, and so does finding that container empty. A location scan never does, but it's flagged if it disagrees with the container's place.
 - `count` and `empty` are additions, and are optional. They're often the only later scans that can bear on a parcel that's never seen again.
 - A scan with no place takes the last one known for its labels, and is marked as a guess.
-- A time belongs to the last date above it, so scans that run past midnight need dates. Times are shown as written, except that one such as `2027-01-08T09:00:00+01:00` is turned into UTC. A scan that's pasted twice counts once.
+- A time belongs to the last date above it, so scans that run past midnight need dates. Times are shown as written, except that one such as `2027-01-08T09:00:00+01:00` is turned into UTC. If the whole text is pasted again, the copy starts again from the first date.
 - A container is shared if two missing parcels were ever in it, even at different times.
 - A theory starts at the moment that's shown, and each is judged by itself. A short count in the old bag isn't support, since it fits any other bag as well.
 - The points that order the places are a rule of thumb, and not probabilities. Each parcel counts once at each place. The table is in site/src/rules/leads.stet.

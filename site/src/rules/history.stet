@@ -1,5 +1,6 @@
 // The scan history: every pasted scan, once, in order of time. Nothing can change one once it's
 // made.
+import ./copies { without_copies }
 import ./items { Item }
 import ./ledger { Ledger }
 import ./scans { Scan }
@@ -9,7 +10,7 @@ pub type History { pub readonly scans: List<Scan> }
 
 // Scans with the same time stay in the order that they were pasted in.
 pub fn History.of(pasted: [Scan]) -> History {
-  tidied = with_places(without_repeats(pasted.sorted_by(scan => scan.time)))
+  tidied = with_places(without_copies(pasted.sorted_by(scan => scan.time)))
   History { scans: tidied.filter(scan => scan.is_real()) }
 }
 
@@ -28,21 +29,6 @@ pub fn count_until(scans: [Scan], time: Moment) -> Size {
   claim result <= scans.size
 
   scans.find_where(scan => scan.time > time) else scans.size
-}
-
-// Exports often overlap, so a scan that only repeats the item's previous one is dropped.
-fn without_repeats(scans: [Scan]) -> List<Scan> {
-  var kept = List<Scan>(), previous = Map<Item, Scan>()
-  for scan in scans {
-    if previous.get(scan.item) is some(earlier) and Scan { ..earlier, line: scan.line } == scan {
-      continue
-    }
-
-    previous[scan.item] = scan
-    kept.push(scan)
-  }
-
-  kept
 }
 
 // A scan with no place probably happened wherever one of its labels was last seen.

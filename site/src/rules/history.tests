@@ -18,6 +18,33 @@ test "a parcel can be packed again within the same minute" {
   expect lines_kept("08:00 pack P1 BAG1\n08:00 unpack P1 BAG1\n08:00 pack P1 BAG1") == [1, 2, 3]
 }
 
+test "a parcel can be moved back, or unpacked again, within the same minute" {
+  expect lines_kept("08:00 pack P1 BAG1\n08:00 pack P1 BAG2\n08:00 pack P1 BAG1") == [1, 2, 3]
+  expect lines_kept("08:00 unpack P1 BAG1\n08:00 pack P1 BAG1\n08:00 unpack P1 BAG1") == [1, 2, 3]
+}
+
+test "a run that comes straight after itself counts once" {
+  text = "08:00 pack P1 BAG1\n08:00 unpack P1 BAG1\n08:00 pack P1 BAG1\n"
+  expect lines_kept(text.repeat(each(2, 3, 4))) == [1, 2, 3]
+  expect lines_kept(text + "08:00 unpack P1 BAG1") == [1, 2]
+}
+
+test "a repeat that moves nothing is a copy, wherever it is" {
+  text = "09:00 unpack P1 BAG1\n09:00 pack P1 BAG2\n09:00 seen P1 York\n"
+  expect lines_kept(text + text.lines()[each(0..3)]) == [1, 2, 3]
+  expect lines_kept("09:00 count BAG1 1\n09:00 count BAG1 2\n09:00 count BAG1 1") == [1, 2]
+}
+
+test "the same scan at another time or place is no copy" {
+  expect lines_kept("08:00 seen P1 York\n08:00 seen P1 Hull\n08:01 seen P1 York") == [1, 2, 3]
+}
+
+test "the undated first lines of a second paste stay on the first day" {
+  text = "08:00 pack P1 BAG1\n2027-01-08\n09:00 unpack P1 BAG1\n2027-01-09\n07:00 seen P1 York\n"
+  expect lines_kept("{text}\n# Again\n{text}") == [1, 3, 5]
+  expect lines_kept("{text}08:00 pack P1 BAG1") == [1, 3, 5, 6]
+}
+
 test "a scan with no place takes the latest one of its labels, as a guess" {
   text = """
     07:00 pack P1 BAG1

@@ -31,7 +31,9 @@ pub fn read_scans(text: Str) -> Reading {
   lines = text.lines().map(split_words)
   first_day = lines.filter_map(words => leading_date(words)).first() else undated
   var reader = Reader { day: first_day, kinds: declared_kinds(lines) }, reading = Reading {}
+  restarts = copy_starts(lines)
   for index, words in lines {
+    if restarts.has(index) { reader.day = first_day }
     line = index + 1
     scan = reader.read_line(line, words) catch problem {
       reading.problems.push(Problem { line, message: problem.message })
@@ -42,6 +44,24 @@ pub fn read_scans(text: Str) -> Reading {
   }
 
   reading
+}
+
+// If the whole text is there several times over, this says where each copy begins. Its undated
+// first lines would otherwise fall on the last day of the copy before, and pass for new scans.
+fn copy_starts(lines: [List<Text>]) -> Set<Int> {
+  var indexes = List<Int>()
+  for index, words in lines {
+    if not words.is_empty() { indexes.push(index) }
+  }
+
+  written = indexes.map(index => lines[index])
+  for length in 1..=written.size / 2 {
+    if written.size % length == 0 and written[length..] == written[..written.size - length] {
+      return Set.of(indexes.chunks(length).map(chunk => chunk[0]))
+    }
+  }
+
+  Set()
 }
 
 // Labels are compared without regard to case.
