@@ -20,3 +20,19 @@ fn expect_p1_at_hull(tab: BrowserTab) {
 test "an export that's pasted twice adds up" {
   expect_p1_at_hull(open_with("{moved_at_york}\n{moved_at_york}", missing: ["P1"]))
 }
+
+test "a history that's pasted newest first keeps the parcel's bag" {
+  expect_p1_at_hull(open_with(moved_at_york.lines().reversed().join("\n"), missing: ["P1"]))
+}
+
+test "a bag is unpacked before it's found empty" {
+  log = """
+    08:00 pack P1 BAG1 Leeds
+    08:00 pack P2 BAG1 Leeds
+    09:00 empty BAG1 York
+    09:00 unpack P2 BAG1 York
+    """
+  tab = open_with(log, missing: ["P1"])
+  expect tab.texts(css(".oddities p")) == ["BAG1 found empty at York, but it should have held 1."]
+  expect tab.texts(css(".places h4")) == ["Leeds", "York"]
+}
