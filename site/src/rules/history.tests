@@ -114,3 +114,34 @@ test "exports that overlap anywhere invent no problem, and lose no bag" (
     }
   }
 }
+
+// Whether a scan would take the item out of its holder without its being unpacked.
+fn displaces(scan: Scan, item: Item, holder: Item) -> Bool {
+  (scan.item == item and scan.action is :packed(other) and other != holder)
+    or (scan.item == holder and scan.action == :counted(0))
+}
+
+test "nothing is repacked or missed just before it's unpacked" (picks: List<u8>) {
+  kept = History.of(scans_in(crowded_text(picks))).scans
+  for position, scan in kept {
+    before = Ledger.after(kept[..position])
+    for later in kept[position..].filter(other => other.time == scan.time) {
+      if later.action is :unpacked(holder) and before.holder(later.item) == holder {
+        expect not displaces(scan, later.item, holder)
+      }
+    }
+  }
+}
+
+test "a scan only passes another of its time if it's an unpacking that has to" (picks: List<u8>) {
+  kept = History.of(scans_in(crowded_text(picks))).scans
+  for position, scan in kept {
+    passed = kept[position..].filter(other => other.time == scan.time and other.line < scan.line)
+    earliest = passed.min_by(other => other.line) else continue
+    holder = Ledger.after(kept[..position]).holder(scan.item)
+    expect holder is some(container)
+      and scan.action == :unpacked(container)
+      and displaces(earliest, scan.item, container)
+    expect passed[0] == earliest
+  }
+}
