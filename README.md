@@ -52,6 +52,8 @@ Scans can't always settle whether two things traveled together, so the page goes
 
 ## Scans with the same time
 
+**Unpacking comes first.** A thing is unpacked from the container that it's recorded directly in before it's packed into a different one, and before that container is found empty. Other ties keep their pasted order. So a parcel that goes into a bag and out again within a minute needs those two lines oldest first, or times with seconds.
+
 **A scan that's pasted twice counts once,** so pasting everything twice changes nothing. A repeated line only counts if it moves the thing back into a container or back out of it, as in pack, unpack, pack. Even then, a run of one thing's scans that comes straight after the same run is taken for a copy.
 
 **The limit:** a real pack, unpack, pack, unpack of one parcel and one bag, all with one time, counts as one pack and one unpack. And if just the pack of a pack and unpack is pasted again, it's taken as real. Times with seconds settle the first, and the second needs the extra line deleted.

@@ -36,3 +36,10 @@ test "a bag is unpacked before it's found empty" {
   expect tab.texts(css(".oddities p")) == ["BAG1 found empty at York, but it should have held 1."]
   expect tab.texts(css(".places h4")) == ["Leeds", "York"]
 }
+
+test "the help for pasting gives the order of ties" {
+  tab = open_with(moved_at_york)
+  tab.click("Edit scans")
+  expect tab.texts(css(".editor aside li"))
+    .any(text => text.contains("Other ties keep their pasted order."))
+}

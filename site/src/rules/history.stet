@@ -8,9 +8,10 @@ import ./scans { Scan }
 pub type History { pub readonly scans: List<Scan> }
   claim every scan in @scans { scan.is_real() }
 
-// Scans with the same time stay in the order that they were pasted in.
+// Copies go before ties are settled, so that a second paste has no say in the order.
 pub fn History.of(pasted: [Scan]) -> History {
-  tidied = with_places(without_copies(pasted.sorted_by(scan => scan.time)))
+  once = without_copies(pasted.sorted_by(scan => scan.time))
+  tidied = with_places(with_unpacking_first(once))
   History { scans: tidied.filter(scan => scan.is_real()) }
 }
 
@@ -29,6 +30,42 @@ pub fn count_until(scans: [Scan], time: Moment) -> Size {
   claim result <= scans.size
 
   scans.find_where(scan => scan.time > time) else scans.size
+}
+
+// An unpacking moves up to just before a scan of the same time that would otherwise take the thing
+// out of its container. Other ties stay in the order that they were pasted in.
+fn with_unpacking_first(scans: [Scan]) -> List<Scan> {
+  var unpackings = Map<(Moment, Item, Item), List<Size>>()
+  for position, scan in scans {
+    if scan.action is :unpacked(container) {
+      unpackings.get_or_insert((scan.time, scan.item, container), []).push(position)
+    }
+  }
+
+  var ledger = Ledger(), played = Set<Size>()
+  for position, scan in scans {
+    if played.has(position) { continue }
+    due = displaced_by(ledger, scan).filter_map(item => {
+      candidates = try unpackings.get((scan.time, item, try ledger.holder(item)))
+      candidates.first_where(candidate => not played.has(candidate))
+    })
+
+    for next in due.sorted() + [position] {
+      played.add(next)
+      ledger.add(scans[next])
+    }
+  }
+
+  ledger.scans
+}
+
+// The things that a scan would take out of their container without unpacking them.
+fn displaced_by(ledger: Ledger, scan: Scan) -> List<Item> {
+  match scan.action {
+    :packed(container) if ledger.holder(scan.item) != container => [scan.item]
+    :counted(0) => ledger.contents(scan.item)
+    else => []
+  }
 }
 
 // A scan with no place probably happened wherever one of its labels was last seen.

@@ -9,6 +9,20 @@ test "scans are put in order of time, and ties keep their order" {
   expect History.of(scans_in(text)).moments().size == 2
 }
 
+test "an unpacking moves up to the scan that needs it, and no further" {
+  start = "08:00 pack P1 BAG1\n08:00 pack P2 BAG1\n09:00 seen BAG1 York\n"
+  unpackings = "09:00 seen BAG2 York\n09:00 unpack P2 BAG1\n09:00 unpack P1 BAG1"
+  expect lines_kept("{start}09:00 pack P1 BAG2\n{unpackings}") == [1, 2, 3, 7, 4, 5, 6]
+  expect lines_kept("{start}09:00 empty BAG1\n{unpackings}") == [1, 2, 3, 6, 7, 4, 5]
+  line = each("09:00 pack P1 BAG1", "09:00 count BAG1 2", "09:00 empty BAG2")
+  expect lines_kept("{start}{line}\n{unpackings}") == [1, 2, 3, 4, 5, 6, 7]
+}
+
+test "an unpacking stays put if it's later, or from another container" {
+  line = each("09:01 unpack P1 BAG1", "09:00 unpack P1 BAG2", "09:00 unpack P1 BAG3")
+  expect lines_kept("08:00 pack P1 BAG1\n09:00 pack P1 BAG2\n{line}") == [1, 2, 3]
+}
+
 test "pasting the same scans twice changes nothing" {
   text = "08:00 pack P1 BAG1\n08:00 pack P2 BAG1\n09:00 unpack P1 BAG1\n"
   expect lines_kept(text + text) == [1, 2, 3]

@@ -193,6 +193,9 @@ view FormatHelp() {
         "Lines can be in any order. A time belongs to the last date above it, so give a date when the day changes."
       </li>
       <li>
+        "When scans have the same time, a thing is unpacked from its container before it's packed into a different one, and before that container is found empty. Other ties keep their pasted order."
+      </li>
+      <li>
         "Containers' labels begin with BAG, CAGE, TRUCK, SACK, TOTE, PALLET or VAN. For others, add a line such as "
         <code>"bag 7731 7732"</code> "."
       </li>
