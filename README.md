@@ -45,6 +45,7 @@ Scans can't always settle whether two things traveled together, so the page goes
 - When a missing parcel has strayed, or a container around it has, the place of that scan is the parcel's strongest lead, below only a supported theory. If several have strayed, the innermost counts.
 - A strayed container gives no such lead for a parcel that a short count or an empty scan shows to have left it, or to have left a container inside it.
 - A scan that packs or unpacks a thing never shows it to have strayed, since it's then in the container that was read with it, or in none.
+- A container was last seen where the outline says. So once its truck is found empty, it's no longer assumed to have been where the truck was.
 - A count only vouches for what's still recorded inside, so finding a bag empty twice clears nothing.
 - The outline and the trail still have a strayed thing in its container.
 

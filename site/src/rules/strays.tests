@@ -29,9 +29,10 @@ fn later_counts(log: [Scan], item: Item) -> List<Int> {
 fn scan_astray(log: [Scan], item: Item) -> Scan? {
   own = try last_read(log, item)
   if own.scan.place is none or own.scan.is_place_guessed { return none }
-  container = trail(log, try Ledger.after(log[..own.position + 1]).holder(item))
-  before = try container.last_where(it => it.position <= own.position)?.scan.place
-  after = container.first_where(it => it.position > own.position)?.scan.place
+  then = Ledger.after(log[..own.position + 1])
+  container = try then.holder(item)
+  before = try then.last_sighting(container)?.scan.place
+  after = trail(log, container).first_where(it => it.position > own.position)?.scan.place
   if before == own.scan.place or after == own.scan.place or later_counts(log, item).has(0) {
     return none
   }
@@ -122,6 +123,11 @@ test "a right count clears a stray, while it's still recorded inside" {
   expect best_after("09:00 seen P1 Hull/10:00 count BAG1 3 York") == "Hull P1 strayed"
   expect best_after("09:00 seen P1 Hull/10:00 empty BAG1 York/11:00 empty BAG1 York")
     == "Hull P1 strayed"
+}
+
+test "a container isn't assumed to be where it was found not to be" {
+  expect best_after("09:00 empty VAN1 York/10:00 seen P1 York") == "York P1 strayed"
+  expect best_after("09:00 empty VAN1 York/10:00 seen P1 Leeds") == "Leeds CAGE1 last_together"
 }
 
 test "the innermost stray counts" {
