@@ -6,7 +6,7 @@ main.empty { align-content: center; justify-content: center }
 
 .editor { width: min(62rem, 100vw - 1rem); max-width: none }
 
-.halves { display: grid; grid-template-columns: minmax(0, 1fr) 20rem; gap: 20px }
+.halves { display: grid; grid-template-columns: minmax(0, 1fr) 23rem; gap: 20px }
 
 .field {
   --code-min-height: min(24rem, 45dvh);
