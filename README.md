@@ -36,6 +36,11 @@ These are proved, for any list of scans.
 - **Testing a theory never alters the scan history.** A theory is tried on a copy, which has every real scan unchanged and in order, and it can't make anything look really scanned. Adding or discarding one changes nothing in the inquiry but its list of theories.
 - **The search list is in order of points,** with searched places last, and has every lead that it's given. A stray's lead has more points than any other but a supported theory's. A theory that's judged not to fit gives no lead. Finding the leads and judging theories are only tested.
 
+These must always hold too, and are tested on drawn histories.
+
+- When the only missing parcel has strayed, or a container that still holds it has, and there's no theory and nothing is ticked off, the place of that real scan is first on the list.
+- Pasting all the scans twice gives the same outline, clues and list as pasting them once.
+
 Also only tested are reading and sorting the scans, dropping copies, guessing places, finding partings, strays, shared containers and scans that don't add up, arranging the outline, saving, and everything that's drawn. The page tests compare the sample's clues and ranking with answers worked out by hand, and include a day of 4,000 scans.
 
 ## Things that stray
@@ -55,7 +60,7 @@ Scans can't always settle whether two things traveled together, so the page goes
 
 **Unpacking comes first.** A thing is unpacked from the container that it's recorded directly in before it's packed into a different one, and before that container is found empty. Other ties keep their pasted order. So a parcel that goes into a bag and out again within a minute needs those two lines oldest first, or times with seconds.
 
-**A scan that's pasted twice counts once,** so pasting everything twice changes nothing. A repeated line only counts if it moves the thing back into a container or back out of it, as in pack, unpack, pack. Even then, a run of one thing's scans that comes straight after the same run is taken for a copy.
+**A scan that's pasted twice counts once.** A repeated line only counts if it moves the thing back into a container or back out of it, as in pack, unpack, pack. Even then, a run of one thing's scans that comes straight after the same run is taken for a copy.
 
 **The limit:** a real pack, unpack, pack, unpack of one parcel and one bag, all with one time, counts as one pack and one unpack. And if just the pack of a pack and unpack is pasted again, it's taken as real. Times with seconds settle the first, and the second needs the extra line deleted.
 
