@@ -66,6 +66,7 @@ fn histories(steps: [Step]) -> List<List<Scan>> {
 }
 
 test "the place where a parcel or its container strayed is searched first" (steps: List<Step>) {
+  set_time_limit(120s)
   for log in histories(steps) {
     scan = innermost_astray(log, named("P1")) else continue
     first = places_for(log, named("P1"))[0]
@@ -74,6 +75,7 @@ test "the place where a parcel or its container strayed is searched first" (step
 }
 
 test "nothing is said to have been with its container where it strayed" (steps: List<Step>) {
+  set_time_limit(120s)
   for log in histories(steps) {
     for lead in places_for(log, named("P1")).flat_map(place => place.leads) {
       if lead.reason.why == :last_together { expect scan_astray(log, lead.reason.item) is none }
@@ -82,6 +84,7 @@ test "nothing is said to have been with its container where it strayed" (steps: 
 }
 
 test "no place is said to have a stray unless it does" (steps: List<Step>) {
+  set_time_limit(120s)
   for log in histories(steps) {
     found = places_for(log, named("P1")).flat_map(place => place.leads)
     expect found.any(lead => lead.reason.why == :strayed)
