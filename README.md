@@ -43,6 +43,14 @@ These must always hold too, and are tested on drawn histories.
 
 Also only tested are reading and sorting the scans, dropping copies, guessing places, finding partings, strays, shared containers and scans that don't add up, arranging the outline, saving, and everything that's drawn. The page tests compare the sample's clues and ranking with answers worked out by hand, and include a day of 4,000 scans.
 
+## When the outline and the trail differ
+
+A thing's trail has every scan that ever reached it. The outline shows the latest one that still stands, which is usually the last in the trail.
+
+**Once a container is found empty, the outline falls back to an earlier sighting** for all that was recorded inside it, **while the trail keeps the assumed ones.** Say that a parcel's bag is loaded at Leeds, and its truck is seen at York and then found empty. The outline lists the bag as unaccounted for, and goes back to the parcel's being assumed from the bag at Leeds. The parcel's trail and its lane still have York, and the trail gives it as "Last assumed".
+
+The outline falls back in the same way while it shows a theory, since the thing that's moved has left its old container.
+
 ## Things that stray
 
 Scans can't always settle whether two things traveled together, so the page goes by this rule. A thing has *strayed* if the last scan to read its label names a place, while the container that it was then recorded in had last been seen, really or by assumption, somewhere else. It hasn't strayed if that container's next sighting is at the same place, or a later count of that container comes out right.

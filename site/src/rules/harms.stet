@@ -3,7 +3,7 @@
 import ./history { History }
 import ./items { Item }
 import ./ledger { Ledger }
-import ./meaning { recorded_holder }
+import ./meaning { is_recorded_inside, last_scan_reaches, recorded_holder, still_places }
 import ./scans { Scan }
 import ./theories { Theory }
 import ./trails { trail }
@@ -44,6 +44,33 @@ pub proof fn theory_invents_no_sighting(theory: Theory, record: History, item: I
   }
 }
 
+// The outline never shows anything older than a sighting in the trail, unless a container around
+// the thing has since been found empty, or a theory has since moved something.
+pub proof fn shows_no_stale_sighting(ledger: Ledger, item: Item, position: Size) {
+  require position < ledger.scans.size and last_scan_reaches(ledger.scans[..position + 1], item)
+  require every later in position + 1..ledger.scans.size {
+    not unsettles(ledger.scans, later, item)
+  }
+
+  claim ledger.last_sighting(item) is some(shown) and shown.position >= position
+
+  places_at_first(ledger.scans[..position + 1], item)
+  stays_fresh(ledger, item, position, position + 1)
+}
+
+// Nor does it ever say that a thing is somewhere on the word of a container that it's no longer in.
+pub proof fn assumes_nothing_from_an_old_container(ledger: Ledger, item: Item) {
+  claim if ledger.last_sighting(item) is some(shown) and shown.evidence is :assumed(via) {
+    is_recorded_inside(ledger.scans, item, via)
+  }
+}
+
+spec fn unsettles(scans: [Scan], position: Int, item: Item) -> Bool {
+  scan = scans[position]
+  not scan.is_real()
+    or (scan.action == :counted(0) and is_recorded_inside(scans[..position], item, scan.item))
+}
+
 spec fn puts_away(scan: Scan, item: Item) -> Bool {
   scan.item == item and scan.action is :packed(_) | :supposed(_)
 }
@@ -56,4 +83,40 @@ proof fn stays_loose(scans: [Scan], item: Item, start: Size, end: Size) {
   claim recorded_holder(scans[..end], item) is none
 
   if end > 0 and (start == 0 or end > start + 1) { stays_loose(scans, item, start, end - 1) }
+}
+
+proof fn places_at_first(scans: [Scan], item: Item) {
+  decreases Int(items.Kind.truck) - Int(item.kind)
+  require last_scan_reaches(scans, item)
+  claim still_places(scans, scans.size - 1, item)
+
+  if not scans[scans.size - 1].reads(item) and recorded_holder(scans, item) is some(holder) {
+    places_at_first(scans, holder)
+  }
+}
+
+// A real scan can only break the chain above a thing by reading a label in that chain.
+proof fn places_until_replaced(scans: [Scan], item: Item, position: Size, next: Size) {
+  decreases Int(items.Kind.truck) - Int(item.kind)
+  require position < next < scans.size and not unsettles(scans, next, item)
+  require still_places(scans[..next], position, item)
+  claim still_places(scans[..next + 1], position, item)
+    or still_places(scans[..next + 1], next, item)
+
+  if not scans[position].reads(item) and recorded_holder(scans[..next], item) is some(holder) {
+    places_until_replaced(scans, holder, position, next)
+  }
+}
+
+proof fn stays_fresh(ledger: Ledger, item: Item, position: Size, end: Size) {
+  decreases ledger.scans.size - end
+  require position < end <= ledger.scans.size and still_places(ledger.scans[..end], position, item)
+  require every later in end..ledger.scans.size { not unsettles(ledger.scans, later, item) }
+  claim ledger.last_sighting(item) is some(shown) and shown.position >= position
+
+  if end < ledger.scans.size {
+    places_until_replaced(ledger.scans, item, position, end)
+    is_replaced = still_places(ledger.scans[..end + 1], end, item)
+    stays_fresh(ledger, item, if is_replaced { end } else { position }, end + 1)
+  }
 }

@@ -1,6 +1,6 @@
 // Plays scans in order, and keeps track of what's inside what and when each thing was last seen.
 import ./items { Item }
-import ./meaning { is_honest, is_recorded_inside, last_scan_reaches, recorded_holder }
+import ./meaning { is_honest, is_recorded_inside, last_scan_reaches, recorded_holder, still_places }
 import ./scans { Scan, Sighting }
 
 // `since` is the position of the scan that put the item there.
@@ -19,6 +19,10 @@ pub type Ledger {
     link.since < @scans.size and every position in link.since..@scans.size {
       recorded_holder(@scans[..position + 1], item) == link.holder
     }
+  }
+  // It was made by a scan that read the item or moved it, so it hides no sighting.
+  claim every item, link in @links {
+    @scans[link.since].reads(item) or recorded_holder(@scans[..link.since], item) != link.holder
   }
   // `last_read` has the last scan that read each label.
   claim every item, position in @last_read {
@@ -53,6 +57,8 @@ pub fn Ledger.add(edit self, scan: Scan) {
   }
 
   match scan.action {
+    // A theory that only repeats the record moves nothing, so the item keeps what it has inherited.
+    :supposed(holder) if @links.get(scan.item)?.holder == holder => {}
     :packed(holder) | :supposed(holder) => @links[scan.item] = Link { holder, since: position }
     :unpacked(_) => _ = @links.swap_remove(scan.item)
     :counted(0) => @links.retain((_, link) => link.holder != scan.item)
@@ -130,6 +136,18 @@ pub fn Ledger.last_sighting(self, item: Item) -> Sighting? {
   claim if result is some(sighting) { is_honest(sighting, @scans, item) }
   claim last_scan_reaches(@scans, item)
     == (result is some(last) and last.position == @scans.size - 1)
+
+  // It's the latest scan that still places the item, so it's neither disproved nor stale.
+  claim if result is some(sighting) { still_places(@scans, sighting.position, item) }
+  claim if result is some(sighting) and sighting.evidence is :assumed(via) {
+    is_recorded_inside(@scans, item, via)
+  }
+
+  claim every position in 0..@scans.size {
+    if still_places(@scans, position, item) {
+      result is some(sighting) and position <= sighting.position
+    }
+  }
 
   own = @last_direct(item)
   link = @links.get(item) else return own

@@ -45,3 +45,22 @@ pub spec fn last_scan_reaches(scans: [Scan], item: Item) -> Bool {
     or is_recorded_inside(scans, item, scan.item)
     or (scan.container() is some(container) and is_recorded_inside(scans, item, container))
 }
+
+// Whether the scan at `position` still says where an item is, now that all these scans have
+// happened. One that read the item always does. One that it inherited does so only until the item,
+// or a container in between, leaves the container that it was then in.
+pub spec fn still_places(scans: [Scan], position: Int, item: Item) -> Bool {
+  decreases Int(items.Kind.truck) - Int(item.kind)
+
+  scan = scans.get(position) else return false
+  if scan.reads(item) { return true }
+  holder = recorded_holder(scans, item) else return false
+  has_stayed_in(scans, position, item, holder) and still_places(scans, position, holder)
+}
+
+// Whether an item has been directly inside a container without a break, from `position` on.
+pub spec fn has_stayed_in(scans: [Scan], position: Int, item: Item, container: Item) -> Bool {
+  every later in 0..scans.size {
+    if later >= position { recorded_holder(scans[..later + 1], item) == container }
+  }
+}

@@ -1,9 +1,10 @@
 // Holds the search list to the README's rule on straying, by a slow model of that rule. The model
-// shares only the ledger and the trails with the code, and those are proved.
+// shares only the trails and what's inside what with the code, and those are proved.
 import ./examples { Step, named, scans_from, scans_in }
 import ./history { History }
 import ./leads
 import ./mismatches
+import ./model { last_seen }
 import ./partings
 import ./search { Place }
 import ./trails { trail }
@@ -29,9 +30,9 @@ fn later_counts(log: [Scan], item: Item) -> List<Int> {
 fn scan_astray(log: [Scan], item: Item) -> Scan? {
   own = try last_read(log, item)
   if own.scan.place is none or own.scan.is_place_guessed { return none }
-  then = Ledger.after(log[..own.position + 1])
-  container = try then.holder(item)
-  before = try then.last_sighting(container)?.scan.place
+  then = log[..own.position + 1]
+  container = try Ledger.after(then).holder(item)
+  before = try last_seen(then, container)?.scan.place
   after = trail(log, container).first_where(it => it.position > own.position)?.scan.place
   if before == own.scan.place or after == own.scan.place or later_counts(log, item).has(0) {
     return none

@@ -1,5 +1,5 @@
 import test_tabs { css, open_tab, role }
-import ../helpers { open_with, row_of }
+import ../helpers { open_with, row_of, seen }
 
 with test_tabs
 
@@ -31,4 +31,13 @@ test "a parcel can be marked as missing from its trail, and as found again" {
   expect tab.texts(css(".entry.missing .label")) == ["P1", "P2"]
   tab.click(role(:switch, "Missing"))
   expect tab.texts(css(".entry.missing .label")) == ["P1"]
+}
+
+test "once a van is found empty the outline falls back, and the trail keeps what was assumed" {
+  tab = open_with("{log}\n10:00 empty VAN1 York", missing: ["P1"])
+  expect seen(tab, "P1") == "Assumed from BAG1 08:10"
+  tab.click(row_of("P1"))
+  expect tab.texts(css(".summary :is(dt, dd)"))
+    == ["Last really scanned", "Leeds 08:00", "Last assumed", "York 09:00"]
+  expect tab.texts(css(".stops .tag")) == ["Scanned", "Assumed from BAG1", "Assumed from VAN1"]
 }
