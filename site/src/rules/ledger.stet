@@ -88,9 +88,10 @@ pub fn Ledger.holder(self, item: Item) -> Item? {
 // scanned since.
 pub fn Ledger.missed_from(self, item: Item) -> Item? { @dropped.get(item) }
 
-// Whether it's only a theory that has the item in its container.
+// Whether it's only a theory that has the item in its container, or that container in another.
 pub fn Ledger.is_supposed(self, item: Item) -> Bool {
-  @links.get(item) is some(link) and not @scans[link.since].is_real()
+  link = @links.get(item) else return false
+  not @scans[link.since].is_real() or @is_supposed(link.holder)
 }
 
 // What's directly inside a container.

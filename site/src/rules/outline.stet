@@ -31,7 +31,7 @@ pub fn outline(ledger: Ledger) -> Map<Item, Entry> {
       holder: ledger.holder(item),
       spot: spot_of(ledger, around.last() else item),
       sighting: ledger.last_sighting(item) else panic("every item in a ledger has been scanned"),
-      is_supposed: ([item] + around).any(it => ledger.is_supposed(it)),
+      is_supposed: ledger.is_supposed(item),
     }
 
     if item.kind == :parcel {

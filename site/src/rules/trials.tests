@@ -1,5 +1,5 @@
 import time
-import ./examples { Step, label_for, named, scans_from, scans_in }
+import ./examples { Step, label_for, labels, named, scans_from, scans_in }
 
 // Two bags are packed at Leeds. BAG1 goes to Hull, and BAG2 to York.
 const morning = """
@@ -103,5 +103,61 @@ test "a theory is only judged by real scans that come after it" (
 
   for finding in try_theory(theory, record).findings {
     expect record.scans.has(finding.scan) and finding.scan.time > theory.from
+  }
+}
+
+// BAG1 is packed at Leeds and goes to York in VAN1. Supposes that it changed to VAN2 there.
+fn verdict_on_change_of_van(line: Str) -> Verdict {
+  start =
+    "08:00 pack P1 BAG1 Leeds\n08:00 pack BAG1 VAN1\n09:00 seen VAN1 York\n09:00 seen VAN2 York\n"
+  theory = Theory { item: named("BAG1"), container: named("VAN2"), from: at("09:00") }
+  try_theory(theory, History.of(scans_in(start + line))).verdict()
+}
+
+test "a theory that moves a bag doesn't send it back to where it was packed" {
+  expect verdict_on_change_of_van("10:00 seen P1 York") == :possible
+}
+
+test "a parcel that was left where its bag was packed doesn't support moving the bag" {
+  expect verdict_on_change_of_van("10:00 seen P1 Leeds") == :possible
+}
+
+// Every theory that can be made at this moment.
+fn theories_at(from: Moment, record: History) -> List<Theory> {
+  all = labels.map(name => named(name))
+  made = all.flat_map(item => all
+    .filter(it => item.fits_in(it))
+    .map(container => Theory { item, container, from }))
+  made.filter(theory => theory.applies_to(record))
+}
+
+type FewSteps = List<Step> where it.size <= 12
+
+// P1 goes to York three containers deep, and then the steps follow.
+fn journey_and(steps: [Step]) -> List<Scan> {
+  start = "1969-12-31\n08:00 pack P1 BAG1 Leeds\n08:10 pack BAG1 CAGE1\n08:20 pack CAGE1 VAN1\n"
+  scans_in("{start}09:00 seen VAN1 York\n09:00 seen CAGE2 York\n09:00 seen VAN2 York")
+    + scans_from(steps)
+}
+
+test "until a moved container is seen again, its parcel's place is no evidence" (steps: FewSteps) {
+  set_time_limit(120s)
+  record = History.of(journey_and(steps) + scans_in("12:00 seen P1 {each("Leeds", "York")}"))
+  for theory in theories_at(at("11:00"), record).filter(it => it.item != named("P1")) {
+    expect try_theory(theory, record).findings == []
+  }
+}
+
+test "a theory that only repeats the record explains nothing, and clashes with nothing" (
+  steps: FewSteps,
+) {
+  set_time_limit(120s)
+  record = History.of(journey_and(steps))
+  for from in record.moments() {
+    ledger = Ledger.after(record.scans.filter(scan => scan.time <= from))
+    for theory in theories_at(from, record).filter(it => ledger.holder(it.item) == it.container) {
+      findings = try_theory(theory, record).findings
+      expect findings.all(it => it.point is not :explains(_) | :clashes(_))
+    }
   }
 }
