@@ -3,15 +3,47 @@
 import ./copies { without_copies }
 import ./items { Item }
 import ./ledger { Ledger }
+import ./meaning { as_written, is_in_order, says_the_same, times_written }
 import ./scans { Scan }
 
 pub type History { pub readonly scans: List<Scan> }
   claim every scan in @scans { scan.is_real() }
+  claim is_in_order(@scans)
 
 // Copies go before ties are settled, so that a second paste has no say in the order.
 pub fn History.of(pasted: [Scan]) -> History {
-  once = without_copies(pasted.sorted_by(scan => scan.time))
-  tidied = with_places(with_unpacking_first(once))
+  // It invents no scan, alters none but to guess its place, and has none more often than the paste.
+  claim every scan: Scan {
+    times_written(result.scans, scan) <= times_written(pasted, scan)
+  }
+
+  // It only leaves a scan out if it has another that says the same.
+  claim every scan in pasted {
+    if scan.is_real() {
+      any kept in result.scans { says_the_same(as_written(kept), as_written(scan)) }
+    }
+  }
+
+  by_time = pasted.sorted_by(scan => scan.time)
+  once = without_copies(by_time)
+  untied = with_unpacking_first(once)
+  tidied = with_places(untied)
+  prove every scan: Scan { times_written(by_time, scan) == times_written(pasted, scan) }
+  prove every scan: Scan { times_written(untied, scan) == times_written(once, scan) }
+  prove every scan in pasted {
+    any kept in once { says_the_same(kept, scan) }
+  }
+
+  prove every scan in once { untied.has(scan) }
+  prove every index, scan in untied { as_written(tidied[index]) == as_written(scan) }
+  prove every scan in once {
+    any kept in tidied { as_written(kept) == as_written(scan) }
+  }
+
+  prove every scan in pasted {
+    any kept in tidied { says_the_same(as_written(kept), as_written(scan)) }
+  }
+
   History { scans: tidied.filter(scan => scan.is_real()) }
 }
 
@@ -35,6 +67,67 @@ pub fn count_until(scans: [Scan], time: Moment) -> Size {
 // An unpacking moves up to just before a scan of the same time that would otherwise take the thing
 // out of its container. Other ties stay in the order that they were pasted in.
 fn with_unpacking_first(scans: [Scan]) -> List<Scan> {
+  proved require is_in_order(scans)
+  claim is_in_order(result) and is_permutation(result, scans)
+
+  unpackings = unpackings_in(scans)
+  var ledger = Ledger(), played = Set<Size>()
+  for position, scan in scans {
+    invariant is_played(ledger.scans, played, scans, position)
+
+    due = displaced_by(ledger, scan).filter_map(item => {
+      candidates = try unpackings.get((scan.time, item, try ledger.holder(item)))
+      candidates.first_where(candidate => not played.has(candidate))
+    })
+
+    prove every next in due { next < scans.size and scans[next].time == scan.time }
+    turns = due.sorted() + [position]
+    prove every next in turns { next < scans.size and scans[next].time == scan.time }
+    for at, next in turns {
+      invariant is_played(ledger.scans, played, scans, position)
+      invariant every done in turns[..at] { played.has(done) }
+
+      if played.has(next) { continue }
+      played.add(next)
+      ledger.add(scans[next])
+    }
+  }
+
+  proof plays_each_once(played, scans)
+  ledger.scans
+}
+
+spec fn is_played(out: [Scan], played: Set<Size>, scans: [Scan], end: Int) -> Bool {
+  (every position in played { position < scans.size })
+    and (every position in 0..end { played.has(position) })
+    and out == played.keys().map(position => scans[position])
+    and is_in_order(out)
+    and every scan in out {
+      every later in end..scans.size { scan.time <= scans[later].time }
+    }
+}
+
+proof fn plays_each_once(played: Set<Size>, scans: [Scan]) {
+  require every position in played { position < scans.size }
+  require every position in 0..scans.size { played.has(position) }
+  claim is_permutation(played.keys().map(position => scans[position]), scans)
+
+  in_order = played.keys().sorted()
+  prove in_order.all_distinct(position => position)
+  prove every index in 1..in_order.size { in_order[index - 1] < in_order[index] }
+  prove every position in 0..scans.size { in_order.has(position) }
+  prove every position in in_order { range_list(0, scans.size)[position] == position }
+  same_members_sorted(in_order, range_list(0, scans.size), (a, b) => a < b)
+  prove in_order.map(position => scans[position]) == scans
+  permutation_map(played.keys(), in_order, position => scans[position])
+}
+
+// The positions of the scans that unpack each thing from each container at each time.
+fn unpackings_in(scans: [Scan]) -> Map<(Moment, Item, Item), List<Size>> {
+  claim every key, positions in result {
+    every position in positions { position < scans.size and scans[position].time == key.0 }
+  }
+
   var unpackings = Map<(Moment, Item, Item), List<Size>>()
   for position, scan in scans {
     if scan.action is :unpacked(container) {
@@ -42,21 +135,7 @@ fn with_unpacking_first(scans: [Scan]) -> List<Scan> {
     }
   }
 
-  var ledger = Ledger(), played = Set<Size>()
-  for position, scan in scans {
-    if played.has(position) { continue }
-    due = displaced_by(ledger, scan).filter_map(item => {
-      candidates = try unpackings.get((scan.time, item, try ledger.holder(item)))
-      candidates.first_where(candidate => not played.has(candidate))
-    })
-
-    for next in due.sorted() + [position] {
-      played.add(next)
-      ledger.add(scans[next])
-    }
-  }
-
-  ledger.scans
+  unpackings
 }
 
 // The things that a scan would take out of their container without unpacking them.
@@ -70,8 +149,16 @@ fn displaced_by(ledger: Ledger, scan: Scan) -> List<Item> {
 
 // A scan with no place probably happened wherever one of its labels was last seen.
 fn with_places(scans: [Scan]) -> List<Scan> {
+  claim result.map(as_written) == scans.map(as_written)
+  claim every scan: Scan { times_written(result, scan) == times_written(scans, scan) }
+
   var ledger = Ledger()
-  for scan in scans {
+  for position, scan in scans {
+    invariant ledger.scans.map(as_written) == scans[..position].map(as_written)
+    invariant every other: Scan {
+      times_written(ledger.scans, other) == times_written(scans[..position], other)
+    }
+
     if scan.place is none and last_place(ledger, scan.labels()) is some(place) {
       ledger.add(Scan { ..scan, place, is_place_guessed: true })
     } else {

@@ -64,3 +64,24 @@ pub spec fn has_stayed_in(scans: [Scan], position: Int, item: Item, container: I
     if later >= position { recorded_holder(scans[..later + 1], item) == container }
   }
 }
+
+pub spec fn is_in_order(scans: [Scan]) -> Bool {
+  every later in 0..scans.size {
+    every earlier in 0..later { scans[earlier].time <= scans[later].time }
+  }
+}
+
+// Two lines say the same if they differ in nothing but their numbers.
+pub spec fn says_the_same(first: Scan, second: Scan) -> Bool {
+  Scan { ..first, line: second.line } == second
+}
+
+// A scan without any place that was guessed for it.
+pub spec fn as_written(scan: Scan) -> Scan {
+  if scan.is_place_guessed { Scan { ..scan, place: none, is_place_guessed: false } } else { scan }
+}
+
+// How many of these scans were written just so, down to the line number.
+pub spec fn times_written(scans: [Scan], written: Scan) -> Int {
+  scans.count(scan => as_written(scan) == written)
+}
