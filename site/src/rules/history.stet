@@ -49,6 +49,9 @@ pub fn History.of(pasted: [Scan]) -> History {
 
 // The different times at which something was scanned.
 pub fn History.moments(self) -> List<Moment> {
+  claim every time: Moment { result.has(time) == @scans.any(scan => scan.time == time) }
+  claim every index in 1..result.size { result[index - 1] < result[index] }
+
   var times = List<Moment>()
   for scan in @scans {
     if times.last() != scan.time { times.push(scan.time) }
@@ -60,6 +63,9 @@ pub fn History.moments(self) -> List<Moment> {
 // How many of these scans had happened once `time` was over.
 pub fn count_until(scans: [Scan], time: Moment) -> Size {
   claim result <= scans.size
+  claim if is_in_order(scans) {
+    every position, scan in scans { (position < result) == (scan.time <= time) }
+  }
 
   scans.find_where(scan => scan.time > time) else scans.size
 }

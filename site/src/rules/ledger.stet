@@ -76,7 +76,11 @@ pub fn Ledger.add(edit self, scan: Scan) {
 }
 
 // Everything that has been scanned so far, in the order that it first was.
-pub fn Ledger.items(self) -> List<Item> { @last_read.keys() }
+pub fn Ledger.items(self) -> List<Item> {
+  claim every item: Item { result.has(item) == @scans.any(scan => scan.reads(item)) }
+
+  @last_read.keys()
+}
 
 pub fn Ledger.holder(self, item: Item) -> Item? {
   claim result == recorded_holder(@scans, item)

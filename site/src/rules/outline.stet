@@ -1,6 +1,7 @@
 // Where everything is at one moment: places, the containers at each, and what's inside those.
 import ./items { Item }
 import ./ledger { Ledger }
+import ./meaning { recorded_holder }
 import ./scans { Sighting }
 
 // Where an outermost thing is listed.
@@ -21,8 +22,20 @@ pub data Entry {
   parcels: List<Item> = [],
 }
 
+spec fn is_faithful(entry: Entry, ledger: Ledger, item: Item) -> Bool {
+  entry.item == item
+    and entry.holder == recorded_holder(ledger.scans, item)
+    and ledger.last_sighting(item) == entry.sighting
+}
+
 // Has one entry for each thing that has been scanned, with the larger kinds first.
 pub fn outline(ledger: Ledger) -> Map<Item, Entry> {
+  claim every item: Item {
+    result.has(item) == ledger.scans.any(scan => scan.reads(item))
+  }
+
+  claim every item, entry in result { is_faithful(entry, ledger, item) }
+
   var entries = Map<Item, Entry>()
   for item in ledger.items().sorted_by(item => (-Int(item.kind), item.name.size, item.name[..])) {
     around = ledger.containers_around(item)

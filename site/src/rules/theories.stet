@@ -2,6 +2,7 @@
 import json { Json }
 import ./history { History }
 import ./items { Item }
+import ./meaning { is_in_order }
 import ./scans { Scan }
 
 pub data Theory { item: Item, container: Item, from: Moment } where @item.fits_in(@container)
@@ -14,6 +15,7 @@ pub fn Theory.applied_to(self, record: History) -> List<Scan> {
   claim result.size == record.scans.size + 1
   claim result[@position_in(record)].item == @item
   claim result[@position_in(record)].action == :supposed(@container)
+  claim result[@position_in(record)].time == @from and is_in_order(result)
 
   position = @position_in(record)
   stand_in = Scan { line: 0, time: @from, item: @item, action: :supposed(@container) }
@@ -21,6 +23,9 @@ pub fn Theory.applied_to(self, record: History) -> List<Scan> {
 }
 
 pub fn Theory.position_in(self, record: History) -> Size {
+  // It comes after every scan up to its moment, and before every later one.
+  claim every position, scan in record.scans { (position < result) == (scan.time <= @from) }
+
   history.count_until(record.scans, @from)
 }
 

@@ -31,6 +31,13 @@ pub fn trail(scans: [Scan], item: Item) -> List<Sighting> {
 pub data Stop { first: Sighting, last: Sighting, count: Int }
 
 pub fn stops(sightings: [Sighting]) -> List<Stop> {
+  // No sighting is lost, and an assumed one is never folded into a stop that says it was scanned.
+  claim result.sum(stop => stop.count) == sightings.size
+  claim result.filter(stop => stop.first.evidence == :direct)
+    == sightings
+      .filter(it => it.evidence == :direct)
+      .map(it => Stop { first: it, last: it, count: 1 })
+
   var found = List<Stop>()
   for sighting in sightings {
     if edit found.last() is some(stop) and repeats(stop.last, sighting) {
