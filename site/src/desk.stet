@@ -47,8 +47,7 @@ pub live tried = @theories.map(theory => trials.try_theory(theory, @record))
 live clue_leads = @clues.flat_map(clue => leads.from_clue(@at_end, clue))
 live theory_leads = @tried.flat_map(trial => leads.from_trial(@at_end, trial, @missing))
 
-pub live places =
-  search.places_to_search(leads.strongest(@clue_leads + @theory_leads), @saved.value.searched)
+pub live places = search.places_to_search(@clue_leads + @theory_leads, @saved.value.searched)
 
 pub fn is_container(label: Str) -> Bool { @container_labels.has(label) }
 

@@ -95,12 +95,39 @@ pub fn from_trial(ledger: Ledger, trial: Trial, missing: [Item]) -> List<Lead> {
   moved.map(parcel => Lead { parcel, reason })
 }
 
+// Whether one lead sends the clerk to the same place for the same parcel, and at least as strongly.
+pub spec fn stands_for(kept: Lead, other: Lead) -> Bool {
+  kept.place() == other.place()
+    and kept.parcel == other.parcel
+    and kept.reason.why.points >= other.reason.why.points
+}
+
 // Keeps a parcel's best lead at each place, so that a place doesn't rise just by scanning often.
 pub fn strongest(all: [Lead]) -> List<Lead> {
+  claim every kept in result { all.has(kept) }
+  claim every lead in all {
+    any kept in result { stands_for(kept, lead) }
+  }
+
+  claim result.all_distinct(kept => (kept.place(), kept.parcel))
+
+  ranked = all.sorted_by(it => -it.reason.why.points)
   var best = Map<(Text, Item), Lead>()
-  for lead in all.sorted_by(it => -it.reason.why.points) {
+  for index, lead in ranked {
+    invariant every key, kept in best { key == (kept.place(), kept.parcel) and all.has(kept) }
+    invariant every _, kept in best {
+      every later in index..ranked.size {
+        kept.reason.why.points >= ranked[later].reason.why.points
+      }
+    }
+
+    invariant every done in ranked[..index] {
+      best.get((done.place(), done.parcel)) is some(kept) and stands_for(kept, done)
+    }
+
     _ = best.get_or_insert((lead.place(), lead.parcel), lead)
   }
 
+  prove every index, kept in best.values() { best.keys()[index] == (kept.place(), kept.parcel) }
   best.values()
 }

@@ -51,10 +51,7 @@ fn innermost_astray(log: [Scan], item: Item) -> Scan? {
 fn places_for(log: [Scan], parcel: Item) -> List<Place> {
   ledger = Ledger.after(log)
   clues = partings.clues(ledger, mismatches.mismatches(log), [parcel])
-  search.places_to_search(
-    leads.strongest(clues.flat_map(clue => leads.from_clue(ledger, clue))),
-    [],
-  )
+  search.places_to_search(clues.flat_map(clue => leads.from_clue(ledger, clue)), [])
 }
 
 // The histories that lead up to the last step, after P1 has been put three containers deep.
