@@ -2,9 +2,12 @@
 // clerk's side, so that a slip in meaning.stet can't hide them.
 import ./history { History }
 import ./items { Item }
+import ./leads { from_clue }
 import ./ledger { Ledger }
 import ./meaning { is_recorded_inside, last_scan_reaches, recorded_holder, still_places }
+import ./partings { Clue }
 import ./scans { Scan }
+import ./search { places_to_search }
 import ./theories { Theory }
 import ./trails { trail }
 
@@ -63,6 +66,39 @@ pub proof fn assumes_nothing_from_an_old_container(ledger: Ledger, item: Item) {
   claim if ledger.last_sighting(item) is some(shown) and shown.evidence is :assumed(via) {
     is_recorded_inside(ledger.scans, item, via)
   }
+}
+
+// No pile of weaker leads sends the clerk anywhere else before the place where a lone parcel, or
+// its container, was really scanned astray.
+pub proof fn stray_is_searched_first(ledger: Ledger, clue: Clue) {
+  require clue.parcels.size == 1
+  claim if clue.parting.stray?.found.scan.place is some(place) {
+    places_to_search(from_clue(ledger, clue), []).first()?.name == place
+  }
+
+  best_lead_is_first(from_clue(ledger, clue), clue.parcels[0])
+}
+
+proof fn best_lead_is_first(all: [leads.Lead], parcel: Item) {
+  require all.size > 0 and every lead in all { lead.parcel == parcel }
+  claim places_to_search(all, []).first() is some(first) and any best in all {
+    best.place() == first.name
+      and every other in all { best.reason.why.points >= other.reason.why.points }
+  }
+
+  places = places_to_search(all, [])
+  prove every place in places { place.leads.size == 1 } by {
+    prove place.leads[0].parcel == parcel
+    prove if place.leads.size > 1 { place.leads[1].parcel == parcel }
+  }
+
+  prove every place in places {
+    place.points == place.leads[0].reason.why.points and not place.is_searched
+  }
+
+  prove every index in 0..places.size { places[0].points >= places[index].points }
+  prove every other in all { places[0].points >= other.reason.why.points }
+  prove all.has(places[0].leads[0])
 }
 
 spec fn unsettles(scans: [Scan], position: Int, item: Item) -> Bool {

@@ -35,11 +35,39 @@ pub data Lead { parcel: Item, reason: Reason }
 
 pub fn Lead.place(self) -> Text { @reason.scan.place else "Place not recorded" }
 
+// A clue gives no reason that's as strong as a stray's, but for the scan at which something
+// strayed.
+pub spec fn is_fair(reason: Reason, parting: Parting) -> Bool {
+  reason.why.points < Why.strayed.points
+    or (reason.why == :strayed and parting.stray?.found.scan == reason.scan)
+}
+
+pub spec fn is_main(reason: Reason, parting: Parting) -> Bool {
+  parting.stray is none or reason.why == :strayed
+}
+
 pub fn from_clue(ledger: Ledger, clue: Clue) -> List<Lead> {
+  claim every lead in result {
+    clue.parcels.has(lead.parcel) and is_fair(lead.reason, clue.parting)
+  }
+
+  // Every parcel gets a lead, and if there's a stray then it gets one for that.
+  claim every parcel in clue.parcels {
+    any lead in result { lead.parcel == parcel and is_main(lead.reason, clue.parting) }
+  }
+
   reasons = reasons_for(ledger, clue.parting)
   var found = List<Lead>()
-  for parcel in clue.parcels {
-    for reason in reasons { found.push(Lead { parcel, reason }) }
+  for index, parcel in clue.parcels {
+    invariant every lead in found {
+      clue.parcels.has(lead.parcel) and is_fair(lead.reason, clue.parting)
+    }
+
+    invariant every done in clue.parcels[..index] {
+      found.has(Lead { parcel: done, reason: reasons[0] })
+    }
+
+    found.extend(reasons.map(reason => Lead { parcel, reason }))
 
     // The parcel may never have gone into the container that went missing.
     if parcel != clue.parting.item and ledger.last_direct(parcel) is some(own) {
@@ -54,7 +82,10 @@ pub fn from_clue(ledger: Ledger, clue: Clue) -> List<Lead> {
 }
 
 fn reasons_for(ledger: Ledger, parting: Parting) -> List<Reason> {
-  (item, sure) = (parting.item, parting.last_sure)
+  claim result.size > 0 and is_main(result[0], parting)
+  claim every reason in result { is_fair(reason, parting) }
+
+  (item, sure) = (parting.item, parting.stray?.found else parting.last_sure)
   container = (parting.stray?.container else parting.absence?.container)
     else return [Reason { why: :trail_ends, item, scan: sure.scan }]
 
@@ -86,6 +117,10 @@ table why_for(verdict: Verdict) -> Why? {
 // A theory about a container is a lead for each missing parcel that's recorded inside it.
 pub fn from_trial(ledger: Ledger, trial: Trial, missing: [Item]) -> List<Lead> {
   claim if trial.verdict() == :contradicted { result.is_empty() }
+  claim every lead in result {
+    missing.has(lead.parcel)
+      and (lead.reason.why.points >= Why.strayed.points) == (trial.verdict() == :supported)
+  }
 
   why = why_for(trial.verdict()) else return []
   scan = trial.destination else return []

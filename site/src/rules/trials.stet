@@ -48,6 +48,13 @@ table weigh(has_support: Bool, has_objection: Bool) -> Verdict {
 }
 
 pub fn Trial.verdict(self) -> Verdict {
+  // A theory is supported only if it explains some scan, and nothing at all speaks against it.
+  spec explains = any finding in @findings { finding.point is :explains(_) }
+  spec is_opposed = @apart is not none
+    or any finding in @findings { finding.point is :clashes(_) | :not_scanned_out }
+  claim (result == :supported) == (explains and not is_opposed)
+  claim (result == :contradicted) == (is_opposed and not explains)
+
   weigh(@has(:supports), @has(:against) or @apart is not none)
 }
 
