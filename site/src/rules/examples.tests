@@ -43,3 +43,23 @@ pub fn scans_from(steps: [Step]) -> List<Scan> {
 
   made
 }
+
+// Writes scans as a clerk would paste them.
+pub fn text_of(log: [Scan]) -> Text { log.map(scan => "{line_for(scan)}\n").join("") }
+
+fn line_for(scan: Scan) -> Text {
+  event = match scan.action {
+    :seen => "seen {scan.item.name}"
+    :packed(container) => "pack {scan.item.name} into {container.name}"
+    :unpacked(container) => "unpack {scan.item.name} from {container.name}"
+    :counted(count) => "count {scan.item.name} {count}"
+    :supposed(_) => panic("a theory is never pasted")
+  }
+
+  if scan.place is some(place) { "{scan.time} {event} at {place}" } else { "{scan.time} {event}" }
+}
+
+// The steps' scans, less any location scan with no place, which the page would refuse.
+pub fn readable_scans_from(steps: [Step]) -> List<Scan> {
+  scans_from(steps).filter(scan => scan.action != :seen or scan.place is not none)
+}

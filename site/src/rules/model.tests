@@ -24,3 +24,44 @@ fn is_disproved(log: [Scan], item: Item, sighting: Sighting) -> Bool {
 
   false
 }
+
+fn last_read(log: [Scan], item: Item) -> Sighting? {
+  trail(log, item).last_where(sighting => sighting.evidence == :direct)
+}
+
+// How far over or under each count of the item's container was, from the item's last scan on.
+fn later_counts(log: [Scan], item: Item) -> List<Int> {
+  own = last_read(log, item) else return []
+  var errors = List<Int>()
+  for position in own.position + 1..log.size {
+    (scan, before) = (log[position], Ledger.after(log[..position]))
+    if scan.action is :counted(count) and before.holder(item) == scan.item {
+      errors.push(Int(count) - before.contents(scan.item).size)
+    }
+  }
+
+  errors
+}
+
+// The scan at which the item strayed, if it has.
+pub fn scan_astray(log: [Scan], item: Item) -> Scan? {
+  own = try last_read(log, item)
+  if own.scan.place is none or own.scan.is_place_guessed { return none }
+  then = log[..own.position + 1]
+  container = try Ledger.after(then).holder(item)
+  before = try last_seen(then, container)?.scan.place
+  after = trail(log, container).first_where(it => it.position > own.position)?.scan.place
+  if before == own.scan.place or after == own.scan.place or later_counts(log, item).has(0) {
+    return none
+  }
+
+  own.scan
+}
+
+// The scan at which the item strayed, or else the innermost container that still holds it.
+pub fn innermost_astray(log: [Scan], item: Item) -> Scan? {
+  if scan_astray(log, item) is some(scan) { return scan }
+  has_left = later_counts(log, item).last_where(error => error <= 0) is some(last) and last < 0
+  if has_left { return none }
+  innermost_astray(log, try Ledger.after(log).holder(item))
+}

@@ -1,3 +1,5 @@
+import ./examples { Step, readable_scans_from, text_of }
+
 fn only_scan(text: Str) -> Scan {
   reading = read_scans(text)
   expect reading.problems == [] and reading.scans.size == 1
@@ -94,4 +96,13 @@ test "a line that begins with a time is either a scan or a problem" (picks: List
   reading = read_scans("08:00 {line}")
   expect reading.scans.size + reading.problems.size == 1
   _ = read_scans(rest)
+}
+
+test "any scans read back as they were written" (steps: List<Step>) {
+  written = readable_scans_from(steps)
+  reading = read_scans(text_of(written))
+  expect reading.problems == [] and reading.scans.size == written.size
+  for index, scan in written {
+    expect reading.scans[index] == Scan { ..scan, line: index + 1 }
+  }
 }
