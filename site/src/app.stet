@@ -15,6 +15,21 @@ import ./views/timeline { Timeline }
 import ./views/trail { Trail }
 import ./views/trials { Trials }
 
+// Only the scan editor, loading the sample and undoing those can replace the scans.
+claim never uses desk.change_log except [pasting.Editor]
+claim never uses desk.open except [pasting.Editor, pasting.load_sample]
+
+// Nothing else is saved but by these, so a new way to test a theory can't go around them.
+claim never uses Storage.set except [
+  desk.open,
+  desk.change_log,
+  desk.set_missing,
+  desk.mark_missing,
+  desk.mark_searched,
+  desk.suppose,
+  desk.forget,
+]
+
 view Page() {
   <div class="app">
     <header class="masthead">
