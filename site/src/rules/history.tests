@@ -1,5 +1,6 @@
 import ./examples { Step, named, scans_from, scans_in }
 import ./mismatches { mismatches }
+import ./model
 
 fn lines_kept(text: Str) -> List<Int> { History.of(scans_in(text)).scans.map(scan => scan.line) }
 
@@ -70,6 +71,24 @@ test "a scan with no place takes the latest one of its labels, as a guess" {
   scans = History.of(scans_in(text)).scans
   expect scans.map(scan => scan.place else "?") == ["?", "Leeds", "Leeds", "York", "York"]
   expect scans.map(scan => scan.is_place_guessed) == [false, false, true, false, true]
+}
+
+test "a guess is the later of the two labels' places, or the only one" {
+  start =
+    each("08:00 seen P1 Leeds\n09:00 seen BAG1 York", "08:00 seen BAG1 York\n09:00 unpack P1 BAG2")
+  expect History.of(scans_in("{start}\n10:00 pack P1 BAG1")).scans[2].place == "York"
+}
+
+test "a place is only guessed from the last sighting of one of the scan's labels" (
+  steps: List<Step>,
+) {
+  kept = History.of(scans_from(steps)).scans
+  for position, scan in kept {
+    if scan.place is not none and not scan.is_place_guessed { continue }
+    known = scan.labels().filter_map(item => model.last_seen(kept[..position], item))
+    latest = known.sorted_by(it => it.position).last_where(it => it.scan.place is not none)
+    expect scan.place == latest?.scan.place and scan.is_place_guessed == (latest is not none)
+  }
 }
 
 test "a history is in order, and every pasted scan is in it" (steps: List<Step>) {

@@ -1,6 +1,8 @@
 // Plays scans in order, and keeps track of what's inside what and when each thing was last seen.
 import ./items { Item }
-import ./meaning { is_honest, is_recorded_inside, last_scan_reaches, recorded_holder, still_places }
+import ./meaning {
+  is_honest, is_recorded_inside, last_scan_reaches, recorded_holder, recorded_miss, still_places,
+}
 import ./scans { Scan, Sighting }
 
 // `since` is the position of the scan that put the item there.
@@ -14,6 +16,7 @@ pub type Ledger {
 }
   // The ledger says just what the scans say.
   claim every item: Item { @links.get(item)?.holder == recorded_holder(@scans, item) }
+  claim every item: Item { @dropped.get(item) == recorded_miss(@scans, item) }
   // A link has held without a break since it was made.
   claim every item, link in @links {
     link.since < @scans.size and every position in link.since..@scans.size {
@@ -53,7 +56,15 @@ pub fn Ledger.add(edit self, scan: Scan) {
 
   position = @scans.size
   if scan.action == :counted(0) {
-    for item in @contents(scan.item) { @dropped[item] = scan.item }
+    inside = @contents(scan.item)
+    for index, item in inside {
+      invariant every other: Item {
+        @dropped.get(other)
+          == if inside[..index].has(other) { some(scan.item) } else { recorded_miss(@scans, other) }
+      }
+
+      @dropped[item] = scan.item
+    }
   }
 
   match scan.action {
@@ -90,7 +101,11 @@ pub fn Ledger.holder(self, item: Item) -> Item? {
 
 // The container that was found empty when it should have held the item, unless the item has been
 // scanned since.
-pub fn Ledger.missed_from(self, item: Item) -> Item? { @dropped.get(item) }
+pub fn Ledger.missed_from(self, item: Item) -> Item? {
+  claim result == recorded_miss(@scans, item)
+
+  @dropped.get(item)
+}
 
 // Whether it's only a theory that has the item in its container, or that container in another.
 pub fn Ledger.is_supposed(self, item: Item) -> Bool {

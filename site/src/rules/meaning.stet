@@ -17,6 +17,16 @@ pub spec fn recorded_holder(scans: [Scan], item: Item) -> Item? {
   }
 }
 
+// The container that was found empty when it should have held an item, unless the item has been
+// scanned or moved since.
+pub spec fn recorded_miss(scans: [Scan], item: Item) -> Item? {
+  last = scans.last() else return none
+  earlier = scans[..scans.size - 1]
+  if last.item == item or last.reads(item) { return none }
+  if last.action == :counted(0) and recorded_holder(earlier, item) == last.item { return last.item }
+  recorded_miss(earlier, item)
+}
+
 // Whether an item is recorded as inside a container, at any depth.
 pub spec fn is_recorded_inside(scans: [Scan], item: Item, container: Item) -> Bool {
   decreases Int(items.Kind.truck) - Int(item.kind)

@@ -1,4 +1,5 @@
 import ./examples { named, scans_in }
+import ./history { History }
 
 // The mismatch of one more scan, after P1 has gone to York in a bag in a van.
 fn mismatch_of(line: Str) -> Mismatch? {
@@ -27,4 +28,10 @@ test "each kind of disagreement is flagged" {
   expect mismatch_of("pack P1 BAG2 Hull") == some(:elsewhere(named("BAG1"), "York"))
   expect mismatch_of("count BAG1 3") == some(:miscount(1, 3))
   expect mismatch_of("empty VAN1") == some(:miscount(1, 0))
+}
+
+test "a place that was only guessed is never flagged" {
+  text = "08:00 pack P1 BAG1 Leeds\n09:00 seen BAG2 York\n10:00 pack P1 BAG2"
+  expect mismatches(History.of(scans_in(text)).scans).is_empty()
+  expect mismatches(History.of(scans_in("{text} York")).scans).keys() == [2]
 }

@@ -21,6 +21,7 @@ test "what was in an emptied truck is unaccounted for, until it's scanned again"
   expect entry_for("BAG1", emptied).sighting.scan.line == 3
   expect entry_for("VAN1", emptied).spot == :at("York") and entry_for("VAN1", emptied).parcels == []
   expect entry_for("P1", emptied + "10:00 seen BAG1 Hull").spot == :at("Hull")
+  expect entry_for("P1", emptied + "10:00 pack P3 BAG1 Hull").spot == :at("Hull")
 }
 
 test "a bag with no place is still listed" {

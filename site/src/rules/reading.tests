@@ -44,6 +44,11 @@ test "a time takes the date above it, or else the first in the text" {
     == ["2027-01-08T22:00:00", "2027-01-08T23:00:00", "2027-01-08T23:30:00", "2027-01-09T00:10:05"]
 }
 
+test "a time with a zone gives its date to the lines below" {
+  expect times_in("2027-01-08\n2027-01-09T01:00:00Z seen A X\n02:00 seen A X")
+    == ["2027-01-09T01:00:00", "2027-01-09T02:00:00"]
+}
+
 test "a time may say am or pm" {
   text =
     "12:10 AM seen A X\n8:00 am seen A X\n12:10 pm seen A X\n8:00 PM seen A X\n20:30 UTC seen A X"

@@ -101,3 +101,20 @@ test "a strayed cage is followed unless the parcel is known to have left it" {
   expect best_after("08:30 count BAG1 1/09:00 seen CAGE1 Hull") == "Leeds P1 last_together"
   expect best_after("09:00 empty CAGE1 Hull") == "Leeds BAG1 last_together"
 }
+
+fn leads_for(log: [Scan], parcel: Item, missing: [Item]) -> List<leads.Lead> {
+  ledger = Ledger.after(log)
+  clues = partings.clues(ledger, mismatches.mismatches(log), missing)
+  clues.flat_map(clue => leads.from_clue(ledger, clue)).filter(lead => lead.parcel == parcel)
+}
+
+// The model has one missing parcel, and this carries what it shows over to several.
+test "a parcel has the same leads whichever others are missing" (steps: List<Step>) {
+  set_time_limit(120s)
+  parcels = [named("P3"), named("P2"), named("P1")]
+  for log in histories(steps) {
+    for parcel in parcels {
+      expect leads_for(log, parcel, parcels) == leads_for(log, parcel, [parcel])
+    }
+  }
+}

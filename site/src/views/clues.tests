@@ -33,6 +33,22 @@ test "a time in a clue goes to that moment" {
   expect time_shown(tab) == "09:58"
 }
 
+test "a missing label that turns out to be a container's is left out" {
+  tab = open_with("bag 77\n08:00 pack P1 77 Leeds", missing: ["77", "P1"])
+  expect tab.count(css(".chip")) == 1 and tab.count(css(".unscanned")) == 0
+}
+
+test "a parcel that comes out of the wrong bag is told where it should have been" {
+  tab = open_with(
+    "08:00 pack P1 BAG1\n09:00 unpack P1 BAG2\n10:00 unpack P1 BAG1\n11:00 count BAG1 1"
+  )
+  expect tab.texts(css(".oddities p")) == [
+    "P1 unpacked from BAG2, but it should have been in BAG1.",
+    "P1 unpacked from BAG1, but it shouldn't have been in anything.",
+    "BAG1 counted with 1 inside, but it should have been empty.",
+  ]
+}
+
 test "missing parcels can be pasted in any case, and removed" {
   tab = open_with("08:00 pack P1 BAG1 Leeds\n08:00 pack P2 BAG1\n09:00 seen BAG1 York")
   expect tab.is_visible("No container has held two of the missing parcels.")
