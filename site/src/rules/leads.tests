@@ -52,6 +52,19 @@ test "a theory about a bag leads to its missing parcels alone" {
     and described(found) == ["York possible_theory"]
 }
 
+test "a theory about a cage leads to the parcels in its bags, as strongly as it's borne out" {
+  start = "08:00 pack P1 BAG1 Leeds\n08:00 pack BAG1 CAGE1\n08:00 seen VAN1 Leeds\n"
+  (later, expected) = each(
+    ("09:00 seen VAN1 York", "York possible_theory"),
+    ("09:00 count VAN1 1 York", "York supported_theory"),
+    ("09:00 count VAN1 1 York\n09:10 empty VAN1", "York mixed_theory"),
+  )
+  record = History.of(scans_in(start + later))
+  theory = Theory { item: named("CAGE1"), container: named("VAN1"), from: record.scans[0].time }
+  found = from_trial(Ledger.after(record.scans), trials.try_theory(theory, record), [named("P1")])
+  expect described(found) == [expected]
+}
+
 test "a missing parcel that was ever scanned has somewhere to be looked for" (steps: List<Step>) {
   scans = scans_from(steps)
   found = leads_for_p1(scans)

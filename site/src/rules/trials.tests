@@ -87,6 +87,38 @@ test "a chance from before the parcel was last packed isn't offered" {
   expect trial.first_chance == at("11:00")
 }
 
+test "a theory is supported by a count that it only brings nearer" {
+  expect outcome("10:00 count BAG2 3") == (:supported, [:supports])
+}
+
+test "a bag that's only partly unpacked says nothing against it" {
+  expect outcome("08:00 pack P4 BAG2 Leeds\n10:00 unpack P3 BAG2") == (:possible, [])
+}
+
+test "a theory isn't blamed for a bag that the parcel went into after it ended" {
+  trial = trial_after("08:30 pack P1 BAG3 Leeds\n08:30 pack P4 BAG3\n10:00 unpack P4 BAG3")
+  expect trial.findings.map(it => it.point) == [:ends]
+}
+
+test "a theory gets no credit for scans of things that it didn't move" {
+  other_van = "07:00 pack P4 BAG3 Ripon\n07:10 pack BAG3 VAN1\n07:20 seen VAN1 Derby\n"
+  expect outcome("{other_van}10:00 empty VAN1\n11:00 seen P4 Derby") == (:possible, [])
+}
+
+test "a bag's being empty before the theory doesn't say where it went" {
+  expect trial_after("07:00 empty BAG2 Ripon").destination?.place == "York"
+}
+
+test "a chance has to last until the end of its moment" {
+  expect trial_after("08:05 seen BAG2 Ripon", from: "09:00").first_chance is none
+}
+
+test "a theory only applies once both of its labels have been scanned" {
+  record = History.of(scans_in(morning))
+  theory = Theory { item: named("P1"), container: named("BAG2"), from: at("08:05") }
+  expect theory.applies_to(record) and not Theory { ..theory, from: at("08:04") }.applies_to(record)
+}
+
 test "a theory is only judged by real scans that come after it" (
   steps: List<Step>,
   item: u8,
