@@ -27,6 +27,14 @@ test "a lane draws each sighting, and the stretch where the parcel parted compan
   expect style_of(tab, ".place.below") == "left: 50%; max-width: 50%;"
 }
 
+test "a lane is only solid between two real scans" {
+  tab = open_with("08:00 seen P1 Ripon\n09:00 pack P1 VAN1 Leeds\n10:00 seen VAN1 York", missing: [
+    "P1",
+  ])
+  expect style_of(tab, ".leg.direct") == "left: 0%; width: 50%;"
+  expect style_of(tab, ".leg:not(.direct)") == "left: 50%; width: 50%;"
+}
+
 test "a click on a lane goes to that moment" {
   tab = open_with(log, missing: ["P1"])
   tab.click(css(".track"))

@@ -61,6 +61,11 @@ test "a real scan says so if it wasn't at the place that it's listed under" {
     and seen(tab, "BAG1") == "place guessed Scanned 08:10"
 }
 
+test "a real scan with no place says so" {
+  tab = open_with("08:00 pack P1 BAG1\n09:00 empty BAG1 York", missing: ["P1"])
+  expect seen(tab, "P1") == "no place Scanned 08:00"
+}
+
 test "a closed container marks which of its parcels are missing" {
   tab = open_with("08:00 pack P1 BAG1\n08:00 pack P2 BAG1\n08:00 pack P3 BAG1", missing: ["P2"])
   tab.click(row_of("BAG1"))

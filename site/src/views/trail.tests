@@ -24,6 +24,14 @@ test "a trail sets the last real scan beside the last assumed one" {
   expect tab.texts(css(".stops .later b")) == ["York"]
 }
 
+test "only a trail's assumed stops are drawn as assumed, and its last real scan is the latest" {
+  tab = open_with("{log}\n10:00 unpack P1 BAG1 Hull", missing: ["P1"])
+  tab.click(row_of("P1"))
+  expect tab.texts(css(".stops .stop.assumed time")) == ["08:05", "09:00"]
+  expect tab.texts(css(".stops .stop:not(.assumed) time")) == ["08:00", "10:00"]
+  expect tab.texts(css(".summary :is(dt, dd)")) == ["Last really scanned", "Hull 10:00"]
+}
+
 test "a parcel can be marked as missing from its trail, and as found again" {
   tab = open_with(log, missing: ["P1"])
   tab.click(row_of("P2"))

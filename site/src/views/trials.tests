@@ -52,6 +52,15 @@ test "a theory leaves the scans alone, and is kept until it's discarded" {
   expect saved(tab) == Inquiry { log, missing: ["P1"] }
 }
 
+test "while a theory is shown, the parcel's trail and its lane are still those in the scans" {
+  tab = open_at_leeds()
+  tab.drag(row_of("P1"), row_of("BAG2"))
+  tab.click("Trail")
+  expect tab.is_visible("This is the trail in the scans, without your theory.")
+  expect tab.texts(css(".stops .where > *")) == ["Leeds", "Scanned", "Hull", "Assumed from BAG1"]
+  expect tab.texts(css(".lane:not(.supposed) .place")) == ["Leeds", "Hull"]
+}
+
 test "a theory that's made too late can be moved to the first chance" {
   tab = open_tab("/")
   tab.resize(1440, 1000)
