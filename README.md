@@ -70,7 +70,7 @@ Scans can't always settle whether two things traveled together, so the page goes
 
 **A scan that's pasted twice counts once.** A repeated line only counts if it moves the thing back into a container or back out of it, as in pack, unpack, pack. Even then, a run of one thing's scans that comes straight after the same run is taken for a copy.
 
-**The limit:** a real pack, unpack, pack, unpack of one parcel and one bag, all with one time, counts as one pack and one unpack. And if just the pack of a pack and unpack is pasted again, it's taken as real. Times with seconds settle the first, and the second needs the extra line deleted.
+**The limit:** a real pack, unpack, pack, unpack of one parcel and one bag, all with one time, counts as one pack and one unpack. And if just the pack of a pack and unpack is pasted again, it's taken as real. Times with seconds settle the first, and the second needs the extra line deleted. A paste has to begin on a new line, unless it repeats the whole text, or its first line is read as part of the one before.
 
 ## Where the brief was silent
 

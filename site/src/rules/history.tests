@@ -121,6 +121,19 @@ test "any text gives the same history when it's pasted twice" (picks: List<u8>) 
   expect History.of(scans_in(text + text)) == History.of(scans_in(text))
 }
 
+test "a second paste that runs on from the last line invents no place" {
+  text = "08:00 pack P1 BAG1 Leeds\n09:00 seen BAG1 Hull"
+  kept = History.of(scans_in(text.repeat(each(2, 3)))).scans
+  expect kept.map(scan => scan.place) == [some("Leeds"), some("Hull")]
+}
+
+test "text with no last line break gives the same history when it's pasted twice" (
+  picks: List<u8>,
+) {
+  text = Text(crowded_text(picks).trim())
+  expect History.of(scans_in(text + text)) == History.of(scans_in(text))
+}
+
 // A minute in which P1, which starts in BAG1, is unpacked and packed by turns, and adds up.
 fn busy_minute(bags: [u8]) -> List<Text> {
   var lines: List<Text> = ["09:00 unpack P1 BAG1 York"]

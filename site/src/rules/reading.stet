@@ -28,7 +28,7 @@ table verb_named(word: Str) -> Verb? {
 type Reader { day: Date, kinds: Map<Text, Kind>, spellings: Map<Text, Text> = Map() }
 
 pub fn read_scans(text: Str) -> Reading {
-  lines = text.lines().map(split_words)
+  lines = without_run_on_copies(text).lines().map(split_words)
   first_day = lines.filter_map(words => leading_date(words)).first() else undated
   var reader = Reader { day: first_day, kinds: declared_kinds(lines) }, reading = Reading {}
   restarts = copy_starts(lines)
@@ -44,6 +44,20 @@ pub fn read_scans(text: Str) -> Reading {
   }
 
   reading
+}
+
+// If text with no last line break is pasted again, the copy's first line runs on from the last
+// line, where it would pass for part of a place. So just the first paste is read.
+fn without_run_on_copies(text: Str) -> Str {
+  if text.ends_with("\n") { return text }
+  bytes = text.bytes
+  for length in 1..=bytes.size / 2 {
+    if bytes.size % length == 0 and bytes[length..] == bytes[..bytes.size - length] {
+      return text.first_bytes(length)
+    }
+  }
+
+  text
 }
 
 // If the whole text is there several times over, this says where each copy begins. Its undated
