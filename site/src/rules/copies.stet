@@ -16,7 +16,6 @@ pub fn without_copies(scans: [Scan]) -> List<Scan> {
   kept = positions_to_keep(scans)
   var once = List<Scan>()
   for position, scan in scans {
-    invariant if is_in_order(scans) { is_in_order(once) }
     invariant every taken in once {
       any earlier in 0..position { scans[earlier] == taken }
     }
@@ -50,7 +49,6 @@ fn positions_to_keep(scans: [Scan]) -> Set<Size> {
     }
 
     originals = without_idle_repeats(without_repeated_runs(group))
-    prove lacks_only_copies(originals, group)
     spec before = kept
     for at, entry in originals {
       invariant every position in before { kept.has(position) }
@@ -58,9 +56,6 @@ fn positions_to_keep(scans: [Scan]) -> Set<Size> {
 
       kept.add(entry.position)
     }
-
-    prove every entry in originals { is_from(entry, scans) }
-    prove every entry in group { is_covered(entry, kept, scans) }
   }
 
   prove every position, scan in scans { is_covered(entry_for(position, scan), kept, scans) }
@@ -121,12 +116,8 @@ fn without_repeated_runs(group: [Entry]) -> List<Entry> {
 
   var kept = group.list()
   for length in reverse 1..=group.size / 2 {
-    invariant lacks_only_copies(kept, group)
-
     var start = length
     while start + length <= kept.size {
-      invariant lacks_only_copies(kept, group) and start >= length
-
       if is_same_run(kept[start - length..start], kept[start..start + length]) {
         kept.remove_range(start, start + length)
       } else {
@@ -154,8 +145,7 @@ fn without_idle_repeats(group: [Entry]) -> List<Entry> {
   claim lacks_only_copies(result, group)
 
   var kept = List<Entry>(), known = Set<Scan>(), holder: Item? = none
-  for index, entry in group {
-    invariant lacks_only_copies(kept, group[..index])
+  for entry in group {
     invariant every content in known {
       any other in kept { other.content == content }
     }

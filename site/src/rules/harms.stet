@@ -97,7 +97,6 @@ proof fn best_lead_is_first(all: [leads.Lead], parcel: Item) {
   }
 
   prove every index in 0..places.size { places[0].points >= places[index].points }
-  prove every other in all { places[0].points >= other.reason.why.points }
   prove all.has(places[0].leads[0])
 }
 

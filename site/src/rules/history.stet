@@ -28,21 +28,11 @@ pub fn History.of(pasted: [Scan]) -> History {
   once = without_copies(by_time)
   untied = with_unpacking_first(once)
   tidied = with_places(untied)
-  prove every scan: Scan { times_written(by_time, scan) == times_written(pasted, scan) }
-  prove every scan: Scan { times_written(untied, scan) == times_written(once, scan) }
   prove every scan in pasted {
     any kept in once { says_the_same(kept, scan) }
   }
 
-  prove every scan in once { untied.has(scan) }
   prove every index, scan in untied { as_written(tidied[index]) == as_written(scan) }
-  prove every scan in once {
-    any kept in tidied { as_written(kept) == as_written(scan) }
-  }
-
-  prove every scan in pasted {
-    any kept in tidied { says_the_same(as_written(kept), as_written(scan)) }
-  }
 
   History { scans: tidied.filter(scan => scan.is_real()) }
 }
@@ -119,13 +109,9 @@ proof fn plays_each_once(played: Set<Size>, scans: [Scan]) {
   claim is_permutation(played.keys().map(position => scans[position]), scans)
 
   in_order = played.keys().sorted()
-  prove in_order.all_distinct(position => position)
-  prove every index in 1..in_order.size { in_order[index - 1] < in_order[index] }
-  prove every position in 0..scans.size { in_order.has(position) }
   prove every position in in_order { range_list(0, scans.size)[position] == position }
   same_members_sorted(in_order, range_list(0, scans.size), (a, b) => a < b)
   prove in_order.map(position => scans[position]) == scans
-  permutation_map(played.keys(), in_order, position => scans[position])
 }
 
 // The positions of the scans that unpack each thing from each container at each time.

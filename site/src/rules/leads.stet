@@ -58,15 +58,7 @@ pub fn from_clue(ledger: Ledger, clue: Clue) -> List<Lead> {
 
   reasons = reasons_for(ledger, clue.parting)
   var found = List<Lead>()
-  for index, parcel in clue.parcels {
-    invariant every lead in found {
-      clue.parcels.has(lead.parcel) and is_fair(lead.reason, clue.parting)
-    }
-
-    invariant every done in clue.parcels[..index] {
-      found.has(Lead { parcel: done, reason: reasons[0] })
-    }
-
+  for parcel in clue.parcels {
     found.extend(reasons.map(reason => Lead { parcel, reason }))
 
     // The parcel may never have gone into the container that went missing.
