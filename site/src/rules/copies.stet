@@ -62,6 +62,7 @@ fn positions_to_keep(scans: [Scan]) -> Set<Size> {
   kept
 }
 
+// Whether a scan that says the same as this entry is kept.
 spec fn is_covered(entry: Entry, kept: Set<Size>, scans: [Scan]) -> Bool {
   any position in kept {
     position < scans.size and says_the_same(scans[position], entry.content)

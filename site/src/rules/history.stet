@@ -6,6 +6,8 @@ import ./ledger { Ledger }
 import ./meaning { as_written, is_in_order, says_the_same, times_written }
 import ./scans { Scan }
 
+part proofs/history
+
 pub type History { pub readonly scans: List<Scan> }
   claim every scan in @scans { scan.is_real() }
   claim is_in_order(@scans)
@@ -91,27 +93,6 @@ fn with_unpacking_first(scans: [Scan]) -> List<Scan> {
 
   proof plays_each_once(played, scans)
   ledger.scans
-}
-
-spec fn is_played(out: [Scan], played: Set<Size>, scans: [Scan], end: Int) -> Bool {
-  (every position in played { position < scans.size })
-    and (every position in 0..end { played.has(position) })
-    and out == played.keys().map(position => scans[position])
-    and is_in_order(out)
-    and every scan in out {
-      every later in end..scans.size { scan.time <= scans[later].time }
-    }
-}
-
-proof fn plays_each_once(played: Set<Size>, scans: [Scan]) {
-  require every position in played { position < scans.size }
-  require every position in 0..scans.size { played.has(position) }
-  claim is_permutation(played.keys().map(position => scans[position]), scans)
-
-  in_order = played.keys().sorted()
-  prove every position in in_order { range_list(0, scans.size)[position] == position }
-  same_members_sorted(in_order, range_list(0, scans.size), (a, b) => a < b)
-  prove in_order.map(position => scans[position]) == scans
 }
 
 // The positions of the scans that unpack each thing from each container at each time.

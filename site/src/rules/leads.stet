@@ -42,6 +42,7 @@ pub spec fn is_fair(reason: Reason, parting: Parting) -> Bool {
     or (reason.why == :strayed and parting.stray?.found.scan == reason.scan)
 }
 
+// If something has strayed, the main reason has to be that.
 pub spec fn is_main(reason: Reason, parting: Parting) -> Bool {
   parting.stray is none or reason.why == :strayed
 }
