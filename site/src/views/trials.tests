@@ -52,6 +52,15 @@ test "a theory leaves the scans alone, and is kept until it's discarded" {
   expect saved(tab) == Inquiry { log, missing: ["P1"] }
 }
 
+test "marking parcels as missing and ticking off places leave the scans alone too" {
+  tab = open_with(log, missing: ["P1"])
+  tab.click("Searched Hull")
+  tab.click(row_of("P1"))
+  tab.click(role(:switch, "Missing"))
+  tab.paste(css(".picker input"), "P2, P9")
+  expect saved(tab) == Inquiry { log, missing: ["P2", "P9"], searched: ["Hull"] }
+}
+
 test "while a theory is shown, the parcel's trail and its lane are still those in the scans" {
   tab = open_at_leeds()
   tab.drag(row_of("P1"), row_of("BAG2"))
