@@ -28,20 +28,24 @@ Scans go one to a line, in any order, with spaces, commas or tabs between the wo
 
 ## Its rules
 
-These are proved, for any list of scans.
+These are proved, for any list of scans. The proofs begin once the pasted text has been read as scans, and end before anything is drawn.
 
+- **The history has the pasted scans and no others, in order of time.** None is there more often than it was pasted, or is changed except by a guess at a missing place, which is marked as one. A scan is only left out if another that says the same is kept. Which repeats count, the order of ties and which place is guessed are only tested.
 - **A parcel is in at most one container at a time,** which is the one that its scans last put it in.
 - **It inherits a container's scans only while it's recorded as inside,** at any depth. It inherits nothing before it's packed or after it's unpacked, and its trail leaves out no scan that does reach it.
 - **An inherited sighting is always marked as assumed.** A sighting is direct only if the parcel's own label was read. That the page draws the mark is only tested.
-- **Testing a theory never alters the scan history.** A theory is tried on a copy, which has every real scan unchanged and in order, and it can't make anything look really scanned. Adding or discarding one changes nothing in the inquiry but its list of theories.
-- **The search list is in order of points,** with searched places last, and has every lead that it's given. A stray's lead has more points than any other but a supported theory's. A theory that's judged not to fit gives no lead. Finding the leads and judging theories are only tested.
+- **The outline has everything that's been scanned, in its container, with its latest sighting that still stands.** That's never assumed from a container that it has left. It's the last in its trail, unless a container around it has since been found empty or a theory has since moved something. The place that it's listed under is only tested.
+- **Testing a theory never alters the scan history.** A theory is tried on a copy, which has every real scan unchanged and in order, and it can't make anything look really scanned. Adding or discarding one changes nothing in the inquiry but its list of theories. The compiler checks that only the scan editor and loading the sample call the two functions that replace the scans, and app.stet lists all that may save anything. That the other five on that list leave the scans alone rests on tests.
+- **The search list is in order of points,** with searched places last. It has each lead's place once and no other, and a parcel counts once at each, by its strongest lead there. Finding the leads is only tested.
+- **Once a lone parcel's clue says that it or its container has strayed, that place is first,** if there's no theory and nothing is ticked off. A stray's lead has more points than any other but a supported theory's. Finding the stray is only tested.
+- **A theory is supported only if it's found to explain a scan and nothing is found against it.** One that's judged not to fit gives no lead. Finding what's for it and against it is only tested.
 
-These must always hold too, and are tested on drawn histories.
+These must always hold too. They're tested on drawn histories, some of which are pasted into the page itself.
 
 - When the only missing parcel has strayed, or a container that still holds it has, and there's no theory and nothing is ticked off, the place of that real scan is first on the list.
 - Pasting all the scans twice gives the same outline, clues and list as pasting them once.
 
-Also only tested are reading and sorting the scans, dropping copies, guessing places, finding partings, strays, shared containers and scans that don't add up, arranging the outline, saving, and everything that's drawn. The page tests compare the sample's clues and ranking with answers worked out by hand, and include a day of 4,000 scans.
+Also only tested are reading the text, finding partings, shared containers and scans that don't add up, saving, how desk.stet and viewing.stet join the rules together, and everything that's drawn. The page tests compare the sample's clues and ranking with answers worked out by hand, compare the outline at every moment with a slow model, and include a day of 4,000 scans.
 
 ## When the outline and the trail differ
 
@@ -85,7 +89,7 @@ Scans can't always settle whether two things traveled together, so the page goes
 
 ## The code
 
-site/src/rules/ has no vars or views. Begin with meaning.stet, which says what scans mean, and harms.stet, which says what must never happen. desk.stet holds what's saved, viewing.stet what's being looked at, and views/ draws them.
+site/src/rules/ has no vars or views. Begin with meaning.stet, which says what scans mean, and harms.stet, which says what must never happen. model.tests has the slow model. desk.stet holds what's saved, viewing.stet what's being looked at, and views/ draws them.
 
 The page uses Stet's look, tree_view, data_table, code_view, uploads, icons, dialog, toasts, tabs, tooltips and combobox. It leaves out these parts.
 
