@@ -193,3 +193,36 @@ test "a theory that only repeats the record explains nothing, and clashes with n
     }
   }
 }
+
+// P1 is recorded in BAG1 at Leeds. Supposes that it went into BAG2 there.
+fn trial_of(lines: Str) -> Trial {
+  record = History.of(scans_in("08:00 pack P1 BAG1 Leeds/{lines}".replace("/", "\n")))
+  try_theory(Theory { item: named("P1"), container: named("BAG2"), from: at("08:00") }, record)
+}
+
+test "a bag that has never been placed explains no place" {
+  expect trial_of("08:00 pack P2 BAG2/10:00 seen P1 Hull").verdict() == :possible
+}
+
+test "a parcel that's scanned just ahead of the theory's bag supports it" {
+  expect trial_of("08:00 seen BAG2 Leeds/10:00 seen P1 Hull/10:05 seen BAG2 Hull").verdict()
+    == :supported
+}
+
+test "a parcel that's scanned just ahead of its own bag needs no theory" {
+  lines = "08:00 seen BAG2 Leeds/09:00 seen BAG2 Hull/10:00 seen P1 Hull/10:05 seen BAG1 Hull"
+  expect trial_of(lines).verdict() == :possible
+}
+
+test "a count is weighed even if the bag's van wasn't scanned there" {
+  start = "08:00 pack BAG1 VAN1 Leeds/08:00 pack BAG2 VAN1 Leeds"
+  expect trial_of("{start}/10:00 count BAG2 1 York").verdict() == :supported
+  expect trial_of("{start}/10:00 empty BAG1 York").verdict() == :possible
+}
+
+test "any scan that reads a moved bag says where it was" {
+  line = each("count BAG1 5", "unpack P1 BAG1", "pack P2 BAG1")
+  start = "09:30 seen VAN1 Hull\n09:30 seen VAN2 Derby\n10:00 {line}"
+  expect verdict_on_change_of_van("{start} Hull") == :contradicted
+  expect verdict_on_change_of_van("{start} Derby") == :supported
+}
