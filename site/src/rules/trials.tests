@@ -1,5 +1,7 @@
 import time
 import ./examples { Step, label_for, labels, named, scans_from, scans_in }
+import ./model
+import ./trails
 
 // Two bags are packed at Leeds. BAG1 goes to Hull, and BAG2 to York.
 const morning = """
@@ -225,4 +227,70 @@ test "any scan that reads a moved bag says where it was" {
   start = "09:30 seen VAN1 Hull\n09:30 seen VAN2 Derby\n10:00 {line}"
   expect verdict_on_change_of_van("{start} Hull") == :contradicted
   expect verdict_on_change_of_van("{start} Derby") == :supported
+}
+
+// Calls `check` with each theory that moves something at York, and the scans with it and without.
+fn for_each_trial(later: [Scan], check: fn(Trial, [Scan], [Scan])) {
+  record = History.of(journey_and([]) + scans_in("1969-12-31 09:00 seen BAG2 York") + later)
+  from = at("09:00") - 24h
+  ledger = Ledger.after(record.scans.filter(scan => scan.time <= from))
+  for theory in theories_at(from, record).filter(it => ledger.holder(it.item) != it.container) {
+    check(try_theory(theory, record), record.scans, theory.applied_to(record))
+  }
+}
+
+fn bearing_of(trial: Trial, scan: Scan) -> Bearing {
+  found = trial.findings.first_where(it => it.scan == scan and it.point != :not_scanned_out)
+  found?.point.bearing() else :neutral
+}
+
+fn before(log: [Scan], scan: Scan) -> List<Scan> {
+  log[..log.find(scan) else panic("it's in the log")].list()
+}
+
+test "a count that a theory changes is weighed by its numbers alone" (steps: FewSteps) {
+  set_time_limit(120s)
+  for_each_trial(scans_from(steps), (trial, real, supposed) => {
+    for scan in real {
+      :counted(count) = scan.action else continue
+      over = Int(count) - Ledger.after(before(real, scan)).contents(scan.item).size
+      over_in_theory = Int(count) - Ledger.after(before(supposed, scan)).contents(scan.item).size
+      if over == over_in_theory { continue }
+      expect (bearing_of(trial, scan) == :against) == (over_in_theory.abs() > over.abs())
+      expect (bearing_of(trial, scan) == :supports) == (0 <= over_in_theory < over)
+    }
+  })
+}
+
+// Whether the container that a thing was in was last or next seen at the place of this scan.
+fn was_with_its_container(log: [Scan], scan: Scan, item: Item) -> Bool {
+  earlier = before(log, scan)
+  ledger = Ledger.after(earlier)
+  holder = ledger.holder(item) else return false
+  next = trails.trail(log, holder).first_where(it => it.position > earlier.size)
+  ledger.containers_around(item).any(container => scan.reads(container))
+    or model.last_seen(earlier, holder)?.scan.place == scan.place
+    or next?.scan.place == scan.place
+}
+
+// Everything has a place and nothing is found empty, so each scan of a moved thing is a test.
+test "a place is for a theory or against it by where each container was" (steps: FewSteps) {
+  set_time_limit(120s)
+  later = scans_from(steps).filter(scan => scan.place is not none and scan.action != :counted(0))
+  for_each_trial(later, (trial, real, supposed) => {
+    for scan in real.filter(it => it.time > trial.theory.from) {
+      ledger = Ledger.after(before(supposed, scan))
+      moved = scan.labels().last_where(item => ledger.is_supposed(item)) else continue
+      if scan.item == trial.theory.item and scan.action is :unpacked(_) { continue }
+      if scan.action is :unpacked(from) and ledger.holder(scan.item) != from { continue }
+      on_record = was_with_its_container(real, scan, moved)
+      in_theory = was_with_its_container(supposed, scan, moved)
+      needs_explaining =
+        not on_record and Ledger.after(before(real, scan)).holder(moved) is not none
+      expect (bearing_of(trial, scan) == :supports) == (in_theory and needs_explaining)
+      if in_theory or on_record {
+        expect (bearing_of(trial, scan) == :against) == not in_theory
+      }
+    }
+  })
 }
