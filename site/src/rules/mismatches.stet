@@ -12,10 +12,9 @@ pub type Mismatch =
 
 // Has an entry for each scan that doesn't add up, under the scan's position.
 pub fn mismatches(scans: [Scan]) -> Map<Int, Mismatch> {
-  var ledger = Ledger(), before_theory = Ledger(), found = Map<Int, Mismatch>()
+  var ledger = Ledger(), found = Map<Int, Mismatch>()
   for position, scan in scans {
-    if not scan.is_real() { before_theory = ledger }
-    if mismatch(ledger, before_theory, scan) is some(problem) { found[position] = problem }
+    if mismatch(ledger, scan) is some(problem) { found[position] = problem }
     ledger.add(scan)
   }
 
@@ -31,7 +30,7 @@ pub fn Mismatch.extent(self) -> Int {
   if self is :miscount(recorded, counted) { (Int(recorded) - counted).abs() } else { 1 }
 }
 
-fn mismatch(ledger: Ledger, before_theory: Ledger, scan: Scan) -> Mismatch? {
+fn mismatch(ledger: Ledger, scan: Scan) -> Mismatch? {
   // The scans may begin partway through a journey, so nothing is expected of a new label.
   if not scan.is_real() or ledger.last_direct(scan.item) is none { return none }
   if scan.container() is some(container) and ledger.containers_around(scan.item).has(container) {
@@ -43,26 +42,15 @@ fn mismatch(ledger: Ledger, before_theory: Ledger, scan: Scan) -> Mismatch? {
     :counted(counted) => {
       recorded = ledger.contents(scan.item).size
       if recorded != counted { return :miscount(recorded, counted) }
-      misplacement(ledger, before_theory, scan)
+      misplacement(ledger, scan)
     }
-    else => misplacement(ledger, before_theory, scan)
+    else => misplacement(ledger, scan)
   }
 }
 
-fn misplacement(ledger: Ledger, before_theory: Ledger, scan: Scan) -> Mismatch? {
+fn misplacement(ledger: Ledger, scan: Scan) -> Mismatch? {
   if scan.is_place_guessed or scan.place is none { return none }
   holder = try ledger.holder(scan.item)
-  expected = try last_place(ledger, before_theory, holder)
+  expected = try ledger.last_sighting(holder)?.scan.place
   if scan.place == expected { none } else { :elsewhere(holder, expected) }
-}
-
-// What a theory moves stays where it was until it's next seen. Its last sighting won't do for that,
-// since that falls back to a scan from before it went into its old container.
-fn last_place(ledger: Ledger, before_theory: Ledger, container: Item) -> Text? {
-  last = try ledger.last_sighting(container)
-  if last.position < before_theory.scans.size and ledger.is_supposed(container) {
-    before_theory.last_sighting(container)?.scan.place
-  } else {
-    last.scan.place
-  }
 }

@@ -3,6 +3,7 @@ import ./history { History }
 import ./items { Item }
 import ./ledger { Ledger }
 import ./mismatches { Mismatch }
+import ./placings { Placing }
 import ./scans { Scan }
 import ./theories { Theory }
 
@@ -83,7 +84,9 @@ pub fn try_theory(theory: Theory, record: History) -> Trial {
 fn moves(scan: Scan, item: Item) -> Bool { scan.item == item and scan.container() is not none }
 
 fn compare(theory: Theory, real: [Scan], supposed: [Scan], start: Size) -> List<Finding> {
-  (on_record, in_theory) = (mismatches.mismatches(real), mismatches.mismatches(supposed))
+  (on_record, in_theory) = (contents_mismatches(real), contents_mismatches(supposed))
+  (placed_on_record, placed_in_theory) =
+    (placings.placings(real, theory.item), placings.placings(supposed, theory.item))
   var findings = List<Finding>(), has_ended = false
   for position in start..real.size {
     scan = real[position]
@@ -91,7 +94,9 @@ fn compare(theory: Theory, real: [Scan], supposed: [Scan], start: Size) -> List<
     has_ended = has_ended or is_end
 
     // The theory's stand-in puts each later scan one position further on.
-    if difference(on_record.get(position), in_theory.get(position + 1)) is some(point) {
+    found = contents_difference(on_record.get(position), in_theory.get(position + 1))
+      else place_difference(placed_on_record.get(position), placed_in_theory.get(position + 1))
+    if found is some(point) {
       findings.push(Finding { scan, point })
     } else if is_end {
       findings.push(Finding { scan, point: :ends })
@@ -101,14 +106,30 @@ fn compare(theory: Theory, real: [Scan], supposed: [Scan], start: Size) -> List<
   findings
 }
 
+// What was inside a container is weighed apart from where it was, so that neither hides the other.
+fn contents_mismatches(scans: [Scan]) -> Map<Int, Mismatch> {
+  var found = mismatches.mismatches(scans)
+  found.retain((_, mismatch) => mismatch is not :elsewhere(_, _))
+  found
+}
+
 // A scan that fits neither the record nor the theory, each for its own reason, counts against.
-fn difference(on_record: Mismatch?, in_theory: Mismatch?) -> Point? {
+fn contents_difference(on_record: Mismatch?, in_theory: Mismatch?) -> Point? {
   if on_record == in_theory { return none }
   if on_record is some(mismatch) and (in_theory?.extent() else 0) < mismatch.extent() {
     return if mismatch.is_shortage() { :fits_absence } else { :explains(mismatch) }
   }
 
   :clashes(try in_theory)
+}
+
+fn place_difference(on_record: Placing?, in_theory: Placing?) -> Point? {
+  if on_record == in_theory { return none }
+  match (try on_record, try in_theory) {
+    (_, :apart(holder, place)) => :clashes(:elsewhere(holder, place))
+    (:apart(holder, place), :together) => :explains(:elsewhere(holder, place))
+    else => none
+  }
 }
 
 // Where nobody counts, the only sign of an absence is that everything else was unpacked.
