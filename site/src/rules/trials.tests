@@ -294,3 +294,9 @@ test "a place is for a theory or against it by where each container was" (steps:
     }
   })
 }
+
+test "a theory leads to where its bag strayed, and not on with the bag's van" {
+  lines = "08:00 pack BAG2 VAN2 Leeds/09:00 seen VAN2 York/10:00 count BAG2 1 Hull"
+  trial = trial_of("{lines}/11:00 seen VAN2 Exeter")
+  expect trial.verdict() == :supported and trial.destination?.place == "Hull"
+}
