@@ -300,3 +300,15 @@ test "a theory leads to where its bag strayed, and not on with the bag's van" {
   trial = trial_of("{lines}/11:00 seen VAN2 Exeter")
   expect trial.verdict() == :supported and trial.destination?.place == "Hull"
 }
+
+test "a theory leads where the rule on straying would look for its container" (steps: FewSteps) {
+  set_time_limit(120s)
+  loading = scans_in("1969-12-31 10:00 pack BAG2 CAGE2 York\n10:00 pack CAGE2 VAN2 York")
+  for_each_trial(loading + scans_from(steps), (trial, _, supposed) => {
+    container = trial.theory.container
+    destination = trial.destination else return
+    if supposed.any(scan => scan.item == container and scan.action == :counted(0)) { return }
+    astray = model.innermost_astray(supposed, container)
+    expect destination == (astray else model.last_seen(supposed, container)?.scan)
+  })
+}
