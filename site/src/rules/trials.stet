@@ -3,6 +3,7 @@ import ./history { History }
 import ./items { Item }
 import ./ledger { Ledger }
 import ./mismatches { Mismatch }
+import ./partings
 import ./placings { Placing }
 import ./scans { Scan }
 import ./theories { Theory }
@@ -169,7 +170,10 @@ fn destination(theory: Theory, supposed: [Scan], start: Size) -> Scan? {
   later = supposed[start..]
   emptied = later.first_where(scan => scan.item == theory.container and scan.action == :counted(0))
   if emptied is some(scan) { return scan }
-  Ledger.after(supposed).last_sighting(theory.container)?.scan
+  ledger = Ledger.after(supposed)
+  clues = partings.clues(ledger, mismatches.mismatches(supposed), [theory.container])
+  if clues is [clue] and clue.parting.stray is some(stray) { return stray.found.scan }
+  ledger.last_sighting(theory.container)?.scan
 }
 
 // Where the item and the container were last seen, if both are known.
