@@ -71,3 +71,26 @@ test "a missing parcel that was ever scanned has somewhere to be looked for" (st
   expect found.is_empty() == not scans.any(scan => scan.reads(named("P1")))
   expect Set.of(found.map(lead => lead.place())).size == found.size
 }
+
+test "a parcel isn't sought where it was before it was really scanned somewhere else" {
+  expect leads_after("09:05 seen P1 York\n10:00 count VAN1 1 Hull")
+    == ["York scanned_since", "Hull first_missed"]
+}
+
+test "nor where its bag's cage was, before the bag was really scanned somewhere else" {
+  log = """
+    07:00 pack P1 BAG1 Ripon
+    07:30 pack BAG1 CAGE1 Leeds
+    08:00 pack CAGE1 VAN1 Leeds
+    09:00 seen VAN1 York
+    09:05 seen BAG1 York
+    10:00 empty VAN1 Hull
+    """
+  expect described(leads_for_p1(scans_in(log)))
+    == ["York scanned_since", "Hull first_missed", "Ripon own_last_scan"]
+}
+
+test "a parcel's real scan comes before a bag that has no place" {
+  expect described(leads_for_p1(scans_in("07:00 pack P1 BAG1\n08:00 seen P1 York")))
+    == ["York scanned_since"]
+}
