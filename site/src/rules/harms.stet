@@ -4,7 +4,9 @@ import ./history { History }
 import ./items { Item }
 import ./leads { from_clue }
 import ./ledger { Ledger }
-import ./meaning { is_recorded_inside, last_scan_reaches, recorded_holder, still_places }
+import ./meaning {
+  is_in_order, is_recorded_inside, last_scan_reaches, recorded_holder, still_places,
+}
 import ./partings { Clue }
 import ./scans { Scan }
 import ./search { places_to_search }
@@ -79,6 +81,23 @@ pub proof fn stray_is_searched_first(ledger: Ledger, clue: Clue) {
   }
 
   best_lead_is_first(from_clue(ledger, clue), clue.parcels[0])
+}
+
+// Once a parcel has really been scanned somewhere, no clue sends the clerk back to an earlier
+// place, unless something strayed there, or the parcel or a container around it has been there
+// since.
+pub proof fn passes_over_no_real_scan(ledger: Ledger, clue: Clue, lead: leads.Lead, real: Size) {
+  require is_in_order(ledger.scans) and from_clue(ledger, clue).has(lead)
+  require real < ledger.scans.size and ledger.scans[real].reads(lead.parcel)
+  require ledger.scans[real].place is not none and not ledger.scans[real].is_place_guessed
+  claim lead.reason.why == :strayed
+    or lead.reason.scan.time >= ledger.scans[real].time
+    or any since in real..ledger.scans.size {
+      ledger.scans[since].place == lead.reason.scan.place and any item: Item {
+        ledger.scans[since].reads(item)
+          and (item == lead.parcel or is_recorded_inside(ledger.scans, lead.parcel, item))
+      }
+    }
 }
 
 spec fn unsettles(scans: [Scan], position: Int, item: Item) -> Bool {
