@@ -38,6 +38,7 @@ These are proved, for any list of scans. The proofs begin once the pasted text h
 - **Testing a theory never alters the scan history.** A theory is tried on a copy, which has every real scan unchanged and in order, and it can't make anything look really scanned. Adding or discarding one changes nothing in the inquiry but its list of theories. The compiler checks that only the scan editor and loading the sample call the two functions that replace the scans, and app.stet lists all that may save anything. That the other five on that list leave the scans alone rests on tests.
 - **The search list is in order of points,** with searched places last. It has each lead's place once and no other, and a parcel counts once at each, by its strongest lead there. Finding the leads is only tested.
 - **Once a lone parcel's clue says that it or its container has strayed, that place is first,** if there's no theory and nothing is ticked off. A stray's lead has more points than any other but a supported theory's. Finding the stray is only tested.
+- **No clue sends you back to a place from before a scan that read the parcel and named another,** unless something strayed there, or the parcel or a container around it has been scanned there since. That the later scan is listed in its stead is only tested, and so is the same for a scan of the parcel's bag when its cage is lost.
 - **A theory is supported only if it's found to explain a scan and nothing is found against it.** One that's judged not to fit gives no lead. Finding what's for it and against it is only tested.
 
 These must always hold too. They're tested on drawn histories, some of which are pasted into the page itself.
@@ -87,6 +88,7 @@ Scans can't always settle whether two things traveled together, so the page goes
 - A container is shared if two missing parcels were ever in it, even at different times.
 - A theory starts at the moment that's shown, and each is judged by itself. A short count in the old bag isn't support, since it fits any other bag as well. A container that a theory moves is taken to stay where it was until it's next seen.
 - A later scan of something that a theory moves fits if its container was last seen, or is next seen, at that place. A container with no known place is no evidence either way. A count's number is weighed apart from its place.
+- A clue goes by the scans of the thing that was lost. If the parcel, or a container in between, was really scanned later and elsewhere, the list starts from that scan, and the clue stays as it is.
 - The points that order the places are a rule of thumb, and not probabilities. Each parcel counts once at each place. The table is in site/src/rules/leads.stet.
 
 ## The code

@@ -2,6 +2,7 @@
 // somewhere.
 import ./items { Item }
 import ./ledger { Ledger }
+import ./meaning { is_in_order, is_recorded_inside }
 import ./partings { Clue, Parting }
 import ./scans { Scan }
 import ./trails
@@ -14,6 +15,7 @@ pub table Why      | points: Int {
   mixed_theory     | 8
   trail_ends       | 8
   last_together    | 5
+  scanned_since    | 5
   possible_theory  | 4
   may_be_inside    | 4
   first_missed     | 3
@@ -47,6 +49,19 @@ pub spec fn is_main(reason: Reason, parting: Parting) -> Bool {
   parting.stray is none or reason.why == :strayed
 }
 
+// What each reason has to keep for `passes_over_no_real_scan`, in harms.stet.
+pub spec fn is_current(reason: Reason, scans: [Scan], parcel: Item) -> Bool {
+  not is_in_order(scans) or reason.why == :strayed or every real, scan in scans {
+    if scan.names_place() and scan.reads(parcel) and reason.scan.time < scan.time {
+      any since in real..scans.size {
+        scans[since].place == reason.scan.place and any item: Item {
+          scans[since].reads(item) and (item == parcel or is_recorded_inside(scans, parcel, item))
+        }
+      }
+    }
+  }
+}
+
 pub fn from_clue(ledger: Ledger, clue: Clue) -> List<Lead> {
   claim every lead in result {
     clue.parcels.has(lead.parcel) and is_fair(lead.reason, clue.parting)
@@ -57,10 +72,19 @@ pub fn from_clue(ledger: Ledger, clue: Clue) -> List<Lead> {
     any lead in result { lead.parcel == parcel and is_main(lead.reason, clue.parting) }
   }
 
+  claim every lead in result { is_current(lead.reason, ledger.scans, lead.parcel) }
+
   reasons = reasons_for(ledger, clue.parting)
   var found = List<Lead>()
-  for parcel in clue.parcels {
-    found.extend(reasons.map(reason => Lead { parcel, reason }))
+  for index, parcel in clue.parcels {
+    invariant every done in clue.parcels[..index] {
+      any lead in found { lead.parcel == done and is_main(lead.reason, clue.parting) }
+    }
+
+    current = still_current(ledger, reasons, parcel, clue.parting.item)
+    spec first = found.size
+    found.extend(current.map(reason => Lead { parcel, reason }))
+    prove found[first].parcel == parcel and is_main(found[first].reason, clue.parting)
 
     // The parcel may never have gone into the container that went missing.
     if parcel != clue.parting.item and ledger.last_direct(parcel) is some(own) {
@@ -72,6 +96,32 @@ pub fn from_clue(ledger: Ledger, clue: Clue) -> List<Lead> {
   }
 
   found
+}
+
+// The reasons come from the scans of the thing that was lost, and the parcel or a container in
+// between may have really been scanned since. That scan then takes over from the main reason.
+fn still_current(ledger: Ledger, reasons: [Reason], parcel: Item, lost: Item) -> List<Reason> {
+  claim every reason in result { reasons.has(reason) or reason.why == :scanned_since }
+  claim every reason in result { is_current(reason, ledger.scans, parcel) }
+  claim if reasons.first() is some(main) {
+    result.size > 0 and if main.why == :strayed { result[0] == main }
+  }
+
+  inside = [parcel] + ledger.containers_around(parcel).filter(it => it.fits_in(lost))
+  position = ledger.scans.find_last_where(
+    it => it.names_place() and inside.any(item => it.reads(item))
+  ) else return reasons.list()
+
+  latest = ledger.scans[position]
+  item = inside.first_where(it => latest.reads(it)) else panic("the scan read one of these")
+  current = reasons.filter(reason => not is_overtaken(reason, latest))
+  if not is_overtaken(reasons[0], latest) { return current }
+  [Reason { why: :scanned_since, item, container: lost, scan: latest }] + current
+}
+
+// A stray's place always stands, by the rule on straying.
+fn is_overtaken(reason: Reason, latest: Scan) -> Bool {
+  reason.why != :strayed and reason.scan.time < latest.time and reason.scan.place != latest.place
 }
 
 fn reasons_for(ledger: Ledger, parting: Parting) -> List<Reason> {

@@ -49,7 +49,7 @@ fn mismatch(ledger: Ledger, scan: Scan) -> Mismatch? {
 }
 
 fn misplacement(ledger: Ledger, scan: Scan) -> Mismatch? {
-  if scan.is_place_guessed or scan.place is none { return none }
+  if not scan.names_place() { return none }
   holder = try ledger.holder(scan.item)
   expected = try ledger.last_sighting(holder)?.scan.place
   if scan.place == expected { none } else { :elsewhere(holder, expected) }

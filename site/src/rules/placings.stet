@@ -21,7 +21,7 @@ pub fn placings(scans: [Scan], moved: Item) -> Map<Int, Placing> {
     if not scan.is_real() { before_theory = ledger }
     item = scan.labels().last_where(it => it == moved or ledger.containers_around(it).has(moved))
     var holder: Item? = none
-    if item is some(read_item) and scan.place is not none and not scan.is_place_guessed {
+    if item is some(read_item) and scan.names_place() {
       found[position] = placing(ledger, before_theory, scan, read_item)
       holder = ledger.holder(read_item)
     }

@@ -30,6 +30,8 @@ pub fn makes_sense(item: Item, action: Action) -> Bool {
 
 pub fn Scan.is_real(self) -> Bool { @action is not :supposed(_) }
 
+pub fn Scan.names_place(self) -> Bool { @place is not none and not @is_place_guessed }
+
 // The second label that's read when something is packed or unpacked.
 pub fn Scan.container(self) -> Item? {
   match @action {

@@ -70,7 +70,7 @@ test "a thing that's packed or unpacked somewhere else hasn't strayed" {
 
 test "only the last scan of a thing counts, and only if it names a place" {
   expect best_after("09:00 seen BAG1 Hull/10:00 seen BAG1 York") == "York VAN1 trail_ends"
-  expect best_after("09:00 seen BAG1 Hull/10:00 pack P3 BAG1") == "York VAN1 trail_ends"
+  expect best_after("09:00 seen BAG1 Hull/10:00 pack P3 BAG1") == "Hull BAG1 scanned_since"
 }
 
 test "only the container's next sighting clears a stray, even if it's assumed" {

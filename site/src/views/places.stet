@@ -36,6 +36,9 @@ fn explain(lead: Lead) -> Text {
     :trail_ends if subject == "" => "last scanned here at {when}, outside any container."
     :trail_ends => "look in {reason.item.name}, last scanned here at {when}."
     :last_together => "{subject}last known to be in {container} here, at {when}."
+    :scanned_since if subject == "" => "really scanned here at {when}, later than {container}."
+    :scanned_since =>
+      "look in {reason.item.name}, really scanned here at {when}, later than {container}."
     :may_be_inside => "{subject}may still be in {container}, assumed here at {when}."
     :first_missed => "{subject}didn't turn up in {container} at {when}."
     :own_last_scan => "last really scanned here, at {when}."

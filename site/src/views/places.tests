@@ -71,3 +71,13 @@ test "with nothing missing there's nowhere to search" {
   tab = open_with(log)
   expect ranking(tab) == [] and tab.is_disabled("Copy the list")
 }
+
+test "a real scan that's later than the lost container's is given as the reason" {
+  (label, reason) = each(("P1", ""), ("BAG1", "look in BAG1, "))
+  start = "07:00 pack P1 BAG1 Leeds\n07:10 pack BAG1 CAGE1\n07:20 pack CAGE1 VAN1\n"
+  later = "09:00 seen VAN1 York\n09:05 seen {label} York\n10:00 empty VAN1 Hull"
+  tab = open_with(start + later, missing: ["P1"])
+  expect ranking(tab)[..2] == ["York", "Hull"]
+  expect tab.texts(css(".place li"))[0]
+    == "P1: {reason}really scanned here at 09:05, later than CAGE1."
+}
