@@ -111,3 +111,37 @@ test "any scans read back as they were written" (steps: List<Step>) {
     expect reading.scans[index] == Scan { ..scan, line: index + 1 }
   }
 }
+
+test "a line that another runs on from is skipped, and invents no place or label" {
+  text = each(
+    "08:00 seen BAG1 Hull09:00 pack P1 BAG1 Leeds",
+    "08:00 pack P1 BAG109:00 seen BAG1 York",
+    "08:00 seen BAG1 Hull2027-01-09",
+    "08:00 seen BAG1 Hull# Saturday's export",
+    "08:00 seen BAG1 Hull\r09:00 pack P1 BAG1 Leeds\r",
+  )
+  expect problem_with(text).starts_with("Something else runs on")
+}
+
+test "a double paste that runs on is still read once when a line break follows it" {
+  text = "08:00 pack P1 BAG1 Leeds\n09:00 seen BAG1 Hull"
+  expect read_scans("{text}{text}\n") == read_scans(text)
+}
+
+test "a word that isn't understood doesn't pass for a place or a label" {
+  line = each(
+    "09:00 seen P1 in BAG1 at York",
+    "09:00 seen P1 in BAG1",
+    "09:00 count BAG1 1 parcel at York",
+    "09:00 pack P2 into bag A at York",
+    "09:00 CET seen P1 York",
+    "9:00 p.m. seen P1 York",
+  )
+  reading = read_scans("08:00 pack P1 BAG1 Leeds\n{line}")
+  expect reading.scans.size == 1 and reading.problems.map(problem => problem.line) == [2]
+}
+
+test "a label with no digit may be written after its kind, once that's known" {
+  scan = only_scan("bag A B\n08:00 pack P1 into bag A at Leeds")
+  expect scan.container()?.name == "A" and scan.place == "Leeds"
+}
