@@ -145,3 +145,44 @@ test "a label with no digit may be written after its kind, once that's known" {
   scan = only_scan("bag A B\n08:00 pack P1 into bag A at Leeds")
   expect scan.container()?.name == "A" and scan.place == "Leeds"
 }
+
+// Whether all that's read names only the things and the places that were written.
+fn invents_nothing(text: Str, written: [Scan]) -> Bool {
+  read_scans(text).scans.all(scan => {
+    (scan.place is none or written.any(it => it.place == scan.place))
+      and scan.labels().all(label => written.any(it => it.reads(label)))
+  })
+}
+
+test "a lost line break invents nothing, and is pointed out" (steps: List<Step>, more: Step) {
+  (earlier, later) = (readable_scans_from(steps), readable_scans_from([more]))
+  if earlier.is_empty() or later.is_empty() or text_of(earlier) == text_of(later) { return }
+  gap = each("", " ", "\r")
+  heading = each("", "2027-01-09\n", "# Saturday\n")
+  export = if each(false, true) {
+    text_of(later)
+  } else {
+    "9:00 {text_of(later).cut(' ').1 else ""}"
+  }
+
+  text = "{text_of(earlier).trim()}{gap}{heading}{export}"
+  expect invents_nothing(text, earlier + later)
+  expect read_scans(text).problems.map(problem => problem.line) == [earlier.size]
+}
+
+test "a word too many before a line's place invents nothing" (steps: List<Step>, more: Step) {
+  written = readable_scans_from(steps + [more])
+  last = written.last() else return
+  if last.place is none { return }
+  words = text_of([last]).words().list().map(word => Text(word))
+  extra = each("CET", "parcels", last.item.name)
+  for index in 1..words.size - 1 {
+    line = (words[..index] + [Text(extra)] + words[index..]).join(" ")
+    expect invents_nothing("{text_of(written)}{line}", written)
+
+    // With no "at", nothing but a label can be told from the first word of a place.
+    if words[index] != "at" or extra == last.item.name {
+      expect invents_nothing("{text_of(written)}{line.replace(" at ", " ")}", written)
+    }
+  }
+}
