@@ -76,7 +76,17 @@ Scans can't always settle whether two things traveled together, so the page goes
 
 **A scan that's pasted twice counts once.** A repeated line only counts if it moves the thing back into a container or back out of it, as in pack, unpack, pack. Even then, a run of one thing's scans that comes straight after the same run is taken for a copy.
 
-**The limit:** a real pack, unpack, pack, unpack of one parcel and one bag, all with one time, counts as one pack and one unpack. And if just the pack of a pack and unpack is pasted again, it's taken as real. Times with seconds settle the first, and the second needs the extra line deleted. A paste has to begin on a new line, unless it repeats the whole text, or its first line is read as part of the one before.
+**The limit:** a real pack, unpack, pack, unpack of one parcel and one bag, all with one time, counts as one pack and one unpack. And if just the pack of a pack and unpack is pasted again, it's taken as real. Times with seconds settle the first, and the second needs the extra line deleted.
+
+## Lines that are skipped
+
+The rest of a line is its place, so these are skipped with a warning, since they'd make up a place.
+
+- A line with another scan, a date or a `#` comment on the end of it, as when an export is pasted with no line break before it. A second copy of the whole text is just read once.
+- A line with a word too many before `at`, as in `seen P1 in BAG1 at York`.
+- A line with no `at` whose place begins with a label that has a digit, as in `08:00 CET seen P1 York`.
+
+**The limit:** other words still pass for part of the place, such as a column after it, or a row of headings that runs on from the line above. A scan that runs on from a comment is part of the comment.
 
 ## Where the brief was silent
 

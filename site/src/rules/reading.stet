@@ -43,14 +43,33 @@ pub fn read_scans(text: Str) -> Reading {
     if scan is some(found) { reading.scans.push(found) }
   }
 
+  reading.skip_labels_as_places(lines)
   reading
+}
+
+// With a word too many, as in "08:00 CET seen P1 York", a label ends up at the start of the place.
+// Only labels with a digit are looked for, since a cage may be named after the town that it's for.
+fn Reading.skip_labels_as_places(edit self, lines: [List<Text>]) {
+  labels = Set.of(@scans.flat_map(scan => scan.labels()).map(item => item.name))
+  for scan in replace(edit @scans, []) {
+    first = tidy_label((scan.place else "").cut(' ').0)
+    if labels.has(first)
+        and has_digit(first)
+        and not lines[scan.line - 1].any(word => is_at(word)) {
+      message = "{first} is a label. If the place begins with it, put “at” before it."
+      @problems.push(Problem { line: scan.line, message })
+    } else {
+      @scans.push(scan)
+    }
+  }
+
+  @problems.sort_by(problem => problem.line)
 }
 
 // If text with no last line break is pasted again, the copy's first line runs on from the last
 // line, where it would pass for part of a place. So just the first paste is read.
 fn without_run_on_copies(text: Str) -> Str {
-  if text.ends_with("\n") { return text }
-  bytes = text.bytes
+  bytes = unicode.split_suffix_where(text, it => it is '\n' | '\r').0.bytes
   for length in 1..=bytes.size / 2 {
     if bytes.size % length == 0 and bytes[length..] == bytes[..bytes.size - length] {
       return text.first_bytes(length)
@@ -122,6 +141,10 @@ fn Reader.read_line(edit self, line: Int, all_words: [Text]) -> Scan? {
   written = @read_time(words.remove(0))
   when = written + take_half_day(edit words, written)
   verb = take_verb(edit words)
+  if runs_on(words) {
+    fail Unreadable { message: "Something else runs on from this scan. Start it on a new line." }
+  }
+
   item = @take_item(edit words, "Say what was scanned.")
   action = @take_action(verb, item, edit words)
   place = @read_place(words)
@@ -168,15 +191,39 @@ fn take_verb(edit words: List<Text>) -> Verb {
   fail Unreadable { message: "Say what happened: pack, unpack, seen, count or empty." }
 }
 
+// Whether the rest of a line has another scan, a date or a comment on the end of it.
+fn runs_on(words: [Text]) -> Bool {
+  clock = words.find_where(word => has_clock(word)) else words.size
+  words[clock..].any(word => verb_named(word.lower_ascii()) is not none)
+    or words.any(word => word.ends_with("#"))
+    or (words.last() is some(last) and ends_in_date(last))
+}
+
+fn has_clock(word: Str) -> Bool {
+  (before, after) = word.cut(':')
+  before.bytes.last()?.is_digit() == true and after?.bytes.first()?.is_digit() == true
+}
+
+// A label such as BAG-2027-01-08 has a date of its own.
+fn ends_in_date(word: Str) -> Bool {
+  start = word.size - "2027-01-08".size
+  if start < 0 or word.bytes[..start].ends_with("-") { return false }
+  word.bytes[start..].utf8() is some(ending) and Date.parse(ending) is not none
+}
+
+fn has_digit(word: Str) -> Bool { word.bytes.any(byte => byte.is_digit()) }
+
+fn is_at(word: Str) -> Bool { word.lower_ascii() == "at" }
+
 fn is_linking(word: Str) -> Bool { linking_words.has(word.lower_ascii()) }
 
 fn Reader.take_item(self, edit words: List<Text>, if_absent: Str) -> Item {
   if words.is_empty() or is_linking(words[0]) { fail Unreadable { message: if_absent } }
   word = words.remove(0)
   kind = items.kind_named(word.lower_ascii()) else return @item_labeled(word)
-  if words.is_empty() or not words[0].bytes.any(byte => byte.is_digit()) {
-    return @item_labeled(word)
-  }
+  after = words.first() else return @item_labeled(word)
+  is_declared = @kinds.get(tidy_label(after)) == kind
+  if not is_declared and not has_digit(after) { return @item_labeled(word) }
 
   // "truck TRUCK-7" and "truck 7" both mean TRUCK-7.
   next = @item_labeled(words.remove(0))
@@ -215,6 +262,13 @@ fn take_count(edit words: List<Text>, item: Item) -> Size {
 
 // "LEEDS HUB" and "Leeds Hub" are one place, which keeps the spelling that came first.
 fn Reader.read_place(edit self, words: [Text]) -> Text? {
+  if words.find_where(word => is_at(word)) is some(at) and at > 0 {
+    extra = words[..at].join(" ")
+    fail Unreadable {
+      message: "“{extra}” can't be read. If it's part of the place, move it after “at”.",
+    }
+  }
+
   start = if words.first() is some(first) and is_linking(first) { 1 } else { 0 }
   name = words[start..].join(" ")
   if name.is_empty() { return none }

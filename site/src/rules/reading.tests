@@ -186,3 +186,15 @@ test "a word too many before a line's place invents nothing" (steps: List<Step>,
     }
   }
 }
+
+test "a label may have a date or a time in it, and a place may look like a label" {
+  (line, label, place) = each(
+    ("seen BAG-2027-01-08 York", "BAG-2027-01-08", "York"),
+    ("AA:11:22 seen York", "AA:11:22", "York"),
+    ("seen M1 at M1 services", "M1", "M1 services"),
+    ("seen YORK York", "YORK", "York"),
+    ("seen P1 at Dock #4 at Stoke on Trent", "P1", "Dock #4 at Stoke on Trent"),
+  )
+  scan = only_scan("08:00 {line}")
+  expect scan.item.name == label and scan.place == place
+}
