@@ -198,3 +198,9 @@ test "a label may have a date or a time in it, and a place may look like a label
   scan = only_scan("08:00 {line}")
   expect scan.item.name == label and scan.place == place
 }
+
+test "a scan with no time doesn't change what kind its labels are" {
+  reading = read_scans("Bag BAG1 loaded onto VAN1\n08:00 pack BAG1 VAN1")
+  expect reading.problems.map(problem => problem.line) == [1]
+  expect reading.scans.map(scan => scan.container()?.kind) == [some(Kind.truck)]
+}
