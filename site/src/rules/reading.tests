@@ -204,3 +204,13 @@ test "a scan with no time doesn't change what kind its labels are" {
   expect reading.problems.map(problem => problem.line) == [1]
   expect reading.scans.map(scan => scan.container()?.kind) == [some(Kind.truck)]
 }
+
+type FewPicks = List<u8> where it.size <= 5
+
+test "a line that's skipped has no say in how the others are read" (picks: FewPicks) {
+  words = ["pack", "seen", "into", "P1", "BAG1", "VAN1", "York"]
+  rest = picks.map(pick => words[pick % words.size]).join(" ")
+  others = "08:00 pack P1 BAG1 York\n09:00 pack BAG1 VAN1"
+  reading = read_scans("{each("parcel", "bag", "van", "08:00", "")} {rest}\n{others}")
+  if reading.problems.first()?.line == 1 { expect reading.scans == read_scans("\n{others}").scans }
+}
