@@ -111,8 +111,16 @@ fn split_words(line: Str) -> List<Text> {
 
 fn leading_date(words: [Text]) -> Date? { Date.parse((try words.first()).first_bytes(10)) }
 
-// A line such as "bag 7731 7732" gives a kind to labels that don't show theirs.
-fn declared_kind(words: [Text]) -> Kind? { items.kind_named((try words.first()).lower_ascii()) }
+// A line such as "bag 7731 7732" gives a kind to labels that don't show theirs. One with a verb is
+// a scan that lacks its time.
+fn declared_kind(words: [Text]) -> Kind? {
+  if has_verb(words) { return none }
+  items.kind_named((try words.first()).lower_ascii())
+}
+
+fn has_verb(words: [Text]) -> Bool {
+  words.any(word => verb_named(word.lower_ascii()) is not none)
+}
 
 fn declared_kinds(lines: [List<Text>]) -> Map<Text, Kind> {
   var kinds = Map<Text, Kind>()
@@ -127,11 +135,7 @@ fn declared_kinds(lines: [List<Text>]) -> Map<Text, Kind> {
 // Returns none for a line that holds no scan, such as a comment or a date by itself.
 fn Reader.read_line(edit self, line: Int, all_words: [Text]) -> Scan? {
   var words = all_words.list()
-  if declared_kind(words) is not none {
-    if words.any(word => verb_named(word.lower_ascii()) is not none) { fail needs_time() }
-    return none
-  }
-
+  if declared_kind(words) is not none { return none }
   if words.first() is some(first) and Date.parse(first) is some(day) {
     @day = day
     _ = words.remove(0)
@@ -194,7 +198,7 @@ fn take_verb(edit words: List<Text>) -> Verb {
 // Whether the rest of a line has another scan, a date or a comment on the end of it.
 fn runs_on(words: [Text]) -> Bool {
   clock = words.find_where(word => has_clock(word)) else words.size
-  words[clock..].any(word => verb_named(word.lower_ascii()) is not none)
+  has_verb(words[clock..])
     or words.any(word => word.ends_with("#"))
     or (words.last() is some(last) and ends_in_date(last))
 }
