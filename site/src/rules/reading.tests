@@ -214,3 +214,10 @@ test "a line that's skipped has no say in how the others are read" (picks: FewPi
   reading = read_scans("{each("parcel", "bag", "van", "08:00", "")} {rest}\n{others}")
   if reading.problems.first()?.line == 1 { expect reading.scans == read_scans("\n{others}").scans }
 }
+
+test "any kind of space separates words" {
+  space = each("\u{a0}", "\u{2003}", "\u{202f}", "\u{3000}")
+  scan = only_scan("8:00 PM pack P1 BAG1 Leeds hub ".replace(" ", space))
+  expect scan == only_scan("20:00 pack P1 BAG1 Leeds hub")
+  expect problem_with("08:00 seen {space} York") == "Say where YORK was seen."
+}
