@@ -104,9 +104,9 @@ pub fn tidy_label(label: Str) -> Text { unicode.trim(label).upper_ascii() }
 // pasted.
 fn split_words(line: Str) -> List<Text> {
   var plain = Text(line)
-  for separator in [",", ";", "\"", "\u{a0}", "\u{feff}"] { plain = plain.replace(separator, " ") }
-  if plain.trim().starts_with("#") { return [] }
-  plain.words().list().map(word => Text(word))
+  for separator in [",", ";", "\"", "\u{feff}"] { plain = plain.replace(separator, " ") }
+  if unicode.trim(plain).starts_with("#") { return [] }
+  unicode.words(plain).map(word => Text(word))
 }
 
 fn leading_date(words: [Text]) -> Date? { Date.parse((try words.first()).first_bytes(10)) }

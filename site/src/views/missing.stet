@@ -1,4 +1,5 @@
 // Choosing which parcels are missing.
+import unicode
 import widgets/combobox { Option }
 import widgets/toasts
 import ../desk
@@ -10,7 +11,7 @@ fn option(label: Str) -> Option { Option { value: label, label } }
 
 // A pasted list may have spaces between its labels.
 fn choose(options: [Option]) {
-  labels = options.flat_map(it => it.value.words().list().map(word => reading.tidy_label(word)))
+  labels = options.flat_map(it => unicode.words(it.value).map(word => reading.tidy_label(word)))
   if labels.first_where(label => desk.is_container(label)) is some(container) {
     toasts.show("{container} is a container. Add the parcels that were in it.", kind: :warning)
   }
