@@ -88,3 +88,48 @@ test "one tab's edit keeps what another has noted meanwhile" {
   tab.click("Save")
   expect outline_of(tab) == "Hull .BAG1 ..P1" and outline_of(other) == "Hull .BAG1 ..P1"
 }
+
+test "one tab's edit doesn't erase scans that another has saved meanwhile" {
+  tab = open_with(log)
+  other = open_tab("/")
+  tab.click("Edit scans")
+  tab.type("Scans", "{log}\n10:00 seen BAG1 Hull")
+  other.click("Edit scans")
+  other.type("Scans", "{log}\n11:00 seen BAG1 Derby")
+  other.click("Save")
+  tab.click("Save")
+  expect outline_of(other) == "Derby .BAG1"
+  tab.click("Keep editing")
+  expect tab.value("Scans") == "{log}\n10:00 seen BAG1 Hull"
+  tab.click("Save")
+  tab.click("Replace them")
+  expect outline_of(other) == "Hull .BAG1"
+}
+
+test "Undo asks before it erases what's been done since" {
+  tab = open_with(log, missing: ["P1"])
+  tab.click("Load the sample")
+  tab.click("Replace it")
+  tab.click("Searched Leeds hub")
+  tab.click("Undo")
+  expect time_shown(tab) == "13:05"
+  tab.click("Go back")
+  expect outline_of(tab) == "York .BAG1 ..P1"
+}
+
+test "the sample asks before it replaces missing labels that have no scans yet" {
+  tab = open_with("", missing: ["P1"])
+  tab.click("Load the sample")
+  expect tab.is_visible("Replace your inquiry with the sample?")
+}
+
+test "the browser asks before a reload only if that would lose an edit" {
+  tab = open_with(log)
+  tab.click("Edit scans")
+  tab.reload()
+  expect tab.browser_messages() == []
+  tab.click("Edit scans")
+  tab.type("Scans", "10:00 seen VAN1 Hull")
+  tab.reload()
+  expect tab.browser_messages() == ["Leave site?"]
+}
