@@ -16,6 +16,8 @@ It opens on a sample day with five missing parcels.
 4. **Drag a parcel into another bag** to test that against the later scans, or pick the bag in the parcel's trail. In the sample, try P-103 in BAG-14 from 06:12.
 5. **Work down the list of places,** ticking them off, or copy it for someone else.
 
+The inquiry is saved as you go, and is the same in every tab. The page asks before an edit or an Undo replaces later work, and before a reload drops an edit that isn't saved.
+
 Scans go one to a line, in any order, with spaces, commas or tabs between the words.
 
     2027-01-08

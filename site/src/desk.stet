@@ -19,6 +19,7 @@ live saved = storage.slot("inquiry", sample.inquiry())
 pub live inquiry = @saved.value
 pub live log = @saved.value.log
 pub live is_sample = @log == sample.inquiry().log
+pub live has_own_work = @inquiry != sample.inquiry() and @inquiry != Inquiry {}
 pub live pasted = reading.read_scans(@log)
 pub live record = History.of(@pasted.scans)
 pub live moments = @record.moments()

@@ -1,5 +1,6 @@
 // Getting scans into the page: pasting them, opening a file, and correcting them.
 import icons { Icon }
+import router
 import uploads
 import extra/code_view
 import widgets/dialog
@@ -32,7 +33,16 @@ action replace_inquiry(next: Inquiry, notice: Text) {
 
   previous = copy desk.inquiry
   open(next)
-  if await toasts.show_with_button(notice, "Undo") { open(previous) }
+  if not await toasts.show_with_button(notice, "Undo") { return }
+  if desk.inquiry == next
+      or await dialog.confirm(
+        "Go back to the earlier inquiry?",
+        detail: "What's been entered since will go.",
+        accept: "Go back",
+        is_destructive: true,
+      ) {
+    open(previous)
+  }
 }
 
 fn open(inquiry: Inquiry) {
@@ -43,7 +53,7 @@ fn open(inquiry: Inquiry) {
 action load_sample() {
   skip if running
 
-  if desk.log.is_blank()
+  if not desk.has_own_work
       or await dialog.confirm(
         "Replace your inquiry with the sample?",
         detail: "Your scans, missing parcels and theories will go.",
@@ -95,6 +105,12 @@ view Editor(is_new: Bool) {
   live found = reading.read_scans(@draft)
   live title = if is_new { "Paste new scans" } else { "Edit scans" }
 
+  task guard_draft {
+    run while @draft != @original
+
+    await router.ask_before_leaving("Discard these changes?")
+  }
+
   action close() {
     skip if running
 
@@ -117,11 +133,22 @@ view Editor(is_new: Bool) {
     @draft = if @draft.is_blank() { text } else { "{@draft}\n{text}" }
   }
 
-  fn save() {
+  action save() {
+    skip if running
+
     if is_new {
       replace_inquiry(Inquiry { log: @draft }, "Started a new inquiry.")
-    } else {
+    } else if desk.log == @original
+        or await dialog.confirm(
+          "The scans have changed since you began this edit.",
+          detail: "That may have been in another tab. Saving will replace them with what's here.",
+          accept: "Replace them",
+          decline: "Keep editing",
+          is_destructive: true,
+        ) {
       desk.change_log(@draft)
+    } else {
+      return
     }
 
     @purpose = none
@@ -129,7 +156,7 @@ view Editor(is_new: Bool) {
 
   <dialog.AlertDialog class="editor" aria-label={@title} on.close={close()}>
     <h2>{@title}</h2>
-    if is_new and not desk.is_sample and not desk.log.is_blank() {
+    if is_new and desk.has_own_work {
       <p>"This replaces the inquiry that's open. To add scans to that one, use Edit scans."</p>
     }
     <div class="halves">

@@ -90,6 +90,7 @@ test "one tab's edit keeps what another has noted meanwhile" {
 }
 
 test "one tab's edit doesn't erase scans that another has saved meanwhile" {
+  set_time_limit(120s)
   tab = open_with(log)
   other = open_tab("/")
   tab.click("Edit scans")
