@@ -144,3 +144,14 @@ test "a bag that's moved takes its parcels into the theory" {
   ]
   expect verdicts(tab) == ["BAG1 in VAN1", "Doesn't fit"] and tab.count(css(".destination")) == 0
 }
+
+test "a theory that the scans no longer bear on is still listed, until it's discarded" {
+  tab = open_at_leeds()
+  tab.drag(row_of("P1"), row_of("BAG2"))
+  tab.click("Edit scans")
+  tab.type("Scans", "2027-01-08\n{log}")
+  tab.click("Save")
+  expect tab.texts(css(".set-aside h4")) == ["P1 in BAG2"] and verdicts(tab) == []
+  tab.click("Discard P1 in BAG2")
+  expect saved(tab).theories == [] and tab.count(css(".set-aside")) == 0
+}
