@@ -155,3 +155,18 @@ test "a theory that the scans no longer bear on is still listed, until it's disc
   tab.click("Discard P1 in BAG2")
   expect saved(tab).theories == [] and tab.count(css(".set-aside")) == 0
 }
+
+test "however the scans are edited, each saved theory is listed once" {
+  set_time_limit(120s)
+  tab = open_at_leeds()
+  tab.drag(row_of("P1"), row_of("BAG2"))
+  inquiry = saved(tab)
+  lines = log.lines()
+  for index, line in lines {
+    for edited in ["", line.replace(":00", ":30"), "2027-01-08 {line}", "{line}\ncage BAG2"] {
+      text = "{lines[..index].join("\n")}\n{edited}\n{lines[index + 1..].join("\n")}"
+      tab.store(:local, "inquiry", json.encode(Inquiry { ..inquiry, log: text }))
+      expect tab.texts(css("article h4")) == ["P1 in BAG2"] and tab.is_visible("Theories (1)")
+    }
+  }
+}
