@@ -99,6 +99,7 @@ The rest of a line is its place, so these are skipped with a warning, since they
 - A time belongs to the last date above it, so scans that run past midnight need dates. Times are shown as written, except that one such as `2027-01-08T09:00:00+01:00` is turned into UTC. If the whole text is pasted again, the copy starts again from the first date.
 - A container is shared if two missing parcels were ever in it, even at different times.
 - A theory starts at the moment that's shown, and each is judged by itself. A short count in the old bag isn't support, since it fits any other bag as well. A container that a theory moves is taken to stay where it was until it's next seen.
+- If an edit leaves a theory's labels unscanned at its moment, as adding a first date does, it's listed but not tested.
 - A later scan of something that a theory moves fits if its container was last seen, or is next seen, at that place. A container with no known place is no evidence either way. A count's number is weighed apart from its place.
 - A clue goes by the scans of the thing that was lost. If the parcel, or a container in between, was really scanned later and elsewhere, the list starts from that scan, and the clue stays as it is.
 - The points that order the places are a rule of thumb, and not probabilities. Each parcel counts once at each place. The table is in site/src/rules/leads.stet.

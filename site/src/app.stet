@@ -71,7 +71,8 @@ view Evidence() {
     >
       view label(panel) {
         {panel.title}
-        if panel == :theories and not desk.theories.is_empty() { " ({desk.theories.size})" }
+        count = desk.inquiry.theories.size
+        if panel == :theories and count > 0 { " ({count})" }
       }
     </tabs.Tabs>
     <tabs.Panel id="evidence" class="scrolls" key={viewing.panel}>

@@ -1,4 +1,4 @@
-.trial {
+.trial, .set-aside {
   display: grid;
   gap: 8px;
   margin-bottom: 10px;
@@ -7,6 +7,7 @@
   border-radius: 10px;
 }
 
+.set-aside { border-style: dashed }
 .shown { border-color: var(--theory); box-shadow: 0 0 0 3px color-mix(in srgb, var(--theory) 15%, transparent) }
 
 header { display: flex; flex-wrap: wrap; align-items: baseline; gap: 2px 8px }

@@ -22,7 +22,7 @@ fn restart_at(theory: Theory, from: Moment) {
 }
 
 pub view Trials() {
-  if desk.tried.is_empty() {
+  if desk.inquiry.theories.is_empty() {
     <div class="empty">
       <Icon name={icons.flask_conical}/>
       <p>
@@ -37,11 +37,34 @@ pub view Trials() {
       key "{trial.theory.item.name} {trial.theory.container.name} {trial.theory.from}" {
     <TrialCard trial={trial}/>
   }
+  for index, theory in desk.set_aside key index { <SetAside theory={theory}/> }
+}
+
+view SetAside(theory: Theory) {
+  <article class="set-aside">
+    <h4>{title_of(theory)}</h4>
+    <p class="hint">
+      "This isn't tested, since the scans no longer have both of these by {words.when(theory.from)}, or their date has changed."
+    </p>
+    <footer><DiscardButton theory={theory}/></footer>
+  </article>
+}
+
+fn title_of(theory: Theory) -> Text { "{theory.item.name} in {theory.container.name}" }
+
+view DiscardButton(theory: Theory) {
+  <button
+    class="small ghost"
+    aria-label="Discard {title_of(theory)}"
+    on.click={desk.forget(copy theory)}
+  >
+    "Discard"
+  </button>
 }
 
 view TrialCard(trial: Trial) {
   live theory = trial.theory
-  live title = "{@theory.item.name} in {@theory.container.name}"
+  live title = title_of(@theory)
   live is_shown = viewing.theory == @theory
 
   <article class="trial" class.shown={@is_shown}>
@@ -77,13 +100,7 @@ view TrialCard(trial: Trial) {
           "Show in the outline"
         </button>
       }
-      <button
-        class="small ghost"
-        aria-label="Discard {@title}"
-        on.click={desk.forget(copy @theory)}
-      >
-        "Discard"
-      </button>
+      <DiscardButton theory={@theory}/>
     </footer>
   </article>
 }
