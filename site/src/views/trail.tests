@@ -49,3 +49,10 @@ test "once a van is found empty the outline falls back, and the trail keeps what
     == ["Last really scanned", "Leeds 08:00", "Last assumed", "York 09:00"]
   expect tab.texts(css(".stops .tag")) == ["Scanned", "Assumed from BAG1", "Assumed from VAN1"]
 }
+
+test "a last assumed sighting says so if its container was then found empty" {
+  tab = open_with("{log}\n10:00 empty VAN1 Hull", missing: ["P1"])
+  tab.click(row_of("P1"))
+  expect tab.texts(css(".doubt"))
+    == ["It may never have been there: VAN1 found empty at Hull, 10:00."]
+}
