@@ -10,6 +10,7 @@ import ./rules/inquiry { Inquiry }
 import ./rules/ledger { Ledger }
 import ./rules/model
 import ./rules/scans { Scan }
+import ./rules/trails { trail }
 
 with test_tabs
 
@@ -117,4 +118,21 @@ test "the page has the same outline, clues and list when all the scans are paste
     twice = findings_for(tab, log + log)
     expect twice.size == 3 and twice == findings_for(tab, log)
   }
+}
+
+test "a trail casts doubt on its last sighting just when an empty scan has disproved it" {
+  set_time_limit(120s)
+  tab = open_with(start, missing: ["P1"])
+  tab.click(css(".lane button"))
+  var doubts = 0
+  for index, drawn in drawn_logs(36) {
+    log = "{drawn}1970-01-02 09:00 empty {["BAG1", "CAGE1", "VAN1"][index % 3]}"
+    show(tab, log, ["P1"])
+    scans = History.of(scans_in(log)).scans
+    is_disproved = model.last_seen(scans, named("P1")) != trail(scans, named("P1")).last()
+    expect tab.count(css(".trail .doubt")) == if is_disproved { 1 } else { 0 }
+    if is_disproved { doubts += 1 }
+  }
+
+  expect 6 <= doubts <= 30
 }
