@@ -54,7 +54,7 @@ Also only tested are reading the text, finding partings, shared containers and s
 
 A thing's trail has every scan that ever reached it. The outline shows the latest one that still stands, which is usually the last in the trail.
 
-**Once a container is found empty, the outline falls back to an earlier sighting** for all that was recorded inside it, **while the trail keeps the assumed ones.** Say that a parcel's bag is loaded at Leeds, and its truck is seen at York and then found empty. The outline lists the bag as unaccounted for, and goes back to the parcel's being assumed from the bag at Leeds. The parcel's trail and its lane still have York, and the trail gives it as "Last assumed".
+**Once a container is found empty, the outline falls back to an earlier sighting** for all that was recorded inside it, **while the trail keeps the assumed ones.** Say that a parcel's bag is loaded at Leeds, and its truck is seen at York and then found empty. The outline lists the bag as unaccounted for, and goes back to the parcel's being assumed from the bag at Leeds. The parcel's trail and its lane still have York, and the trail gives it as "Last assumed", with a warning that the truck was then found empty.
 
 The outline falls back in the same way while it shows a theory, since the thing that's moved has left its old container.
 

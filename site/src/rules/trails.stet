@@ -27,6 +27,19 @@ pub fn trail(scans: [Scan], item: Item) -> List<Sighting> {
   sightings
 }
 
+// The scan that found a container empty, and so made the outline fall back from this sighting.
+pub fn disproof(scans: [Scan], item: Item, sighting: Sighting) -> Scan? {
+  var ledger = Ledger.after(scans[..=sighting.position])
+  for scan in scans[sighting.position + 1..] {
+    ledger.add(scan)
+    if ledger.last_sighting(item) is some(shown) and shown.position < sighting.position {
+      return scan
+    }
+  }
+
+  none
+}
+
 // Sightings in a row that say the same thing. Each direct one is a stop by itself.
 pub data Stop { first: Sighting, last: Sighting, count: Int }
 

@@ -9,6 +9,8 @@ header h2 { flex: 1; min-width: 0; margin: 0; overflow: hidden; font-size: 1.25r
 .summary dt { color: inherit; font-size: 0.8rem; font-weight: 600 }
 .summary dd { margin: 0; color: var(--foreground) }
 
+.doubt { color: var(--assumed); text-align: end }
+
 .stop {
   --tone: var(--direct);
   display: grid;

@@ -22,6 +22,12 @@ pub view Trail() {
 
 view ItemTrail(item: Item) {
   live sightings = trails.trail(desk.record.scans, item)
+  live disproof = if @sightings.last() is some(last) {
+    trails.disproof(desk.record.scans, item, last)
+  } else {
+    none
+  }
+
   live stops = trails.stops(@sightings)
 
   <div class="trail">
@@ -42,6 +48,12 @@ view ItemTrail(item: Item) {
     </header>
     if @sightings.is_empty() { <p class="hint">"No scan mentions it."</p> }
     <Summary sightings={@sightings}/>
+    if @disproof is some(scan) {
+      <p class="doubt">
+        "It may never have been there: {words.event(scan)}{words.at_place(scan)}, "
+        <TimeLink time={scan.time}/> "."
+      </p>
+    }
     if viewing.theory is not none {
       <p class="hint">"This is the trail in the scans, without your theory."</p>
     }
