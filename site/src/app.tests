@@ -1,4 +1,4 @@
-import test_tabs { css, open_tab }
+import test_tabs { css, open_tab, role, wait }
 import ./helpers { open_with }
 
 with test_tabs
@@ -60,4 +60,14 @@ test "a day of 4,000 scans can be browsed and theorized about" {
   tab.type("Suppose it was in", "BAG99")
   tab.press("enter")
   expect tab.texts(css(".verdict")) == ["Doesn't fit"]
+}
+
+test "the keyboard can find out a place's points, and which parcels shared a container" {
+  tab = open_tab("/")
+  tab.press_in("Searched Derby cross-dock", "tab")
+  wait(1s)
+  expect tab.texts(role(:tooltip)) == ["17 points"]
+  tab.press_in(css(".shared li:first-child button"), "shift+tab")
+  wait(1s)
+  expect tab.texts(role(:tooltip)) == ["P-105, P-106 and P-107"]
 }
