@@ -1,5 +1,5 @@
 import test_tabs { css, open_tab, role, wait }
-import ./helpers { open_with }
+import ./helpers { open_with, row_of }
 
 with test_tabs
 
@@ -70,4 +70,17 @@ test "the keyboard can find out a place's points, and which parcels shared a con
   tab.press_in(css(".shared li:first-child button"), "shift+tab")
   wait(1s)
   expect tab.texts(role(:tooltip)) == ["P-105, P-106 and P-107"]
+}
+
+// A row's place note is left out. Its tooltip only repeats it, and the trail has it in full.
+test "everything with a tooltip can take the focus" {
+  set_time_limit(120s)
+  tab = open_tab("/")
+  tab.resize(1440, 1100)
+  tab.drag(row_of("P-103"), row_of("BAG-13"))
+  for panel in ["Clues", "Trail", "Theories (1)", "All scans"] {
+    tab.click(panel)
+    expect tab.count(css("[data-tip]")) > 0
+    expect tab.count(css("[data-tip]:not(button, input, [tabindex='0'], .elsewhere)")) == 0
+  }
 }
