@@ -83,7 +83,7 @@ view End(title: Str, scan: Scan) {
 }
 
 view SharedRow(shared: Shared) {
-  <li data-tip={words.names(shared.missing)}>
+  <li tabindex="0" data-tip={words.names(shared.missing)}>
     <KindIcon kind={shared.container.kind}/>
     <ItemLink item={shared.container}/>
     <span class="bar"><i style.width="{shared.missing.size * 100 / shared.carried}%"></i></span>

@@ -109,6 +109,7 @@ view PlaceRow(place: Place, rank: Int, percent: Int) {
       <span
         class="strength"
         role="img"
+        tabindex="0"
         aria-label="{place.points} points"
         data-tip="{place.points} points"
       >
