@@ -6,6 +6,17 @@ Tracking says that a parcel reached the depot, but only its truck was scanned. T
     stet test           # needs Node 22.15 or later, and Chromium
     stet prove
 
+## Open questions
+
+The brief doesn't settle these, and each can send a clerk to the wrong place.
+
+1. **Should a parcel's own later scan outrank its container's straying?** If its bag strays at Hull, and the parcel is then scanned with the van at Derby, Hull is still first, as the rule on straying asks. Derby could be.
+2. **Should a count that's far too high support a theory?** A bag that's recorded as empty and counted with 19 supports any parcel's being in it, and goes to the top. Support could need the count to come out right.
+3. **Should a theory about a bag lead to a parcel that a short count shows to have left it?** It does, though a strayed bag gives no such lead.
+4. **Should a short count still stand once another parcel from that bag turns up elsewhere?** It does, so the bag's later places aren't listed. It could be treated as explained.
+5. **Should a place stay ticked off when it gains a new parcel or theory?** It does, and its reasons stay hidden. A tick could be for the leads that the place had then.
+6. **Should undated scans that seem to run past midnight get a warning?** They're put on one day, so 00:10 comes before 23:50. Lines may be in any order, so the page can't be sure.
+
 ## Using it
 
 It opens on a sample day with five missing parcels.
@@ -48,7 +59,7 @@ These must always hold too. They're tested on drawn histories, some of which are
 - When the only missing parcel has strayed, or a container that still holds it has, and there's no theory and nothing is ticked off, the place of that real scan is first on the list.
 - Pasting all the scans twice gives the same outline, clues and list as pasting them once.
 
-Also only tested are reading the text, finding partings, shared containers and scans that don't add up, saving, how desk.stet and viewing.stet join the rules together, and everything that's drawn. The page tests compare the sample's clues and ranking with answers worked out by hand, compare the outline at every moment with a slow model, and include a day of 4,000 scans.
+Also only tested are reading the text, finding partings, shared containers and scans that don't add up, saving, how desk.stet and viewing.stet join the rules together, and everything that's drawn. Drawn tests hold a theory's evidence and its place to a slow model. The page tests compare the sample's clues and ranking with answers worked out by hand, compare the outline at every moment with a slow model, and include a day of 4,000 scans.
 
 ## When the outline and the trail differ
 
@@ -92,7 +103,7 @@ The rest of a line is its place, so these are skipped with a warning, since they
 
 ## Where the brief was silent
 
-- A container only holds smaller kinds: parcel, bag, cage, truck. A bag in a bag is refused. A label's kind comes from how it begins, or from a line such as `bag 7731`.
+- A container only holds smaller kinds: parcel, bag, cage, truck. A bag in a bag is refused. A label's kind comes from how it begins, or from a line such as `bag 7731`. Labels ignore the case of A to Z, but not of other letters.
 - A packing or unpacking scan reads both labels. Packing something takes it out of its old container, and so does finding that container empty. A location scan never does, but it's flagged if it disagrees with the container's place.
 - `count` and `empty` are additions, and are optional. They're often the only later scans that can bear on a parcel that's never seen again.
 - A scan with no place takes the last one known for its labels, and is marked as a guess.
