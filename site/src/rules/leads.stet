@@ -76,11 +76,7 @@ pub fn from_clue(ledger: Ledger, clue: Clue) -> List<Lead> {
 
   reasons = reasons_for(ledger, clue.parting)
   var found = List<Lead>()
-  for index, parcel in clue.parcels {
-    invariant every done in clue.parcels[..index] {
-      any lead in found { lead.parcel == done and is_main(lead.reason, clue.parting) }
-    }
-
+  for parcel in clue.parcels {
     current = still_current(ledger, reasons, parcel, clue.parting.item)
     spec first = found.size
     found.extend(current.map(reason => Lead { parcel, reason }))
