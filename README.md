@@ -6,17 +6,6 @@ Tracking says that a parcel reached the depot, but only its truck was scanned. T
     stet test           # needs Node 22.15 or later, and Chromium
     stet prove
 
-## Open questions
-
-The brief doesn't settle these, and each can send a clerk to the wrong place.
-
-1. **Should a parcel's own later scan outrank its container's straying?** If its bag strays at Hull, and the parcel is then scanned with the van at Derby, Hull is still first, as the rule on straying asks. Derby could be.
-2. **Should a count that's far too high support a theory?** A bag that's recorded as empty and counted with 19 supports any parcel's being in it, and goes to the top. Support could need the count to come out right.
-3. **Should a theory about a bag lead to a parcel that a short count shows to have left it?** It does, though a strayed bag gives no such lead.
-4. **Should a short count still stand once another parcel from that bag turns up elsewhere?** It does, so the bag's later places aren't listed. It could be treated as explained.
-5. **Should a place stay ticked off when it gains a new parcel or theory?** It does, and its reasons stay hidden. A tick could be for the leads that the place had then.
-6. **Should undated scans that seem to run past midnight get a warning?** They're put on one day, so 00:10 comes before 23:50. Lines may be in any order, so the page can't be sure.
-
 ## Using it
 
 It opens on a sample day with five missing parcels.
@@ -83,6 +72,17 @@ Scans can't always settle whether two things traveled together, so the page goes
 
 **The limit:** the rule can be wrong both ways. A bag that's scanned on its truck, at a stop where the truck itself isn't scanned, is taken to have strayed. A real stray is missed if its old container is next seen at the same place, if something else makes up the count, or if its last scan names no place.
 
+## Counts that come up short
+
+A short count shows that a parcel has left the container, unless the count has another explanation. It has one if exactly as many other things as it lacked, all recorded directly inside at that count, have been *scanned away* from the container, before or after. The same goes for a bag or a cage in a container that's counted short.
+
+- A thing is scanned away if its label is read at a named place where the container wasn't last seen, while it's still recorded in it. Packing it into something else there counts, and unpacking it from the container doesn't.
+- Nor does any other scan that reads the container too, or one around it, since the container is then seen there. If the container's place isn't known, nothing is away from it.
+- An explained count is a doubt, like an opened container. The clue says "may have parted", and the container's last place is listed too.
+- An empty scan is never explained, since it lacks the parcel as well.
+
+**The limit:** the rule goes by numbers, and can't tell which thing a count lacked. The other thing may have been there for the count, having left later or come back, or have been scanned just ahead of its container. A parcel that did leave is then only said to be in doubt. And a count still stands if more things were scanned away than it lacked, or if the one that it lacked is never scanned.
+
 ## Scans with the same time
 
 **Unpacking comes first.** A thing is unpacked from the container that it's recorded directly in before it's packed into a different one, and before that container is found empty. Other ties keep their pasted order. So a parcel that goes into a bag and out again within a minute needs those two lines oldest first, or times with seconds.
@@ -107,7 +107,7 @@ The rest of a line is its place, so these are skipped with a warning, since they
 - A packing or unpacking scan reads both labels. Packing something takes it out of its old container, and so does finding that container empty. A location scan never does, but it's flagged if it disagrees with the container's place.
 - `count` and `empty` are additions, and are optional. They're often the only later scans that can bear on a parcel that's never seen again.
 - A scan with no place takes the last one known for its labels, and is marked as a guess.
-- A time belongs to the last date above it, so scans that run past midnight need dates. Times are shown as written, except that one such as `2027-01-08T09:00:00+01:00` is turned into UTC. If the whole text is pasted again, the copy starts again from the first date.
+- A time belongs to the last date above it, so scans that run past midnight need dates. If the text has no date, and two scans that are next in order of time are more than 12 hours apart, the editor and the main page warn of that. Nothing is skipped or reordered for it. Times are shown as written, except that one such as `2027-01-08T09:00:00+01:00` is turned into UTC. If the whole text is pasted again, the copy starts again from the first date.
 - A container is shared if two missing parcels were ever in it, even at different times.
 - A theory starts at the moment that's shown, and each is judged by itself. A short count in the old bag isn't support, since it fits any other bag as well. A container that a theory moves is taken to stay where it was until it's next seen.
 - If an edit leaves a theory's labels unscanned at its moment, as adding a first date does, it's listed but not tested.
