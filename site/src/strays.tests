@@ -105,3 +105,19 @@ test "a stray with a long label fits a phone" {
   expect not tab.overflows_horizontally(css(".parting"))
   expect not tab.overflows_horizontally(css(".clues"))
 }
+
+test "a strayed bag that's then counted with no place is still searched for where it strayed" {
+  tab = open_with("{bag_at_hull}\n10:05 count BAG1 1", missing: ["P1"])
+  expect ranking(tab) == ["Hull", "Exeter", "Leeds"]
+  expect clue(tab)
+    == ["BAG1 strayed from TRUCK1", "Bristol", "TRUCK1 scanned 09:00", "Hull", "BAG1 scanned 10:00"]
+}
+
+test "so is one whose truck was found empty in between" {
+  tab = open_with("{bag_at_hull}\n12:10 empty TRUCK1 Exeter\n13:00 count BAG1 1", missing: ["P1"])
+  expect reasons(tab) == [
+    "P1: look in BAG1, really scanned here at 10:00, away from TRUCK1.",
+    "P1: BAG1 didn't turn up in TRUCK1 at 12:10.",
+    "P1: last really scanned here, at 06:00.",
+  ]
+}
