@@ -29,9 +29,18 @@ fn last_read(log: [Scan], item: Item) -> Sighting? {
   trail(log, item).last_where(sighting => sighting.evidence == :direct)
 }
 
-// How far over or under each count of the item's container was, from the item's last scan on.
-fn later_counts(log: [Scan], item: Item) -> List<Int> {
-  own = last_read(log, item) else return []
+// The last scan that read the item and either named a place, or packed or unpacked it.
+fn last_placed(log: [Scan], item: Item) -> Sighting? {
+  trail(log, item).last_where(it => {
+    is_moved = it.scan.item == item and it.scan.action is :packed(_) | :unpacked(_)
+    it.evidence == :direct and (is_moved or is_named(it.scan))
+  })
+}
+
+fn is_named(scan: Scan) -> Bool { scan.place is not none and not scan.is_place_guessed }
+
+// How far over or under each count of the item's container was, from one of the item's scans on.
+fn later_counts(log: [Scan], item: Item, own: Sighting) -> List<Int> {
   var errors = List<Int>()
   for position in own.position + 1..log.size {
     (scan, before) = (log[position], Ledger.after(log[..position]))
@@ -45,13 +54,13 @@ fn later_counts(log: [Scan], item: Item) -> List<Int> {
 
 // The scan at which the item strayed, if it has.
 pub fn scan_astray(log: [Scan], item: Item) -> Scan? {
-  own = try last_read(log, item)
-  if own.scan.place is none or own.scan.is_place_guessed { return none }
+  own = try last_placed(log, item)
+  if not is_named(own.scan) { return none }
   then = log[..own.position + 1]
   container = try Ledger.after(then).holder(item)
   before = try last_seen(then, container)?.scan.place
   after = trail(log, container).first_where(it => it.position > own.position)?.scan.place
-  if before == own.scan.place or after == own.scan.place or later_counts(log, item).has(0) {
+  if before == own.scan.place or after == own.scan.place or later_counts(log, item, own).has(0) {
     return none
   }
 
@@ -61,7 +70,8 @@ pub fn scan_astray(log: [Scan], item: Item) -> Scan? {
 // The scan at which the item strayed, or else the innermost container that still holds it.
 pub fn innermost_astray(log: [Scan], item: Item) -> Scan? {
   if scan_astray(log, item) is some(scan) { return scan }
-  has_left = later_counts(log, item).last_where(error => error <= 0) is some(last) and last < 0
+  counts = later_counts(log, item, try last_read(log, item))
+  has_left = counts.last_where(error => error <= 0) is some(last) and last < 0
   if has_left { return none }
   innermost_astray(log, try Ledger.after(log).holder(item))
 }

@@ -50,6 +50,21 @@ test "no place is said to have a stray unless it does" (steps: List<Step>) {
   }
 }
 
+test "counting, filling or opening a container with no place given never changes its straying" (
+  steps: List<Step>,
+) {
+  set_time_limit(120s)
+  for log in histories(steps) {
+    for suspect in ["BAG1", "CAGE1"].map(name => named(name)) {
+      before = strays(log, Set.of([suspect])).get(suspect)
+      for line in ["count {suspect.name} 7", "pack P9 {suspect.name}", "unpack P2 {suspect.name}"] {
+        longer = History.of(log + scans_in("1970-01-09 09:00 {line}")).scans
+        expect strays(longer, Set.of([suspect])).get(suspect) == before
+      }
+    }
+  }
+}
+
 // The best lead for P1, after it has gone to York in a bag in a cage in a van.
 fn best_after(lines: Str) -> Text {
   start = "07:00 pack P1 BAG1 Leeds/07:00 pack P2 BAG1/07:10 pack BAG1 CAGE1/07:20 pack CAGE1 VAN1"
