@@ -60,7 +60,7 @@ The outline falls back in the same way while it shows a theory, since the thing 
 
 ## Things that stray
 
-Scans can't always settle whether two things traveled together, so the page goes by this rule. A thing has *strayed* if the last scan to read its label names a place, while the container that it was then recorded in had last been seen, really or by assumption, somewhere else. It hasn't strayed if that container's next sighting is at the same place, or a later count of that container comes out right.
+Scans can't always settle whether two things traveled together, so the page goes by this rule. A thing has *strayed* if a scan reads its label and names a place, while the container that it was then recorded in had last been seen, really or by assumption, somewhere else. It hasn't strayed if that container's next sighting is at the same place, or a later count of that container comes out right. Only the last such scan counts. A later one with no place changes nothing, unless it packs or unpacks the thing itself.
 
 - When a missing parcel has strayed, or a container around it has, the place of that scan is the parcel's strongest lead, below only a supported theory. If several have strayed, the innermost counts.
 - A strayed container gives no such lead for a parcel that a short count or an empty scan shows to have left it, or to have left a container inside it.
@@ -70,7 +70,7 @@ Scans can't always settle whether two things traveled together, so the page goes
 - A theory leads to the place where its container strayed, or one around that did.
 - The outline and the trail still have a strayed thing in its container.
 
-**The limit:** the rule can be wrong both ways. A bag that's scanned on its truck, at a stop where the truck itself isn't scanned, is taken to have strayed. A real stray is missed if its old container is next seen at the same place, if something else makes up the count, or if its last scan names no place.
+**The limit:** the rule can be wrong both ways. A bag that's scanned on its truck, at a stop where the truck itself isn't scanned, is taken to have strayed. A real stray is missed if its old container is next seen at the same place, or if something else makes up the count.
 
 ## Counts that come up short
 

@@ -38,12 +38,16 @@ fn parting_of(
   strayed: Map<Item, Stray>,
   item: Item,
 ) -> Parting? {
+  if strayed.get(item) is some(stray) {
+    since = watch_container(ledger.scans, mismatched, item, stray.found, stray.container)
+    return Parting { ..since, stray }
+  }
+
   own = try ledger.last_direct(item)
   container = (ledger.holder(item) else ledger.missed_from(item))
     else return Parting { item, last_sure: own, absence: none }
 
   inner = watch_container(ledger.scans, mismatched, item, own, container)
-  if strayed.get(item) is some(stray) { return Parting { ..inner, stray } }
   if inner.is_certain() { return inner }
   outer = try parting_of(ledger, mismatched, strayed, container)
   if inner.absence is none or outer.is_certain() or outer.stray is not none { outer } else { inner }
@@ -51,7 +55,7 @@ fn parting_of(
 
 pub fn Parting.is_certain(self) -> Bool { @absence?.is_certain == true }
 
-// Follows what happened to a container after the scan that last read the item in it.
+// Follows what happened to a container after the scan `own`, which read the item in it.
 fn watch_container(
   scans: [Scan],
   mismatched: Map<Int, Mismatch>,

@@ -40,6 +40,9 @@ pub fn Scan.container(self) -> Item? {
   }
 }
 
+// Whether this item is the thing that's packed or unpacked.
+pub fn Scan.moves(self, item: Item) -> Bool { @item == item and @container() is not none }
+
 // Whether the scanner read this item's own label.
 pub fn Scan.reads(self, item: Item) -> Bool {
   // The other claims rest on this function, so it has one of its own.

@@ -4,7 +4,8 @@ import ./ledger { Ledger }
 import ./scans { Scan, Sighting }
 import ./trails
 
-// `found` is the last scan to read the thing, and `expected` is its container's last sighting then.
+// `found` is the thing's last scan with a named place, and `expected` is its container's last
+// sighting then.
 pub data Stray { container: Item, expected: Sighting, found: Sighting }
 
 // Has an entry for each of the suspects that has strayed.
@@ -18,7 +19,7 @@ pub fn strays(scans: [Scan], suspects: Set<Item>) -> Map<Item, Stray> {
     }
 
     ledger.add(scan)
-    for item in scan.labels().filter(label => suspects.has(label)) {
+    for item in scan.labels().filter(label => suspects.has(label) and places(scan, label)) {
       _ = apart.swap_remove(item)
       if scanned_apart(ledger, item) is some(stray) { apart[item] = stray }
     }
@@ -28,10 +29,12 @@ pub fn strays(scans: [Scan], suspects: Set<Item>) -> Map<Item, Stray> {
   apart
 }
 
-// The ledger has just read the item. If that packed or unpacked it, it's not apart from anything.
+// A scan that reads a thing says where it is by naming a place, or by packing or unpacking it.
+fn places(scan: Scan, item: Item) -> Bool { scan.names_place() or scan.moves(item) }
+
+// The ledger has just placed the item. If that packed or unpacked it, it's not apart from anything.
 fn scanned_apart(ledger: Ledger, item: Item) -> Stray? {
   found = try ledger.last_direct(item)
-  if found.scan.is_place_guessed { return none }
   container = try ledger.holder(item)
   expected = try ledger.last_sighting(container)
   (here, there) = (try found.scan.place, try expected.scan.place)

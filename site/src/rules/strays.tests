@@ -83,9 +83,11 @@ test "a thing that's packed or unpacked somewhere else hasn't strayed" {
   expect best_after("09:00 pack BAG1 VAN2 Hull/10:00 seen VAN2 Derby") == "Derby VAN2 trail_ends"
 }
 
-test "only the last scan of a thing counts, and only if it names a place" {
+test "only the last scan to name a place for a thing counts, or a later one that moves it" {
   expect best_after("09:00 seen BAG1 Hull/10:00 seen BAG1 York") == "York VAN1 trail_ends"
-  expect best_after("09:00 seen BAG1 Hull/10:00 pack P3 BAG1") == "Hull BAG1 scanned_since"
+  expect best_after("09:00 seen BAG1 Hull/10:00 pack P3 BAG1") == "Hull BAG1 strayed"
+  expect best_after("09:00 seen BAG1 Hull/10:00 unpack BAG1 CAGE1") == "Hull BAG1 trail_ends"
+  expect best_after("09:00 seen BAG1 Hull/10:00 pack BAG1 CAGE1") == "Hull BAG1 scanned_since"
 }
 
 test "only the container's next sighting clears a stray, even if it's assumed" {
@@ -96,6 +98,7 @@ test "only the container's next sighting clears a stray, even if it's assumed" {
 
 test "a right count clears a stray, while it's still recorded inside" {
   expect best_after("09:00 seen P1 Hull/10:00 count BAG1 2 York") == "York VAN1 trail_ends"
+  expect best_after("09:00 seen P1 Hull/10:00 count BAG1 2") == "Hull P1 scanned_since"
   expect best_after("09:00 seen P1 Hull/10:00 count BAG1 3 York") == "Hull P1 strayed"
   expect best_after("09:00 seen P1 Hull/10:00 empty BAG1 York/11:00 empty BAG1 York")
     == "Hull P1 strayed"

@@ -67,7 +67,7 @@ pub fn try_theory(theory: Theory, record: History) -> Trial {
   supposed = theory.applied_to(record)
   places = places_of(Ledger.after(record.scans[..start]), theory)
   var findings = compare(theory, record.scans, supposed, start)
-  has_ended = record.scans[start..].any(scan => moves(scan, theory.item))
+  has_ended = record.scans[start..].any(scan => scan.moves(theory.item))
   if not has_ended {
     add_openings(edit findings, theory.item, record.scans, supposed, start)
   }
@@ -82,8 +82,6 @@ pub fn try_theory(theory: Theory, record: History) -> Trial {
   }
 }
 
-fn moves(scan: Scan, item: Item) -> Bool { scan.item == item and scan.container() is not none }
-
 fn compare(theory: Theory, real: [Scan], supposed: [Scan], start: Size) -> List<Finding> {
   (on_record, in_theory) = (contents_mismatches(real), contents_mismatches(supposed))
   (placed_on_record, placed_in_theory) =
@@ -91,7 +89,7 @@ fn compare(theory: Theory, real: [Scan], supposed: [Scan], start: Size) -> List<
   var findings = List<Finding>(), has_ended = false
   for position in start..real.size {
     scan = real[position]
-    is_end = not has_ended and moves(scan, theory.item)
+    is_end = not has_ended and scan.moves(theory.item)
     has_ended = has_ended or is_end
 
     // The theory's stand-in puts each later scan one position further on.
