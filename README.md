@@ -68,7 +68,7 @@ Scans can't always settle whether two things traveled together, so the page goes
 - A container was last seen where the outline says. So once its truck is found empty, it's no longer assumed to have been where the truck was.
 - A count only vouches for what's still recorded inside, so finding a bag empty twice clears nothing.
 - A theory leads to the place where its container strayed, or one around that did.
-- The outline and the trail still have a strayed thing in its container.
+- The outline and the trail still have a strayed thing in its container. The parcel's lane marks "Parted company" at the stray scan.
 
 **The limit:** the rule can be wrong both ways. A bag that's scanned on its truck, at a stop where the truck itself isn't scanned, is taken to have strayed. A real stray is missed if its old container is next seen at the same place, or if something else makes up the count.
 

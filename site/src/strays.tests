@@ -10,6 +10,8 @@ fn reasons(tab: BrowserTab) -> List<Text> { tab.texts(css(".place li")) }
 
 fn clue(tab: BrowserTab) -> List<Text> { tab.texts(css(".parting h4, .parting .stop > *")) }
 
+fn marked(tab: BrowserTab) -> Text? { tab.attribute(css(".lane .gap"), "style") }
+
 const bag_at_hull = """
   06:00 pack P1 BAG1 Leeds
   06:30 pack BAG1 TRUCK1 Leeds
@@ -62,7 +64,7 @@ test "a parcel isn't said to have been with its bag where it strayed" {
   expect ranking(tab) == ["Hull", "York"]
   expect reasons(tab)
     == ["P1: really scanned here at 10:00, away from BAG1.", "P1: didn't turn up in BAG1 at 11:00."]
-  expect tab.count(css(".lane .gap")) == 0
+  expect marked(tab) == "left: 66.6667%; width: 0%;"
 }
 
 test "the clue says when the container's place was only assumed" {
@@ -120,4 +122,13 @@ test "so is one whose truck was found empty in between" {
     "P1: BAG1 didn't turn up in TRUCK1 at 12:10.",
     "P1: last really scanned here, at 06:00.",
   ]
+}
+
+test "a lane marks the scan at which its parcel's bag strayed, and no dot hides the mark" {
+  tab = open_with("{bag_at_hull}\n10:05 count BAG1 1", missing: ["P1"])
+
+  // 10:00 is the fourth of six moments.
+  expect marked(tab) == "left: 60%; width: 0%;"
+  (mark, dot) = (tab.bounding_box(css(".lane .gap")), tab.bounding_box(css(".lane .dot.direct")))
+  expect mark.width > dot.width
 }

@@ -25,9 +25,9 @@ pub fn lanes(scans: [Scan], moments: [Moment], clues: [Clue]) -> List<Lane> {
   for clue in clues {
     start = step_of(moments, clue.parting.last_sure)
 
-    // A thing that has strayed was already away from its container when the gap would begin.
-    absence = if clue.parting.stray is none { clue.parting.absence } else { none }
-    gap = absence.map(it => (start, step_of(moments, it.noticed)))
+    // A thing that has strayed was already away at `last_sure`, so just that step is marked.
+    end = clue.parting.stray?.found else clue.parting.absence?.noticed
+    gap = end.map(it => (start, step_of(moments, it)))
     for parcel in clue.parcels {
       track = track_of(trails.trail(scans, parcel), moments, gap)
       if edit found.first_where(lane => lane.track == track) is some(lane) {

@@ -23,6 +23,9 @@
 
 .track .gap { translate: 0 -50% }
 
+/* A mark at a single step has to show from behind that step's dot. */
+.track .instant { min-width: 24px; translate: -50% -50% }
+
 .track .playhead { top: 0; height: 100%; width: 16px; background: color-mix(in srgb, var(--primary-text) 16%, transparent); translate: -50% }
 
 .track .place {
