@@ -132,3 +132,25 @@ test "a lane marks the scan at which its parcel's bag strayed, and no dot hides 
   (mark, dot) = (tab.bounding_box(css(".lane .gap")), tab.bounding_box(css(".lane .dot.direct")))
   expect mark.width > dot.width
 }
+
+const parcel_at_derby = """
+  06:00 pack P1 BAG1 Leeds
+  06:30 pack BAG1 TRUCK1 Leeds
+  09:00 seen TRUCK1 Bristol
+  10:00 seen BAG1 Hull
+  11:00 seen TRUCK1 Derby
+  11:05 seen P1 Derby
+  """
+
+test "a parcel that's scanned after its bag strayed is searched for from that scan" {
+  tab = open_with(parcel_at_derby, missing: ["P1"])
+  expect ranking(tab) == ["Derby"] and clue(tab)[0] == "BAG1 strayed from TRUCK1"
+  expect reasons(tab) == ["P1: really scanned here at 11:05, later than BAG1."]
+}
+
+test "the bag's other parcel is still searched for where the bag strayed" {
+  tab = open_with("06:00 pack P2 BAG1 Leeds\n{parcel_at_derby}", missing: ["P1", "P2"])
+  expect ranking(tab) == ["Hull", "Derby", "Leeds"]
+  expect tab.texts(css(".places > li:first-child li"))
+    == ["P2: look in BAG1, really scanned here at 10:00, away from TRUCK1."]
+}

@@ -94,3 +94,20 @@ test "a parcel's real scan comes before a bag that has no place" {
   expect described(leads_for_p1(scans_in("07:00 pack P1 BAG1\n08:00 seen P1 York")))
     == ["York scanned_since"]
 }
+
+test "a theory doesn't lead to where a container strayed, past a later scan of what was in it" {
+  start = """
+    08:00 pack P1 BAG1 Leeds
+    08:00 pack P2 BAG1
+    08:00 pack CAGE2 VAN2 Leeds
+    09:00 seen VAN2 York
+    10:00 count CAGE2 1 Hull
+    11:00 seen VAN2 Derby
+    """
+  (label, place_of_p2) = each(("P1", "Hull"), ("BAG1", "Derby"))
+  record = History.of(scans_in("{start}\n11:05 seen {label} Derby"))
+  theory = Theory { item: named("BAG1"), container: named("CAGE2"), from: record.scans[0].time }
+  trial = trials.try_theory(theory, record)
+  found = from_trial(Ledger.after(record.scans), trial, [named("P1"), named("P2")])
+  expect described(found) == ["Derby supported_theory", "{place_of_p2} supported_theory"]
+}
