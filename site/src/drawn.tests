@@ -48,17 +48,21 @@ fn show(tab: BrowserTab, log: Str, missing: List<Text>) {
   expect tab.count(css(".skipped")) == 0
 }
 
-test "the page lists first the place where a parcel or its container strayed" {
+test "the page lists first the place where something strayed, or a scan that overtook it" {
   set_time_limit(120s)
   tab = open_with(start)
   var strays = 0
   for log in drawn_logs(120) {
     show(tab, log, ["P1"])
     places = tab.texts(css(".places h4"))
-    if model.innermost_astray(History.of(scans_in(log)).scans, named("P1")) is some(scan) {
+    scans = History.of(scans_in(log)).scans
+    if model.innermost_astray(scans, named("P1")) is some(astray) {
       strays += 1
-      expect places[0] == scan.place and tab.count(css(".places > li:first-child li")) == 1
-      expect tab.count(css(".places > li:first-child [data-why=strayed]")) == 1
+      later = model.overtaking(scans, named("P1"), astray)
+      why = if later is none { "strayed" } else { "scanned_since" }
+      expect places[0] == (later else astray).place
+      expect tab.count(css(".places > li:first-child li")) == 1
+      expect tab.count(css(".places > li:first-child [data-why={why}]")) == 1
     } else {
       expect not places.is_empty() and tab.count(css("[data-why=strayed]")) == 0
     }

@@ -83,15 +83,13 @@ pub proof fn stray_is_searched_first(ledger: Ledger, clue: Clue) {
   best_lead_is_first(from_clue(ledger, clue), clue.parcels[0])
 }
 
-// Once a parcel has really been scanned somewhere, no clue sends the clerk back to an earlier
-// place, unless something strayed there, or the parcel or a container around it has been there
-// since.
+// Once a parcel has really been scanned somewhere, no clue, even a stray, sends the clerk back to
+// an earlier place, unless the parcel or a container around it has been scanned there since.
 pub proof fn passes_over_no_real_scan(ledger: Ledger, clue: Clue, lead: leads.Lead, real: Size) {
   require is_in_order(ledger.scans) and from_clue(ledger, clue).has(lead)
   require real < ledger.scans.size and ledger.scans[real].reads(lead.parcel)
   require ledger.scans[real].place is not none and not ledger.scans[real].is_place_guessed
-  claim lead.reason.why == :strayed
-    or lead.reason.scan.time >= ledger.scans[real].time
+  claim lead.reason.scan.time >= ledger.scans[real].time
     or any since in real..ledger.scans.size {
       ledger.scans[since].place == lead.reason.scan.place and any item: Item {
         ledger.scans[since].reads(item)

@@ -75,3 +75,13 @@ pub fn innermost_astray(log: [Scan], item: Item) -> Scan? {
   if has_left { return none }
   innermost_astray(log, try Ledger.after(log).holder(item))
 }
+
+// The scan that the search starts from in place of `astray`, at which the parcel or a container
+// around it strayed, if something in between was later scanned elsewhere.
+pub fn overtaking(log: [Scan], parcel: Item, astray: Scan) -> Scan? {
+  chain = [parcel] + Ledger.after(log).containers_around(parcel)
+  strayed = try chain.find_where(item => scan_astray(log, item) == astray)
+  named = log.filter(scan => is_named(scan) and chain[..strayed].any(item => scan.reads(item)))
+  is_overtaken = named.any(scan => scan.time > astray.time and scan.place != astray.place)
+  if is_overtaken { named.last() } else { none }
+}

@@ -4,7 +4,7 @@ import ./examples { Step, named, scans_from, scans_in }
 import ./history { History }
 import ./leads
 import ./mismatches
-import ./model { innermost_astray, scan_astray }
+import ./model { innermost_astray, overtaking, scan_astray }
 import ./partings
 import ./search { Place }
 
@@ -23,10 +23,13 @@ fn histories(steps: [Step]) -> List<List<Scan>> {
   List.filled_by(log.size, last => log[..=last].list())
 }
 
-test "the place where a parcel or its container strayed is searched first" (steps: List<Step>) {
+test "the search starts where something strayed, or from a scan that overtook it" (
+  steps: List<Step>,
+) {
   set_time_limit(120s)
   for log in histories(steps) {
-    scan = innermost_astray(log, named("P1")) else continue
+    astray = innermost_astray(log, named("P1")) else continue
+    scan = overtaking(log, named("P1"), astray) else astray
     first = places_for(log, named("P1"))[0]
     expect first.name == scan.place and first.leads.map(lead => lead.reason.scan) == [scan]
   }
@@ -46,7 +49,8 @@ test "no place is said to have a stray unless it does" (steps: List<Step>) {
   for log in histories(steps) {
     found = places_for(log, named("P1")).flat_map(place => place.leads)
     expect found.any(lead => lead.reason.why == :strayed)
-      == (innermost_astray(log, named("P1")) is not none)
+      == (innermost_astray(log, named("P1")) is some(astray)
+        and overtaking(log, named("P1"), astray) is none)
   }
 }
 
@@ -107,6 +111,23 @@ test "a right count clears a stray, while it's still recorded inside" {
 test "a container isn't assumed to be where it was found not to be" {
   expect best_after("09:00 empty VAN1 York/10:00 seen P1 York") == "York P1 strayed"
   expect best_after("09:00 empty VAN1 York/10:00 seen P1 Leeds") == "Leeds CAGE1 last_together"
+}
+
+test "a later scan of the parcel or its bag, somewhere else, overtakes a strayed cage" {
+  label = each("P1", "BAG1")
+  stray = "09:00 seen CAGE1 Hull/10:00 seen VAN1 Derby"
+  expect best_after("{stray}/10:05 seen {label} Derby") == "Derby {label} scanned_since"
+  expect best_after("{stray}/10:05 seen {label} Derby/11:00 seen VAN1 Hull/11:05 seen {label} Hull")
+    == "Hull {label} scanned_since"
+}
+
+test "a scan at the stray's place, with its time or with no place overtakes nothing" {
+  line = each(
+    "09:05 seen P1 Hull",
+    "09:00 seen VAN1 Derby/09:00 seen P1 Derby",
+    "10:00 seen VAN1 Derby/10:05 count BAG1 2",
+  )
+  expect best_after("09:00 seen CAGE1 Hull/{line}") == "Hull CAGE1 strayed"
 }
 
 test "the innermost stray counts" {

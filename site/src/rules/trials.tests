@@ -1,5 +1,6 @@
 import time
 import ./examples { Step, label_for, labels, named, scans_from, scans_in }
+import ./leads
 import ./model
 import ./trails
 
@@ -310,5 +311,19 @@ test "a theory leads where the rule on straying would look for its container" (s
     if supposed.any(scan => scan.item == container and scan.action == :counted(0)) { return }
     astray = model.innermost_astray(supposed, container)
     expect destination == (astray else model.last_seen(supposed, container)?.scan)
+  })
+}
+
+test "a theory's lead gives way to a scan that overtook the stray, as a clue's does" (steps: FewSteps) {
+  set_time_limit(120s)
+  loading = scans_in("1969-12-31 10:00 pack BAG2 CAGE2 York\n10:00 pack CAGE2 VAN2 York\n11:00 seen CAGE2 Ripon")
+  for_each_trial(loading + scans_from(steps), (trial, real, supposed) => {
+    container = trial.theory.container
+    if supposed.any(scan => scan.item == container and scan.action == :counted(0)) { return }
+    for lead in leads.from_trial(Ledger.after(real), trial, [named("P1")]) {
+      astray = model.innermost_astray(supposed, container)
+      later = if astray is some(scan) { model.overtaking(supposed, lead.parcel, scan) } else { none }
+      expect lead.reason.scan == (later else trial.destination)
+    }
   })
 }
