@@ -39,13 +39,13 @@ These are proved, for any list of scans. The proofs begin once the pasted text h
 - **The outline has everything that's been scanned, in its container, with its latest sighting that still stands.** That's never assumed from a container that it has left. It's the last in its trail, unless a container around it has since been found empty or a theory has since moved something. The place that it's listed under is only tested.
 - **Testing a theory never alters the scan history.** A theory is tried on a copy, which has every real scan unchanged and in order, and it can't make anything look really scanned. Adding or discarding one changes nothing in the inquiry but its list of theories. The compiler checks that only the scan editor and loading the sample call the two functions that replace the scans, and app.stet lists all that may save anything. That the other five on that list leave the scans alone rests on tests.
 - **The search list is in order of points,** with searched places last. It has each lead's place once and no other, and a parcel counts once at each, by its strongest lead there. Finding the leads is only tested.
-- **Once a lone parcel's clue says that it or its container has strayed, that place is first,** if there's no theory and nothing is ticked off. A stray's lead has more points than any other but a supported theory's. Finding the stray is only tested.
-- **No clue sends you back to a place from before a scan that read the parcel and named another,** unless something strayed there, or the parcel or a container around it has been scanned there since. That the later scan is listed in its stead is only tested, and so is the same for a scan of the parcel's bag when its cage is lost.
+- **Once a lone parcel's clue says that it or its container has strayed, that place is first,** if there's no theory and nothing is ticked off. The exception is a stray that's been overtaken, as described below, which gives no lead. A stray's lead has more points than any other but a supported theory's. Finding the stray is only tested.
+- **No clue, even a stray, sends you back to a place from before a scan that read the parcel and named another,** unless the parcel or a container around it has been scanned there since. That the later scan is listed in its stead is only tested, and so is the same for a scan of the parcel's bag when its cage is lost.
 - **A theory is supported only if it's found to explain a scan and nothing is found against it.** One that's judged not to fit gives no lead. Finding what's for it and against it is only tested.
 
 These must always hold too. They're tested on drawn histories, some of which are pasted into the page itself.
 
-- When the only missing parcel has strayed, or a container that still holds it has, and there's no theory and nothing is ticked off, the place of that real scan is first on the list.
+- When the only missing parcel has strayed, or a container that still holds it has, and there's no theory and nothing is ticked off, the place of that real scan is first on the list. If the stray has been overtaken, the later scan's place is.
 - Pasting all the scans twice gives the same outline, clues and list as pasting them once.
 
 Also only tested are reading the text, finding partings, shared containers and scans that don't add up, saving, how desk.stet and viewing.stet join the rules together, and everything that's drawn. Drawn tests hold a theory's evidence and its place to a slow model. The page tests compare the sample's clues and ranking with answers worked out by hand, compare the outline at every moment with a slow model, and include a day of 4,000 scans.
@@ -63,11 +63,12 @@ The outline falls back in the same way while it shows a theory, since the thing 
 Scans can't always settle whether two things traveled together, so the page goes by this rule. A thing has *strayed* if a scan reads its label and names a place, while the container that it was then recorded in had last been seen, really or by assumption, somewhere else. It hasn't strayed if that container's next sighting is at the same place, or a later count of that container comes out right. Only the last such scan counts. A later one with no place changes nothing, unless it packs or unpacks the thing itself.
 
 - When a missing parcel has strayed, or a container around it has, the place of that scan is the parcel's strongest lead, below only a supported theory. If several have strayed, the innermost counts.
+- A container's straying is *overtaken* if the parcel, or a container in between, was really scanned at a later time and another named place. It then gives no lead for that parcel, and the list starts from the last scan to name a place for one of those. The clue's card stays.
 - A strayed container gives no such lead for a parcel that a short count or an empty scan shows to have left it, or to have left a container inside it.
 - A scan that packs or unpacks a thing never shows it to have strayed, since it's then in the container that was read with it, or in none.
 - A container was last seen where the outline says. So once its truck is found empty, it's no longer assumed to have been where the truck was.
 - A count only vouches for what's still recorded inside, so finding a bag empty twice clears nothing.
-- A theory leads to the place where its container strayed, or one around that did.
+- A theory leads to the place where its container strayed, or one around that did. If that's been overtaken, it leads to the later scan, and its card stays too.
 - The outline and the trail still have a strayed thing in its container. The parcel's lane marks "Parted company" at the stray scan.
 
 **The limit:** the rule can be wrong both ways. A bag that's scanned on its truck, at a stop where the truck itself isn't scanned, is taken to have strayed. A real stray is missed if its old container is next seen at the same place, or if something else makes up the count.

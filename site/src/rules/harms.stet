@@ -2,7 +2,7 @@
 // clerk's side, so that a slip in meaning.stet can't hide them.
 import ./history { History }
 import ./items { Item }
-import ./leads { from_clue }
+import ./leads { from_clue, is_stray_overtaken }
 import ./ledger { Ledger }
 import ./meaning {
   is_in_order, is_recorded_inside, last_scan_reaches, recorded_holder, still_places,
@@ -73,9 +73,10 @@ pub proof fn assumes_nothing_from_an_old_container(ledger: Ledger, item: Item) {
 }
 
 // No pile of weaker leads sends the clerk anywhere else before the place where a lone parcel, or
-// its container, was really scanned astray.
+// its container, was really scanned astray. Only a later real scan somewhere else can.
 pub proof fn stray_is_searched_first(ledger: Ledger, clue: Clue) {
   require clue.parcels.size == 1
+  require not is_stray_overtaken(clue.parting, ledger.scans, clue.parcels[0])
   claim if clue.parting.stray?.found.scan.place is some(place) {
     places_to_search(from_clue(ledger, clue), []).first()?.name == place
   }

@@ -49,9 +49,24 @@ pub spec fn is_main(reason: Reason, parting: Parting) -> Bool {
   parting.stray is none or reason.why == :strayed
 }
 
+// Whether a clue has a stray, and the parcel or a container in between was really scanned later at
+// another place.
+pub spec fn is_stray_overtaken(parting: Parting, scans: [Scan], parcel: Item) -> Bool {
+  parting.stray?.found.scan is some(astray) and any scan in scans {
+    scan.names_place()
+      and astray.time < scan.time
+      and astray.place != scan.place
+      and any item: Item {
+        scan.reads(item)
+          and (item == parcel
+            or (is_recorded_inside(scans, parcel, item) and item.fits_in(parting.item)))
+      }
+  }
+}
+
 // What each reason has to keep for `passes_over_no_real_scan`, in harms.stet.
 pub spec fn is_current(reason: Reason, scans: [Scan], parcel: Item) -> Bool {
-  not is_in_order(scans) or reason.why == :strayed or every real, scan in scans {
+  not is_in_order(scans) or every real, scan in scans {
     if scan.names_place() and scan.reads(parcel) and reason.scan.time < scan.time {
       any since in real..scans.size {
         scans[since].place == reason.scan.place and any item: Item {
@@ -67,9 +82,19 @@ pub fn from_clue(ledger: Ledger, clue: Clue) -> List<Lead> {
     clue.parcels.has(lead.parcel) and is_fair(lead.reason, clue.parting)
   }
 
-  // Every parcel gets a lead, and if there's a stray then it gets one for that.
+  // Every parcel gets a lead, and it gets one for a stray just when no later scan overtook that.
   claim every parcel in clue.parcels {
-    any lead in result { lead.parcel == parcel and is_main(lead.reason, clue.parting) }
+    any lead in result {
+      lead.parcel == parcel
+        and (is_main(lead.reason, clue.parting)
+          or is_stray_overtaken(clue.parting, ledger.scans, parcel))
+    }
+  }
+
+  claim every lead in result {
+    if lead.reason.why == :strayed {
+      not is_stray_overtaken(clue.parting, ledger.scans, lead.parcel)
+    }
   }
 
   claim every lead in result { is_current(lead.reason, ledger.scans, lead.parcel) }
@@ -77,10 +102,10 @@ pub fn from_clue(ledger: Ledger, clue: Clue) -> List<Lead> {
   reasons = reasons_for(ledger, clue.parting)
   var found = List<Lead>()
   for parcel in clue.parcels {
-    current = still_current(ledger, reasons, parcel, clue.parting.item)
+    current = still_current(ledger, reasons, parcel, clue.parting)
     spec first = found.size
     found.extend(current.map(reason => Lead { parcel, reason }))
-    prove found[first].parcel == parcel and is_main(found[first].reason, clue.parting)
+    prove found[first].parcel == parcel and found[first].reason == current[0]
 
     // The parcel may never have gone into the container that went missing.
     if parcel != clue.parting.item and ledger.last_direct(parcel) is some(own) {
@@ -96,28 +121,51 @@ pub fn from_clue(ledger: Ledger, clue: Clue) -> List<Lead> {
 
 // The reasons come from the scans of the thing that was lost, and the parcel or a container in
 // between may have really been scanned since. That scan then takes over from the main reason.
-fn still_current(ledger: Ledger, reasons: [Reason], parcel: Item, lost: Item) -> List<Reason> {
+fn still_current(
+  ledger: Ledger,
+  reasons: [Reason],
+  parcel: Item,
+  parting: Parting,
+) -> List<Reason> {
+  proved require reasons.size > 0 and every reason in reasons { is_fair(reason, parting) }
   claim every reason in result { reasons.has(reason) or reason.why == :scanned_since }
   claim every reason in result { is_current(reason, ledger.scans, parcel) }
-  claim if reasons.first() is some(main) {
-    result.size > 0 and if main.why == :strayed { result[0] == main }
+  claim result.size > 0
+  claim if is_stray_overtaken(parting, ledger.scans, parcel) {
+    every reason in result { reason.why != :strayed }
+  } else if reasons[0].why == :strayed {
+    result[0] == reasons[0]
   }
 
-  inside = [parcel] + ledger.containers_around(parcel).filter(it => it.fits_in(lost))
-  position = ledger.scans.find_last_where(
-    it => it.names_place() and inside.any(item => it.reads(item))
-  ) else return reasons.list()
-
+  inside = [parcel] + ledger.containers_around(parcel).filter(it => it.fits_in(parting.item))
+  position = ledger.scans.find_last_where(it => locates(it, inside)) else return reasons.list()
   latest = ledger.scans[position]
   item = inside.first_where(it => latest.reads(it)) else panic("the scan read one of these")
-  current = reasons.filter(reason => not is_overtaken(reason, latest))
-  if not is_overtaken(reasons[0], latest) { return current }
-  [Reason { why: :scanned_since, item, container: lost, scan: latest }] + current
+  current = reasons.filter(reason => not is_overtaken(reason, latest, ledger.scans, inside))
+  if not is_overtaken(reasons[0], latest, ledger.scans, inside) { return current }
+  [Reason { why: :scanned_since, item, container: parting.item, scan: latest }] + current
 }
 
-// A stray's place always stands, by the rule on straying.
-fn is_overtaken(reason: Reason, latest: Scan) -> Bool {
-  reason.why != :strayed and reason.scan.time < latest.time and reason.scan.place != latest.place
+// A place can come back into a clue's reasons, but a stray that's been overtaken stays so.
+fn is_overtaken(reason: Reason, latest: Scan, scans: [Scan], inside: [Item]) -> Bool {
+  if reason.why == :strayed {
+    has_moved_on(inside, scans, reason.scan)
+  } else {
+    is_later_elsewhere(latest, reason.scan)
+  }
+}
+
+// Whether any of these things was really scanned after `astray`, and at another place.
+fn has_moved_on(inside: [Item], scans: [Scan], astray: Scan) -> Bool {
+  scans.any(scan => is_later_elsewhere(scan, astray) and locates(scan, inside))
+}
+
+fn is_later_elsewhere(scan: Scan, other: Scan) -> Bool {
+  other.time < scan.time and other.place != scan.place
+}
+
+fn locates(scan: Scan, things: [Item]) -> Bool {
+  scan.names_place() and things.any(item => scan.reads(item))
 }
 
 fn reasons_for(ledger: Ledger, parting: Parting) -> List<Reason> {
@@ -166,7 +214,20 @@ pub fn from_trial(ledger: Ledger, trial: Trial, missing: [Item]) -> List<Lead> {
   item = trial.theory.item
   reason = Reason { why, item, container: trial.theory.container, scan }
   moved = missing.filter(parcel => parcel == item or ledger.containers_around(parcel).has(item))
-  moved.map(parcel => Lead { parcel, reason })
+  moved.map(parcel => Lead {
+    parcel,
+    reason: Reason { ..reason, scan: overtaking(ledger, trial, parcel) else scan },
+  })
+}
+
+// If a theory leads to a stray, a later scan of something in between takes over, as for a clue.
+fn overtaking(ledger: Ledger, trial: Trial, parcel: Item) -> Scan? {
+  (strayed, astray, theory) = (try trial.strayed, try trial.destination, trial.theory)
+  moved = [parcel] + ledger.containers_around(parcel).filter(it => not theory.item.fits_in(it))
+  carriers = [theory.container] + ledger.containers_around(theory.container)
+  inside = moved + carriers.filter(it => it.fits_in(strayed))
+  if not has_moved_on(inside, ledger.scans, astray) { return none }
+  ledger.scans.last_where(it => locates(it, inside))
 }
 
 // Whether one lead sends the clerk to the same place for the same parcel, and at least as strongly.

@@ -30,6 +30,8 @@ pub data Trial {
   findings: List<Finding>,
   // The scan that says where the container took the item, unless the theory has ended.
   destination: Scan?,
+  // The container, or one around it, if the destination is the scan at which that strayed.
+  strayed: Item?,
   // The first chance that the item had to get into the container, if that's another moment.
   first_chance: Moment?,
 }
@@ -72,12 +74,14 @@ pub fn try_theory(theory: Theory, record: History) -> Trial {
     add_openings(edit findings, theory.item, record.scans, supposed, start)
   }
 
+  (reached, strayed) = if has_ended { (none, none) } else { destination(theory, supposed, start) }
   chance = first_chance(theory, record.scans, start)
   Trial {
     theory,
     apart: if places is some((here, there)) and here != there { places } else { none },
     findings: findings.sorted_by(it => it.scan.time),
-    destination: if has_ended { none } else { destination(theory, supposed, start) },
+    destination: reached,
+    strayed,
     first_chance: if chance == theory.from { none } else { chance },
   }
 }
@@ -164,14 +168,15 @@ fn left_behind(item: Item, scans: [Scan], start: Size) -> Scan? {
   none
 }
 
-fn destination(theory: Theory, supposed: [Scan], start: Size) -> Scan? {
+// Also gives the thing that strayed, if that's what the scan shows.
+fn destination(theory: Theory, supposed: [Scan], start: Size) -> (Scan?, Item?) {
   later = supposed[start..]
   emptied = later.first_where(scan => scan.item == theory.container and scan.action == :counted(0))
-  if emptied is some(scan) { return scan }
+  if emptied is some(scan) { return (scan, none) }
   ledger = Ledger.after(supposed)
   clues = partings.clues(ledger, mismatches.mismatches(supposed), [theory.container])
-  if clues is [clue] and clue.parting.stray is some(stray) { return stray.found.scan }
-  ledger.last_sighting(theory.container)?.scan
+  if clues is [clue] and clue.parting.stray is some(stray) { return (stray.found.scan, clue.parting.item) }
+  (ledger.last_sighting(theory.container)?.scan, none)
 }
 
 // Where the item and the container were last seen, if both are known.
