@@ -64,7 +64,7 @@ Scans can't always settle whether two things traveled together, so the page goes
 
 - When a missing parcel has strayed, or a container around it has, the place of that scan is the parcel's strongest lead, below only a supported theory. If several have strayed, the innermost counts.
 - A container's straying is *overtaken* if the parcel, or a container in between, was really scanned at a later time and another named place. It then gives no lead for that parcel, and the list starts from the last scan to name a place for one of those. The clue's card stays.
-- A strayed container gives no such lead for a parcel that a short count or an empty scan shows to have left it, or to have left a container inside it.
+- A strayed container gives no such lead for a parcel that a short count or an empty scan shows to have left it, or to have left a container inside it. A count with another explanation shows no such thing.
 - A scan that packs or unpacks a thing never shows it to have strayed, since it's then in the container that was read with it, or in none.
 - A container was last seen where the outline says. So once its truck is found empty, it's no longer assumed to have been where the truck was.
 - A count only vouches for what's still recorded inside, so finding a bag empty twice clears nothing.

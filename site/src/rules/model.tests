@@ -39,17 +39,50 @@ fn last_placed(log: [Scan], item: Item) -> Sighting? {
 
 fn is_named(scan: Scan) -> Bool { scan.place is not none and not scan.is_place_guessed }
 
-// How far over or under each count of the item's container was, from one of the item's scans on.
-fn later_counts(log: [Scan], item: Item, own: Sighting) -> List<Int> {
-  var errors = List<Int>()
+// A count of the container that an item was recorded in, and how far over or under it was.
+data Count { position: Size, error: Int }
+
+// The counts of the item's container, from one of the item's scans on.
+fn later_counts(log: [Scan], item: Item, own: Sighting) -> List<Count> {
+  var counts = List<Count>()
   for position in own.position + 1..log.size {
     (scan, before) = (log[position], Ledger.after(log[..position]))
     if scan.action is :counted(count) and before.holder(item) == scan.item {
-      errors.push(Int(count) - before.contents(scan.item).size)
+      counts.push(Count { position, error: Int(count) - before.contents(scan.item).size })
     }
   }
 
-  errors
+  counts
+}
+
+fn was_scanned_away(log: [Scan], item: Item, container: Item) -> Bool {
+  trail(log, item).any(sighting => {
+    (scan, earlier) = (sighting.scan, log[..sighting.position])
+    before = Ledger.after(earlier)
+    sighting.evidence == :direct
+      and is_named(scan)
+      and before.holder(item) == container
+      and not before.containers_around(item).any(outer => scan.reads(outer))
+      and last_seen(earlier, container)?.scan.place is some(there)
+      and scan.place != there
+  })
+}
+
+// Whether a short count or an empty scan, since the last right count, shows that the item has left
+// the container that it was directly in.
+pub fn has_left(log: [Scan], item: Item) -> Bool {
+  own = (if scan_astray(log, item) is none { last_read(log, item) } else { last_placed(log, item) })
+    else return false
+  for count in later_counts(log, item, own).reversed() {
+    if count.error == 0 { return false }
+    container = log[count.position].item
+    others = Ledger.after(log[..count.position]).contents(container).filter(it => it != item)
+    if count.error < 0 and others.count(it => was_scanned_away(log, it, container)) != -count.error {
+      return true
+    }
+  }
+
+  false
 }
 
 // The scan at which the item strayed, if it has.
@@ -60,7 +93,7 @@ pub fn scan_astray(log: [Scan], item: Item) -> Scan? {
   container = try Ledger.after(then).holder(item)
   before = try last_seen(then, container)?.scan.place
   after = trail(log, container).first_where(it => it.position > own.position)?.scan.place
-  if before == own.scan.place or after == own.scan.place or later_counts(log, item, own).has(0) {
+  if before == own.scan.place or after == own.scan.place or later_counts(log, item, own).any(count => count.error == 0) {
     return none
   }
 
@@ -70,9 +103,7 @@ pub fn scan_astray(log: [Scan], item: Item) -> Scan? {
 // The scan at which the item strayed, or else the innermost container that still holds it.
 pub fn innermost_astray(log: [Scan], item: Item) -> Scan? {
   if scan_astray(log, item) is some(scan) { return scan }
-  counts = later_counts(log, item, try last_read(log, item))
-  has_left = counts.last_where(error => error <= 0) is some(last) and last < 0
-  if has_left { return none }
+  if has_left(log, item) { return none }
   innermost_astray(log, try Ledger.after(log).holder(item))
 }
 

@@ -3,10 +3,11 @@ import ./items { Item }
 import ./ledger { Ledger }
 import ./mismatches { Mismatch }
 import ./scans { Scan, Sighting }
+import ./shortages { Shortage }
 import ./strays { Stray }
 
 // The scan at which something should have turned up in its container, and didn't. It's certain if a
-// count came up short. Otherwise the container was only opened, and the thing may still be in it.
+// count came up short with no other explanation. Otherwise the thing may still be in there.
 pub data Absence { container: Item, noticed: Sighting, is_certain: Bool }
 
 // `item` is a missing parcel, or a container that went missing with it. If it has strayed, it was
@@ -16,30 +17,36 @@ pub data Parting { item: Item, last_sure: Sighting, absence: Absence?, stray: St
 
 pub data Clue { parting: Parting, parcels: List<Item> }
 
+// All that's amiss in the scans. Only the strays among some parcels and their containers are known.
+data Signs { mismatched: Map<Int, Mismatch>, short: Map<Int, Shortage>, strayed: Map<Item, Stray> }
+
+fn signs_for(ledger: Ledger, mismatched: Map<Int, Mismatch>, parcels: [Item]) -> Signs {
+  suspects = Set.of(parcels.flat_map(parcel => [parcel] + ledger.containers_around(parcel)))
+  Signs {
+    mismatched,
+    short: shortages.shortages(ledger.scans, mismatched),
+    strayed: strays.strays(ledger.scans, suspects),
+  }
+}
+
 // Groups the parcels that parted company together, with the largest group first. A parcel that was
 // never scanned is in none.
 pub fn clues(ledger: Ledger, mismatched: Map<Int, Mismatch>, missing: [Item]) -> List<Clue> {
-  suspects = Set.of(missing.flat_map(parcel => [parcel] + ledger.containers_around(parcel)))
-  strayed = strays.strays(ledger.scans, suspects)
+  signs = signs_for(ledger, mismatched, missing)
   var found = Map<Item, Clue>()
   for parcel in missing {
-    parting = parting_of(ledger, mismatched, strayed, parcel) else continue
+    parting = parting_of(ledger, signs, parcel) else continue
     found.get_or_insert(parting.item, Clue { parting, parcels: [] }).parcels.push(parcel)
   }
 
   found.values().sorted_by(clue => -clue.parcels.size)
 }
 
-// Works outward from the parcel to the first container that's in doubt. A container that was only
-// opened gives way to one further out that was counted short or has strayed.
-fn parting_of(
-  ledger: Ledger,
-  mismatched: Map<Int, Mismatch>,
-  strayed: Map<Item, Stray>,
-  item: Item,
-) -> Parting? {
-  if strayed.get(item) is some(stray) {
-    since = watch_container(ledger.scans, mismatched, item, stray.found, stray.container)
+// Works outward from the parcel to the first container that's in doubt. A mere doubt gives way to
+// a certain absence or a stray further out.
+fn parting_of(ledger: Ledger, signs: Signs, item: Item) -> Parting? {
+  if signs.strayed.get(item) is some(stray) {
+    since = watch_container(ledger.scans, signs, item, stray.found, stray.container)
     return Parting { ..since, stray }
   }
 
@@ -47,9 +54,9 @@ fn parting_of(
   container = (ledger.holder(item) else ledger.missed_from(item))
     else return Parting { item, last_sure: own, absence: none }
 
-  inner = watch_container(ledger.scans, mismatched, item, own, container)
+  inner = watch_container(ledger.scans, signs, item, own, container)
   if inner.is_certain() { return inner }
-  outer = try parting_of(ledger, mismatched, strayed, container)
+  outer = try parting_of(ledger, signs, container)
   if inner.absence is none or outer.is_certain() or outer.stray is not none { outer } else { inner }
 }
 
@@ -58,7 +65,7 @@ pub fn Parting.is_certain(self) -> Bool { @absence?.is_certain == true }
 // Follows what happened to a container after the scan `own`, which read the item in it.
 fn watch_container(
   scans: [Scan],
-  mismatched: Map<Int, Mismatch>,
+  signs: Signs,
   item: Item,
   own: Sighting,
   container: Item,
@@ -69,15 +76,15 @@ fn watch_container(
     is_counted = scan.item == container and scan.action is :counted(_)
     if not is_counted and scan.action != :unpacked(container) { continue }
     here = Sighting { scan, position, evidence: :assumed(container) }
-    miscount = mismatched.get(position)
-    is_short = miscount?.is_shortage() == true
+    shortage: read Shortage? = signs.short.get(position)
 
     // A count that's too high means that the record is incomplete, so it settles nothing.
-    if miscount is some(:miscount(_, _)) and not is_short { continue }
-    if is_counted and not is_short {
+    if signs.mismatched.get(position) is some(:miscount(_, _)) and shortage is none { continue }
+    if is_counted and shortage is none {
       parting = Parting { item, last_sure: here, absence: none }
     } else if not parting.is_certain() {
-      parting.absence = Absence { container, noticed: here, is_certain: is_short }
+      is_certain = shortage?.is_explained_without(item) == false
+      parting.absence = Absence { container, noticed: here, is_certain }
     }
 
     if scan.action == :counted(0) { break }

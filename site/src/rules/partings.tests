@@ -1,4 +1,6 @@
 import ./examples { Step, named, scans_from, scans_in }
+import ./history { History }
+import ./model
 
 fn clues_in(scans: [Scan], missing: [Text]) -> List<Clue> {
   clues(Ledger.after(scans), mismatches.mismatches(scans), missing.map(name => named(name)))
@@ -7,7 +9,7 @@ fn clues_in(scans: [Scan], missing: [Text]) -> List<Clue> {
 // Describes P1's parting by line numbers, after three lines that put it in a bag in a van.
 fn parting_after(lines: Str) -> Text {
   start = "08:00 pack P1 BAG1 Leeds\n08:00 pack P2 BAG1\n08:10 pack BAG1 VAN1\n"
-  parting = clues_in(scans_in(start + lines), ["P1"])[0].parting
+  parting = clues_in(History.of(scans_in(start + lines)).scans, ["P1"])[0].parting
   since = "{parting.item.name} {parting.last_sure.scan.line}"
   absence = parting.absence else return "{since} ends"
   "{since}-{absence.noticed.scan.line} {if absence.is_certain { "left" } else { "may have left" }} {absence.container.name}"
@@ -64,5 +66,77 @@ test "each missing parcel that was ever scanned is in one clue" (steps: List<Ste
     if clue.parting.absence is some(absence) {
       expect clue.parting.last_sure.position < absence.noticed.position
     }
+  }
+}
+
+// The same, where the lines are parted by slashes and the van has been seen at York.
+fn parting_at_york(lines: Str) -> Text {
+  parting_after("08:20 seen VAN1 York/{lines}".replace("/", "\n"))
+}
+
+test "a short count is only a doubt if the bag's other parcel is scanned away, before or after" {
+  line = each("seen P2 Hull", "pack P2 BAG2 Hull", "unpack P2 BAG2 Hull")
+  expect parting_at_york("09:00 count BAG1 1/10:00 {line}") == "P1 1-5 may have left BAG1"
+  expect parting_at_york("08:30 seen P2 Hull/09:00 count BAG1 1") == "P1 1-6 may have left BAG1"
+}
+
+test "a scan that isn't away from the bag explains no count" {
+  line = each(
+    "seen P2 York",
+    "pack P2 BAG2",
+    "unpack P2 BAG1 Hull",
+    "unpack P2 VAN1 Hull",
+    "pack P2 BAG1 Hull",
+    "unpack P2 BAG1 York/11:00 seen P2 Hull",
+    "pack P3 BAG1 York/11:00 seen P3 Hull",
+  )
+  expect parting_at_york("09:00 count BAG1 1/10:00 {line}") == "P1 1-5 left BAG1"
+}
+
+test "nothing is away from a bag whose place isn't known" {
+  log = scans_in("08:00 pack P1 BAG1\n08:00 pack P2 BAG1\n09:00 count BAG1 1\n10:00 seen P2 Hull")
+  expect clues_in(log, ["P1"])[0].parting.is_certain()
+}
+
+test "it takes just as many other things as the count lacked, and each counts once" {
+  (count, later, expected) = each(
+    (1, "seen P2 Hull/11:00 seen P2 Derby", "left"),
+    (1, "seen P2 Hull/11:00 seen P3 Derby", "may have left"),
+    (2, "seen P2 Hull/11:00 seen P3 Derby", "left"),
+  )
+  expect parting_at_york("08:30 pack P3 BAG1/09:00 count BAG1 {count}/10:00 {later}")
+    == "P1 1-6 {expected} BAG1"
+}
+
+test "an empty scan is never explained, and settles a count that was" {
+  expect parting_at_york("08:30 seen P2 Hull/09:00 empty BAG1") == "P1 1-6 left BAG1"
+  expect parting_at_york("08:30 seen P2 Hull/09:00 count BAG1 1/10:00 empty BAG1")
+    == "P1 1-7 left BAG1"
+}
+
+test "a van's short count is explained by any scan that reads its other bag elsewhere" {
+  line = each("seen BAG2", "count BAG2 5", "pack P3 BAG2")
+  expect parting_at_york("08:30 pack BAG2 VAN1/09:00 count VAN1 1/10:00 {line} Hull")
+    == "BAG1 3-6 may have left VAN1"
+}
+
+type FewSteps = List<Step> where it.size <= 12
+
+test "a clue is certain just when the slow model says that a count shows it" (
+  before: FewSteps,
+  after: FewSteps,
+) {
+  set_time_limit(120s)
+  (first, second, container) =
+    each(("P1", "P2", "BAG1"), ("BAG1", "P3", "CAGE1"), ("CAGE1", "BAG2", "VAN1"))
+  start = "1969-12-31 08:00 pack {first} {container} Leeds\n08:00 pack {second} {container}"
+  later = scans_from(after).map(scan => Scan { ..scan, time: scan.time + 2h })
+  count = scans_in("01:00 count {container} 1")
+  whole = History.of(scans_in(start) + scans_from(before) + count + later).scans
+  for last in 1..whole.size {
+    log = whole[..=last]
+    parting = clues_in(log, [first])[0].parting
+    expect (parting.item.name == first and parting.is_certain())
+      == model.has_left(log, named(first))
   }
 }

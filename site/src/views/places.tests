@@ -81,3 +81,23 @@ test "a real scan that's later than the lost container's is given as the reason"
   expect tab.texts(css(".place li"))[0]
     == "P1: {reason}really scanned here at 09:05, later than CAGE1."
 }
+
+const counted_short = """
+  06:00 pack P1 BAG1 Leeds
+  06:00 pack P2 BAG1 Leeds
+  08:00 count BAG1 1 York
+  10:00 seen BAG1 Hull
+  """
+
+test "a bag's last place is listed too, if its short count has another explanation" {
+  tab = open_with("{counted_short}\n09:00 pack P2 BAG2 Leeds", missing: ["P1"])
+  expect ranking(tab) == ["Leeds", "Hull", "York"]
+  expect tab.texts(css(".parting h4, .parting small"))
+    == ["P1 may have parted from BAG1", "Last together 06:00", "Counted short 08:00"]
+}
+
+test "a parcel that's unpacked from the bag doesn't explain its short count" {
+  tab = open_with("{counted_short}\n09:00 unpack P2 BAG1 York", missing: ["P1"])
+  expect ranking(tab) == ["Leeds", "York"]
+  expect tab.texts(css(".parting h4")) == ["P1 parted from BAG1"]
+}
