@@ -170,3 +170,19 @@ test "however the scans are edited, each saved theory is listed once" {
     }
   }
 }
+
+test "a theory about a bag gives no lead for a parcel that a short count shows to have left it" {
+  counted_short = """
+    06:00 pack P1 BAG1 Leeds
+    06:00 pack P2 BAG1 Leeds
+    06:10 seen TRUCK2 Leeds
+    06:30 pack BAG1 TRUCK1 Leeds
+    07:00 count BAG1 1 Leeds
+    10:00 count TRUCK2 1 York
+    """
+  tab = open_with(counted_short, missing: ["P1"])
+  tab.type("Moment", "2")
+  tab.drag(row_of("BAG1"), row_of("TRUCK2"))
+  expect verdicts(tab) == ["BAG1 in TRUCK2", "Supported"]
+  expect tab.texts(css(".places h4")) == ["Leeds"]
+}
