@@ -314,16 +314,46 @@ test "a theory leads where the rule on straying would look for its container" (s
   })
 }
 
-test "a theory's lead gives way to a scan that overtook the stray, as a clue's does" (steps: FewSteps) {
+test "a theory's lead gives way to a scan that overtook the stray, as a clue's does" (
+  steps: FewSteps,
+) {
   set_time_limit(120s)
-  loading = scans_in("1969-12-31 10:00 pack BAG2 CAGE2 York\n10:00 pack CAGE2 VAN2 York\n11:00 seen CAGE2 Ripon")
+  loading = scans_in(
+    "1969-12-31 10:00 pack BAG2 CAGE2 York\n10:00 pack CAGE2 VAN2 York\n11:00 seen CAGE2 Ripon"
+  )
   for_each_trial(loading + scans_from(steps), (trial, real, supposed) => {
     container = trial.theory.container
     if supposed.any(scan => scan.item == container and scan.action == :counted(0)) { return }
     for lead in leads.from_trial(Ledger.after(real), trial, [named("P1")]) {
       astray = model.innermost_astray(supposed, container)
-      later = if astray is some(scan) { model.overtaking(supposed, lead.parcel, scan) } else { none }
+      later = if astray is some(scan) {
+        model.overtaking(supposed, lead.parcel, scan)
+      } else {
+        none
+      }
+
       expect lead.reason.scan == (later else trial.destination)
     }
+  })
+}
+
+test "a theory leads to just the parcels that it moves, and that no count shows to have left" (
+  steps: FewSteps,
+) {
+  set_time_limit(120s)
+
+  // With two things in BAG1 and in CAGE1, a drawn count of either is short.
+  loading = scans_in("1969-12-31 08:30 pack P2 BAG1 Leeds\n08:30 pack P3 CAGE1 Leeds")
+  parcels = [named("P1"), named("P2"), named("P3")]
+  for_each_trial(loading + scans_from(steps), (trial, real, _) => {
+    if trial.verdict() == :contradicted or trial.destination is none { return }
+    ledger = Ledger.after(real)
+    carried = parcels.filter(parcel => {
+      chain = [parcel] + ledger.containers_around(parcel)
+      chain.find(trial.theory.item) is some(moved)
+        and not chain[..moved].any(item => model.has_left(real, item))
+    })
+
+    expect leads.from_trial(ledger, trial, parcels).map(lead => lead.parcel) == carried
   })
 }
