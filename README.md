@@ -110,6 +110,7 @@ The rest of a line is its place, so these are skipped with a warning, since they
 - A scan with no place takes the last one known for its labels, and is marked as a guess.
 - A time belongs to the last date above it, so scans that run past midnight need dates. If the text has no date, and two scans that are next in order of time are more than 12 hours apart, the editor and the main page warn of that. Nothing is skipped or reordered for it. Times are shown as written, except that one such as `2027-01-08T09:00:00+01:00` is turned into UTC. If the whole text is pasted again, the copy starts again from the first date.
 - A container is shared if two missing parcels were ever in it, even at different times.
+- A theory about a container is a lead for the missing parcels recorded inside it, but not for one that a short count or an empty scan shows to have left it, or to have left a container inside it. That has no bearing on the verdict.
 - A theory starts at the moment that's shown, and each is judged by itself. A short count in the old bag isn't support, since it fits any other bag as well. A container that a theory moves is taken to stay where it was until it's next seen.
 - If an edit leaves a theory's labels unscanned at its moment, as adding a first date does, it's listed but not tested.
 - A later scan of something that a theory moves fits if its container was last seen, or is next seen, at that place. A container with no known place is no evidence either way. A count's number is weighed apart from its place.

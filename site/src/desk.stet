@@ -47,7 +47,9 @@ pub live set_aside = @saved.value.theories.filter(theory => not @theories.has(th
 pub live tried = @theories.map(theory => trials.try_theory(theory, @record))
 
 live clue_leads = @clues.flat_map(clue => leads.from_clue(@at_end, clue))
-live theory_leads = @tried.flat_map(trial => leads.from_trial(@at_end, trial, @missing))
+
+live theory_leads =
+  @tried.flat_map(trial => leads.from_trial(@at_end, @mismatched, trial, @missing))
 
 pub live places = search.places_to_search(@clue_leads + @theory_leads, @saved.value.searched)
 

@@ -90,13 +90,12 @@ pub proof fn passes_over_no_real_scan(ledger: Ledger, clue: Clue, lead: leads.Le
   require is_in_order(ledger.scans) and from_clue(ledger, clue).has(lead)
   require real < ledger.scans.size and ledger.scans[real].reads(lead.parcel)
   require ledger.scans[real].place is not none and not ledger.scans[real].is_place_guessed
-  claim lead.reason.scan.time >= ledger.scans[real].time
-    or any since in real..ledger.scans.size {
-      ledger.scans[since].place == lead.reason.scan.place and any item: Item {
-        ledger.scans[since].reads(item)
-          and (item == lead.parcel or is_recorded_inside(ledger.scans, lead.parcel, item))
-      }
+  claim lead.reason.scan.time >= ledger.scans[real].time or any since in real..ledger.scans.size {
+    ledger.scans[since].place == lead.reason.scan.place and any item: Item {
+      ledger.scans[since].reads(item)
+        and (item == lead.parcel or is_recorded_inside(ledger.scans, lead.parcel, item))
     }
+  }
 }
 
 spec fn unsettles(scans: [Scan], position: Int, item: Item) -> Bool {

@@ -3,6 +3,7 @@
 import ./items { Item }
 import ./ledger { Ledger }
 import ./meaning { is_in_order, is_recorded_inside }
+import ./mismatches { Mismatch }
 import ./partings { Clue, Parting }
 import ./scans { Scan }
 import ./trails
@@ -201,8 +202,13 @@ table why_for(verdict: Verdict) -> Why? {
   :contradicted => none
 }
 
-// A theory about a container is a lead for each missing parcel that's recorded inside it.
-pub fn from_trial(ledger: Ledger, trial: Trial, missing: [Item]) -> List<Lead> {
+// A theory about a container is a lead for each missing parcel that's still inside it.
+pub fn from_trial(
+  ledger: Ledger,
+  mismatched: Map<Int, Mismatch>,
+  trial: Trial,
+  missing: [Item],
+) -> List<Lead> {
   claim if trial.verdict() == :contradicted { result.is_empty() }
   claim every lead in result {
     missing.has(lead.parcel)
@@ -213,7 +219,12 @@ pub fn from_trial(ledger: Ledger, trial: Trial, missing: [Item]) -> List<Lead> {
   scan = trial.destination else return []
   item = trial.theory.item
   reason = Reason { why, item, container: trial.theory.container, scan }
-  moved = missing.filter(parcel => parcel == item or ledger.containers_around(parcel).has(item))
+  moved = if item.kind == :parcel {
+    missing.filter(parcel => parcel == item)
+  } else {
+    partings.still_inside(ledger, mismatched, missing, item)
+  }
+
   moved.map(parcel => Lead {
     parcel,
     reason: Reason { ..reason, scan: overtaking(ledger, trial, parcel) else scan },

@@ -1,12 +1,15 @@
 import ./examples { Step, named, scans_from, scans_in }
 import ./history { History }
-import ./mismatches
 import ./theories { Theory }
 
 fn leads_for_p1(scans: [Scan]) -> List<Lead> {
   ledger = Ledger.after(scans)
   clues = partings.clues(ledger, mismatches.mismatches(scans), [named("P1")])
   strongest(clues.flat_map(clue => from_clue(ledger, clue)))
+}
+
+fn theory_leads(record: History, trial: Trial, missing: [Item]) -> List<Lead> {
+  from_trial(Ledger.after(record.scans), mismatches.mismatches(record.scans), trial, missing)
 }
 
 fn described(found: [Lead]) -> List<Text> {
@@ -47,7 +50,7 @@ test "a theory about a bag leads to its missing parcels alone" {
     Theory { item: named("BAG1"), container: named("VAN1"), from: record.scans[0].time },
     record,
   )
-  found = from_trial(Ledger.after(record.scans), trial, [named("P1"), named("P9")])
+  found = theory_leads(record, trial, [named("P1"), named("P9")])
   expect found.map(lead => lead.parcel.name) == ["P1"]
     and described(found) == ["York possible_theory"]
 }
@@ -61,7 +64,7 @@ test "a theory about a cage leads to the parcels in its bags, as strongly as it'
   )
   record = History.of(scans_in(start + later))
   theory = Theory { item: named("CAGE1"), container: named("VAN1"), from: record.scans[0].time }
-  found = from_trial(Ledger.after(record.scans), trials.try_theory(theory, record), [named("P1")])
+  found = theory_leads(record, trials.try_theory(theory, record), [named("P1")])
   expect described(found) == [expected]
 }
 
@@ -108,6 +111,25 @@ test "a theory doesn't lead to where a container strayed, past a later scan of w
   record = History.of(scans_in("{start}\n11:05 seen {label} Derby"))
   theory = Theory { item: named("BAG1"), container: named("CAGE2"), from: record.scans[0].time }
   trial = trials.try_theory(theory, record)
-  found = from_trial(Ledger.after(record.scans), trial, [named("P1"), named("P2")])
+  found = theory_leads(record, trial, [named("P1"), named("P2")])
   expect described(found) == ["Derby supported_theory", "{place_of_p2} supported_theory"]
+}
+
+test "a theory about a cage leads to a parcel unless a count shows that it left the cage or its bag" {
+  start = "08:00 pack P1 BAG1 Leeds/08:00 pack P2 BAG1/08:00 pack BAG1 CAGE1/08:00 pack P3 CAGE1"
+  vans = "08:00 pack CAGE1 VAN1/08:00 seen VAN2 Leeds/10:00 seen VAN2 York"
+  (lines, is_led_to) = each(
+    ("08:30 count BAG1 1", false),
+    ("08:30 count CAGE1 1", false),
+    ("08:30 empty BAG1", false),
+    ("08:30 empty CAGE1", false),
+    ("08:30 count BAG1 1/08:40 count BAG1 2", true),
+    ("08:30 count BAG1 1/11:00 seen P2 York", true),
+    ("08:30 unpack P2 BAG1", true),
+    ("08:30 empty VAN1", true),
+  )
+  record = History.of(scans_in("{start}/{vans}/{lines}".replace("/", "\n")))
+  theory = Theory { item: named("CAGE1"), container: named("VAN2"), from: record.scans[0].time }
+  found = theory_leads(record, trials.try_theory(theory, record), [named("P1")])
+  expect found.map(lead => lead.place()) == if is_led_to { ["York"] } else { [] }
 }

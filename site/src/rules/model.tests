@@ -77,7 +77,8 @@ pub fn has_left(log: [Scan], item: Item) -> Bool {
     if count.error == 0 { return false }
     container = log[count.position].item
     others = Ledger.after(log[..count.position]).contents(container).filter(it => it != item)
-    if count.error < 0 and others.count(it => was_scanned_away(log, it, container)) != -count.error {
+    if count.error < 0
+        and others.count(it => was_scanned_away(log, it, container)) != -count.error {
       return true
     }
   }
@@ -93,7 +94,9 @@ pub fn scan_astray(log: [Scan], item: Item) -> Scan? {
   container = try Ledger.after(then).holder(item)
   before = try last_seen(then, container)?.scan.place
   after = trail(log, container).first_where(it => it.position > own.position)?.scan.place
-  if before == own.scan.place or after == own.scan.place or later_counts(log, item, own).any(count => count.error == 0) {
+  if before == own.scan.place
+      or after == own.scan.place
+      or later_counts(log, item, own).any(count => count.error == 0) {
     return none
   }
 

@@ -42,9 +42,36 @@ pub fn clues(ledger: Ledger, mismatched: Map<Int, Mismatch>, missing: [Item]) ->
   found.values().sorted_by(clue => -clue.parcels.size)
 }
 
+// The parcels that are recorded inside a container, less any that a count shows to have left it, or
+// to have left one inside it.
+pub fn still_inside(
+  ledger: Ledger,
+  mismatched: Map<Int, Mismatch>,
+  parcels: [Item],
+  container: Item,
+) -> List<Item> {
+  claim every parcel in result { parcels.has(parcel) }
+
+  recorded = parcels.filter(parcel => ledger.containers_around(parcel).has(container))
+  signs = signs_for(ledger, mismatched, recorded)
+  recorded.filter(parcel => {
+    inside = [parcel] + ledger.containers_around(parcel).filter(it => it.fits_in(container))
+    not inside.any(item => own_parting(ledger, signs, item)?.is_certain() == true)
+  })
+}
+
 // Works outward from the parcel to the first container that's in doubt. A mere doubt gives way to
 // a certain absence or a stray further out.
 fn parting_of(ledger: Ledger, signs: Signs, item: Item) -> Parting? {
+  inner = try own_parting(ledger, signs, item)
+  if inner.stray is not none or inner.is_certain() { return inner }
+  container = ledger.holder(item) else return inner
+  outer = try parting_of(ledger, signs, container)
+  if inner.absence is none or outer.is_certain() or outer.stray is not none { outer } else { inner }
+}
+
+// How the item stands with the container that it's directly in, or was when that was found empty.
+fn own_parting(ledger: Ledger, signs: Signs, item: Item) -> Parting? {
   if signs.strayed.get(item) is some(stray) {
     since = watch_container(ledger.scans, signs, item, stray.found, stray.container)
     return Parting { ..since, stray }
@@ -53,11 +80,7 @@ fn parting_of(ledger: Ledger, signs: Signs, item: Item) -> Parting? {
   own = try ledger.last_direct(item)
   container = (ledger.holder(item) else ledger.missed_from(item))
     else return Parting { item, last_sure: own, absence: none }
-
-  inner = watch_container(ledger.scans, signs, item, own, container)
-  if inner.is_certain() { return inner }
-  outer = try parting_of(ledger, signs, container)
-  if inner.absence is none or outer.is_certain() or outer.stray is not none { outer } else { inner }
+  watch_container(ledger.scans, signs, item, own, container)
 }
 
 pub fn Parting.is_certain(self) -> Bool { @absence?.is_certain == true }

@@ -35,7 +35,7 @@ pub fn shortages(scans: [Scan], mismatched: Map<Int, Mismatch>) -> Map<Int, Shor
   found
 }
 
-// The ledger has the scan, so one that unpacks from the container is that container's last sighting.
+// The ledger already has the scan, so one that unpacks from the container is never away from it.
 fn is_away(ledger: Ledger, scan: Scan, container: Item) -> Bool {
   scan.names_place()
     and ledger.last_sighting(container)?.scan.place is some(there)

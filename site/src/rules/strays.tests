@@ -138,7 +138,8 @@ test "a strayed cage is followed unless the parcel is known to have left it" {
   expect best_after("08:30 unpack P2 BAG1/09:00 seen CAGE1 Hull") == "Hull CAGE1 strayed"
   expect best_after("09:00 seen CAGE1 Hull/10:00 empty VAN1 York") == "Hull CAGE1 strayed"
   expect best_after("08:30 count BAG1 1/09:00 seen CAGE1 Hull") == "Leeds P1 last_together"
-  expect best_after("08:20 seen P2 Derby/08:30 count BAG1 1/09:00 seen CAGE1 Hull") == "Hull CAGE1 strayed"
+  expect best_after("08:20 seen P2 Derby/08:30 count BAG1 1/09:00 seen CAGE1 Hull")
+    == "Hull CAGE1 strayed"
   expect best_after("09:00 empty CAGE1 Hull") == "Leeds BAG1 last_together"
 }
 

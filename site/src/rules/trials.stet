@@ -175,7 +175,10 @@ fn destination(theory: Theory, supposed: [Scan], start: Size) -> (Scan?, Item?) 
   if emptied is some(scan) { return (scan, none) }
   ledger = Ledger.after(supposed)
   clues = partings.clues(ledger, mismatches.mismatches(supposed), [theory.container])
-  if clues is [clue] and clue.parting.stray is some(stray) { return (stray.found.scan, clue.parting.item) }
+  if clues is [clue] and clue.parting.stray is some(stray) {
+    return (stray.found.scan, clue.parting.item)
+  }
+
   (ledger.last_sighting(theory.container)?.scan, none)
 }
 

@@ -324,7 +324,9 @@ test "a theory's lead gives way to a scan that overtook the stray, as a clue's d
   for_each_trial(loading + scans_from(steps), (trial, real, supposed) => {
     container = trial.theory.container
     if supposed.any(scan => scan.item == container and scan.action == :counted(0)) { return }
-    for lead in leads.from_trial(Ledger.after(real), trial, [named("P1")]) {
+    for lead in leads.from_trial(Ledger.after(real), mismatches.mismatches(real), trial, [
+      named("P1"),
+    ]) {
       astray = model.innermost_astray(supposed, container)
       later = if astray is some(scan) {
         model.overtaking(supposed, lead.parcel, scan)
@@ -354,6 +356,7 @@ test "a theory leads to just the parcels that it moves, and that no count shows 
         and not chain[..moved].any(item => model.has_left(real, item))
     })
 
-    expect leads.from_trial(ledger, trial, parcels).map(lead => lead.parcel) == carried
+    found = leads.from_trial(ledger, mismatches.mismatches(real), trial, parcels)
+    expect found.map(lead => lead.parcel) == carried
   })
 }

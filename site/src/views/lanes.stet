@@ -40,7 +40,12 @@ view LaneRow(lane: Lane, is_supposed: Bool = false) {
 
 view Drawing(track: Track) {
   if track.gap is some((from, to)) {
-    <i class="gap" class.instant={from == to} style.left="{percent(from)}%" style.width="{percent(to - from)}%"></i>
+    <i
+      class="gap"
+      class.instant={from == to}
+      style.left="{percent(from)}%"
+      style.width="{percent(to - from)}%"
+    ></i>
   }
   for index, dot in track.dots key index {
     if track.dots.get(index + 1) is some(next) {
