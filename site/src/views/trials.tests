@@ -186,3 +186,30 @@ test "a theory about a bag gives no lead for a parcel that a short count shows t
   expect verdicts(tab) == ["BAG1 in TRUCK2", "Supported"]
   expect tab.texts(css(".places h4")) == ["Leeds"]
 }
+
+// BAG2 is recorded as empty. Supposes that P1 was in it.
+fn suppose_with_count(count: Int, missing: List<Text>) -> BrowserTab {
+  start = "06:00 pack P1 BAG1 Leeds\n06:00 seen BAG2 Leeds\n09:00 seen BAG1 Hull"
+  tab = open_with("{start}\n10:00 count BAG2 {count} York", missing: missing)
+  tab.type("Moment", "0")
+  tab.drag(row_of("P1"), row_of("BAG2"))
+  tab
+}
+
+test "a count that's higher than the missing parcels could make it doesn't support a theory" {
+  count = each(19, 2)
+  tab = suppose_with_count(count, ["P1"])
+  expect verdicts(tab) == ["P1 in BAG2", "Possible"]
+  expect tab.texts(css(".places h4")) == ["Hull", "York", "Leeds"]
+  expect tab.texts(css(".findings p")) == [
+    "10:00 BAG2 counted with {count} inside at York. That's {count} too many, with only 1 parcel missing, so it's neither for nor against.",
+  ]
+}
+
+test "it does once enough parcels are missing, even if no scan mentions them" {
+  tab = suppose_with_count(2, ["P1"])
+  expect verdicts(tab) == ["P1 in BAG2", "Possible"]
+  tab.paste(css(".picker input"), "P9,")
+  expect verdicts(tab) == ["P1 in BAG2", "Supported"]
+  expect tab.texts(css(".places h4")) == ["York", "Hull", "Leeds"]
+}
