@@ -360,3 +360,25 @@ test "a theory leads to just the parcels that it moves, and that no count shows 
     expect found.map(lead => lead.parcel) == carried
   })
 }
+
+type Few = Size where it <= 4
+
+test "a high count is support just if it comes out right, or the missing parcels could make it up" (
+  steps: FewSteps,
+  count: Few,
+  missing: Few,
+) {
+  set_time_limit(120s)
+  lines = ["BAG2", "CAGE2", "VAN2"].map(label => "01:00 count {label} {count}")
+  counts = scans_in(lines.join("\n"))
+  for_each_trial(scans_from(steps) + counts, (trial, real, supposed) => {
+    for scan in real[real.size - counts.size..] {
+      over = Int(count) - Ledger.after(before(real, scan)).contents(scan.item).size
+      over_in_theory = Int(count) - Ledger.after(before(supposed, scan)).contents(scan.item).size
+      if not (0 <= over_in_theory < over) { continue }
+      is_support = over_in_theory == 0 or over <= missing
+      finding = trial.findings.first_where(it => it.scan == scan)
+      expect finding?.point.bearing() == if is_support { Bearing.supports } else { :neutral }
+    }
+  })
+}
