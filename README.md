@@ -112,6 +112,7 @@ The rest of a line is its place, so these are skipped with a warning, since they
 - A container is shared if two missing parcels were ever in it, even at different times.
 - A theory about a container is a lead for the missing parcels recorded inside it, but not for one that a short count or an empty scan shows to have left it, or to have left a container inside it. That has no bearing on the verdict.
 - A theory starts at the moment that's shown, and each is judged by itself. A short count in the old bag isn't support, since it fits any other bag as well. A container that a theory moves is taken to stay where it was until it's next seen.
+- A high count supports a theory only if the theory makes it come out right, or its surplus on the record is at most the number of missing parcels, including any that were never scanned. Otherwise a count that the theory brings closer is neither for nor against, and the card says why.
 - If an edit leaves a theory's labels unscanned at its moment, as adding a first date does, it's listed but not tested.
 - A later scan of something that a theory moves fits if its container was last seen, or is next seen, at that place. A container with no known place is no evidence either way. A count's number is weighed apart from its place.
 - A clue goes by the scans of the thing that was lost. If the parcel, or a container in between, was really scanned later and elsewhere, the list starts from that scan, and the clue stays as it is.

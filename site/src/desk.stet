@@ -44,7 +44,7 @@ pub live shared = sharing.shared_containers(@cargoes, @missing)
 
 pub live theories = @saved.value.theories.filter(theory => theory.applies_to(@record))
 pub live set_aside = @saved.value.theories.filter(theory => not @theories.has(theory))
-pub live tried = @theories.map(theory => trials.try_theory(theory, @record))
+pub live tried = @theories.map(theory => trials.try_theory(theory, @record, @missing.size))
 
 live clue_leads = @clues.flat_map(clue => leads.from_clue(@at_end, clue))
 

@@ -49,6 +49,7 @@ test "a theory about a bag leads to its missing parcels alone" {
   trial = trials.try_theory(
     Theory { item: named("BAG1"), container: named("VAN1"), from: record.scans[0].time },
     record,
+    2,
   )
   found = theory_leads(record, trial, [named("P1"), named("P9")])
   expect found.map(lead => lead.parcel.name) == ["P1"]
@@ -64,7 +65,7 @@ test "a theory about a cage leads to the parcels in its bags, as strongly as it'
   )
   record = History.of(scans_in(start + later))
   theory = Theory { item: named("CAGE1"), container: named("VAN1"), from: record.scans[0].time }
-  found = theory_leads(record, trials.try_theory(theory, record), [named("P1")])
+  found = theory_leads(record, trials.try_theory(theory, record, 1), [named("P1")])
   expect described(found) == [expected]
 }
 
@@ -110,7 +111,7 @@ test "a theory doesn't lead to where a container strayed, past a later scan of w
   (label, place_of_p2) = each(("P1", "Hull"), ("BAG1", "Derby"))
   record = History.of(scans_in("{start}\n11:05 seen {label} Derby"))
   theory = Theory { item: named("BAG1"), container: named("CAGE2"), from: record.scans[0].time }
-  trial = trials.try_theory(theory, record)
+  trial = trials.try_theory(theory, record, 2)
   found = theory_leads(record, trial, [named("P1"), named("P2")])
   expect described(found) == ["Derby supported_theory", "{place_of_p2} supported_theory"]
 }
@@ -130,6 +131,6 @@ test "a theory about a cage leads to a parcel unless a count shows that it left 
   )
   record = History.of(scans_in("{start}/{vans}/{lines}".replace("/", "\n")))
   theory = Theory { item: named("CAGE1"), container: named("VAN2"), from: record.scans[0].time }
-  found = theory_leads(record, trials.try_theory(theory, record), [named("P1")])
+  found = theory_leads(record, trials.try_theory(theory, record, 1), [named("P1")])
   expect found.map(lead => lead.place()) == if is_led_to { ["York"] } else { [] }
 }

@@ -15,6 +15,8 @@ pub type Point =
   | explains(Mismatch)
   // The item wasn't in its recorded container, which any theory that moves it would explain.
   | fits_absence
+  // The theory brings a high count closer, but all the missing parcels couldn't make it up.
+  | too_many(surplus: Int, missing_count: Size)
   | clashes(Mismatch)
   // Everything else came out of the theory's container, and the item didn't.
   | not_scanned_out
@@ -39,9 +41,9 @@ pub data Trial {
 pub type Verdict = supported | mixed | possible | contradicted
 
 pub table Point.bearing(self) -> Bearing {
-  :explains(_)                    => :supports
-  :fits_absence or :ends          => :neutral
-  :clashes(_) or :not_scanned_out => :against
+  :explains(_)                              => :supports
+  :fits_absence or :too_many(_, _) or :ends => :neutral
+  :clashes(_) or :not_scanned_out           => :against
 }
 
 table weigh(has_support: Bool, has_objection: Bool) -> Verdict {
@@ -64,11 +66,11 @@ pub fn Trial.verdict(self) -> Verdict {
 
 fn Trial.has(self, bearing: Bearing) -> Bool { @findings.any(it => it.point.bearing() == bearing) }
 
-pub fn try_theory(theory: Theory, record: History) -> Trial {
+pub fn try_theory(theory: Theory, record: History, missing_count: Size) -> Trial {
   start = theory.position_in(record)
   supposed = theory.applied_to(record)
   places = places_of(Ledger.after(record.scans[..start]), theory)
-  var findings = compare(theory, record.scans, supposed, start)
+  var findings = compare(theory, record.scans, supposed, start, missing_count)
   has_ended = record.scans[start..].any(scan => scan.moves(theory.item))
   if not has_ended {
     add_openings(edit findings, theory.item, record.scans, supposed, start)
@@ -86,7 +88,13 @@ pub fn try_theory(theory: Theory, record: History) -> Trial {
   }
 }
 
-fn compare(theory: Theory, real: [Scan], supposed: [Scan], start: Size) -> List<Finding> {
+fn compare(
+  theory: Theory,
+  real: [Scan],
+  supposed: [Scan],
+  start: Size,
+  missing_count: Size,
+) -> List<Finding> {
   (on_record, in_theory) = (contents_mismatches(real), contents_mismatches(supposed))
   (placed_on_record, placed_in_theory) =
     (placings.placings(real, theory.item), placings.placings(supposed, theory.item))
@@ -97,7 +105,7 @@ fn compare(theory: Theory, real: [Scan], supposed: [Scan], start: Size) -> List<
     has_ended = has_ended or is_end
 
     // The theory's stand-in puts each later scan one position further on.
-    found = contents_difference(on_record.get(position), in_theory.get(position + 1))
+    found = contents_difference(on_record.get(position), in_theory.get(position + 1), missing_count)
       else place_difference(placed_on_record.get(position), placed_in_theory.get(position + 1))
     if found is some(point) {
       findings.push(Finding { scan, point })
@@ -117,10 +125,12 @@ fn contents_mismatches(scans: [Scan]) -> Map<Int, Mismatch> {
 }
 
 // A scan that fits neither the record nor the theory, each for its own reason, counts against.
-fn contents_difference(on_record: Mismatch?, in_theory: Mismatch?) -> Point? {
+fn contents_difference(on_record: Mismatch?, in_theory: Mismatch?, missing_count: Size) -> Point? {
   if on_record == in_theory { return none }
   if on_record is some(mismatch) and (in_theory?.extent() else 0) < mismatch.extent() {
-    return if mismatch.is_shortage() { :fits_absence } else { :explains(mismatch) }
+    if mismatch.is_shortage() { return :fits_absence }
+    if in_theory is none or mismatch.extent() <= missing_count { return :explains(mismatch) }
+    return :too_many(mismatch.extent(), missing_count)
   }
 
   :clashes(try in_theory)

@@ -19,10 +19,11 @@ fn at(clock: Str) -> Moment {
 }
 
 // Supposes that P1 was in BAG2.
-fn trial_after(lines: Str, from: Str = "08:05") -> Trial {
+fn trial_after(lines: Str, from: Str = "08:05", missing_count: Size = 1) -> Trial {
   try_theory(
     Theory { item: named("P1"), container: named("BAG2"), from: at(from) },
     History.of(scans_in(morning + lines)),
+    missing_count,
   )
 }
 
@@ -90,8 +91,10 @@ test "a chance from before the parcel was last packed isn't offered" {
   expect trial.first_chance == at("11:00")
 }
 
-test "a theory is supported by a count that it only brings nearer" {
-  expect outcome("10:00 count BAG2 3") == (:supported, [:supports])
+test "a count that a theory only brings nearer is support if enough parcels are missing" {
+  expect trial_after("10:00 count BAG2 3", missing_count: 2).verdict() == :supported
+  expect outcome("10:00 count BAG2 3") == (:possible, [:neutral])
+  expect trial_after("10:00 count BAG2 2", missing_count: 0).verdict() == :supported
 }
 
 test "a bag that's only partly unpacked says nothing against it" {
@@ -136,7 +139,7 @@ test "a theory is only judged by real scans that come after it" (
     from: at("00:00") + 1m * (minute % 8),
   }
 
-  for finding in try_theory(theory, record).findings {
+  for finding in try_theory(theory, record, 1).findings {
     expect record.scans.has(finding.scan) and finding.scan.time > theory.from
   }
 }
@@ -146,7 +149,7 @@ fn verdict_on_change_of_van(line: Str) -> Verdict {
   start =
     "08:00 pack P1 BAG1 Leeds\n08:00 pack BAG1 VAN1\n09:00 seen VAN1 York\n09:00 seen VAN2 York\n"
   theory = Theory { item: named("BAG1"), container: named("VAN2"), from: at("09:00") }
-  try_theory(theory, History.of(scans_in(start + line))).verdict()
+  try_theory(theory, History.of(scans_in(start + line)), 1).verdict()
 }
 
 test "a theory that moves a bag doesn't send it back to where it was packed" {
@@ -179,7 +182,7 @@ test "until a moved container is seen again, its parcel's place is no evidence" 
   set_time_limit(120s)
   record = History.of(journey_and(steps) + scans_in("12:00 seen P1 {each("Leeds", "York")}"))
   for theory in theories_at(at("11:00"), record).filter(it => it.item != named("P1")) {
-    expect try_theory(theory, record).findings == []
+    expect try_theory(theory, record, 1).findings == []
   }
 }
 
@@ -191,7 +194,7 @@ test "a theory that only repeats the record explains nothing, and clashes with n
   for from in record.moments() {
     ledger = Ledger.after(record.scans.filter(scan => scan.time <= from))
     for theory in theories_at(from, record).filter(it => ledger.holder(it.item) == it.container) {
-      findings = try_theory(theory, record).findings
+      findings = try_theory(theory, record, 1).findings
       expect findings.all(it => it.point is not :explains(_) | :clashes(_))
     }
   }
@@ -200,7 +203,7 @@ test "a theory that only repeats the record explains nothing, and clashes with n
 // P1 is recorded in BAG1 at Leeds. Supposes that it went into BAG2 there.
 fn trial_of(lines: Str) -> Trial {
   record = History.of(scans_in("08:00 pack P1 BAG1 Leeds/{lines}".replace("/", "\n")))
-  try_theory(Theory { item: named("P1"), container: named("BAG2"), from: at("08:00") }, record)
+  try_theory(Theory { item: named("P1"), container: named("BAG2"), from: at("08:00") }, record, 1)
 }
 
 test "a bag that has never been placed explains no place" {
@@ -231,12 +234,12 @@ test "any scan that reads a moved bag says where it was" {
 }
 
 // Calls `check` with each theory that moves something at York, and the scans with it and without.
-fn for_each_trial(later: [Scan], check: fn(Trial, [Scan], [Scan])) {
+fn for_each_trial(later: [Scan], check: fn(Trial, [Scan], [Scan]), missing_count: Size = 1) {
   record = History.of(journey_and([]) + scans_in("1969-12-31 09:00 seen BAG2 York") + later)
   from = at("09:00") - 24h
   ledger = Ledger.after(record.scans.filter(scan => scan.time <= from))
   for theory in theories_at(from, record).filter(it => ledger.holder(it.item) != it.container) {
-    check(try_theory(theory, record), record.scans, theory.applied_to(record))
+    check(try_theory(theory, record, missing_count), record.scans, theory.applied_to(record))
   }
 }
 
@@ -380,5 +383,5 @@ test "a high count is support just if it comes out right, or the missing parcels
       finding = trial.findings.first_where(it => it.scan == scan)
       expect finding?.point.bearing() == if is_support { Bearing.supports } else { :neutral }
     }
-  })
+  }, missing_count: missing)
 }

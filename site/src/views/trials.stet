@@ -135,6 +135,9 @@ fn meaning(finding: Finding, item: Str) -> Text {
     :explains(:miscount(_, _)) => "{item} would explain one too many."
     :explains(_) => "Only the theory explains that."
     :fits_absence => "That fits {item} being somewhere else, but doesn't say where."
+    :too_many(surplus, 0) =>
+      "That's {surplus} too many, with no parcel missing, so it's neither for nor against."
+    :too_many(surplus, missing) => "That's {surplus} too many, with only {missing.with_noun("parcel", "parcels")} missing, so it's neither for nor against."
     :clashes(mismatch) => "On this theory, {words.expectation(mismatch)}."
     :not_scanned_out => "That was the last thing out, and {item} wasn't scanned."
     :ends => "The theory ends there."

@@ -213,3 +213,11 @@ test "it does once enough parcels are missing, even if no scan mentions them" {
   expect verdicts(tab) == ["P1 in BAG2", "Supported"]
   expect tab.texts(css(".places h4")) == ["York", "Hull", "Leeds"]
 }
+
+test "the card says so if a count is too high because nothing is missing" {
+  tab = suppose_with_count(2, ["P1"])
+  tab.click(css(".chip-remove"))
+  expect tab.texts(css(".findings p")) == [
+    "10:00 BAG2 counted with 2 inside at York. That's 2 too many, with no parcel missing, so it's neither for nor against.",
+  ]
+}
