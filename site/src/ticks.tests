@@ -1,0 +1,99 @@
+// A place that's shown as searched never hides a parcel or a theory that it wasn't ticked for.
+import test_tabs { BrowserTab, css, open_blank_tab, open_tab }
+import ./helpers { open_with, row_of }
+
+with test_tabs
+
+const log = "06:00 seen P1 York\n06:00 seen P2 York\n06:00 seen P3 Hull"
+
+// The places in order, with the ticked ones marked.
+fn ranking(tab: BrowserTab) -> List<Text> {
+  tab.texts(css(".places h4"))
+    .map(name => if tab.is_checked("Searched {name}") { "{name} (searched)" } else { name })
+}
+
+fn add_missing(tab: BrowserTab, label: Str) { tab.paste(css(".picker input"), "{label},") }
+
+test "a ticked place that gains a parcel is unticked, until it's ticked again" {
+  tab = open_with(log, missing: ["P1", "P3"])
+  tab.click("Searched York")
+  expect ranking(tab) == ["Hull", "York (searched)"]
+  add_missing(tab, "P2")
+  for _ in 0..2 {
+    expect ranking(tab) == ["York", "Hull"]
+    expect tab.texts(css(".places > li:first-child :is(p, li)")) == [
+      "Already searched for P1. There's more to look for now.",
+      "P1 and P2: last scanned here at 06:00, outside any container.",
+    ]
+    tab.reload()
+  }
+
+  tab.click("Searched York")
+  expect ranking(tab) == ["Hull", "York (searched)"] and tab.count(css(".place p")) == 0
+}
+
+test "the copied list says the same of a place that has gained a parcel" {
+  tab = open_with(log, missing: ["P1", "P3"])
+  tab.click("Searched York")
+  tab.click("Searched Hull")
+  add_missing(tab, "P2")
+  tab.click("Copy the list")
+  expect tab.copied() == """
+    Places to search
+
+    1. York
+       Already searched for P1. There's more to look for now.
+       P1, P2: last scanned here at 06:00, outside any container.
+
+    2. Hull (searched)
+       P3: last scanned here at 06:00, outside any container.
+
+    """
+}
+
+test "a ticked place that gains a theory is unticked" {
+  tab = open_with("{log}\n06:00 seen BAG1 York\n07:00 count BAG1 1 York", missing: ["P1", "P3"])
+  tab.click("Searched York")
+  tab.type("Moment", "0")
+  tab.drag(row_of("P1"), row_of("BAG1"))
+  expect ranking(tab) == ["York", "Hull"]
+  expect tab.is_visible("P1: look in BAG1, on a theory that later scans support.")
+}
+
+test "a parcel that's added in one tab unticks a place that was ticked in another" {
+  tab = open_with(log, missing: ["P1", "P3"])
+  other = open_tab("/")
+  tab.click("Searched York")
+  add_missing(other, "P2")
+  expect ranking(tab) == ["York", "Hull"] and ranking(other) == ["York", "Hull"]
+}
+
+// Opens an inquiry as it was saved when a tick was only a place's name, with York ticked.
+fn open_old(scans: Str, missing: Str, theories: Str = "") -> BrowserTab {
+  tab = open_blank_tab()
+  fields = `"log":"LOG","missing":[MISSING],"theories":[THEORIES],"searched":["York"]`
+    .replace("LOG", scans.replace("\n", `\n`))
+    .replace("MISSING", missing)
+    .replace("THEORIES", theories)
+  tab.store(:local, "inquiry", "\{{fields}}")
+  tab.visit("/")
+  tab
+}
+
+test "an old tick covers the parcels that were saved with it, and none that's added later" {
+  tab = open_old("{log}\n06:00 seen P4 York", `"P1","P2","P3"`)
+  expect ranking(tab) == ["Hull", "York (searched)"]
+  add_missing(tab, "P4")
+  tab.reload()
+  expect ranking(tab) == ["York", "Hull"]
+}
+
+test "an old tick covers the theories that were saved with it, and none that's made later" {
+  bags = "06:00 seen BAG1 York\n06:00 seen BAG2 York\n07:00 count BAG1 1 York\n07:00 count BAG2 1"
+  theory = `{"item":{"kind":"parcel","name":"P1"},"container":{"kind":"bag","name":"BAG1"},"from":"1970-01-01T06:00:00Z"}`
+  tab = open_old("{log}\n{bags}", `"P1","P3"`, theories: theory)
+  expect ranking(tab) == ["Hull", "York (searched)"] and tab.is_visible("Theories (1)")
+  tab.type("Moment", "0")
+  tab.drag(row_of("P1"), row_of("BAG2"))
+  expect ranking(tab) == ["York", "Hull"]
+}
