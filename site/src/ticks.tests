@@ -1,6 +1,12 @@
 // A place that's shown as searched never hides a parcel or a theory that it wasn't ticked for.
+import json
+import random
 import test_tabs { BrowserTab, css, open_blank_tab, open_tab }
 import ./helpers { open_with, row_of }
+import ./rules/examples { named }
+import ./rules/inquiry { Inquiry }
+import ./rules/reading
+import ./rules/theories { Theory }
 
 with test_tabs
 
@@ -96,4 +102,70 @@ test "an old tick covers the theories that were saved with it, and none that's m
   tab.type("Moment", "0")
   tab.drag(row_of("P1"), row_of("BAG2"))
   expect ranking(tab) == ["York", "Hull"]
+}
+
+// A count supports each parcel's being in the bag with its number. Two of the bags change towns.
+const bags_counted = """
+  06:00 seen BAG1 York
+  06:00 seen BAG2 York
+  06:00 seen BAG3 Hull
+  07:00 count BAG1 1 York
+  07:00 count BAG2 1 Hull
+  07:00 count BAG3 1 York
+  """
+
+// Where each parcel was scanned, and where its theory leads.
+table Sought | parcel: Str | scanned_at: Str | bag: Str | led_to: Str {
+  first      | "P1"        | "York"          | "BAG1"   | "York"
+  second     | "P2"        | "York"          | "BAG2"   | "Hull"
+  third      | "P3"        | "Hull"          | "BAG3"   | "York"
+}
+
+fn Sought.theory(self) -> Theory {
+  Theory { item: named(@parcel), container: named(@bag), from: reading.undated.start_of_day() + 6h }
+}
+
+// The parcels that a place should list, and the bags of the theories that it should.
+fn listed_at(place: Str, inquiry: Inquiry) -> List<Text> {
+  var listed = List<Text>()
+  for sought in Sought.all.filter(it => inquiry.missing.has(it.parcel)) {
+    is_led_here = inquiry.theories.has(sought.theory()) and sought.led_to == place
+    if is_led_here or sought.scanned_at == place { listed.push(sought.parcel) }
+    if is_led_here { listed.push(sought.bag) }
+  }
+
+  listed
+}
+
+fn toggle<T: Equal + Copy>(edit list: List<T>, value: T) {
+  from value
+
+  if list.has(value) { list.retain(other => other != value) } else { list.push(value) }
+}
+
+test "whatever is added, removed or ticked, a place is searched just if its tick covers all it lists" {
+  set_time_limit(120s)
+  tab = open_with("{log}\n{bags_counted}", missing: ["P1"])
+  var rng = random.new(1), ticked_for = Map<Text, List<Text>>(), outgrown = 0
+  for _ in 0..80 {
+    var inquiry = json.decode<Inquiry>(tab.stored(:local, "inquiry") else "")
+    (sought, step) = (Sought.all[rng.below(3)], rng.below(3))
+    if step == 0 { toggle(edit inquiry.missing, Text(sought.parcel)) }
+    if step == 1 { toggle(edit inquiry.theories, sought.theory()) }
+    tab.store(:local, "inquiry", json.encode(inquiry))
+    for place in tab.texts(css(".places h4")) {
+      (listed, box) = (listed_at(place, inquiry), "Searched {place}")
+      if step == 2 and place == sought.led_to {
+        ticked_for[place] = if tab.is_checked(box) { [] } else { listed }
+        tab.click(box)
+      }
+
+      covered = ticked_for.get(place) else []
+      is_searched = listed.all(label => covered.has(label))
+      expect tab.is_checked(box) == is_searched
+      if not is_searched and not covered.is_empty() { outgrown += 1 }
+    }
+  }
+
+  expect outgrown >= 10
 }
