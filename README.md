@@ -39,6 +39,7 @@ These are proved, for any list of scans. The proofs begin once the pasted text h
 - **The outline has everything that's been scanned, in its container, with its latest sighting that still stands.** That's never assumed from a container that it has left. It's the last in its trail, unless a container around it has since been found empty or a theory has since moved something. The place that it's listed under is only tested.
 - **Testing a theory never alters the scan history.** A theory is tried on a copy, which has every real scan unchanged and in order, and it can't make anything look really scanned. Adding or discarding one changes nothing in the inquiry but its list of theories. The compiler checks that only the scan editor and loading the sample call the two functions that replace the scans, and app.stet lists all that may save anything. That the other five on that list leave the scans alone rests on tests.
 - **The search list is in order of points,** with searched places last. It has each lead's place once and no other, and a parcel counts once at each, by its strongest lead there. Finding the leads is only tested.
+- **A place that's shown as searched lists no parcel or theory that it didn't list when it was ticked.** That the page saves the tick, and what an old inquiry's ticks cover, are only tested.
 - **Once a lone parcel's clue says that it or its container has strayed, that place is first,** if there's no theory and nothing is ticked off. The exception is a stray that's been overtaken, as described below, which gives no lead. A stray's lead has more points than any other but a supported theory's. Finding the stray is only tested.
 - **No clue, even a stray, sends you back to a place from before a scan that read the parcel and named another,** unless the parcel or a container around it has been scanned there since. That the later scan is listed in its stead is only tested, and so is the same for a scan of the parcel's bag when its cage is lost.
 - **A theory is supported only if it's found to explain a scan and nothing is found against it.** One that's judged not to fit gives no lead. Finding what's for it and against it is only tested.
@@ -83,6 +84,15 @@ A short count shows that a parcel has left the container, unless the count has a
 - An empty scan is never explained, since it lacks the parcel as well.
 
 **The limit:** the rule goes by numbers, and can't tell which thing a count lacked. The other thing may have been there for the count, having left later or come back, or have been scanned just ahead of its container. A parcel that did leave is then only said to be in doubt. And a count still stands if more things were scanned away than it lacked, or if the one that it lacked is never scanned.
+
+## Ticking off places
+
+A tick covers the parcels and theories that its place listed when it was ticked. While the place lists any other, it's unticked, ranked as usual with all its reasons, and says which parcels it was searched for. So does the copied list.
+
+- Ticking again covers all that the place then lists, and replaces the earlier tick.
+- A place lists one reason for each parcel, its strongest. A theory that's weaker there isn't listed, so it doesn't untick the place.
+- A theory that's moved to another moment is another theory.
+- A tick from before ticks had parcels covers the missing parcels and theories that were saved with it.
 
 ## Scans with the same time
 

@@ -8,7 +8,7 @@ import ./rules/ledger { Ledger }
 import ./rules/mismatches
 import ./rules/partings
 import ./rules/reading
-import ./rules/search
+import ./rules/search { Place }
 import ./rules/sharing
 import ./rules/theories { Theory }
 import ./rules/trials
@@ -51,7 +51,7 @@ live clue_leads = @clues.flat_map(clue => leads.from_clue(@at_end, clue))
 live theory_leads =
   @tried.flat_map(trial => leads.from_trial(@at_end, @mismatched, trial, @missing))
 
-pub live places = search.places_to_search(@clue_leads + @theory_leads, @saved.value.searched)
+pub live places = search.places_to_search(@clue_leads + @theory_leads, @saved.value.ticks)
 
 pub fn is_container(label: Str) -> Bool { @container_labels.has(label) }
 
@@ -64,16 +64,18 @@ pub fn change_log(text: Str) { @saved.change(it => it.log = text) }
 pub fn set_missing(labels: [Text]) { @saved.change(it => it.missing = Set.of(labels).keys()) }
 
 pub fn mark_missing(label: Str, is_lost: Bool) {
-  @saved.change(it => set_listed(edit it.missing, label, is_lost))
+  @saved.change(it => {
+    it.missing.retain(other => other != label)
+    if is_lost { it.missing.push(label) }
+  })
 }
 
-pub fn mark_searched(place: Str, is_searched: Bool) {
-  @saved.change(it => set_listed(edit it.searched, place, is_searched))
-}
-
-fn set_listed(edit names: List<Text>, name: Str, is_listed: Bool) {
-  names.retain(other => other != name)
-  if is_listed { names.push(name) }
+// The tick is for the place as the clerk saw it, whatever another tab has added meanwhile.
+pub fn mark_searched(place: Place, is_searched: Bool) {
+  @saved.change(it => {
+    it.ticks.retain(tick => tick.place != place.name)
+    if is_searched { it.ticks.push(place.tick()) }
+  })
 }
 
 pub fn suppose(theory: Theory) { @saved.change(it => it.suppose(theory)) }

@@ -28,7 +28,7 @@ fn Work.carry_out(self, tab: BrowserTab) -> Str {
     :tick => {
       tab.paste(css(".picker input"), "P1,")
       tab.click("Searched Leeds")
-      `["Leeds"]`
+      `"place":"Leeds"`
     }
     :theory => {
       tab.drag(row_of("P1"), row_of("BAG2"))

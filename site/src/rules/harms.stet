@@ -9,7 +9,7 @@ import ./meaning {
 }
 import ./partings { Clue }
 import ./scans { Scan }
-import ./search { places_to_search }
+import ./search { Place, places_to_search }
 import ./theories { Theory }
 import ./trails { trail }
 
@@ -96,6 +96,29 @@ pub proof fn passes_over_no_real_scan(ledger: Ledger, clue: Clue, lead: leads.Le
         and (item == lead.parcel or is_recorded_inside(ledger.scans, lead.parcel, item))
     }
   }
+}
+
+// However the leads change after a tick, a place that's shown as searched lists no parcel and no
+// theory that it didn't list when it was ticked.
+pub proof fn tick_hides_nothing_new(ticked: [Place], all: [leads.Lead], place: Place) {
+  require every then in ticked { then.tick() returns _ }
+  require places_to_search(all, ticked.map(it => it.tick())).has(place) and place.is_searched
+  claim any then in ticked {
+    then.name == place.name and every lead in place.leads { lists(then, lead) }
+  }
+
+  ticks = ticked.map(it => it.tick())
+  if ticks.find_where(it => it.place == place.name) is some(index) {
+    prove ticks[index] == ticked[index].tick()
+    prove every lead in place.leads { ticks[index].covers(lead) }
+    prove every lead in place.leads { lists(ticked[index], lead) }
+  }
+}
+
+spec fn lists(place: Place, lead: leads.Lead) -> Bool {
+  place.leads.any(it => it.parcel.name == lead.parcel.name)
+    and (lead.reason.theory is none
+      or place.leads.any(it => it.reason.theory == lead.reason.theory))
 }
 
 spec fn unsettles(scans: [Scan], position: Int, item: Item) -> Bool {

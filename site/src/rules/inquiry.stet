@@ -1,6 +1,7 @@
 // All that a clerk has entered, which is all that the page saves.
 import json { Json }
 import ./theories { Theory }
+import ./ticks { Tick }
 
 pub data Inquiry {
   // The scans, exactly as they were pasted.
@@ -9,11 +10,30 @@ pub data Inquiry {
   missing: List<Text> = [],
   // The newest is first.
   theories: List<Theory> = [],
-  // The places that have been ticked off.
+  // The latest tick of each place that has been ticked off.
+  ticks: List<Tick> = [],
+}
+
+pub Inquiry is Json {
+  is_saved = true
+  version = 2
+
+  // An old tick covers the missing parcels and the theories that were saved with it.
+  fn upgrade(take old: InquiryV1) -> Inquiry {
+    ticks = old.searched.map(place => Tick { place, parcels: old.missing, theories: old.theories })
+    Inquiry { log: old.log, missing: old.missing, theories: old.theories, ticks }
+  }
+}
+
+// An inquiry as it was saved when a tick was only a place's name.
+data InquiryV1 {
+  log: Text = "",
+  missing: List<Text> = [],
+  theories: List<Theory> = [],
   searched: List<Text> = [],
 }
 
-pub Inquiry is Json
+pub InquiryV1 is Json
 
 pub fn Inquiry.suppose(edit self, theory: Theory) {
   claim identical(self, Inquiry { ..old self, theories: @theories })

@@ -6,6 +6,7 @@ import ./meaning { is_in_order, is_recorded_inside }
 import ./mismatches { Mismatch }
 import ./partings { Clue, Parting }
 import ./scans { Scan }
+import ./theories { Theory }
 import ./trails
 import ./trials { Trial, Verdict }
 
@@ -32,7 +33,13 @@ claim every why: Why {
 claim Why.supported_theory.points > Why.strayed.points
 
 // `item` is the parcel or a container around it, and `scan` gives the place.
-pub data Reason { why: Why, item: Item, container: Item? = none, scan: Scan }
+pub data Reason {
+  why: Why,
+  item: Item,
+  container: Item? = none,
+  scan: Scan,
+  theory: Theory? = none,
+}
 
 pub data Lead { parcel: Item, reason: Reason }
 
@@ -212,13 +219,14 @@ pub fn from_trial(
   claim if trial.verdict() == :contradicted { result.is_empty() }
   claim every lead in result {
     missing.has(lead.parcel)
+      and lead.reason.theory == trial.theory
       and (lead.reason.why.points >= Why.strayed.points) == (trial.verdict() == :supported)
   }
 
   why = why_for(trial.verdict()) else return []
   scan = trial.destination else return []
   item = trial.theory.item
-  reason = Reason { why, item, container: trial.theory.container, scan }
+  reason = Reason { why, item, container: trial.theory.container, scan, theory: trial.theory }
   moved = if item.kind == :parcel {
     missing.filter(parcel => parcel == item)
   } else {

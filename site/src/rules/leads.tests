@@ -1,6 +1,5 @@
 import ./examples { Step, named, scans_from, scans_in }
 import ./history { History }
-import ./theories { Theory }
 
 fn leads_for_p1(scans: [Scan]) -> List<Lead> {
   ledger = Ledger.after(scans)

@@ -1,7 +1,28 @@
 // The ordered list of places to search.
 import ./leads { Lead, stands_for, strongest }
+import ./ticks { Tick }
 
-pub data Place { name: Text, leads: List<Lead>, points: Int, is_searched: Bool }
+// `searched_for` has the parcels that its tick covers, even if it has since gained others.
+pub data Place {
+  name: Text,
+  leads: List<Lead>,
+  points: Int,
+  is_searched: Bool,
+  searched_for: List<Text>,
+}
+
+// The tick for all that the place lists now.
+pub fn Place.tick(self) -> Tick {
+  claim result.place == @name and every lead in @leads { result.covers(lead) }
+  claim every label in result.parcels { @leads.any(lead => lead.parcel.name == label) }
+  claim every theory in result.theories { @leads.any(lead => lead.reason.theory == theory) }
+
+  Tick {
+    place: @name,
+    parcels: @leads.map(lead => lead.parcel.name),
+    theories: Set.of(@leads.filter_map(lead => lead.reason.theory)).keys(),
+  }
+}
 
 spec fn belongs_before(first: Place, second: Place) -> Bool {
   if first.is_searched == second.is_searched {
@@ -11,7 +32,7 @@ spec fn belongs_before(first: Place, second: Place) -> Bool {
   }
 }
 
-pub fn places_to_search(all: [Lead], searched: [Text]) -> List<Place> {
+pub fn places_to_search(all: [Lead], ticks: [Tick]) -> List<Place> {
   // No lead is lost.
   claim every lead in all {
     any place in result { place.name == lead.place() }
@@ -34,7 +55,9 @@ pub fn places_to_search(all: [Lead], searched: [Text]) -> List<Place> {
   claim every place in result {
     place.leads == strongest(all).filter(lead => lead.place() == place.name)
       and place.points == place.leads.sum(lead => lead.reason.why.points)
-      and place.is_searched == searched.has(place.name)
+      and place.is_searched
+        == (ticks.first_where(it => it.place == place.name) is some(tick)
+          and every lead in place.leads { tick.covers(lead) })
   }
 
   claim every index in 1..result.size { belongs_before(result[index - 1], result[index]) }
@@ -47,18 +70,20 @@ pub fn places_to_search(all: [Lead], searched: [Text]) -> List<Place> {
     has_each_parcel_once(best, name)
   }
 
-  var places = names.map(name => place_named(name, best, searched))
+  var places = names.map(name => place_named(name, best, ticks))
   places.sort_by(place => (place.is_searched, -place.points))
   places
 }
 
-fn place_named(name: Str, all: [Lead], searched: [Text]) -> Place {
+fn place_named(name: Str, all: [Lead], ticks: [Tick]) -> Place {
   here = all.filter(lead => lead.place() == name)
+  tick: read Tick? = ticks.first_where(it => it.place == name)
   Place {
     name,
     leads: here,
     points: here.sum(lead => lead.reason.why.points),
-    is_searched: searched.has(name),
+    is_searched: tick is some(found) and here.all(lead => found.covers(lead)),
+    searched_for: tick?.parcels else [],
   }
 }
 

@@ -12,8 +12,9 @@ h2 { margin: 0; font-size: 1.1rem }
 
 .place h4 { font-size: 1.05rem; overflow-wrap: anywhere }
 .place label { gap: 5px; color: var(--muted-foreground); font-size: 0.85rem }
-.place ul, .strength { grid-column: 2 / -1 }
+.place ul, .strength, .earlier { grid-column: 2 / -1 }
 .place ul { display: grid; gap: 3px; color: var(--muted-foreground); font-size: 0.9rem; line-height: 1.35 }
+.earlier { color: var(--assumed); font-size: 0.9rem; line-height: 1.35; overflow-wrap: anywhere }
 .place b { color: var(--foreground); font-weight: 600 }
 .place [data-why$="theory"], [data-why$="theory"] b { color: var(--theory) }
 

@@ -48,10 +48,17 @@ fn explain(lead: Lead) -> Text {
   if reason.scan.is_place_guessed { "{sentence} The place is a guess." } else { sentence }
 }
 
+// What to say of a place that has gained a parcel or a theory since it was ticked.
+fn earlier_search(place: Place) -> Text? {
+  if place.is_searched or place.searched_for.is_empty() { return none }
+  "Already searched for {place.searched_for.join(", ")}. There's more to look for now."
+}
+
 fn as_text(all: [Place]) -> Text {
   var text = "Places to search\n"
   for index, place in all {
     text.add("\n{index + 1}. {place.name}{if place.is_searched { " (searched)" } else { "" }}\n")
+    if earlier_search(place) is some(note) { text.add("   {note}\n") }
     for errand in errands(place) {
       text.add("   {errand.parcels.map(parcel => parcel.name).join(", ")}: {errand.sentence}\n")
     }
@@ -101,7 +108,7 @@ view PlaceRow(place: Place, rank: Int, percent: Int) {
         type="checkbox"
         aria-label="Searched {place.name}"
         checked={place.is_searched}
-        on.change={desk.mark_searched(place.name, checked)}
+        on.change={desk.mark_searched(place, checked)}
       />
       "Searched"
     </label>
@@ -115,6 +122,7 @@ view PlaceRow(place: Place, rank: Int, percent: Int) {
       >
         <i style.width="{percent}%"></i>
       </span>
+      if earlier_search(place) is some(note) { <p class="earlier">{note}</p> }
       <ul class="bare">
         for index, errand in errands(place) key index {
           <li data-why={errand.why.name}>

@@ -2,6 +2,7 @@ import json
 import test_tabs { BrowserTab, css, open_tab, role }
 import ../helpers { open_with, outline_of, row_of, seen }
 import ../rules/inquiry { Inquiry }
+import ../rules/ticks { Tick }
 
 with test_tabs
 
@@ -58,7 +59,8 @@ test "marking parcels as missing and ticking off places leave the scans alone to
   tab.click(row_of("P1"))
   tab.click(role(:switch, "Missing"))
   tab.paste(css(".picker input"), "P2, P9")
-  expect saved(tab) == Inquiry { log, missing: ["P2", "P9"], searched: ["Hull"] }
+  ticks = [Tick { place: "Hull", parcels: ["P1"], theories: [] }]
+  expect saved(tab) == Inquiry { log, missing: ["P2", "P9"], ticks }
 }
 
 test "while a theory is shown, the parcel's trail and its lane are still those in the scans" {

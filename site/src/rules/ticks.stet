@@ -1,0 +1,13 @@
+// A tick says that a place has been searched, and for what.
+import json { Json }
+import ./leads { Lead }
+import ./theories { Theory }
+
+// `parcels` has labels, as the list of missing parcels does.
+pub data Tick { place: Text, parcels: List<Text>, theories: List<Theory> }
+pub Tick is Json
+
+pub fn Tick.covers(self, lead: Lead) -> Bool {
+  if lead.reason.theory is some(theory) and not @theories.has(theory) { return false }
+  @parcels.has(lead.parcel.name)
+}
