@@ -8,7 +8,7 @@ import ./viewing { Panel }
 import ./views/clues { Clues }
 import ./views/missing { MissingPicker }
 import ./views/nesting { Nesting }
-import ./views/pasting { NoScans, ScanButtons, ScanEditor }
+import ./views/pasting { NoScans, OvernightWarning, ScanButtons, ScanEditor }
 import ./views/places { Places }
 import ./views/scan_table { ScanTable }
 import ./views/timeline { Timeline }
@@ -50,7 +50,10 @@ view Page() {
 
 view Workspace() {
   <main>
-    <div class="across"><Timeline/></div>
+    <div class="across">
+      if desk.pasted.may_be_overnight { <OvernightWarning/> }
+      <Timeline/>
+    </div>
     <section class="panel" aria-label="Outline"><Nesting/></section>
     <Evidence/>
     <section class="panel result" aria-label="Where to search">

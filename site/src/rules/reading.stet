@@ -5,13 +5,22 @@ import ./items { Item, Kind }
 import ./scans { Action, Scan }
 
 pub data Problem { line: Int, message: Text }
-pub data Reading { scans: List<Scan> = [], problems: List<Problem> = [] }
+
+pub data Reading {
+  scans: List<Scan> = [],
+  problems: List<Problem> = [],
+  // The text has no date, and its times look as if they run past midnight.
+  may_be_overnight: Bool = false,
+}
 
 type Unreadable { message: Text }
 type Verb = pack | unpack | see | count | empty
 
 // The day that scans get if the text has no date at all.
 pub const undated = Date { year: 1970, month: 1, day: 1 }
+
+// Undated scans that are next in order of time, and further apart than this, get a warning.
+const longest_lull = 12h
 
 const linking_words: List<Text> = ["in", "into", "on", "onto", "to", "from", "off", "at"]
 
@@ -29,7 +38,8 @@ type Reader { day: Date, kinds: Map<Text, Kind>, spellings: Map<Text, Text> = Ma
 
 pub fn read_scans(text: Str) -> Reading {
   lines = without_run_on_copies(text).lines().map(split_words)
-  first_day = lines.filter_map(words => leading_date(words)).first() else undated
+  first_date = lines.filter_map(words => leading_date(words)).first()
+  first_day = first_date else undated
   var reader = Reader { day: first_day, kinds: declared_kinds(lines) }, reading = Reading {}
   restarts = copy_starts(lines)
   for index, words in lines {
@@ -44,7 +54,17 @@ pub fn read_scans(text: Str) -> Reading {
   }
 
   reading.skip_labels_as_places(lines)
+  reading.may_be_overnight = first_date is none and has_long_lull(reading.scans)
   reading
+}
+
+fn has_long_lull(found: [Scan]) -> Bool {
+  times = found.map(scan => scan.time).sorted()
+  for index in 1..times.size {
+    if times[index] - times[index - 1] > longest_lull { return true }
+  }
+
+  false
 }
 
 // With a word too many, as in "08:00 CET seen P1 York", a label ends up at the start of the place.

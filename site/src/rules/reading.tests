@@ -221,3 +221,33 @@ test "any kind of space separates words" {
   expect scan == only_scan("20:00 pack P1 BAG1 Leeds hub")
   expect problem_with("08:00 seen {space} York") == "Say where YORK was seen."
 }
+
+fn may_be_overnight(lines: Str) -> Bool { read_scans(lines.replace("/", "\n")).may_be_overnight }
+
+test may_be_overnight {
+  ""                                       => false
+  "23:40 pack P1 BAG1 Leeds/00:10 seen BAG1 York" => true
+  "06:00 seen P1 Leeds/18:00 seen P1 York" => false
+  "06:00 seen P1 Leeds/18:00:01 seen P1 York" => true
+  "11:40 pm seen P1 Leeds/12:10 am seen P1 York" => true
+  "23:00 seen P1 Leeds/01:00 seen P1 York/12:00 seen P2 Hull" => false
+  "23:00 seen P1 Leeds/01:00 seen P1 York/12:00 seen P2" => true
+  "23:00 seen P1 Leeds/01:00 CET seen P1 York/23:30 seen P1 York" => false
+  "# 2027-01-08/23:40 seen P1 Leeds/00:10 seen P1 York" => true
+  "23:40 seen P1 Leeds/00:10 seen P1 York/2027-01-08" => false
+  "1970-01-01/23:40 seen P1 Leeds/00:10 seen P1 York" => false
+  "2027-01-08T23:40:00Z seen P1 Leeds/00:10 seen P1 York" => false
+}
+
+type MinuteOfDay = Int where 0 <= it < 1440
+
+test "undated times get a warning just if over 12 hours pass with no scan, and none is skipped" (
+  minutes: List<MinuteOfDay>,
+) {
+  lines = minutes.map(it => "{it / 60}:{(it % 60).zero_pad(2)} seen P1 Leeds {it}")
+  found = read_scans(lines.join("\n") + "\n# end")
+  has_lull =
+    minutes.any(from => minutes.filter(it => it > from).min() is some(next) and next - from > 720)
+  expect found.may_be_overnight == has_lull
+  expect found.scans.map(scan => scan.time) == minutes.map(it => undated.start_of_day() + 1m * it)
+}

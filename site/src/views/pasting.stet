@@ -95,6 +95,13 @@ pub view NoScans() {
   </main>
 }
 
+pub view OvernightWarning() {
+  <p class="alert warning overnight" role="status">
+    <Icon name={icons.triangle_alert}/>
+    "These scans have no date and a gap of over 12 hours. All are taken as one day, so overnight scans need dates."
+  </p>
+}
+
 pub view ScanEditor() {
   if @purpose is some(chosen) { <Editor is_new={chosen == :new_inquiry}/> }
 }
@@ -168,6 +175,7 @@ view Editor(is_new: Bool) {
           value={edit @draft}
           marks={marks_for(@found.problems, @draft)}
         />
+        if @found.may_be_overnight { <OvernightWarning/> }
         <Problems problems={@found.problems}/>
       </uploads.DropZone>
       <FormatHelp/>

@@ -134,3 +134,22 @@ test "the browser asks before a reload only if that would lose an edit" {
   tab.reload()
   expect tab.browser_messages() == ["Leave site?"]
 }
+
+const overnight_warning = "These scans have no date and a gap of over 12 hours. All are taken as one day, so overnight scans need dates."
+
+test "undated scans that seem to run past midnight get a warning, until they have dates" {
+  tab = open_with("06:00 seen P1 Leeds\n18:00 seen P1 York", missing: ["P1"])
+  expect tab.count(css(".overnight")) == 0
+  tab.click("Edit scans")
+  expect tab.count(css(".overnight")) == 0
+  tab.type("Scans", "23:40 pack P1 BAG1 Leeds\n00:10 seen BAG1 York")
+  expect tab.texts(css(".editor .overnight, .tally")) == [overnight_warning, "2 scans read"]
+  tab.click("Save")
+  expect tab.texts(css("main .overnight")) == [overnight_warning]
+  expect tab.texts(css(".places h4")) == ["Leeds"] and tab.count(css(".skipped")) == 0
+  tab.click("Edit scans")
+  tab.type("Scans", "2027-01-08 23:40 pack P1 BAG1 Leeds\n2027-01-09 00:10 seen BAG1 York")
+  expect tab.count(css(".editor .overnight")) == 0
+  tab.click("Save")
+  expect tab.count(css(".overnight")) == 0 and tab.texts(css(".places h4")) == ["York", "Leeds"]
+}
