@@ -154,3 +154,9 @@ test "the bag's other parcel is still searched for where the bag strayed" {
   expect tab.texts(css(".places > li:first-child li"))
     == ["P2: look in BAG1, really scanned here at 10:00, away from TRUCK1."]
 }
+
+test "a lane's mark isn't cut off when the stray is the last scan" {
+  tab = open_with(parcel_at_hull, missing: ["P1"])
+  (mark, chart) = (tab.bounding_box(css(".lane .gap")), tab.bounding_box(css(".chart")))
+  expect mark.x + mark.width <= chart.x + chart.width
+}

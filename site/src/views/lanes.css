@@ -23,8 +23,8 @@
 
 .track .gap { translate: 0 -50% }
 
-/* A mark at a single step has to show from behind that step's dot. */
-.track .instant { min-width: 24px; translate: -50% -50% }
+/* A mark at a single step has to show from behind its dot, and fit the margin at the last step. */
+.track .instant { min-width: var(--thumb); height: var(--thumb); translate: -50% -50% }
 
 .track .playhead { top: 0; height: 100%; width: 16px; background: color-mix(in srgb, var(--primary-text) 16%, transparent); translate: -50% }
 
