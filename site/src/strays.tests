@@ -160,3 +160,17 @@ test "a lane's mark isn't cut off when the stray is the last scan" {
   (mark, chart) = (tab.bounding_box(css(".lane .gap")), tab.bounding_box(css(".chart")))
   expect mark.x + mark.width <= chart.x + chart.width
 }
+
+test "a strayed cage may still be in its truck, where that was last seen" {
+  log = """
+    06:00 pack P1 BAG1 Leeds
+    06:10 pack BAG1 CAGE1 Leeds
+    06:30 pack CAGE1 TRUCK1 Leeds
+    09:00 seen TRUCK1 Bristol
+    10:00 seen CAGE1 Hull
+    12:00 seen TRUCK1 Exeter
+    """
+  tab = open_with(log, missing: ["P1"])
+  expect ranking(tab) == ["Hull", "Exeter", "Leeds"]
+  expect reasons(tab)[1] == "P1: CAGE1 may still be in TRUCK1, assumed here at 12:00."
+}
