@@ -42,6 +42,7 @@ These are proved, for any list of scans. The proofs begin once the pasted text h
 - **A place that's shown as searched lists no parcel or theory that it didn't list when it was ticked.** That the page saves the tick, and what an old inquiry's ticks cover, are only tested.
 - **Once a lone parcel's clue says that it or its container has strayed, that place is first,** if there's no theory and nothing is ticked off. The exception is a stray that's been overtaken, as described below, which gives no lead. A stray's lead has more points than any other but a supported theory's. Finding the stray is only tested.
 - **No clue, even a stray, sends you back to a place from before a scan that read the parcel and named another,** unless the parcel or a container around it has been scanned there since. That the later scan is listed in its stead is only tested, and so is the same for a scan of the parcel's bag when its cage is lost.
+- **Each of a clue's leads names the scan that its reason speaks of,** whether a parcel, a bag, a cage or a truck was lost. "May still be in" names the lost thing's last sighting, and "last really scanned" the parcel's own last scan. The others name one of the clue's own scans, a stop between those, or a real scan of the parcel or a container around it. That no weak lead is left out, and that the clue has the right scans, are only tested.
 - **A theory is supported only if it's found to explain a scan and nothing is found against it.** One that's judged not to fit gives no lead. Finding what's for it and against it is only tested.
 
 These must always hold too. They're tested on drawn histories, some of which are pasted into the page itself.
@@ -49,7 +50,7 @@ These must always hold too. They're tested on drawn histories, some of which are
 - When the only missing parcel has strayed, or a container that still holds it has, and there's no theory and nothing is ticked off, the place of that real scan is first on the list. If the stray has been overtaken, the later scan's place is.
 - Pasting all the scans twice gives the same outline, clues and list as pasting them once.
 
-Also only tested are reading the text, finding partings, shared containers and scans that don't add up, saving, how desk.stet and viewing.stet join the rules together, and everything that's drawn. Drawn tests hold a theory's evidence and its place to a slow model. The page tests compare the sample's clues and ranking with answers worked out by hand, compare the outline at every moment with a slow model, and include a day of 4,000 scans.
+Also only tested are reading the text, finding partings, shared containers and scans that don't add up, saving, how desk.stet and viewing.stet join the rules together, and everything that's drawn. Drawn tests hold strays, short counts, each clue's leads, and a theory's evidence, place and parcels to a slow model. The page tests compare the sample's clues and ranking with answers worked out by hand, compare the outline at every moment with a slow model, and include a day of 4,000 scans.
 
 ## When the outline and the trail differ
 

@@ -52,6 +52,35 @@ pub spec fn is_fair(reason: Reason, parting: Parting) -> Bool {
     or (reason.why == :strayed and parting.stray?.found.scan == reason.scan)
 }
 
+// The scan that each of a clue's own reasons has to name, whatever kind of thing was lost.
+pub spec fn is_founded(reason: Reason, ledger: Ledger, parting: Parting) -> Bool {
+  reason.item == parting.item and match reason.why {
+    :strayed => parting.stray?.found.scan == reason.scan
+    :trail_ends | :last_together => parting.last_sure.scan == reason.scan
+    :may_be_inside => ledger.last_sighting(parting.item)?.scan == reason.scan
+    :first_missed => parting.absence?.noticed.scan == reason.scan
+    :passed_through => parting.absence is some(absence)
+      and any stop in trails.stops(trails.trail(ledger.scans, parting.item)) {
+        stop.first.scan == reason.scan
+          and (parting.stray?.found else parting.last_sure).position < stop.last.position
+          and stop.first.position < absence.noticed.position
+      }
+    else => false
+  }
+}
+
+// The same for the reasons that come from the parcel's own scans, or a container's around it.
+pub spec fn is_own(reason: Reason, ledger: Ledger, parcel: Item) -> Bool {
+  match reason.why {
+    :own_last_scan => ledger.last_direct(parcel)?.scan == reason.scan
+    :scanned_since => ledger.scans.has(reason.scan)
+      and reason.scan.names_place()
+      and reason.scan.reads(reason.item)
+      and (reason.item == parcel or is_recorded_inside(ledger.scans, parcel, reason.item))
+    else => false
+  }
+}
+
 // If something has strayed, the main reason has to be that.
 pub spec fn is_main(reason: Reason, parting: Parting) -> Bool {
   parting.stray is none or reason.why == :strayed
@@ -106,6 +135,9 @@ pub fn from_clue(ledger: Ledger, clue: Clue) -> List<Lead> {
   }
 
   claim every lead in result { is_current(lead.reason, ledger.scans, lead.parcel) }
+  claim every lead in result {
+    is_founded(lead.reason, ledger, clue.parting) or is_own(lead.reason, ledger, lead.parcel)
+  }
 
   reasons = reasons_for(ledger, clue.parting)
   var found = List<Lead>()
@@ -136,7 +168,10 @@ fn still_current(
   parting: Parting,
 ) -> List<Reason> {
   proved require reasons.size > 0 and every reason in reasons { is_fair(reason, parting) }
-  claim every reason in result { reasons.has(reason) or reason.why == :scanned_since }
+  claim every reason in result {
+    reasons.has(reason) or (reason.why == :scanned_since and is_own(reason, ledger, parcel))
+  }
+
   claim every reason in result { is_current(reason, ledger.scans, parcel) }
   claim result.size > 0
   claim if is_stray_overtaken(parting, ledger.scans, parcel) {
@@ -179,6 +214,7 @@ fn locates(scan: Scan, things: [Item]) -> Bool {
 fn reasons_for(ledger: Ledger, parting: Parting) -> List<Reason> {
   claim result.size > 0 and is_main(result[0], parting)
   claim every reason in result { is_fair(reason, parting) }
+  claim every reason in result { is_founded(reason, ledger, parting) }
 
   (item, sure) = (parting.item, parting.stray?.found else parting.last_sure)
   container = (parting.stray?.container else parting.absence?.container)
@@ -220,6 +256,7 @@ pub fn from_trial(
   claim every lead in result {
     missing.has(lead.parcel)
       and lead.reason.theory == trial.theory
+      and (trial.destination == lead.reason.scan or trial.strayed is not none)
       and (lead.reason.why.points >= Why.strayed.points) == (trial.verdict() == :supported)
   }
 

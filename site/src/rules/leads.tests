@@ -1,5 +1,7 @@
+import random
 import ./examples { Step, named, scans_from, scans_in }
 import ./history { History }
+import ./model
 
 fn leads_for_p1(scans: [Scan]) -> List<Lead> {
   ledger = Ledger.after(scans)
@@ -132,4 +134,102 @@ test "a theory about a cage leads to a parcel unless a count shows that it left 
   theory = Theory { item: named("CAGE1"), container: named("VAN2"), from: record.scans[0].time }
   found = theory_leads(record, trials.try_theory(theory, record, 1), [named("P1")])
   expect found.map(lead => lead.place()) == if is_led_to { ["York"] } else { [] }
+}
+
+// The leads that a parcel should have by the slow model, given what its clue says was lost.
+fn expected_leads(log: [Scan], parcel: Item, lost: Item) -> List<(Why, Scan)> {
+  sure = model.last_sure(log, lost) else panic("what's lost has been scanned")
+  (missed, is_astray) = (model.missed_at(log, lost), model.scan_astray(log, lost) is not none)
+  main: Why = if is_astray {
+    :strayed
+  } else if missed is none {
+    :trail_ends
+  } else {
+    :last_together
+  }
+
+  var all: List<(Why, Scan)> = [(main, log[sure])]
+  if main != :trail_ends
+      and not model.has_left(log, lost)
+      and model.last_seen(log, lost) is some(last) {
+    all.push((:may_be_inside, last.scan))
+  }
+
+  if missed is some(noticed) {
+    all.push((:first_missed, log[noticed]))
+    for stop in trails.stops(trails.trail(log, lost)) {
+      if sure < stop.last.position and stop.first.position < noticed {
+        all.push((:passed_through, stop.first.scan))
+      }
+    }
+  }
+
+  inside = [parcel] + Ledger.after(log).containers_around(parcel).filter(it => it.fits_in(lost))
+  if log.last_where(scan => model.is_named(scan) and inside.any(it => scan.reads(it)))
+      is some(latest) {
+    all.retain(((why, scan)) => if why == :strayed {
+      model.overtaking(log, parcel, scan) is none
+    } else {
+      scan.time >= latest.time or scan.place == latest.place
+    })
+
+    if all.first()?.0 != main { all.insert(0, (:scanned_since, latest)) }
+  }
+
+  if parcel != lost and model.last_read(log, parcel) is some(own) {
+    all.push((:own_last_scan, own.scan))
+  }
+
+  all
+}
+
+// P1 goes to York three containers deep, with something else in each, and then the steps follow.
+fn crowded_journey_and(steps: [Step]) -> List<Scan> {
+  start = """
+    1969-12-31
+    07:00 pack P1 BAG1 Ripon
+    07:00 pack P2 BAG1
+    08:00 pack BAG1 CAGE1 Leeds
+    08:00 pack P3 CAGE1
+    08:20 pack CAGE1 VAN1
+    08:20 pack CAGE2 VAN1
+    09:00 seen VAN1 York
+    """
+  History.of(scans_in(start) + scans_from(steps)).scans
+}
+
+// Returns the kind of each lead, with the kind of thing that was lost.
+fn check_leads(log: [Scan]) -> List<(Why, items.Kind)> {
+  ledger = Ledger.after(log)
+  clue = partings.clues(ledger, mismatches.mismatches(log), [named("P1")])[0]
+  found = from_clue(ledger, clue).map(lead => (lead.reason.why, lead.reason.scan))
+  expect found == expected_leads(log, named("P1"), clue.parting.item)
+  found.map(((why, _)) => (why, clue.parting.item.kind))
+}
+
+test "a clue's leads name the scans that the slow model does" (steps: List<Step>) {
+  set_time_limit(120s)
+  _ = check_leads(crowded_journey_and(steps))
+}
+
+test "that's so for each kind of lead, with each kind of thing that can be lost" {
+  set_time_limit(120s)
+  var rng = random.new(1), met = Map<(Why, items.Kind), Int>()
+  for index in 0..2000 {
+    picks = List.filled_by(4 * (1 + index % 12), _ => u8(rng.below(256)))
+    steps = picks.chunks(4).map(it => Step { verb: it[0], item: it[1], other: it[2], place: it[3] })
+    for pair in check_leads(crowded_journey_and(steps)) { met.get_or_insert(pair, 0) += 1 }
+  }
+
+  // A truck is in nothing, so it can only be where a trail ends. A parcel has nothing inside it.
+  of_contents: List<Why> = [:scanned_since, :own_last_scan]
+  in_something: List<Why> = [
+    :strayed, :last_together, :may_be_inside, :first_missed, :passed_through,
+  ]
+  for kind in items.Kind.all {
+    var possible: List<Why> = [:trail_ends]
+    if kind != :parcel { possible.extend(of_contents) }
+    if kind != :truck { possible.extend(in_something) }
+    for why in possible { expect (met.get((why, kind)) else 0) >= 5 }
+  }
 }

@@ -25,7 +25,7 @@ fn is_disproved(log: [Scan], item: Item, sighting: Sighting) -> Bool {
   false
 }
 
-fn last_read(log: [Scan], item: Item) -> Sighting? {
+pub fn last_read(log: [Scan], item: Item) -> Sighting? {
   trail(log, item).last_where(sighting => sighting.evidence == :direct)
 }
 
@@ -37,7 +37,7 @@ fn last_placed(log: [Scan], item: Item) -> Sighting? {
   })
 }
 
-fn is_named(scan: Scan) -> Bool { scan.place is not none and not scan.is_place_guessed }
+pub fn is_named(scan: Scan) -> Bool { scan.place is not none and not scan.is_place_guessed }
 
 // A count of the container that an item was recorded in, and how far over or under it was.
 data Count { position: Size, error: Int }
@@ -68,6 +68,12 @@ fn was_scanned_away(log: [Scan], item: Item, container: Item) -> Bool {
   })
 }
 
+fn shows_absence(log: [Scan], item: Item, count: Count) -> Bool {
+  container = log[count.position].item
+  others = Ledger.after(log[..count.position]).contents(container).filter(it => it != item)
+  count.error < 0 and others.count(it => was_scanned_away(log, it, container)) != -count.error
+}
+
 // Whether a short count or an empty scan, since the last right count, shows that the item has left
 // the container that it was directly in.
 pub fn has_left(log: [Scan], item: Item) -> Bool {
@@ -75,12 +81,7 @@ pub fn has_left(log: [Scan], item: Item) -> Bool {
     else return false
   for count in later_counts(log, item, own).reversed() {
     if count.error == 0 { return false }
-    container = log[count.position].item
-    others = Ledger.after(log[..count.position]).contents(container).filter(it => it != item)
-    if count.error < 0
-        and others.count(it => was_scanned_away(log, it, container)) != -count.error {
-      return true
-    }
+    if shows_absence(log, item, count) { return true }
   }
 
   false
@@ -118,4 +119,30 @@ pub fn overtaking(log: [Scan], parcel: Item, astray: Scan) -> Scan? {
   named = log.filter(scan => is_named(scan) and chain[..strayed].any(item => scan.reads(item)))
   is_overtaken = named.any(scan => scan.time > astray.time and scan.place != astray.place)
   if is_overtaken { named.last() } else { none }
+}
+
+// The last scan to show that the item was with its container, or else at which it strayed.
+pub fn last_sure(log: [Scan], item: Item) -> Size? {
+  if scan_astray(log, item) is not none { return last_placed(log, item)?.position }
+  own = try last_read(log, item)
+  later_counts(log, item, own).last_where(count => count.error == 0)?.position else own.position
+}
+
+// The scan at which the item was missed: the first to show that it had left, or else the last to
+// open its container or count it short.
+pub fn missed_at(log: [Scan], item: Item) -> Size? {
+  sure = try last_sure(log, item)
+  var missed: Size? = none
+  for position in sure + 1..log.size {
+    (scan, before) = (log[position], Ledger.after(log[..position]))
+    container = before.holder(item) else break
+    if scan.action == :unpacked(container) { missed = position }
+    if scan.item == container and scan.action is :counted(count) {
+      error = Int(count) - before.contents(container).size
+      if error < 0 { missed = position }
+      if shows_absence(log, item, Count { position, error }) { break }
+    }
+  }
+
+  missed
 }
