@@ -2,7 +2,6 @@
 import ./items { Item }
 import ./ledger { Ledger }
 import ./scans { Scan, Sighting }
-import ./trails
 
 // `found` is the thing's last scan with a named place, and `expected` is its container's last
 // sighting then.
@@ -11,7 +10,10 @@ pub data Stray { container: Item, expected: Sighting, found: Sighting }
 // Has an entry for each of the suspects that has strayed.
 pub fn strays(scans: [Scan], suspects: Set<Item>) -> Map<Item, Stray> {
   var ledger = Ledger(), apart = Map<Item, Stray>()
-  for scan in scans {
+
+  // The strays that are waiting for each container's next sighting.
+  var waiting = Map<Item, List<Item>>()
+  for position, scan in scans {
     // A count that comes out right vouches for all that's recorded inside.
     if scan.action is :counted(count) {
       inside = ledger.contents(scan.item)
@@ -19,13 +21,27 @@ pub fn strays(scans: [Scan], suspects: Set<Item>) -> Map<Item, Stray> {
     }
 
     ledger.add(scan)
+
+    // Things that arrive together are often scanned from the inside out.
+    for container in waiting.keys() {
+      if ledger.last_sighting(container)?.position != position { continue }
+      for item in waiting.swap_remove(container) else [] {
+        if apart.get(item) is some(stray)
+            and stray.container == container
+            and stray.found.scan.place == scan.place {
+          _ = apart.swap_remove(item)
+        }
+      }
+    }
+
     for item in scan.labels().filter(label => suspects.has(label) and places(scan, label)) {
       _ = apart.swap_remove(item)
-      if scanned_apart(ledger, item) is some(stray) { apart[item] = stray }
+      stray = scanned_apart(ledger, item) else continue
+      waiting.get_or_insert(stray.container, []).push(item)
+      apart[item] = stray
     }
   }
 
-  apart.retain((_, stray) => not has_caught_up(scans, stray))
   apart
 }
 
@@ -39,10 +55,4 @@ fn scanned_apart(ledger: Ledger, item: Item) -> Stray? {
   expected = try ledger.last_sighting(container)
   (here, there) = (try found.scan.place, try expected.scan.place)
   if here == there { none } else { Stray { container, expected, found } }
-}
-
-// Things that arrive together are often scanned from the inside out.
-fn has_caught_up(scans: [Scan], stray: Stray) -> Bool {
-  next = trails.trail(scans, stray.container).first_where(it => it.position > stray.found.position)
-  next?.scan.place == stray.found.scan.place
 }
