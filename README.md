@@ -73,7 +73,7 @@ Scans can't always settle whether two things traveled together, so the page goes
 - A theory leads to the place where its container strayed, or one around that did. If that's been overtaken, it leads to the later scan, and its card stays too.
 - The outline and the trail still have a strayed thing in its container. The parcel's lane marks "Parted company" at the stray scan.
 
-**The limit:** the rule can be wrong both ways. A bag that's scanned on its truck, at a stop where the truck itself isn't scanned, is taken to have strayed. A real stray is missed if its old container is next seen at the same place, or if something else makes up the count.
+**The limit:** the rule can be wrong both ways. A bag that's scanned on its truck, at a stop where the truck itself isn't scanned, is taken to have strayed. A real stray is missed if its old container is next seen at the same place, or if something else makes up the count. Only the innermost stray counts even when it's been overtaken, so a later one further out is then listed only if it's where the parcel was last assumed to be.
 
 ## Counts that come up short
 
