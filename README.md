@@ -41,7 +41,7 @@ These are proved, for any list of scans. The proofs begin once the pasted text h
 - **The search list is in order of points,** with searched places last. It has each lead's place once and no other, and a parcel counts once at each, by its strongest lead there. Finding the leads is only tested.
 - **A place that's shown as searched lists no parcel or theory that it didn't list when it was ticked.** That the page saves the tick, and what an old inquiry's ticks cover, are only tested.
 - **Once a lone parcel's clue says that it or its container has strayed, that place is first,** if there's no theory and nothing is ticked off. The exception is a stray that's been overtaken, as described below, which gives no lead. A stray's lead has more points than any other but a supported theory's. Finding the stray is only tested.
-- **No clue, even a stray, sends you back to a place from before a scan that read the parcel and named another,** unless the parcel or a container around it has been scanned there since. That the later scan is listed in its stead is only tested, and so is the same for a scan of the parcel's bag when its cage is lost.
+- **No clue, even a stray, sends you back to a place from before a scan that read the parcel and named another,** unless the parcel or a container around it has been scanned there since, even if that scan's place is a guess. That the later scan is listed in its stead is only tested, and so is the same for a scan of the parcel's bag when its cage is lost.
 - **Each of a clue's leads names the scan that its reason speaks of,** whether a parcel, a bag, a cage or a truck was lost. "May still be in" names the lost thing's last sighting, and "last really scanned" the parcel's own last scan. The others name one of the clue's own scans, a stop between those, or a real scan of the parcel or a container around it. That no weak lead is left out, and that the clue has the right scans, are only tested.
 - **A theory is supported only if it's found to explain a scan and nothing is found against it.** One that's judged not to fit gives no lead. Finding what's for it and against it is only tested.
 
@@ -62,7 +62,7 @@ The outline falls back in the same way while it shows a theory, since the thing 
 
 ## Things that stray
 
-Scans can't always settle whether two things traveled together, so the page goes by this rule. A thing has *strayed* if a scan reads its label and names a place, while the container that it was then recorded in had last been seen, really or by assumption, somewhere else. It hasn't strayed if that container's next sighting is at the same place, or a later count of that container comes out right. Only the last such scan counts. A later one with no place changes nothing, unless it packs or unpacks the thing itself.
+Scans can't always settle whether two things traveled together, so the page goes by this rule. A thing has *strayed* if a scan reads its label and names a place, while the container that it was then recorded in had last been seen, really or by assumption, somewhere else. It hasn't strayed if that container's next sighting is at the same place, or a later count of that container comes out right. Only its last scan with a named place counts. A later scan with no place changes nothing, unless it packs or unpacks the thing itself.
 
 - When a missing parcel has strayed, or a container around it has, the place of that scan is the parcel's strongest lead, below only a supported theory. If several have strayed, the innermost counts.
 - A container's straying is *overtaken* if the parcel, or a container in between, was really scanned at a later time and another named place. It then gives no lead for that parcel, and the list starts from the last scan to name a place for one of those. The clue's card stays.
@@ -80,7 +80,7 @@ Scans can't always settle whether two things traveled together, so the page goes
 A short count shows that a parcel has left the container, unless the count has another explanation. It has one if exactly as many other things as it lacked, all recorded directly inside at that count, have been *scanned away* from the container, before or after. The same goes for a bag or a cage in a container that's counted short.
 
 - A thing is scanned away if its label is read at a named place where the container wasn't last seen, while it's still recorded in it. Packing it into something else there counts, and unpacking it from the container doesn't.
-- Nor does any other scan that reads the container too, or one around it, since the container is then seen there. If the container's place isn't known, nothing is away from it.
+- A scan that reads the container too, or one around it, is never away, since the container is then seen there. If the container's place isn't known, nothing is away from it.
 - An explained count is a doubt, like an opened container. The clue says "may have parted", and the container's last place is listed too.
 - An empty scan is never explained, since it lacks the parcel as well.
 

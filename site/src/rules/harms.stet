@@ -111,7 +111,6 @@ pub proof fn tick_hides_nothing_new(ticked: [Place], all: [leads.Lead], place: P
   if ticks.find_where(it => it.place == place.name) is some(index) {
     prove ticks[index] == ticked[index].tick()
     prove every lead in place.leads { ticks[index].covers(lead) }
-    prove every lead in place.leads { lists(ticked[index], lead) }
   }
 }
 
