@@ -73,7 +73,7 @@ Scans can't always settle whether two things traveled together, so the page goes
 - A theory leads to the place where its container strayed, or one around that did. If that's been overtaken, it leads to the later scan, and its card stays too.
 - The outline and the trail still have a strayed thing in its container. The parcel's lane marks "Parted company" at the stray scan.
 
-**The limit:** the rule can be wrong both ways. A bag that's scanned on its truck, at a stop where the truck itself isn't scanned, is taken to have strayed. A real stray is missed if its old container is next seen at the same place, or if something else makes up the count. Only the innermost stray counts even when it's been overtaken, so a later one further out is then listed only if it's where the parcel was last assumed to be.
+**The limit:** the rule can be wrong both ways. A bag that's scanned on its truck, at a stop where the truck itself isn't scanned, is taken to have strayed. A real stray is missed if its old container is next seen at the same place, or if something else makes up the count. The innermost stray still counts once it's overtaken, and an outer one doesn't take over. So a later stray further out is then listed only if it's where the parcel was last assumed to be.
 
 ## Counts that come up short
 
@@ -86,6 +86,24 @@ A short count shows that a parcel has left the container, unless the count has a
 
 **The limit:** the rule goes by numbers, and can't tell which thing a count lacked. The other thing may have been there for the count, having left later or come back, or have been scanned just ahead of its container. A parcel that did leave is then only said to be in doubt. And a count still stands if more things were scanned away than it lacked, or if the one that it lacked is never scanned.
 
+## Counts that come up high
+
+A parcel that falls into the wrong bag makes that bag count one over. The page finds these theories itself, and shares out each count among them.
+
+**Candidates.** The thing that each clue names as lost, unless it has strayed, is paired with each container that it fits in. Their theory starts at the first moment, from the clue's "Last together" or "Last scanned" on, at whose end both were last placed at one place, really or by assumption. If a count or an empty scan shows the thing to have left, that moment can't be later than that scan. The theory is a *candidate* if a high count supports it when it's tested alone. A thing may have several, but has none while a high count supports a theory of yours about it.
+
+**Room.** A high count has *room* for its surplus, less one for each thing that's later unpacked from that container without then being recorded in it, at any depth. Among the things that it supports, room goes first to your theories, then to candidates that are shown to have left their container, and then to other candidates.
+
+- Each thing counts once. So two theories about one parcel take the room of one, and a thing that's unpacked unrecorded doesn't take room from your own theory that it was there.
+- If your theories outnumber a count's room, each is at best "Mixed evidence", and its card says why.
+- A candidate is dropped if earlier groups leave no room at any count that supports it. If its group outnumbers the room that's left at any such count, they're *rivals*. Every count is worked out before any is dropped, so a rival can be the only one left on its card. Those that remain are *suggestions*.
+
+**Leads.** A suggestion leads where the same theory of yours would, for the same parcels. It has 9 points if it's "Supported" alone and has no rival, and otherwise 4. Where it's a parcel's best reason at a place, it counts once, and the reason names every container that's suggested for the parcel there. A clue or a theory of yours with as many points is listed in its stead.
+
+**Keep and dismiss.** "Keep" makes a suggestion your theory, and shows it in the outline. Discarding that theory brings the suggestion back. "Dismiss" takes that thing and container out of the candidates, whatever the start, and frees their room until you restore them. Dismissals outlast an edit of the scans, and go with a new inquiry, as theories do.
+
+**The limit:** a count gives a number and no label. The surplus may be somebody else's parcel, or a miscount, and a suggestion with no rival only means that nothing else on your missing list fits. A thing that fell into a container that's never counted, or whose count came out right because it lost something too, gets no suggestion. Nor does one that was never placed where the container was. Only a pair's first moment is tried, so a container that's emptied after that and counted high on a later trip isn't suggested. An unrecorded unpacking takes room however much later it comes.
+
 ## Ticking off places
 
 A tick covers the parcels and theories that its place listed when it was ticked. While the place lists any other, it's unticked, ranked as usual with all its reasons, and says which parcels it was searched for. So does the copied list.
@@ -93,6 +111,7 @@ A tick covers the parcels and theories that its place listed when it was ticked.
 - Ticking again covers all that the place then lists, and replaces the earlier tick.
 - A place lists one reason for each parcel, its strongest. A theory that's weaker there isn't listed, so it doesn't untick the place.
 - A theory that's moved to another moment is another theory.
+- Each suggestion that a reason names is a theory, and the same one once it's kept.
 - A tick from before ticks had parcels covers the missing parcels and theories that were saved with it.
 
 ## Scans with the same time
