@@ -8,6 +8,7 @@ import ./rules/ledger { Ledger }
 import ./rules/mismatches
 import ./rules/partings
 import ./rules/reading
+import ./rules/rooms
 import ./rules/search { Place }
 import ./rules/sharing
 import ./rules/theories { Theory }
@@ -44,7 +45,11 @@ pub live shared = sharing.shared_containers(@cargoes, @missing)
 
 pub live theories = @saved.value.theories.filter(theory => theory.applies_to(@record))
 pub live set_aside = @saved.value.theories.filter(theory => not @theories.has(theory))
-pub live tried = @theories.map(theory => trials.try_theory(theory, @record, @missing.size))
+live tried_alone = @theories.map(theory => trials.try_theory(theory, @record, @missing.size))
+
+live high_counts = rooms.high_counts(@record.scans, @mismatched)
+live count_rooms = rooms.rooms(@high_counts, @tried_alone)
+pub live tried = @tried_alone.map(trial => rooms.with_crowding(trial, @count_rooms))
 
 live clue_leads = @clues.flat_map(clue => leads.from_clue(@at_end, clue))
 

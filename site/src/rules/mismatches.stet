@@ -25,6 +25,10 @@ pub fn Mismatch.is_shortage(self) -> Bool {
   self is :miscount(recorded, counted) and counted < recorded
 }
 
+pub fn Mismatch.is_surplus(self) -> Bool {
+  self is :miscount(recorded, counted) and counted > recorded
+}
+
 // How many things would have to be somewhere else for the scan to add up.
 pub fn Mismatch.extent(self) -> Int {
   if self is :miscount(recorded, counted) { (Int(recorded) - counted).abs() } else { 1 }

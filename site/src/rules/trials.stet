@@ -18,6 +18,8 @@ pub type Point =
   // The theory brings a high count closer, but all the missing parcels couldn't make it up.
   | too_many(surplus: Int, missing_count: Size)
   | clashes(Mismatch)
+  // A high count supports theories about more things than it has room for.
+  | crowded(room: Int, wanted: Size, unrecorded: List<Item>)
   // Everything else came out of the theory's container, and the item didn't.
   | not_scanned_out
   // The item itself was packed or unpacked, so the theory says nothing of what came after.
@@ -43,7 +45,7 @@ pub type Verdict = supported | mixed | possible | contradicted
 pub table Point.bearing(self) -> Bearing {
   :explains(_)                              => :supports
   :fits_absence or :too_many(_, _) or :ends => :neutral
-  :clashes(_) or :not_scanned_out           => :against
+  :clashes(_) or :crowded(_, _, _) or :not_scanned_out => :against
 }
 
 table weigh(has_support: Bool, has_objection: Bool) -> Verdict {
@@ -57,7 +59,7 @@ pub fn Trial.verdict(self) -> Verdict {
   // A theory is supported only if it explains some scan, and nothing at all speaks against it.
   spec explains = any finding in @findings { finding.point is :explains(_) }
   spec is_opposed = @apart is not none
-    or any finding in @findings { finding.point is :clashes(_) | :not_scanned_out }
+    or any finding in @findings { finding.point is :clashes(_) | :crowded(_, _, _) | :not_scanned_out }
   claim (result == :supported) == (explains and not is_opposed)
   claim (result == :contradicted) == (is_opposed and not explains)
 
@@ -65,6 +67,11 @@ pub fn Trial.verdict(self) -> Verdict {
 }
 
 fn Trial.has(self, bearing: Bearing) -> Bool { @findings.any(it => it.point.bearing() == bearing) }
+
+// The high counts that support the theory.
+pub fn Trial.supporting_counts(self) -> List<Scan> {
+  @findings.filter(it => it.point is :explains(:miscount(_, _))).map(it => it.scan)
+}
 
 pub fn try_theory(theory: Theory, record: History, missing_count: Size) -> Trial {
   start = theory.position_in(record)

@@ -139,6 +139,8 @@ fn meaning(finding: Finding, item: Str) -> Text {
       "That's {surplus} too many, with no parcel missing, so it's neither for nor against."
     :too_many(surplus, missing) => "That's {surplus} too many, with only {missing.with_noun("parcel", "parcels")} missing, so it's neither for nor against."
     :clashes(mismatch) => "On this theory, {words.expectation(mismatch)}."
+    :crowded(room, wanted, []) => "That has room for {room}, and your theories put {wanted} there."
+    :crowded(room, wanted, unrecorded) => "With {words.names(unrecorded)} later unpacked but not recorded inside, that has room for {room}, and your theories put {wanted} there."
     :not_scanned_out => "That was the last thing out, and {item} wasn't scanned."
     :ends => "The theory ends there."
   }

@@ -223,3 +223,31 @@ test "the card says so if a count is too high because nothing is missing" {
     "10:00 BAG2 counted with 2 inside at York. That's 2 too many, with no parcel missing, so it's neither for nor against.",
   ]
 }
+
+test "theories that outnumber a count's room are mixed until one goes, and their cards say why" {
+  start = "06:00 pack P1 BAG1 Leeds\n06:00 pack P2 BAG2 Leeds\n06:00 seen BAG3 Leeds"
+  tab = open_with("{start}\n10:00 count BAG3 1 York", missing: ["P1", "P2"])
+  tab.type("Moment", "0")
+  tab.drag(row_of("P1"), row_of("BAG3"))
+  tab.drag(row_of("P2"), row_of("BAG3"))
+  expect verdicts(tab) == ["P2 in BAG3", "Mixed evidence", "P1 in BAG3", "Mixed evidence"]
+  expect tab.texts(css(".trial li:has([data-bearing=against]) p")) == List.filled(
+    2,
+    Text(
+      "10:00 BAG3 counted with 1 inside at York. That has room for 1, and your theories put 2 there."
+    ),
+  )
+  tab.click("Discard P2 in BAG3")
+  expect verdicts(tab) == ["P1 in BAG3", "Supported"]
+}
+
+test "a card names what was unpacked unrecorded, if that took the room" {
+  tab = open_with("{log}\n10:05 unpack P7 BAG2 York", missing: ["P1"])
+  tab.type("Moment", "0")
+  tab.drag(row_of("P1"), row_of("BAG2"))
+  expect verdicts(tab) == ["P1 in BAG2", "Mixed evidence"]
+  expect tab.texts(css(".findings p")) == [
+    "10:00 BAG2 counted with 2 inside at York. P1 would explain one too many.",
+    "10:00 BAG2 counted with 2 inside at York. With P7 later unpacked but not recorded inside, that has room for 0, and your theories put 1 there.",
+  ]
+}
