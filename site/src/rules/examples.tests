@@ -1,4 +1,7 @@
 // Helpers for the tests of the rules.
+import random
+import ./history { History }
+import ./ledger { Ledger }
 import ./items { Item, Kind }
 import ./reading
 import ./scans { Action, Scan }
@@ -62,4 +65,37 @@ fn line_for(scan: Scan) -> Text {
 // The steps' scans, less any location scan with no place, which the page would refuse.
 pub fn readable_scans_from(steps: [Step]) -> List<Scan> {
   scans_from(steps).filter(scan => scan.action != :seen or scan.place is not none)
+}
+
+pub const crowd: List<Text> = [
+  "P1", "P2", "P3", "P4", "P5", "P6", "BAG1", "BAG2", "BAG3", "CAGE1", "CAGE2", "VAN1", "VAN2",
+]
+
+// Draws a day that starts with packing at Leeds, and then has many counts that are one or two out.
+pub fn counting_day(seed: Int) -> History {
+  var rng = random.new(u64(seed)), ledger = Ledger(), time = reading.undated.start_of_day()
+  things = crowd.map(name => named(name))
+  containers = things.filter(it => it.kind != :parcel)
+  for line in 0..things.size + 4 + seed % 16 {
+    is_packing = line < things.size
+    item = things[if is_packing { line } else { rng.below(things.size) }]
+    larger = containers.filter(it => item.fits_in(it))
+    other: Item? = if larger.is_empty() { none } else { larger[rng.below(1 + rng.below(larger.size))] }
+    counted = containers[rng.below(containers.size)]
+    count = ledger.contents(counted).size + [-1, -1, 0, 1, 1, 1, 2][rng.below(7)]
+    (thing, action): (Item, Action) = match rng.below(if is_packing { 1 } else { 12 }) {
+      0 if other is some(container) => (item, :packed(container))
+      1 if other is some(container) => (item, :unpacked(container))
+      2 | 3 if ledger.holder(item) is some(container) => (item, :unpacked(container))
+      4 => (counted, :counted(0))
+      5..=9 => (counted, :counted(max(0, count)))
+      else => (item, :seen)
+    }
+
+    time += 1m * rng.below(2)
+    place = places[if is_packing and rng.below(8) > 0 { 0 } else { rng.below(places.size) }]
+    ledger.add(Scan { line: line + 1, time, item: thing, action, place })
+  }
+
+  History.of(ledger.scans)
 }

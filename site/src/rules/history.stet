@@ -52,6 +52,11 @@ pub fn History.moments(self) -> List<Moment> {
   times
 }
 
+// Just the scans at these positions, with the places that the whole history guessed for them.
+pub fn History.excerpt(self, positions: [Size]) -> History {
+  History { scans: positions.sorted().map(position => @scans[position]) }
+}
+
 // How many of these scans had happened once `time` was over.
 pub fn count_until(scans: [Scan], time: Moment) -> Size {
   claim result <= scans.size

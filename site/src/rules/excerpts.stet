@@ -1,0 +1,62 @@
+// Picks out the few scans that bear on a thing, so that thousands of theories needn't each play the
+// whole day.
+import ./history { History }
+import ./items { Item }
+
+// `holders` and `contents` have all that a thing was ever packed directly into, and all that ever
+// was into it. The numbers are positions in the history.
+data Entry {
+  read_at: List<Size> = [],
+  counted_at: List<Size> = [],
+  holders: Set<Item> = Set(),
+  contents: Set<Item> = Set(),
+}
+
+pub type Index { record: read History, entries: Map<Item, Entry> }
+
+pub fn Index.of(record: History) -> Index {
+  var entries = Map<Item, Entry>()
+  for position, scan in record.scans {
+    for item in scan.labels() { entries.get_or_insert(item, Entry {}).read_at.push(position) }
+    if scan.action is :counted(_) { entries[scan.item].counted_at.push(position) }
+    if scan.action is :packed(container) {
+      entries[scan.item].holders.add(container)
+      entries[container].contents.add(scan.item)
+    }
+  }
+
+  Index { record, entries }
+}
+
+fn Index.entry(self, item: Item) -> read Entry {
+  @entries.get(item) else panic("only things that have been scanned are looked up")
+}
+
+// The thing, and every container that may ever have been around it.
+pub fn Index.around(self, item: Item) -> List<Item> {
+  Set.of([item] + @entry(item).holders.keys().flat_map(holder => @around(holder))).keys()
+}
+
+// The thing, and all that may ever have been inside it.
+pub fn Index.within(self, item: Item) -> List<Item> {
+  Set.of([item] + @entry(item).contents.keys().flat_map(inner => @within(inner))).keys()
+}
+
+// The scans that read any of these things.
+pub fn Index.reading(self, things: [Item]) -> History {
+  @record.excerpt(Set.of(things.flat_map(item => @entry(item).read_at)).keys())
+}
+
+// The scans that give a theory the same verdict, supporting counts and destination as the whole
+// history does, and show which parcels are still inside its item.
+pub fn Index.bearing_on(self, item: Item, container: Item? = none) -> History {
+  var involved = @within(item)
+  if container is some(other) { involved.push(other) }
+  things = Set.of(involved.flat_map(it => @around(it))).keys()
+
+  // An empty scan lacks all that's inside, so only another count depends on what else was there.
+  counted = things.filter(it => @entry(it).counted_at.any(at => @is_tally(at)))
+  @reading(things + counted.flat_map(it => @entry(it).contents.keys()))
+}
+
+fn Index.is_tally(self, position: Size) -> Bool { @record.scans[position].action != :counted(0) }

@@ -1,0 +1,58 @@
+import ./examples { counting_day, crowd, named, scans_in }
+import ./ledger { Ledger }
+import ./mismatches { mismatches }
+import ./partings
+import ./theories { Theory }
+import ./trials
+
+test "an excerpt leaves out other bags' parcels, unless their van is counted" {
+  loading = """
+    06:00 pack P1 BAG1 Leeds
+    06:00 pack P2 BAG2 Leeds
+    06:00 pack P3 BAG1 Leeds
+    07:00 pack BAG1 VAN1
+    07:00 pack BAG2 VAN1
+    07:30 seen P3 York
+    """
+  (last, lines): (Str, List<Int>) = each(
+    ("empty VAN1", [1, 3, 4, 5, 7]),
+    ("count VAN1 2", [1, 2, 3, 4, 5, 7]),
+    ("count BAG1 2", [1, 3, 4, 5, 6, 7]),
+  )
+  record = History.of(scans_in("{loading}\n08:00 {last}"))
+  expect Index.of(record).bearing_on(named("P1")).scans.map(scan => scan.line) == lines
+}
+
+test "a theory about a counted container fares the same in its excerpt as in the whole history" {
+  set_time_limit(120s)
+  things = crowd.map(name => named(name))
+  for seed in 0..1000 {
+    record = counting_day(seed)
+    (index, moments) = (Index.of(record), record.moments())
+    counted = record.scans.filter(it => it.action is :counted(1..)).map(it => it.item)
+    for container in Set.of(counted) {
+      for turn, item in things.filter(it => it.fits_in(container)) {
+        theory = Theory { item, container, from: moments[(seed + turn) % moments.size] }
+        part = trials.try_theory(theory, index.bearing_on(item, container: container), 2)
+        whole = trials.try_theory(theory, record, 2)
+        expect part.verdict() == whole.verdict()
+        expect part.supporting_counts() == whole.supporting_counts()
+        expect part.destination == whole.destination and part.strayed == whole.strayed
+      }
+    }
+  }
+}
+
+test "a container's excerpt has the same parcels still inside as the whole history" {
+  set_time_limit(120s)
+  things = crowd.map(name => named(name))
+  parcels = things.filter(it => it.kind == :parcel)
+  for seed in 0..1000 {
+    record = counting_day(seed)
+    for container in things.filter(it => it.kind != :parcel) {
+      (whole, part) = (record.scans, Index.of(record).bearing_on(container).scans)
+      expect partings.still_inside(Ledger.after(part), mismatches(part), parcels, container)
+        == partings.still_inside(Ledger.after(whole), mismatches(whole), parcels, container)
+    }
+  }
+}
