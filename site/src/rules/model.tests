@@ -3,6 +3,7 @@
 import ./items { Item }
 import ./ledger { Ledger }
 import ./scans { Scan, Sighting }
+import ./theories { Theory }
 import ./trails { trail }
 
 // What the outline should show: the last sighting in the trail that no empty scan has disproved.
@@ -145,4 +146,26 @@ pub fn missed_at(log: [Scan], item: Item) -> Size? {
   }
 
   missed
+}
+
+// The theory that a lost thing went into a container, if they were at one place in time for that.
+pub fn first_theory(log: [Scan], item: Item, container: Item) -> Theory? {
+  since = log[try last_sure(log, item)].time
+  until = if has_left(log, item) { log[try missed_at(log, item)].time } else { log[log.size - 1].time }
+  for scan in log.filter(it => since <= it.time <= until) {
+    then = log.filter(it => it.time <= scan.time)
+    here = last_seen(then, item)?.scan.place
+    if here is not none and here == last_seen(then, container)?.scan.place {
+      return Theory { item, container, from: scan.time }
+    }
+  }
+
+  none
+}
+
+// How many more things a scan counted than were recorded inside, and 0 if it isn't a count.
+pub fn surplus_at(log: [Scan], scan: Scan) -> Int {
+  :counted(count) = scan.action else return 0
+  before = Ledger.after(log[..log.find(scan) else panic("it's in the log")])
+  Int(count) - before.contents(scan.item).size
 }

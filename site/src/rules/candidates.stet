@@ -1,0 +1,66 @@
+// Finds the theories that could be suggested: a lost thing in a container that was counted high.
+import ./excerpts { Index }
+import ./history { History }
+import ./items { Item }
+import ./meetings { Stay }
+import ./partings { Clue, Parting }
+import ./rooms { HighCount }
+import ./scans { Scan }
+import ./theories { Theory }
+import ./trials
+
+pub data Candidate {
+  theory: Theory,
+  // A count or an empty scan shows the thing to have left its container.
+  has_left: Bool,
+  // Its verdict when it's tested alone is "Supported", and not "Mixed evidence".
+  is_supported: Bool,
+  // The high counts that support it.
+  counts: List<Scan>,
+}
+
+// They're in the order of the clues. The clerk's theories and dismissals have no say yet.
+pub fn candidates(
+  record: History,
+  clues: [Clue],
+  high: [HighCount],
+  missing: [Item],
+) -> List<Candidate> {
+  if clues.is_empty() or high.is_empty() { return [] }
+  index = Index.of(record)
+
+  // A theory adds to no container but its own, so only that one's high count can support it.
+  containers = Map.of(high, count => (count.scan.item, meetings.stays(index, count.scan.item)))
+  var found = List<Candidate>()
+  for clue in clues.filter(it => it.parting.stray is none) {
+    for theory in theories_for(clue.parting, meetings.stays(index, clue.parting.item), containers) {
+      excerpt = index.bearing_on(theory.item, container: theory.container)
+      trial = trials.try_theory(theory, excerpt, missing.size)
+      counts = trial.supporting_counts()
+      if counts.is_empty() { continue }
+      found.push(Candidate {
+        theory,
+        has_left: clue.parting.is_certain(),
+        is_supported: trial.verdict() == :supported,
+        counts,
+      })
+    }
+  }
+
+  found
+}
+
+fn theories_for(lost: Parting, stays: [Stay], containers: Map<Item, List<Stay>>) -> List<Theory> {
+  var found = List<Theory>()
+  for container, its_stays in containers {
+    if not lost.item.fits_in(container) { continue }
+    from = meetings.first_meeting(stays, its_stays, lost.last_sure.scan.time) else continue
+    if lost.absence is some(absence) and absence.is_certain and absence.noticed.scan.time < from {
+      continue
+    }
+
+    found.push(Theory { item: lost.item, container, from })
+  }
+
+  found
+}

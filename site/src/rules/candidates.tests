@@ -1,0 +1,111 @@
+import ./examples { counting_day, crowd, named, scans_in }
+import ./ledger { Ledger }
+import ./mismatches { mismatches }
+import ./model
+
+fn clues_in(record: History, missing: [Item]) -> List<Clue> {
+  partings.clues(Ledger.after(record.scans), mismatches(record.scans), missing)
+}
+
+pub fn candidates_in(record: History, missing: [Item]) -> List<Candidate> {
+  high = rooms.high_counts(record.scans, mismatches(record.scans))
+  candidates(record, clues_in(record, missing), high, missing)
+}
+
+fn found_in(lines: Str, missing: List<Text> = ["P1"]) -> List<Text> {
+  record = History.of(scans_in(lines.replace("/", "\n")))
+  candidates_in(record, missing.map(name => named(name))).map(it => {
+    (theory, verdict) = (it.theory, if it.is_supported { "supported" } else { "mixed" })
+    "{theory.item.name} {theory.container.name} {"{theory.from}"[11..16]} {verdict}"
+  })
+}
+
+test "a lost bag is a candidate for the cage that it met, from when they met" {
+  start = "06:00 pack P1 BAG1 Leeds/06:00 pack P2 BAG1 Leeds/06:10 pack BAG1 CAGE1 Leeds"
+  cages = "06:20 seen CAGE2 Leeds/06:20 seen CAGE3 Derby/09:00 empty CAGE1 Hull"
+  counts = "10:00 count CAGE2 1 York/10:30 count CAGE3 1 Derby"
+  expect found_in("{start}/{cages}/{counts}", missing: ["P1", "P2"])
+    == ["BAG1 CAGE2 06:20 supported"]
+}
+
+test "a theory can't start later than the scan that shows the thing to have left" {
+  start = "06:00 pack P1 BAG1 Leeds/06:00 pack P2 BAG1 Leeds"
+  meeting = "09:00 seen BAG1 Derby/09:00 seen BAG2 Derby/10:00 count BAG2 1 York"
+  (line, expected): (Str, List<Text>) = each(
+    ("09:30 count BAG1 1 Hull", ["P1 BAG2 09:00 supported"]),
+    ("09:00 count BAG1 1 Derby", ["P1 BAG2 09:00 supported"]),
+    ("08:00 count BAG1 1 Hull", []),
+    ("08:00 unpack P2 BAG1 Hull", ["P1 BAG2 09:00 supported"]),
+  )
+  expect found_in("{start}/{meeting}/{line}") == expected
+}
+
+test "nor before the last count that had the thing in its own container" {
+  start = "06:00 pack P1 BAG1 Leeds/06:00 pack P2 BAG1 Leeds/06:00 seen BAG2 Leeds"
+  end = "09:00 count BAG1 1 Hull/10:00 count BAG2 1 York"
+  expect found_in("{start}/07:00 count BAG1 2 Leeds/{end}") == ["P1 BAG2 07:00 supported"]
+  expect found_in("{start}/07:00 count BAG1 2 Derby/{end}") == []
+}
+
+test "once its bag is found empty, a parcel is last placed at its own scan, as in the outline" {
+  start = "06:00 pack P1 BAG1 Leeds/07:00 seen BAG1 Derby/08:00 seen BAG2 Leeds"
+  expect found_in("{start}/09:00 empty BAG1 Hull/10:00 count BAG2 1 York")
+    == ["P1 BAG2 09:00 supported"]
+}
+
+test "a stray is no candidate" {
+  start = "06:00 pack P1 BAG1 Leeds/08:00 seen BAG1 York/09:00 seen P1 Hull"
+  expect found_in("{start}/09:10 seen BAG2 Hull/10:00 count BAG2 1 Derby") == []
+}
+
+test "a count that's higher than the missing parcels could make it gives no candidate" {
+  lines = "06:00 seen P1 York/06:10 seen BAG1 York/07:00 count BAG1 2 York"
+  expect found_in(lines) == [] and found_in(lines, missing: ["P1", "P9"]).size == 1
+}
+
+// Tries each lost thing in each container, on the whole history.
+fn slow_candidates(record: History, missing: [Item]) -> List<Candidate> {
+  var found = List<Candidate>()
+  for item in clues_in(record, missing).map(clue => clue.parting.item) {
+    if model.scan_astray(record.scans, item) is not none { continue }
+    for container in crowd.map(name => named(name)).filter(it => item.fits_in(it)) {
+      theory = model.first_theory(record.scans, item, container) else continue
+      trial = trials.try_theory(theory, record, missing.size)
+      support = trial.findings.filter(it => it.point.bearing() == :supports).map(it => it.scan)
+      counts = support.filter(scan => {
+        in_theory = model.surplus_at(theory.applied_to(record), scan)
+        0 <= in_theory < model.surplus_at(record.scans, scan)
+      })
+
+      if counts.is_empty() { continue }
+      found.push(Candidate {
+        theory,
+        has_left: model.has_left(record.scans, item),
+        is_supported: trial.verdict() == :supported,
+        counts,
+      })
+    }
+  }
+
+  found
+}
+
+fn by_labels(all: [Candidate]) -> List<Candidate> {
+  all.sorted_by(it => "{it.theory.item.name} {it.theory.container.name}")
+}
+
+test "the candidates are those that a trial of every pair on the whole history finds" {
+  set_time_limit(120s)
+  var met = Map<(items.Kind, Bool, Bool), Int>()
+  for seed in 0..2000 {
+    (record, missing) = (counting_day(seed), crowd[..6 - seed % 3].map(name => named(name)))
+    found = candidates_in(record, missing)
+    expect by_labels(found) == by_labels(slow_candidates(record, missing))
+    for it in found {
+      met.get_or_insert((it.theory.item.kind, it.has_left, it.is_supported), 0) += 1
+    }
+  }
+
+  // Parcels, bags and cages all come up, whether they've left or not, and with either verdict.
+  expect met.size == 12 and met.all((_, times) => times >= 5)
+}
