@@ -2,12 +2,15 @@
 import ./excerpts { Index }
 import ./history { History }
 import ./items { Item }
+import ./leads
+import ./ledger { Ledger }
 import ./meetings { Stay }
+import ./mismatches
 import ./partings { Clue, Parting }
 import ./rooms { HighCount }
 import ./scans { Scan }
 import ./theories { Theory }
-import ./trials
+import ./trials { Trial }
 
 pub data Candidate {
   theory: Theory,
@@ -17,6 +20,8 @@ pub data Candidate {
   is_supported: Bool,
   // The high counts that support it.
   counts: List<Scan>,
+  // Each parcel that it leads to, and the scan that gives the place.
+  destinations: Map<Item, Scan>,
 }
 
 // They're in the order of the clues. The clerk's theories and dismissals have no say yet.
@@ -33,6 +38,7 @@ pub fn candidates(
   containers = Map.of(high, count => (count.scan.item, meetings.stays(index, count.scan.item)))
   var found = List<Candidate>()
   for clue in clues.filter(it => it.parting.stray is none) {
+    parcels = parcels_in(index, clue.parting.item, missing)
     for theory in theories_for(clue.parting, meetings.stays(index, clue.parting.item), containers) {
       excerpt = index.bearing_on(theory.item, container: theory.container)
       trial = trials.try_theory(theory, excerpt, missing.size)
@@ -43,6 +49,7 @@ pub fn candidates(
         has_left: clue.parting.is_certain(),
         is_supported: trial.verdict() == :supported,
         counts,
+        destinations: destinations(index, trial, parcels),
       })
     }
   }
@@ -63,4 +70,17 @@ fn theories_for(lost: Parting, stays: [Stay], containers: Map<Item, List<Stay>>)
   }
 
   found
+}
+
+fn parcels_in(index: Index, item: Item, missing: [Item]) -> List<Item> {
+  scans = index.bearing_on(item).scans
+  leads.moved_with(Ledger.after(scans), mismatches.mismatches(scans), item, missing)
+}
+
+fn destinations(index: Index, trial: Trial, parcels: [Item]) -> Map<Item, Scan> {
+  reached = trial.destination else panic("a lost thing isn't moved again, so its theory can't end")
+  strayed = trial.strayed else return Map.of(parcels, parcel => (parcel, reached))
+  carriers = index.around(trial.theory.container).filter(it => it.fits_in(strayed))
+  ledger = Ledger.after(index.reading(index.within(trial.theory.item) + carriers).scans)
+  Map.of(parcels, parcel => (parcel, leads.overtaking(ledger, trial, parcel) else reached))
 }

@@ -78,11 +78,13 @@ fn slow_candidates(record: History, missing: [Item]) -> List<Candidate> {
       })
 
       if counts.is_empty() { continue }
+      mine = leads.from_trial(Ledger.after(record.scans), mismatches(record.scans), trial, missing)
       found.push(Candidate {
         theory,
         has_left: model.has_left(record.scans, item),
         is_supported: trial.verdict() == :supported,
         counts,
+        destinations: Map.of(mine, lead => (lead.parcel, lead.reason.scan)),
       })
     }
   }
@@ -94,7 +96,7 @@ fn by_labels(all: [Candidate]) -> List<Candidate> {
   all.sorted_by(it => "{it.theory.item.name} {it.theory.container.name}")
 }
 
-test "the candidates are those that a trial of every pair on the whole history finds" {
+test "the candidates, and where they lead, are what a trial of every pair on the whole history finds" {
   set_time_limit(120s)
   var met = Map<(items.Kind, Bool, Bool), Int>()
   for seed in 0..2000 {

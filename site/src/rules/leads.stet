@@ -264,20 +264,25 @@ pub fn from_trial(
   scan = trial.destination else return []
   item = trial.theory.item
   reason = Reason { why, item, container: trial.theory.container, scan, theory: trial.theory }
-  moved = if item.kind == :parcel {
-    missing.filter(parcel => parcel == item)
-  } else {
-    partings.still_inside(ledger, mismatched, missing, item)
-  }
-
-  moved.map(parcel => Lead {
+  moved_with(ledger, mismatched, item, missing).map(parcel => Lead {
     parcel,
     reason: Reason { ..reason, scan: overtaking(ledger, trial, parcel) else scan },
   })
 }
 
+// The missing parcels that a theory about this item leads to.
+pub fn moved_with(
+  ledger: Ledger,
+  mismatched: Map<Int, Mismatch>,
+  item: Item,
+  missing: [Item],
+) -> List<Item> {
+  if item.kind == :parcel { return missing.filter(parcel => parcel == item) }
+  partings.still_inside(ledger, mismatched, missing, item)
+}
+
 // If a theory leads to a stray, a later scan of something in between takes over, as for a clue.
-fn overtaking(ledger: Ledger, trial: Trial, parcel: Item) -> Scan? {
+pub fn overtaking(ledger: Ledger, trial: Trial, parcel: Item) -> Scan? {
   (strayed, astray, theory) = (try trial.strayed, try trial.destination, trial.theory)
   moved = [parcel] + ledger.containers_around(parcel).filter(it => not theory.item.fits_in(it))
   carriers = [theory.container] + ledger.containers_around(theory.container)
