@@ -4,8 +4,9 @@ import ./history { History }
 import ./items { Item }
 import ./leads
 import ./ledger { Ledger }
+import ./likeness { Likeness, likeness }
 import ./meetings { Stay }
-import ./mismatches
+import ./mismatches { Mismatch }
 import ./partings { Clue, Parting }
 import ./rooms { HighCount }
 import ./scans { Scan }
@@ -27,6 +28,7 @@ pub data Candidate {
 // They're in the order of the clues. The clerk's theories and dismissals have no say yet.
 pub fn candidates(
   record: History,
+  mismatched: Map<Int, Mismatch>,
   clues: [Clue],
   high: [HighCount],
   missing: [Item],
@@ -36,12 +38,17 @@ pub fn candidates(
 
   // A theory adds to no container but its own, so only that one's high count can support it.
   containers = Map.of(high, count => (count.scan.item, meetings.stays(index, count.scan.item)))
-  var found = List<Candidate>()
+  var found = List<Candidate>(), tried = Map<Likeness, Trial>()
   for clue in clues.filter(it => it.parting.stray is none) {
     parcels = parcels_in(index, clue.parting.item, missing)
     for theory in theories_for(clue.parting, meetings.stays(index, clue.parting.item), containers) {
-      excerpt = index.bearing_on(theory.item, container: theory.container)
-      trial = trials.try_theory(theory, excerpt, missing.size)
+      key = likeness(index, mismatched, clue.parting, theory)
+      if not tried.has(key) {
+        excerpt = index.bearing_on(theory.item, container: theory.container)
+        tried[key] = trials.try_theory(theory, excerpt, missing.size)
+      }
+
+      trial = Trial { ..copy tried[key], theory }
       counts = trial.supporting_counts()
       if counts.is_empty() { continue }
       found.push(Candidate {

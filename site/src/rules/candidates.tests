@@ -9,7 +9,7 @@ fn clues_in(record: History, missing: [Item]) -> List<Clue> {
 
 pub fn candidates_in(record: History, missing: [Item]) -> List<Candidate> {
   high = rooms.high_counts(record.scans, mismatches(record.scans))
-  candidates(record, clues_in(record, missing), high, missing)
+  candidates(record, mismatches(record.scans), clues_in(record, missing), high, missing)
 }
 
 fn found_in(lines: Str, missing: List<Text> = ["P1"]) -> List<Text> {
@@ -61,6 +61,42 @@ test "a stray is no candidate" {
 test "a count that's higher than the missing parcels could make it gives no candidate" {
   lines = "06:00 seen P1 York/06:10 seen BAG1 York/07:00 count BAG1 2 York"
   expect found_in(lines) == [] and found_in(lines, missing: ["P1", "P9"]).size == 1
+}
+
+// P1 and P2 went missing alike, and either could be in BAG3.
+fn found_for_two(lines: Str) -> List<Text> {
+  start = "06:00 pack P1 BAG1 Leeds/06:00 pack P2 BAG2 Leeds/06:00 seen BAG3 Leeds"
+  end = "09:00 empty BAG1 Hull/09:00 empty BAG2 Hull/10:00 count BAG3 1 York"
+  found_in("{start}/{lines}/{end}", missing: ["P1", "P2"])
+}
+
+test "one parcel's trial doesn't do for another whose old bag was counted high" {
+  expect found_for_two("08:00 count BAG2 2")
+    == ["P1 BAG2 06:00 mixed", "P1 BAG3 06:00 supported", "P2 BAG3 06:00 mixed"]
+}
+
+test "nor for one that could only have gone in after the new bag was checked" {
+  check = each("count BAG3 0", "unpack P7 BAG3")
+  found = found_for_two("06:30 {check} Leeds/07:00 seen P2 Leeds")
+  expect found.last() == "P2 BAG3 07:00 supported" and not found.has("P1 BAG3 06:00 supported")
+}
+
+test "nor does one bag's, for another whose parcel is later seen somewhere else" {
+  bags = "06:00 pack P1 BAG1 Leeds/06:00 pack P2 BAG2 Leeds/06:00 pack P3 BAG2 Leeds"
+  later = "06:00 seen CAGE1 Leeds/07:00 seen CAGE1 York/08:00 seen P3 Hull/10:00 count CAGE1 1 York"
+  expect found_in("{bags}/{later}", missing: ["P1", "P2"])
+    == ["BAG1 CAGE1 06:00 supported", "BAG2 CAGE1 06:00 mixed"]
+}
+
+test "nor where the parcel's leaving makes the count of the new bag's van come out differently" {
+  loading = "06:00 pack P1 BAG1 Leeds/06:00 pack P2 VAN1 Leeds/06:00 pack BAG3 VAN1 Leeds"
+  later =
+    "07:00 empty BAG1 Leeds/08:00 count BAG3 1 York/09:00 seen VAN1 Hull/10:00 count VAN1 1 Derby"
+  record = History.of(scans_in("{loading}/{later}".replace("/", "\n")))
+  found = candidates_in(record, [named("P1"), named("P2")])
+
+  // Without P2 the van's count is right, so BAG3 never strayed from it.
+  expect found.map(it => it.destinations[it.theory.item].place else "") == ["York", "Derby"]
 }
 
 // Tries each lost thing in each container, on the whole history.

@@ -12,7 +12,7 @@ data Entry {
   contents: Set<Item> = Set(),
 }
 
-pub type Index { record: read History, entries: Map<Item, Entry> }
+pub type Index { pub readonly record: read History, entries: Map<Item, Entry> }
 
 pub fn Index.of(record: History) -> Index {
   var entries = Map<Item, Entry>()
@@ -31,6 +31,13 @@ pub fn Index.of(record: History) -> Index {
 fn Index.entry(self, item: Item) -> read Entry {
   @entries.get(item) else panic("only things that have been scanned are looked up")
 }
+
+pub fn Index.read_at(self, item: Item) -> [Size] { @entry(item).read_at }
+
+pub fn Index.counted_at(self, container: Item) -> [Size] { @entry(container).counted_at }
+
+// Whether the count at this position found anything inside.
+pub fn Index.is_tally(self, position: Size) -> Bool { @record.scans[position].action != :counted(0) }
 
 // The thing, and every container that may ever have been around it.
 pub fn Index.around(self, item: Item) -> List<Item> {
@@ -55,8 +62,6 @@ pub fn Index.bearing_on(self, item: Item, container: Item? = none) -> History {
   things = Set.of(involved.flat_map(it => @around(it))).keys()
 
   // An empty scan lacks all that's inside, so only another count depends on what else was there.
-  counted = things.filter(it => @entry(it).counted_at.any(at => @is_tally(at)))
+  counted = things.filter(it => @counted_at(it).any(at => @is_tally(at)))
   @reading(things + counted.flat_map(it => @entry(it).contents.keys()))
 }
-
-fn Index.is_tally(self, position: Size) -> Bool { @record.scans[position].action != :counted(0) }
