@@ -169,3 +169,18 @@ pub fn surplus_at(log: [Scan], scan: Scan) -> Int {
   before = Ledger.after(log[..log.find(scan) else panic("it's in the log")])
   Int(count) - before.contents(scan.item).size
 }
+
+// How many things a high count has room for, when the clerk's theories already put these there.
+pub fn room_at(log: [Scan], count: Scan, supposed: [Item]) -> Int {
+  var unrecorded = Set<Item>()
+  for position in (log.find(count) else panic("it's in the log"))..log.size {
+    (scan, before) = (log[position], Ledger.after(log[..position]))
+    if scan.action == :unpacked(count.item)
+        and not before.containers_around(scan.item).has(count.item)
+        and not supposed.has(scan.item) {
+      unrecorded.add(scan.item)
+    }
+  }
+
+  max(0, surplus_at(log, count) - unrecorded.size)
+}

@@ -1,0 +1,48 @@
+// Shares out each high count among the candidates that it supports.
+import ./candidates { Candidate }
+import ./rooms { Room }
+import ./scans { Scan }
+
+pub data Suggestion { candidate: Candidate, has_rivals: Bool }
+
+pub fn Suggestion.is_strong(self) -> Bool { @candidate.is_supported and not @has_rivals }
+
+// The room that the clerk's theories leave at a count, and how many candidates in each group want
+// it.
+data Share { count: Scan, free: Int, have_left: Int, others: Int }
+
+fn Share.room_for(self, candidate: Candidate) -> Int {
+  if candidate.has_left { @free } else { @free - @have_left }
+}
+
+fn Share.drops(self, candidate: Candidate) -> Bool {
+  candidate.counts.has(@count) and @room_for(candidate) <= 0
+}
+
+fn Share.has_rivals_for(self, candidate: Candidate) -> Bool {
+  group = if candidate.has_left { @have_left } else { @others }
+  candidate.counts.has(@count) and group > @room_for(candidate)
+}
+
+fn share_of(room: Room, open: [Candidate]) -> Share {
+  Share {
+    count: room.count,
+    free: room.size - room.supposed.size,
+    have_left: open.count(it => it.counts.has(room.count) and it.has_left),
+    others: open.count(it => it.counts.has(room.count) and not it.has_left),
+  }
+}
+
+// The strongest are first.
+pub fn suggestions(found: [Candidate], all: [Room]) -> List<Suggestion> {
+  supposed = Set.of(all.flat_map(room => room.supposed))
+  open = found.filter(it => not supposed.has(it.theory.item))
+  shares = all.map(room => share_of(room, open))
+  open
+    .filter(candidate => not shares.any(share => share.drops(candidate)))
+    .map(candidate => Suggestion {
+      candidate,
+      has_rivals: shares.any(share => share.has_rivals_for(candidate)),
+    })
+    .sorted_by(it => (not it.is_strong(), not it.candidate.is_supported, not it.candidate.has_left))
+}
