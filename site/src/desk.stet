@@ -1,5 +1,6 @@
 // The inquiry that's open, and all that follows from it.
 import storage
+import ./rules/candidates
 import ./rules/history { History }
 import ./rules/inquiry { Inquiry }
 import ./rules/items { Item }
@@ -11,6 +12,7 @@ import ./rules/reading
 import ./rules/rooms
 import ./rules/search { Place }
 import ./rules/sharing
+import ./rules/suggestions
 import ./rules/theories { Theory }
 import ./rules/trials
 import ./sample
@@ -51,12 +53,18 @@ live high_counts = rooms.high_counts(@record.scans, @mismatched)
 live count_rooms = rooms.rooms(@high_counts, @tried_alone)
 pub live tried = @tried_alone.map(trial => rooms.with_crowding(trial, @count_rooms))
 
+live all_candidates = candidates.candidates(@record, @mismatched, @clues, @high_counts, @missing)
+pub live suggested = suggestions.suggestions(@all_candidates, @count_rooms)
+
 live clue_leads = @clues.flat_map(clue => leads.from_clue(@at_end, clue))
 
 live theory_leads =
   @tried.flat_map(trial => leads.from_trial(@at_end, @mismatched, trial, @missing))
 
-pub live places = search.places_to_search(@clue_leads + @theory_leads, @saved.value.ticks)
+// Suggestions come last, so that they lose a tie to any other reason.
+live all_leads = @clue_leads + @theory_leads + suggestions.leads_for(@suggested)
+
+pub live places = search.places_to_search(@all_leads, @saved.value.ticks)
 
 pub fn is_container(label: Str) -> Bool { @container_labels.has(label) }
 

@@ -58,9 +58,12 @@ test "the copied list says the same of a place that has gained a parcel" {
 }
 
 test "a ticked place that gains a theory is unticked" {
-  tab = open_with("{log}\n06:00 seen BAG1 York\n07:00 count BAG1 1 York", missing: ["P1", "P3"])
+  bag = "06:00 seen BAG1 York\n06:30 seen BAG1 York\n07:00 count BAG1 1 York"
+  tab = open_with("{log}\n{bag}", missing: ["P1", "P3"])
   tab.click("Searched York")
-  tab.type("Moment", "0")
+
+  // The tick covers the suggestion from 06:00, and this is another theory.
+  tab.type("Moment", "1")
   tab.drag(row_of("P1"), row_of("BAG1"))
   expect ranking(tab) == ["York", "Hull"]
   expect tab.is_visible("P1: look in BAG1, on a theory that later scans support.")
@@ -125,13 +128,29 @@ fn Sought.theory(self) -> Theory {
   Theory { item: named(@parcel), container: named(@bag), from: reading.undated.start_of_day() + 6h }
 }
 
-// The parcels that a place should list, and the bags of the theories that it should.
+// The bags that the list should name for a parcel at a place, by a theory or a suggestion.
+fn Sought.bags_at(self, place: Str, inquiry: Inquiry) -> List<Text> {
+  if inquiry.theories.has(@theory()) {
+    return if @led_to == place { [@bag] } else { [] }
+  }
+
+  // Any bag from the parcel's town is suggested, unless a theory has its room.
+  free =
+    Sought.all.filter(it => it.scanned_at == @scanned_at and not inquiry.theories.has(it.theory()))
+  has_rival = free.any(it => it != self and inquiry.missing.has(it.parcel))
+
+  // A rival's 4 points lose to the 8 where its trail ends.
+  if has_rival and @scanned_at == place { return [] }
+  free.filter(it => it.led_to == place).map(it => Text(it.bag))
+}
+
+// The parcels that a place should list, and the theories that it should.
 fn listed_at(place: Str, inquiry: Inquiry) -> List<Text> {
   var listed = List<Text>()
   for sought in Sought.all.filter(it => inquiry.missing.has(it.parcel)) {
-    is_led_here = inquiry.theories.has(sought.theory()) and sought.led_to == place
-    if is_led_here or sought.scanned_at == place { listed.push(sought.parcel) }
-    if is_led_here { listed.push(sought.bag) }
+    bags = sought.bags_at(place, inquiry)
+    if not bags.is_empty() or sought.scanned_at == place { listed.push(sought.parcel) }
+    listed.extend(bags.map(bag => "{sought.parcel} in {bag}"))
   }
 
   listed

@@ -80,7 +80,12 @@ pub fn counting_day(seed: Int) -> History {
     is_packing = line < things.size
     item = things[if is_packing { line } else { rng.below(things.size) }]
     larger = containers.filter(it => item.fits_in(it))
-    other: Item? = if larger.is_empty() { none } else { larger[rng.below(1 + rng.below(larger.size))] }
+    other: Item? = if larger.is_empty() {
+      none
+    } else {
+      larger[rng.below(1 + rng.below(larger.size))]
+    }
+
     counted = containers[rng.below(containers.size)]
     count = ledger.contents(counted).size + [-1, -1, 0, 1, 1, 1, 2][rng.below(7)]
     (thing, action): (Item, Action) = match rng.below(if is_packing { 1 } else { 12 }) {

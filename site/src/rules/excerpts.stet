@@ -37,7 +37,9 @@ pub fn Index.read_at(self, item: Item) -> [Size] { @entry(item).read_at }
 pub fn Index.counted_at(self, container: Item) -> [Size] { @entry(container).counted_at }
 
 // Whether the count at this position found anything inside.
-pub fn Index.is_tally(self, position: Size) -> Bool { @record.scans[position].action != :counted(0) }
+pub fn Index.is_tally(self, position: Size) -> Bool {
+  @record.scans[position].action != :counted(0)
+}
 
 // The thing, and every container that may ever have been around it.
 pub fn Index.around(self, item: Item) -> List<Item> {

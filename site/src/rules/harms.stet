@@ -116,8 +116,9 @@ pub proof fn tick_hides_nothing_new(ticked: [Place], all: [leads.Lead], place: P
 
 spec fn lists(place: Place, lead: leads.Lead) -> Bool {
   place.leads.any(it => it.parcel.name == lead.parcel.name)
-    and (lead.reason.theory is none
-      or place.leads.any(it => it.reason.theory == lead.reason.theory))
+    and every theory in lead.reason.theories {
+      place.leads.any(it => it.reason.theories.has(theory))
+    }
 }
 
 spec fn unsettles(scans: [Scan], position: Int, item: Item) -> Bool {

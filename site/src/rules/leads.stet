@@ -11,18 +11,20 @@ import ./trails
 import ./trials { Trial, Verdict }
 
 // The points are a rule of thumb for putting places in order, and aren't probabilities.
-pub table Why      | points: Int {
-  supported_theory | 20
-  strayed          | 12
-  mixed_theory     | 8
-  trail_ends       | 8
-  last_together    | 5
-  scanned_since    | 5
-  possible_theory  | 4
-  may_be_inside    | 4
-  first_missed     | 3
-  own_last_scan    | 2
-  passed_through   | 1
+pub table Why       | points: Int {
+  supported_theory  | 20
+  strayed           | 12
+  strong_suggestion | 9
+  mixed_theory      | 8
+  trail_ends        | 8
+  last_together     | 5
+  scanned_since     | 5
+  possible_theory   | 4
+  weak_suggestion   | 4
+  may_be_inside     | 4
+  first_missed      | 3
+  own_last_scan     | 2
+  passed_through    | 1
 }
 
 // Only a supported theory outranks the scan at which something strayed.
@@ -32,13 +34,14 @@ claim every why: Why {
 
 claim Why.supported_theory.points > Why.strayed.points
 
-// `item` is the parcel or a container around it, and `scan` gives the place.
+// `item` is the parcel or a container around it, and `scan` gives the place. A reason has one of
+// the clerk's theories, or all that are suggested for the parcel at the place, or none.
 pub data Reason {
   why: Why,
   item: Item,
   container: Item? = none,
   scan: Scan,
-  theory: Theory? = none,
+  theories: List<Theory> = [],
 }
 
 pub data Lead { parcel: Item, reason: Reason }
@@ -255,7 +258,7 @@ pub fn from_trial(
   claim if trial.verdict() == :contradicted { result.is_empty() }
   claim every lead in result {
     missing.has(lead.parcel)
-      and lead.reason.theory == trial.theory
+      and lead.reason.theories == [trial.theory]
       and (trial.destination == lead.reason.scan or trial.strayed is not none)
       and (lead.reason.why.points >= Why.strayed.points) == (trial.verdict() == :supported)
   }
@@ -263,7 +266,7 @@ pub fn from_trial(
   why = why_for(trial.verdict()) else return []
   scan = trial.destination else return []
   item = trial.theory.item
-  reason = Reason { why, item, container: trial.theory.container, scan, theory: trial.theory }
+  reason = Reason { why, item, container: trial.theory.container, scan, theories: [trial.theory] }
   moved_with(ledger, mismatched, item, missing).map(parcel => Lead {
     parcel,
     reason: Reason { ..reason, scan: overtaking(ledger, trial, parcel) else scan },

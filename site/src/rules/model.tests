@@ -151,7 +151,12 @@ pub fn missed_at(log: [Scan], item: Item) -> Size? {
 // The theory that a lost thing went into a container, if they were at one place in time for that.
 pub fn first_theory(log: [Scan], item: Item, container: Item) -> Theory? {
   since = log[try last_sure(log, item)].time
-  until = if has_left(log, item) { log[try missed_at(log, item)].time } else { log[log.size - 1].time }
+  until = if has_left(log, item) {
+    log[try missed_at(log, item)].time
+  } else {
+    log[log.size - 1].time
+  }
+
   for scan in log.filter(it => since <= it.time <= until) {
     then = log.filter(it => it.time <= scan.time)
     here = last_seen(then, item)?.scan.place

@@ -15,12 +15,12 @@ pub data Place {
 pub fn Place.tick(self) -> Tick {
   claim result.place == @name and every lead in @leads { result.covers(lead) }
   claim every label in result.parcels { @leads.any(lead => lead.parcel.name == label) }
-  claim every theory in result.theories { @leads.any(lead => lead.reason.theory == theory) }
+  claim every theory in result.theories { @leads.any(lead => lead.reason.theories.has(theory)) }
 
   Tick {
     place: @name,
     parcels: @leads.map(lead => lead.parcel.name),
-    theories: Set.of(@leads.filter_map(lead => lead.reason.theory)).keys(),
+    theories: Set.of(@leads.flat_map(lead => lead.reason.theories)).keys(),
   }
 }
 

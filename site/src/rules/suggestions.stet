@@ -1,5 +1,7 @@
 // Shares out each high count among the candidates that it supports.
 import ./candidates { Candidate }
+import ./items { Item }
+import ./leads { Lead, Reason, Why }
 import ./rooms { Room }
 import ./scans { Scan }
 
@@ -45,4 +47,20 @@ pub fn suggestions(found: [Candidate], all: [Room]) -> List<Suggestion> {
       has_rivals: shares.any(share => share.has_rivals_for(candidate)),
     })
     .sorted_by(it => (not it.is_strong(), not it.candidate.is_supported, not it.candidate.has_left))
+}
+
+// Gives a parcel one lead at each place, with all the theories that are suggested for it there. The
+// first of those is the strongest, and gives the lead its points.
+pub fn leads_for(all: [Suggestion]) -> List<Lead> {
+  var found = Map<(Text?, Item), Lead>()
+  for suggestion in all {
+    theory = suggestion.candidate.theory
+    why: Why = if suggestion.is_strong() { :strong_suggestion } else { :weak_suggestion }
+    for parcel, scan in suggestion.candidate.destinations {
+      first = Lead { parcel, reason: Reason { why, item: theory.item, scan } }
+      found.get_or_insert((scan.place, parcel), first).reason.theories.push(theory)
+    }
+  }
+
+  found.values()
 }

@@ -8,6 +8,5 @@ pub data Tick { place: Text, parcels: List<Text>, theories: List<Theory> }
 pub Tick is Json
 
 pub fn Tick.covers(self, lead: Lead) -> Bool {
-  if lead.reason.theory is some(theory) and not @theories.has(theory) { return false }
-  @parcels.has(lead.parcel.name)
+  @parcels.has(lead.parcel.name) and lead.reason.theories.all(theory => @theories.has(theory))
 }

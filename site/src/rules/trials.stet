@@ -43,8 +43,8 @@ pub data Trial {
 pub type Verdict = supported | mixed | possible | contradicted
 
 pub table Point.bearing(self) -> Bearing {
-  :explains(_)                              => :supports
-  :fits_absence or :too_many(_, _) or :ends => :neutral
+  :explains(_)                                         => :supports
+  :fits_absence or :too_many(_, _) or :ends            => :neutral
   :clashes(_) or :crowded(_, _, _) or :not_scanned_out => :against
 }
 
@@ -58,8 +58,10 @@ table weigh(has_support: Bool, has_objection: Bool) -> Verdict {
 pub fn Trial.verdict(self) -> Verdict {
   // A theory is supported only if it explains some scan, and nothing at all speaks against it.
   spec explains = any finding in @findings { finding.point is :explains(_) }
-  spec is_opposed = @apart is not none
-    or any finding in @findings { finding.point is :clashes(_) | :crowded(_, _, _) | :not_scanned_out }
+  spec is_opposed = @apart is not none or any finding in @findings {
+    finding.point is :clashes(_) | :crowded(_, _, _) | :not_scanned_out
+  }
+
   claim (result == :supported) == (explains and not is_opposed)
   claim (result == :contradicted) == (is_opposed and not explains)
 

@@ -17,6 +17,7 @@ h2 { margin: 0; font-size: 1.1rem }
 .earlier { color: var(--assumed); font-size: 0.9rem; line-height: 1.35; overflow-wrap: anywhere }
 .place b { color: var(--foreground); font-weight: 600 }
 .place [data-why$="theory"], [data-why$="theory"] b { color: var(--theory) }
+.place [data-why$="suggestion"] { color: var(--theory); font-style: italic; overflow-wrap: anywhere }
 
 .rank {
   display: grid;

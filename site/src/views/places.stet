@@ -3,7 +3,7 @@ import icons { Icon }
 import widgets/toasts
 import ../desk
 import ../rules/items { Item }
-import ../rules/leads { Lead, Why }
+import ../rules/leads { Lead, Reason, Why }
 import ../rules/search { Place }
 import ./words
 
@@ -31,6 +31,10 @@ fn explain(lead: Lead) -> Text {
     :supported_theory => "look in {container}, on a theory that later scans support."
     :mixed_theory => "look in {container}, on a theory with mixed evidence."
     :possible_theory => "look in {container}, on a theory that nothing rules out."
+    :strong_suggestion =>
+      "look in {suggested(reason)}. That's only suggested, by a count that's too high."
+    :weak_suggestion =>
+      "look in {suggested(reason)}. That's only suggested, with rivals or mixed evidence."
     :strayed if subject == "" => "really scanned here at {when}, away from {container}."
     :strayed => "look in {reason.item.name}, really scanned here at {when}, away from {container}."
     :trail_ends if subject == "" => "last scanned here at {when}, outside any container."
@@ -46,6 +50,13 @@ fn explain(lead: Lead) -> Text {
   }
 
   if reason.scan.is_place_guessed { "{sentence} The place is a guess." } else { sentence }
+}
+
+// Names every container, however many there are.
+fn suggested(reason: Reason) -> Text {
+  names = Set.of(reason.theories.map(theory => theory.container.name)).keys()
+  if names.size == 1 { return names[0] }
+  "{names[..names.size - 1].join(", ")} or {names[names.size - 1]}"
 }
 
 // What to say of a place that has gained a parcel or a theory since it was ticked.

@@ -12,14 +12,15 @@ fn strength(tab: BrowserTab, rank: Int) -> Text {
 test "the sample's places are in the order worked out by hand" {
   tab = open_tab("/")
   expect ranking(tab) == [
-    "Derby cross-dock", "Leeds hub", "Bristol depot", "Worcester yard", "Exeter garage",
-    "Sheffield gate",
+    "Derby cross-dock", "Leeds hub", "Bristol depot", "Newcastle depot", "Worcester yard",
+    "Exeter garage", "Sheffield gate",
   ]
 
-  // Derby has 3 × 5 + 2 × 1, Leeds has 2 × 5 + 3 × 2, and Bristol has 5 × 3.
-  expect List.filled_by(6, index => strength(tab, index + 1))
-    == ["17 points", "16 points", "15 points", "5 points", "4 points", "2 points"]
-  expect tab.attribute(css(".places > li:nth-child(4) i"), "style") == "width: 29%;"
+  // Derby has 3 × 5 + 2 × 1, Leeds has 2 × 5 + 3 × 2, and Bristol has 5 × 3. Newcastle has a
+  // suggestion.
+  expect List.filled_by(7, index => strength(tab, index + 1))
+    == ["17 points", "16 points", "15 points", "9 points", "5 points", "4 points", "2 points"]
+  expect tab.attribute(css(".places > li:nth-child(5) i"), "style") == "width: 29%;"
   expect tab.texts(css(".places > li:first-child li")) == [
     "P-105, P-106 and P-107: BAG-12 last known to be in CAGE-3 here, at 09:58.",
     "P-103 and P-120: assumed to have passed through at 09:30.",
@@ -34,7 +35,7 @@ test "a supported theory goes to the top, and a contradicted one adds nothing" {
   tab.drag(row_of("P-103"), row_of("BAG-13"))
   expect ranking(tab) == before
   tab.drag(row_of("P-103"), row_of("BAG-14"))
-  expect ranking(tab) == ["Newcastle depot"] + before
+  expect ranking(tab) == ["Newcastle depot"] + before.filter(it => it != "Newcastle depot")
   expect tab.is_visible("P-103: look in BAG-14, on a theory that later scans support.")
   tab.click("Discard P-103 in BAG-14")
   expect ranking(tab) == before
