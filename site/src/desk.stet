@@ -49,7 +49,7 @@ pub live theories = @saved.value.theories.filter(theory => theory.applies_to(@re
 pub live set_aside = @saved.value.theories.filter(theory => not @theories.has(theory))
 live tried_alone = @theories.map(theory => trials.try_theory(theory, @record, @missing.size))
 
-live high_counts = rooms.high_counts(@record.scans, @mismatched)
+pub live high_counts = rooms.high_counts(@record.scans, @mismatched)
 live count_rooms = rooms.rooms(@high_counts, @tried_alone)
 pub live tried = @tried_alone.map(trial => rooms.with_crowding(trial, @count_rooms))
 

@@ -1,6 +1,6 @@
 // The page's own suggestions, from pasted scans to the list of places.
 import test_tabs { BrowserTab, css, open_tab }
-import ./helpers { open_with, row_of }
+import ./helpers { open_with, row_of, seen }
 
 with test_tabs
 
@@ -23,8 +23,44 @@ fn suggested_reasons(tab: BrowserTab) -> List<Text> {
   tab.texts(css(".places [data-why$=suggestion]"))
 }
 
+// Each card's title and start, or its rivals and theirs.
+fn cards(tab: BrowserTab) -> List<Text> {
+  tab.click(css("[role=tab]:nth-child(3)"))
+  expect tab.texts(css(".suggestion .tag"))
+    == List.filled(tab.count(css(".suggestion")), Text("Suggested"))
+  tab.texts(css(".suggestion :is(h4, header .start, .rivals p)"))
+}
+
 const strong = "That's only suggested, by a count that's too high."
 const weak = "That's only suggested, with rivals or mixed evidence."
+
+const sample_list = "Derby cross-dock 17, Leeds hub 16, Bristol depot 15, Newcastle depot 9, Worcester yard 5, Exeter garage 4, Sheffield gate 2"
+
+test "the sample has one suggestion, which can be kept, and comes back when that's discarded" {
+  tab = open_tab("/")
+  expect cards(tab) == ["P-103 in BAG-14", "from 06:12"] and list_of(tab) == sample_list
+  expect tab.texts(css(".suggestion p"))
+    == ["14:20 BAG-14 counted with 4 inside at Newcastle depot, which is 1 too many."]
+  tab.click("Keep P-103 in BAG-14")
+  expect tab.is_focused(css(".trial"))
+  expect tab.texts(css(".trial :is(h4, header time, .verdict)"))
+    == ["P-103 in BAG-14", "06:12", "Supported"]
+  expect cards(tab) == [] and list_of(tab).starts_with("Newcastle depot 20, Derby cross-dock 17")
+  tab.click("Discard P-103 in BAG-14")
+  expect cards(tab) == ["P-103 in BAG-14", "from 06:12"] and list_of(tab) == sample_list
+}
+
+test "until it's kept, a suggestion isn't in the outline, a trail or a lane, and nothing is saved" {
+  tab = open_tab("/")
+  tab.click(css(".lane button", text: "P-103"))
+  drawn = css(".nesting, .chart")
+  (before, trail) = (tab.texts(drawn), tab.texts(css(".trail")))
+  expect cards(tab).size == 2 and tab.texts(drawn) == before and tab.count(css(".supposed")) == 0
+  expect seen(tab, "P-103") == "Assumed from TRUCK-7 13:05" and not trail[0].contains("Newcastle")
+  expect tab.stored(:local, "inquiry") is none
+  tab.click("Keep P-103 in BAG-14")
+  expect tab.texts(css(".entry.supposed .label")) == ["P-103"]
+}
 
 test "a lost bag is suggested for the cage that it met, and leads to both its parcels" {
   tab = open_case(
@@ -32,6 +68,7 @@ test "a lost bag is suggested for the cage that it met, and leads to both its pa
     missing: ["P1", "P2"],
   )
   expect list_of(tab) == "York 18, Leeds 10, Hull 6"
+  expect cards(tab) == ["BAG1 in CAGE2", "from 06:20"]
   expect suggested_reasons(tab) == ["P1 and P2: look in CAGE2. {strong}"]
 }
 
@@ -40,6 +77,7 @@ const two_lost = "06:00 pack P1 BAG1 Leeds / 06:00 pack P2 BAG2 Leeds / 06:00 se
 test "two parcels are rivals for one surplus, and mixed if both are dragged there" {
   tab = open_case("{two_lost} / 10:00 count BAG3 1 York", missing: ["P1", "P2"])
   expect list_of(tab) == "Leeds 10, York 8, Hull 6"
+  expect cards(tab) == ["2 rivals for BAG3", "P1 from 06:00", "P2 from 06:00"]
   tab.type("Moment", "0")
   tab.drag(row_of("P1"), row_of("BAG3"))
   tab.drag(row_of("P2"), row_of("BAG3"))
@@ -50,6 +88,18 @@ test "two parcels are rivals for one surplus, and mixed if both are dragged ther
 test "with room for both they aren't rivals" {
   tab = open_case("{two_lost} / 10:00 count BAG3 2 York", missing: ["P1", "P2"])
   expect list_of(tab) == "York 18, Leeds 10, Hull 6"
+  expect cards(tab) == ["P1 in BAG3", "from 06:00", "P2 in BAG3", "from 06:00"]
+}
+
+test "where a bag was counted high twice, each rival says which counts are behind it" {
+  counts = "07:00 count BAG3 1 Leeds / 08:00 seen P2 Leeds / 10:00 count BAG3 1 York"
+  tab = open_case("{two_lost} / {counts}", missing: ["P1", "P2"])
+  expect cards(tab) == [
+    "2 rivals for BAG3",
+    "P1 from 06:00, counted at 07:00 and 10:00",
+    "P2 from 08:00, counted at 10:00",
+  ]
+  expect tab.texts(css(".suggestion .count time")) == ["07:00", "10:00"]
 }
 
 const two_bags =
@@ -63,24 +113,36 @@ test "a parcel counts once at a place, where the list and its copy name each sug
   expect tab.copied()?.contains("2. York\n   P1, P2: look in BAG3 or BAG4. {weak}\n") == true
 }
 
+test "keeping one rival leaves the other bag to the other parcel" {
+  tab = open_case(two_bags, missing: ["P1", "P2"])
+  rows = ["P1 from 06:00", "P2 from 06:00"]
+  expect cards(tab)
+    == ["2 rivals for BAG3", rows[0], rows[1], "2 rivals for BAG4", rows[0], rows[1]]
+  tab.click("Keep P1 in BAG3")
+  expect cards(tab) == ["P2 in BAG4", "from 06:00"] and list_of(tab) == "York 29, Leeds 10, Hull 6"
+  expect tab.texts(css("article h4")) == ["P1 in BAG3", "P2 in BAG4"]
+}
+
 test "a strong suggestion's reason names the weaker ones at its place too" {
   bags =
     "06:00 seen BAG1 York / 06:00 seen BAG2 York / 07:00 count BAG1 1 / 07:00 count BAG2 1 York"
   tab = open_case("06:00 seen P1 York / {bags} / 08:00 empty BAG1 York")
   expect list_of(tab) == "York 9"
   expect suggested_reasons(tab) == ["P1: look in BAG2 or BAG1. {strong}"]
+  expect cards(tab) == ["P1 in BAG2", "from 06:00", "P1 in BAG1", "from 06:00"]
 }
 
 const opened = "06:00 pack P1 BAG1 Leeds / 06:00 pack P2 BAG2 Leeds / 09:00 empty BAG1 Hull / 10:00 count BAG2 2 York"
 
 test "a bag that's opened without the parcel is a weak suggestion" {
   tab = open_case("{opened} / 10:05 unpack P2 BAG2 York")
-  expect list_of(tab) == "Leeds 5, York 4, Hull 3"
+  expect list_of(tab) == "Leeds 5, York 4, Hull 3" and cards(tab) == ["P1 in BAG2", "from 06:00"]
+  expect tab.is_visible("The evidence is mixed. Keep it to see what's against it.")
 }
 
 test "if the extra one came out, nothing is suggested, and a theory is mixed" {
   tab = open_case("{opened} / 10:05 unpack P7 BAG2 York")
-  expect list_of(tab) == "Leeds 5, Hull 3"
+  expect list_of(tab) == "Leeds 5, Hull 3" and cards(tab) == []
   tab.type("Moment", "0")
   tab.drag(row_of("P1"), row_of("BAG2"))
   expect tab.texts(css(".verdict")) == ["Mixed evidence"]
@@ -91,17 +153,19 @@ const met_at_derby = "06:00 pack P1 BAG1 Leeds / 06:00 pack P2 BAG1 Leeds / 09:0
 test "a parcel may have changed bags on the way, unless it had already left" {
   tab = open_case("{met_at_derby} / 09:30 count BAG1 1 Hull")
   expect list_of(tab) == "York 9, Leeds 5, Hull 3, Derby 1"
-  expect list_of(open_case("{met_at_derby} / 08:00 count BAG1 1 Hull")) == "Leeds 5, Hull 3"
+  expect cards(tab) == ["P1 in BAG2", "from 09:00"]
+  too_late = open_case("{met_at_derby} / 08:00 count BAG1 1 Hull")
+  expect list_of(too_late) == "Leeds 5, Hull 3" and cards(too_late) == []
 }
 
 test "nothing is suggested for a stray" {
   tab = open_case(
     "06:00 pack P1 BAG1 Leeds / 08:00 seen BAG1 York / 09:00 seen P1 Hull / 09:10 seen BAG2 Hull / 10:00 count BAG2 1 Derby"
   )
-  expect list_of(tab) == "Hull 12"
+  expect list_of(tab) == "Hull 12" and cards(tab) == []
 }
 
-test "a ticked place that gains a suggestion is unticked" {
+test "a ticked place that gains a suggestion is unticked, but not when that's kept or discarded" {
   log = "06:00 seen P1 York\n06:10 seen BAG1 York"
   tab = open_with(log, missing: ["P1"])
   tab.click("Searched York")
@@ -109,8 +173,11 @@ test "a ticked place that gains a suggestion is unticked" {
   tab.type("Scans", "{log}\n07:00 count BAG1 1 York")
   tab.click("Save")
   expect not tab.is_checked("Searched York") and list_of(tab) == "York 9"
-  tab.click("Searched York")
-  expect tab.is_checked("Searched York")
+  expect cards(tab) == ["P1 in BAG1", "from 06:10"]
+  for control in ["Searched York", "Keep P1 in BAG1", "Discard P1 in BAG1"] {
+    tab.click(control)
+    expect tab.is_checked("Searched York")
+  }
 }
 
 test "so is one whose suggestion gains a bag" {

@@ -49,6 +49,19 @@ pub fn suggestions(found: [Candidate], all: [Room]) -> List<Suggestion> {
     .sorted_by(it => (not it.is_strong(), not it.candidate.is_supported, not it.candidate.has_left))
 }
 
+// Puts the rivals for each container in one group, where the first of them was. Any other suggestion
+// is a group by itself.
+pub fn with_rivals_together(all: [Suggestion]) -> List<List<Suggestion>> {
+  var groups = Map<(Item, Item?), List<Suggestion>>()
+  for suggestion in all {
+    theory = suggestion.candidate.theory
+    alone: Item? = if suggestion.has_rivals { none } else { theory.item }
+    groups.get_or_insert((theory.container, alone), []).push(suggestion)
+  }
+
+  groups.values()
+}
+
 // Gives a parcel one lead at each place, with all the theories that are suggested for it there. The
 // first of those is the strongest, and gives the lead its points.
 pub fn leads_for(all: [Suggestion]) -> List<Lead> {

@@ -5,6 +5,7 @@ import ../rules/theories { Theory }
 import ../rules/trials { Bearing, Finding, Trial, Verdict }
 import ../viewing
 import ./marks { TimeLink }
+import ./suggested { Suggestions }
 import ./words
 
 table verdict_title(verdict: Verdict) -> Str {
@@ -22,7 +23,11 @@ fn restart_at(theory: Theory, from: Moment) {
 }
 
 pub view Trials() {
-  if desk.inquiry.theories.is_empty() {
+  if desk.inquiry.theories.is_empty() and not desk.suggested.is_empty() {
+    <p class="hint">
+      "To test a theory of your own, drag a parcel into another bag in the outline."
+    </p>
+  } else if desk.inquiry.theories.is_empty() {
     <div class="empty">
       <Icon name={icons.flask_conical}/>
       <p>
@@ -38,11 +43,12 @@ pub view Trials() {
     <TrialCard trial={trial}/>
   }
   for index, theory in desk.set_aside key index { <SetAside theory={theory}/> }
+  <Suggestions/>
 }
 
 view SetAside(theory: Theory) {
   <article class="set-aside">
-    <h4>{title_of(theory)}</h4>
+    <h4>{words.title(theory)}</h4>
     <p class="hint">
       "This isn't tested, since the scans no longer have both of these by {words.when(theory.from)}, or their date has changed."
     </p>
@@ -50,12 +56,10 @@ view SetAside(theory: Theory) {
   </article>
 }
 
-fn title_of(theory: Theory) -> Text { "{theory.item.name} in {theory.container.name}" }
-
 view DiscardButton(theory: Theory) {
   <button
     class="small ghost"
-    aria-label="Discard {title_of(theory)}"
+    aria-label="Discard {words.title(theory)}"
     on.click={desk.forget(copy theory)}
   >
     "Discard"
@@ -64,10 +68,15 @@ view DiscardButton(theory: Theory) {
 
 view TrialCard(trial: Trial) {
   live theory = trial.theory
-  live title = title_of(@theory)
+  live title = words.title(@theory)
   live is_shown = viewing.theory == @theory
 
-  <article class="trial" class.shown={@is_shown}>
+  <article
+    class="trial"
+    class.shown={@is_shown}
+    id={if @is_shown { "shown-theory" } else { none }}
+    tabindex="-1"
+  >
     <header>
       <h4>{@title}</h4>
       <span class="hint">"from " <TimeLink time={@theory.from}/></span>

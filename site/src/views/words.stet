@@ -4,6 +4,7 @@ import ../desk
 import ../rules/items { Item }
 import ../rules/mismatches { Mismatch }
 import ../rules/scans { Scan }
+import ../rules/theories { Theory }
 
 live spans_days =
   desk.moments.first().map(it => time.date(it)) != desk.moments.last().map(it => time.date(it))
@@ -46,6 +47,8 @@ pub fn event(scan: Scan) -> Text {
     :counted(count) => "{name} counted with {count} inside"
   }
 }
+
+pub fn title(theory: Theory) -> Text { "{theory.item.name} in {theory.container.name}" }
 
 // Gives "A", "A and B" or "A, B and C", and cuts a long list short.
 pub fn names(things: [Item]) -> Text {

@@ -1,0 +1,117 @@
+// The theories that the page has found by itself.
+import ../desk
+import ../rules/candidates { Candidate }
+import ../rules/scans { Scan }
+import ../rules/suggestions { Suggestion }
+import ../rules/theories { Theory }
+import ../viewing
+import ./marks { ItemLink, TimeLink }
+import ./words
+
+const rivals_at_first = 5
+
+live cards = suggestions.with_rivals_together(desk.suggested)
+
+fn keep(theory: Theory) {
+  desk.suppose(theory)
+  viewing.show_theory(theory)
+  Window.focus("shown-theory")
+}
+
+pub view Suggestions() {
+  if @cards.is_empty() { return }
+  <section class="suggestions" aria-label="Suggestions">
+    <h3>"Suggested by high counts"</h3>
+    <p class="hint">"These are guesses. The one too many may be somebody else's parcel."</p>
+    for card in @cards key key_of(card[0]) {
+      if card.size == 1 { <SuggestionCard suggestion={card[0]}/> } else { <RivalsCard rivals={card}/> }
+    }
+  </section>
+}
+
+fn key_of(first: Suggestion) -> Text {
+  theory = first.candidate.theory
+  if first.has_rivals { theory.container.name } else { words.title(theory) }
+}
+
+view SuggestionCard(suggestion: Suggestion) {
+  live theory = suggestion.candidate.theory
+
+  <article class="suggestion">
+    <header>
+      <h4>{words.title(@theory)}</h4>
+      <span class="hint start">"from " <TimeLink time={@theory.from}/></span>
+      <span class="tag">"Suggested"</span>
+    </header>
+    <Counts counts={suggestion.candidate.counts}/>
+    if not suggestion.candidate.is_supported {
+      <p class="hint doubt">"The evidence is mixed. Keep it to see what's against it."</p>
+    }
+    if suggestion.has_rivals {
+      <p class="hint doubt">"Other things that aren't suggested may have taken the room."</p>
+    }
+    <footer><Choices theory={@theory}/></footer>
+  </article>
+}
+
+view RivalsCard(rivals: [Suggestion]) {
+  var is_open = false
+  live container = rivals[0].candidate.theory.container.name
+  live counts = Set.of(rivals.flat_map(it => it.candidate.counts)).keys().sorted_by(it => it.time)
+  live shown = if @is_open { rivals.size } else { min(rivals.size, rivals_at_first) }
+
+  <article class="suggestion">
+    <header>
+      <h4>"{rivals.size} rivals for {@container}"</h4>
+      <span class="tag">"Suggested"</span>
+    </header>
+    <Counts counts={@counts}/>
+    <p class="hint doubt">"There isn't room for them all."</p>
+    <ul class="bare rivals">
+      for rival in rivals[..@shown] key rival.candidate.theory.item.name {
+        <RivalRow candidate={rival.candidate} names_counts={@counts.size > 1}/>
+      }
+    </ul>
+    if rivals.size > rivals_at_first {
+      label = if @is_open { "Show fewer" } else { "Show all {rivals.size}" }
+      <button
+        class="small ghost"
+        aria-label="{label} for {@container}"
+        aria-expanded={@is_open}
+        on.click={@is_open = not @is_open}
+      >
+        {label}
+      </button>
+    }
+  </article>
+}
+
+view RivalRow(candidate: Candidate, names_counts: Bool) {
+  <li>
+    <p>
+      <ItemLink item={candidate.theory.item}/>
+      <span class="hint start">
+        " from "
+        <TimeLink time={candidate.theory.from}/>
+        if names_counts { ", counted at {candidate.counts.map(it => words.when(it.time)).join(" and ")}" }
+        if not candidate.is_supported { ", with mixed evidence" }
+      </span>
+    </p>
+    <Choices theory={candidate.theory}/>
+  </li>
+}
+
+view Counts(counts: [Scan]) {
+  for count in desk.high_counts.filter(it => counts.has(it.scan)) key count.scan.line {
+    <p class="count">
+      <TimeLink time={count.scan.time}/>
+      " {words.event(count.scan)}{words.at_place(count.scan)}, which is {count.surplus} too many."
+    </p>
+  }
+}
+
+view Choices(theory: Theory) {
+  <button class="small" aria-label="Keep {words.title(theory)}" on.click={keep(copy theory)}>
+    "Keep"
+  </button>
+}
