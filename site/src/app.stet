@@ -28,6 +28,8 @@ claim never uses Storage.set except [
   desk.mark_searched,
   desk.suppose,
   desk.forget,
+  desk.dismiss,
+  desk.restore,
 ]
 
 view Page() {

@@ -13,7 +13,7 @@ import ./rules/rooms
 import ./rules/search { Place }
 import ./rules/sharing
 import ./rules/suggestions
-import ./rules/theories { Theory }
+import ./rules/theories { Dismissal, Theory }
 import ./rules/trials
 import ./sample
 
@@ -54,7 +54,8 @@ live count_rooms = rooms.rooms(@high_counts, @tried_alone)
 pub live tried = @tried_alone.map(trial => rooms.with_crowding(trial, @count_rooms))
 
 live all_candidates = candidates.candidates(@record, @mismatched, @clues, @high_counts, @missing)
-pub live suggested = suggestions.suggestions(@all_candidates, @count_rooms)
+pub live dismissed = @saved.value.dismissed
+pub live suggested = suggestions.suggestions(@all_candidates, @count_rooms, @dismissed)
 
 live clue_leads = @clues.flat_map(clue => leads.from_clue(@at_end, clue))
 
@@ -94,3 +95,7 @@ pub fn mark_searched(place: Place, is_searched: Bool) {
 pub fn suppose(theory: Theory) { @saved.change(it => it.suppose(theory)) }
 
 pub fn forget(theory: Theory) { @saved.change(it => it.forget(theory)) }
+
+pub fn dismiss(dismissal: Dismissal) { @saved.change(it => it.dismiss(dismissal)) }
+
+pub fn restore(dismissal: Dismissal) { @saved.change(it => it.restore(dismissal)) }

@@ -4,9 +4,9 @@ import ./helpers { open_with, row_of }
 
 with test_tabs
 
-const log = "08:00 seen P1 Leeds\n08:00 seen BAG2 Leeds"
+const log = "08:00 seen P1 Leeds\n08:00 seen BAG2 Leeds\n08:30 count BAG2 1 Leeds"
 
-type Work = scans | new_inquiry | missing_parcel | tick | theory
+type Work = scans | new_inquiry | missing_parcel | tick | theory | dismissal
 
 // Does the work, and returns a word that's saved for as long as the work is.
 fn Work.carry_out(self, tab: BrowserTab) -> Str {
@@ -32,6 +32,12 @@ fn Work.carry_out(self, tab: BrowserTab) -> Str {
     }
     :theory => {
       tab.drag(row_of("P1"), row_of("BAG2"))
+      `"name":"BAG2"`
+    }
+    :dismissal => {
+      tab.paste(css(".picker input"), "P1,")
+      tab.click("Theories")
+      tab.click("Dismiss P1 in BAG2")
       `"name":"BAG2"`
     }
   }

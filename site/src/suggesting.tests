@@ -1,5 +1,5 @@
 // The page's own suggestions, from pasted scans to the list of places.
-import test_tabs { BrowserTab, css, open_tab }
+import test_tabs { BrowserTab, css, open_blank_tab, open_tab }
 import ./helpers { open_with, row_of, seen }
 
 with test_tabs
@@ -48,6 +48,52 @@ test "the sample has one suggestion, which can be kept, and comes back when that
   expect cards(tab) == [] and list_of(tab).starts_with("Newcastle depot 20, Derby cross-dock 17")
   tab.click("Discard P-103 in BAG-14")
   expect cards(tab) == ["P-103 in BAG-14", "from 06:12"] and list_of(tab) == sample_list
+}
+
+test "dismissing it frees its room, across a reload, until it's restored" {
+  tab = open_tab("/")
+  expect cards(tab) == ["P-103 in BAG-14", "from 06:12"]
+  tab.click("Dismiss P-103 in BAG-14")
+  for _ in 0..2 {
+    expect cards(tab) == ["P-120 in BAG-14", "from 07:05"]
+    expect list_of(tab).contains("Newcastle depot 9,")
+    expect suggested_reasons(tab) == ["P-120: look in BAG-14. {strong}"]
+    tab.reload()
+  }
+
+  tab.click("Theories")
+  tab.click("Restore P-103 in BAG-14")
+  expect cards(tab) == ["P-103 in BAG-14", "from 06:12"] and list_of(tab) == sample_list
+  expect tab.count(css(".dismissed")) == 0
+}
+
+test "a dismissal outlasts an edit that moves the start or drops the bag, but not a new inquiry" {
+  log = "06:00 seen P1 York\n06:10 seen BAG1 York\n07:00 count BAG1 1 York"
+  tab = open_with(log, missing: ["P1"])
+  tab.click("Theories")
+  tab.click("Dismiss P1 in BAG1")
+  for edited in ["06:00 seen P1 York", log.replace("06:10", "06:20")] {
+    tab.click("Edit scans")
+    tab.type("Scans", edited)
+    tab.click("Save")
+    expect cards(tab) == [] and tab.texts(css(".dismissed p")) == ["P1 in BAG1"]
+  }
+
+  tab.click("Paste new scans")
+  tab.paste("Scans", log)
+  tab.click("Start a new inquiry")
+  tab.paste(css(".picker input"), "P1,")
+  expect cards(tab) == ["P1 in BAG1", "from 06:10"] and tab.count(css(".dismissed")) == 0
+}
+
+test "an inquiry from before dismissals still opens, with its theories and ticks" {
+  tab = open_blank_tab()
+  log = `06:00 seen P1 York\n06:00 seen P2 Hull\n06:10 seen BAG1 York\n07:00 count BAG1 2 York`
+  saved = `{"stet_version":2,"log":"LOG","missing":["P1","P2"],"theories":[{"item":{"kind":"parcel","name":"P2"},"container":{"kind":"bag","name":"BAG1"},"from":"1970-01-01T06:10:00.000Z"}],"ticks":[{"place":"Hull","parcels":["P2"],"theories":[]}]}`
+  tab.store(:local, "inquiry", saved.replace("LOG", log))
+  tab.visit("/")
+  expect cards(tab) == ["P1 in BAG1", "from 06:10"] and tab.is_checked("Searched Hull")
+  expect tab.texts(css(".trial h4")) == ["P2 in BAG1"]
 }
 
 test "until it's kept, a suggestion isn't in the outline, a trail or a lane, and nothing is saved" {
@@ -121,6 +167,17 @@ test "keeping one rival leaves the other bag to the other parcel" {
   tab.click("Keep P1 in BAG3")
   expect cards(tab) == ["P2 in BAG4", "from 06:00"] and list_of(tab) == "York 29, Leeds 10, Hull 6"
   expect tab.texts(css("article h4")) == ["P1 in BAG3", "P2 in BAG4"]
+}
+
+test "dismissing one rival leaves its other bag, and ends the rivalry" {
+  tab = open_case(two_bags, missing: ["P1", "P2"])
+  tab.click("Theories")
+  tab.click("Dismiss P1 in BAG3")
+  expect cards(tab)
+    == ["P2 in BAG3", "from 06:00", "2 rivals for BAG4", "P1 from 06:00", "P2 from 06:00"]
+  expect list_of(tab) == "York 13, Leeds 10, Hull 6"
+  expect suggested_reasons(tab)
+    == ["P2: look in BAG3 or BAG4. {strong}", "P1: look in BAG4. {weak}"]
 }
 
 test "a strong suggestion's reason names the weaker ones at its place too" {

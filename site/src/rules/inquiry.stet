@@ -1,6 +1,6 @@
 // All that a clerk has entered, which is all that the page saves.
 import json { Json }
-import ./theories { Theory }
+import ./theories { Dismissal, Theory }
 import ./ticks { Tick }
 
 pub data Inquiry {
@@ -12,6 +12,8 @@ pub data Inquiry {
   theories: List<Theory> = [],
   // The latest tick of each place that has been ticked off.
   ticks: List<Tick> = [],
+  // The newest is first.
+  dismissed: List<Dismissal> = [],
 }
 
 pub Inquiry is Json {
@@ -48,4 +50,19 @@ pub fn Inquiry.forget(edit self, theory: Theory) {
   claim @theories == (old @theories).filter(other => other != theory)
 
   @theories.retain(other => other != theory)
+}
+
+pub fn Inquiry.dismiss(edit self, dismissal: Dismissal) {
+  claim identical(self, Inquiry { ..old self, dismissed: @dismissed })
+  claim @dismissed == [dismissal] + (old @dismissed).filter(other => other != dismissal)
+
+  @restore(dismissal)
+  @dismissed.insert(0, dismissal)
+}
+
+pub fn Inquiry.restore(edit self, dismissal: Dismissal) {
+  claim identical(self, Inquiry { ..old self, dismissed: @dismissed })
+  claim @dismissed == (old @dismissed).filter(other => other != dismissal)
+
+  @dismissed.retain(other => other != dismissal)
 }

@@ -4,6 +4,7 @@ import ./items { Item }
 import ./leads { Lead, Reason, Why }
 import ./rooms { Room }
 import ./scans { Scan }
+import ./theories { Dismissal }
 
 pub data Suggestion { candidate: Candidate, has_rivals: Bool }
 
@@ -36,9 +37,11 @@ fn share_of(room: Room, open: [Candidate]) -> Share {
 }
 
 // The strongest are first.
-pub fn suggestions(found: [Candidate], all: [Room]) -> List<Suggestion> {
+pub fn suggestions(found: [Candidate], all: [Room], dismissed: [Dismissal]) -> List<Suggestion> {
   supposed = Set.of(all.flat_map(room => room.supposed))
-  open = found.filter(it => not supposed.has(it.theory.item))
+  open = found.filter(
+    it => not supposed.has(it.theory.item) and not dismissed.has(it.theory.dismissal())
+  )
   shares = all.map(room => share_of(room, open))
   open
     .filter(candidate => not shares.any(share => share.drops(candidate)))
@@ -49,8 +52,8 @@ pub fn suggestions(found: [Candidate], all: [Room]) -> List<Suggestion> {
     .sorted_by(it => (not it.is_strong(), not it.candidate.is_supported, not it.candidate.has_left))
 }
 
-// Puts the rivals for each container in one group, where the first of them was. Any other suggestion
-// is a group by itself.
+// Puts the rivals for each container in one group, where the first of them was. Any other
+// suggestion is a group by itself.
 pub fn with_rivals_together(all: [Suggestion]) -> List<List<Suggestion>> {
   var groups = Map<(Item, Item?), List<Suggestion>>()
   for suggestion in all {

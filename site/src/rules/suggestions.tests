@@ -8,12 +8,17 @@ import ./theories { Theory }
 import ./trials { Trial }
 
 // Returns the theories as they're judged in the end, and the suggestions.
-fn share_out(record: History, missing: [Item], mine: [Theory]) -> (List<Trial>, List<Suggestion>) {
+fn share_out(
+  record: History,
+  missing: [Item],
+  mine: [Theory],
+  dismissed: List<Dismissal> = [],
+) -> (List<Trial>, List<Suggestion>) {
   alone = mine.map(theory => trials.try_theory(theory, record, missing.size))
   all = rooms.rooms(rooms.high_counts(record.scans, mismatches(record.scans)), alone)
   (
     alone.map(trial => rooms.with_crowding(trial, all)),
-    suggestions(candidates_in(record, missing), all),
+    suggestions(candidates_in(record, missing), all, dismissed),
   )
 }
 
@@ -81,15 +86,18 @@ fn slow_suggestions(record: History, found: [Candidate], mine: [Trial]) -> List<
   open.filter(it => not dropped.has(it.theory)).map(it => (it.theory, rivals.has(it.theory)))
 }
 
-// Calls `check` on drawn days, on which the clerk has kept up to three of the candidates.
+// Calls `check` on drawn days, on which the clerk has kept up to three of the candidates, and may
+// have dismissed one. It gets those that aren't dismissed.
 fn for_each_day(check: fn(History, [Candidate], [Trial], [Suggestion])) {
   for seed in 0..1000 {
     (record, missing) = (counting_day(seed), crowd[..6 - seed % 5].map(name => named(name)))
     found = candidates_in(record, missing)
     if found.is_empty() { continue }
     kept = List.filled_by(seed % 4, turn => found[(seed + turn) % found.size].theory)
-    (mine, offered) = share_out(record, missing, kept)
-    check(record, found, mine, offered)
+    dismissed: List<Theory> = if seed % 3 == 0 { [found[seed / 3 % found.size].theory] } else { [] }
+    (mine, offered) =
+      share_out(record, missing, kept, dismissed: dismissed.map(it => it.dismissal()))
+    check(record, found.filter(it => not dismissed.has(it.theory)), mine, offered)
   }
 }
 

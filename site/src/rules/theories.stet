@@ -8,6 +8,12 @@ import ./scans { Scan }
 pub data Theory { item: Item, container: Item, from: Moment } where @item.fits_in(@container)
 pub Theory is Json
 
+// The clerk doesn't want this thing suggested for this container, from any moment.
+pub data Dismissal { item: Item, container: Item }
+pub Dismissal is Json
+
+pub fn Theory.dismissal(self) -> Dismissal { Dismissal { item: @item, container: @container } }
+
 // Returns a copy of the history with the theory in it, just after the scans of its moment.
 pub fn Theory.applied_to(self, record: History) -> List<Scan> {
   // The real scans are all there, unchanged and in order, and the theory adds just one stand-in.

@@ -1,4 +1,4 @@
-.suggestions { display: grid; grid-template-columns: minmax(0, 1fr); gap: 8px; margin-top: 16px }
+section { display: grid; grid-template-columns: minmax(0, 1fr); gap: 8px; margin-top: 16px }
 
 /* A dashed line means "not sure" everywhere on the page. */
 .suggestion {
@@ -15,5 +15,5 @@ h4 { font-size: 1.05rem; overflow-wrap: anywhere }
 .tag { margin-inline-start: auto; border: 1px dashed; color: var(--theory) }
 footer { display: flex; justify-content: end; gap: 4px }
 
-.rivals li { display: flex; flex-wrap: wrap; justify-content: end; align-items: center; gap: 2px 4px; padding-block: 4px; border-top: 1px solid var(--rule) }
-.rivals p { flex: 1 1 auto }
+li { display: flex; flex-wrap: wrap; justify-content: end; align-items: center; gap: 2px 4px; padding-block: 4px; border-top: 1px solid var(--rule) }
+li p { flex: 1 1 auto; overflow-wrap: anywhere }

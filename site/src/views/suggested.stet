@@ -20,7 +20,7 @@ fn keep(theory: Theory) {
 
 pub view Suggestions() {
   if @cards.is_empty() { return }
-  <section class="suggestions" aria-label="Suggestions">
+  <section class="suggestions" aria-label="Suggestions" tabindex="-1">
     <h3>"Suggested by high counts"</h3>
     <p class="hint">"These are guesses. The one too many may be somebody else's parcel."</p>
     for card in @cards key key_of(card[0]) {
@@ -111,7 +111,33 @@ view Counts(counts: [Scan]) {
 }
 
 view Choices(theory: Theory) {
+  <button
+    class="small ghost"
+    aria-label="Dismiss {words.title(theory)}"
+    on.click={desk.dismiss(theory.dismissal())}
+  >
+    "Dismiss"
+  </button>
   <button class="small" aria-label="Keep {words.title(theory)}" on.click={keep(copy theory)}>
     "Keep"
   </button>
+}
+
+// These are listed even if the scans no longer have their labels, since an edit may bring those back.
+pub view Dismissals() {
+  if desk.dismissed.is_empty() { return }
+  <section class="dismissed" aria-label="Dismissed suggestions" tabindex="-1">
+    <h3>"Dismissed suggestions"</h3>
+    <ul class="bare">
+      for index, dismissal in desk.dismissed key index {
+        title = "{dismissal.item.name} in {dismissal.container.name}"
+        <li>
+          <p>{title}</p>
+          <button class="small ghost" aria-label="Restore {title}" on.click={desk.restore(copy dismissal)}>
+            "Restore"
+          </button>
+        </li>
+      }
+    </ul>
+  </section>
 }

@@ -5,7 +5,7 @@ import ../rules/theories { Theory }
 import ../rules/trials { Bearing, Finding, Trial, Verdict }
 import ../viewing
 import ./marks { TimeLink }
-import ./suggested { Suggestions }
+import ./suggested { Dismissals, Suggestions }
 import ./words
 
 table verdict_title(verdict: Verdict) -> Str {
@@ -23,7 +23,8 @@ fn restart_at(theory: Theory, from: Moment) {
 }
 
 pub view Trials() {
-  if desk.inquiry.theories.is_empty() and not desk.suggested.is_empty() {
+  has_more_below = not desk.suggested.is_empty() or not desk.dismissed.is_empty()
+  if desk.inquiry.theories.is_empty() and has_more_below {
     <p class="hint">
       "To test a theory of your own, drag a parcel into another bag in the outline."
     </p>
@@ -44,6 +45,7 @@ pub view Trials() {
   }
   for index, theory in desk.set_aside key index { <SetAside theory={theory}/> }
   <Suggestions/>
+  <Dismissals/>
 }
 
 view SetAside(theory: Theory) {
