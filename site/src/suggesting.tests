@@ -180,6 +180,31 @@ test "dismissing one rival leaves its other bag, and ends the rivalry" {
     == ["P2: look in BAG3 or BAG4. {strong}", "P1: look in BAG4. {weak}"]
 }
 
+test "a clue's card leads to its own suggestions, if it has any" {
+  tab = open_tab("/")
+  expect tab.texts(css(".parting .lead-on")) == ["See 1 suggestion for P-103"]
+  tab.click("See 1 suggestion for P-103")
+  expect tab.texts(css(".suggestion h4")) == ["P-103 in BAG-14"]
+  expect tab.is_focused(css("h3", text: "Suggested for P-103"))
+
+  // With none left for it, the others are shown.
+  tab.click("Dismiss P-103 in BAG-14")
+  expect tab.texts(css(".suggestion h4")) == ["P-120 in BAG-14"]
+}
+
+test "there the thing is first among its rivals, and other things' cards are a click away" {
+  tab = open_case(two_bags, missing: ["P1", "P2"])
+  tab.click("Theories")
+  tab.click("Dismiss P2 in BAG3")
+  tab.click("Clues")
+  expect tab.texts(css(".lead-on")) == ["See 2 suggestions for P1", "See 1 suggestion for P2"]
+  tab.click("See 1 suggestion for P2")
+  expect tab.texts(css(".suggestion :is(h4, .label)")) == ["2 rivals for BAG4", "P2", "P1"]
+  tab.click("See all suggestions")
+  expect tab.texts(css(".suggestion :is(h4, .label)"))
+    == ["P1 in BAG3", "2 rivals for BAG4", "P1", "P2"]
+}
+
 test "a strong suggestion's reason names the weaker ones at its place too" {
   bags =
     "06:00 seen BAG1 York / 06:00 seen BAG2 York / 07:00 count BAG1 1 / 07:00 count BAG2 1 York"

@@ -22,6 +22,9 @@ pub var selected: Item? = none
 pub var panel = Panel.clues
 var chosen_theory: Theory? = none
 
+// The lost thing whose clue has led to its suggestions.
+pub var suggested_for: Item? = none
+
 pub live last_step = max(0, desk.moments.size - 1)
 
 // The position in `desk.moments` of the moment that's shown, which is the last until one is chosen.
@@ -57,7 +60,7 @@ fn opening_time() -> Moment? {
 
 pub fn start_over() {
   (@chosen_time, @is_playing) = (opening_time(), false)
-  (@selected, @panel, @chosen_theory) = (none, :clues, none)
+  (@selected, @panel, @chosen_theory, @suggested_for) = (none, :clues, none, none)
 }
 
 pub fn go_to(time: Moment) {
@@ -69,12 +72,14 @@ pub fn go_to_step(wanted: Int) { go_to(desk.moments.get(wanted) else return) }
 
 pub fn select(item: Item) { (@selected, @panel) = (item, :trail) }
 
-pub fn show_panel(chosen: Panel) { @panel = chosen }
+pub fn show_panel(chosen: Panel) { (@panel, @suggested_for) = (chosen, none) }
+
+pub fn show_suggestions(lost: Item?) { (@panel, @suggested_for) = (:theories, lost) }
 
 pub fn show_record() { @chosen_theory = none }
 
 pub fn show_theory(shown: Theory) {
-  (@chosen_theory, @selected, @panel) = (shown, shown.item, :theories)
+  (@chosen_theory, @selected, @panel, @suggested_for) = (shown, shown.item, :theories, none)
   go_to(if @now is some(time) and time > shown.from { time } else { shown.from })
 }
 

@@ -5,6 +5,7 @@ import ../rules/partings { Absence, Clue }
 import ../rules/scans { Scan, Sighting }
 import ../rules/sharing { Shared }
 import ./marks { ItemLink, KindIcon, TimeLink }
+import ./suggested { SuggestionsLink }
 import ./words
 
 pub view Clues() {
@@ -60,6 +61,7 @@ view PartingCard(clue: Clue) {
     if @item.kind != :parcel {
       <p class="hint">"Recorded inside: {words.names(clue.parcels)}"</p>
     }
+    <SuggestionsLink lost={@item}/>
   </article>
 }
 

@@ -1,6 +1,7 @@
 // The theories that the page has found by itself.
 import ../desk
 import ../rules/candidates { Candidate }
+import ../rules/items { Item }
 import ../rules/scans { Scan }
 import ../rules/suggestions { Suggestion }
 import ../rules/theories { Theory }
@@ -10,7 +11,37 @@ import ./words
 
 const rivals_at_first = 5
 
-live cards = suggestions.with_rivals_together(desk.suggested)
+live all_cards = suggestions.with_rivals_together(desk.suggested)
+live times_suggested = count_each(desk.suggested)
+live sought = if viewing.suggested_for is some(item) and @times_suggested.has(item) { item } else { none }
+
+// If one thing is sought, these are just its cards, and it's first among its rivals.
+live cards = if @sought is some(item) {
+  @all_cards
+    .filter(card => card.any(it => it.candidate.theory.item == item))
+    .map(card => card.sorted_by(it => it.candidate.theory.item != item))
+} else {
+  @all_cards
+}
+
+fn count_each(all: [Suggestion]) -> Map<Item, Int> {
+  var times = Map<Item, Int>()
+  for suggestion in all { times.get_or_insert(suggestion.candidate.theory.item, 0) += 1 }
+  times
+}
+
+fn go_to_suggestions(lost: Item?) {
+  viewing.show_suggestions(lost)
+  Window.focus("suggestions")
+}
+
+// This goes on a clue's card.
+pub view SuggestionsLink(lost: Item) {
+  times = @times_suggested.get(lost) else return
+  text = "{times.with_noun("suggestion", "suggestions")} for {lost.name}"
+
+  <p class="lead-on"><button class="link" on.click={go_to_suggestions(lost)}>"See {text}"</button></p>
+}
 
 fn keep(theory: Theory) {
   desk.suppose(theory)
@@ -21,7 +52,14 @@ fn keep(theory: Theory) {
 pub view Suggestions() {
   if @cards.is_empty() { return }
   <section class="suggestions" aria-label="Suggestions" tabindex="-1">
-    <h3>"Suggested by high counts"</h3>
+    <header>
+      <h3 id="suggestions" tabindex="-1">
+        if @sought is some(item) { "Suggested for {item.name}" } else { "Suggested by high counts" }
+      </h3>
+      if @sought is not none {
+        <button class="link" on.click={go_to_suggestions(none)}>"See all suggestions"</button>
+      }
+    </header>
     <p class="hint">"These are guesses. The one too many may be somebody else's parcel."</p>
     for card in @cards key key_of(card[0]) {
       if card.size == 1 { <SuggestionCard suggestion={card[0]}/> } else { <RivalsCard rivals={card}/> }
@@ -87,7 +125,7 @@ view RivalsCard(rivals: [Suggestion]) {
 }
 
 view RivalRow(candidate: Candidate, names_counts: Bool) {
-  <li>
+  <li class.sought={@sought == candidate.theory.item}>
     <p>
       <ItemLink item={candidate.theory.item}/>
       <span class="hint start">
