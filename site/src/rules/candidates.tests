@@ -99,6 +99,17 @@ test "nor where the parcel's leaving makes the count of the new bag's van come o
   expect found.map(it => it.destinations[it.theory.item].place else "") == ["York", "Derby"]
 }
 
+test "nor for a parcel whose being scanned away had explained a count of the new bag's cage" {
+  loading = ["P1", "P2", "P3", "BAG3"].map(label => "06:00 pack {label} CAGE1 Leeds").join("/")
+  away = "06:10 seen P2 Ripon/06:20 seen P2 Leeds/06:30 pack CAGE1 VAN1 Leeds/07:00 count BAG3 1"
+  later = "08:00 count CAGE1 2 York/09:00 seen VAN1 Hull"
+  record = History.of(scans_in("{loading}/{away}/{later}".replace("/", "\n")))
+  found = candidates_in(record, [named("P2"), named("P1")])
+
+  // With P2 in the bag, the count shows that the bag left the cage before that strayed to York.
+  expect found.map(it => it.destinations[it.theory.item].place else "") == ["Hull", "York"]
+}
+
 // Tries each lost thing in each container, on the whole history.
 fn slow_candidates(record: History, missing: [Item]) -> List<Candidate> {
   var found = List<Candidate>()

@@ -2,12 +2,14 @@
 // whole day.
 import ./history { History }
 import ./items { Item }
+import ./ledger { Ledger }
 
 // `holders` and `contents` have all that a thing was ever packed directly into, and all that ever
 // was into it. The numbers are positions in the history.
 data Entry {
   read_at: List<Size> = [],
   counted_at: List<Size> = [],
+  contents_read_at: List<Size> = [],
   holders: Set<Item> = Set(),
   contents: Set<Item> = Set(),
 }
@@ -15,14 +17,20 @@ data Entry {
 pub type Index { pub readonly record: read History, entries: Map<Item, Entry> }
 
 pub fn Index.of(record: History) -> Index {
-  var entries = Map<Item, Entry>()
+  var ledger = Ledger(), entries = Map<Item, Entry>()
   for position, scan in record.scans {
-    for item in scan.labels() { entries.get_or_insert(item, Entry {}).read_at.push(position) }
+    for item in scan.labels() {
+      entries.get_or_insert(item, Entry {}).read_at.push(position)
+      if ledger.holder(item) is some(holder) { entries[holder].contents_read_at.push(position) }
+    }
+
     if scan.action is :counted(_) { entries[scan.item].counted_at.push(position) }
     if scan.action is :packed(container) {
       entries[scan.item].holders.add(container)
       entries[container].contents.add(scan.item)
     }
+
+    ledger.add(scan)
   }
 
   Index { record, entries }
@@ -35,6 +43,11 @@ fn Index.entry(self, item: Item) -> read Entry {
 pub fn Index.read_at(self, item: Item) -> [Size] { @entry(item).read_at }
 
 pub fn Index.counted_at(self, container: Item) -> [Size] { @entry(container).counted_at }
+
+// The scans that read something while it was recorded directly inside the container.
+pub fn Index.contents_read_at(self, container: Item) -> [Size] {
+  @entry(container).contents_read_at
+}
 
 // Whether the count at this position found anything inside.
 pub fn Index.is_tally(self, position: Size) -> Bool {
@@ -53,7 +66,7 @@ pub fn Index.within(self, item: Item) -> List<Item> {
 
 // The scans that read any of these things.
 pub fn Index.reading(self, things: [Item]) -> History {
-  @record.excerpt(Set.of(things.flat_map(item => @entry(item).read_at)).keys())
+  @excerpt(things.flat_map(item => @read_at(item)))
 }
 
 // The scans that give a theory the same verdict, supporting counts and destination as the whole
@@ -65,5 +78,7 @@ pub fn Index.bearing_on(self, item: Item, container: Item? = none) -> History {
 
   // An empty scan lacks all that's inside, so only another count depends on what else was there.
   counted = things.filter(it => @counted_at(it).any(at => @is_tally(at)))
-  @reading(things + counted.flat_map(it => @entry(it).contents.keys()))
+  @excerpt(things.flat_map(it => @read_at(it)) + counted.flat_map(it => @contents_read_at(it)))
 }
+
+fn Index.excerpt(self, positions: [Size]) -> History { @record.excerpt(Set.of(positions).keys()) }

@@ -5,7 +5,7 @@ import ./partings
 import ./theories { Theory }
 import ./trials
 
-test "an excerpt leaves out other bags' parcels, unless their van is counted" {
+test "an excerpt has other things' scans only from while they were in a container that's counted" {
   loading = """
     06:00 pack P1 BAG1 Leeds
     06:00 pack P2 BAG2 Leeds
@@ -13,11 +13,12 @@ test "an excerpt leaves out other bags' parcels, unless their van is counted" {
     07:00 pack BAG1 VAN1
     07:00 pack BAG2 VAN1
     07:30 seen P3 York
+    07:40 seen BAG2 York
     """
   (last, lines): (Str, List<Int>) = each(
-    ("empty VAN1", [1, 3, 4, 5, 7]),
-    ("count VAN1 2", [1, 2, 3, 4, 5, 7]),
-    ("count BAG1 2", [1, 3, 4, 5, 6, 7]),
+    ("empty VAN1", [1, 3, 4, 5, 8]),
+    ("count VAN1 2", [1, 3, 4, 5, 7, 8]),
+    ("count BAG1 2", [1, 3, 4, 5, 6, 8]),
   )
   record = History.of(scans_in("{loading}\n08:00 {last}"))
   expect Index.of(record).bearing_on(named("P1")).scans.map(scan => scan.line) == lines

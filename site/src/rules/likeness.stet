@@ -16,6 +16,9 @@ pub data Likeness {
   checks_to_come: Int,
   // A later count of the old container is against the thing's having left it.
   is_opposed: Bool,
+  // The positions of those counts, if the old container may have carried the new one. They then
+  // bear on whether the new one strayed.
+  carrier_counts: List<Size>,
   // The thing, if its theory has to be tried by itself.
   alone: Item?,
 }
@@ -37,13 +40,17 @@ pub fn likeness(
   is_seen_inside =
     index.within(lost.item).any(it => index.read_at(it).any(at => scans[at].time > from))
 
-  // Taking the thing out changes those counts, which may show whether the new container strayed.
-  changes_carrier = counts.any(at => index.around(container).has(scans[at].item))
+  carrier_counts = counts.filter(at => index.around(container).has(scans[at].item))
+
+  // A thing that was scanned away from the carrier can explain a short count there, until it's moved.
+  may_explain = carrier_counts.first() is some(first)
+    and index.read_at(lost.item).any(at => index.contents_read_at(scans[first].item).has(at))
   Likeness {
     container,
     checks_to_come,
     is_opposed: counts.any(at => mismatched.get(at)?.is_shortage() != true),
-    alone: if is_seen_inside or changes_carrier { lost.item } else { none },
+    carrier_counts,
+    alone: if is_seen_inside or may_explain { lost.item } else { none },
   }
 }
 
