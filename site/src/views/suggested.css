@@ -11,6 +11,7 @@ section { display: grid; grid-template-columns: minmax(0, 1fr); gap: 8px; margin
 }
 
 header { display: flex; flex-wrap: wrap; align-items: baseline; gap: 2px 8px }
+h3 { scroll-margin-top: 12px }
 h4 { font-size: 1.05rem; overflow-wrap: anywhere }
 .tag { margin-inline-start: auto; border: 1px dashed; color: var(--theory) }
 footer { display: flex; justify-content: end; gap: 4px }

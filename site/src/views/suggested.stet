@@ -33,6 +33,7 @@ fn count_each(all: [Suggestion]) -> Map<Item, Int> {
 fn go_to_suggestions(lost: Item?) {
   viewing.show_suggestions(lost)
   Window.focus("suggestions")
+  Window.scroll_to("suggestions")
 }
 
 // This goes on a clue's card.
@@ -60,7 +61,7 @@ pub view Suggestions() {
         <button class="link" on.click={go_to_suggestions(none)}>"See all suggestions"</button>
       }
     </header>
-    <p class="hint">"These are guesses. The one too many may be somebody else's parcel."</p>
+    <p class="hint">"These are guesses. A surplus may be somebody else's parcel."</p>
     for card in @cards key key_of(card[0]) {
       if card.size == 1 { <SuggestionCard suggestion={card[0]}/> } else { <RivalsCard rivals={card}/> }
     }
@@ -83,10 +84,10 @@ view SuggestionCard(suggestion: Suggestion) {
     </header>
     <Counts counts={suggestion.candidate.counts}/>
     if not suggestion.candidate.is_supported {
-      <p class="hint doubt">"The evidence is mixed. Keep it to see what's against it."</p>
+      <p class="hint">"The evidence is mixed. Keep it to see what's against it."</p>
     }
     if suggestion.has_rivals {
-      <p class="hint doubt">"Other things that aren't suggested may have taken the room."</p>
+      <p class="hint">"Other things that aren't suggested may have taken the room."</p>
     }
     <footer><Choices theory={@theory}/></footer>
   </article>
@@ -104,23 +105,25 @@ view RivalsCard(rivals: [Suggestion]) {
       <span class="tag">"Suggested"</span>
     </header>
     <Counts counts={@counts}/>
-    <p class="hint doubt">"There isn't room for them all."</p>
+    <p class="hint">
+      "There isn't room for them all. "
+      if rivals.size > rivals_at_first {
+        label = if @is_open { "Show fewer" } else { "Show all {rivals.size}" }
+        <button
+          class="link"
+          aria-label="{label} for {@container}"
+          aria-expanded={@is_open}
+          on.click={@is_open = not @is_open}
+        >
+          {label}
+        </button>
+      }
+    </p>
     <ul class="bare rivals">
       for rival in rivals[..@shown] key rival.candidate.theory.item.name {
         <RivalRow candidate={rival.candidate} names_counts={@counts.size > 1}/>
       }
     </ul>
-    if rivals.size > rivals_at_first {
-      label = if @is_open { "Show fewer" } else { "Show all {rivals.size}" }
-      <button
-        class="small ghost"
-        aria-label="{label} for {@container}"
-        aria-expanded={@is_open}
-        on.click={@is_open = not @is_open}
-      >
-        {label}
-      </button>
-    }
   </article>
 }
 
