@@ -11,6 +11,8 @@ import ./views/nesting { Nesting }
 import ./views/pasting { NoScans, OvernightWarning, ScanButtons, ScanEditor }
 import ./views/places { Places }
 import ./views/scan_table { ScanTable }
+import ./views/suggested
+import ./views/supposing
 import ./views/timeline { Timeline }
 import ./views/trail { Trail }
 import ./views/trials { Trials }
@@ -18,6 +20,9 @@ import ./views/trials { Trials }
 // Only the scan editor, loading the sample and undoing those can replace the scans.
 claim never uses desk.change_log except [pasting.Editor]
 claim never uses desk.open except [pasting.Editor, pasting.load_sample]
+
+// A suggestion only becomes a theory when the clerk keeps it.
+claim never uses desk.suppose except [supposing.suppose, trials.restart_at, suggested.keep]
 
 // Nothing else is saved but by these, so a new way to test a theory can't go around them.
 claim never uses Storage.set except [

@@ -1,5 +1,6 @@
 // The things that would mislead a clerk, each proved never to happen. They're worded from the
 // clerk's side, so that a slip in meaning.stet can't hide them.
+import ./candidates { Candidate }
 import ./history { History }
 import ./items { Item }
 import ./leads { from_clue, is_stray_overtaken }
@@ -8,10 +9,13 @@ import ./meaning {
   is_in_order, is_recorded_inside, last_scan_reaches, recorded_holder, still_places,
 }
 import ./partings { Clue }
+import ./rooms { HighCount, Room, rooms, with_crowding }
 import ./scans { Scan }
 import ./search { Place, places_to_search }
-import ./theories { Theory }
+import ./suggestions { suggestions }
+import ./theories { Dismissal, Theory }
 import ./trails { trail }
+import ./trials { Trial }
 
 part proofs/harms
 
@@ -111,6 +115,41 @@ pub proof fn tick_hides_nothing_new(ticked: [Place], all: [leads.Lead], place: P
   if ticks.find_where(it => it.place == place.name) is some(index) {
     prove ticks[index] == ticked[index].tick()
     prove every lead in place.leads { ticks[index].covers(lead) }
+  }
+}
+
+// One extra parcel never sends the clerk confidently after two. `supposed` has each thing that the
+// count supports a theory about, and each strong suggestion is counted as another thing.
+pub proof fn backs_no_more_than_its_room(
+  counts: [HighCount],
+  tried: [Trial],
+  found: [Candidate],
+  dismissed: [Dismissal],
+  room: Room,
+) {
+  spec all = rooms(counts, tried)
+
+  require all.has(room) and suggestions(found, all, dismissed) returns _
+  require every trial in tried { with_crowding(trial, all) returns _ }
+
+  spec supported = tried.filter(
+    trial => trial.supporting_counts().has(room.count)
+      and with_crowding(trial, all).verdict() == :supported
+  )
+  spec strong = suggestions(found, all, dismissed)
+    .count(it => it.is_strong() and it.candidate.counts.has(room.count))
+  claim every trial in supported { room.supposed.has(trial.theory.item) }
+  claim strong + (if supported.is_empty() { 0 } else { room.supposed.size }) <= room.size
+  claim any count in counts {
+    count.scan == room.count and room.size <= max(0, count.surplus)
+  }
+
+  prove room.size >= 0
+  prove strong <= max(0, room.size - room.supposed.size)
+  if supported.first() is some(trial) {
+    prove trial.supporting_counts().has(room.count)
+    prove with_crowding(trial, all).verdict() == :supported
+    prove room.supposed.size <= room.size
   }
 }
 

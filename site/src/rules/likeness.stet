@@ -42,7 +42,8 @@ pub fn likeness(
 
   carrier_counts = counts.filter(at => index.around(container).has(scans[at].item))
 
-  // A thing that was scanned away from the carrier can explain a short count there, until it's moved.
+  // A thing that was scanned away from the carrier can explain a short count there, until it's
+  // moved.
   may_explain = carrier_counts.first() is some(first)
     and index.read_at(lost.item).any(at => index.contents_read_at(scans[first].item).has(at))
   Likeness {

@@ -3,7 +3,7 @@ import ./items { Item }
 import ./ledger { Ledger }
 import ./mismatches { Mismatch }
 import ./scans { Scan }
-import ./trials { Finding, Trial }
+import ./trials { Finding, Trial, Verdict }
 
 // `unrecorded` has each thing that was later unpacked from the container, and wasn't recorded in
 // it.
@@ -41,6 +41,15 @@ pub fn rooms(counts: [HighCount], tried: [Trial]) -> List<Room> {
 }
 
 fn room_at(count: HighCount, tried: [Trial]) -> Room {
+  claim result.count == count.scan and result.supposed.all_distinct(item => item)
+  claim every item: Item {
+    result.supposed.has(item)
+      == tried.any(trial => trial.theory.item == item and trial.supporting_counts().has(count.scan))
+  }
+
+  claim result.size
+    == max(0, count.surplus - count.unrecorded.count(item => not result.supposed.has(item)))
+
   supported = tried.filter(trial => trial.supporting_counts().has(count.scan))
   supposed = Set.of(supported.map(trial => trial.theory.item)).keys()
   unrecorded = count.unrecorded.filter(item => not supposed.has(item))
@@ -49,6 +58,13 @@ fn room_at(count: HighCount, tried: [Trial]) -> Room {
 
 // Adds an objection for each count that supports the trial, but hasn't room for all the theories.
 pub fn with_crowding(trial: Trial, all: [Room]) -> Trial {
+  spec is_crowded = any room in all {
+    trial.supporting_counts().has(room.count) and room.supposed.size > room.size
+  }
+
+  claim result.verdict() == if is_crowded { Verdict.mixed } else { trial.verdict() }
+  claim identical(result, Trial { ..trial, findings: result.findings })
+
   counts = trial.supporting_counts()
   crowded = all.filter(room => counts.has(room.count) and room.supposed.size > room.size)
   objections = crowded.map(room => Finding {

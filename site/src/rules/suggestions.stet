@@ -6,6 +6,8 @@ import ./rooms { Room }
 import ./scans { Scan }
 import ./theories { Dismissal }
 
+part proofs/suggestions
+
 pub data Suggestion { candidate: Candidate, has_rivals: Bool }
 
 pub fn Suggestion.is_strong(self) -> Bool { @candidate.is_supported and not @has_rivals }
@@ -36,20 +38,122 @@ fn share_of(room: Room, open: [Candidate]) -> Share {
   }
 }
 
+spec fn is_in_play(
+  candidate: Candidate,
+  found: [Candidate],
+  all: [Room],
+  dismissed: [Dismissal],
+) -> Bool {
+  (item, container) = (candidate.theory.item, candidate.theory.container)
+  found.has(candidate)
+    and not dismissed.has(Dismissal { item, container })
+    and every room in all { not room.supposed.has(item) }
+}
+
+// Each count that supports the candidate has room for all that it supports.
+spec fn has_room_to_spare(candidate: Candidate, found: [Candidate], all: [Room]) -> Bool {
+  every room in all {
+    if candidate.counts.has(room.count) {
+      room.supposed.size + found.count(it => it.counts.has(room.count)) <= room.size
+    }
+  }
+}
+
 // The strongest are first.
 pub fn suggestions(found: [Candidate], all: [Room], dismissed: [Dismissal]) -> List<Suggestion> {
+  // Each is a candidate that's still in play, and the strong ones fit in the room that's left.
+  claim every suggestion in result { is_in_play(suggestion.candidate, found, all, dismissed) }
+  claim every room in all {
+    result.count(it => it.is_strong() and it.candidate.counts.has(room.count))
+      <= max(0, room.size - room.supposed.size)
+  }
+
+  // A candidate that's in play is only dropped, or given rivals, where a count is short of room.
+  claim every candidate in found {
+    if is_in_play(candidate, found, all, dismissed) and has_room_to_spare(candidate, found, all) {
+      result.has(Suggestion { candidate, has_rivals: false })
+    }
+  }
+
+  claim every index in 1..result.size {
+    if result[index].is_strong() { result[index - 1].is_strong() }
+  }
+
   supposed = Set.of(all.flat_map(room => room.supposed))
   open = found.filter(
     it => not supposed.has(it.theory.item) and not dismissed.has(it.theory.dismissal())
   )
   shares = all.map(room => share_of(room, open))
-  open
-    .filter(candidate => not shares.any(share => share.drops(candidate)))
-    .map(candidate => Suggestion {
-      candidate,
-      has_rivals: shares.any(share => share.has_rivals_for(candidate)),
-    })
-    .sorted_by(it => (not it.is_strong(), not it.candidate.is_supported, not it.candidate.has_left))
+  kept = with_room(open, shares)
+  prove every room in all {
+    kept.count(it => it.is_strong() and it.candidate.counts.has(room.count))
+      <= max(0, room.size - room.supposed.size)
+  } by {
+    prove shares.has(share_of(room, open))
+  }
+
+  prove every room in all {
+    share_of(room, open).have_left + share_of(room, open).others
+      <= found.count(it => it.counts.has(room.count))
+  } by {
+    groups_are_among(open, room.count)
+    prove open.count(it => it.counts.has(room.count))
+      <= found.count(it => it.counts.has(room.count))
+  }
+
+  prove every candidate in found {
+    if is_in_play(candidate, found, all, dismissed) and has_room_to_spare(candidate, found, all) {
+      kept.has(Suggestion { candidate, has_rivals: false })
+    }
+  } by {
+    if is_in_play(candidate, found, all, dismissed) and has_room_to_spare(candidate, found, all) {
+      prove not supposed.has(candidate.theory.item)
+      prove open.has(candidate)
+      prove every room in all {
+        not share_of(room, open).drops(candidate)
+          and not share_of(room, open).has_rivals_for(candidate)
+      }
+
+      prove every share in shares {
+        not share.drops(candidate) and not share.has_rivals_for(candidate)
+      }
+    }
+  }
+
+  kept.sorted_by(
+    it => (not it.is_strong(), not it.candidate.is_supported, not it.candidate.has_left)
+  )
+}
+
+// The strong suggestions at a count all come from the groups that fit in its room.
+spec fn is_within(kept: [Suggestion], open: [Candidate], share: Share) -> Bool {
+  have_left = open.count(it => it.counts.has(share.count) and it.has_left)
+  others = open.count(it => it.counts.has(share.count) and not it.has_left)
+  kept.count(it => it.is_strong() and it.candidate.counts.has(share.count))
+    <= (if share.have_left <= share.free { have_left } else { 0 })
+      + (if share.have_left + share.others <= share.free { others } else { 0 })
+}
+
+fn with_room(open: [Candidate], shares: [Share]) -> List<Suggestion> {
+  claim every share in shares { is_within(result, open, share) }
+  claim every suggestion in result { open.has(suggestion.candidate) }
+  claim every candidate in open {
+    if every share in shares {
+      not share.drops(candidate) and not share.has_rivals_for(candidate)
+    } {
+      result.has(Suggestion { candidate, has_rivals: false })
+    }
+  }
+
+  var kept = List<Suggestion>()
+  for at, candidate in open {
+    invariant every share in shares { is_within(kept, open[..at], share) }
+
+    if shares.any(share => share.drops(candidate)) { continue }
+    kept.push(Suggestion { candidate, has_rivals: shares.any(it => it.has_rivals_for(candidate)) })
+  }
+
+  kept
 }
 
 // Puts the rivals for each container in one group, where the first of them was. Any other
@@ -68,6 +172,15 @@ pub fn with_rivals_together(all: [Suggestion]) -> List<List<Suggestion>> {
 // Gives a parcel one lead at each place, with all the theories that are suggested for it there. The
 // first of those is the strongest, and gives the lead its points.
 pub fn leads_for(all: [Suggestion]) -> List<Lead> {
+  // Each lead says that it's only a suggestion, and has 9 points only on a strong one's word.
+  claim every lead in result {
+    lead.reason.why is :strong_suggestion | :weak_suggestion and any suggestion in all {
+      lead.reason.theories.first() == suggestion.candidate.theory
+        and suggestion.candidate.destinations.get(lead.parcel) == lead.reason.scan
+        and lead.reason.why.points == if suggestion.is_strong() { 9 } else { 4 }
+    }
+  }
+
   var found = Map<(Text?, Item), Lead>()
   for suggestion in all {
     theory = suggestion.candidate.theory

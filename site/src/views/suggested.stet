@@ -13,7 +13,12 @@ const rivals_at_first = 5
 
 live all_cards = suggestions.with_rivals_together(desk.suggested)
 live times_suggested = count_each(desk.suggested)
-live sought = if viewing.suggested_for is some(item) and @times_suggested.has(item) { item } else { none }
+
+live sought = if viewing.suggested_for is some(item) and @times_suggested.has(item) {
+  item
+} else {
+  none
+}
 
 // If one thing is sought, these are just its cards, and it's first among its rivals.
 live cards = if @sought is some(item) {
@@ -26,7 +31,10 @@ live cards = if @sought is some(item) {
 
 fn count_each(all: [Suggestion]) -> Map<Item, Int> {
   var times = Map<Item, Int>()
-  for suggestion in all { times.get_or_insert(suggestion.candidate.theory.item, 0) += 1 }
+  for suggestion in all {
+    times.get_or_insert(suggestion.candidate.theory.item, 0) += 1
+  }
+
   times
 }
 
@@ -41,7 +49,9 @@ pub view SuggestionsLink(lost: Item) {
   times = @times_suggested.get(lost) else return
   text = "{times.with_noun("suggestion", "suggestions")} for {lost.name}"
 
-  <p class="lead-on"><button class="link" on.click={go_to_suggestions(lost)}>"See {text}"</button></p>
+  <p class="lead-on">
+    <button class="link" on.click={go_to_suggestions(lost)}>"See {text}"</button>
+  </p>
 }
 
 fn keep(theory: Theory) {
@@ -63,7 +73,11 @@ pub view Suggestions() {
     </header>
     <p class="hint">"These are guesses. A surplus may be somebody else's parcel."</p>
     for card in @cards key key_of(card[0]) {
-      if card.size == 1 { <SuggestionCard suggestion={card[0]}/> } else { <RivalsCard rivals={card}/> }
+      if card.size == 1 {
+        <SuggestionCard suggestion={card[0]}/>
+      } else {
+        <RivalsCard rivals={card}/>
+      }
     }
   </section>
 }
@@ -134,7 +148,9 @@ view RivalRow(candidate: Candidate, names_counts: Bool) {
       <span class="hint start">
         " from "
         <TimeLink time={candidate.theory.from}/>
-        if names_counts { ", counted at {candidate.counts.map(it => words.when(it.time)).join(" and ")}" }
+        if names_counts {
+          ", counted at {candidate.counts.map(it => words.when(it.time)).join(" and ")}"
+        }
         if not candidate.is_supported { ", with mixed evidence" }
       </span>
     </p>
@@ -164,7 +180,8 @@ view Choices(theory: Theory) {
   </button>
 }
 
-// These are listed even if the scans no longer have their labels, since an edit may bring those back.
+// These are listed even if the scans no longer have their labels, since an edit may bring those
+// back.
 pub view Dismissals() {
   if desk.dismissed.is_empty() { return }
   <section class="dismissed" aria-label="Dismissed suggestions" tabindex="-1">
@@ -174,7 +191,11 @@ pub view Dismissals() {
         title = "{dismissal.item.name} in {dismissal.container.name}"
         <li>
           <p>{title}</p>
-          <button class="small ghost" aria-label="Restore {title}" on.click={desk.restore(copy dismissal)}>
+          <button
+            class="small ghost"
+            aria-label="Restore {title}"
+            on.click={desk.restore(copy dismissal)}
+          >
             "Restore"
           </button>
         </li>

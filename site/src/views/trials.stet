@@ -24,6 +24,7 @@ fn restart_at(theory: Theory, from: Moment) {
 
 pub view Trials() {
   has_more_below = not desk.suggested.is_empty() or not desk.dismissed.is_empty()
+
   if desk.inquiry.theories.is_empty() and has_more_below {
     <p class="hint">
       "To test a theory of your own, drag a parcel into another bag in the outline."
