@@ -144,13 +144,7 @@ pub proof fn backs_no_more_than_its_room(
     count.scan == room.count and room.size <= max(0, count.surplus)
   }
 
-  prove room.size >= 0
   prove strong <= max(0, room.size - room.supposed.size)
-  if supported.first() is some(trial) {
-    prove trial.supporting_counts().has(room.count)
-    prove with_crowding(trial, all).verdict() == :supported
-    prove room.supposed.size <= room.size
-  }
 }
 
 spec fn lists(place: Place, lead: leads.Lead) -> Bool {
