@@ -92,34 +92,7 @@ pub fn suggestions(found: [Candidate], all: [Room], dismissed: [Dismissal]) -> L
     prove shares.has(share_of(room, open))
   }
 
-  prove every room in all {
-    share_of(room, open).have_left + share_of(room, open).others
-      <= found.count(it => it.counts.has(room.count))
-  } by {
-    groups_are_among(open, room.count)
-    prove open.count(it => it.counts.has(room.count))
-      <= found.count(it => it.counts.has(room.count))
-  }
-
-  prove every candidate in found {
-    if is_in_play(candidate, found, all, dismissed) and has_room_to_spare(candidate, found, all) {
-      kept.has(Suggestion { candidate, has_rivals: false })
-    }
-  } by {
-    if is_in_play(candidate, found, all, dismissed) and has_room_to_spare(candidate, found, all) {
-      prove not supposed.has(candidate.theory.item)
-      prove open.has(candidate)
-      prove every room in all {
-        not share_of(room, open).drops(candidate)
-          and not share_of(room, open).has_rivals_for(candidate)
-      }
-
-      prove every share in shares {
-        not share.drops(candidate) and not share.has_rivals_for(candidate)
-      }
-    }
-  }
-
+  proof keeps_those_with_room(found, all, open, shares, kept)
   kept.sorted_by(
     it => (not it.is_strong(), not it.candidate.is_supported, not it.candidate.has_left)
   )
