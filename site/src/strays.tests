@@ -174,3 +174,19 @@ test "a strayed cage may still be in its truck, where that was last seen" {
   expect ranking(tab) == ["Hull", "Exeter", "Leeds"]
   expect reasons(tab)[1] == "P1: CAGE1 may still be in TRUCK1, assumed here at 12:00."
 }
+
+test "a cage's later stray doesn't take over from its bag's, though that's been overtaken" {
+  log = """
+    06:00 pack P1 BAG1 Leeds
+    06:10 pack BAG1 CAGE1 Leeds
+    06:30 pack CAGE1 TRUCK1 Leeds
+    09:00 seen TRUCK1 Bristol
+    10:00 seen BAG1 Hull
+    10:30 seen TRUCK1 Derby
+    11:00 seen P1 Derby
+    12:00 seen CAGE1 York
+    13:00 seen TRUCK1 Exeter
+    """
+  tab = open_with(log, missing: ["P1"])
+  expect clue(tab)[0] == "BAG1 strayed from CAGE1" and ranking(tab) == ["Derby", "Exeter"]
+}

@@ -270,3 +270,11 @@ test "so is one whose suggestion gains a bag" {
   tab.click("Save")
   expect not tab.is_checked("Searched York")
 }
+
+test "a clue's reason with as many points is listed in place of a suggestion" {
+  start = "06:00 pack P1 BAG1 Leeds / 06:00 pack P2 BAG1 Leeds / 06:00 seen BAG2 Leeds"
+  later = "09:00 unpack P2 BAG1 Hull / 09:30 seen BAG1 York / 10:00 count BAG2 1 York"
+  tab = open_case("{start} / {later} / 11:00 empty BAG2 York")
+  expect cards(tab) == ["P1 in BAG2", "from 06:00"]
+  expect list_of(tab) == "Leeds 5, York 4, Hull 3" and suggested_reasons(tab) == []
+}
