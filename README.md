@@ -13,8 +13,9 @@ It opens on a sample day with five missing parcels.
 1. **Paste new scans,** and add the labels of the missing parcels.
 2. **Move the slider** to see what was inside what. A solid green box was really scanned, and a dashed amber one is only assumed. Click anything for its trail.
 3. **Read the clues:** where the parcels parted company, which containers they shared, and which scans don't add up.
-4. **Drag a parcel into another bag** to test that against the later scans, or pick the bag in the parcel's trail. In the sample, try P-103 in BAG-14 from 06:12.
-5. **Work down the list of places,** ticking them off, or copy it for someone else.
+4. **Keep or dismiss the suggestions,** which are on the Theories tab. The page makes them where a container was counted high, and a clue's card leads to its own. The sample has one, P-103 in BAG-14 from 06:12.
+5. **Drag a parcel into another bag** to test a theory of your own against the later scans, or pick the bag in the parcel's trail.
+6. **Work down the list of places,** ticking them off, or copy it for someone else.
 
 The inquiry is saved as you go, and is the same in every tab. The page asks before an edit or an Undo replaces later work, and before a reload drops an edit that isn't saved.
 
@@ -37,10 +38,13 @@ These are proved, for any list of scans. The proofs begin once the pasted text h
 - **It inherits a container's scans only while it's recorded as inside,** at any depth. It inherits nothing before it's packed or after it's unpacked, and its trail leaves out no scan that does reach it.
 - **An inherited sighting is always marked as assumed.** A sighting is direct only if the parcel's own label was read. That the page draws the mark is only tested.
 - **The outline has everything that's been scanned, in its container, with its latest sighting that still stands.** That's never assumed from a container that it has left. It's the last in its trail, unless a container around it has since been found empty or a theory has since moved something. The place that it's listed under is only tested.
-- **Testing a theory never alters the scan history.** A theory is tried on a copy, which has every real scan unchanged and in order, and it can't make anything look really scanned. Adding or discarding one changes nothing in the inquiry but its list of theories. The compiler checks that only the scan editor and loading the sample call the two functions that replace the scans, and app.stet lists all that may save anything. That the other five on that list leave the scans alone rests on tests.
+- **Testing a theory never alters the scan history.** A theory is tried on a copy, which has every real scan unchanged and in order, and it can't make anything look really scanned. Adding or discarding one changes nothing in the inquiry but its list of theories. The compiler checks that only the scan editor and loading the sample call the two functions that replace the scans, and app.stet lists all that may save anything. That the other seven on that list leave the scans alone rests on tests.
+- **A count with room for N things never backs more than N things with a "Supported" theory or a 9-point suggestion.** Theories that outnumber its room are all mixed, and the rest keep their verdicts. A candidate is always suggested, with no rival, if its counts have room for all that they support, unless it's dismissed or a high count supports a theory about its thing. Finding the candidates, each count's surplus and what was later unpacked unrecorded is only tested, and so is who gets room that's short.
+- **A suggestion's lead is always of a kind that says so,** and has 9 points only if the first container that it names is "Supported" alone and has no rival. That the page and the copied list word it as suggested, and name every container, is only tested.
+- **Until it's kept, a suggestion changes no scan, sighting or saved theory.** Suggestions are worked out by functions that can change nothing, and the compiler checks that only "Keep", making a theory by hand and "Test from" add a theory. Dismissing or restoring one changes nothing in the inquiry but its dismissals. That the outline, trails and lanes don't draw one is only tested.
 - **The search list is in order of points,** with searched places last. It has each lead's place once and no other, and a parcel counts once at each, by its strongest lead there. Finding the leads is only tested.
 - **A place that's shown as searched lists no parcel or theory that it didn't list when it was ticked.** That the page saves the tick, and what an old inquiry's ticks cover, are only tested.
-- **Once a lone parcel's clue says that it or its container has strayed, that place is first,** if there's no theory and nothing is ticked off. The exception is a stray that's been overtaken, as described below, which gives no lead. A stray's lead has more points than any other but a supported theory's. Finding the stray is only tested.
+- **Once a lone parcel's clue says that it or its container has strayed, that place is first,** if there's no theory and nothing is ticked off. The exception is a stray that's been overtaken, as described below, which gives no lead. A stray's lead has more points than any other but a supported theory's. Finding the stray, and that it gets no suggestion, are only tested.
 - **No clue, even a stray, sends you back to a place from before a scan that read the parcel and named another,** unless the parcel or a container around it has been scanned there since, even if that scan's place is a guess. That the later scan is listed in its stead is only tested, and so is the same for a scan of the parcel's bag when its cage is lost.
 - **Each of a clue's leads names the scan that its reason speaks of,** whether a parcel, a bag, a cage or a truck was lost. "May still be in" names the lost thing's last sighting, and "last really scanned" the parcel's own last scan. The others name one of the clue's own scans, a stop between those, or a real scan of the parcel or a container around it. That no weak lead is left out, and that the clue has the right scans, are only tested.
 - **A theory is supported only if it's found to explain a scan and nothing is found against it.** One that's judged not to fit gives no lead. Finding what's for it and against it is only tested.
@@ -50,7 +54,7 @@ These must always hold too. They're tested on drawn histories, some of which are
 - When the only missing parcel has strayed, or a container that still holds it has, and there's no theory and nothing is ticked off, the place of that real scan is first on the list. If the stray has been overtaken, the later scan's place is.
 - Pasting all the scans twice gives the same outline, clues and list as pasting them once.
 
-Also only tested are reading the text, finding partings, shared containers and scans that don't add up, saving, how desk.stet and viewing.stet join the rules together, and everything that's drawn. Drawn tests hold strays, short counts, each clue's leads, and a theory's evidence, place and parcels to a slow model. The page tests compare the sample's clues and ranking with answers worked out by hand, compare the outline at every moment with a slow model, and include a day of 4,000 scans.
+Also only tested are reading the text, finding partings, shared containers and scans that don't add up, saving, how desk.stet and viewing.stet join the rules together, and everything that's drawn. Drawn tests hold strays, short counts, each clue's leads, and a theory's evidence, place and parcels to a slow model. They do the same for candidates, by trying every pair on the whole history, and for sharing out room. The page tests compare the sample's clues and ranking with answers worked out by hand, compare the outline at every moment with a slow model, and include days of 4,000 and 18,000 scans.
 
 ## When the outline and the trail differ
 
@@ -94,7 +98,7 @@ A parcel that falls into the wrong bag makes that bag count one over. The page f
 
 **Room.** A high count has *room* for its surplus, less one for each thing that's later unpacked from that container without then being recorded in it, at any depth. Among the things that it supports, room goes first to your theories, then to candidates that are shown to have left their container, and then to other candidates.
 
-- Each thing counts once. So two theories about one parcel take the room of one, and a thing that's unpacked unrecorded doesn't take room from your own theory that it was there.
+- Each thing counts once. So two theories about one parcel take the room of one. And if a count supports your theory about a thing that's later unpacked unrecorded, that thing counts as your theory's, and isn't taken off the room as well. The scan that proves the theory right would otherwise make it mixed.
 - If your theories outnumber a count's room, each is at best "Mixed evidence", and its card says why.
 - A candidate is dropped if earlier groups leave no room at any count that supports it. If its group outnumbers the room that's left at any such count, they're *rivals*. Every count is worked out before any is dropped, so a rival can be the only one left on its card. Those that remain are *suggestions*.
 
@@ -102,7 +106,7 @@ A parcel that falls into the wrong bag makes that bag count one over. The page f
 
 **Keep and dismiss.** "Keep" makes a suggestion your theory, and shows it in the outline. Discarding that theory brings the suggestion back. "Dismiss" takes that thing and container out of the candidates, whatever the start, and frees their room until you restore them. Dismissals outlast an edit of the scans, and go with a new inquiry, as theories do.
 
-**The limit:** a count gives a number and no label. The surplus may be somebody else's parcel, or a miscount, and a suggestion with no rival only means that nothing else on your missing list fits. A thing that fell into a container that's never counted, or whose count came out right because it lost something too, gets no suggestion. Nor does one that was never placed where the container was. Only a pair's first moment is tried, so a container that's emptied after that and counted high on a later trip isn't suggested. An unrecorded unpacking takes room however much later it comes.
+**The limit:** a count gives a number and no label. The surplus may be somebody else's parcel, or a miscount, and a suggestion with no rival only means that nothing else on your missing list fits. A thing that fell into a container that's never counted, or whose count came out right because it lost something too, gets no suggestion. Nor does one that was never placed where the container was. Only a pair's first moment is tried, so a container that's emptied after that and counted high on a later trip isn't suggested. An unrecorded unpacking takes room however much later it comes. And once its container is found empty, a thing is last placed at its own last scan, as in the outline, so it can be suggested for a container there even if a count had shown that it went further.
 
 ## Ticking off places
 
@@ -150,11 +154,12 @@ The rest of a line is its place, so these are skipped with a warning, since they
 
 ## The code
 
-site/src/rules/ has no vars or views. Begin with meaning.stet, which says what scans mean, and harms.stet, which says what must never happen. model.tests has the slow model. desk.stet holds what's saved, viewing.stet what's being looked at, and views/ draws them.
+site/src/rules/ has no vars or views. Begin with meaning.stet, which says what scans mean, and harms.stet, which says what must never happen. model.tests has the slow model. Suggestions go from rooms.stet and candidates.stet to suggestions.stet. Candidates are judged by the same trial as your theories, but on just the scans that bear on them (excerpts.stet), and once for all that must fare alike (likeness.stet). So a change to what a trial looks at has to be made in those two as well, and their drawn tests should fail until it is. desk.stet holds what's saved, viewing.stet what's being looked at, and views/ draws them.
 
 The page uses Stet's look, tree_view, data_table, code_view, uploads, icons, dialog, toasts, tabs, tooltips and combobox. It leaves out these parts.
 
 - sortable, since tree_view does the dragging, and the order within a bag means nothing.
+- data_table for a card's rivals, since they're a list of one-line choices with nothing to sort by, and on a phone it would make a card of each of 160.
 - panes, since the columns have to wrap on a small screen, where panes would scroll.
 - zoomable, since the lanes have to stay in line with the slider.
 - shortcuts, since the slider and the outline already take the arrow keys.
