@@ -15,7 +15,7 @@ It opens on a sample day with five missing parcels.
 3. **Read the clues:** where the parcels parted company, which containers they shared, and which scans don't add up.
 4. **Keep or dismiss the suggestions,** which are on the Theories tab. The page makes them where a container was counted high, and a clue's card leads to its own. The sample has one, P-103 in BAG-14 from 06:12.
 5. **Drag a parcel into another bag** to test a theory of your own against the later scans, or pick the bag in the parcel's trail.
-6. **Work down the list of places,** ticking them off, or copy it for someone else.
+6. **Work down the list of places,** ticking them off, or copy it for someone else. When a customer rings, choose their parcel above the list, to see its places alone.
 
 The inquiry is saved as you go, and is the same in every tab. The page asks before an edit or an Undo replaces later work, and before a reload drops an edit that isn't saved.
 
@@ -94,7 +94,7 @@ A short count shows that a parcel has left the container, unless the count has a
 
 A parcel that falls into the wrong bag makes that bag count one over. The page finds these theories itself, and shares out each count among them.
 
-**Candidates.** The thing that each clue names as lost, unless it has strayed, is paired with each container that it fits in. Their theory starts at the first moment, from the clue's "Last together" or "Last scanned" on, at whose end both were last placed at one place, really or by assumption. If a count or an empty scan shows the thing to have left, that moment can't be later than that scan. The theory is a *candidate* if a high count supports it when it's tested alone. A thing may have several, but has none while a high count supports a theory of yours about it.
+**Candidates.** The thing that each clue names as lost, unless it has strayed, is paired with each container that it fits in. Their theory starts at the first moment, from the clue's "Last together" or "Last scanned" on, at whose end both were last placed at one place, really or by assumption. If a count or an empty scan shows the thing to have left, that moment can't be later than that scan. A moment is no start if the thing is then placed by a scan that's older than "Last together", and at another place. So a right count rules out an earlier place, though the outline falls back to it once the container is found empty. A scan with the same time isn't older, and a "Last together" with no place, not even a guess, rules out none. The theory is a *candidate* if a high count supports it when it's tested alone. A thing may have several, but has none while a high count supports a theory of yours about it.
 
 **Room.** A high count has *room* for its surplus, less one for each thing that's later unpacked from that container without then being recorded in it, at any depth. Among the things that it supports, room goes first to your theories, then to candidates that are shown to have left their container, and then to other candidates.
 
@@ -106,13 +106,21 @@ A parcel that falls into the wrong bag makes that bag count one over. The page f
 
 **Keep and dismiss.** "Keep" makes a suggestion your theory, and shows it in the outline. Discarding that theory brings the suggestion back. "Dismiss" takes that thing and container out of the candidates, whatever the start, and frees their room until you restore them. Dismissals outlast an edit of the scans, and go with a new inquiry, as theories do.
 
-**The limit:** a count gives a number and no label. The surplus may be somebody else's parcel, or a miscount, and a suggestion with no rival only means that nothing else on your missing list fits. A thing that fell into a container that's never counted, or whose count came out right because it lost something too, gets no suggestion. Nor does one that was never placed where the container was. Only a pair's first moment is tried, so a container that's emptied after that and counted high on a later trip isn't suggested. An unrecorded unpacking takes room however much later it comes. And once its container is found empty, a thing is last placed at its own last scan, as in the outline, so it can be suggested for a container there even if a count had shown that it went further.
+**The limit:** a count gives a number and no label. The surplus may be somebody else's parcel, or a miscount, and a suggestion with no rival only means that nothing else on your missing list fits. A thing that fell into a container that's never counted, or whose count came out right because it lost something too, gets no suggestion. Nor does one that was never placed where the container was. Only a pair's first moment is tried, so a container that's emptied after that and counted high on a later trip isn't suggested. An unrecorded unpacking takes room however much later it comes.
+
+## One parcel's places
+
+Above the list, choose any one missing parcel, or all of them. With one chosen, the list has just the places that list that parcel, each with that parcel's reason and that reason's points. They're in order of those points, with searched places last, and ties keep the whole list's order. "Copy the list" copies what's shown.
+
+The choice isn't saved, and each tab has its own. It goes back to all on a reload, when the tab opens another inquiry, and when the parcel is no longer missing. It has no effect on the clues, theories, suggestions, outline or lanes.
 
 ## Ticking off places
 
 A tick covers the parcels and theories that its place listed when it was ticked. While the place lists any other, it's unticked, ranked as usual with all its reasons, and says which parcels it was searched for. So does the copied list.
 
-- Ticking again covers all that the place then lists, and replaces the earlier tick.
+- With all chosen, ticking again covers all that the place then lists, and replaces its earlier ticks. Unticking clears them all.
+- With one parcel chosen, a place lists only that parcel, so **ticking or unticking it is for that parcel alone.** Nobody has been sent there for the others, and their ticks stay as they were. The whole list shows the place as searched once every parcel there is covered, and until then says which it was searched for.
+- One parcel's list shows a place as searched if a tick covers that parcel and its theories there, whichever list it was ticked in.
 - A place lists one reason for each parcel, its strongest. A theory that's weaker there isn't listed, so it doesn't untick the place.
 - A theory that's moved to another moment is another theory.
 - Each suggestion that a reason names is a theory, and the same one once it's kept.
