@@ -240,6 +240,27 @@ test "a parcel may have changed bags on the way, unless it had already left" {
   expect list_of(too_late) == "Leeds 5, Hull 3" and cards(too_late) == []
 }
 
+fn counted_right_at(place: Str) -> BrowserTab {
+  start = "06:00 pack P1 BAG1 Leeds / 06:00 pack P2 BAG1 Leeds / 06:00 seen BAG2 Leeds"
+  end = "12:00 empty BAG1 Hull / 13:00 count BAG2 1 Leeds"
+  open_case("{start} / 09:00 count BAG1 2 {place} / {end}")
+}
+
+test "nothing is suggested at a place that a right count shows the parcel to have left" {
+  tab = counted_right_at("Derby")
+  expect list_of(tab) == "Derby 5, Hull 3" and cards(tab) == []
+  stayed = counted_right_at("Leeds")
+  expect list_of(stayed) == "Leeds 9, Hull 3" and cards(stayed) == ["P1 in BAG2", "from 09:00"]
+}
+
+test "the outline still falls back to that place, and the clerk's own theory can start there" {
+  tab = counted_right_at("Derby")
+  tab.type("Moment", "2")
+  expect seen(tab, "P1") == "Leeds Scanned 06:00"
+  tab.drag(row_of("P1"), row_of("BAG2"))
+  expect tab.texts(css(".verdict")) == ["Supported"] and list_of(tab) == "Leeds 20, Derby 5, Hull 3"
+}
+
 test "nothing is suggested for a stray" {
   tab = open_case(
     "06:00 pack P1 BAG1 Leeds / 08:00 seen BAG1 York / 09:00 seen P1 Hull / 09:10 seen BAG2 Hull / 10:00 count BAG2 1 Derby"

@@ -41,7 +41,8 @@ pub fn candidates(
   var found = List<Candidate>(), tried = Map<Likeness, Trial>()
   for clue in clues.filter(it => it.parting.stray is none) {
     parcels = parcels_in(index, clue.parting.item, missing)
-    for theory in theories_for(clue.parting, meetings.stays(index, clue.parting.item), containers) {
+    stays = meetings.stays(index, clue.parting.item, last_sure: clue.parting.last_sure.scan)
+    for theory in theories_for(clue.parting, stays, containers) {
       key = likeness(index, mismatched, clue.parting, theory)
       if not tried.has(key) {
         excerpt = index.bearing_on(theory.item, container: theory.container)

@@ -53,6 +53,33 @@ test "once its bag is found empty, a parcel is last placed at its own scan, as i
     == ["P1 BAG2 09:00 supported"]
 }
 
+test "but not if a right count has since had it somewhere else" {
+  start = "06:00 pack P1 BAG1 Leeds/06:00 pack P2 BAG1 Leeds"
+  end = "12:00 empty BAG1 Hull/12:00 seen BAG2 Leeds/13:00 count BAG2 1 Leeds"
+  (lines, is_candidate) = each(
+    ("09:00 count BAG1 2 Derby", false),
+    ("08:00 seen BAG1 Derby/09:00 count BAG1 2", false),
+    ("09:00 count BAG1 2 Leeds", true),
+    ("09:00 count BAG1 2 Derby/10:00 count BAG1 2 Leeds", true),
+    ("09:00 count BAG1 3 Derby", true),
+    ("06:00 count BAG1 2 Derby", true),
+  )
+  expect found_in("{start}/{lines}/{end}").has("P1 BAG2 12:00 supported") == is_candidate
+}
+
+test "a right count with no place rules out none" {
+  start = "06:00 pack P1 BAG1/07:00 seen P1 Leeds/07:00 seen BAG2 Leeds/09:00 count BAG1 1"
+  expect found_in("{start}/12:00 empty BAG1 Hull/13:00 count BAG2 1 Leeds")
+    == ["P1 BAG2 12:00 supported"]
+}
+
+test "a right count of its cage rules out a lost bag's earlier place, but not one on the way" {
+  start = "06:00 pack P1 BAG1 Leeds/06:00 pack BAG1 CAGE1 Leeds/09:00 count CAGE1 1 Derby"
+  later = "10:00 seen CAGE1 York/12:00 empty CAGE1 Hull/13:00 count CAGE2 1 Ripon"
+  expect found_in("{start}/06:00 seen CAGE2 Leeds/{later}") == []
+  expect found_in("{start}/06:00 seen CAGE2 York/{later}") == ["BAG1 CAGE2 10:00 supported"]
+}
+
 test "a stray is no candidate" {
   start = "06:00 pack P1 BAG1 Leeds/08:00 seen BAG1 York/09:00 seen P1 Hull"
   expect found_in("{start}/09:10 seen BAG2 Hull/10:00 count BAG2 1 Derby") == []

@@ -150,17 +150,19 @@ pub fn missed_at(log: [Scan], item: Item) -> Size? {
 
 // The theory that a lost thing went into a container, if they were at one place in time for that.
 pub fn first_theory(log: [Scan], item: Item, container: Item) -> Theory? {
-  since = log[try last_sure(log, item)].time
+  together = log[try last_sure(log, item)]
   until = if has_left(log, item) {
     log[try missed_at(log, item)].time
   } else {
     log[log.size - 1].time
   }
 
-  for scan in log.filter(it => since <= it.time <= until) {
+  for scan in log.filter(it => together.time <= it.time <= until) {
     then = log.filter(it => it.time <= scan.time)
-    here = last_seen(then, item)?.scan.place
-    if here is not none and here == last_seen(then, container)?.scan.place {
+    placed = last_seen(then, item)?.scan else continue
+    here = placed.place else continue
+    if placed.time < together.time and together.place is some(there) and there != here { continue }
+    if here == last_seen(then, container)?.scan.place {
       return Theory { item, container, from: scan.time }
     }
   }
