@@ -86,10 +86,7 @@ pub fn mark_missing(label: Str, is_lost: Bool) {
 
 // The tick is for the place as the clerk saw it, whatever another tab has added meanwhile.
 pub fn mark_searched(place: Place, is_searched: Bool) {
-  @saved.change(it => {
-    it.ticks.retain(tick => tick.place != place.name)
-    if is_searched { it.ticks.push(place.tick()) }
-  })
+  @saved.change(it => it.mark_searched(place, none, is_searched))
 }
 
 pub fn suppose(theory: Theory) { @saved.change(it => it.suppose(theory)) }

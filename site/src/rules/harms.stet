@@ -103,18 +103,12 @@ pub proof fn passes_over_no_real_scan(ledger: Ledger, clue: Clue, lead: leads.Le
 }
 
 // However the leads change after a tick, a place that's shown as searched lists no parcel and no
-// theory that it didn't list when it was ticked.
+// theory that it didn't list when it was ticked. It may have been ticked for each parcel in turn.
 pub proof fn tick_hides_nothing_new(ticked: [Place], all: [leads.Lead], place: Place) {
   require every then in ticked { then.tick() returns _ }
   require places_to_search(all, ticked.map(it => it.tick())).has(place) and place.is_searched
-  claim any then in ticked {
-    then.name == place.name and every lead in place.leads { lists(then, lead) }
-  }
-
-  ticks = ticked.map(it => it.tick())
-  if ticks.find_where(it => it.place == place.name) is some(index) {
-    prove ticks[index] == ticked[index].tick()
-    prove every lead in place.leads { ticks[index].covers(lead) }
+  claim every lead in place.leads {
+    any then in ticked { then.name == place.name and lists(then, lead) }
   }
 }
 

@@ -1,7 +1,9 @@
 // All that a clerk has entered, which is all that the page saves.
 import json { Json }
+import ./items { Item }
+import ./search { Place }
 import ./theories { Dismissal, Theory }
-import ./ticks { Tick }
+import ./ticks { Tick, cleared, is_covered }
 
 pub data Inquiry {
   // The scans, exactly as they were pasted.
@@ -10,7 +12,7 @@ pub data Inquiry {
   missing: List<Text> = [],
   // The newest is first.
   theories: List<Theory> = [],
-  // The latest tick of each place that has been ticked off.
+  // The latest tick of each parcel, at each place that has been ticked off.
   ticks: List<Tick> = [],
   // The newest is first.
   dismissed: List<Dismissal> = [],
@@ -36,6 +38,16 @@ data InquiryV1 {
 }
 
 pub InquiryV1 is Json
+
+// `place` is from the list for `parcel`, or from the whole list if that's none.
+pub fn Inquiry.mark_searched(edit self, place: Place, parcel: Item?, is_searched: Bool) {
+  claim identical(self, Inquiry { ..old self, ticks: @ticks })
+  claim @ticks
+    == cleared(old @ticks, place.name, parcel) + (if is_searched { [place.tick()] } else { [] })
+
+  @ticks = cleared(@ticks, place.name, parcel)
+  if is_searched { @ticks.push(place.tick()) }
+}
 
 pub fn Inquiry.suppose(edit self, theory: Theory) {
   claim identical(self, Inquiry { ..old self, theories: @theories })

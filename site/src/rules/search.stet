@@ -1,8 +1,9 @@
 // The ordered list of places to search.
+import ./items { Item }
 import ./leads { Lead, stands_for, strongest }
-import ./ticks { Tick }
+import ./ticks { Tick, is_covered }
 
-// `searched_for` has the parcels that its tick covers, even if it has since gained others.
+// `searched_for` has the parcels that its ticks cover, even if it has since gained others.
 pub data Place {
   name: Text,
   leads: List<Lead>,
@@ -55,9 +56,7 @@ pub fn places_to_search(all: [Lead], ticks: [Tick]) -> List<Place> {
   claim every place in result {
     place.leads == strongest(all).filter(lead => lead.place() == place.name)
       and place.points == place.leads.sum(lead => lead.reason.why.points)
-      and place.is_searched
-        == (ticks.first_where(it => it.place == place.name) is some(tick)
-          and every lead in place.leads { tick.covers(lead) })
+      and place.is_searched == every lead in place.leads { is_covered(ticks, place.name, lead) }
   }
 
   claim every index in 1..result.size { belongs_before(result[index - 1], result[index]) }
@@ -70,20 +69,52 @@ pub fn places_to_search(all: [Lead], ticks: [Tick]) -> List<Place> {
     has_each_parcel_once(best, name)
   }
 
-  var places = names.map(name => place_named(name, best, ticks))
+  var places = names.map(name => place_with(name, best.filter(lead => lead.place() == name), ticks))
   places.sort_by(place => (place.is_searched, -place.points))
   places
 }
 
-fn place_named(name: Str, all: [Lead], ticks: [Tick]) -> Place {
-  here = all.filter(lead => lead.place() == name)
-  tick: read Tick? = ticks.first_where(it => it.place == name)
+// Narrows the whole list to one parcel.
+pub fn places_for(parcel: Item, whole: [Place], ticks: [Tick]) -> List<Place> {
+  // It has every place that lists the parcel, and no other.
+  claim every full in whole {
+    if full.leads.any(lead => lead.parcel == parcel) {
+      any place in result { place.name == full.name }
+    }
+  }
+
+  claim every place in result {
+    not place.leads.is_empty() and any full in whole {
+      full.name == place.name and place.leads == full.leads.filter(lead => lead.parcel == parcel)
+    }
+  }
+
+  claim if whole.all_distinct(place => place.name) { result.all_distinct(place => place.name) }
+  claim every place in result {
+    place.points == place.leads.sum(lead => lead.reason.why.points)
+      and place.is_searched == every lead in place.leads { is_covered(ticks, place.name, lead) }
+  }
+
+  claim every index in 1..result.size { belongs_before(result[index - 1], result[index]) }
+
+  var places =
+    whole.map(place => place.narrowed(parcel, ticks)).filter(place => not place.leads.is_empty())
+  places.sort_by(place => (place.is_searched, -place.points))
+  places
+}
+
+fn Place.narrowed(self, parcel: Item, ticks: [Tick]) -> Place {
+  searched_for = @searched_for.filter(label => label == parcel.name)
+  Place { ..place_with(@name, @leads.filter(lead => lead.parcel == parcel), ticks), searched_for }
+}
+
+fn place_with(name: Str, here: [Lead], ticks: [Tick]) -> Place {
   Place {
     name,
     leads: here,
     points: here.sum(lead => lead.reason.why.points),
-    is_searched: tick is some(found) and here.all(lead => found.covers(lead)),
-    searched_for: tick?.parcels else [],
+    is_searched: here.all(lead => is_covered(ticks, name, lead)),
+    searched_for: ticks.filter(tick => tick.place == name).flat_map(tick => tick.parcels),
   }
 }
 
