@@ -65,7 +65,8 @@ live theory_leads =
 // Suggestions come last, so that they lose a tie to any other reason.
 live all_leads = @clue_leads + @theory_leads + suggestions.leads_for(@suggested)
 
-pub live places = search.places_to_search(@all_leads, @saved.value.ticks)
+pub live ticks = @saved.value.ticks
+pub live places = search.places_to_search(@all_leads, @ticks)
 
 pub fn is_container(label: Str) -> Bool { @container_labels.has(label) }
 
@@ -85,8 +86,8 @@ pub fn mark_missing(label: Str, is_lost: Bool) {
 }
 
 // The tick is for the place as the clerk saw it, whatever another tab has added meanwhile.
-pub fn mark_searched(place: Place, is_searched: Bool) {
-  @saved.change(it => it.mark_searched(place, none, is_searched))
+pub fn mark_searched(place: Place, parcel: Item?, is_searched: Bool) {
+  @saved.change(it => it.mark_searched(place, parcel, is_searched))
 }
 
 pub fn suppose(theory: Theory) { @saved.change(it => it.suppose(theory)) }

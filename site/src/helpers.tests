@@ -31,3 +31,26 @@ pub fn seen(tab: BrowserTab, label: Str) -> Text {
 }
 
 pub fn time_shown(tab: BrowserTab) -> Text { tab.texts(css(".now")).join("") }
+
+// The places in order, with their points. One that's been searched shows none.
+pub fn list_of(tab: BrowserTab) -> Text {
+  var places = List<Text>()
+  for index, name in tab.texts(css(".places h4")) {
+    if tab.is_checked("Searched {name}") {
+      places.push("{name} searched")
+    } else {
+      points = tab.name_of(css(".places > li:nth-child({index + 1}) .strength"))
+      places.push("{name} {points.cut(' ').0}")
+    }
+  }
+
+  places.join(", ")
+}
+
+pub const sample_list = "Derby cross-dock 17, Leeds hub 16, Bristol depot 15, Newcastle depot 9, Worcester yard 5, Exeter garage 4, Sheffield gate 2"
+
+// Lists one parcel's places.
+pub fn choose(tab: BrowserTab, label: Str) {
+  tab.type("Places for", label)
+  tab.press("enter")
+}

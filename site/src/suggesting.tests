@@ -1,22 +1,11 @@
 // The page's own suggestions, from pasted scans to the list of places.
 import test_tabs { BrowserTab, css, open_blank_tab, open_tab }
-import ./helpers { open_with, row_of, seen }
+import ./helpers { list_of, open_with, row_of, sample_list, seen }
 
 with test_tabs
 
 fn open_case(lines: Str, missing: List<Text> = ["P1"]) -> BrowserTab {
   open_with(lines.replace(" / ", "\n"), missing: missing)
-}
-
-// The places in order, with their points.
-fn list_of(tab: BrowserTab) -> Text {
-  var places = List<Text>()
-  for index, name in tab.texts(css(".places h4")) {
-    points = tab.name_of(css(".places > li:nth-child({index + 1}) .strength"))
-    places.push("{name} {points.cut(' ').0}")
-  }
-
-  places.join(", ")
 }
 
 fn suggested_reasons(tab: BrowserTab) -> List<Text> {
@@ -33,8 +22,6 @@ fn cards(tab: BrowserTab) -> List<Text> {
 
 const strong = "That's only suggested, by a count that's too high."
 const weak = "That's only suggested, with rivals or mixed evidence."
-
-const sample_list = "Derby cross-dock 17, Leeds hub 16, Bristol depot 15, Newcastle depot 9, Worcester yard 5, Exeter garage 4, Sheffield gate 2"
 
 test "the sample has one suggestion, which can be kept, and comes back when that's discarded" {
   tab = open_tab("/")

@@ -1,9 +1,11 @@
-// What the clerk is looking at: which moment, which item and which theory. None of it is saved.
+// What the clerk is looking at: which moment, which item, which theory and whose places. None of it
+// is saved.
 import ./desk
 import ./rules/history
 import ./rules/items { Item }
 import ./rules/ledger { Ledger }
 import ./rules/outline
+import ./rules/search
 import ./rules/theories { Theory }
 import ./sample
 
@@ -24,6 +26,15 @@ var chosen_theory: Theory? = none
 
 // The lost thing whose clue has led to its suggestions.
 pub var suggested_for: Item? = none
+
+// The one parcel whose places are listed, or none for them all.
+pub var sought: Item? = none
+
+pub live places = if @sought is some(parcel) {
+  search.places_for(parcel, desk.places, desk.ticks)
+} else {
+  desk.places
+}
 
 pub live last_step = max(0, desk.moments.size - 1)
 
@@ -61,6 +72,7 @@ fn opening_time() -> Moment? {
 pub fn start_over() {
   (@chosen_time, @is_playing) = (opening_time(), false)
   (@selected, @panel, @chosen_theory, @suggested_for) = (none, :clues, none, none)
+  @sought = none
 }
 
 pub fn go_to(time: Moment) {
@@ -75,6 +87,16 @@ pub fn select(item: Item) { (@selected, @panel) = (item, :trail) }
 pub fn show_panel(chosen: Panel) { (@panel, @suggested_for) = (chosen, none) }
 
 pub fn show_suggestions(lost: Item?) { (@panel, @suggested_for) = (:theories, lost) }
+
+pub fn seek(parcel: Item?) { @sought = parcel }
+
+// A parcel can stop being missing in many ways, and in another tab. It isn't chosen if it comes
+// back.
+task drop_found_parcel {
+  run while @sought is some(parcel) and not desk.is_missing(parcel)
+
+  @sought = none
+}
 
 pub fn show_record() { @chosen_theory = none }
 

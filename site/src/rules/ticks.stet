@@ -4,8 +4,8 @@ import ./items { Item }
 import ./leads { Lead }
 import ./theories { Theory }
 
-// `parcels` has labels, as the list of missing parcels does. A place that's ticked for one parcel at
-// a time has a tick for each, so that one's theories never vouch for another.
+// `parcels` has labels, as the list of missing parcels does. A place that's ticked for one parcel
+// at a time has a tick for each, so that one's theories never vouch for another.
 pub data Tick { place: Text, parcels: List<Text>, theories: List<Theory> }
 pub Tick is Json
 

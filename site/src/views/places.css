@@ -34,3 +34,5 @@ h2 { margin: 0; font-size: 1.1rem }
 
 .searched h4 { color: var(--muted-foreground); text-decoration: line-through }
 .searched .rank { background: var(--rule); color: var(--foreground) }
+
+.nowhere { overflow-wrap: anywhere }

@@ -5,6 +5,8 @@ import ../desk
 import ../rules/items { Item }
 import ../rules/leads { Lead, Reason, Why }
 import ../rules/search { Place }
+import ../viewing
+import ./seeking { ParcelPicker }
 import ./words
 
 // The parcels that are sought at one place for the same reason.
@@ -65,8 +67,13 @@ fn earlier_search(place: Place) -> Text? {
   "Already searched for {place.searched_for.join(", ")}. There's more to look for now."
 }
 
-fn as_text(all: [Place]) -> Text {
-  var text = "Places to search\n"
+fn as_text(all: [Place], sought: Item?) -> Text {
+  var text = if sought is some(parcel) {
+    "Places to search for {parcel.name}\n"
+  } else {
+    "Places to search\n"
+  }
+
   for index, place in all {
     text.add("\n{index + 1}. {place.name}{if place.is_searched { " (searched)" } else { "" }}\n")
     if earlier_search(place) is some(note) { text.add("   {note}\n") }
@@ -81,7 +88,7 @@ fn as_text(all: [Place]) -> Text {
 action copy_list() {
   skip if running
 
-  if await Clipboard.write(as_text(desk.places)) {
+  if await Clipboard.write(as_text(viewing.places, viewing.sought)) {
     toasts.show("Copied the list.", kind: :success)
   } else {
     toasts.show("This browser wouldn't copy it.", kind: :error)
@@ -89,22 +96,25 @@ action copy_list() {
 }
 
 pub view Places() {
-  live most_points = desk.places.map(place => place.points).max() else 1
+  live most_points = viewing.places.map(place => place.points).max() else 1
 
   <header>
     <h2>"Where to search"</h2>
-    <button class="small ghost" disabled={desk.places.is_empty()} on.click={copy_list()}>
+    <button class="small ghost" disabled={viewing.places.is_empty()} on.click={copy_list()}>
       <Icon name={icons.clipboard_list}/>
       "Copy the list"
     </button>
   </header>
-  if desk.places.is_empty() {
+  <ParcelPicker/>
+  if viewing.sought is some(parcel) and desk.never_scanned.has(parcel) {
+    <p class="hint nowhere">"No scan mentions {parcel.name}, so there's no place to list."</p>
+  } else if viewing.places.is_empty() {
     <p class="hint">
       "Add a missing parcel that appears in the scans, and the places to look for it are listed here."
     </p>
   }
   <ol class="bare places">
-    for index, place in desk.places key place.name {
+    for index, place in viewing.places key place.name {
       <PlaceRow place={place} rank={index + 1} percent={place.points * 100 / @most_points}/>
     }
   </ol>
@@ -119,18 +129,13 @@ view PlaceRow(place: Place, rank: Int, percent: Int) {
         type="checkbox"
         aria-label="Searched {place.name}"
         checked={place.is_searched}
-        on.change={desk.mark_searched(place, checked)}
+        on.change={desk.mark_searched(place, viewing.sought, checked)}
       />
       "Searched"
     </label>
     if not place.is_searched {
-      <span
-        class="strength"
-        role="img"
-        tabindex="0"
-        aria-label="{place.points} points"
-        data-tip="{place.points} points"
-      >
+      points = place.points.with_noun("point", "points")
+      <span class="strength" role="img" tabindex="0" aria-label={points} data-tip={points}>
         <i style.width="{percent}%"></i>
       </span>
       if earlier_search(place) is some(note) { <p class="earlier">{note}</p> }
