@@ -1,6 +1,6 @@
 // A real day has hundreds of bags, and thousands of theories that could be suggested.
-import test_tabs { css }
-import ./helpers { open_with }
+import test_tabs { css, role }
+import ./helpers { choose, list_of, open_with }
 
 with test_tabs
 
@@ -61,4 +61,22 @@ test "a day of 18,000 scans has 40 cards of 160 rivals, which fit a phone, and l
   tab.click("Keep {lost_parcels()[159]} in BAG4")
   expect tab.texts(css(".suggestion h4"))
     == bags.filter(is_over)[1..].map(bag => "159 rivals for BAG{bag}")
+}
+
+test "any one of that day's 160 parcels can be chosen on a phone, by scrolling or by typing" {
+  set_time_limit(240s)
+  tab = open_with(big_day(), missing: lost_parcels())
+  tab.resize(390, 800)
+  tab.click("Places for")
+  expect tab.texts(role(:option)) == ["All missing parcels"] + lost_parcels()
+  tab.click(role(:option, "P8640"))
+
+  // Its bag was counted short at Depot 19, where a suggestion has more points than that.
+  places = list_of(tab).split_text(", ").list().map(it => Text(it))
+  expect places[0] == "Leeds 5"
+    and places[1..].sorted() == List.filled_by(20, depot => "Depot {depot} 4").sorted()
+  expect tab.texts(css(".places b")) == List.filled(21, Text("P8640:"))
+  choose(tab, "p20")
+  expect tab.texts(css(".places b")) == List.filled(21, Text("P20:"))
+  expect not tab.overflows_horizontally(css("html"))
 }
