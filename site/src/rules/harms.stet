@@ -2,6 +2,7 @@
 // clerk's side, so that a slip in meaning.stet can't hide them.
 import ./candidates { Candidate }
 import ./history { History }
+import ./inquiry { Inquiry }
 import ./items { Item }
 import ./leads { from_clue, is_stray_overtaken }
 import ./ledger { Ledger }
@@ -11,9 +12,10 @@ import ./meaning {
 import ./partings { Clue }
 import ./rooms { HighCount, Room, rooms, with_crowding }
 import ./scans { Scan }
-import ./search { Place, places_to_search }
+import ./search { Place, places_for, places_to_search }
 import ./suggestions { suggestions }
 import ./theories { Dismissal, Theory }
+import ./ticks { Tick, is_covered }
 import ./trails { trail }
 import ./trials { Trial }
 
@@ -110,6 +112,85 @@ pub proof fn tick_hides_nothing_new(ticked: [Place], all: [leads.Lead], place: P
   claim every lead in place.leads {
     any then in ticked { then.name == place.name and lists(then, lead) }
   }
+
+  proof covers_only_what_was_listed(ticked, place)
+}
+
+// The same goes for a place in one parcel's list.
+pub proof fn tick_hides_nothing_new_for(
+  parcel: Item,
+  ticked: [Place],
+  whole: [Place],
+  place: Place,
+) {
+  require every then in ticked { then.tick() returns _ }
+  require places_for(parcel, whole, ticked.map(it => it.tick())).has(place) and place.is_searched
+  claim every lead in place.leads {
+    any then in ticked { then.name == place.name and lists(then, lead) }
+  }
+
+  proof covers_only_what_was_listed(ticked, place)
+}
+
+// Ticking or unticking a place in one parcel's list does just that for the parcel, and never calls
+// off the search for another, or loses another's tick.
+pub proof fn tick_is_for_one_parcel(
+  saved: Inquiry,
+  whole: [Place],
+  parcel: Item,
+  place: Place,
+  is_searched: Bool,
+) {
+  require places_for(parcel, whole, saved.ticks).has(place)
+  require ticks_after(saved, place, parcel, is_searched) returns _
+
+  spec after = ticks_after(saved, place, parcel, is_searched)
+  claim every lead in place.leads { is_covered(after, place.name, lead) == is_searched }
+  claim every name: Text, lead: leads.Lead {
+    if name != place.name or lead.parcel.name != parcel.name {
+      is_covered(after, name, lead) == is_covered(saved.ticks, name, lead)
+    }
+  }
+}
+
+// A customer is told of each place that the whole list has for their parcel, with the reason and
+// points that it has there, and of nobody else's. A place that's searched for all is for them too.
+pub proof fn tells_a_customer_what_the_whole_list_does(
+  all: [leads.Lead],
+  ticks: [Tick],
+  parcel: Item,
+) {
+  spec whole = places_to_search(all, ticks)
+
+  require places_to_search(all, ticks) returns _ and places_for(parcel, whole, ticks) returns _
+
+  spec own = places_for(parcel, whole, ticks)
+  claim every full in whole {
+    every lead in full.leads {
+      if lead.parcel == parcel {
+        any place in own {
+          place.name == full.name
+            and place.leads == [lead]
+            and place.points == lead.reason.why.points
+            and (place.is_searched or not full.is_searched)
+        }
+      }
+    }
+  }
+
+  claim every place in own {
+    every lead in place.leads {
+      lead.parcel == parcel and all.has(lead) and lead.place() == place.name
+    }
+  }
+
+  prove every full in whole {
+    every lead in full.leads {
+      if lead.parcel == parcel { full.leads.filter(it => it.parcel == parcel) == [lead] }
+    }
+  } by {
+    has_one_lead_for(full.leads, parcel)
+  }
 }
 
 // One extra parcel never sends the clerk confidently after two. `supposed` has each thing that the
@@ -139,6 +220,12 @@ pub proof fn backs_no_more_than_its_room(
   }
 
   prove strong <= max(0, room.size - room.supposed.size)
+}
+
+fn ticks_after(saved: Inquiry, place: Place, parcel: Item, is_searched: Bool) -> List<Tick> {
+  var after = saved
+  after.mark_searched(place, parcel, is_searched)
+  after.ticks
 }
 
 spec fn lists(place: Place, lead: leads.Lead) -> Bool {

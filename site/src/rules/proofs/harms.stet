@@ -70,3 +70,31 @@ proof fn best_lead_is_first(all: [leads.Lead], parcel: Item) {
   prove every index in 0..places.size { places[0].points >= places[index].points }
   prove all.has(places[0].leads[0])
 }
+
+// A lead that's covered was listed at one of the times that its place was ticked.
+proof fn covers_only_what_was_listed(ticked: [Place], place: Place) {
+  require every then in ticked { then.tick() returns _ }
+  require every lead in place.leads { is_covered(ticked.map(it => it.tick()), place.name, lead) }
+  claim every lead in place.leads {
+    any then in ticked { then.name == place.name and lists(then, lead) }
+  }
+
+  ticks = ticked.map(it => it.tick())
+  prove every lead in place.leads {
+    any then in ticked { then.name == place.name and lists(then, lead) }
+  } by {
+    if ticks.find_where(it => it.place == place.name and it.covers(lead)) is some(index) {
+      prove ticks[index] == ticked[index].tick()
+      prove lists(ticked[index], lead)
+    }
+  }
+}
+
+proof fn has_one_lead_for(all: [leads.Lead], parcel: Item) {
+  require all.all_distinct(lead => lead.parcel)
+  claim every lead in all {
+    if lead.parcel == parcel { all.filter(it => it.parcel == parcel) == [lead] }
+  }
+
+  if all.size > 0 { has_one_lead_for(all[..all.size - 1], parcel) }
+}
