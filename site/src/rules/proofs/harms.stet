@@ -85,7 +85,6 @@ proof fn covers_only_what_was_listed(ticked: [Place], place: Place) {
   } by {
     if ticks.find_where(it => it.place == place.name and it.covers(lead)) is some(index) {
       prove ticks[index] == ticked[index].tick()
-      prove lists(ticked[index], lead)
     }
   }
 }
