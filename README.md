@@ -43,7 +43,9 @@ These are proved, for any list of scans. The proofs begin once the pasted text h
 - **A suggestion's lead is always of a kind that says so,** and has 9 points only if the first container that it names is "Supported" alone and has no rival. That the page and the copied list word it as suggested, and name every container, is only tested.
 - **Until it's kept, a suggestion changes no scan, sighting or saved theory.** Suggestions are worked out by functions that can change nothing, and the compiler checks that only "Keep", making a theory by hand and "Test from" add a theory. Dismissing or restoring one changes nothing in the inquiry but its dismissals. That the outline, trails and lanes don't draw one is only tested.
 - **The search list is in order of points,** with searched places last. It has each lead's place once and no other, and a parcel counts once at each, by its strongest lead there. Finding the leads is only tested.
-- **A place that's shown as searched lists no parcel or theory that it didn't list when it was ticked.** That the page saves the tick, and what an old inquiry's ticks cover, are only tested.
+- **One parcel's list has every place that the whole list has for it, once, and no other, with the same reason and points.** It has no other parcel's reason, and it's in order of those points, with searched places last. The order of ties, and that the page and the copied list show the chosen parcel's list, are only tested.
+- **Choosing a parcel changes nothing that's saved.** The compiler checks that the function that the picker calls never touches storage. When the choice goes back to all, and that it changes nothing else on the page, are only tested.
+- **A place that's shown as searched lists no parcel or theory that it didn't list when it was ticked,** in the whole list or one parcel's, though it may have been ticked for each parcel in turn. Ticking or unticking in one parcel's list changes nothing for any other parcel or place, and a place that's searched in the whole list is searched in each of its parcels' lists. That the page saves the tick for the list that's shown, and what an old inquiry's ticks cover, are only tested.
 - **Once a lone parcel's clue says that it or its container has strayed, that place is first,** if there's no theory and nothing is ticked off. The exception is a stray that's been overtaken, as described below, which gives no lead. A stray's lead has more points than any other but a supported theory's. Finding the stray, and that it gets no suggestion, are only tested.
 - **No clue, even a stray, sends you back to a place from before a scan that read the parcel and named another,** unless the parcel or a container around it has been scanned there since, even if that scan's place is a guess. That the later scan is listed in its stead is only tested, and so is the same for a scan of the parcel's bag when its cage is lost.
 - **Each of a clue's leads names the scan that its reason speaks of,** whether a parcel, a bag, a cage or a truck was lost. "May still be in" names the lost thing's last sighting, and "last really scanned" the parcel's own last scan. The others name one of the clue's own scans, a stop between those, or a real scan of the parcel or a container around it. That no weak lead is left out, and that the clue has the right scans, are only tested.
@@ -54,7 +56,7 @@ These must always hold too. They're tested on drawn histories, some of which are
 - When the only missing parcel has strayed, or a container that still holds it has, and there's no theory and nothing is ticked off, the place of that real scan is first on the list. If the stray has been overtaken, the later scan's place is.
 - Pasting all the scans twice gives the same outline, clues and list as pasting them once.
 
-Also only tested are reading the text, finding partings, shared containers and scans that don't add up, saving, how desk.stet and viewing.stet join the rules together, and everything that's drawn. Drawn tests hold strays, short counts, each clue's leads, and a theory's evidence, place and parcels to a slow model. They do the same for candidates, by trying every pair on the whole history, and for sharing out room. The page tests compare the sample's clues and ranking with answers worked out by hand, compare the outline at every moment with a slow model, and include days of 4,000 and 18,000 scans.
+Also only tested are reading the text, finding partings, shared containers and scans that don't add up, saving, how desk.stet and viewing.stet join the rules together, and everything that's drawn. Drawn tests hold strays, short counts, each clue's leads, and a theory's evidence, place and parcels to a slow model. They do the same for candidates, by trying every pair on the whole history, for sharing out room, and for one parcel's list after any run of ticks. The page tests compare the sample's clues and ranking with answers worked out by hand, compare the outline at every moment with a slow model, and include days of 4,000 and 18,000 scans.
 
 ## When the outline and the trail differ
 
@@ -110,9 +112,11 @@ A parcel that falls into the wrong bag makes that bag count one over. The page f
 
 ## One parcel's places
 
-Above the list, choose any one missing parcel, or all of them. With one chosen, the list has just the places that list that parcel, each with that parcel's reason and that reason's points. They're in order of those points, with searched places last, and ties keep the whole list's order. "Copy the list" copies what's shown.
+Above the list, choose any one missing parcel, or all of them. Typing any part of a label narrows the choices. With one chosen, the list has just the places that list that parcel, each with that parcel's reason and that reason's points. They're in order of those points, with searched places last, and ties keep the whole list's order. "Copy the list" copies what's shown.
 
 The choice isn't saved, and each tab has its own. It goes back to all on a reload, when the tab opens another inquiry, and when the parcel is no longer missing. It has no effect on the clues, theories, suggestions, outline or lanes.
+
+**The limit:** a tab can't tell another tab's loading the sample, or its Undo, from an edit. So it keeps its choice if that parcel is missing there too.
 
 ## Ticking off places
 
@@ -168,6 +172,7 @@ The page uses Stet's look, tree_view, data_table, code_view, uploads, icons, dia
 
 - sortable, since tree_view does the dragging, and the order within a bag means nothing.
 - data_table for a card's rivals, since they're a list of one-line choices with nothing to sort by, and on a phone it would make a card of each of 160.
+- combobox's SearchableSelect for choosing a parcel, since it's for a form's field. The plain Combobox is used.
 - panes, since the columns have to wrap on a small screen, where panes would scroll.
 - zoomable, since the lanes have to stay in line with the slider.
 - shortcuts, since the slider and the outline already take the arrow keys.
