@@ -3,7 +3,7 @@ import json { Json }
 import ./items { Item }
 import ./search { Place }
 import ./theories { Dismissal, Theory }
-import ./ticks { Tick, cleared, is_covered }
+import ./ticks { Tick, cleared }
 
 pub data Inquiry {
   // The scans, exactly as they were pasted.
