@@ -31,32 +31,58 @@ Scans go one to a line, in any order, with spaces, commas or tabs between the wo
 
 ## Its rules
 
-These are proved, for any list of scans. The proofs begin once the pasted text has been read as scans, and end before anything is drawn.
+A *clue* says where a missing parcel, or a container that it was in, was lost. A *lead* is one reason to look for one parcel at one place, and has points. *Straying* and a count's *room* have their own sections below.
 
-- **The history has the pasted scans and no others, in order of time.** None is there more often than it was pasted, or is changed except by a guess at a missing place, which is marked as one. A scan is only left out if another that says the same is kept. Which repeats count, the order of ties and which place is guessed are only tested.
+### Proved
+
+These hold for any list of scans. The proofs begin once the pasted text has been read as scans, and end before anything is drawn. They don't show that the page finds the right clues, suggestions or evidence, which is [only tested](#only-tested).
+
+Scans and sightings:
+
+- **The history has your scans and no others, in order of time.** None is there more often than it was pasted, and one is only left out if another that says the same is kept. The only change to a scan is a guess at a missing place, which is marked as one.
 - **A parcel is in at most one container at a time,** which is the one that its scans last put it in.
-- **It inherits a container's scans only while it's recorded as inside,** at any depth. It inherits nothing before it's packed or after it's unpacked, and its trail leaves out no scan that does reach it.
-- **An inherited sighting is always marked as assumed.** A sighting is direct only if the parcel's own label was read. That the page draws the mark is only tested.
-- **The outline has everything that's been scanned, in its container, with its latest sighting that still stands.** That's never assumed from a container that it has left. It's the last in its trail, unless a container around it has since been found empty or a theory has since moved something. The place that it's listed under is only tested.
-- **Testing a theory never alters the scan history.** A theory is tried on a copy, which has every real scan unchanged and in order, and it can't make anything look really scanned. Adding or discarding one changes nothing in the inquiry but its list of theories. The compiler checks that only the scan editor and loading the sample call the two functions that replace the scans, and app.stet lists all that may save anything. That the other seven on that list leave the scans alone rests on tests.
-- **A count with room for N things never backs more than N things with a "Supported" theory or a 9-point suggestion.** Theories that outnumber its room are all mixed, and the rest keep their verdicts. A candidate is always suggested, with no rival, if its counts have room for all that they support, unless it's dismissed or a high count supports a theory about its thing. Finding the candidates, each count's surplus and what was later unpacked unrecorded is only tested, and so is who gets room that's short.
-- **A suggestion's lead is always of a kind that says so,** and has 9 points only if the first container that it names is "Supported" alone and has no rival. That the page and the copied list word it as suggested, and name every container, is only tested.
-- **Until it's kept, a suggestion changes no scan, sighting or saved theory.** Suggestions are worked out by functions that can change nothing, and the compiler checks that only "Keep", making a theory by hand and "Test from" add a theory. Dismissing or restoring one changes nothing in the inquiry but its dismissals. That the outline, trails and lanes don't draw one is only tested.
-- **The search list is in order of points,** with searched places last. It has each lead's place once and no other, and a parcel counts once at each, by its strongest lead there. Finding the leads is only tested.
-- **One parcel's list has every place that the whole list has for it, once, and no other, with the same reason and points.** It has no other parcel's reason, and it's in order of those points, with searched places last. The order of ties, and that the page and the copied list show the chosen parcel's list, are only tested.
-- **Choosing a parcel changes nothing that's saved.** The compiler checks that the function that the picker calls never touches storage. When the choice goes back to all, and that it changes nothing else on the page, are only tested.
-- **A place that's shown as searched lists no parcel or theory that it didn't list when it was ticked,** in the whole list or one parcel's, though it may have been ticked for each parcel in turn. Ticking or unticking in one parcel's list changes nothing for any other parcel or place, and a place that's searched in the whole list is searched in each of its parcels' lists. That the page saves the tick for the list that's shown, and what an old inquiry's ticks cover, are only tested.
-- **Once a lone parcel's clue says that it or its container has strayed, that place is first,** if there's no theory and nothing is ticked off. The exception is a stray that's been overtaken, as described below, which gives no lead. A stray's lead has more points than any other but a supported theory's. Finding the stray, and that it gets no suggestion, are only tested.
-- **No clue, even a stray, sends you back to a place from before a scan that read the parcel and named another,** unless the parcel or a container around it has been scanned there since, even if that scan's place is a guess. That the later scan is listed in its stead is only tested, and so is the same for a scan of the parcel's bag when its cage is lost.
-- **Each of a clue's leads names the scan that its reason speaks of,** whether a parcel, a bag, a cage or a truck was lost. "May still be in" names the lost thing's last sighting, and "last really scanned" the parcel's own last scan. The others name one of the clue's own scans, a stop between those, or a real scan of the parcel or a container around it. That no weak lead is left out, and that the clue has the right scans, are only tested.
-- **A theory is supported only if it's found to explain a scan and nothing is found against it.** One that's judged not to fit gives no lead. Finding what's for it and against it is only tested.
+- **It inherits a container's scans only while it's recorded as inside,** at any depth. Its trail has every scan that reaches it.
+- **An inherited sighting is always marked as assumed.** A sighting is real only if the parcel's own label was read.
+- **The outline has everything that's been scanned, in its container, with its latest sighting that still stands.** That's never assumed from a container that it has left. It's the last in its trail, unless a container around it has since been found empty, or a theory has since moved something.
 
-These must always hold too. They're tested on drawn histories, some of which are pasted into the page itself.
+Theories and suggestions:
 
-- When the only missing parcel has strayed, or a container that still holds it has, and there's no theory and nothing is ticked off, the place of that real scan is first on the list. If the stray has been overtaken, the later scan's place is.
+- **Testing a theory never alters the scan history.** A theory is tried on a copy, and can't make anything look really scanned. Adding or discarding one changes only your list of theories.
+- **A theory is "Supported" only if it's found to explain a scan, and nothing is found against it.** One that "Doesn't fit" gives no lead.
+- **A count with room for N things never backs more than N with a "Supported" theory or a 9-point suggestion.** If your theories outnumber its room, they're all "Mixed evidence". Otherwise their verdicts stand.
+- **Where there's room for all, each theory that the page finds is suggested, with no rival.** The exceptions are one that you've dismissed, and one about a thing for which a high count already supports a theory of yours.
+- **A suggestion's lead is always marked as suggested.** It has 9 points only if the first container that it names has no rival, and is "Supported" when it's tested alone.
+- **Until you keep it, a suggestion changes no scan, sighting or saved theory.** Dismissing or restoring one changes only your list of dismissals.
+
+The list of places:
+
+- **The list is in order of points, with searched places last.** It has each lead's place once, and no other. A parcel counts once at a place, by its strongest lead there.
+- **One parcel's list has every place that the whole list has for it, once, and no other, with the same reason and points.** It has no other parcel's reason, and it's ordered in the same way.
+- **Choosing a parcel changes nothing that's saved.**
+- **A place that's shown as searched lists no parcel or theory that it wasn't ticked for,** in the whole list or one parcel's. It does stay ticked when a new scan gives the same parcel a better reason there.
+- **Ticking or unticking in one parcel's list changes nothing for any other parcel or place.** A place that's searched in the whole list is searched for each of its parcels.
+- **If just one parcel is missing, and its clue says that it or its container strayed, that place is first.** That's with no theory, suggestion or tick, and unless a later scan has overtaken the stray. Only a supported theory's lead has more points than a stray's. But points add up, so with several missing, another place can come first.
+- **Once a parcel's own label is scanned at a named place, no clue sends you back to an earlier one,** unless the parcel or a container around it has been scanned there since. That later scan counts even if its place is a guess. A theory can still send you back.
+- **A clue's reason gives the place and time of the scan that it speaks of.** "May still be in" gives the lost thing's last sighting, and "last really scanned" the parcel's own last scan. Any other gives one of the clue's own scans, a stop between those, or a real scan of the parcel or a container around it.
+
+### Only tested
+
+Two more rules must always hold. They're tested on random histories, some of which are pasted into the page itself.
+
+- When the only missing parcel has strayed, or a container that still holds it has, and there's no theory and nothing is ticked off, the place of that real scan is first on the list. If the stray has been overtaken, the later scan's place is. Unlike the proof above, this includes finding the stray, and that it gets no suggestion.
 - Pasting all the scans twice gives the same outline, clues and list as pasting them once.
 
-Also only tested are reading the text, finding partings, shared containers and scans that don't add up, saving, how desk.stet and viewing.stet join the rules together, and everything that's drawn. Drawn tests hold strays, short counts, each clue's leads, and a theory's evidence, place and parcels to a slow model. They do the same for candidates, by trying every pair on the whole history, for sharing out room, and for one parcel's list after any run of ticks. The page tests compare the sample's clues and ranking with answers worked out by hand, compare the outline at every moment with a slow model, and include days of 4,000 and 18,000 scans.
+The proved rules depend on these jobs, and none of them is proved.
+
+- **Reading the text,** which includes each scan's day and place, and whether a label is a parcel's. So too which repeats count, which place is guessed, and the order of scans with the same time.
+- **Finding the clues:** partings, strays, shared containers and scans that don't add up.
+- **Finding every lead,** so a place that's worth searching could be left off. That includes listing a parcel's later scan in place of an earlier one, and not going back past a later scan of its bag when its cage is lost.
+- **Weighing a theory:** what's for it and against it, and where it leads.
+- **Finding suggestions:** which theories to try, how much room a count has, and who gets room that's short.
+- **Saving.** The compiler checks which steps may save, that only the scan editor, loading the sample and their Undo call for the scans to be replaced, and that only "Keep", "Test from" and making a theory by hand add one. That each step saves the right thing and leaves the rest alone is tested, and so is what an old inquiry's ticks cover.
+- **All that's drawn or copied.** That includes the words "assumed" and "suggested", the place that the outline lists a thing under, the order of places with equal points, showing the chosen parcel's list and going back to all, and keeping a suggestion out of the outline, trails and lanes.
+
+Random tests compare strays, short counts, leads, theories, suggestions, ticks and the outline with slow, plain models. The page tests compare the sample's clues and list with answers worked out by hand, and include days of 4,000 and 18,000 scans. REVIEWS.md has the bugs that a review found.
 
 ## When the outline and the trail differ
 
