@@ -27,6 +27,7 @@ A slash separates lines, and P1 alone is missing unless a case says otherwise.
 - Right: each takes a second or two, as the first does.
 - Seen, in one run: the 1st took 2 s, the 10th 15 s, the 20th 23 s and the 27th 36 s. Those 27 took over 8 minutes in all, and I stopped there.
 - Taking one found parcel off the missing list, with no theories, froze the page for 18 s. Opening took 19 to 23 s, against 2 s with one parcel missing.
+- On one core, or in a busy gate, opening takes over the 30 s that a test's browser waits for a load, and that failed both tests in hundreds.tests. They now paste the missing parcels after the page has loaded, so no test opens that day with them saved. Whoever fixes this should put that back.
 
 **4. A tick is lost when an edit spells its place in another case.**
 

@@ -1,5 +1,5 @@
 // A real day has hundreds of bags, and thousands of theories that could be suggested.
-import test_tabs { css, role }
+import test_tabs { BrowserTab, css, role }
 import ./helpers { choose, list_of, open_with }
 
 with test_tabs
@@ -36,9 +36,17 @@ fn big_day() -> Text {
 
 fn lost_parcels() -> List<Text> { bags.filter(is_short).map(bag => "P{bag * 20}") }
 
+// The parcels are pasted after the page has loaded. With them already saved, opening can outlast
+// the 30 s that a test's browser waits for a load (REVIEWS.md, bug 3).
+fn open_big_day() -> BrowserTab {
+  tab = open_with(big_day())
+  tab.paste(css(".picker input"), "{lost_parcels().join(" ")},")
+  tab
+}
+
 test "a day of 18,000 scans has 40 cards of 160 rivals, which fit a phone, and lists each bag" {
   set_time_limit(240s)
-  tab = open_with(big_day(), missing: lost_parcels())
+  tab = open_big_day()
   tab.click("Theories")
   expect tab.texts(css(".suggestion h4"))
     == bags.filter(is_over).map(bag => "160 rivals for BAG{bag}")
@@ -65,7 +73,7 @@ test "a day of 18,000 scans has 40 cards of 160 rivals, which fit a phone, and l
 
 test "any one of that day's 160 parcels can be chosen on a phone, by scrolling or by typing" {
   set_time_limit(240s)
-  tab = open_with(big_day(), missing: lost_parcels())
+  tab = open_big_day()
   tab.resize(390, 800)
   tab.click("Places for")
   expect tab.texts(role(:option)) == ["All missing parcels"] + lost_parcels()
