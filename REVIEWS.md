@@ -53,3 +53,39 @@ Each follows a rule or a limit in README.md, and each could hurt a clerk.
 6. **Should the place where a bag was counted high be listed once the bag moves on?** `06:00 pack P1 BAG1 Leeds / 06:00 pack P2 BAG2 Leeds / 09:00 empty BAG1 Hull / 10:00 count BAG2 2 York / 10:05 unpack P2 BAG2 York / 18:00 seen BAG2 Derby` lists Leeds, Derby and Hull. York, where the extra parcel was counted and the bag opened, isn't listed.
 
 I also tried three limits that the owner has already accepted, and they're as README.md says: a repasted pack, a bag that's scanned where its van isn't, and an outer stray behind an overtaken one.
+
+## 2027-01-09, a second review, at 77e9d0a
+
+I drove the built page in Chromium, where the first review hadn't: adding missing parcels by keyboard, where a theory leads, "Test from", long labels, several days, zones and far dates, and added files. The numbers go on from that review's, and its bugs are still open. A slash separates lines, and P1 alone is missing unless a case says otherwise.
+
+I found nothing wrong with a double click, two new inquiries and then Undo, a saved inquiry that's cut short, ticks in two tabs by turns, a file that isn't UTF-8, 5,000 places, or the editor and slider on the day of 18,000 scans. On 60 drawn days, 1,500 random clicks and drags caused no panic and changed no scan, and each list was the same after a reload.
+
+### Bugs, worst first
+
+**6. A suggestion or theory follows the van after a count shows that its bag has left the van.**
+
+- Input: `06:00 pack P1 BAG1 Leeds / 06:00 seen BAG2 Leeds / 08:00 empty BAG1 Derby / 09:00 count BAG2 1 York / 09:30 load BAG2 VAN1 York / 09:30 load BAG3 VAN1 York / 11:00 count VAN1 1 Ripon / 11:05 unload BAG3 VAN1 Ripon / 15:00 seen VAN1 Hull`.
+- Right: P1 in BAG2 leads to York, where BAG2 was last known to be, as it does with `empty VAN1` in place of that count. README.md says that a short count shows a bag to have left, and the van's one bag was BAG3.
+- Seen: Hull 9, Leeds 5, Derby 3, with "look in BAG2" at Hull. Neither York nor Ripon is listed. Once it's kept, it's "Supported", Hull has 20, and its card doesn't mention the van's count.
+- The page can contradict itself. Change the second line to `06:00 pack P2 BAG2 Leeds` and BAG2's count to 2, with P2 missing too. A clue then says "BAG2 parted from VAN1" by Ripon, while the first place is Hull, to "look in BAG2".
+
+**7. Typing a missing parcel's whole label and pressing Enter can add another parcel.**
+
+- Input: `06:00 pack P12 BAG1 Leeds / 06:05 pack P1 BAG2 Leeds / 09:00 seen BAG1 York / 09:00 seen BAG2 Hull`, with none missing. Type or paste `P1` in "Missing parcels", and press Enter.
+- Right: P1 is missing, and the list is Hull 8, Leeds 2, as it is after a comma or Tab.
+- Seen: P12 is saved as missing and P1 isn't. The list is York 8, Leeds 2. Entering a label that's already missing can add a longer one too.
+- Enter after a pasted list adds a parcel that nobody named. With the sample's scans and none missing, paste `P-103, P-105, P-106, P-107, P-120` and press Enter. P-101, which arrived, is now missing too, and Bristol depot is first with 23, in place of Derby cross-dock.
+
+**8. With more than one day, "All scans" cuts off the minutes.**
+
+- Input: in the sample, change the date to `2027-01-28`, and add `2027-01-29 / 09:00 seen TRUCK-7 at Plymouth`. Open "All scans", in a window 1,440 pixels wide.
+- Right: each scan's time can be read.
+- Seen: 06:05 and 06:08 both show as "28 Jan 06:0", with half of that last digit gone.
+
+### For the owner to decide
+
+7. **Should a parcel that's scanned just after its bag was counted short be taken as back in the bag?** `06:00 pack P1 BAG1 Leeds / 06:00 pack P2 BAG1 Leeds / 09:00 count BAG1 1 York / 09:05 seen P1 York / 12:00 seen BAG1 Hull` lists Hull 8, to "look in BAG1", and York 2. Nothing packed P1 again, and it may be lying loose at York. Without the scan of P1, it "parted from BAG1", and Hull isn't listed. This one matters most.
+8. **Should the last place where a parcel's bag was really scanned be listed?** `06:00 pack P1 BAG1 Leeds / 07:00 pack BAG1 TRUCK1 Leeds / 09:00 unpack BAG1 TRUCK1 York / 09:30 pack BAG1 TRUCK2 York / 12:00 seen TRUCK2 Hull` lists Hull 8 and Leeds 2. Only the truck was scanned at Hull, as in SPEC.md's opening, and York, where the bag changed trucks, isn't listed.
+9. **Should "Test from" offer a moment that the scans rule out?** In `06:00 pack P1 BAG1 Leeds / 06:00 pack P2 BAG1 Leeds / 06:00 seen BAG2 Leeds / 09:00 count BAG1 2 Derby / 10:00 seen BAG2 Derby / 12:00 count BAG1 1 Hull / 13:00 count BAG2 1 York`, keep the suggestion, which is "Supported" from 10:00. Its card offers "Test from 06:00", before P1 was counted at Derby. That replaces the theory, with no Undo, and York drops from 20 to 8.
+10. **Should a mix of times with and without a zone get a warning?** In `2027-01-08T06:00:00-05:00 pack P1 BAG1 Leeds / 09:00 seen BAG1 York`, the first becomes 11:00 and the second stays, so their order is swapped and Leeds is the only place. That's what a clerk gets by typing a local time under an export.
+11. **Should a long label keep its end?** On a phone, RR123456703GB and RR123456705GB are both "RR1234567…" in the outline when they're missing, and "RR12345…" in the lanes. Tracking numbers of 22 digits look alike in a window 1,440 pixels wide too.
