@@ -11,6 +11,11 @@ pub fn open_with(log: Str, missing: List<Text> = []) -> BrowserTab {
   tab
 }
 
+pub fn saved_missing(tab: BrowserTab) -> List<Text> {
+  json.try_decode<Inquiry>(tab.stored(:local, "inquiry") else "")?.missing
+    else panic("no inquiry is saved")
+}
+
 pub fn row_of(label: Str) -> Text { css(".nesting [data-label='{label}']") }
 
 // The outline's rows on one line, with a dot before each for every level that it's inside.
