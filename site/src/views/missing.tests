@@ -1,5 +1,6 @@
 // A parcel is only missing if the clerk has named it or picked it.
-import test_tabs
+import random
+import test_tabs { BrowserTab, css }
 import ../helpers { list_of, open_with, sample_list, saved_missing }
 import ../sample
 
@@ -47,4 +48,66 @@ test "a label that the arrow keys reached before a paste isn't taken after it" {
   tab.paste(box, "P7, P8")
   tab.press("enter")
   expect saved_missing(tab) == ["P7", "P8"]
+}
+
+// Most of these begin another, and P9 is never scanned.
+const labels: List<Text> = ["P123", "P12", "P1", "P21", "P2", "P9"]
+
+type Step = enter | type_label | paste_list | arrow_to | arrow_past | click_offer | remove_chip
+
+// Takes the step, and changes `named` to what the clerk has then asked for.
+fn Step.take_in(self, tab: BrowserTab, label: Str, edit named: Set<Text>) {
+  offer = css("[role=option]", text: label)
+  match self {
+    :enter => {
+      tab.click(box)
+      tab.press("enter")
+    }
+    :type_label => {
+      tab.type(box, label.lower_ascii())
+      tab.press("enter")
+      named.add(label)
+    }
+    :paste_list => {
+      tab.paste(box, "P8, {label}")
+      tab.press("enter")
+      named.add("P8")
+      named.add(label)
+    }
+    :arrow_to => {
+      tab.click(box)
+      tab.press("down")
+      active = tab.texts(css("[role=option][aria-selected=true]"))
+      tab.press("enter")
+      for picked in active.filter(it => labels.has(it)) { named.add(picked) }
+    }
+    :arrow_past => {
+      tab.click(box)
+      tab.press("down")
+      next: Step = if named.size % 2 == 0 { :type_label } else { :paste_list }
+      next.take_in(tab, label, edit named)
+    }
+    :click_offer => {
+      tab.click(box)
+      if tab.count(offer) == 0 { return }
+      tab.click(offer)
+      named.add(label)
+    }
+    :remove_chip => {
+      if tab.count(css(".chip")) == 0 { return }
+      _ = named.swap_remove(tab.texts(css(".chip"))[0].words().list()[0])
+      tab.click(css(".chip:first-child .chip-remove"))
+    }
+  }
+}
+
+test "whatever the clerk does, the saved missing parcels are those that were named or picked" {
+  set_time_limit(120s)
+  tab = open_with(labels[..5].map(label => "06:00 seen {label} Leeds").join("\n"))
+  var rng = random.new(1), named = Set<Text>()
+  for _ in 0..150 {
+    step = if named.size > 3 { Step.remove_chip } else { Step.all[rng.below(Step.all.size)] }
+    step.take_in(tab, labels[rng.below(labels.size)], edit named)
+    expect saved_missing(tab).sorted() == named.keys().sorted()
+  }
 }
