@@ -10,7 +10,7 @@ Tracking says that a parcel reached the depot, but only its truck was scanned. T
 
 It opens on a sample day with five missing parcels.
 
-1. **Paste new scans,** and add the labels of the missing parcels.
+1. **Paste new scans,** and add the labels of the missing parcels. Enter adds just what you typed, and takes an offered label only once you've moved to it with the arrow keys.
 2. **Move the slider** to see what was inside what. A solid green box was really scanned, and a dashed amber one is only assumed. Click anything for its trail.
 3. **Read the clues:** where the parcels parted company, which containers they shared, and which scans don't add up.
 4. **Keep or dismiss the suggestions,** which are on the Theories tab. The page makes them where a container was counted high, and a clue's card leads to its own. The sample has one, P-103 in BAG-14 from 06:12.

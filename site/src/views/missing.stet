@@ -9,6 +9,21 @@ const most_suggestions = 30
 
 fn option(label: Str) -> Option { Option { value: label, label } }
 
+// Enter takes the list's first row until an arrow key is pressed, so that row adds just what was
+// typed. Its value ends in a space, or the list would leave it out once that parcel is missing.
+fn typed_row(typed: Str) -> Option {
+  label = if typed.is_empty() { "Type a label, or pick one" } else { "Add “{typed}”" }
+  Option { value: "{typed} ", label }
+}
+
+fn rows_for(typed: Str) -> List<Option> {
+  matches = desk.known_items.filter(
+    item => item.kind == :parcel and item.name.contains(typed) and not desk.is_missing(item)
+  )
+  if matches.is_empty() { return [] }
+  [typed_row(typed)] + matches[..min(most_suggestions, matches.size)].map(it => option(it.name))
+}
+
 // A pasted list may have spaces between its labels.
 fn choose(options: [Option]) {
   labels = options.flat_map(it => unicode.words(it.value).map(word => reading.tidy_label(word)))
@@ -21,9 +36,10 @@ fn choose(options: [Option]) {
 
 pub view MissingPicker() {
   var typed = ""
-  live matches = desk.known_items.filter(
-    item => item.kind == :parcel and item.name.contains(reading.tidy_label(@typed))
-  )
+
+  // A paste would leave the arrow keys' row active for Enter to take, so it puts the list away.
+  var is_offering = true
+  live rows = if @is_offering { rows_for(reading.tidy_label(@typed)) } else { [] }
 
   <div class="picker">
     <h3>"Missing parcels"</h3>
@@ -32,8 +48,12 @@ pub view MissingPicker() {
       placeholder="Add labels"
       allows_custom
       chosen={desk.missing.map(parcel => option(parcel.name))}
-      options={@matches[..min(most_suggestions, @matches.size)].map(item => option(item.name))}
-      on.search={@typed = value}
+      options={@rows}
+      on.search={(@typed, @is_offering) = (value, true)}
+      on.paste={@is_offering = false}
+      on.blur={@is_offering = true}
+      on.keydown.down={@is_offering = true}
+      on.keydown.up={@is_offering = true}
       on.change={choose(value)}
     />
   </div>

@@ -47,7 +47,18 @@ test "a label that the arrow keys reached before a paste isn't taken after it" {
   tab.press("down")
   tab.paste(box, "P7, P8")
   tab.press("enter")
+  tab.click(box)
+  tab.press("enter")
   expect saved_missing(tab) == ["P7", "P8"]
+}
+
+test "a chip can be corrected in its place, to a label that begins another" {
+  tab = open_with(look_alikes, missing: ["P7777777", "P8"])
+  tab.click(css(".chip:first-child"))
+  expect tab.value(box) == "P7777777"
+  tab.type(box, "P1")
+  tab.press("enter")
+  expect saved_missing(tab) == ["P1", "P8"]
 }
 
 // Most of these begin another, and P9 is never scanned.
