@@ -1,5 +1,5 @@
 import test_tabs { css, open_tab, role }
-import ../helpers { open_with, outline_of, row_of, time_shown }
+import ../helpers { list_of, open_with, outline_of, row_of, time_shown }
 
 with test_tabs
 
@@ -152,4 +152,26 @@ test "undated scans that seem to run past midnight get a warning, until they hav
   expect tab.count(css(".editor .overnight")) == 0
   tab.click("Save")
   expect tab.count(css(".overnight")) == 0 and tab.texts(css(".places h4")) == ["York", "Leeds"]
+}
+
+const late_date = "23:40 pack P1 BAG1 Leeds\n2027-01-09\n00:10 seen BAG1 York"
+
+const undated_warning =
+  "Line 1 has no date and is taken to be on 9 January 2027. If that's wrong, put its date above it."
+
+test "a scan above the first date gets a warning, until its own day has a date" {
+  text = each(late_date, "{late_date}\n{late_date}", "{late_date}{late_date}")
+  tab = open_with(log, missing: ["P1"])
+  tab.click("Edit scans")
+  expect tab.has_text(css(".editor aside"), "date the first day too")
+  tab.type("Scans", text)
+  expect tab.texts(css(".editor .alert")) == [undated_warning]
+  tab.click("Save")
+  expect tab.texts(css("main .alert")) == [undated_warning]
+  expect list_of(tab) == "Leeds 8" and tab.count(css(".skipped")) == 0
+  tab.click("Edit scans")
+  tab.type("Scans", "2027-01-08\n{late_date}")
+  expect tab.count(css(".editor .alert")) == 0
+  tab.click("Save")
+  expect tab.count(css(".alert")) == 0 and list_of(tab) == "York 8, Leeds 2"
 }
