@@ -11,6 +11,8 @@ pub data Reading {
   problems: List<Problem> = [],
   // The text has no date, and its times look as if they run past midnight.
   may_be_overnight: Bool = false,
+  // The text has a date, but this scan has none on it or above it, and was given the first.
+  first_undated: Scan? = none,
 }
 
 type Unreadable { message: Text }

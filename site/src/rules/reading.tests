@@ -251,3 +251,30 @@ test "undated times get a warning just if over 12 hours pass with no scan, and n
   expect found.may_be_overnight == has_lull
   expect found.scans.map(scan => scan.time) == minutes.map(it => undated.start_of_day() + 1m * it)
 }
+
+type Line = scan | dated_scan | stamped_scan | date | comment | nonsense | label_as_place
+type FewLines = List<Line> where it.size <= 8
+
+// Each line that has a date has a later one than the last.
+fn Line.written(self, index: Int) -> Text {
+  day = "2027-01-{10 + index}"
+  match self {
+    :scan => "08:00 seen P1 York"
+    :dated_scan => "{day} 08:00 seen P1 York"
+    :stamped_scan => "{day}T08:00:00Z seen P1 York"
+    :date => day
+    :comment => "# {day}"
+    :nonsense => "08:00 threw P1"
+    :label_as_place => "08:00 seen P1 P1"
+  }
+}
+
+test "the first scan whose day the text doesn't give is named, with the day that it got" (
+  lines: FewLines,
+) {
+  text = List.filled_by(lines.size, index => "{lines[index].written(index)}\n").join("")
+  found = read_scans(text.repeat(each(1, 2)))
+  dated = lines.find_where(line => line is :dated_scan | :stamped_scan | :date) else 0
+  expect found.first_undated?.line == lines[..dated].find(:scan).map(index => index + 1)
+  if found.first_undated is some(scan) { expect time.date(scan.time).day == 10 + dated }
+}
