@@ -156,6 +156,15 @@ A tick covers the parcels and theories that its place listed when it was ticked.
 - Each suggestion that a reason names is a theory, and the same one once it's kept.
 - A tick from before ticks had parcels covers the missing parcels and theories that were saved with it.
 
+## Which day a scan is on
+
+A time belongs to the last date above it, so scans that run past midnight need a date for each day, including the first. If the whole text is pasted again, the copy starts again from the first date. The editor and the main page warn in two cases, and nothing is skipped or reordered for either.
+
+- The text has a date, but a scan has none on it or above it. That scan is taken to be on the text's first date. The warning names the first such line, and that day.
+- The text has no date, and two scans that are next in order of time are more than 12 hours apart.
+
+**The limit:** the page can't tell an undated scan's day, so the first warning also shows when the day that it gave is right, and the list may be wrong until you add the date. There's no warning if the first day is dated and a later one isn't, as when an undated export is added below a dated one. A date in a `#` comment doesn't count.
+
 ## Scans with the same time
 
 **Unpacking comes first.** A thing is unpacked from the container that it's recorded directly in before it's packed into a different one, and before that container is found empty. Other ties keep their pasted order. So a parcel that goes into a bag and out again within a minute needs those two lines oldest first, or times with seconds.
@@ -180,7 +189,7 @@ The rest of a line is its place, so these are skipped with a warning, since they
 - A packing or unpacking scan reads both labels. Packing something takes it out of its old container, and so does finding that container empty. A location scan never does, but it's flagged if it disagrees with the container's place.
 - `count` and `empty` are additions, and are optional. They're often the only later scans that can bear on a parcel that's never seen again.
 - A scan with no place takes the last one known for its labels, and is marked as a guess.
-- A time belongs to the last date above it, so scans that run past midnight need dates. If the text has no date, and two scans that are next in order of time are more than 12 hours apart, the editor and the main page warn of that. Nothing is skipped or reordered for it. Times are shown as written, except that one such as `2027-01-08T09:00:00+01:00` is turned into UTC. If the whole text is pasted again, the copy starts again from the first date.
+- Times are shown as written, except that one such as `2027-01-08T09:00:00+01:00` is turned into UTC.
 - A container is shared if two missing parcels were ever in it, even at different times.
 - A theory about a container is a lead for the missing parcels recorded inside it, but not for one that a short count or an empty scan shows to have left it, or to have left a container inside it. That has no bearing on the verdict.
 - A theory starts at the moment that's shown, and each is judged by itself. A short count in the old bag isn't support, since it fits any other bag as well. A container that a theory moves is taken to stay where it was until it's next seen.

@@ -8,7 +8,7 @@ import ./viewing { Panel }
 import ./views/clues { Clues }
 import ./views/missing { MissingPicker }
 import ./views/nesting { Nesting }
-import ./views/pasting { NoScans, OvernightWarning, ScanButtons, ScanEditor }
+import ./views/pasting { DayWarning, NoScans, ScanButtons, ScanEditor }
 import ./views/places { Places }
 import ./views/scan_table { ScanTable }
 import ./views/suggested
@@ -58,7 +58,7 @@ view Page() {
 view Workspace() {
   <main>
     <div class="across">
-      if desk.pasted.may_be_overnight { <OvernightWarning/> }
+      <DayWarning found={desk.pasted}/>
       <Timeline/>
     </div>
     <section class="panel" aria-label="Outline"><Nesting/></section>

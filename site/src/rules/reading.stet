@@ -57,6 +57,10 @@ pub fn read_scans(text: Str) -> Reading {
 
   reading.skip_labels_as_places(lines)
   reading.may_be_overnight = first_date is none and has_long_lull(reading.scans)
+  if lines.find_where(words => leading_date(words) is not none) is some(index) {
+    reading.first_undated = reading.scans.first_where(scan => scan.line <= index)
+  }
+
   reading
 }
 

@@ -1,6 +1,7 @@
 // Getting scans into the page: pasting them, opening a file, and correcting them.
 import icons { Icon }
 import router
+import time
 import uploads
 import extra/code_view
 import widgets/dialog
@@ -95,11 +96,21 @@ pub view NoScans() {
   </main>
 }
 
-pub view OvernightWarning() {
-  <p class="alert warning overnight" role="status">
-    <Icon name={icons.triangle_alert}/>
-    "These scans have no date and a gap of over 12 hours. All are taken as one day, so overnight scans need dates."
-  </p>
+pub view DayWarning(found: reading.Reading) {
+  doubt = doubt_about_days(found) else return
+
+  <p class="alert warning overnight" role="status"><Icon name={icons.triangle_alert}/>{doubt}</p>
+}
+
+fn doubt_about_days(found: reading.Reading) -> Text? {
+  if found.may_be_overnight {
+    return "These scans have no date and a gap of over 12 hours. All are taken as one day, so overnight scans need dates."
+  }
+
+  scan = try found.first_undated
+  date = time.date(scan.time)
+  day = "{date.day} {time.month_names[date.month - 1]} {date.year}"
+  "Line {scan.line} has no date and is taken to be on {day}. If that's wrong, put its date above it."
 }
 
 pub view ScanEditor() {
@@ -175,7 +186,7 @@ view Editor(is_new: Bool) {
           value={edit @draft}
           marks={marks_for(@found.problems, @draft)}
         />
-        if @found.may_be_overnight { <OvernightWarning/> }
+        <DayWarning found={@found}/>
         <Problems problems={@found.problems}/>
       </uploads.DropZone>
       <FormatHelp/>
@@ -225,7 +236,7 @@ view FormatHelp() {
         "Spaces, commas or tabs can separate the words, and “into”, “from” and “at” are optional."
       </li>
       <li>
-        "Lines can be in any order. A time belongs to the last date above it, so give a date when the day changes."
+        "Lines can be in any order. A time belongs to the last date above it, so give a date when the day changes, and date the first day too."
       </li>
       <li>
         "When scans have the same time, a thing is unpacked from its container before it's packed into a different one, and before that container is found empty. Other ties keep their pasted order."
