@@ -143,7 +143,7 @@ fn slow_candidates(record: History, missing: [Item]) -> List<Candidate> {
   for item in clues_in(record, missing).map(clue => clue.parting.item) {
     if model.scan_astray(record.scans, item) is not none { continue }
     for container in crowd.map(name => named(name)).filter(it => item.fits_in(it)) {
-      theory = model.first_theory(record.scans, item, container) else continue
+      theory = model.first_theory(record.scans, item, container, missing) else continue
       trial = trials.try_theory(theory, record, missing.size)
       support = trial.findings.filter(it => it.point.bearing() == :supports).map(it => it.scan)
       counts = support.filter(scan => {
@@ -155,7 +155,7 @@ fn slow_candidates(record: History, missing: [Item]) -> List<Candidate> {
       mine = leads.from_trial(Ledger.after(record.scans), mismatches(record.scans), trial, missing)
       found.push(Candidate {
         theory,
-        has_left: model.has_left(record.scans, item),
+        has_left: model.has_left(record.scans, item, missing: missing),
         is_supported: trial.verdict() == :supported,
         counts,
         destinations: Map.of(mine, lead => (lead.parcel, lead.reason.scan)),

@@ -69,20 +69,46 @@ fn was_scanned_away(log: [Scan], item: Item, container: Item) -> Bool {
   })
 }
 
-fn shows_absence(log: [Scan], item: Item, count: Count) -> Bool {
+fn is_unexplained(log: [Scan], item: Item, count: Count) -> Bool {
   container = log[count.position].item
   others = Ledger.after(log[..count.position]).contents(container).filter(it => it != item)
   count.error < 0 and others.count(it => was_scanned_away(log, it, container)) != -count.error
 }
 
+// Whether it's a missing parcel, or holds one that hasn't strayed or been shown to have left it.
+fn is_sought(log: [Scan], item: Item, missing: [Item]) -> Bool {
+  missing.has(item) or Ledger.after(log).contents(item).any(inner => {
+    is_sought(log, inner, missing)
+      and scan_astray(log, inner) is none
+      and not has_left(log, inner, missing: missing)
+  })
+}
+
+// Whether the count would show more of the things that are sought to have left than it lacked.
+fn is_overdrawn(log: [Scan], count: Count, missing: [Item]) -> Bool {
+  inside = Ledger.after(log[..count.position]).contents(log[count.position].item)
+  would_have_left = inside.count(item => {
+    is_sought(log, item, missing)
+      and last_sure(log, item) is some(sure)
+      and sure < count.position
+      and is_unexplained(log, item, count)
+  })
+
+  would_have_left > -count.error
+}
+
+fn shows_absence(log: [Scan], item: Item, count: Count, missing: [Item]) -> Bool {
+  is_unexplained(log, item, count) and (missing.size < 2 or not is_overdrawn(log, count, missing))
+}
+
 // Whether a short count or an empty scan, since the last right count, shows that the item has left
-// the container that it was directly in.
-pub fn has_left(log: [Scan], item: Item) -> Bool {
+// the container that it was directly in. `missing` only matters if it has several parcels.
+pub fn has_left(log: [Scan], item: Item, missing: [Item] = []) -> Bool {
   own = (if scan_astray(log, item) is none { last_read(log, item) } else { last_placed(log, item) })
     else return false
   for count in later_counts(log, item, own).reversed() {
     if count.error == 0 { return false }
-    if shows_absence(log, item, count) { return true }
+    if shows_absence(log, item, count, missing) { return true }
   }
 
   false
@@ -122,6 +148,12 @@ pub fn overtaking(log: [Scan], parcel: Item, astray: Scan) -> Scan? {
   if is_overtaken { named.last() } else { none }
 }
 
+// The innermost thing around a parcel that has strayed or is shown to have left, if there is one.
+pub fn surely_lost(log: [Scan], parcel: Item, missing: [Item]) -> Item? {
+  chain = [parcel] + Ledger.after(log).containers_around(parcel)
+  chain.first_where(it => scan_astray(log, it) is not none or has_left(log, it, missing: missing))
+}
+
 // The last scan to show that the item was with its container, or else at which it strayed.
 pub fn last_sure(log: [Scan], item: Item) -> Size? {
   if scan_astray(log, item) is not none { return last_placed(log, item)?.position }
@@ -131,7 +163,7 @@ pub fn last_sure(log: [Scan], item: Item) -> Size? {
 
 // The scan at which the item was missed: the first to show that it had left, or else the last to
 // open its container or count it short.
-pub fn missed_at(log: [Scan], item: Item) -> Size? {
+pub fn missed_at(log: [Scan], item: Item, missing: [Item] = []) -> Size? {
   sure = try last_sure(log, item)
   var missed: Size? = none
   for position in sure + 1..log.size {
@@ -141,7 +173,7 @@ pub fn missed_at(log: [Scan], item: Item) -> Size? {
     if scan.item == container and scan.action is :counted(count) {
       error = Int(count) - before.contents(container).size
       if error < 0 { missed = position }
-      if shows_absence(log, item, Count { position, error }) { break }
+      if shows_absence(log, item, Count { position, error }, missing) { break }
     }
   }
 
@@ -149,10 +181,10 @@ pub fn missed_at(log: [Scan], item: Item) -> Size? {
 }
 
 // The theory that a lost thing went into a container, if they were at one place in time for that.
-pub fn first_theory(log: [Scan], item: Item, container: Item) -> Theory? {
+pub fn first_theory(log: [Scan], item: Item, container: Item, missing: [Item]) -> Theory? {
   together = log[try last_sure(log, item)]
-  until = if has_left(log, item) {
-    log[try missed_at(log, item)].time
+  until = if has_left(log, item, missing: missing) {
+    log[try missed_at(log, item, missing: missing)].time
   } else {
     log[log.size - 1].time
   }

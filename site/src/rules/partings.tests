@@ -1,4 +1,4 @@
-import ./examples { Step, named, scans_from, scans_in }
+import ./examples { Step, counting_day, crowd, named, scans_from, scans_in }
 import ./history { History }
 import ./model
 
@@ -139,4 +139,40 @@ test "a clue is certain just when the slow model says that a count shows it" (
     expect (parting.item.name == first and parting.is_certain())
       == model.has_left(log, named(first))
   }
+}
+
+test "the clues never say for certain that more things left at one count than it lacked" {
+  set_time_limit(120s)
+  for seed in 0..3000 {
+    log = counting_day(seed).scans
+    certain = clues_in(log, crowd[..2 + seed % 5]).filter(clue => clue.parting.is_certain())
+    counts = certain.filter_map(clue => clue.parting.absence?.noticed.scan)
+    for count in counts {
+      expect counts.count(it => it == count) <= -model.surplus_at(log, count)
+    }
+  }
+}
+
+test "with several missing, each is certainly lost just where the slow model says" {
+  set_time_limit(120s)
+  var doubted = Map<items.Kind, Int>()
+  for seed in 0..3000 {
+    (log, missing) = (counting_day(seed).scans, crowd[..2 + seed % 5].map(name => named(name)))
+    for clue in clues(Ledger.after(log), mismatches.mismatches(log), missing) {
+      (parting, item) = (clue.parting, clue.parting.item)
+      is_sure = parting.is_certain() or parting.stray is not none
+      for parcel in clue.parcels {
+        expect model.surely_lost(log, parcel, missing) == if is_sure { item } else { none }
+      }
+
+      expect parting.is_certain() == model.has_left(log, item, missing: missing)
+      expect parting.absence?.noticed.position == model.missed_at(log, item, missing: missing)
+      if model.has_left(log, item) and not parting.is_certain() {
+        doubted.get_or_insert(item.kind, 0) += 1
+      }
+    }
+  }
+
+  // Parcels, bags and cages are all put in doubt by the others that are missing.
+  expect doubted.size == 3 and doubted.all((_, times) => times >= 5)
 }
