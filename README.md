@@ -67,9 +67,10 @@ The list of places:
 
 ### Only tested
 
-Two more rules must always hold. They're tested on random histories, some of which are pasted into the page itself.
+These rules must always hold too. They're tested on random histories, some of which are pasted into the page itself.
 
 - When the only missing parcel has strayed, or a container that still holds it has, and there's no theory and nothing is ticked off, the place of that real scan is first on the list. If the stray has been overtaken, the later scan's place is. Unlike the proof above, this includes finding the stray, and that it gets no suggestion.
+- The clues never say for certain that more things left at one count than it lacked.
 - Pasting all the scans twice gives the same outline, clues and list as pasting them once.
 
 The proved rules depend on these jobs, and none of them is proved.
@@ -98,7 +99,7 @@ Scans can't always settle whether two things traveled together, so the page goes
 
 - When a missing parcel has strayed, or a container around it has, the place of that scan is the parcel's strongest lead, below only a supported theory. If several have strayed, the innermost counts.
 - A container's straying is *overtaken* if the parcel, or a container in between, was really scanned at a later time and another named place. It then gives no lead for that parcel, and the list starts from the last scan to name a place for one of those. The clue's card stays.
-- A strayed container gives no such lead for a parcel that a short count or an empty scan shows to have left it, or to have left a container inside it. A count with another explanation shows no such thing.
+- A strayed container gives no such lead for a parcel that a short count or an empty scan shows to have left it, or to have left a container inside it. A count that's only a doubt shows no such thing.
 - A scan that packs or unpacks a thing never shows it to have strayed, since it's then in the container that was read with it, or in none.
 - A container was last seen where the outline says. So once its truck is found empty, it's no longer assumed to have been where the truck was.
 - A count only vouches for what's still recorded inside, so finding a bag empty twice clears nothing.
@@ -116,7 +117,14 @@ A short count shows that a parcel has left the container, unless the count has a
 - An explained count is a doubt, like an opened container. The clue says "may have parted", and the container's last place is listed too.
 - An empty scan is never explained, since it lacks the parcel as well.
 
-**The limit:** the rule goes by numbers, and can't tell which thing a count lacked. The other thing may have been there for the count, having left later or come back, or have been scanned just ahead of its container. A parcel that did leave is then only said to be in doubt. And a count still stands if more things were scanned away than it lacked, or if the one that it lacked is never scanned.
+**A count that would show more things to have left than it lacked is only a doubt for each,** just like an explained count. The code calls it *overdrawn*. The things are the missing parcels, and the bags and cages that they're in, which were recorded directly inside at the count.
+
+- A thing isn't one of them if the count is explained for it, or if it's been scanned or counted right since. A stray goes by the scan at which it strayed.
+- Nor is a container whose missing parcels have all strayed, or been shown to have left it.
+- One that an earlier count shows to have left is one of them, since it's still recorded inside. That earlier count stands.
+- A later count that lacks enough, or an empty scan, still shows that they've all left.
+
+**The limit:** the rule goes by numbers, and can't tell which thing a count lacked. The other thing may have been there for the count, having left later or come back, or have been scanned just ahead of its container. A parcel that did leave is then only said to be in doubt. And a count still stands if more things were scanned away than it lacked, or if the one that it lacked is never scanned. An overdrawn count did lose something, but the page can't say which, so it doubts them all. And it only knows of the parcels on your list. So a parcel that's said to have "parted" may still be in its bag, if the one that left isn't listed, and adding or removing a missing parcel can change another's clue and places.
 
 ## Counts that come up high
 

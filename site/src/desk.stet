@@ -42,18 +42,23 @@ live container_labels =
 
 pub live mismatched = mismatches.mismatches(@record.scans)
 pub live clues = partings.clues(@at_end, @mismatched, @missing)
+live overdrawn = partings.overdrawn_counts(@at_end, @mismatched, @missing)
 pub live never_scanned = @missing.filter(parcel => @at_end.last_direct(parcel) is none)
 pub live shared = sharing.shared_containers(@cargoes, @missing)
 
 pub live theories = @saved.value.theories.filter(theory => theory.applies_to(@record))
 pub live set_aside = @saved.value.theories.filter(theory => not @theories.has(theory))
-live tried_alone = @theories.map(theory => trials.try_theory(theory, @record, @missing.size))
+
+live tried_alone =
+  @theories.map(theory => trials.try_theory(theory, @record, @missing.size, overdrawn: @overdrawn))
 
 pub live high_counts = rooms.high_counts(@record.scans, @mismatched)
 live count_rooms = rooms.rooms(@high_counts, @tried_alone)
 pub live tried = @tried_alone.map(trial => rooms.with_crowding(trial, @count_rooms))
 
-live all_candidates = candidates.candidates(@record, @mismatched, @clues, @high_counts, @missing)
+live all_candidates =
+  candidates.candidates(@record, @mismatched, @clues, @high_counts, @missing, @overdrawn)
+
 pub live dismissed = @saved.value.dismissed
 pub live suggested = suggestions.suggestions(@all_candidates, @count_rooms, @dismissed)
 

@@ -32,6 +32,7 @@ pub fn candidates(
   clues: [Clue],
   high: [HighCount],
   missing: [Item],
+  overdrawn: Set<Scan>,
 ) -> List<Candidate> {
   if clues.is_empty() or high.is_empty() { return [] }
   index = Index.of(record)
@@ -46,7 +47,7 @@ pub fn candidates(
       key = likeness(index, mismatched, clue.parting, theory)
       if not tried.has(key) {
         excerpt = index.bearing_on(theory.item, container: theory.container)
-        tried[key] = trials.try_theory(theory, excerpt, missing.size)
+        tried[key] = trials.try_theory(theory, excerpt, missing.size, overdrawn: overdrawn)
       }
 
       trial = Trial { ..copy tried[key], theory }

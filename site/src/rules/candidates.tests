@@ -7,9 +7,20 @@ fn clues_in(record: History, missing: [Item]) -> List<Clue> {
   partings.clues(Ledger.after(record.scans), mismatches(record.scans), missing)
 }
 
+fn overdrawn_in(record: History, missing: [Item]) -> Set<Scan> {
+  partings.overdrawn_counts(Ledger.after(record.scans), mismatches(record.scans), missing)
+}
+
 pub fn candidates_in(record: History, missing: [Item]) -> List<Candidate> {
   high = rooms.high_counts(record.scans, mismatches(record.scans))
-  candidates(record, mismatches(record.scans), clues_in(record, missing), high, missing)
+  candidates(
+    record,
+    mismatches(record.scans),
+    clues_in(record, missing),
+    high,
+    missing,
+    overdrawn_in(record, missing),
+  )
 }
 
 fn found_in(lines: Str, missing: List<Text> = ["P1"]) -> List<Text> {
@@ -140,11 +151,12 @@ test "nor for a parcel whose being scanned away had explained a count of the new
 // Tries each lost thing in each container, on the whole history.
 fn slow_candidates(record: History, missing: [Item]) -> List<Candidate> {
   var found = List<Candidate>()
+  overdrawn = overdrawn_in(record, missing)
   for item in clues_in(record, missing).map(clue => clue.parting.item) {
     if model.scan_astray(record.scans, item) is not none { continue }
     for container in crowd.map(name => named(name)).filter(it => item.fits_in(it)) {
       theory = model.first_theory(record.scans, item, container, missing) else continue
-      trial = trials.try_theory(theory, record, missing.size)
+      trial = trials.try_theory(theory, record, missing.size, overdrawn: overdrawn)
       support = trial.findings.filter(it => it.point.bearing() == :supports).map(it => it.scan)
       counts = support.filter(scan => {
         in_theory = model.surplus_at(theory.applied_to(record), scan)

@@ -1,5 +1,5 @@
 import random
-import ./examples { Step, named, scans_from, scans_in }
+import ./examples { Step, counting_day, crowd, named, scans_from, scans_in }
 import ./history { History }
 import ./model
 
@@ -137,9 +137,15 @@ test "a theory about a cage leads to a parcel unless a count shows that it left 
 }
 
 // The leads that a parcel should have by the slow model, given what its clue says was lost.
-fn expected_leads(log: [Scan], parcel: Item, lost: Item) -> List<(Why, Scan)> {
+fn expected_leads(
+  log: [Scan],
+  parcel: Item,
+  lost: Item,
+  missing: [Item] = [],
+) -> List<(Why, Scan)> {
   sure = model.last_sure(log, lost) else panic("what's lost has been scanned")
-  (missed, is_astray) = (model.missed_at(log, lost), model.scan_astray(log, lost) is not none)
+  (missed, is_astray) =
+    (model.missed_at(log, lost, missing: missing), model.scan_astray(log, lost) is not none)
   main: Why = if is_astray {
     :strayed
   } else if missed is none {
@@ -150,7 +156,7 @@ fn expected_leads(log: [Scan], parcel: Item, lost: Item) -> List<(Why, Scan)> {
 
   var all: List<(Why, Scan)> = [(main, log[sure])]
   if main != :trail_ends
-      and not model.has_left(log, lost)
+      and not model.has_left(log, lost, missing: missing)
       and model.last_seen(log, lost) is some(last) {
     all.push((:may_be_inside, last.scan))
   }
@@ -231,5 +237,20 @@ test "that's so for each kind of lead, with each kind of thing that can be lost"
     if kind != :parcel { possible.extend(of_contents) }
     if kind != :truck { possible.extend(in_something) }
     for why in possible { expect (met.get((why, kind)) else 0) >= 5 }
+  }
+}
+
+test "that's so with several missing too, on days whose counts are often short" {
+  set_time_limit(120s)
+  for seed in 0..1500 {
+    (log, missing) = (counting_day(seed).scans, crowd[..2 + seed % 5].map(name => named(name)))
+    ledger = Ledger.after(log)
+    for clue in partings.clues(ledger, mismatches.mismatches(log), missing) {
+      for parcel in clue.parcels {
+        found = from_clue(ledger, clue).filter(lead => lead.parcel == parcel)
+        expect found.map(lead => (lead.reason.why, lead.reason.scan))
+          == expected_leads(log, parcel, clue.parting.item, missing: missing)
+      }
+    }
   }
 }

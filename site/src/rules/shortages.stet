@@ -4,8 +4,9 @@ import ./ledger { Ledger }
 import ./mismatches { Mismatch }
 import ./scans { Scan }
 
-// `away` has what was recorded inside at the count, and was scanned away before or after it.
-pub data Shortage { lacking: Int, away: List<Item> }
+// `inside` has what was recorded inside at the count, and `away` those of them that were scanned
+// away before or after it.
+pub data Shortage { lacking: Int, inside: List<Item>, away: List<Item> = [] }
 
 // Whether the count can be put down to other things than this one.
 pub fn Shortage.is_explained_without(self, item: Item) -> Bool {
@@ -17,7 +18,7 @@ pub fn shortages(scans: [Scan], mismatched: Map<Int, Mismatch>) -> Map<Int, Shor
   var ledger = Ledger(), found = Map<Int, Shortage>(), scanned_away = Set<(Item, Item)>()
   for position, scan in scans {
     if mismatched.get(position) is some(mismatch) and mismatch.is_shortage() {
-      found[position] = Shortage { lacking: mismatch.extent(), away: ledger.contents(scan.item) }
+      found[position] = Shortage { lacking: mismatch.extent(), inside: ledger.contents(scan.item) }
     }
 
     held = scan.labels().filter_map(item => (item, try ledger.holder(item)))
@@ -29,7 +30,7 @@ pub fn shortages(scans: [Scan], mismatched: Map<Int, Mismatch>) -> Map<Int, Shor
 
   // Only now is it known which of the things inside were ever scanned away.
   for position, edit shortage in found {
-    shortage.away.retain(item => scanned_away.has((item, scans[position].item)))
+    shortage.away = shortage.inside.filter(item => scanned_away.has((item, scans[position].item)))
   }
 
   found

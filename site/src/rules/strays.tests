@@ -150,10 +150,14 @@ fn leads_for(log: [Scan], parcel: Item, missing: [Item]) -> List<leads.Lead> {
 }
 
 // The model has one missing parcel, and this carries what it shows over to several.
-test "a parcel has the same leads whichever others are missing" (steps: List<Step>) {
+test "a parcel has the same leads whichever others are missing, unless they overdraw a count" (
+  steps: List<Step>,
+) {
   set_time_limit(120s)
   parcels = [named("P3"), named("P2"), named("P1")]
   for log in histories(steps) {
+    overdrawn = partings.overdrawn_counts(Ledger.after(log), mismatches.mismatches(log), parcels)
+    if overdrawn.size > 0 { continue }
     for parcel in parcels {
       expect leads_for(log, parcel, parcels) == leads_for(log, parcel, [parcel])
     }

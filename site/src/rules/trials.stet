@@ -75,7 +75,13 @@ pub fn Trial.supporting_counts(self) -> List<Scan> {
   @findings.filter(it => it.point is :explains(:miscount(_, _))).map(it => it.scan)
 }
 
-pub fn try_theory(theory: Theory, record: History, missing_count: Size) -> Trial {
+// `overdrawn` has the record's counts that the missing parcels make only a doubt.
+pub fn try_theory(
+  theory: Theory,
+  record: History,
+  missing_count: Size,
+  overdrawn: Set<Scan> = Set(),
+) -> Trial {
   start = theory.position_in(record)
   supposed = theory.applied_to(record)
   places = places_of(Ledger.after(record.scans[..start]), theory)
@@ -85,7 +91,12 @@ pub fn try_theory(theory: Theory, record: History, missing_count: Size) -> Trial
     add_openings(edit findings, theory.item, record.scans, supposed, start)
   }
 
-  (reached, strayed) = if has_ended { (none, none) } else { destination(theory, supposed, start) }
+  (reached, strayed) = if has_ended {
+    (none, none)
+  } else {
+    destination(theory, supposed, start, overdrawn)
+  }
+
   chance = first_chance(theory, record.scans, start)
   Trial {
     theory,
@@ -188,14 +199,18 @@ fn left_behind(item: Item, scans: [Scan], start: Size) -> Scan? {
 }
 
 // Also gives the thing that strayed, if that's what the scan shows.
-fn destination(theory: Theory, supposed: [Scan], start: Size) -> (Scan?, Item?) {
+fn destination(
+  theory: Theory,
+  supposed: [Scan],
+  start: Size,
+  overdrawn: Set<Scan>,
+) -> (Scan?, Item?) {
   later = supposed[start..]
   emptied = later.first_where(scan => scan.item == theory.container and scan.action == :counted(0))
   if emptied is some(scan) { return (scan, none) }
   ledger = Ledger.after(supposed)
-  clues = partings.clues(ledger, mismatches.mismatches(supposed), [theory.container])
-  if clues is [clue] and clue.parting.stray is some(stray) {
-    return (stray.found.scan, clue.parting.item)
+  if partings.straying_with(ledger, theory.container, overdrawn) is some(parting) {
+    return (parting.stray?.found.scan, parting.item)
   }
 
   (ledger.last_sighting(theory.container)?.scan, none)
