@@ -1,6 +1,6 @@
 // What the page says when something is really scanned away from its container.
 import test_tabs { BrowserTab, css }
-import ./helpers { open_with, outline_of, seen }
+import ./helpers { list_of, open_with, outline_of, seen }
 
 with test_tabs
 
@@ -175,7 +175,7 @@ test "a strayed cage may still be in its truck, where that was last seen" {
   expect reasons(tab)[1] == "P1: CAGE1 may still be in TRUCK1, assumed here at 12:00."
 }
 
-test "a cage's later stray doesn't take over from its bag's, though that's been overtaken" {
+test "a cage's later stray is listed, but doesn't take over from its bag's that's been overtaken" {
   log = """
     06:00 pack P1 BAG1 Leeds
     06:10 pack BAG1 CAGE1 Leeds
@@ -188,5 +188,27 @@ test "a cage's later stray doesn't take over from its bag's, though that's been 
     13:00 seen TRUCK1 Exeter
     """
   tab = open_with(log, missing: ["P1"])
-  expect clue(tab)[0] == "BAG1 strayed from CAGE1" and ranking(tab) == ["Derby", "Exeter"]
+  expect clue(tab)[0] == "BAG1 strayed from CAGE1" and list_of(tab) == "Derby 5, York 4, Exeter 4"
+}
+
+const bag_at_derby = """
+  06:00 pack P1 BAG1 Leeds
+  06:30 pack BAG1 TRUCK1 Leeds
+  09:00 seen TRUCK1 Bristol
+  10:00 seen P1 Hull
+  11:00 seen BAG1 Derby
+  """
+
+test "a bag that strays after its parcel did is listed where it was really scanned" {
+  (later, expected) =
+    each(("12:00 seen TRUCK1 Exeter", "Hull 12, Derby 4, Exeter 4"), ("", "Hull 12, Derby 4"))
+  tab = open_with("{bag_at_derby}\n{later}", missing: ["P1"])
+  expect list_of(tab) == expected and clue(tab)[0] == "P1 strayed from BAG1"
+  expect reasons(tab)[1] == "P1: look in BAG1, really scanned here at 11:00, away from TRUCK1."
+}
+
+test "but not if a count shows the parcel to have left it" {
+  lines = "06:00 pack P2 BAG1 Leeds\n10:30 count BAG1 1 Bristol\n12:00 seen TRUCK1 Exeter"
+  tab = open_with("{bag_at_derby}\n{lines}", missing: ["P1"])
+  expect list_of(tab) == "Hull 12, Bristol 3"
 }
