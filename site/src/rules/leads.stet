@@ -21,6 +21,7 @@ pub table Why       | points: Int {
   scanned_since     | 5
   possible_theory   | 4
   weak_suggestion   | 4
+  strayed_later     | 4
   may_be_inside     | 4
   first_missed      | 3
   own_last_scan     | 2

@@ -186,7 +186,7 @@ fn expected_leads(
     all.push((:own_last_scan, own.scan))
   }
 
-  all
+  model.later_strays(log, parcel, lost, missing).map(scan => (Why.strayed_later, scan)) + all
 }
 
 // P1 goes to York three containers deep, with something else in each, and then the steps follow.
@@ -236,6 +236,7 @@ test "that's so for each kind of lead, with each kind of thing that can be lost"
     var possible: List<Why> = [:trail_ends]
     if kind != :parcel { possible.extend(of_contents) }
     if kind != :truck { possible.extend(in_something) }
+    if kind is :parcel | :bag { possible.push(:strayed_later) }
     for why in possible { expect (met.get((why, kind)) else 0) >= 5 }
   }
 }

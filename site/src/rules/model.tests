@@ -154,6 +154,24 @@ pub fn surely_lost(log: [Scan], parcel: Item, missing: [Item]) -> Item? {
   chain.first_where(it => scan_astray(log, it) is not none or has_left(log, it, missing: missing))
 }
 
+// The scans at which containers strayed after `lost` did, and may have taken the parcel with them.
+pub fn later_strays(log: [Scan], parcel: Item, lost: Item, missing: [Item]) -> List<Scan> {
+  first = scan_astray(log, lost) else return []
+  chain = [parcel] + Ledger.after(log).containers_around(parcel)
+  var found = List<Scan>()
+  for depth, container in chain {
+    if lost.fits_in(container)
+        and scan_astray(log, container) is some(astray)
+        and log[(log.find(first) else panic("it's in the log"))..].has(astray)
+        and overtaking(log, parcel, astray) is none
+        and not chain[..depth].any(item => has_left(log, item, missing: missing)) {
+      found.push(astray)
+    }
+  }
+
+  found
+}
+
 // The last scan to show that the item was with its container, or else at which it strayed.
 pub fn last_sure(log: [Scan], item: Item) -> Size? {
   if scan_astray(log, item) is not none { return last_placed(log, item)?.position }

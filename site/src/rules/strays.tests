@@ -35,6 +35,23 @@ test "the search starts where something strayed, or from a scan that overtook it
   }
 }
 
+// This goes by the scans alone, and not by which thing the clue is about.
+test "the last stray around a parcel is listed, unless the parcel is known not to have been there" (
+  steps: List<Step>,
+) {
+  set_time_limit(120s)
+  parcel = named("P1")
+  for log in histories(steps) {
+    chain = [parcel] + Ledger.after(log).containers_around(parcel)
+    all = chain.filter_map(item => scan_astray(log, item))
+    astray = log.last_where(scan => all.has(scan)) else continue
+    inside = chain[..chain.find_where(item => scan_astray(log, item) == astray) else 0]
+    if overtaking(log, parcel, astray) is none and not inside.any(it => model.has_left(log, it)) {
+      expect places_for(log, parcel).any(place => place.name == astray.place)
+    }
+  }
+}
+
 test "nothing is said to have been with its container where it strayed" (steps: List<Step>) {
   set_time_limit(120s)
   for log in histories(steps) {
