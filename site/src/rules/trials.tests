@@ -356,7 +356,7 @@ test "a theory leads to just the parcels that it moves, and that no count shows 
     carried = parcels.filter(parcel => {
       chain = [parcel] + ledger.containers_around(parcel)
       chain.find(trial.theory.item) is some(moved)
-        and not chain[..moved].any(item => model.has_left(real, item))
+        and not chain[..moved].any(item => model.has_left(real, item, missing: parcels))
     })
 
     found = leads.from_trial(ledger, mismatches.mismatches(real), trial, parcels)
