@@ -97,7 +97,8 @@ The outline falls back in the same way while it shows a theory, since the thing 
 
 Scans can't always settle whether two things traveled together, so the page goes by this rule. A thing has *strayed* if a scan reads its label and names a place, while the container that it was then recorded in had last been seen, really or by assumption, somewhere else. It hasn't strayed if that container's next sighting is at the same place, or a later count of that container comes out right. Only its last scan with a named place counts. A later scan with no place changes nothing, unless it packs or unpacks the thing itself.
 
-- When a missing parcel has strayed, or a container around it has, the place of that scan is the parcel's strongest lead, below only a supported theory. If several have strayed, the innermost counts.
+- When a missing parcel has strayed, or a container around it has, the place of that scan is the parcel's strongest lead, below only a supported theory. If several have strayed, the innermost leads.
+- When a container around a strayed thing strays later, that place is listed too, with 4 points, unless one of the next two rules takes it off. Scans with the same time go by their order. The clue's card is still the innermost stray's.
 - A container's straying is *overtaken* if the parcel, or a container in between, was really scanned at a later time and another named place. It then gives no lead for that parcel, and the list starts from the last scan to name a place for one of those. The clue's card stays.
 - A strayed container gives no such lead for a parcel that a short count or an empty scan shows to have left it, or to have left a container inside it. A count that's only a doubt shows no such thing.
 - A scan that packs or unpacks a thing never shows it to have strayed, since it's then in the container that was read with it, or in none.
@@ -106,7 +107,7 @@ Scans can't always settle whether two things traveled together, so the page goes
 - A theory leads to the place where its container strayed, or one around that did. If that's been overtaken, it leads to the later scan, and its card stays too.
 - The outline and the trail still have a strayed thing in its container. The parcel's lane marks "Parted company" at the stray scan.
 
-**The limit:** the rule can be wrong both ways. A bag that's scanned on its truck, at a stop where the truck itself isn't scanned, is taken to have strayed. A real stray is missed if its old container is next seen at the same place, or if something else makes up the count. The innermost stray still counts once it's overtaken, and an outer one doesn't take over. So a later stray further out is then listed only if it's where the parcel was last assumed to be.
+**The limit:** the rule can be wrong both ways. A bag that's scanned on its truck, at a stop where the truck itself isn't scanned, is taken to have strayed. A real stray is missed if its old container is next seen at the same place, or if something else makes up the count. The innermost stray still leads once it's overtaken, and a later one further out keeps its 4 points. Nothing says that the strayed thing was back in the container that strayed later, so that place may be a wasted trip. A theory has one place, and doesn't lead to later strays.
 
 ## Counts that come up short
 

@@ -73,6 +73,13 @@ pub spec fn is_founded(reason: Reason, ledger: Ledger, parting: Parting) -> Bool
   }
 }
 
+// The same for a container that strayed after the lost thing did.
+pub spec fn is_later_stray(reason: Reason, parting: Parting) -> Bool {
+  reason.why == :strayed_later and any stray in parting.later_strays {
+    reason.item == stray.item and reason.scan == stray.found.scan
+  }
+}
+
 // The same for the reasons that come from the parcel's own scans, or a container's around it.
 pub spec fn is_own(reason: Reason, ledger: Ledger, parcel: Item) -> Bool {
   match reason.why {
@@ -140,12 +147,16 @@ pub fn from_clue(ledger: Ledger, clue: Clue) -> List<Lead> {
 
   claim every lead in result { is_current(lead.reason, ledger.scans, lead.parcel) }
   claim every lead in result {
-    is_founded(lead.reason, ledger, clue.parting) or is_own(lead.reason, ledger, lead.parcel)
+    is_founded(lead.reason, ledger, clue.parting)
+      or is_later_stray(lead.reason, clue.parting)
+      or is_own(lead.reason, ledger, lead.parcel)
   }
 
   reasons = reasons_for(ledger, clue.parting)
   var found = List<Lead>()
   for parcel in clue.parcels {
+    // These come first, so that a real scan wins a tie with "may still be in" at the same place.
+    found.extend(later_strays(ledger, clue.parting, parcel).map(reason => Lead { parcel, reason }))
     current = still_current(ledger, reasons, parcel, clue.parting)
     spec first = found.size
     found.extend(current.map(reason => Lead { parcel, reason }))
@@ -161,6 +172,25 @@ pub fn from_clue(ledger: Ledger, clue: Clue) -> List<Lead> {
   }
 
   found
+}
+
+fn later_strays(ledger: Ledger, parting: Parting, parcel: Item) -> List<Reason> {
+  claim every reason in result { is_later_stray(reason, parting) }
+  claim every reason in result { is_current(reason, ledger.scans, parcel) }
+
+  parting.later_strays
+    .filter(it => not has_moved_on(inside_of(ledger, it.item, parcel), ledger.scans, it.found.scan))
+    .map(it => Reason {
+      why: :strayed_later,
+      item: it.item,
+      container: it.container,
+      scan: it.found.scan,
+    })
+}
+
+// The parcel, and the containers between it and an outer one.
+fn inside_of(ledger: Ledger, outer: Item, parcel: Item) -> List<Item> {
+  [parcel] + ledger.containers_around(parcel).filter(it => it.fits_in(outer))
 }
 
 // The reasons come from the scans of the thing that was lost, and the parcel or a container in
@@ -184,7 +214,7 @@ fn still_current(
     result[0] == reasons[0]
   }
 
-  inside = [parcel] + ledger.containers_around(parcel).filter(it => it.fits_in(parting.item))
+  inside = inside_of(ledger, parting.item, parcel)
   position = ledger.scans.find_last_where(it => locates(it, inside)) else return reasons.list()
   latest = ledger.scans[position]
   item = inside.first_where(it => latest.reads(it)) else panic("the scan read one of these")

@@ -14,7 +14,14 @@ pub data Absence { container: Item, noticed: Sighting, is_certain: Bool }
 // `item` is a missing parcel, or a container that went missing with it. If it has strayed, it was
 // away from its container at `last_sure`. Otherwise, if there's no absence, the item is in no
 // container, and its trail just ends at `last_sure`.
-pub data Parting { item: Item, last_sure: Sighting, absence: Absence?, stray: Stray? = none }
+pub data Parting {
+  item: Item,
+  last_sure: Sighting,
+  absence: Absence?,
+  stray: Stray? = none,
+  // The containers that strayed after the item did, and that it may still have been in.
+  later_strays: List<Stray> = [],
+}
 
 pub data Clue { parting: Parting, parcels: List<Item> }
 
@@ -122,10 +129,29 @@ pub fn still_inside(
 // a certain absence or a stray further out.
 fn parting_of(ledger: Ledger, signs: Signs, item: Item) -> Parting? {
   inner = try own_parting(ledger, signs, item)
-  if inner.is_settled() { return inner }
+  if inner.is_settled() {
+    return Parting { ..inner, later_strays: strays_after(ledger, signs, inner) }
+  }
+
   container = ledger.holder(item) else return inner
   outer = try parting_of(ledger, signs, container)
   if inner.absence is none or outer.is_settled() { outer } else { inner }
+}
+
+// Works on outward from a stray, until a count shows that it has left the next container.
+fn strays_after(ledger: Ledger, signs: Signs, lost: Parting) -> List<Stray> {
+  first = lost.stray else return []
+  var found = List<Stray>(), inner = lost.item
+  for container in ledger.containers_around(lost.item) {
+    if own_parting(ledger, signs, inner)?.is_certain() == true { break }
+    if signs.strayed.get(container) is some(stray) and stray.found.position > first.found.position {
+      found.push(stray)
+    }
+
+    inner = container
+  }
+
+  found
 }
 
 // How the item stands with the container that it's directly in, or was when that was found empty.

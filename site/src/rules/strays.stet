@@ -5,7 +5,7 @@ import ./scans { Scan, Sighting }
 
 // `found` is the thing's last scan with a named place, and `expected` is its container's last
 // sighting then.
-pub data Stray { container: Item, expected: Sighting, found: Sighting }
+pub data Stray { item: Item, container: Item, expected: Sighting, found: Sighting }
 
 // Has an entry for each of the suspects that has strayed.
 pub fn strays(scans: [Scan], suspects: Set<Item>) -> Map<Item, Stray> {
@@ -54,5 +54,5 @@ fn scanned_apart(ledger: Ledger, item: Item) -> Stray? {
   container = try ledger.holder(item)
   expected = try ledger.last_sighting(container)
   (here, there) = (try found.scan.place, try expected.scan.place)
-  if here == there { none } else { Stray { container, expected, found } }
+  if here == there { none } else { Stray { item, container, expected, found } }
 }
