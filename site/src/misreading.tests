@@ -1,0 +1,48 @@
+// A line that could be misread is skipped with a warning, and costs the search no parcel.
+import test_tabs { BrowserTab, css, open_tab }
+import ./helpers { list_of, open_with, sample_list }
+import ./sample
+
+with test_tabs
+
+fn save_scans(tab: BrowserTab, log: Str) {
+  tab.click("Edit scans")
+  tab.type("Scans", "")
+  tab.paste("Scans", log)
+  tab.click("Save")
+}
+
+test "a note that begins with a kind is skipped, and nothing else is" {
+  note = each("Cage CAGE-3 damaged, P-120 crushed", "Truck TRUCK-7 left Derby without CAGE-3")
+  tab = open_tab("/")
+  save_scans(tab, "{sample.inquiry().log}{note}")
+  expect tab.is_visible("1 line skipped") and list_of(tab) == sample_list
+  tab.click("1 line skipped")
+  expect tab.texts(css(".problems b")) == ["Line 66:"]
+}
+
+test "a zone or a bare kind doesn't make up a parcel or a place" {
+  line = each(
+    "08:00 CET seen P1 York",
+    "2027-01-08 06:05 +01:00 seen P1 Leeds",
+    "06:05 pack P1 into bag ABC Leeds",
+  )
+  tab = open_tab("/")
+  tab.click("Paste new scans")
+  tab.paste("Scans", line)
+  expect tab.texts(css(".tally")) == ["0 scans read, and 1 line will be skipped"]
+  expect tab.texts(css(".problems b")) == ["Line 1:"]
+}
+
+test "lines that only look like those are still read" {
+  (lines, expected) = each(
+    ("bag ABC/06:05 pack P1 into bag ABC Leeds", "Leeds 8"),
+    ("06:05 pack P1 into bag at Leeds", "Leeds 8"),
+    (
+      "bag 7731 7732/cage YORK HULL/06:00 pack P1 7731 Leeds/06:30 pack 7731 YORK at Leeds/08:00 P1 seen LS1 hub",
+      "LS1 hub 12",
+    ),
+  )
+  tab = open_with(lines.replace("/", "\n"), missing: ["P1"])
+  expect tab.count(css(".skipped")) == 0 and list_of(tab) == expected
+}
