@@ -278,3 +278,35 @@ test "the first scan whose day the text doesn't give is named, with the day that
   expect found.first_undated?.line == lines[..dated].find(:scan).map(index => index + 1)
   if found.first_undated is some(scan) { expect time.date(scan.time).day == 10 + dated }
 }
+
+test "a note that begins with a kind and names a label changes no scan, and is pointed out" (
+  steps: List<Step>,
+  label: u8,
+  picks: FewPicks,
+) {
+  words = ["damaged,", "left", "Derby", "without", "P1", "BAG1", "CAGE1"]
+  kind = each("Parcel", "Bag", "cage", "TRUCK", "pallet")
+  rest = picks.map(pick => words[pick % words.size]).join(" ")
+  scans = "{text_of(readable_scans_from(steps))}# end\n"
+  reading = read_scans("{scans}{kind} {examples.label_for(label).name} {rest} today")
+  expect reading.scans == read_scans(scans).scans and reading.problems.size == 1
+}
+
+test "a zone after a scan's time is never a label, even on a line by itself" (step: Step) {
+  written = readable_scans_from([step])
+  (time, some(rest)) = text_of(written).cut(' ') else return
+  zone = each("CET", "bst", "Z", "p.m.", "+01:00", "-0500", "+1")
+  reading = read_scans("{time} {zone} {rest.replace(" at ", each(" at ", " "))}")
+  expect reading.scans == [] and reading.problems.size == 1
+}
+
+test "a label with no digit, written after its kind, is never part of a place" (step: Step) {
+  for scan in readable_scans_from([step]) {
+    label = (scan.container() else scan.item).name
+    kind = items.kind_from_label(label).name
+    line = text_of([scan]).replace(label, "{kind} ABC").replace(" at ", each(" at ", " ", " in "))
+    expect read_scans(line).scans == []
+    declared = read_scans("{kind} ABC\n{line}")
+    expect declared.problems == [] and declared.scans.map(it => it.place) == [scan.place]
+  }
+}
