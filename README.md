@@ -188,9 +188,19 @@ The rest of a line is its place, so these are skipped with a warning, since they
 
 - A line with another scan, a date or a `#` comment on the end of it, as when an export is pasted with no line break before it. A second copy of the whole text is just read once.
 - A line with a word too many before `at`, as in `seen P1 in BAG1 at York`.
-- A line with no `at` whose place begins with a label that has a digit, as in `08:00 CET seen P1 York`.
+- A line with no `at` whose place begins with a label that has a digit, as in `seen P1 in BAG1`.
+- A scan with no `at` whose place follows a bare "bag", "cage", "parcel" or the like, as in `pack P1 into bag ABC Leeds`. With the line `bag ABC`, that's read as the bag ABC.
 
-**The limit:** other words still pass for part of the place, such as a column after it, or a row of headings that runs on from the line above. A scan that runs on from a comment is part of the comment.
+These are skipped too, since they'd make up a parcel or a container.
+
+- A line that gives labels a kind, if some of its labels have a digit and some have none, as in `Cage CAGE-3 damaged`.
+- A scan whose one word between the time and the verb begins with + or -, or has no digit and isn't a container's label, as in `08:00 CET seen P1 York`. "am", "pm", "UTC" and "GMT" are part of the time.
+
+**The limit:** these go by how words look, and can be wrong both ways.
+
+- Some good lines are skipped. `bag 7731 ABC` needs to be two lines, `08:00 ABC seen York` needs the parcel after the verb, and `seen van Leeds` needs an `at`.
+- A note still gives a kind if all its other words have a digit, or none has, as in `Cage CAGE-3 P-120` or `Bag torn open`. A zone with a digit and no sign in front, such as `UTC+1`, can still pass for a parcel. `into bag LS1 hub` is the bag BAG-LS1, at "hub".
+- Other words still pass for part of the place, such as a column after it, `#checked` with no space after the `#`, or a row of headings that runs on from the line above. A scan that runs on from a comment is part of the comment.
 
 ## Where the brief was silent
 

@@ -73,7 +73,7 @@ fn has_long_lull(found: [Scan]) -> Bool {
   false
 }
 
-// With a word too many, as in "08:00 CET seen P1 York", a label ends up at the start of the place.
+// With a word too many, as in "08:00 seen P1 in BAG1", a label ends up at the start of the place.
 // Only labels with a digit are looked for, since a cage may be named after the town that it's for.
 fn Reading.skip_labels_as_places(edit self, lines: [List<Text>]) {
   labels = Set.of(@scans.flat_map(scan => scan.labels()).map(item => item.name))
@@ -144,6 +144,11 @@ fn declared_kind(words: [Text]) -> Kind? {
   items.kind_named((try words.first()).lower_ascii())
 }
 
+// A note such as "Cage CAGE-3 damaged" has both labels and plain words.
+fn is_note(labels: [Text]) -> Bool {
+  labels.any(label => has_digit(label)) and labels.any(label => not has_digit(label))
+}
+
 fn has_verb(words: [Text]) -> Bool {
   words.any(word => verb_named(word.lower_ascii()) is not none)
 }
@@ -152,6 +157,7 @@ fn declared_kinds(lines: [List<Text>]) -> Map<Text, Kind> {
   var kinds = Map<Text, Kind>()
   for words in lines {
     kind = declared_kind(words) else continue
+    if is_note(words[1..]) { continue }
     for label in words[1..] { kinds[tidy_label(label)] = kind }
   }
 
@@ -161,7 +167,13 @@ fn declared_kinds(lines: [List<Text>]) -> Map<Text, Kind> {
 // Returns none for a line that holds no scan, such as a comment or a date by itself.
 fn Reader.read_line(edit self, line: Int, all_words: [Text]) -> Scan? {
   var words = all_words.list()
-  if declared_kind(words) is not none { return none }
+  if declared_kind(words) is not none {
+    if not is_note(words[1..]) { return none }
+    fail Unreadable {
+      message: "If this is a note, begin it with #. If it gives labels a kind, put those with no digit on a line of their own.",
+    }
+  }
+
   if words.first() is some(first) and Date.parse(first) is some(day) {
     @day = day
     _ = words.remove(0)
@@ -170,13 +182,14 @@ fn Reader.read_line(edit self, line: Int, all_words: [Text]) -> Scan? {
   if words.is_empty() { return none }
   written = @read_time(words.remove(0))
   when = written + take_half_day(edit words, written)
-  verb = take_verb(edit words)
+  verb = @take_verb(edit words)
   if runs_on(words) {
     fail Unreadable { message: "Something else runs on from this scan. Start it on a new line." }
   }
 
   item = @take_item(edit words, "Say what was scanned.")
   action = @take_action(verb, item, edit words)
+  refuse_place_after_bare_kind(item, action, words)
   place = @read_place(words)
   if action == :seen and place is none {
     fail Unreadable { message: "Say where {item.name} was seen." }
@@ -211,14 +224,26 @@ fn take_half_day(edit words: List<Text>, written: Moment) -> Duration {
 }
 
 // The verb may come before or after the first label.
-fn take_verb(edit words: List<Text>) -> Verb {
+fn Reader.take_verb(self, edit words: List<Text>) -> Verb {
   for index in 0..min(2, words.size) {
     verb = verb_named(words[index].lower_ascii()) else continue
+    if index == 1 and not @may_precede_verb(words[0]) {
+      fail Unreadable {
+        message: "“{words[0]}” may be a time zone. Take it out, or if it's a label, put it after “{words[1]}”.",
+      }
+    }
+
     _ = words.remove(index)
     return verb
   }
 
   fail Unreadable { message: "Say what happened: pack, unpack, seen, count or empty." }
+}
+
+// A zone such as CET or +01:00 would pass for a parcel's label there.
+fn Reader.may_precede_verb(self, word: Str) -> Bool {
+  if word.starts_with("+") or word.starts_with("-") { return false }
+  has_digit(word) or @item_labeled(word).kind != :parcel
 }
 
 // Whether the rest of a line has another scan, a date or a comment on the end of it.
@@ -290,6 +315,15 @@ fn take_count(edit words: List<Text>, item: Item) -> Size {
   fail Unreadable { message: "Say how many things were in {item.name}." }
 }
 
+// In "into bag ABC Leeds", ABC may be the bag's label, or the first word of the place.
+fn refuse_place_after_bare_kind(item: Item, action: Action, rest: [Text]) {
+  word = last_named(item, action).name.lower_ascii()
+  if items.kind_named(word) is none or rest.is_empty() or rest.any(it => is_at(it)) { return }
+  fail Unreadable {
+    message: "Put “at” before the place. If a label follows “{word}”, add a line such as “{word} ABC”.",
+  }
+}
+
 // "LEEDS HUB" and "Leeds Hub" are one place, which keeps the spelling that came first.
 fn Reader.read_place(edit self, words: [Text]) -> Text? {
   if words.find_where(word => is_at(word)) is some(at) and at > 0 {
@@ -305,12 +339,15 @@ fn Reader.read_place(edit self, words: [Text]) -> Text? {
   @spellings.get_or_insert(unicode.name_key(name), name)
 }
 
-fn explain(item: Item, action: Action) -> Text {
-  container = match action {
-    :packed(other) | :unpacked(other) => other
+fn last_named(item: Item, action: Action) -> Item {
+  match action {
+    :packed(container) | :unpacked(container) => container
     else => item
   }
+}
 
+fn explain(item: Item, action: Action) -> Text {
+  container = last_named(item, action)
   if container.kind == :parcel {
     "{container.name} isn't known as a container. If it's one, add a line such as “bag {container.name}”."
   } else {

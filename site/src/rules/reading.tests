@@ -61,7 +61,15 @@ test "a label may be written after its kind" {
     each("08:00 pack parcel P1 into truck 7 at Leeds", "08:00 pack P1 truck TRUCK-7 Leeds")
   )
   expect scan.item.name == "P1" and scan.container()?.name == "TRUCK-7" and scan.place == "Leeds"
-  expect only_scan("08:00 seen van Leeds").item == Item { kind: :truck, name: "VAN" }
+  expect only_scan("08:00 seen van at Leeds").item == Item { kind: :truck, name: "VAN" }
+  expect problem_with("08:00 seen van Leeds").starts_with("Put “at” before the place.")
+}
+
+test "a label with no digit may come before the verb only if it's a container's" {
+  expect only_scan("08:00 BAG-A seen York").item.name == "BAG-A"
+  expect only_scan("cage HULL\n08:00 Hull seen York").item.name == "HULL"
+  expect problem_with("08:00 ABC seen York").starts_with("“ABC” may be a time zone.")
+  expect only_scan("08:00 seen ABC York").item.name == "ABC"
 }
 
 test "a label's kind can be declared anywhere in the text" {
