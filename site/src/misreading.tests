@@ -1,6 +1,6 @@
 // A line that could be misread is skipped with a warning, and costs the search no parcel.
 import test_tabs { BrowserTab, css, open_tab }
-import ./helpers { list_of, open_with, sample_list }
+import ./helpers { list_of, open_with, sample_list, saved_missing }
 import ./sample
 
 with test_tabs
@@ -45,4 +45,30 @@ test "lines that only look like those are still read" {
   )
   tab = open_with(lines.replace("/", "\n"), missing: ["P1"])
   expect tab.count(css(".skipped")) == 0 and list_of(tab) == expected
+}
+
+fn warnings(tab: BrowserTab) -> List<Text> { tab.texts(css("main .alert p")) }
+
+test "a missing parcel that's read as a container is pointed out, and sought again afterward" {
+  tab = open_tab("/")
+  save_scans(tab, "{sample.inquiry().log}cage P-120")
+  tab.paste("Missing parcels", "P-999,")
+  expect saved_missing(tab).sorted() == sample.inquiry().missing + ["P-999"]
+  expect warnings(tab)
+    == ["P-120 is missing but is read as a container, so it isn't searched for. Check the scans."]
+  save_scans(tab, sample.inquiry().log)
+  expect tab.count(css(".chip")) == 6 and list_of(tab) == sample_list and warnings(tab) == []
+}
+
+test "so is one whose scans are all skipped for that, even if no others are left" {
+  other = each("", "07:00 seen P2 York")
+  tab = open_with("cage P1\n06:00 pack P1 BAG1 Leeds\n{other}", missing: ["P1"])
+  expect warnings(tab).map(it => Text(it.cut(',').0))
+    == ["P1 is missing but is read as a container"]
+}
+
+test "a label that really is a container's can be taken off the missing parcels" {
+  tab = open_with("bag 77\n08:00 pack P1 77 Leeds", missing: ["77", "P1"])
+  tab.click("Take 77 off the missing parcels")
+  expect saved_missing(tab) == ["P1"] and warnings(tab) == []
 }
