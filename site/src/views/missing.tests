@@ -1,7 +1,9 @@
 // A parcel is only missing if the clerk has named it or picked it.
+import json
 import random
 import test_tabs { BrowserTab, css }
 import ../helpers { list_of, open_with, sample_list, saved_missing }
+import ../rules/inquiry { Inquiry }
 import ../sample
 
 with test_tabs
@@ -119,6 +121,24 @@ test "whatever the clerk does, the saved missing parcels are those that were nam
   for _ in 0..150 {
     step = if named.size > 3 { Step.remove_chip } else { Step.all[rng.below(Step.all.size)] }
     step.take_in(tab, labels[rng.below(labels.size)], edit named)
+    expect saved_missing(tab).sorted() == named.keys().sorted()
+  }
+}
+
+// What the box shows can differ from what's saved, by the scans or by another tab's change.
+test "a change in the box is to that parcel alone, whichever others the box doesn't show" {
+  set_time_limit(120s)
+  scans = labels.map(label => "06:00 seen {label} Leeds").join("\n")
+  tab = open_with(scans)
+  var rng = random.new(1)
+  for _ in 0..40 {
+    (shown, saved) = (labels.filter(_ => rng.below(2) == 0), labels.filter(_ => rng.below(2) == 0))
+    log = "{scans}\nbag {labels.filter(_ => rng.below(3) == 0).join(" ")}"
+    tab.store(:local, "inquiry", json.encode(Inquiry { log, missing: shown }))
+    tab.store(:local, "inquiry", json.encode(Inquiry { log, missing: saved }), is_heard: false)
+    var named = Set.of(saved)
+    step: Step = if rng.below(2) == 0 { :type_label } else { :remove_chip }
+    step.take_in(tab, "P7", edit named)
     expect saved_missing(tab).sorted() == named.keys().sorted()
   }
 }
