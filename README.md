@@ -70,6 +70,7 @@ The list of places:
 These rules must always hold too. They're tested on random histories, some of which are pasted into the page itself.
 
 - When the only missing parcel has strayed, or a container that still holds it has, and there's no theory and nothing is ticked off, the place of that real scan is first on the list. If the stray has been overtaken, the later scan's place is. Unlike the proof above, this includes finding the stray, and that it gets no suggestion.
+- A parcel joins or leaves your saved missing parcels only when you name or pick it, or open another inquiry. It's proved that saving a change touches no other parcel, but which labels the box passes on is only tested.
 - The clues never say for certain that more things left at one count than it lacked.
 - Pasting all the scans twice gives the same outline, clues and list as pasting them once.
 
@@ -201,6 +202,8 @@ These are skipped too, since they'd make up a parcel or a container.
 - Some good lines are skipped. `bag 7731 ABC` needs to be two lines, `08:00 ABC seen York` needs the parcel after the verb, and `seen van Leeds` needs an `at`.
 - A note still gives a kind if all its other words have a digit, or none has, as in `Cage CAGE-3 P-120` or `Bag torn open`. A zone with a digit and no sign in front, such as `UTC+1`, can still pass for a parcel. `into bag LS1 hub` is the bag BAG-LS1, at "hub".
 - Other words still pass for part of the place, such as a column after it, `#checked` with no space after the `#`, or a row of headings that runs on from the line above. A scan that runs on from a comment is part of the comment.
+
+If the scans make a missing parcel a container, as the line `cage P-120` would, the main page says so. It isn't searched for meanwhile. It stays saved, and is searched for again when that line goes, unless you take it off with the warning's button.
 
 ## Where the brief was silent
 

@@ -6,7 +6,7 @@ import widgets/tooltips
 import ./desk
 import ./viewing { Panel }
 import ./views/clues { Clues }
-import ./views/missing { MissingPicker }
+import ./views/missing { ContainerWarnings, MissingPicker }
 import ./views/nesting { Nesting }
 import ./views/pasting { DayWarning, NoScans, ScanButtons, ScanEditor }
 import ./views/places { Places }
@@ -21,6 +21,9 @@ import ./views/trials { Trials }
 claim never uses desk.change_log except [pasting.Editor]
 claim never uses desk.open except [pasting.Editor, pasting.load_sample]
 
+// A parcel only joins or leaves the missing ones when the clerk names it or picks it.
+claim never uses desk.change_missing except [missing.choose, missing.ContainerWarnings, trail.ItemTrail]
+
 // A suggestion only becomes a theory when the clerk keeps it.
 claim never uses desk.suppose except [supposing.suppose, trials.restart_at, suggested.keep]
 
@@ -28,8 +31,7 @@ claim never uses desk.suppose except [supposing.suppose, trials.restart_at, sugg
 claim never uses Storage.set except [
   desk.open,
   desk.change_log,
-  desk.set_missing,
-  desk.mark_missing,
+  desk.change_missing,
   desk.mark_searched,
   desk.suppose,
   desk.forget,
@@ -59,6 +61,7 @@ view Workspace() {
   <main>
     <div class="across">
       <DayWarning found={desk.pasted}/>
+      <ContainerWarnings/>
       <Timeline/>
     </div>
     <section class="panel" aria-label="Outline"><Nesting/></section>

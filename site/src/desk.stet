@@ -31,6 +31,9 @@ pub live missing = @saved.value.missing
   .filter(name => not is_container(name))
   .map(name => Item { kind: :parcel, name })
 
+// These stay saved. A label that's declared a container may have had all its scans skipped for it.
+pub live missing_containers = @saved.value.missing.filter(label => is_container(label) or @pasted.declared_containers.has(label))
+
 live missing_set = Set.of(@missing)
 
 live at_end = Ledger.after(@record.scans)
@@ -81,13 +84,8 @@ pub fn open(other: Inquiry) { @saved.set(other) }
 
 pub fn change_log(text: Str) { @saved.change(it => it.log = text) }
 
-pub fn set_missing(labels: [Text]) { @saved.change(it => it.missing = Set.of(labels).keys()) }
-
-pub fn mark_missing(label: Str, is_lost: Bool) {
-  @saved.change(it => {
-    it.missing.retain(other => other != label)
-    if is_lost { it.missing.push(label) }
-  })
+pub fn change_missing(added: [Text] = [], removed: [Text] = []) {
+  @saved.change(it => it.change_missing(added, removed))
 }
 
 // The tick is for the place as the clerk saw it, whatever another tab has added meanwhile.

@@ -39,6 +39,20 @@ data InquiryV1 {
 
 pub InquiryV1 is Json
 
+// The added labels take the place of the first that's removed, as a correction should.
+pub fn Inquiry.change_missing(edit self, added: [Text], removed: [Text]) {
+  // No other parcel joins or leaves, and nothing else changes.
+  claim identical(self, Inquiry { ..old self, missing: @missing })
+  claim every label: Text {
+    @missing.has(label)
+      == (added.has(label) or ((old @missing).has(label) and not removed.has(label)))
+  }
+
+  at = @missing.find_where(label => removed.has(label)) else @missing.size
+  rest = @missing[at..].filter(label => not removed.has(label))
+  @missing = Set.of(@missing[..at] + added + rest).keys()
+}
+
 // `place` is from the list for `parcel`, or from the whole list if that's none.
 pub fn Inquiry.mark_searched(edit self, place: Place, parcel: Item?, is_searched: Bool) {
   claim identical(self, Inquiry { ..old self, ticks: @ticks })

@@ -13,6 +13,8 @@ pub data Reading {
   may_be_overnight: Bool = false,
   // The text has a date, but this scan has none on it or above it, and was given the first.
   first_undated: Scan? = none,
+  // The labels that a line such as "bag 7731" makes containers.
+  declared_containers: List<Text> = [],
 }
 
 type Unreadable { message: Text }
@@ -56,6 +58,7 @@ pub fn read_scans(text: Str) -> Reading {
   }
 
   reading.skip_labels_as_places(lines)
+  reading.declared_containers = reader.kinds.keys().filter(label => reader.kinds[label] != :parcel)
   reading.may_be_overnight = first_date is none and has_long_lull(reading.scans)
   if lines.find_where(words => leading_date(words) is not none) is some(index) {
     reading.first_undated = reading.scans.first_where(scan => scan.line <= index)

@@ -1,4 +1,5 @@
 // Choosing which parcels are missing.
+import icons { Icon }
 import unicode
 import widgets/combobox { Option }
 import widgets/toasts
@@ -31,7 +32,29 @@ fn choose(options: [Option]) {
     toasts.show("{container} is a container. Add the parcels that were in it.", kind: :warning)
   }
 
-  desk.set_missing(labels.filter(label => not desk.is_container(label)))
+  // More may be saved than is shown, so only the difference is passed on.
+  shown = desk.missing.map(parcel => parcel.name)
+  desk.change_missing(
+    added: labels.filter(label => not shown.has(label) and not desk.is_container(label)),
+    removed: shown.filter(label => not labels.has(label)),
+  )
+}
+
+pub view ContainerWarnings() {
+  if desk.missing_containers.is_empty() { return }
+  <div class="misread" role="status" tabindex="-1">
+    for label in desk.missing_containers {
+      <div class="alert warning">
+        <Icon name={icons.triangle_alert}/>
+        <p>
+          "{label} is missing but is read as a container, so it isn't searched for. Check the scans."
+        </p>
+        <button class="small" on.click={desk.change_missing(removed: [copy label])}>
+          "Take {label} off the missing parcels"
+        </button>
+      </div>
+    }
+  </div>
 }
 
 pub view MissingPicker() {

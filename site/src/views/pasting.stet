@@ -11,6 +11,7 @@ import ../rules/inquiry { Inquiry }
 import ../rules/reading { Problem }
 import ../sample
 import ../viewing
+import ./missing { ContainerWarnings }
 
 const most_problems_listed = 20
 
@@ -93,6 +94,7 @@ pub view NoScans() {
     <Icon name={icons.scan_barcode}/>
     <h2>"There are no scans yet"</h2>
     <p>"Paste your packing, unpacking and location scans, or load the sample to look around."</p>
+    <ContainerWarnings/>
   </main>
 }
 

@@ -40,7 +40,13 @@ view ItemTrail(item: Item) {
             type="checkbox"
             role="switch"
             checked={desk.is_missing(item)}
-            on.change={desk.mark_missing(item.name, checked)}
+            on.change={
+              if checked {
+                desk.change_missing(added: [item.name])
+              } else {
+                desk.change_missing(removed: [item.name])
+              }
+            }
           />
           "Missing"
         </label>
