@@ -36,13 +36,7 @@ fn big_day() -> Text {
 
 fn lost_parcels() -> List<Text> { bags.filter(is_short).map(bag => "P{bag * 20}") }
 
-// The parcels are pasted after the page has loaded. With them already saved, opening can outlast
-// the 30 s that a test's browser waits for a load (REVIEWS.md, bug 3).
-fn open_big_day() -> BrowserTab {
-  tab = open_with(big_day())
-  tab.paste(css(".picker input"), "{lost_parcels().join(" ")},")
-  tab
-}
+fn open_big_day() -> BrowserTab { open_with(big_day(), missing: lost_parcels()) }
 
 test "a day of 18,000 scans has 40 cards of 160 rivals, which fit a phone, and lists each bag" {
   set_time_limit(240s)
