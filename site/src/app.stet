@@ -22,7 +22,11 @@ claim never uses desk.change_log except [pasting.Editor]
 claim never uses desk.open except [pasting.Editor, pasting.load_sample]
 
 // A parcel only joins or leaves the missing ones when the clerk names it or picks it.
-claim never uses desk.change_missing except [missing.choose, missing.ContainerWarnings, trail.ItemTrail]
+claim never uses desk.change_missing except [
+  missing.choose,
+  missing.ContainerWarnings,
+  trail.ItemTrail,
+]
 
 // A suggestion only becomes a theory when the clerk keeps it.
 claim never uses desk.suppose except [supposing.suppose, trials.restart_at, suggested.keep]

@@ -32,7 +32,9 @@ pub live missing = @saved.value.missing
   .map(name => Item { kind: :parcel, name })
 
 // These stay saved. A label that's declared a container may have had all its scans skipped for it.
-pub live missing_containers = @saved.value.missing.filter(label => is_container(label) or @pasted.declared_containers.has(label))
+pub live missing_containers = @saved.value.missing.filter(
+  label => is_container(label) or @pasted.declared_containers.has(label)
+)
 
 live missing_set = Set.of(@missing)
 

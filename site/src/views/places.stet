@@ -38,7 +38,8 @@ fn explain(lead: Lead) -> Text {
     :weak_suggestion =>
       "look in {suggested(reason)}. That's only suggested, with rivals or mixed evidence."
     :strayed if subject == "" => "really scanned here at {when}, away from {container}."
-    :strayed | :strayed_later => "look in {reason.item.name}, really scanned here at {when}, away from {container}."
+    :strayed | :strayed_later =>
+      "look in {reason.item.name}, really scanned here at {when}, away from {container}."
     :trail_ends if subject == "" => "last scanned here at {when}, outside any container."
     :trail_ends => "look in {reason.item.name}, last scanned here at {when}."
     :last_together => "{subject}last known to be in {container} here, at {when}."
