@@ -1,9 +1,12 @@
 // An item's trail is every scan that bears on it, whether direct or assumed.
 import ./items { Item }
 import ./ledger { Ledger }
-import ./meaning { is_honest, last_scan_reaches }
+import ./meaning { is_honest, is_recorded_inside, last_scan_reaches, recorded_holder }
 import ./scans { Scan, Sighting }
 
+part proofs/trails
+
+// There's one of these for each missing parcel, so it keeps less than a ledger would.
 pub fn trail(scans: [Scan], item: Item) -> List<Sighting> {
   claim every sighting in result { is_honest(sighting, scans, item) }
 
@@ -16,15 +19,47 @@ pub fn trail(scans: [Scan], item: Item) -> List<Sighting> {
 
   claim every index in 1..result.size { result[index - 1].position < result[index].position }
 
-  var ledger = Ledger(), sightings = List<Sighting>()
+  var holders = Map<Item, Item>(), around = List<Item>(), sightings = List<Sighting>()
   for position, scan in scans {
-    ledger.add(scan)
-    if ledger.last_sighting(item) is some(sighting) and sighting.position == position {
-      sightings.push(sighting)
+    invariant is_kept_for(item, holders, scans[..position])
+    invariant every other: Item { around.has(other) == is_held_in(holders, item, other) }
+    invariant every sighting in sightings {
+      sighting.position < position and is_honest(sighting, scans, item)
+    }
+
+    // Most scans are of other parcels, which can't change what's around this.
+    if scan.item == item or item.fits_in(scan.item) {
+      move(edit holders, scan)
+      around = containers_in(holders, item)
+    }
+
+    proof holds_as_recorded(holders, scans[..position + 1], item, item)
+    if scan.reads(item) {
+      sightings.push(Sighting { scan, position, evidence: :direct })
+    } else if around.first_where(container => scan.reads(container)) is some(via) {
+      sightings.push(Sighting { scan, position, evidence: :assumed(via) })
     }
   }
 
   sightings
+}
+
+fn move(edit holders: Map<Item, Item>, scan: Scan) {
+  match scan.action {
+    :packed(holder) | :supposed(holder) => holders[scan.item] = holder
+    :unpacked(_) => _ = holders.swap_remove(scan.item)
+    :counted(0) => holders.retain((_, holder) => holder != scan.item)
+    :counted(_) | :seen => {}
+  }
+}
+
+// They're from the innermost outward.
+fn containers_in(holders: Map<Item, Item>, item: Item) -> List<Item> {
+  proved require every inner, holder in holders { inner.fits_in(holder) }
+  claim every other: Item { result.has(other) == is_held_in(holders, item, other) }
+
+  holder = holders.get(item) else return []
+  [holder] + containers_in(holders, holder)
 }
 
 // The scan that found a container empty, and so made the outline fall back from this sighting.
