@@ -1,6 +1,7 @@
 // The inquiry that's open, and all that follows from it.
 import storage
 import ./rules/candidates
+import ./rules/excerpts { Index }
 import ./rules/history { History }
 import ./rules/inquiry { Inquiry }
 import ./rules/items { Item }
@@ -39,6 +40,7 @@ pub live missing_containers = @saved.value.missing.filter(
 live missing_set = Set.of(@missing)
 
 live at_end = Ledger.after(@record.scans)
+live index = Index.of(@record)
 live cargoes = sharing.cargoes(@record.scans)
 pub live known_items = @at_end.items()
 
@@ -54,23 +56,31 @@ pub live shared = sharing.shared_containers(@cargoes, @missing)
 pub live theories = @saved.value.theories.filter(theory => theory.applies_to(@record))
 pub live set_aside = @saved.value.theories.filter(theory => not @theories.has(theory))
 
-live tried_alone =
-  @theories.map(theory => trials.try_theory(theory, @record, @missing.size, overdrawn: @overdrawn))
+live tried_alone = @theories.map(
+  theory => trials.try_theory(
+    theory,
+    @index.all_about(theory),
+    @missing.size,
+    overdrawn: @overdrawn,
+  )
+)
 
 pub live high_counts = rooms.high_counts(@record.scans, @mismatched)
 live count_rooms = rooms.rooms(@high_counts, @tried_alone)
 pub live tried = @tried_alone.map(trial => rooms.with_crowding(trial, @count_rooms))
 
 live all_candidates =
-  candidates.candidates(@record, @mismatched, @clues, @high_counts, @missing, @overdrawn)
+  candidates.candidates(@index, @mismatched, @clues, @high_counts, @missing, @overdrawn)
 
 pub live dismissed = @saved.value.dismissed
 pub live suggested = suggestions.suggestions(@all_candidates, @count_rooms, @dismissed)
 
 live clue_leads = @clues.flat_map(clue => leads.from_clue(@at_end, clue))
 
-live theory_leads =
-  @tried.flat_map(trial => leads.from_trial(@at_end, @mismatched, trial, @missing))
+live theory_leads = @tried.flat_map(trial => {
+  scans = @index.all_about(trial.theory).scans
+  leads.from_trial(Ledger.after(scans), mismatches.mismatches(scans), trial, @missing)
+})
 
 // Suggestions come last, so that they lose a tie to any other reason.
 live all_leads = @clue_leads + @theory_leads + suggestions.leads_for(@suggested)

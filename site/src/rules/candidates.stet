@@ -1,6 +1,5 @@
 // Finds the theories that could be suggested: a lost thing in a container that was counted high.
 import ./excerpts { Index }
-import ./history { History }
 import ./items { Item }
 import ./leads
 import ./ledger { Ledger }
@@ -27,7 +26,7 @@ pub data Candidate {
 
 // They're in the order of the clues. The clerk's theories and dismissals have no say yet.
 pub fn candidates(
-  record: History,
+  index: Index,
   mismatched: Map<Int, Mismatch>,
   clues: [Clue],
   high: [HighCount],
@@ -35,7 +34,6 @@ pub fn candidates(
   overdrawn: Set<Scan>,
 ) -> List<Candidate> {
   if clues.is_empty() or high.is_empty() { return [] }
-  index = Index.of(record)
 
   // A theory adds to no container but its own, so only that one's high count can support it.
   containers = Map.of(high, count => (count.scan.item, meetings.stays(index, count.scan.item)))

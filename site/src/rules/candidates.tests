@@ -1,4 +1,5 @@
 import ./examples { counting_day, crowd, named, scans_in }
+import ./history { History }
 import ./ledger { Ledger }
 import ./mismatches { mismatches }
 import ./model
@@ -14,7 +15,7 @@ fn overdrawn_in(record: History, missing: [Item]) -> Set<Scan> {
 pub fn candidates_in(record: History, missing: [Item]) -> List<Candidate> {
   high = rooms.high_counts(record.scans, mismatches(record.scans))
   candidates(
-    record,
+    Index.of(record),
     mismatches(record.scans),
     clues_in(record, missing),
     high,

@@ -3,6 +3,7 @@
 import ./history { History }
 import ./items { Item }
 import ./ledger { Ledger }
+import ./theories { Theory }
 
 // `holders` and `contents` have all that a thing was ever packed directly into, and all that ever
 // was into it. The numbers are positions in the history.
@@ -14,7 +15,7 @@ data Entry {
   contents: Set<Item> = Set(),
 }
 
-pub type Index { pub readonly record: read History, entries: Map<Item, Entry> }
+pub type Index { pub readonly record: History, entries: Map<Item, Entry> }
 
 pub fn Index.of(record: History) -> Index {
   var ledger = Ledger(), entries = Map<Item, Entry>()
@@ -72,13 +73,25 @@ pub fn Index.reading(self, things: [Item]) -> History {
 // The scans that give a theory the same verdict, supporting counts and destination as the whole
 // history does, and show which parcels are still inside its item.
 pub fn Index.bearing_on(self, item: Item, container: Item? = none) -> History {
-  var involved = @within(item)
-  if container is some(other) { involved.push(other) }
-  things = Set.of(involved.flat_map(it => @around(it))).keys()
+  things = @involved(item, container)
 
   // An empty scan lacks all that's inside, so only another count depends on what else was there.
   counted = things.filter(it => @counted_at(it).any(at => @is_tally(at)))
   @excerpt(things.flat_map(it => @read_at(it)) + counted.flat_map(it => @contents_read_at(it)))
+}
+
+// The scans that give a theory the very same trial and leads as the whole history does. Its card
+// says how many things a container should have held, so this has all that was ever in one.
+pub fn Index.all_about(self, theory: Theory) -> History {
+  things = @involved(theory.item, theory.container)
+  @excerpt(things.flat_map(it => @read_at(it)) + things.flat_map(it => @contents_read_at(it)))
+}
+
+// What a theory moves, where it puts that, and all that may ever have been around those.
+fn Index.involved(self, item: Item, container: Item?) -> List<Item> {
+  var inner = @within(item)
+  if container is some(other) { inner.push(other) }
+  Set.of(inner.flat_map(it => @around(it))).keys()
 }
 
 fn Index.excerpt(self, positions: [Size]) -> History { @record.excerpt(Set.of(positions).keys()) }

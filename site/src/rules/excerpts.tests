@@ -1,4 +1,5 @@
 import ./examples { counting_day, crowd, named, scans_in }
+import ./leads
 import ./ledger { Ledger }
 import ./mismatches { mismatches }
 import ./partings
@@ -54,6 +55,27 @@ test "a container's excerpt has the same parcels still inside as the whole histo
       (whole, part) = (record.scans, Index.of(record).bearing_on(container).scans)
       expect partings.still_inside(Ledger.after(part), mismatches(part), parcels, container)
         == partings.still_inside(Ledger.after(whole), mismatches(whole), parcels, container)
+    }
+  }
+}
+
+test "any theory has the same trial and leads from all that's about it as from the whole history" {
+  set_time_limit(120s)
+  things = crowd.map(name => named(name))
+  for seed in 0..600 {
+    (record, missing) = (counting_day(seed), things[..2 + seed % 5])
+    (index, moments, ledger) = (Index.of(record), record.moments(), Ledger.after(record.scans))
+    overdrawn = partings.overdrawn_counts(ledger, mismatches(record.scans), missing)
+    for turn, item in things {
+      for container in things.filter(it => item.fits_in(it)) {
+        theory = Theory { item, container, from: moments[(seed + turn) % moments.size] }
+        if not theory.applies_to(record) { continue }
+        part = index.all_about(theory)
+        trial = trials.try_theory(theory, part, missing.size, overdrawn: overdrawn)
+        expect trial == trials.try_theory(theory, record, missing.size, overdrawn: overdrawn)
+        expect leads.from_trial(Ledger.after(part.scans), mismatches(part.scans), trial, missing)
+          == leads.from_trial(ledger, mismatches(record.scans), trial, missing)
+      }
     }
   }
 }
