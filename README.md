@@ -2,8 +2,9 @@
 
 Tracking says that a parcel reached the depot, but only its truck was scanned. This page takes packing, unpacking and location scans, sets the real sightings apart from the assumed ones, and gives an ordered list of places to search. It has no server, and your scans stay in your browser. It's written in Stet, whose pages are experimental.
 
-    stet run --watch    # serves it at http://127.0.0.1:8080
-    stet test           # needs Node 22.15 or later, and Chromium
+    stet run --watch       # serves it at http://127.0.0.1:8080
+    stet test              # needs Node 22.15 or later, and Chromium
+    stet test --scripts    # also times a big day, and needs Python 3.10 or later
     stet prove
 
 ## Using it
@@ -63,7 +64,7 @@ The list of places:
 - **Ticking or unticking in one parcel's list changes nothing for any other parcel or place.** A place that's searched in the whole list is searched for each of its parcels.
 - **If just one parcel is missing, and its clue says that it or its container strayed, that place is first.** That's with no theory, suggestion or tick, and unless a later scan has overtaken the stray. Only a supported theory's lead has more points than a stray's. But points add up, so with several missing, another place can come first.
 - **Once a parcel's own label is scanned at a named place, no clue sends you back to an earlier one,** unless the parcel or a container around it has been scanned there since. That later scan counts even if its place is a guess. A theory can still send you back.
-- **A clue's reason gives the place and time of the scan that it speaks of.** "May still be in" gives the lost thing's last sighting, and "last really scanned" the parcel's own last scan. Any other gives one of the clue's own scans, a stop between those, or a real scan of the parcel or a container around it.
+- **A clue's reason gives the place and time of the scan that it speaks of.** "May still be in" gives the lost thing's last sighting, and "last really scanned" the parcel's own last scan. Any other gives one of the clue's own scans, which include the later strays that were found for it, a stop between those, or a real scan of the parcel or a container around it.
 
 ### Only tested
 
@@ -79,12 +80,14 @@ The proved rules depend on these jobs, and none of them is proved.
 - **Reading the text,** which includes each scan's day and place, and whether a label is a parcel's. So too which repeats count, which place is guessed, and the order of scans with the same time.
 - **Finding the clues:** partings, strays, shared containers and scans that don't add up.
 - **Finding every lead,** so a place that's worth searching could be left off. That includes listing a parcel's later scan in place of an earlier one, and not going back past a later scan of its bag when its cage is lost.
-- **Weighing a theory:** what's for it and against it, and where it leads.
+- **Weighing a theory:** which scans bear on it, what's for it and against it, and where it leads.
 - **Finding suggestions:** which theories to try, how much room a count has, and who gets room that's short.
-- **Saving.** The compiler checks which steps may save, that only the scan editor, loading the sample and their Undo call for the scans to be replaced, and that only "Keep", "Test from" and making a theory by hand add one. That each step saves the right thing and leaves the rest alone is tested, and so is what an old inquiry's ticks cover.
+- **Saving.** The compiler checks which steps may save, that only the scan editor, loading the sample and their Undo call for the scans to be replaced, that only the "Missing parcels" box, a trail's switch and a warning's button call for a parcel to be added or removed, and that only "Keep", "Test from" and making a theory by hand add one. That each step saves the right thing and leaves the rest alone is tested, and so is what an old inquiry's ticks cover.
 - **All that's drawn or copied.** That includes the words "assumed" and "suggested", the place that the outline lists a thing under, the order of places with equal points, showing the chosen parcel's list and going back to all, and keeping a suggestion out of the outline, trails and lanes.
 
-Random tests compare strays, short counts, leads, theories, suggestions, ticks and the outline with slow, plain models. The page tests compare the sample's clues and list with answers worked out by hand, and include days of 4,000 and 18,000 scans. REVIEWS.md has the bugs that a review found.
+Random tests compare strays, short counts, leads, theories, suggestions, ticks and the outline with slow, plain models. The page tests compare the sample's clues and list with answers worked out by hand, and include days of 4,000 and 18,000 scans. REVIEWS.md has the bugs that reviews found, and says which are still open.
+
+test/big_day.py times the day of 18,000 scans in Chromium. Opening it with 160 missing takes about one and a half times as long as with one, and the 30th "Keep" no longer than the first. A day is slower if thousands of parcels are loose in one container, since a theory about one of them is tried on the scans of them all.
 
 ## When the outline and the trail differ
 
@@ -99,8 +102,8 @@ The outline falls back in the same way while it shows a theory, since the thing 
 Scans can't always settle whether two things traveled together, so the page goes by this rule. A thing has *strayed* if a scan reads its label and names a place, while the container that it was then recorded in had last been seen, really or by assumption, somewhere else. It hasn't strayed if that container's next sighting is at the same place, or a later count of that container comes out right. Only its last scan with a named place counts. A later scan with no place changes nothing, unless it packs or unpacks the thing itself.
 
 - When a missing parcel has strayed, or a container around it has, the place of that scan is the parcel's strongest lead, below only a supported theory. If several have strayed, the innermost leads.
-- When a container around a strayed thing strays later, that place is listed too, with 4 points, unless one of the next two rules takes it off. Scans with the same time go by their order. The clue's card is still the innermost stray's.
-- A container's straying is *overtaken* if the parcel, or a container in between, was really scanned at a later time and another named place. It then gives no lead for that parcel, and the list starts from the last scan to name a place for one of those. The clue's card stays.
+- When a container around a strayed thing strays later, that place is listed too, with 4 points, unless that stray is overtaken or a count shows the thing to have left, as below. Scans with the same time go by their order. The clue's card is still the innermost stray's.
+- A container's straying is *overtaken* if the parcel, or a container in between, was really scanned at a later time and another named place. It then gives no lead for that parcel. If it was the innermost stray, the list starts from the last scan to name a place for one of those. The clue's card stays.
 - A strayed container gives no such lead for a parcel that a short count or an empty scan shows to have left it, or to have left a container inside it. A count that's only a doubt shows no such thing.
 - A scan that packs or unpacks a thing never shows it to have strayed, since it's then in the container that was read with it, or in none.
 - A container was last seen where the outline says. So once its truck is found empty, it's no longer assumed to have been where the truck was.
@@ -122,7 +125,7 @@ A short count shows that a parcel has left the container, unless the count has a
 **A count that would show more things to have left than it lacked is only a doubt for each,** just like an explained count. The code calls it *overdrawn*. The things are the missing parcels, and the bags and cages that they're in, which were recorded directly inside at the count.
 
 - A thing isn't one of them if the count is explained for it, or if it's been scanned or counted right since. A stray goes by the scan at which it strayed.
-- Nor is a container whose missing parcels have all strayed, or been shown to have left it.
+- Nor is a container whose missing parcels have all strayed, or been shown to have left it. No clue names it, though the count can still cut those parcels off from a later stray or a theory further out.
 - One that an earlier count shows to have left is one of them, since it's still recorded inside. That earlier count stands.
 - A later count that lacks enough, or an empty scan, still shows that they've all left.
 
@@ -223,7 +226,7 @@ If the scans make a missing parcel a container, as the line `cage P-120` would, 
 
 ## The code
 
-site/src/rules/ has no vars or views. Begin with meaning.stet, which says what scans mean, and harms.stet, which says what must never happen. model.tests has the slow model. Suggestions go from rooms.stet and candidates.stet to suggestions.stet. Candidates are judged by the same trial as your theories, but on just the scans that bear on them (excerpts.stet), and once for all that must fare alike (likeness.stet). So a change to what a trial looks at has to be made in those two as well, and their drawn tests should fail until it is. desk.stet holds what's saved, viewing.stet what's being looked at, and views/ draws them.
+site/src/rules/ has no vars or views. Begin with meaning.stet, which says what scans mean, and harms.stet, which says what must never happen. model.tests has the slow model. Suggestions go from rooms.stet and candidates.stet to suggestions.stet. Your theories and the candidates are judged by the same trial, on just the scans that bear on them (excerpts.stet). Candidates are tried once for all that must fare alike (likeness.stet). So a change to what a trial looks at has to be made in those two as well, and their drawn tests should fail until it is. desk.stet holds what's saved, viewing.stet what's being looked at, and views/ draws them.
 
 The page uses Stet's look, tree_view, data_table, code_view, uploads, icons, dialog, toasts, tabs, tooltips and combobox. It leaves out these parts.
 

@@ -1,5 +1,7 @@
 # Reviews
 
+Bugs 4, 6 and 8 are still open, and so is the `#checked` half of bug 5. The others are fixed. The owner has changed the rule in question 1, and keeps the page as it is on the other questions.
+
 ## 2027-01-09, at 812388d
 
 I read the code and its claims, and drove the page in Chromium. I tried odd and repeated pastes, edits after ticks and theories, Undo, full storage, a phone's screen and the day of 18,000 scans. On 150 drawn days with theories, each parcel's list matched the whole list, choosing saved nothing, and one parcel's tick left another's list alone. On 20,000 more, the candidates matched the slow model. I found no proved rule broken, and no bug in choosing a parcel.
