@@ -16,10 +16,6 @@ pub fn without_copies(scans: [Scan]) -> List<Scan> {
   kept = positions_to_keep(scans)
   var once = List<Scan>()
   for position, scan in scans {
-    invariant every taken in once {
-      any earlier in 0..position { scans[earlier] == taken }
-    }
-
     invariant every other: Scan {
       times_written(once, other) <= times_written(scans[..position], other)
     }

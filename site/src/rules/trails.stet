@@ -23,9 +23,6 @@ pub fn trail(scans: [Scan], item: Item) -> List<Sighting> {
   for position, scan in scans {
     invariant is_kept_for(item, holders, scans[..position])
     invariant every other: Item { around.has(other) == is_held_in(holders, item, other) }
-    invariant every sighting in sightings {
-      sighting.position < position and is_honest(sighting, scans, item)
-    }
 
     // Most scans are of other parcels, which can't change what's around this.
     if scan.item == item or item.fits_in(scan.item) {

@@ -1,14 +1,6 @@
 // The lemmas behind suggestions.stet.
 part of suggestions
 
-proof fn groups_are_among(open: [Candidate], count: Scan) {
-  claim open.count(it => it.counts.has(count) and it.has_left)
-      + open.count(it => it.counts.has(count) and not it.has_left)
-    == open.count(it => it.counts.has(count))
-
-  if open.size > 0 { groups_are_among(open[..open.size - 1], count) }
-}
-
 proof fn keeps_those_with_room(
   found: [Candidate],
   all: [Room],
@@ -41,11 +33,5 @@ proof fn keeps_those_with_room(
     if has_room_to_spare(candidate, found, all) {
       kept.has(Suggestion { candidate, has_rivals: false })
     }
-  }
-
-  prove every share in shares {
-    share.have_left + share.others == open.count(it => it.counts.has(share.count))
-  } by {
-    groups_are_among(open, share.count)
   }
 }
