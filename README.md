@@ -111,7 +111,7 @@ Scans can't always settle whether two things traveled together, so the page goes
 - A theory leads to the place where its container strayed, or one around that did. If that's been overtaken, it leads to the later scan, and its card stays too.
 - The outline and the trail still have a strayed thing in its container. The parcel's lane marks "Parted company" at the stray scan.
 
-**The limit:** the rule can be wrong both ways. A bag that's scanned on its truck, at a stop where the truck itself isn't scanned, is taken to have strayed. A real stray is missed if its old container is next seen at the same place, or if something else makes up the count. The innermost stray still leads once it's overtaken, and a later one further out keeps its 4 points. Nothing says that the strayed thing was back in the container that strayed later, so that place may be a wasted trip. A theory has one place, and doesn't lead to later strays.
+**The limit:** the rule can be wrong both ways. A bag that's scanned on its truck, at a stop where the truck itself isn't scanned, is taken to have strayed. A real stray is missed if its old container is next seen at the same place, or if something else makes up the count. The innermost stray still leads once it's overtaken, and a later one further out keeps its 4 points. Nothing says that the strayed thing was back in the container that strayed later, so that place may be a wasted trip. It's listed even if a count came up short before the thing strayed, since only counts after its last scan show it to have left. A theory has one place, and doesn't lead to later strays.
 
 ## Counts that come up short
 
