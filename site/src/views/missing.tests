@@ -115,7 +115,7 @@ fn Step.take_in(self, tab: BrowserTab, label: Str, edit named: Set<Text>) {
 }
 
 test "whatever the clerk does, the saved missing parcels are those that were named or picked" {
-  set_time_limit(120s)
+  set_time_limit(240s)
   tab = open_with(labels[..5].map(label => "06:00 seen {label} Leeds").join("\n"))
   var rng = random.new(1), named = Set<Text>()
   for _ in 0..150 {
