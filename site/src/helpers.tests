@@ -1,6 +1,7 @@
 // Helpers for the page's tests.
 import json
 import test_tabs { BrowserTab, css, open_blank_tab }
+import ./rules/examples { with_line_breaks }
 import ./rules/inquiry { Inquiry }
 
 // Opens the page with these scans already saved.
@@ -9,6 +10,11 @@ pub fn open_with(log: Str, missing: List<Text> = []) -> BrowserTab {
   tab.store(:local, "inquiry", json.encode(Inquiry { log, missing }))
   tab.visit("/")
   tab
+}
+
+// The same for a case that's written with slashes, in which P1 alone is usually missing.
+pub fn open_case(lines: Str, missing: List<Text> = ["P1"]) -> BrowserTab {
+  open_with(with_line_breaks(lines), missing: missing)
 }
 
 pub fn saved_missing(tab: BrowserTab) -> List<Text> {

@@ -1,6 +1,6 @@
 // A line that could be misread is skipped with a warning, and costs the search no parcel.
 import test_tabs { BrowserTab, css, open_tab }
-import ./helpers { list_of, open_with, sample_list, saved_missing }
+import ./helpers { list_of, open_case, open_with, sample_list, saved_missing }
 import ./sample
 
 with test_tabs
@@ -36,14 +36,14 @@ test "a zone or a bare kind doesn't make up a parcel or a place" {
 
 test "lines that only look like those are still read" {
   (lines, expected) = each(
-    ("bag ABC/06:05 pack P1 into bag ABC Leeds", "Leeds 8"),
+    ("bag ABC / 06:05 pack P1 into bag ABC Leeds", "Leeds 8"),
     ("06:05 pack P1 into bag at Leeds", "Leeds 8"),
     (
-      "bag 7731 7732/cage YORK HULL/06:00 pack P1 7731 Leeds/06:30 pack 7731 YORK at Leeds/08:00 P1 seen LS1 hub",
+      "bag 7731 7732 / cage YORK HULL / 06:00 pack P1 7731 Leeds / 06:30 pack 7731 YORK at Leeds / 08:00 P1 seen LS1 hub",
       "LS1 hub 12",
     ),
   )
-  tab = open_with(lines.replace("/", "\n"), missing: ["P1"])
+  tab = open_case(lines)
   expect tab.count(css(".skipped")) == 0 and list_of(tab) == expected
 }
 

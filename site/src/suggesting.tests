@@ -1,12 +1,9 @@
 // The page's own suggestions, from pasted scans to the list of places.
 import test_tabs { BrowserTab, css, open_blank_tab, open_tab }
-import ./helpers { list_of, open_with, row_of, sample_list, seen }
+import ./helpers { list_of, open_case, open_with, row_of, sample_list, seen }
+import ./rules/examples { with_line_breaks }
 
 with test_tabs
-
-fn open_case(lines: Str, missing: List<Text> = ["P1"]) -> BrowserTab {
-  open_with(lines.replace(" / ", "\n"), missing: missing)
-}
 
 fn suggested_reasons(tab: BrowserTab) -> List<Text> {
   tab.texts(css(".places [data-why$=suggestion]"))
@@ -274,7 +271,7 @@ test "so is one whose suggestion gains a bag" {
   tab = open_case("{two_lost} / 10:00 count BAG3 1 York", missing: ["P1", "P2"])
   tab.click("Searched York")
   tab.click("Edit scans")
-  tab.type("Scans", two_bags.replace(" / ", "\n"))
+  tab.type("Scans", with_line_breaks(two_bags))
   tab.click("Save")
   expect not tab.is_checked("Searched York")
 }

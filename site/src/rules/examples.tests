@@ -8,8 +8,11 @@ import ./scans { Action, Scan }
 
 pub fn named(name: Str) -> Item { Item { kind: items.kind_from_label(name), name } }
 
-pub fn scans_in(text: Str) -> List<Scan> {
-  found = reading.read_scans(text)
+// A test may write several lines as one, with " / " between them.
+pub fn with_line_breaks(lines: Str) -> Text { lines.replace(" / ", "\n") }
+
+pub fn scans_in(lines: Str) -> List<Scan> {
+  found = reading.read_scans(with_line_breaks(lines))
   expect found.problems == []
   found.scans
 }

@@ -118,19 +118,20 @@ test "a theory doesn't lead to where a container strayed, past a later scan of w
 }
 
 test "a theory about a cage leads to a parcel unless a count shows that it left the cage or its bag" {
-  start = "08:00 pack P1 BAG1 Leeds/08:00 pack P2 BAG1/08:00 pack BAG1 CAGE1/08:00 pack P3 CAGE1"
-  vans = "08:00 pack CAGE1 VAN1/08:00 seen VAN2 Leeds/10:00 seen VAN2 York"
+  start =
+    "08:00 pack P1 BAG1 Leeds / 08:00 pack P2 BAG1 / 08:00 pack BAG1 CAGE1 / 08:00 pack P3 CAGE1"
+  vans = "08:00 pack CAGE1 VAN1 / 08:00 seen VAN2 Leeds / 10:00 seen VAN2 York"
   (lines, is_led_to) = each(
     ("08:30 count BAG1 1", false),
     ("08:30 count CAGE1 1", false),
     ("08:30 empty BAG1", false),
     ("08:30 empty CAGE1", false),
-    ("08:30 count BAG1 1/08:40 count BAG1 2", true),
-    ("08:30 count BAG1 1/11:00 seen P2 York", true),
+    ("08:30 count BAG1 1 / 08:40 count BAG1 2", true),
+    ("08:30 count BAG1 1 / 11:00 seen P2 York", true),
     ("08:30 unpack P2 BAG1", true),
     ("08:30 empty VAN1", true),
   )
-  record = History.of(scans_in("{start}/{vans}/{lines}".replace("/", "\n")))
+  record = History.of(scans_in("{start} / {vans} / {lines}"))
   theory = Theory { item: named("CAGE1"), container: named("VAN2"), from: record.scans[0].time }
   found = theory_leads(record, trials.try_theory(theory, record, 1), [named("P1")])
   expect found.map(lead => lead.place()) == if is_led_to { ["York"] } else { [] }

@@ -70,14 +70,12 @@ test "each missing parcel that was ever scanned is in one clue" (steps: List<Ste
 }
 
 // The same, where the lines are parted by slashes and the van has been seen at York.
-fn parting_at_york(lines: Str) -> Text {
-  parting_after("08:20 seen VAN1 York/{lines}".replace("/", "\n"))
-}
+fn parting_at_york(lines: Str) -> Text { parting_after("08:20 seen VAN1 York / {lines}") }
 
 test "a short count is only a doubt if the bag's other parcel is scanned away, before or after" {
   line = each("seen P2 Hull", "pack P2 BAG2 Hull", "unpack P2 BAG2 Hull")
-  expect parting_at_york("09:00 count BAG1 1/10:00 {line}") == "P1 1-5 may have left BAG1"
-  expect parting_at_york("08:30 seen P2 Hull/09:00 count BAG1 1") == "P1 1-6 may have left BAG1"
+  expect parting_at_york("09:00 count BAG1 1 / 10:00 {line}") == "P1 1-5 may have left BAG1"
+  expect parting_at_york("08:30 seen P2 Hull / 09:00 count BAG1 1") == "P1 1-6 may have left BAG1"
 }
 
 test "a scan that isn't away from the bag explains no count" {
@@ -87,10 +85,10 @@ test "a scan that isn't away from the bag explains no count" {
     "unpack P2 BAG1 Hull",
     "unpack P2 VAN1 Hull",
     "pack P2 BAG1 Hull",
-    "unpack P2 BAG1 York/11:00 seen P2 Hull",
-    "pack P3 BAG1 York/11:00 seen P3 Hull",
+    "unpack P2 BAG1 York / 11:00 seen P2 Hull",
+    "pack P3 BAG1 York / 11:00 seen P3 Hull",
   )
-  expect parting_at_york("09:00 count BAG1 1/10:00 {line}") == "P1 1-5 left BAG1"
+  expect parting_at_york("09:00 count BAG1 1 / 10:00 {line}") == "P1 1-5 left BAG1"
 }
 
 test "nothing is away from a bag whose place isn't known" {
@@ -100,23 +98,23 @@ test "nothing is away from a bag whose place isn't known" {
 
 test "it takes just as many other things as the count lacked, and each counts once" {
   (count, later, expected) = each(
-    (1, "seen P2 Hull/11:00 seen P2 Derby", "left"),
-    (1, "seen P2 Hull/11:00 seen P3 Derby", "may have left"),
-    (2, "seen P2 Hull/11:00 seen P3 Derby", "left"),
+    (1, "seen P2 Hull / 11:00 seen P2 Derby", "left"),
+    (1, "seen P2 Hull / 11:00 seen P3 Derby", "may have left"),
+    (2, "seen P2 Hull / 11:00 seen P3 Derby", "left"),
   )
-  expect parting_at_york("08:30 pack P3 BAG1/09:00 count BAG1 {count}/10:00 {later}")
+  expect parting_at_york("08:30 pack P3 BAG1 / 09:00 count BAG1 {count} / 10:00 {later}")
     == "P1 1-6 {expected} BAG1"
 }
 
 test "an empty scan is never explained, and settles a count that was" {
-  expect parting_at_york("08:30 seen P2 Hull/09:00 empty BAG1") == "P1 1-6 left BAG1"
-  expect parting_at_york("08:30 seen P2 Hull/09:00 count BAG1 1/10:00 empty BAG1")
+  expect parting_at_york("08:30 seen P2 Hull / 09:00 empty BAG1") == "P1 1-6 left BAG1"
+  expect parting_at_york("08:30 seen P2 Hull / 09:00 count BAG1 1 / 10:00 empty BAG1")
     == "P1 1-7 left BAG1"
 }
 
 test "a van's short count is explained by any scan that reads its other bag elsewhere" {
   line = each("seen BAG2", "count BAG2 5", "pack P3 BAG2")
-  expect parting_at_york("08:30 pack BAG2 VAN1/09:00 count VAN1 1/10:00 {line} Hull")
+  expect parting_at_york("08:30 pack BAG2 VAN1 / 09:00 count VAN1 1 / 10:00 {line} Hull")
     == "BAG1 3-6 may have left VAN1"
 }
 

@@ -1,4 +1,4 @@
-import ./examples { Step, readable_scans_from, text_of }
+import ./examples { Step, readable_scans_from, text_of, with_line_breaks }
 
 fn only_scan(text: Str) -> Scan {
   reading = read_scans(text)
@@ -230,21 +230,21 @@ test "any kind of space separates words" {
   expect problem_with("08:00 seen {space} York") == "Say where YORK was seen."
 }
 
-fn may_be_overnight(lines: Str) -> Bool { read_scans(lines.replace("/", "\n")).may_be_overnight }
+fn may_be_overnight(lines: Str) -> Bool { read_scans(with_line_breaks(lines)).may_be_overnight }
 
 test may_be_overnight {
-  ""                                       => false
-  "23:40 pack P1 BAG1 Leeds/00:10 seen BAG1 York" => true
-  "06:00 seen P1 Leeds/18:00 seen P1 York" => false
-  "06:00 seen P1 Leeds/18:00:01 seen P1 York" => true
-  "11:40 pm seen P1 Leeds/12:10 am seen P1 York" => true
-  "23:00 seen P1 Leeds/01:00 seen P1 York/12:00 seen P2 Hull" => false
-  "23:00 seen P1 Leeds/01:00 seen P1 York/12:00 seen P2" => true
-  "23:00 seen P1 Leeds/01:00 CET seen P1 York/23:30 seen P1 York" => false
-  "# 2027-01-08/23:40 seen P1 Leeds/00:10 seen P1 York" => true
-  "23:40 seen P1 Leeds/00:10 seen P1 York/2027-01-08" => false
-  "1970-01-01/23:40 seen P1 Leeds/00:10 seen P1 York" => false
-  "2027-01-08T23:40:00Z seen P1 Leeds/00:10 seen P1 York" => false
+  ""                                         => false
+  "23:40 pack P1 BAG1 Leeds / 00:10 seen BAG1 York" => true
+  "06:00 seen P1 Leeds / 18:00 seen P1 York" => false
+  "06:00 seen P1 Leeds / 18:00:01 seen P1 York" => true
+  "11:40 pm seen P1 Leeds / 12:10 am seen P1 York" => true
+  "23:00 seen P1 Leeds / 01:00 seen P1 York / 12:00 seen P2 Hull" => false
+  "23:00 seen P1 Leeds / 01:00 seen P1 York / 12:00 seen P2" => true
+  "23:00 seen P1 Leeds / 01:00 CET seen P1 York / 23:30 seen P1 York" => false
+  "# 2027-01-08 / 23:40 seen P1 Leeds / 00:10 seen P1 York" => true
+  "23:40 seen P1 Leeds / 00:10 seen P1 York / 2027-01-08" => false
+  "1970-01-01 / 23:40 seen P1 Leeds / 00:10 seen P1 York" => false
+  "2027-01-08T23:40:00Z seen P1 Leeds / 00:10 seen P1 York" => false
 }
 
 type MinuteOfDay = Int where 0 <= it < 1440

@@ -88,8 +88,9 @@ test "counting, filling or opening a container with no place given never changes
 
 // The best lead for P1, after it has gone to York in a bag in a cage in a van.
 fn best_after(lines: Str) -> Text {
-  start = "07:00 pack P1 BAG1 Leeds/07:00 pack P2 BAG1/07:10 pack BAG1 CAGE1/07:20 pack CAGE1 VAN1"
-  log = History.of(scans_in("{start}/08:00 seen VAN1 York/{lines}".replace("/", "\n"))).scans
+  start =
+    "07:00 pack P1 BAG1 Leeds / 07:00 pack P2 BAG1 / 07:10 pack BAG1 CAGE1 / 07:20 pack CAGE1 VAN1"
+  log = History.of(scans_in("{start} / 08:00 seen VAN1 York / {lines}")).scans
   best = places_for(log, named("P1"))[0].leads[0]
   "{best.place()} {best.reason.item.name} {best.reason.why.name}"
 }
@@ -101,61 +102,62 @@ test "any scan that reads a container can show that it strayed" {
 
 test "a thing that's packed or unpacked somewhere else hasn't strayed" {
   expect best_after("09:00 unpack BAG1 CAGE1 Hull") == "Hull BAG1 trail_ends"
-  expect best_after("09:00 pack BAG1 VAN2 Hull/10:00 seen VAN2 Derby") == "Derby VAN2 trail_ends"
+  expect best_after("09:00 pack BAG1 VAN2 Hull / 10:00 seen VAN2 Derby") == "Derby VAN2 trail_ends"
 }
 
 test "only the last scan to name a place for a thing counts, or a later one that moves it" {
-  expect best_after("09:00 seen BAG1 Hull/10:00 seen BAG1 York") == "York VAN1 trail_ends"
-  expect best_after("09:00 seen BAG1 Hull/10:00 pack P3 BAG1") == "Hull BAG1 strayed"
-  expect best_after("09:00 seen BAG1 Hull/10:00 unpack BAG1 CAGE1") == "Hull BAG1 trail_ends"
-  expect best_after("09:00 seen BAG1 Hull/10:00 pack BAG1 CAGE1") == "Hull BAG1 scanned_since"
+  expect best_after("09:00 seen BAG1 Hull / 10:00 seen BAG1 York") == "York VAN1 trail_ends"
+  expect best_after("09:00 seen BAG1 Hull / 10:00 pack P3 BAG1") == "Hull BAG1 strayed"
+  expect best_after("09:00 seen BAG1 Hull / 10:00 unpack BAG1 CAGE1") == "Hull BAG1 trail_ends"
+  expect best_after("09:00 seen BAG1 Hull / 10:00 pack BAG1 CAGE1") == "Hull BAG1 scanned_since"
 }
 
 test "only the container's next sighting clears a stray, even if it's assumed" {
-  expect best_after("09:00 seen P1 Hull/10:00 seen VAN1 Hull") == "Hull VAN1 trail_ends"
-  expect best_after("09:00 seen P1 Hull/10:00 seen VAN1 Derby/11:00 seen VAN1 Hull")
+  expect best_after("09:00 seen P1 Hull / 10:00 seen VAN1 Hull") == "Hull VAN1 trail_ends"
+  expect best_after("09:00 seen P1 Hull / 10:00 seen VAN1 Derby / 11:00 seen VAN1 Hull")
     == "Hull P1 strayed"
 }
 
 test "a right count clears a stray, while it's still recorded inside" {
-  expect best_after("09:00 seen P1 Hull/10:00 count BAG1 2 York") == "York VAN1 trail_ends"
-  expect best_after("09:00 seen P1 Hull/10:00 count BAG1 2") == "Hull P1 scanned_since"
-  expect best_after("09:00 seen P1 Hull/10:00 count BAG1 3 York") == "Hull P1 strayed"
-  expect best_after("09:00 seen P1 Hull/10:00 empty BAG1 York/11:00 empty BAG1 York")
+  expect best_after("09:00 seen P1 Hull / 10:00 count BAG1 2 York") == "York VAN1 trail_ends"
+  expect best_after("09:00 seen P1 Hull / 10:00 count BAG1 2") == "Hull P1 scanned_since"
+  expect best_after("09:00 seen P1 Hull / 10:00 count BAG1 3 York") == "Hull P1 strayed"
+  expect best_after("09:00 seen P1 Hull / 10:00 empty BAG1 York / 11:00 empty BAG1 York")
     == "Hull P1 strayed"
 }
 
 test "a container isn't assumed to be where it was found not to be" {
-  expect best_after("09:00 empty VAN1 York/10:00 seen P1 York") == "York P1 strayed"
-  expect best_after("09:00 empty VAN1 York/10:00 seen P1 Leeds") == "Leeds CAGE1 last_together"
+  expect best_after("09:00 empty VAN1 York / 10:00 seen P1 York") == "York P1 strayed"
+  expect best_after("09:00 empty VAN1 York / 10:00 seen P1 Leeds") == "Leeds CAGE1 last_together"
 }
 
 test "a later scan of the parcel or its bag, somewhere else, overtakes a strayed cage" {
   label = each("P1", "BAG1")
-  stray = "09:00 seen CAGE1 Hull/10:00 seen VAN1 Derby"
-  expect best_after("{stray}/10:05 seen {label} Derby") == "Derby {label} scanned_since"
-  expect best_after("{stray}/10:05 seen {label} Derby/11:00 seen VAN1 Hull/11:05 seen {label} Hull")
-    == "Hull {label} scanned_since"
+  stray = "09:00 seen CAGE1 Hull / 10:00 seen VAN1 Derby"
+  expect best_after("{stray} / 10:05 seen {label} Derby") == "Derby {label} scanned_since"
+  expect best_after(
+    "{stray} / 10:05 seen {label} Derby / 11:00 seen VAN1 Hull / 11:05 seen {label} Hull"
+  ) == "Hull {label} scanned_since"
 }
 
 test "a scan at the stray's place, with its time or with no place overtakes nothing" {
   line = each(
     "09:05 seen P1 Hull",
-    "09:00 seen VAN1 Derby/09:00 seen P1 Derby",
-    "10:00 seen VAN1 Derby/10:05 count BAG1 2",
+    "09:00 seen VAN1 Derby / 09:00 seen P1 Derby",
+    "10:00 seen VAN1 Derby / 10:05 count BAG1 2",
   )
-  expect best_after("09:00 seen CAGE1 Hull/{line}") == "Hull CAGE1 strayed"
+  expect best_after("09:00 seen CAGE1 Hull / {line}") == "Hull CAGE1 strayed"
 }
 
 test "the innermost stray counts" {
-  expect best_after("09:00 seen BAG1 Hull/10:00 seen CAGE1 Derby") == "Hull BAG1 strayed"
+  expect best_after("09:00 seen BAG1 Hull / 10:00 seen CAGE1 Derby") == "Hull BAG1 strayed"
 }
 
 test "a strayed cage is followed unless the parcel is known to have left it" {
-  expect best_after("08:30 unpack P2 BAG1/09:00 seen CAGE1 Hull") == "Hull CAGE1 strayed"
-  expect best_after("09:00 seen CAGE1 Hull/10:00 empty VAN1 York") == "Hull CAGE1 strayed"
-  expect best_after("08:30 count BAG1 1/09:00 seen CAGE1 Hull") == "Leeds P1 last_together"
-  expect best_after("08:20 seen P2 Derby/08:30 count BAG1 1/09:00 seen CAGE1 Hull")
+  expect best_after("08:30 unpack P2 BAG1 / 09:00 seen CAGE1 Hull") == "Hull CAGE1 strayed"
+  expect best_after("09:00 seen CAGE1 Hull / 10:00 empty VAN1 York") == "Hull CAGE1 strayed"
+  expect best_after("08:30 count BAG1 1 / 09:00 seen CAGE1 Hull") == "Leeds P1 last_together"
+  expect best_after("08:20 seen P2 Derby / 08:30 count BAG1 1 / 09:00 seen CAGE1 Hull")
     == "Hull CAGE1 strayed"
   expect best_after("09:00 empty CAGE1 Hull") == "Leeds BAG1 last_together"
 }

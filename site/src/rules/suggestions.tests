@@ -24,9 +24,10 @@ fn share_out(
 
 // P1 and P2 have left their bags, and P3 may still be in its own. The theories start at 06:00.
 fn suggested(lines: Str, mine: List<(Str, Str)> = []) -> List<Text> {
-  start = "06:00 pack P1 BAG1 Leeds/06:00 pack P2 BAG2 Leeds/06:00 seen P3 Leeds"
-  bags = "06:00 seen BAG3 Leeds/06:00 seen BAG4 Leeds/09:00 empty BAG1 Hull/09:00 empty BAG2 Hull"
-  record = History.of(scans_in("{start}/{bags}/{lines}".replace("/", "\n")))
+  start = "06:00 pack P1 BAG1 Leeds / 06:00 pack P2 BAG2 Leeds / 06:00 seen P3 Leeds"
+  bags =
+    "06:00 seen BAG3 Leeds / 06:00 seen BAG4 Leeds / 09:00 empty BAG1 Hull / 09:00 empty BAG2 Hull"
+  record = History.of(scans_in("{start} / {bags} / {lines}"))
   from = record.scans[0].time
   made = mine.map(((item, bag)) => Theory { item: named(item), container: named(bag), from })
   share_out(record, [named("P3"), named("P2"), named("P1")], made).1.map(it => {
@@ -39,7 +40,7 @@ test "room goes to the things that have left before the others, and the stronges
   expect suggested("10:00 count BAG3 1") == ["P2 BAG3 rival", "P1 BAG3 rival"]
   expect suggested("10:00 count BAG3 2") == ["P2 BAG3", "P1 BAG3"]
   expect suggested("10:00 count BAG3 3") == ["P2 BAG3", "P1 BAG3", "P3 BAG3"]
-  expect suggested("10:00 count BAG3 1/10:00 count BAG4 3")
+  expect suggested("10:00 count BAG3 1 / 10:00 count BAG4 3")
     == ["P2 BAG4", "P1 BAG4", "P3 BAG4", "P2 BAG3 rival", "P1 BAG3 rival"]
 }
 
@@ -50,20 +51,20 @@ test "and to the clerk's theories before either" {
 }
 
 test "a thing has no suggestion while a high count supports a theory about it" {
-  counts = "10:00 count BAG3 2/10:00 count BAG4 1"
+  counts = "10:00 count BAG3 2 / 10:00 count BAG4 1"
   expect suggested(counts, mine: [("P1", "BAG4")]) == ["P2 BAG3", "P3 BAG3"]
   expect suggested(counts, mine: [("P1", "BAG2")]) == suggested(counts)
 }
 
 test "the tightest count that supports a candidate decides" {
-  expect suggested("10:00 count BAG3 3/11:00 count BAG3 1") == ["P2 BAG3 rival", "P1 BAG3 rival"]
+  expect suggested("10:00 count BAG3 3 / 11:00 count BAG3 1") == ["P2 BAG3 rival", "P1 BAG3 rival"]
 }
 
 test "a candidate that's dropped at one count is still a rival at another" {
   // P4 comes out unrecorded, which leaves no room at 07:00. Only P1 was there by then.
-  early = "07:00 count BAG3 1 Leeds/07:10 unpack P4 BAG3/07:20 pack P5 BAG3 Leeds"
-  late = "08:00 seen P2 Leeds/08:00 seen P3 Derby/10:00 count BAG3 2"
-  expect suggested("{early}/{late}") == ["P2 BAG3 rival"]
+  early = "07:00 count BAG3 1 Leeds / 07:10 unpack P4 BAG3 / 07:20 pack P5 BAG3 Leeds"
+  late = "08:00 seen P2 Leeds / 08:00 seen P3 Derby / 10:00 count BAG3 2"
+  expect suggested("{early} / {late}") == ["P2 BAG3 rival"]
 }
 
 // Hands out each count's room by turns, as README.md says.

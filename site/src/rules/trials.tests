@@ -202,28 +202,28 @@ test "a theory that only repeats the record explains nothing, and clashes with n
 
 // P1 is recorded in BAG1 at Leeds. Supposes that it went into BAG2 there.
 fn trial_of(lines: Str) -> Trial {
-  record = History.of(scans_in("08:00 pack P1 BAG1 Leeds/{lines}".replace("/", "\n")))
+  record = History.of(scans_in("08:00 pack P1 BAG1 Leeds / {lines}"))
   try_theory(Theory { item: named("P1"), container: named("BAG2"), from: at("08:00") }, record, 1)
 }
 
 test "a bag that has never been placed explains no place" {
-  expect trial_of("08:00 pack P2 BAG2/10:00 seen P1 Hull").verdict() == :possible
+  expect trial_of("08:00 pack P2 BAG2 / 10:00 seen P1 Hull").verdict() == :possible
 }
 
 test "a parcel that's scanned just ahead of the theory's bag supports it" {
-  expect trial_of("08:00 seen BAG2 Leeds/10:00 seen P1 Hull/10:05 seen BAG2 Hull").verdict()
+  expect trial_of("08:00 seen BAG2 Leeds / 10:00 seen P1 Hull / 10:05 seen BAG2 Hull").verdict()
     == :supported
 }
 
 test "a parcel that's scanned just ahead of its own bag needs no theory" {
-  lines = "08:00 seen BAG2 Leeds/09:00 seen BAG2 Hull/10:00 seen P1 Hull/10:05 seen BAG1 Hull"
+  lines = "08:00 seen BAG2 Leeds / 09:00 seen BAG2 Hull / 10:00 seen P1 Hull / 10:05 seen BAG1 Hull"
   expect trial_of(lines).verdict() == :possible
 }
 
 test "a count is weighed even if the bag's van wasn't scanned there" {
-  start = "08:00 pack BAG1 VAN1 Leeds/08:00 pack BAG2 VAN1 Leeds"
-  expect trial_of("{start}/10:00 count BAG2 1 York").verdict() == :supported
-  expect trial_of("{start}/10:00 empty BAG1 York").verdict() == :possible
+  start = "08:00 pack BAG1 VAN1 Leeds / 08:00 pack BAG2 VAN1 Leeds"
+  expect trial_of("{start} / 10:00 count BAG2 1 York").verdict() == :supported
+  expect trial_of("{start} / 10:00 empty BAG1 York").verdict() == :possible
 }
 
 test "any scan that reads a moved bag says where it was" {
@@ -300,8 +300,8 @@ test "a place is for a theory or against it by where each container was" (steps:
 }
 
 test "a theory leads to where its bag strayed, and not on with the bag's van" {
-  lines = "08:00 pack BAG2 VAN2 Leeds/09:00 seen VAN2 York/10:00 count BAG2 1 Hull"
-  trial = trial_of("{lines}/11:00 seen VAN2 Exeter")
+  lines = "08:00 pack BAG2 VAN2 Leeds / 09:00 seen VAN2 York / 10:00 count BAG2 1 Hull"
+  trial = trial_of("{lines} / 11:00 seen VAN2 Exeter")
   expect trial.verdict() == :supported and trial.destination?.place == "Hull"
 }
 
