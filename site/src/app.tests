@@ -1,5 +1,5 @@
 import test_tabs { css, open_tab, role, wait }
-import ./helpers { open_with, row_of }
+import ./helpers { open_with, place_names, row_of }
 
 with test_tabs
 
@@ -54,7 +54,7 @@ fn busy_day() -> Text {
 test "a day of 4,000 scans can be browsed and theorized about" {
   set_time_limit(120s)
   tab = open_with(busy_day(), missing: List.filled_by(40, index => "P{index * 50}"))
-  expect tab.texts(css(".places h4")) == ["Leeds", "Depot 0", "Depot 1", "Depot 2", "Depot 3"]
+  expect place_names(tab) == ["Leeds", "Depot 0", "Depot 1", "Depot 2", "Depot 3"]
   for _ in 0..5 { tab.click("Earlier") }
   tab.click(css(".lane button", text: "P50"))
   tab.type("Suppose it was in", "BAG99")

@@ -1,10 +1,8 @@
 // What the page says when a short count could be any of several missing things.
-import test_tabs { BrowserTab, css }
-import ./helpers { choose, list_of, open_with }
+import test_tabs
+import ./helpers { choose, clue_titles, list_of, open_with }
 
 with test_tabs
-
-fn clues(tab: BrowserTab) -> List<Text> { tab.texts(css(".parting h4")) }
 
 fn three_in_a_bag(count: Int) -> Text {
   """
@@ -18,21 +16,21 @@ fn three_in_a_bag(count: Int) -> Text {
 
 test "a count that lacks one of three missing parcels is only a doubt for each" {
   tab = open_with(three_in_a_bag(2), missing: ["P1", "P2", "P3"])
-  expect clues(tab) == ["P1", "P2", "P3"].map(label => "{label} may have parted from BAG1")
+  expect clue_titles(tab) == ["P1", "P2", "P3"].map(label => "{label} may have parted from BAG1")
   expect list_of(tab) == "Leeds 15, Hull 12, York 9"
 }
 
 test "a count that lacks as many as are missing shows that they've left" {
   one = open_with(three_in_a_bag(2), missing: ["P1"])
-  expect clues(one) == ["P1 parted from BAG1"] and list_of(one) == "Leeds 5, York 3"
+  expect clue_titles(one) == ["P1 parted from BAG1"] and list_of(one) == "Leeds 5, York 3"
   two = open_with(three_in_a_bag(1), missing: ["P1", "P2"])
-  expect clues(two) == ["P1 parted from BAG1", "P2 parted from BAG1"]
+  expect clue_titles(two) == ["P1 parted from BAG1", "P2 parted from BAG1"]
   expect list_of(two) == "Leeds 10, York 6"
 }
 
 test "a missing parcel that's scanned out afterward casts no doubt on the count" {
   tab = open_with("{three_in_a_bag(2)}\n10:05 unpack P2 BAG1 Hull", missing: ["P1", "P2"])
-  expect clues(tab) == ["P1 parted from BAG1", "The trail ends with P2"]
+  expect clue_titles(tab) == ["P1 parted from BAG1", "The trail ends with P2"]
   expect list_of(tab) == "Hull 8, Leeds 5, York 3"
 }
 
@@ -47,7 +45,7 @@ const two_in_a_cage = """
 
 test "a count that lacks one of two bags with missing parcels is only a doubt for each" {
   tab = open_with(two_in_a_cage, missing: ["P1", "P2"])
-  expect clues(tab) == ["BAG1 may have parted from CAGE1", "BAG2 may have parted from CAGE1"]
+  expect clue_titles(tab) == ["BAG1 may have parted from CAGE1", "BAG2 may have parted from CAGE1"]
   expect list_of(tab) == "Leeds 10, Hull 8, York 6"
 }
 

@@ -1,9 +1,8 @@
 // Pastes drawn histories into the page itself, and holds what it shows to README.md's rules. A page
 // is slow to load, so each test draws its histories from a seed and shows them all in one tab.
-import json
 import random
 import test_tabs { BrowserTab, css }
-import ./helpers { open_with }
+import ./helpers { open_with, place_names, save }
 import ./rules/examples { Step, named, readable_scans_from, scans_in, text_of }
 import ./rules/history { History }
 import ./rules/inquiry { Inquiry }
@@ -42,9 +41,8 @@ fn drawn_logs(count: Size) -> List<Text> {
   logs
 }
 
-// The page takes this for another tab's edit.
 fn show(tab: BrowserTab, log: Str, missing: List<Text>) {
-  tab.store(:local, "inquiry", json.encode(Inquiry { log, missing }))
+  save(tab, Inquiry { log, missing })
   expect tab.count(css(".skipped")) == 0
 }
 
@@ -54,7 +52,7 @@ test "the page lists first the place where something strayed, or a scan that ove
   var strays = 0
   for log in drawn_logs(120) {
     show(tab, log, ["P1"])
-    places = tab.texts(css(".places h4"))
+    places = place_names(tab)
     scans = History.of(scans_in(log)).scans
     if model.innermost_astray(scans, named("P1")) is some(astray) {
       strays += 1

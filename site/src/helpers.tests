@@ -7,7 +7,7 @@ import ./rules/inquiry { Inquiry }
 // Opens the page with these scans already saved.
 pub fn open_with(log: Str, missing: List<Text> = []) -> BrowserTab {
   tab = open_blank_tab()
-  tab.store(:local, "inquiry", json.encode(Inquiry { log, missing }))
+  save(tab, Inquiry { log, missing })
   tab.visit("/")
   tab
 }
@@ -17,9 +17,22 @@ pub fn open_case(lines: Str, missing: List<Text> = ["P1"]) -> BrowserTab {
   open_with(with_line_breaks(lines), missing: missing)
 }
 
-pub fn saved_missing(tab: BrowserTab) -> List<Text> {
-  json.try_decode<Inquiry>(tab.stored(:local, "inquiry") else "")?.missing
-    else panic("no inquiry is saved")
+// An open page takes this for another tab's change, unless it isn't heard.
+pub fn save(tab: BrowserTab, inquiry: Inquiry, is_heard: Bool = true) {
+  tab.store(:local, "inquiry", json.encode(inquiry), is_heard: is_heard)
+}
+
+pub fn saved_json(tab: BrowserTab) -> Text? { tab.stored(:local, "inquiry") }
+
+pub fn saved(tab: BrowserTab) -> Inquiry {
+  json.try_decode<Inquiry>(saved_json(tab) else "") else panic("no inquiry is saved")
+}
+
+pub fn save_scans(tab: BrowserTab, log: Str) {
+  tab.click("Edit scans")
+  tab.type("Scans", "")
+  tab.paste("Scans", log)
+  tab.click("Save")
 }
 
 pub fn row_of(label: Str) -> Text { css(".nesting [data-label='{label}']") }
@@ -43,10 +56,14 @@ pub fn seen(tab: BrowserTab, label: Str) -> Text {
 
 pub fn time_shown(tab: BrowserTab) -> Text { tab.texts(css(".now")).join("") }
 
+pub fn clue_titles(tab: BrowserTab) -> List<Text> { tab.texts(css(".parting h4")) }
+
+pub fn place_names(tab: BrowserTab) -> List<Text> { tab.texts(css(".places h4")) }
+
 // The places in order, with their points. One that's been searched shows none.
 pub fn list_of(tab: BrowserTab) -> Text {
   var places = List<Text>()
-  for index, name in tab.texts(css(".places h4")) {
+  for index, name in place_names(tab) {
     if tab.is_checked("Searched {name}") {
       places.push("{name} searched")
     } else {

@@ -1,6 +1,6 @@
 // Whatever the clerk has done, in this tab or another, no step erases it without asking.
 import test_tabs { BrowserTab, css, open_tab }
-import ./helpers { open_with, row_of }
+import ./helpers { open_with, row_of, saved, saved_json }
 
 with test_tabs
 
@@ -49,10 +49,6 @@ fn start_inquiry(tab: BrowserTab, scans: Str) {
   tab.click("Start a new inquiry")
 }
 
-fn is_saved(tab: BrowserTab, word: Str) -> Bool {
-  (tab.stored(:local, "inquiry") else "").contains(word)
-}
-
 test "an editor that was opened earlier erases no later work unasked" {
   set_time_limit(120s)
   tab = open_with(log)
@@ -60,8 +56,8 @@ test "an editor that was opened earlier erases no later work unasked" {
   tab.type("Scans", "{log}\n10:00 seen BAG1 Hull")
   word = Work.all[each(0..Work.all.size)].carry_out(open_tab("/"))
   tab.click("Save")
-  expect is_saved(tab, word)
-  expect is_saved(tab, "Hull") != tab.is_visible("Keep editing")
+  expect saved_json(tab)?.contains(word) == true
+  expect saved(tab).log.contains("Hull") != tab.is_visible("Keep editing")
 }
 
 test "an Undo that was offered earlier erases no later work unasked" {
@@ -70,5 +66,5 @@ test "an Undo that was offered earlier erases no later work unasked" {
   start_inquiry(tab, log)
   word = Work.all[each(0..Work.all.size)].carry_out(open_tab("/"))
   tab.click("Undo")
-  expect is_saved(tab, word)
+  expect saved_json(tab)?.contains(word) == true
 }

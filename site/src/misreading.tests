@@ -1,16 +1,9 @@
 // A line that could be misread is skipped with a warning, and costs the search no parcel.
 import test_tabs { BrowserTab, css, open_tab }
-import ./helpers { list_of, open_case, open_with, sample_list, saved_missing }
+import ./helpers { list_of, open_case, open_with, sample_list, save_scans, saved }
 import ./sample
 
 with test_tabs
-
-fn save_scans(tab: BrowserTab, log: Str) {
-  tab.click("Edit scans")
-  tab.type("Scans", "")
-  tab.paste("Scans", log)
-  tab.click("Save")
-}
 
 test "a note that begins with a kind is skipped, and nothing else is" {
   note = each("Cage CAGE-3 damaged, P-120 crushed", "Truck TRUCK-7 left Derby without CAGE-3")
@@ -53,7 +46,7 @@ test "a missing parcel that's read as a container is pointed out, and sought aga
   tab = open_tab("/")
   save_scans(tab, "{sample.inquiry().log}cage P-120")
   tab.paste("Missing parcels", "P-999,")
-  expect saved_missing(tab).sorted() == sample.inquiry().missing + ["P-999"]
+  expect saved(tab).missing.sorted() == sample.inquiry().missing + ["P-999"]
   expect warnings(tab)
     == ["P-120 is missing but is read as a container, so it isn't searched for. Check the scans."]
   save_scans(tab, sample.inquiry().log)
@@ -70,5 +63,5 @@ test "so is one whose scans are all skipped for that, even if no others are left
 test "a label that really is a container's can be taken off the missing parcels" {
   tab = open_with("bag 77\n08:00 pack P1 77 Leeds", missing: ["77", "P1"])
   tab.click("Take 77 off the missing parcels")
-  expect saved_missing(tab) == ["P1"] and warnings(tab) == []
+  expect saved(tab).missing == ["P1"] and warnings(tab) == []
 }

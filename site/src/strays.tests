@@ -1,10 +1,8 @@
 // What the page says when something is really scanned away from its container.
 import test_tabs { BrowserTab, css }
-import ./helpers { list_of, open_with, outline_of, seen }
+import ./helpers { list_of, open_with, outline_of, place_names, seen }
 
 with test_tabs
-
-fn ranking(tab: BrowserTab) -> List<Text> { tab.texts(css(".places h4")) }
 
 fn reasons(tab: BrowserTab) -> List<Text> { tab.texts(css(".place li")) }
 
@@ -24,7 +22,7 @@ const parcel_at_hull = "08:00 pack P1 BAG1 Leeds\n09:00 seen BAG1 York\n10:00 se
 
 test "a bag that turns up at the wrong depot is searched for there first" {
   tab = open_with(bag_at_hull, missing: ["P1"])
-  expect ranking(tab) == ["Hull", "Exeter", "Leeds"]
+  expect place_names(tab) == ["Hull", "Exeter", "Leeds"]
   expect clue(tab)
     == ["BAG1 strayed from TRUCK1", "Bristol", "TRUCK1 scanned 09:00", "Hull", "BAG1 scanned 10:00"]
   tab.click("Copy the list")
@@ -52,7 +50,7 @@ test "a bag that has strayed stays in its truck in the outline" {
 
 test "a parcel that's scanned away from its bag is searched for there first" {
   tab = open_with(parcel_at_hull, missing: ["P1"])
-  expect ranking(tab) == ["Hull"]
+  expect place_names(tab) == ["Hull"]
   expect tab.texts(css(".oddities p"))
     == ["P1 scanned at Hull, but it should have been in BAG1, last seen at York."]
 }
@@ -61,7 +59,7 @@ test "a parcel isn't said to have been with its bag where it strayed" {
   tab = open_with("{parcel_at_hull}\n11:00 empty BAG1 York", missing: ["P1"])
   expect clue(tab)
     == ["P1 strayed from BAG1", "York", "BAG1 scanned 09:00", "Hull", "P1 scanned 10:00"]
-  expect ranking(tab) == ["Hull", "York"]
+  expect place_names(tab) == ["Hull", "York"]
   expect reasons(tab)
     == ["P1: really scanned here at 10:00, away from BAG1.", "P1: didn't turn up in BAG1 at 11:00."]
   expect marked(tab) == "left: 66.6667%; width: 0%;"
@@ -82,7 +80,7 @@ test "a bag that's scanned just ahead of its truck hasn't strayed" {
     12:00 seen TRUCK1 Exeter
     """
   tab = open_with(log, missing: ["P1"])
-  expect ranking(tab) == ["Exeter", "Leeds"] and clue(tab)[0] == "The trail ends with TRUCK1"
+  expect place_names(tab) == ["Exeter", "Leeds"] and clue(tab)[0] == "The trail ends with TRUCK1"
 }
 
 test "a bag that was short before it strayed isn't followed" {
@@ -95,7 +93,7 @@ test "a bag that was short before it strayed isn't followed" {
     10:00 seen BAG1 Hull
     """
   tab = open_with(log, missing: ["P1"])
-  expect ranking(tab) == ["Leeds"] and clue(tab)[0] == "P1 parted from BAG1"
+  expect place_names(tab) == ["Leeds"] and clue(tab)[0] == "P1 parted from BAG1"
 }
 
 test "a stray with a long label fits a phone" {
@@ -110,7 +108,7 @@ test "a stray with a long label fits a phone" {
 
 test "a strayed bag that's then counted with no place is still searched for where it strayed" {
   tab = open_with("{bag_at_hull}\n10:05 count BAG1 1", missing: ["P1"])
-  expect ranking(tab) == ["Hull", "Exeter", "Leeds"]
+  expect place_names(tab) == ["Hull", "Exeter", "Leeds"]
   expect clue(tab)
     == ["BAG1 strayed from TRUCK1", "Bristol", "TRUCK1 scanned 09:00", "Hull", "BAG1 scanned 10:00"]
 }
@@ -144,13 +142,13 @@ const parcel_at_derby = """
 
 test "a parcel that's scanned after its bag strayed is searched for from that scan" {
   tab = open_with(parcel_at_derby, missing: ["P1"])
-  expect ranking(tab) == ["Derby"] and clue(tab)[0] == "BAG1 strayed from TRUCK1"
+  expect place_names(tab) == ["Derby"] and clue(tab)[0] == "BAG1 strayed from TRUCK1"
   expect reasons(tab) == ["P1: really scanned here at 11:05, later than BAG1."]
 }
 
 test "the bag's other parcel is still searched for where the bag strayed" {
   tab = open_with("06:00 pack P2 BAG1 Leeds\n{parcel_at_derby}", missing: ["P1", "P2"])
-  expect ranking(tab) == ["Hull", "Derby", "Leeds"]
+  expect place_names(tab) == ["Hull", "Derby", "Leeds"]
   expect tab.texts(css(".places > li:first-child li"))
     == ["P2: look in BAG1, really scanned here at 10:00, away from TRUCK1."]
 }
@@ -171,7 +169,7 @@ test "a strayed cage may still be in its truck, where that was last seen" {
     12:00 seen TRUCK1 Exeter
     """
   tab = open_with(log, missing: ["P1"])
-  expect ranking(tab) == ["Hull", "Exeter", "Leeds"]
+  expect place_names(tab) == ["Hull", "Exeter", "Leeds"]
   expect reasons(tab)[1] == "P1: CAGE1 may still be in TRUCK1, assumed here at 12:00."
 }
 

@@ -1,6 +1,6 @@
 // The page's own suggestions, from pasted scans to the list of places.
 import test_tabs { BrowserTab, css, open_blank_tab, open_tab }
-import ./helpers { list_of, open_case, open_with, row_of, sample_list, seen }
+import ./helpers { list_of, open_case, open_with, row_of, sample_list, saved_json, seen }
 import ./rules/examples { with_line_breaks }
 
 with test_tabs
@@ -73,8 +73,8 @@ test "a dismissal outlasts an edit that moves the start or drops the bag, but no
 test "an inquiry from before dismissals still opens, with its theories and ticks" {
   tab = open_blank_tab()
   log = `06:00 seen P1 York\n06:00 seen P2 Hull\n06:10 seen BAG1 York\n07:00 count BAG1 2 York`
-  saved = `{"stet_version":2,"log":"LOG","missing":["P1","P2"],"theories":[{"item":{"kind":"parcel","name":"P2"},"container":{"kind":"bag","name":"BAG1"},"from":"1970-01-01T06:10:00.000Z"}],"ticks":[{"place":"Hull","parcels":["P2"],"theories":[]}]}`
-  tab.store(:local, "inquiry", saved.replace("LOG", log))
+  old_json = `{"stet_version":2,"log":"LOG","missing":["P1","P2"],"theories":[{"item":{"kind":"parcel","name":"P2"},"container":{"kind":"bag","name":"BAG1"},"from":"1970-01-01T06:10:00.000Z"}],"ticks":[{"place":"Hull","parcels":["P2"],"theories":[]}]}`
+  tab.store(:local, "inquiry", old_json.replace("LOG", log))
   tab.visit("/")
   expect cards(tab) == ["P1 in BAG1", "from 06:10"] and tab.is_checked("Searched Hull")
   expect tab.texts(css(".trial h4")) == ["P2 in BAG1"]
@@ -87,7 +87,7 @@ test "until it's kept, a suggestion isn't in the outline, a trail or a lane, and
   (before, trail) = (tab.texts(drawn), tab.texts(css(".trail")))
   expect cards(tab).size == 2 and tab.texts(drawn) == before and tab.count(css(".supposed")) == 0
   expect seen(tab, "P-103") == "Assumed from TRUCK-7 13:05" and not trail[0].contains("Newcastle")
-  expect tab.stored(:local, "inquiry") is none
+  expect saved_json(tab) is none
   tab.click("Keep P-103 in BAG-14")
   expect tab.texts(css(".entry.supposed .label")) == ["P-103"]
 }

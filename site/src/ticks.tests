@@ -1,8 +1,7 @@
 // A place that's shown as searched never hides a parcel or a theory that it wasn't ticked for.
-import json
 import random
 import test_tabs { BrowserTab, css, open_blank_tab, open_tab }
-import ./helpers { open_with, row_of }
+import ./helpers { list_of, open_with, place_names, row_of, save, saved }
 import ./rules/examples { named }
 import ./rules/inquiry { Inquiry }
 import ./rules/reading
@@ -12,21 +11,15 @@ with test_tabs
 
 const log = "06:00 seen P1 York\n06:00 seen P2 York\n06:00 seen P3 Hull"
 
-// The places in order, with the ticked ones marked.
-fn ranking(tab: BrowserTab) -> List<Text> {
-  tab.texts(css(".places h4"))
-    .map(name => if tab.is_checked("Searched {name}") { "{name} (searched)" } else { name })
-}
-
 fn add_missing(tab: BrowserTab, label: Str) { tab.paste(css(".picker input"), "{label},") }
 
 test "a ticked place that gains a parcel is unticked, until it's ticked again" {
   tab = open_with(log, missing: ["P1", "P3"])
   tab.click("Searched York")
-  expect ranking(tab) == ["Hull", "York (searched)"]
+  expect list_of(tab) == "Hull 8, York searched"
   add_missing(tab, "P2")
   for _ in 0..2 {
-    expect ranking(tab) == ["York", "Hull"]
+    expect list_of(tab) == "York 16, Hull 8"
     expect tab.texts(css(".places > li:first-child :is(p, li)")) == [
       "Already searched for P1. There's more to look for now.",
       "P1 and P2: last scanned here at 06:00, outside any container.",
@@ -35,7 +28,7 @@ test "a ticked place that gains a parcel is unticked, until it's ticked again" {
   }
 
   tab.click("Searched York")
-  expect ranking(tab) == ["Hull", "York (searched)"] and tab.count(css(".place p")) == 0
+  expect list_of(tab) == "Hull 8, York searched" and tab.count(css(".place p")) == 0
 }
 
 test "the copied list says the same of a place that has gained a parcel" {
@@ -65,7 +58,7 @@ test "a ticked place that gains a theory is unticked" {
   // The tick covers the suggestion from 06:00, and this is another theory.
   tab.type("Moment", "1")
   tab.drag(row_of("P1"), row_of("BAG1"))
-  expect ranking(tab) == ["York", "Hull"]
+  expect list_of(tab) == "York 20, Hull 8"
   expect tab.is_visible("P1: look in BAG1, on a theory that later scans support.")
 }
 
@@ -74,7 +67,7 @@ test "a parcel that's added in one tab unticks a place that was ticked in anothe
   other = open_tab("/")
   tab.click("Searched York")
   add_missing(other, "P2")
-  expect ranking(tab) == ["York", "Hull"] and ranking(other) == ["York", "Hull"]
+  expect list_of(tab) == "York 16, Hull 8" and list_of(other) == "York 16, Hull 8"
 }
 
 // Opens an inquiry as it was saved when a tick was only a place's name, with York ticked.
@@ -91,20 +84,20 @@ fn open_old(scans: Str, missing: Str, theories: Str = "") -> BrowserTab {
 
 test "an old tick covers the parcels that were saved with it, and none that's added later" {
   tab = open_old("{log}\n06:00 seen P4 York", `"P1","P2","P3"`)
-  expect ranking(tab) == ["Hull", "York (searched)"]
+  expect list_of(tab) == "Hull 8, York searched"
   add_missing(tab, "P4")
   tab.reload()
-  expect ranking(tab) == ["York", "Hull"]
+  expect list_of(tab) == "York 24, Hull 8"
 }
 
 test "an old tick covers the theories that were saved with it, and none that's made later" {
   bags = "06:00 seen BAG1 York\n06:00 seen BAG2 York\n07:00 count BAG1 1 York\n07:00 count BAG2 1"
   theory = `{"item":{"kind":"parcel","name":"P1"},"container":{"kind":"bag","name":"BAG1"},"from":"1970-01-01T06:00:00Z"}`
   tab = open_old("{log}\n{bags}", `"P1","P3"`, theories: theory)
-  expect ranking(tab) == ["Hull", "York (searched)"] and tab.is_visible("Theories (1)")
+  expect list_of(tab) == "Hull 8, York searched" and tab.is_visible("Theories (1)")
   tab.type("Moment", "0")
   tab.drag(row_of("P1"), row_of("BAG2"))
-  expect ranking(tab) == ["York", "Hull"]
+  expect list_of(tab) == "York 20, Hull 8"
 }
 
 // A count supports each parcel's being in the bag with its number. Two of the bags change towns.
@@ -167,12 +160,12 @@ test "whatever is added, removed or ticked, a place is searched just if its tick
   tab = open_with("{log}\n{bags_counted}", missing: ["P1"])
   var rng = random.new(1), ticked_for = Map<Text, List<Text>>(), outgrown = 0
   for _ in 0..80 {
-    var inquiry = json.decode<Inquiry>(tab.stored(:local, "inquiry") else "")
+    var inquiry = saved(tab)
     (sought, step) = (Sought.all[rng.below(3)], rng.below(3))
     if step == 0 { toggle(edit inquiry.missing, Text(sought.parcel)) }
     if step == 1 { toggle(edit inquiry.theories, sought.theory()) }
-    tab.store(:local, "inquiry", json.encode(inquiry))
-    for place in tab.texts(css(".places h4")) {
+    save(tab, inquiry)
+    for place in place_names(tab) {
       (listed, box) = (listed_at(place, inquiry), "Searched {place}")
       if step == 2 and place == sought.led_to {
         ticked_for[place] = if tab.is_checked(box) { [] } else { listed }

@@ -1,6 +1,6 @@
 // What the page makes of scans that have the same time.
 import test_tabs { BrowserTab, css }
-import ./helpers { open_with, outline_of }
+import ./helpers { open_with, outline_of, place_names }
 
 with test_tabs
 
@@ -14,7 +14,7 @@ const moved_at_york = """
 fn expect_p1_at_hull(tab: BrowserTab) {
   expect tab.texts(css(".oddities p")) == []
   expect outline_of(tab).contains("Hull .BAG2 ..P1")
-  expect tab.texts(css(".places h4")) == ["Hull", "York"]
+  expect place_names(tab) == ["Hull", "York"]
 }
 
 test "an export that's pasted twice adds up" {
@@ -34,7 +34,7 @@ test "a bag is unpacked before it's found empty" {
     """
   tab = open_with(log, missing: ["P1"])
   expect tab.texts(css(".oddities p")) == ["BAG1 found empty at York, but it should have held 1."]
-  expect tab.texts(css(".places h4")) == ["Leeds", "York"]
+  expect place_names(tab) == ["Leeds", "York"]
 }
 
 test "the help for pasting gives the order of ties" {

@@ -1,11 +1,11 @@
 import test_tabs { css, open_tab }
-import ../helpers { open_with, time_shown }
+import ../helpers { clue_titles, open_with, time_shown }
 
 with test_tabs
 
 test "the sample's partings, shared containers and odd scans are those worked out by hand" {
   tab = open_tab("/")
-  expect tab.texts(css(".parting h4")) == [
+  expect clue_titles(tab) == [
     "BAG-12 parted from CAGE-3",
     "P-103 parted from BAG-11",
     "P-120 may have parted from TRUCK-7",
@@ -53,7 +53,7 @@ test "missing parcels can be pasted in any case, and removed" {
   tab = open_with("08:00 pack P1 BAG1 Leeds\n08:00 pack P2 BAG1\n09:00 seen BAG1 York")
   expect tab.is_visible("No container has held two of the missing parcels.")
   tab.paste(css(".picker input"), "p1, P2 P1\nP77\nbag1")
-  expect tab.texts(css(".parting h4")) == ["The trail ends with BAG1"]
+  expect clue_titles(tab) == ["The trail ends with BAG1"]
   expect tab.texts(css(".share")) == ["2 of 2 missing"]
   expect tab.is_visible("No scan mentions P77.")
   expect tab.is_visible("BAG1 is a container. Add the parcels that were in it.")

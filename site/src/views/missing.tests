@@ -1,8 +1,7 @@
 // A parcel is only missing if the clerk has named it or picked it.
-import json
 import random
 import test_tabs { BrowserTab, css }
-import ../helpers { list_of, open_with, sample_list, saved_missing }
+import ../helpers { list_of, open_with, sample_list, save, saved }
 import ../rules/inquiry { Inquiry }
 import ../sample
 
@@ -22,7 +21,7 @@ test "Enter adds the label that was typed, and not a longer one, however often i
   for _ in 0..2 {
     tab.type(box, "P1")
     tab.press("enter")
-    expect saved_missing(tab) == ["P1"] and list_of(tab) == "Hull 8, Leeds 2"
+    expect saved(tab).missing == ["P1"] and list_of(tab) == "Hull 8, Leeds 2"
   }
 }
 
@@ -31,7 +30,7 @@ test "Enter after a pasted list adds no other parcel" {
   tab.click(box)
   tab.paste(box, "P-103, P-105, P-106, P-107, P-120")
   tab.press("enter")
-  expect saved_missing(tab) == ["P-103", "P-105", "P-106", "P-107", "P-120"]
+  expect saved(tab).missing == ["P-103", "P-105", "P-106", "P-107", "P-120"]
   expect list_of(tab) == sample_list
 }
 
@@ -40,7 +39,7 @@ test "Enter takes an offered label once the arrow keys have moved to it" {
   tab.type(box, "P1")
   tab.press("down")
   tab.press("enter")
-  expect saved_missing(tab) == ["P12"]
+  expect saved(tab).missing == ["P12"]
 }
 
 test "a label that the arrow keys reached before a paste isn't taken after it" {
@@ -51,7 +50,7 @@ test "a label that the arrow keys reached before a paste isn't taken after it" {
   tab.press("enter")
   tab.click(box)
   tab.press("enter")
-  expect saved_missing(tab) == ["P7", "P8"]
+  expect saved(tab).missing == ["P7", "P8"]
 }
 
 test "a chip can be corrected in its place, to a label that begins another" {
@@ -60,7 +59,7 @@ test "a chip can be corrected in its place, to a label that begins another" {
   expect tab.value(box) == "P7777777"
   tab.type(box, "P1")
   tab.press("enter")
-  expect saved_missing(tab) == ["P1", "P8"]
+  expect saved(tab).missing == ["P1", "P8"]
 }
 
 // Most of these begin another, and P9 is never scanned.
@@ -121,7 +120,7 @@ test "whatever the clerk does, the saved missing parcels are those that were nam
   for _ in 0..150 {
     step = if named.size > 3 { Step.remove_chip } else { Step.all[rng.below(Step.all.size)] }
     step.take_in(tab, labels[rng.below(labels.size)], edit named)
-    expect saved_missing(tab).sorted() == named.keys().sorted()
+    expect saved(tab).missing.sorted() == named.keys().sorted()
   }
 }
 
@@ -132,13 +131,13 @@ test "a change in the box is to that parcel alone, whichever others the box does
   tab = open_with(scans)
   var rng = random.new(1)
   for _ in 0..40 {
-    (shown, saved) = (labels.filter(_ => rng.below(2) == 0), labels.filter(_ => rng.below(2) == 0))
+    (shown, kept) = (labels.filter(_ => rng.below(2) == 0), labels.filter(_ => rng.below(2) == 0))
     log = "{scans}\nbag {labels.filter(_ => rng.below(3) == 0).join(" ")}"
-    tab.store(:local, "inquiry", json.encode(Inquiry { log, missing: shown }))
-    tab.store(:local, "inquiry", json.encode(Inquiry { log, missing: saved }), is_heard: false)
-    var named = Set.of(saved)
+    save(tab, Inquiry { log, missing: shown })
+    save(tab, Inquiry { log, missing: kept }, is_heard: false)
+    var named = Set.of(kept)
     step: Step = if rng.below(2) == 0 { :type_label } else { :remove_chip }
     step.take_in(tab, "P7", edit named)
-    expect saved_missing(tab).sorted() == named.keys().sorted()
+    expect saved(tab).missing.sorted() == named.keys().sorted()
   }
 }

@@ -1,5 +1,5 @@
 import test_tabs { css, open_tab, role }
-import ../helpers { list_of, open_with, outline_of, row_of, time_shown }
+import ../helpers { list_of, open_with, outline_of, place_names, row_of, time_shown }
 
 with test_tabs
 
@@ -146,12 +146,12 @@ test "undated scans that seem to run past midnight get a warning, until they hav
   expect tab.texts(css(".editor .overnight, .tally")) == [overnight_warning, "2 scans read"]
   tab.click("Save")
   expect tab.texts(css("main .overnight")) == [overnight_warning]
-  expect tab.texts(css(".places h4")) == ["Leeds"] and tab.count(css(".skipped")) == 0
+  expect place_names(tab) == ["Leeds"] and tab.count(css(".skipped")) == 0
   tab.click("Edit scans")
   tab.type("Scans", "2027-01-08 23:40 pack P1 BAG1 Leeds\n2027-01-09 00:10 seen BAG1 York")
   expect tab.count(css(".editor .overnight")) == 0
   tab.click("Save")
-  expect tab.count(css(".overnight")) == 0 and tab.texts(css(".places h4")) == ["York", "Leeds"]
+  expect tab.count(css(".overnight")) == 0 and place_names(tab) == ["York", "Leeds"]
 }
 
 const late_date = "23:40 pack P1 BAG1 Leeds\n2027-01-09\n00:10 seen BAG1 York"

@@ -1,9 +1,7 @@
 import test_tabs { BrowserTab, css, open_tab }
-import ../helpers { open_with, row_of }
+import ../helpers { clue_titles, open_with, place_names, row_of }
 
 with test_tabs
-
-fn ranking(tab: BrowserTab) -> List<Text> { tab.texts(css(".places h4")) }
 
 fn strength(tab: BrowserTab, rank: Int) -> Text {
   tab.name_of(css(".places > li:nth-child({rank}) .strength"))
@@ -11,7 +9,7 @@ fn strength(tab: BrowserTab, rank: Int) -> Text {
 
 test "the sample's places are in the order worked out by hand" {
   tab = open_tab("/")
-  expect ranking(tab) == [
+  expect place_names(tab) == [
     "Derby cross-dock", "Leeds hub", "Bristol depot", "Newcastle depot", "Worcester yard",
     "Exeter garage", "Sheffield gate",
   ]
@@ -30,27 +28,27 @@ test "the sample's places are in the order worked out by hand" {
 test "a supported theory goes to the top, and a contradicted one adds nothing" {
   tab = open_tab("/")
   tab.resize(1440, 1100)
-  before = ranking(tab)
+  before = place_names(tab)
   tab.click(css(".parting button", text: "06:12"))
   tab.drag(row_of("P-103"), row_of("BAG-13"))
-  expect ranking(tab) == before
+  expect place_names(tab) == before
   tab.drag(row_of("P-103"), row_of("BAG-14"))
-  expect ranking(tab) == ["Newcastle depot"] + before.filter(it => it != "Newcastle depot")
+  expect place_names(tab) == ["Newcastle depot"] + before.filter(it => it != "Newcastle depot")
   expect tab.is_visible("P-103: look in BAG-14, on a theory that later scans support.")
   tab.click("Discard P-103 in BAG-14")
-  expect ranking(tab) == before
+  expect place_names(tab) == before
 }
 
 const log = "08:00 pack P1 VAN1 Leeds\n09:00 seen VAN1 York\n09:10 empty VAN1"
 
 test "a place that's been searched drops to the end, and stays there after a reload" {
   tab = open_with(log, missing: ["P1"])
-  expect ranking(tab) == ["Leeds", "York"]
+  expect place_names(tab) == ["Leeds", "York"]
   tab.click("Searched Leeds")
   tab.reload()
-  expect ranking(tab) == ["York", "Leeds"]
+  expect place_names(tab) == ["York", "Leeds"]
   tab.click("Searched Leeds")
-  expect ranking(tab) == ["Leeds", "York"]
+  expect place_names(tab) == ["Leeds", "York"]
 }
 
 test "the list can be copied for whoever does the searching" {
@@ -70,7 +68,7 @@ test "the list can be copied for whoever does the searching" {
 
 test "with nothing missing there's nowhere to search" {
   tab = open_with(log)
-  expect ranking(tab) == [] and tab.is_disabled("Copy the list")
+  expect place_names(tab) == [] and tab.is_disabled("Copy the list")
 }
 
 test "a real scan that's later than the lost container's is given as the reason" {
@@ -78,7 +76,7 @@ test "a real scan that's later than the lost container's is given as the reason"
   start = "07:00 pack P1 BAG1 Leeds\n07:10 pack BAG1 CAGE1\n07:20 pack CAGE1 VAN1\n"
   later = "09:00 seen VAN1 York\n09:05 seen {label} York\n10:00 empty VAN1 Hull"
   tab = open_with(start + later, missing: ["P1"])
-  expect ranking(tab)[..2] == ["York", "Hull"]
+  expect place_names(tab)[..2] == ["York", "Hull"]
   expect tab.texts(css(".place li"))[0]
     == "P1: {reason}really scanned here at 09:05, later than CAGE1."
 }
@@ -92,13 +90,13 @@ const counted_short = """
 
 test "a bag's last place is listed too, if its short count has another explanation" {
   tab = open_with("{counted_short}\n09:00 pack P2 BAG2 Leeds", missing: ["P1"])
-  expect ranking(tab) == ["Leeds", "Hull", "York"]
+  expect place_names(tab) == ["Leeds", "Hull", "York"]
   expect tab.texts(css(".parting h4, .parting small"))
     == ["P1 may have parted from BAG1", "Last together 06:00", "Counted short 08:00"]
 }
 
 test "a parcel that's unpacked from the bag doesn't explain its short count" {
   tab = open_with("{counted_short}\n09:00 unpack P2 BAG1 York", missing: ["P1"])
-  expect ranking(tab) == ["Leeds", "York"]
-  expect tab.texts(css(".parting h4")) == ["P1 parted from BAG1"]
+  expect place_names(tab) == ["Leeds", "York"]
+  expect clue_titles(tab) == ["P1 parted from BAG1"]
 }

@@ -1,5 +1,5 @@
 import test_tabs { BrowserTab, css, open_tab, role }
-import ../helpers { choose, list_of, open_with, sample_list }
+import ../helpers { choose, list_of, open_with, sample_list, saved_json }
 
 with test_tabs
 
@@ -133,10 +133,10 @@ test "choosing changes nothing that's saved or that's drawn elsewhere, so a riva
   tab = open_with(rivals, missing: ["P1", "P2"])
   tab.click(each("Clues", "Theories"))
   others = css("main > :not(.result), .picker")
-  (drawn, saved) = (tab.texts(others), tab.stored(:local, "inquiry"))
+  (drawn, before) = (tab.texts(others), saved_json(tab))
   choose(tab, "P1")
   expect list_of(tab) == "Leeds 5, York 4, Hull 3"
-  expect drawn.size == 4 and tab.texts(others) == drawn and tab.stored(:local, "inquiry") == saved
+  expect drawn.size == 4 and tab.texts(others) == drawn and saved_json(tab) == before
   tab.click("Theories")
   expect tab.texts(css(".suggestion :is(h4, .label)")) == ["2 rivals for BAG3", "P1", "P2"]
 }

@@ -1,6 +1,5 @@
-import json
 import test_tabs { BrowserTab, css, open_tab, role }
-import ../helpers { open_with, outline_of, row_of, seen }
+import ../helpers { open_with, outline_of, place_names, row_of, save, saved, seen }
 import ../rules/inquiry { Inquiry }
 import ../rules/ticks { Tick }
 
@@ -19,8 +18,6 @@ fn open_at_leeds() -> BrowserTab {
   tab.type("Moment", "0")
   tab
 }
-
-fn saved(tab: BrowserTab) -> Inquiry { json.decode<Inquiry>(tab.stored(:local, "inquiry") else "") }
 
 fn verdicts(tab: BrowserTab) -> List<Text> { tab.texts(css(".trial :is(h4, .verdict)")) }
 
@@ -167,7 +164,7 @@ test "however the scans are edited, each saved theory is listed once" {
   for index, line in lines {
     for edited in ["", line.replace(":00", ":30"), "2027-01-08 {line}", "{line}\ncage BAG2"] {
       text = "{lines[..index].join("\n")}\n{edited}\n{lines[index + 1..].join("\n")}"
-      tab.store(:local, "inquiry", json.encode(Inquiry { ..inquiry, log: text }))
+      save(tab, Inquiry { ..inquiry, log: text })
       expect tab.texts(css("article h4")) == ["P1 in BAG2"] and tab.is_visible("Theories (1)")
     }
   }
@@ -186,7 +183,7 @@ test "a theory about a bag gives no lead for a parcel that a short count shows t
   tab.type("Moment", "2")
   tab.drag(row_of("BAG1"), row_of("TRUCK2"))
   expect verdicts(tab) == ["BAG1 in TRUCK2", "Supported"]
-  expect tab.texts(css(".places h4")) == ["Leeds"]
+  expect place_names(tab) == ["Leeds"]
 }
 
 // BAG2 is recorded as empty. Supposes that P1 was in it.
@@ -202,7 +199,7 @@ test "a count that's higher than the missing parcels could make it doesn't suppo
   count = each(19, 2)
   tab = suppose_with_count(count, ["P1"])
   expect verdicts(tab) == ["P1 in BAG2", "Possible"]
-  expect tab.texts(css(".places h4")) == ["Hull", "York", "Leeds"]
+  expect place_names(tab) == ["Hull", "York", "Leeds"]
   expect tab.texts(css(".findings p")) == [
     "10:00 BAG2 counted with {count} inside at York. That's {count} too many, with only 1 parcel missing, so it's neither for nor against.",
   ]
@@ -213,7 +210,7 @@ test "it does once enough parcels are missing, even if no scan mentions them" {
   expect verdicts(tab) == ["P1 in BAG2", "Possible"]
   tab.paste(css(".picker input"), "P9,")
   expect verdicts(tab) == ["P1 in BAG2", "Supported"]
-  expect tab.texts(css(".places h4")) == ["York", "Hull", "Leeds"]
+  expect place_names(tab) == ["York", "Hull", "Leeds"]
 }
 
 test "the card says so if a count is too high because nothing is missing" {
