@@ -1,12 +1,8 @@
-import ./examples { counting_day, crowd, named, scans_in }
+import ./examples { all_named, clues_in, counting_day, crowd, named, scans_in }
 import ./history { History }
 import ./ledger { Ledger }
 import ./mismatches { mismatches }
 import ./model
-
-fn clues_in(record: History, missing: [Item]) -> List<Clue> {
-  partings.clues(Ledger.after(record.scans), mismatches(record.scans), missing)
-}
 
 fn overdrawn_in(record: History, missing: [Item]) -> Set<Scan> {
   partings.overdrawn_counts(Ledger.after(record.scans), mismatches(record.scans), missing)
@@ -17,7 +13,7 @@ pub fn candidates_in(record: History, missing: [Item]) -> List<Candidate> {
   candidates(
     Index.of(record),
     mismatches(record.scans),
-    clues_in(record, missing),
+    clues_in(record.scans, missing),
     high,
     missing,
     overdrawn_in(record, missing),
@@ -26,7 +22,7 @@ pub fn candidates_in(record: History, missing: [Item]) -> List<Candidate> {
 
 fn found_in(lines: Str, missing: List<Text> = ["P1"]) -> List<Text> {
   record = History.of(scans_in(lines))
-  candidates_in(record, missing.map(name => named(name))).map(it => {
+  candidates_in(record, all_named(missing)).map(it => {
     (theory, verdict) = (it.theory, if it.is_supported { "supported" } else { "mixed" })
     "{theory.item.name} {theory.container.name} {"{theory.from}"[11..16]} {verdict}"
   })
@@ -154,9 +150,9 @@ test "nor for a parcel whose being scanned away had explained a count of the new
 fn slow_candidates(record: History, missing: [Item]) -> List<Candidate> {
   var found = List<Candidate>()
   overdrawn = overdrawn_in(record, missing)
-  for item in clues_in(record, missing).map(clue => clue.parting.item) {
+  for item in clues_in(record.scans, missing).map(clue => clue.parting.item) {
     if model.scan_astray(record.scans, item) is not none { continue }
-    for container in crowd.map(name => named(name)).filter(it => item.fits_in(it)) {
+    for container in all_named(crowd).filter(it => item.fits_in(it)) {
       theory = model.first_theory(record.scans, item, container, missing) else continue
       trial = trials.try_theory(theory, record, missing.size, overdrawn: overdrawn)
       support = trial.findings.filter(it => it.point.bearing() == :supports).map(it => it.scan)
@@ -188,7 +184,7 @@ test "the candidates, and where they lead, are what a trial of every pair on the
   set_time_limit(120s)
   var met = Map<(items.Kind, Bool, Bool), Int>()
   for seed in 0..2000 {
-    (record, missing) = (counting_day(seed), crowd[..6 - seed % 3].map(name => named(name)))
+    (record, missing) = (counting_day(seed), all_named(crowd[..6 - seed % 3]))
     found = candidates_in(record, missing)
     expect by_labels(found) == by_labels(slow_candidates(record, missing))
     for it in found {

@@ -1,12 +1,18 @@
 // Helpers for the tests of the rules.
 import random
 import ./history { History }
-import ./ledger { Ledger }
 import ./items { Item, Kind }
+import ./leads { Lead }
+import ./ledger { Ledger }
+import ./mismatches { mismatches }
+import ./partings { Clue }
 import ./reading
 import ./scans { Action, Scan }
+import ./search { Place }
 
 pub fn named(name: Str) -> Item { Item { kind: items.kind_from_label(name), name } }
+
+pub fn all_named(names: [Text]) -> List<Item> { names.map(name => named(name)) }
 
 // A test may write several lines as one, with " / " between them.
 pub fn with_line_breaks(lines: Str) -> Text { lines.replace(" / ", "\n") }
@@ -16,6 +22,19 @@ pub fn scans_in(lines: Str) -> List<Scan> {
   expect found.problems == []
   found.scans
 }
+
+pub fn clues_in(log: [Scan], missing: [Item]) -> List<Clue> {
+  partings.clues(Ledger.after(log), mismatches(log), missing)
+}
+
+// All the leads that the clues give, and not just the strongest.
+pub fn leads_in(log: [Scan], missing: List<Item> = [named("P1")]) -> List<Lead> {
+  ledger = Ledger.after(log)
+  clues_in(log, missing).flat_map(clue => leads.from_clue(ledger, clue))
+}
+
+// The list of places, when P1 alone is missing.
+pub fn places_in(log: [Scan]) -> List<Place> { search.places_to_search(leads_in(log), []) }
 
 // There are few labels and places, so that generated scans often run into each other.
 pub const labels: List<Text> = ["P1", "P2", "P3", "BAG1", "BAG2", "CAGE1", "CAGE2", "VAN1", "VAN2"]
@@ -77,7 +96,7 @@ pub const crowd: List<Text> = [
 // Draws a day that starts with packing at Leeds, and then has many counts that are one or two out.
 pub fn counting_day(seed: Int) -> History {
   var rng = random.new(u64(seed)), ledger = Ledger(), time = reading.undated.start_of_day()
-  things = crowd.map(name => named(name))
+  things = all_named(crowd)
   containers = things.filter(it => it.kind != :parcel)
   for line in 0..things.size + 4 + seed % 16 {
     is_packing = line < things.size

@@ -1,4 +1,4 @@
-import ./examples { counting_day, crowd, named, scans_in }
+import ./examples { all_named, counting_day, crowd, named, scans_in }
 import ./leads
 import ./ledger { Ledger }
 import ./mismatches { mismatches }
@@ -27,7 +27,7 @@ test "an excerpt has other things' scans only from while they were in a containe
 
 test "a theory about a counted container fares the same in its excerpt as in the whole history" {
   set_time_limit(120s)
-  things = crowd.map(name => named(name))
+  things = all_named(crowd)
   for seed in 0..1000 {
     record = counting_day(seed)
     (index, moments) = (Index.of(record), record.moments())
@@ -47,7 +47,7 @@ test "a theory about a counted container fares the same in its excerpt as in the
 
 test "a container's excerpt has the same parcels still inside as the whole history" {
   set_time_limit(120s)
-  things = crowd.map(name => named(name))
+  things = all_named(crowd)
   parcels = things.filter(it => it.kind == :parcel)
   for seed in 0..1000 {
     record = counting_day(seed)
@@ -61,7 +61,7 @@ test "a container's excerpt has the same parcels still inside as the whole histo
 
 test "any theory has the same trial and leads from all that's about it as from the whole history" {
   set_time_limit(120s)
-  things = crowd.map(name => named(name))
+  things = all_named(crowd)
   for seed in 0..600 {
     (record, missing) = (counting_day(seed), things[..2 + seed % 5])
     (index, moments, ledger) = (Index.of(record), record.moments(), Ledger.after(record.scans))

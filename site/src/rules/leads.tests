@@ -1,13 +1,9 @@
 import random
-import ./examples { Step, counting_day, crowd, named, scans_from, scans_in }
+import ./examples {
+  Step, all_named, clues_in, counting_day, crowd, leads_in, named, scans_from, scans_in,
+}
 import ./history { History }
 import ./model
-
-fn leads_for_p1(scans: [Scan]) -> List<Lead> {
-  ledger = Ledger.after(scans)
-  clues = partings.clues(ledger, mismatches.mismatches(scans), [named("P1")])
-  strongest(clues.flat_map(clue => from_clue(ledger, clue)))
-}
 
 fn theory_leads(record: History, trial: Trial, missing: [Item]) -> List<Lead> {
   from_trial(Ledger.after(record.scans), mismatches.mismatches(record.scans), trial, missing)
@@ -19,7 +15,7 @@ fn described(found: [Lead]) -> List<Text> {
 
 fn leads_after(lines: Str) -> List<Text> {
   start = "07:00 pack P1 BAG1 Ripon\n08:00 pack BAG1 VAN1 Leeds\n08:00 pack P2 VAN1 Leeds\n09:00 seen VAN1 York\n"
-  described(leads_for_p1(scans_in(start + lines)))
+  described(strongest(leads_in(scans_in(start + lines))))
 }
 
 test "if nothing was opened, look where the trail ends" {
@@ -72,7 +68,7 @@ test "a theory about a cage leads to the parcels in its bags, as strongly as it'
 
 test "a missing parcel that was ever scanned has somewhere to be looked for" (steps: List<Step>) {
   scans = scans_from(steps)
-  found = leads_for_p1(scans)
+  found = strongest(leads_in(scans))
   expect found.is_empty() == not scans.any(scan => scan.reads(named("P1")))
   expect Set.of(found.map(lead => lead.place())).size == found.size
 }
@@ -91,12 +87,12 @@ test "nor where its bag's cage was, before the bag was really scanned somewhere 
     09:05 seen BAG1 York
     10:00 empty VAN1 Hull
     """
-  expect described(leads_for_p1(scans_in(log)))
+  expect described(strongest(leads_in(scans_in(log))))
     == ["York scanned_since", "Hull first_missed", "Ripon own_last_scan"]
 }
 
 test "a parcel's real scan comes before a bag that has no place" {
-  expect described(leads_for_p1(scans_in("07:00 pack P1 BAG1\n08:00 seen P1 York")))
+  expect described(strongest(leads_in(scans_in("07:00 pack P1 BAG1\n08:00 seen P1 York"))))
     == ["York scanned_since"]
 }
 
@@ -208,7 +204,7 @@ fn crowded_journey_and(steps: [Step]) -> List<Scan> {
 // Returns the kind of each lead, with the kind of thing that was lost.
 fn check_leads(log: [Scan]) -> List<(Why, items.Kind)> {
   ledger = Ledger.after(log)
-  clue = partings.clues(ledger, mismatches.mismatches(log), [named("P1")])[0]
+  clue = clues_in(log, [named("P1")])[0]
   found = from_clue(ledger, clue).map(lead => (lead.reason.why, lead.reason.scan))
   expect found == expected_leads(log, named("P1"), clue.parting.item)
   found.map(((why, _)) => (why, clue.parting.item.kind))
@@ -245,9 +241,9 @@ test "that's so for each kind of lead, with each kind of thing that can be lost"
 test "that's so with several missing too, on days whose counts are often short" {
   set_time_limit(120s)
   for seed in 0..1500 {
-    (log, missing) = (counting_day(seed).scans, crowd[..2 + seed % 5].map(name => named(name)))
+    (log, missing) = (counting_day(seed).scans, all_named(crowd[..2 + seed % 5]))
     ledger = Ledger.after(log)
-    for clue in partings.clues(ledger, mismatches.mismatches(log), missing) {
+    for clue in clues_in(log, missing) {
       for parcel in clue.parcels {
         found = from_clue(ledger, clue).filter(lead => lead.parcel == parcel)
         expect found.map(lead => (lead.reason.why, lead.reason.scan))

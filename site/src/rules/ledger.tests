@@ -1,4 +1,4 @@
-import ./examples { Step, labels, named, scans_from, scans_in }
+import ./examples { Step, all_named, labels, named, scans_from, scans_in }
 import ./history { History }
 import ./model
 import ./theories { Theory }
@@ -44,7 +44,7 @@ test "a theory that only repeats the record takes no sighting away" {
 test "a thing's last sighting is the last in its trail that isn't disproved" (steps: List<Step>) {
   log = scans_in(journey) + scans_from(steps)
   ledger = Ledger.after(log)
-  for item in labels.map(name => named(name)) {
+  for item in all_named(labels) {
     expect ledger.last_sighting(item) == model.last_seen(log, item)
   }
 }

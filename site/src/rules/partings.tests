@@ -1,15 +1,11 @@
-import ./examples { Step, counting_day, crowd, named, scans_from, scans_in }
+import ./examples { Step, all_named, clues_in, counting_day, crowd, named, scans_from, scans_in }
 import ./history { History }
 import ./model
-
-fn clues_in(scans: [Scan], missing: [Text]) -> List<Clue> {
-  clues(Ledger.after(scans), mismatches.mismatches(scans), missing.map(name => named(name)))
-}
 
 // Describes P1's parting by line numbers, after three lines that put it in a bag in a van.
 fn parting_after(lines: Str) -> Text {
   start = "08:00 pack P1 BAG1 Leeds\n08:00 pack P2 BAG1\n08:10 pack BAG1 VAN1\n"
-  parting = clues_in(History.of(scans_in(start + lines)).scans, ["P1"])[0].parting
+  parting = clues_in(History.of(scans_in(start + lines)).scans, [named("P1")])[0].parting
   since = "{parting.item.name} {parting.last_sure.scan.line}"
   absence = parting.absence else return "{since} ends"
   "{since}-{absence.noticed.scan.line} {if absence.is_certain { "left" } else { "may have left" }} {absence.container.name}"
@@ -50,13 +46,13 @@ test "a count that's too high doesn't vouch for the parcel" {
 
 test "parcels that went missing together share a clue" {
   scans = scans_in("07:00 seen P3 Hull\n08:00 pack P1 BAG1\n08:00 pack P2 BAG1")
-  found = clues_in(scans, ["P3", "P1", "P9", "P2"])
+  found = clues_in(scans, all_named(["P3", "P1", "P9", "P2"]))
   expect found.map(clue => clue.parcels) == [[named("P1"), named("P2")], [named("P3")]]
 }
 
 test "each missing parcel that was ever scanned is in one clue" (steps: List<Step>) {
   scans = scans_from(steps)
-  found = clues_in(scans, ["P1", "P2", "P3"])
+  found = clues_in(scans, all_named(["P1", "P2", "P3"]))
   for parcel in [named("P1"), named("P2"), named("P3")] {
     expected = if scans.any(scan => scan.reads(parcel)) { 1 } else { 0 }
     expect found.count(clue => clue.parcels.has(parcel)) == expected
@@ -69,7 +65,7 @@ test "each missing parcel that was ever scanned is in one clue" (steps: List<Ste
   }
 }
 
-// The same, where the lines are parted by slashes and the van has been seen at York.
+// The same, where the van has been seen at York.
 fn parting_at_york(lines: Str) -> Text { parting_after("08:20 seen VAN1 York / {lines}") }
 
 test "a short count is only a doubt if the bag's other parcel is scanned away, before or after" {
@@ -93,7 +89,7 @@ test "a scan that isn't away from the bag explains no count" {
 
 test "nothing is away from a bag whose place isn't known" {
   log = scans_in("08:00 pack P1 BAG1\n08:00 pack P2 BAG1\n09:00 count BAG1 1\n10:00 seen P2 Hull")
-  expect clues_in(log, ["P1"])[0].parting.is_certain()
+  expect clues_in(log, [named("P1")])[0].parting.is_certain()
 }
 
 test "it takes just as many other things as the count lacked, and each counts once" {
@@ -133,7 +129,7 @@ test "a clue is certain just when the slow model says that a count shows it" (
   whole = History.of(scans_in(start) + scans_from(before) + count + later).scans
   for last in 1..whole.size {
     log = whole[..=last]
-    parting = clues_in(log, [first])[0].parting
+    parting = clues_in(log, [named(first)])[0].parting
     expect (parting.item.name == first and parting.is_certain())
       == model.has_left(log, named(first))
   }
@@ -143,7 +139,8 @@ test "the clues never say for certain that more things left at one count than it
   set_time_limit(120s)
   for seed in 0..3000 {
     log = counting_day(seed).scans
-    certain = clues_in(log, crowd[..2 + seed % 5]).filter(clue => clue.parting.is_certain())
+    certain =
+      clues_in(log, all_named(crowd[..2 + seed % 5])).filter(clue => clue.parting.is_certain())
     counts = certain.filter_map(clue => clue.parting.absence?.noticed.scan)
     for count in counts {
       expect counts.count(it => it == count) <= -model.surplus_at(log, count)
@@ -155,8 +152,8 @@ test "with several missing, each is certainly lost just where the slow model say
   set_time_limit(120s)
   var doubted = Map<items.Kind, Int>()
   for seed in 0..3000 {
-    (log, missing) = (counting_day(seed).scans, crowd[..2 + seed % 5].map(name => named(name)))
-    for clue in clues(Ledger.after(log), mismatches.mismatches(log), missing) {
+    (log, missing) = (counting_day(seed).scans, all_named(crowd[..2 + seed % 5]))
+    for clue in clues_in(log, missing) {
       (parting, item) = (clue.parting, clue.parting.item)
       is_sure = parting.is_certain() or parting.stray is not none
       for parcel in clue.parcels {

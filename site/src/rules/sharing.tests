@@ -1,4 +1,4 @@
-import ./examples { Step, labels, named, scans_from, scans_in }
+import ./examples { Step, all_named, labels, named, scans_from, scans_in }
 
 test "the container that lost the largest share comes first" {
   scans = scans_in("""
@@ -20,8 +20,8 @@ test "cargoes match a look inside every container after every scan" (steps: List
   scans = scans_from(steps)
   found = cargoes(scans)
   ledgers = List.filled_by(scans.size, last => Ledger.after(scans[..last + 1]))
-  for container in labels.map(name => named(name)) {
-    for item in labels.map(name => named(name)) {
+  for container in all_named(labels) {
+    for item in all_named(labels) {
       was_inside = ledgers.any(ledger => ledger.containers_around(item).has(container))
       expect (found.get(container)?.has(item) else false) == (was_inside and item.kind == :parcel)
     }

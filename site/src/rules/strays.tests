@@ -1,18 +1,10 @@
 // Holds the search list to the README's rule on straying, by a slow model of that rule. These
 // tests try many histories without a browser, and ../drawn.tests tries fewer on the page itself.
-import ./examples { Step, named, scans_from, scans_in }
+import ./examples { Step, all_named, leads_in, named, places_in, scans_from, scans_in }
 import ./history { History }
-import ./leads
 import ./mismatches
 import ./model { innermost_astray, overtaking, scan_astray }
 import ./partings
-import ./search { Place }
-
-fn places_for(log: [Scan], parcel: Item) -> List<Place> {
-  ledger = Ledger.after(log)
-  clues = partings.clues(ledger, mismatches.mismatches(log), [parcel])
-  search.places_to_search(clues.flat_map(clue => leads.from_clue(ledger, clue)), [])
-}
 
 // The histories that lead up to the last step, after P1 has been put three containers deep.
 fn histories(steps: [Step]) -> List<List<Scan>> {
@@ -30,7 +22,7 @@ test "the search starts where something strayed, or from a scan that overtook it
   for log in histories(steps) {
     astray = innermost_astray(log, named("P1")) else continue
     scan = overtaking(log, named("P1"), astray) else astray
-    first = places_for(log, named("P1"))[0]
+    first = places_in(log)[0]
     expect first.name == scan.place and first.leads.map(lead => lead.reason.scan) == [scan]
   }
 }
@@ -47,7 +39,7 @@ test "the last stray around a parcel is listed, unless the parcel is known not t
     astray = log.last_where(scan => all.has(scan)) else continue
     inside = chain[..chain.find_where(item => scan_astray(log, item) == astray) else 0]
     if overtaking(log, parcel, astray) is none and not inside.any(it => model.has_left(log, it)) {
-      expect places_for(log, parcel).any(place => place.name == astray.place)
+      expect places_in(log).any(place => place.name == astray.place)
     }
   }
 }
@@ -55,7 +47,7 @@ test "the last stray around a parcel is listed, unless the parcel is known not t
 test "nothing is said to have been with its container where it strayed" (steps: List<Step>) {
   set_time_limit(120s)
   for log in histories(steps) {
-    for lead in places_for(log, named("P1")).flat_map(place => place.leads) {
+    for lead in places_in(log).flat_map(place => place.leads) {
       if lead.reason.why == :last_together { expect scan_astray(log, lead.reason.item) is none }
     }
   }
@@ -64,7 +56,7 @@ test "nothing is said to have been with its container where it strayed" (steps: 
 test "no place is said to have a stray unless it does" (steps: List<Step>) {
   set_time_limit(120s)
   for log in histories(steps) {
-    found = places_for(log, named("P1")).flat_map(place => place.leads)
+    found = places_in(log).flat_map(place => place.leads)
     expect found.any(lead => lead.reason.why == :strayed)
       == (innermost_astray(log, named("P1")) is some(astray)
         and overtaking(log, named("P1"), astray) is none)
@@ -76,7 +68,7 @@ test "counting, filling or opening a container with no place given never changes
 ) {
   set_time_limit(120s)
   for log in histories(steps) {
-    for suspect in ["BAG1", "CAGE1"].map(name => named(name)) {
+    for suspect in all_named(["BAG1", "CAGE1"]) {
       before = strays(log, Set.of([suspect])).get(suspect)
       for line in ["count {suspect.name} 7", "pack P9 {suspect.name}", "unpack P2 {suspect.name}"] {
         longer = History.of(log + scans_in("1970-01-09 09:00 {line}")).scans
@@ -91,7 +83,7 @@ fn best_after(lines: Str) -> Text {
   start =
     "07:00 pack P1 BAG1 Leeds / 07:00 pack P2 BAG1 / 07:10 pack BAG1 CAGE1 / 07:20 pack CAGE1 VAN1"
   log = History.of(scans_in("{start} / 08:00 seen VAN1 York / {lines}")).scans
-  best = places_for(log, named("P1"))[0].leads[0]
+  best = places_in(log)[0].leads[0]
   "{best.place()} {best.reason.item.name} {best.reason.why.name}"
 }
 
@@ -162,13 +154,6 @@ test "a strayed cage is followed unless the parcel is known to have left it" {
   expect best_after("09:00 empty CAGE1 Hull") == "Leeds BAG1 last_together"
 }
 
-fn leads_for(log: [Scan], parcel: Item, missing: [Item]) -> List<leads.Lead> {
-  ledger = Ledger.after(log)
-  clues = partings.clues(ledger, mismatches.mismatches(log), missing)
-  clues.flat_map(clue => leads.from_clue(ledger, clue)).filter(lead => lead.parcel == parcel)
-}
-
-// The model has one missing parcel, and this carries what it shows over to several.
 test "a parcel has the same leads whichever others are missing, unless they overdraw a count" (
   steps: List<Step>,
 ) {
@@ -177,8 +162,9 @@ test "a parcel has the same leads whichever others are missing, unless they over
   for log in histories(steps) {
     overdrawn = partings.overdrawn_counts(Ledger.after(log), mismatches.mismatches(log), parcels)
     if overdrawn.size > 0 { continue }
+    together = leads_in(log, missing: parcels)
     for parcel in parcels {
-      expect leads_for(log, parcel, parcels) == leads_for(log, parcel, [parcel])
+      expect together.filter(lead => lead.parcel == parcel) == leads_in(log, missing: [parcel])
     }
   }
 }

@@ -1,5 +1,5 @@
 import ./candidates { candidates_in }
-import ./examples { counting_day, crowd, named, scans_in }
+import ./examples { all_named, counting_day, crowd, named, scans_in }
 import ./history { History }
 import ./items { Item }
 import ./mismatches { mismatches }
@@ -91,7 +91,7 @@ fn slow_suggestions(record: History, found: [Candidate], mine: [Trial]) -> List<
 // have dismissed one. It gets those that aren't dismissed.
 fn for_each_day(check: fn(History, [Candidate], [Trial], [Suggestion])) {
   for seed in 0..1000 {
-    (record, missing) = (counting_day(seed), crowd[..6 - seed % 5].map(name => named(name)))
+    (record, missing) = (counting_day(seed), all_named(crowd[..6 - seed % 5]))
     found = candidates_in(record, missing)
     if found.is_empty() { continue }
     kept = List.filled_by(seed % 4, turn => found[(seed + turn) % found.size].theory)

@@ -1,5 +1,5 @@
 import time
-import ./examples { Step, label_for, labels, named, scans_from, scans_in }
+import ./examples { Step, all_named, label_for, labels, named, scans_from, scans_in }
 import ./leads
 import ./model
 import ./trails
@@ -162,7 +162,7 @@ test "a parcel that was left where its bag was packed doesn't support moving the
 
 // Every theory that can be made at this moment.
 fn theories_at(from: Moment, record: History) -> List<Theory> {
-  all = labels.map(name => named(name))
+  all = all_named(labels)
   made = all.flat_map(item => all
     .filter(it => item.fits_in(it))
     .map(container => Theory { item, container, from }))
