@@ -1,6 +1,6 @@
 // A line that could be misread is skipped with a warning, and costs the search no parcel.
 import test_tabs { BrowserTab, css, open_tab }
-import ./helpers { list_of, open_case, open_with, sample_list, save_scans, saved }
+import ./helpers { list_of, open_case, open_with, row_of, sample_list, save_scans, saved }
 import ./sample
 
 with test_tabs
@@ -35,6 +35,10 @@ test "lines that only look like those are still read" {
       "bag 7731 7732 / cage YORK HULL / 06:00 pack P1 7731 Leeds / 06:30 pack 7731 YORK at Leeds / 08:00 P1 seen LS1 hub",
       "LS1 hub 12",
     ),
+    (
+      "06:00 GMT pack P1 BAG1 Leeds / 09:00 utc seen BAG1 York / 1:00 pm seen BAG1 Hull",
+      "Hull 8, Leeds 2",
+    ),
   )
   tab = open_case(lines)
   expect tab.count(css(".skipped")) == 0 and list_of(tab) == expected
@@ -64,4 +68,24 @@ test "a label that really is a container's can be taken off the missing parcels"
   tab = open_with("bag 77\n08:00 pack P1 77 Leeds", missing: ["77", "P1"])
   tab.click("Take 77 off the missing parcels")
   expect saved(tab).missing == ["P1"] and warnings(tab) == []
+}
+
+test "such a label still counts as a missing parcel if no scan reads it" {
+  (start, scan) = ("06:00 pack P1 BAG1 Leeds\n06:00 seen BAG2 Leeds", "07:00 seen P2 Derby")
+  end = "09:00 empty BAG1 Hull\n10:00 count BAG2 2 York"
+  tab = open_with("{start}\n{scan}\n{end}", missing: ["P1", "P2"])
+  tab.type("Moment", "0")
+  tab.drag(row_of("P1"), row_of("BAG2"))
+  expect tab.texts(css(".verdict")) == ["Supported"] and warnings(tab) == []
+  expect list_of(tab) == "York 20, Derby 8, Leeds 5, Hull 3"
+
+  warning = "P2 is missing but is read as a container, so it isn't searched for. Check the scans."
+  save_scans(tab, "{start}\n{scan}\n{end}\ncage P2")
+  expect tab.texts(css(".verdict")) == ["Possible"] and warnings(tab) == [warning]
+  expect tab.has_text(css(".findings"), "with only 1 parcel missing")
+  expect list_of(tab) == "Leeds 5, York 4, Hull 3"
+
+  save_scans(tab, "{start}\n{end}\ncage P2")
+  expect tab.texts(css(".verdict")) == ["Supported"] and warnings(tab) == [warning]
+  expect list_of(tab) == "York 20, Leeds 5, Hull 3"
 }

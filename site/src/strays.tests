@@ -1,6 +1,6 @@
 // What the page says when something is really scanned away from its container.
 import test_tabs { BrowserTab, css }
-import ./helpers { list_of, open_with, outline_of, place_names, seen }
+import ./helpers { list_of, open_case, open_with, outline_of, place_names, seen }
 
 with test_tabs
 
@@ -209,4 +209,13 @@ test "but not if a count shows the parcel to have left it" {
   lines = "06:00 pack P2 BAG1 Leeds\n10:30 count BAG1 1 Bristol\n12:00 seen TRUCK1 Exeter"
   tab = open_with("{bag_at_derby}\n{lines}", missing: ["P1"])
   expect list_of(tab) == "Hull 12, Bristol 3"
+}
+
+test "a bag's and a cage's later strays are both listed, unless the bag's overtakes the cage's" {
+  start = "06:00 pack P1 BAG1 Leeds / 06:10 pack BAG1 CAGE1 Leeds / 06:20 pack CAGE1 TRUCK1 Leeds"
+  truck = "09:00 seen TRUCK1 Bristol / 13:00 seen TRUCK1 Exeter"
+  (time, expected) =
+    each(("11:00", "Hull 12, Derby 4, York 4, Exeter 4"), ("12:30", "Hull 12, Derby 4, Exeter 4"))
+  strays = "10:00 seen P1 Hull / {time} seen BAG1 Derby / 12:00 seen CAGE1 York"
+  expect list_of(open_case("{start} / {strays} / {truck}")) == expected
 }

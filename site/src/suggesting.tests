@@ -1,6 +1,8 @@
 // The page's own suggestions, from pasted scans to the list of places.
 import test_tabs { BrowserTab, css, open_blank_tab, open_tab }
-import ./helpers { list_of, open_case, open_with, row_of, sample_list, saved_json, seen }
+import ./helpers {
+  clue_titles, list_of, open_case, open_with, row_of, sample_list, saved_json, seen,
+}
 import ./rules/examples { with_line_breaks }
 
 with test_tabs
@@ -282,4 +284,42 @@ test "a clue's reason with as many points is listed in place of a suggestion" {
   tab = open_case("{start} / {later} / 11:00 empty BAG2 York")
   expect cards(tab) == ["P1 in BAG2", "from 06:00"]
   expect list_of(tab) == "Leeds 5, York 4, Hull 3" and suggested_reasons(tab) == []
+}
+
+test "two theories are mixed at a count that isn't the day's first high one" {
+  tab = open_case(two_bags, missing: ["P1", "P2"])
+  tab.type("Moment", "0")
+  tab.drag(row_of("P1"), row_of("BAG4"))
+  tab.drag(row_of("P2"), row_of("BAG4"))
+  expect tab.texts(css(".verdict")) == ["Mixed evidence", "Mixed evidence"]
+  expect list_of(tab) == "York 16, Leeds 10, Hull 6"
+}
+
+test "a parcel that has left gets the room before two that an overdrawn count only doubts" {
+  start = "06:00 pack P1 BAG1 Leeds / 06:00 pack P2 BAG1 Leeds / 06:00 pack P3 BAG3 Leeds"
+  counts = "08:00 count BAG1 1 York / 08:30 empty BAG3 York / 10:00 count BAG2 1 Hull"
+  tab = open_case("{start} / 06:00 seen BAG2 Leeds / {counts}", missing: ["P1", "P2", "P3"])
+  expect clue_titles(tab)
+    == ["P1 may have parted from BAG1", "P2 may have parted from BAG1", "P3 parted from BAG3"]
+  expect cards(tab) == ["P3 in BAG2", "from 06:00"] and list_of(tab) == "Leeds 15, York 11, Hull 9"
+}
+
+test "a bag's scan overtakes its cage's stray, whether the bag is suggested or kept" {
+  log = """
+    06:00 pack P1 BAG1 Leeds
+    06:00 seen BAG2 Leeds
+    08:00 empty BAG1 Derby
+    09:00 count BAG2 1 York
+    09:10 pack BAG2 CAGE1 York
+    09:20 pack CAGE1 VAN1 York
+    11:00 seen CAGE1 Hull
+    12:00 seen BAG2 Ripon
+    13:00 seen VAN1 Ripon
+    15:00 seen VAN1 Exeter
+    """
+  tab = open_case(log)
+  expect cards(tab) == ["P1 in BAG2", "from 06:00"] and list_of(tab) == "Ripon 9, Leeds 5, Derby 3"
+  tab.click("Keep P1 in BAG2")
+  expect tab.texts(css(".verdict")) == ["Supported"]
+  expect list_of(tab) == "Ripon 20, Leeds 5, Derby 3"
 }

@@ -1,5 +1,5 @@
 import test_tabs { css, open_tab, role }
-import ../helpers { list_of, open_with, outline_of, place_names, row_of, time_shown }
+import ../helpers { list_of, open_case, open_with, outline_of, place_names, row_of, time_shown }
 
 with test_tabs
 
@@ -174,4 +174,23 @@ test "a scan above the first date gets a warning, until its own day has a date" 
   expect tab.count(css(".editor .alert")) == 0
   tab.click("Save")
   expect tab.count(css(".alert")) == 0 and list_of(tab) == "York 8, Leeds 2"
+}
+
+test "text that's pasted twice with no line break between is read once" {
+  tab = open_with(log)
+  tab.click("Edit scans")
+  tab.type("Scans", "{late_date}{late_date}")
+  expect tab.texts(css(".editor .alert, .tally")) == [undated_warning, "2 scans read"]
+}
+
+test "skipped lines are listed in order, and the warning names the first undated scan that's read" {
+  tab = open_case(
+    "05:00 seen P1 in BAG1 / P1 crushed / 06:00 pack P1 BAG1 Leeds / 07:00 CET seen P1 Hull / 2027-01-08 / 09:00 seen BAG1 York"
+  )
+  expect list_of(tab) == "York 8, Leeds 2"
+  tab.click("3 lines skipped")
+  expect tab.texts(css(".problems b")) == ["Line 1:", "Line 2:", "Line 4:"]
+  expect tab.texts(css(".editor .alert")) == [
+    "Line 3 has no date and is taken to be on 8 January 2027. If that's wrong, put its date above it.",
+  ]
 }
