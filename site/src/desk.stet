@@ -7,8 +7,8 @@ import ./rules/inquiry { Inquiry }
 import ./rules/items { Item }
 import ./rules/leads
 import ./rules/ledger { Ledger }
+import ./rules/losses { Losses }
 import ./rules/mismatches
-import ./rules/partings
 import ./rules/reading
 import ./rules/rooms
 import ./rules/search { Place }
@@ -48,39 +48,27 @@ live container_labels =
   Set.of(@known_items.filter(item => item.kind != :parcel).map(item => item.name))
 
 pub live mismatched = mismatches.mismatches(@record.scans)
-pub live clues = partings.clues(@at_end, @mismatched, @missing)
-live overdrawn = partings.overdrawn_counts(@at_end, @mismatched, @missing)
+live losses = Losses.of(@at_end, @mismatched, @missing)
+pub live clues = @losses.clues
 pub live never_scanned = @missing.filter(parcel => @at_end.last_direct(parcel) is none)
 pub live shared = sharing.shared_containers(@cargoes, @missing)
 
 pub live theories = @saved.value.theories.filter(theory => theory.applies_to(@record))
 pub live set_aside = @saved.value.theories.filter(theory => not @theories.has(theory))
 
-live tried_alone = @theories.map(
-  theory => trials.try_theory(
-    theory,
-    @index.all_about(theory),
-    @missing.size,
-    overdrawn: @overdrawn,
-  )
-)
+live tried_alone =
+  @theories.map(theory => trials.try_theory(theory, @index.all_about(theory), @losses))
 
 pub live high_counts = rooms.high_counts(@record.scans, @mismatched)
 live count_rooms = rooms.rooms(@high_counts, @tried_alone)
 pub live tried = @tried_alone.map(trial => rooms.with_crowding(trial, @count_rooms))
 
-live all_candidates =
-  candidates.candidates(@index, @mismatched, @clues, @high_counts, @missing, @overdrawn)
-
+live all_candidates = candidates.candidates(@index, @mismatched, @losses, @high_counts)
 pub live dismissed = @saved.value.dismissed
 pub live suggested = suggestions.suggestions(@all_candidates, @count_rooms, @dismissed)
 
 live clue_leads = @clues.flat_map(clue => leads.from_clue(@at_end, clue))
-
-live theory_leads = @tried.flat_map(trial => {
-  scans = @index.all_about(trial.theory).scans
-  leads.from_trial(Ledger.after(scans), mismatches.mismatches(scans), trial, @missing)
-})
+live theory_leads = @tried.flat_map(trial => leads.from_trial(@index, @losses, trial))
 
 // Suggestions come last, so that they lose a tie to any other reason.
 live all_leads = @clue_leads + @theory_leads + suggestions.leads_for(@suggested)

@@ -2,11 +2,11 @@
 import ./excerpts { Index }
 import ./items { Item }
 import ./leads
-import ./ledger { Ledger }
 import ./likeness { Likeness, likeness }
+import ./losses { Losses }
 import ./meetings { Stay }
 import ./mismatches { Mismatch }
-import ./partings { Clue, Parting }
+import ./partings { Parting }
 import ./rooms { HighCount }
 import ./scans { Scan }
 import ./theories { Theory }
@@ -28,24 +28,21 @@ pub data Candidate {
 pub fn candidates(
   index: Index,
   mismatched: Map<Int, Mismatch>,
-  clues: [Clue],
+  losses: Losses,
   high: [HighCount],
-  missing: [Item],
-  overdrawn: Set<Scan>,
 ) -> List<Candidate> {
-  if clues.is_empty() or high.is_empty() { return [] }
+  if losses.clues.is_empty() or high.is_empty() { return [] }
 
   // A theory adds to no container but its own, so only that one's high count can support it.
   containers = Map.of(high, count => (count.scan.item, meetings.stays(index, count.scan.item)))
   var found = List<Candidate>(), tried = Map<Likeness, Trial>()
-  for clue in clues.filter(it => it.parting.stray is none) {
-    parcels = parcels_in(index, clue.parting.item, missing)
+  for clue in losses.clues.filter(it => it.parting.stray is none) {
+    parcels = losses.moved_with(clue.parting.item)
     stays = meetings.stays(index, clue.parting.item, last_sure: clue.parting.last_sure.scan)
     for theory in theories_for(clue.parting, stays, containers) {
       key = likeness(index, mismatched, clue.parting, theory)
       if not tried.has(key) {
-        excerpt = index.bearing_on(theory.item, container: theory.container)
-        tried[key] = trials.try_theory(theory, excerpt, missing.size, overdrawn: overdrawn)
+        tried[key] = trials.try_theory(theory, index.bearing_on(theory), losses)
       }
 
       trial = Trial { ..copy tried[key], theory }
@@ -56,7 +53,7 @@ pub fn candidates(
         has_left: clue.parting.is_certain(),
         is_supported: trial.verdict() == :supported,
         counts,
-        destinations: destinations(index, trial, parcels),
+        destinations: leads.destinations(index, trial, parcels),
       })
     }
   }
@@ -77,17 +74,4 @@ fn theories_for(lost: Parting, stays: [Stay], containers: Map<Item, List<Stay>>)
   }
 
   found
-}
-
-fn parcels_in(index: Index, item: Item, missing: [Item]) -> List<Item> {
-  scans = index.bearing_on(item).scans
-  leads.moved_with(Ledger.after(scans), mismatches.mismatches(scans), item, missing)
-}
-
-fn destinations(index: Index, trial: Trial, parcels: [Item]) -> Map<Item, Scan> {
-  reached = trial.destination else panic("a lost thing isn't moved again, so its theory can't end")
-  strayed = trial.strayed else return Map.of(parcels, parcel => (parcel, reached))
-  carriers = index.around(trial.theory.container).filter(it => it.fits_in(strayed))
-  ledger = Ledger.after(index.reading(index.within(trial.theory.item) + carriers).scans)
-  Map.of(parcels, parcel => (parcel, leads.overtaking(ledger, trial, parcel) else reached))
 }

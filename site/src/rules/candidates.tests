@@ -1,22 +1,16 @@
-import ./examples { all_named, clues_in, counting_day, crowd, named, scans_in }
+import ./examples { all_named, counting_day, crowd, losses_in, named, scans_in }
 import ./history { History }
 import ./ledger { Ledger }
 import ./mismatches { mismatches }
 import ./model
 
-fn overdrawn_in(record: History, missing: [Item]) -> Set<Scan> {
-  partings.overdrawn_counts(Ledger.after(record.scans), mismatches(record.scans), missing)
-}
-
 pub fn candidates_in(record: History, missing: [Item]) -> List<Candidate> {
-  high = rooms.high_counts(record.scans, mismatches(record.scans))
+  (log, mismatched) = (record.scans, mismatches(record.scans))
   candidates(
     Index.of(record),
-    mismatches(record.scans),
-    clues_in(record.scans, missing),
-    high,
-    missing,
-    overdrawn_in(record, missing),
+    mismatched,
+    losses_in(log, missing),
+    rooms.high_counts(log, mismatched),
   )
 }
 
@@ -149,12 +143,12 @@ test "nor for a parcel whose being scanned away had explained a count of the new
 // Tries each lost thing in each container, on the whole history.
 fn slow_candidates(record: History, missing: [Item]) -> List<Candidate> {
   var found = List<Candidate>()
-  overdrawn = overdrawn_in(record, missing)
-  for item in clues_in(record.scans, missing).map(clue => clue.parting.item) {
+  (losses, ledger) = (losses_in(record.scans, missing), Ledger.after(record.scans))
+  for item in losses.clues.map(clue => clue.parting.item) {
     if model.scan_astray(record.scans, item) is not none { continue }
     for container in all_named(crowd).filter(it => item.fits_in(it)) {
       theory = model.first_theory(record.scans, item, container, missing) else continue
-      trial = trials.try_theory(theory, record, missing.size, overdrawn: overdrawn)
+      trial = trials.try_theory(theory, record, losses)
       support = trial.findings.filter(it => it.point.bearing() == :supports).map(it => it.scan)
       counts = support.filter(scan => {
         in_theory = model.surplus_at(theory.applied_to(record), scan)
@@ -162,13 +156,14 @@ fn slow_candidates(record: History, missing: [Item]) -> List<Candidate> {
       })
 
       if counts.is_empty() { continue }
-      mine = leads.from_trial(Ledger.after(record.scans), mismatches(record.scans), trial, missing)
+      reached = trial.destination else panic("a lost thing isn't moved again")
+      parcels = model.moved_with(record.scans, item, missing)
       found.push(Candidate {
         theory,
         has_left: model.has_left(record.scans, item, missing: missing),
         is_supported: trial.verdict() == :supported,
         counts,
-        destinations: Map.of(mine, lead => (lead.parcel, lead.reason.scan)),
+        destinations: Map.of(parcels, it => (it, leads.overtaking(ledger, trial, it) else reached)),
       })
     }
   }

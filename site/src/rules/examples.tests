@@ -4,6 +4,7 @@ import ./history { History }
 import ./items { Item, Kind }
 import ./leads { Lead }
 import ./ledger { Ledger }
+import ./losses { Losses }
 import ./mismatches { mismatches }
 import ./partings { Clue }
 import ./reading
@@ -23,9 +24,16 @@ pub fn scans_in(lines: Str) -> List<Scan> {
   found.scans
 }
 
-pub fn clues_in(log: [Scan], missing: [Item]) -> List<Clue> {
-  partings.clues(Ledger.after(log), mismatches(log), missing)
+pub fn losses_in(log: [Scan], missing: [Item]) -> Losses {
+  Losses.of(Ledger.after(log), mismatches(log), missing)
 }
+
+// This many parcels are missing. No scan mentions them, so they overdraw no count.
+pub fn unscanned_losses(count: Size) -> Losses {
+  losses_in([], List.filled_by(count, index => named("X{index}")))
+}
+
+pub fn clues_in(log: [Scan], missing: [Item]) -> List<Clue> { losses_in(log, missing).clues }
 
 // All the leads that the clues give, and not just the strongest.
 pub fn leads_in(log: [Scan], missing: List<Item> = [named("P1")]) -> List<Lead> {

@@ -71,26 +71,31 @@ pub fn Index.reading(self, things: [Item]) -> History {
 }
 
 // The scans that give a theory the same verdict, supporting counts and destination as the whole
-// history does, and show which parcels are still inside its item.
-pub fn Index.bearing_on(self, item: Item, container: Item? = none) -> History {
-  things = @involved(item, container)
+// history does.
+pub fn Index.bearing_on(self, theory: Theory) -> History {
+  things = @involved(theory)
 
   // An empty scan lacks all that's inside, so only another count depends on what else was there.
   counted = things.filter(it => @counted_at(it).any(at => @is_tally(at)))
   @excerpt(things.flat_map(it => @read_at(it)) + counted.flat_map(it => @contents_read_at(it)))
 }
 
-// The scans that give a theory the very same trial and leads as the whole history does. Its card
+// The scans that give a theory the very same trial as the whole history does. Its card
 // says how many things a container should have held, so this has all that was ever in one.
 pub fn Index.all_about(self, theory: Theory) -> History {
-  things = @involved(theory.item, theory.container)
+  things = @involved(theory)
   @excerpt(things.flat_map(it => @read_at(it)) + things.flat_map(it => @contents_read_at(it)))
 }
 
+// The scans that could overtake the stray that a theory leads to. `strayed` is its container, or
+// one around that.
+pub fn Index.for_overtaking(self, theory: Theory, strayed: Item) -> History {
+  @reading(@within(theory.item) + @around(theory.container).filter(it => it.fits_in(strayed)))
+}
+
 // What a theory moves, where it puts that, and all that may ever have been around those.
-fn Index.involved(self, item: Item, container: Item?) -> List<Item> {
-  var inner = @within(item)
-  if container is some(other) { inner.push(other) }
+fn Index.involved(self, theory: Theory) -> List<Item> {
+  inner = @within(theory.item) + [theory.container]
   Set.of(inner.flat_map(it => @around(it))).keys()
 }
 

@@ -1,8 +1,6 @@
-import ./examples { all_named, counting_day, crowd, named, scans_in }
+import ./examples { all_named, counting_day, crowd, losses_in, named, scans_in, unscanned_losses }
 import ./leads
 import ./ledger { Ledger }
-import ./mismatches { mismatches }
-import ./partings
 import ./theories { Theory }
 import ./trials
 
@@ -22,12 +20,13 @@ test "an excerpt has other things' scans only from while they were in a containe
     ("count BAG1 2", [1, 3, 4, 5, 6, 8]),
   )
   record = History.of(scans_in("{loading}\n08:00 {last}"))
-  expect Index.of(record).bearing_on(named("P1")).scans.map(scan => scan.line) == lines
+  theory = Theory { item: named("P1"), container: named("BAG1"), from: record.scans[0].time }
+  expect Index.of(record).bearing_on(theory).scans.map(scan => scan.line) == lines
 }
 
 test "a theory about a counted container fares the same in its excerpt as in the whole history" {
   set_time_limit(120s)
-  things = all_named(crowd)
+  (things, losses) = (all_named(crowd), unscanned_losses(2))
   for seed in 0..1000 {
     record = counting_day(seed)
     (index, moments) = (Index.of(record), record.moments())
@@ -35,26 +34,12 @@ test "a theory about a counted container fares the same in its excerpt as in the
     for container in Set.of(counted) {
       for turn, item in things.filter(it => it.fits_in(container)) {
         theory = Theory { item, container, from: moments[(seed + turn) % moments.size] }
-        part = trials.try_theory(theory, index.bearing_on(item, container: container), 2)
-        whole = trials.try_theory(theory, record, 2)
+        part = trials.try_theory(theory, index.bearing_on(theory), losses)
+        whole = trials.try_theory(theory, record, losses)
         expect part.verdict() == whole.verdict()
         expect part.supporting_counts() == whole.supporting_counts()
         expect part.destination == whole.destination and part.strayed == whole.strayed
       }
-    }
-  }
-}
-
-test "a container's excerpt has the same parcels still inside as the whole history" {
-  set_time_limit(120s)
-  things = all_named(crowd)
-  parcels = things.filter(it => it.kind == :parcel)
-  for seed in 0..1000 {
-    record = counting_day(seed)
-    for container in things.filter(it => it.kind != :parcel) {
-      (whole, part) = (record.scans, Index.of(record).bearing_on(container).scans)
-      expect partings.still_inside(Ledger.after(part), mismatches(part), parcels, container)
-        == partings.still_inside(Ledger.after(whole), mismatches(whole), parcels, container)
     }
   }
 }
@@ -65,16 +50,17 @@ test "any theory has the same trial and leads from all that's about it as from t
   for seed in 0..600 {
     (record, missing) = (counting_day(seed), things[..2 + seed % 5])
     (index, moments, ledger) = (Index.of(record), record.moments(), Ledger.after(record.scans))
-    overdrawn = partings.overdrawn_counts(ledger, mismatches(record.scans), missing)
+    losses = losses_in(record.scans, missing)
     for turn, item in things {
       for container in things.filter(it => item.fits_in(it)) {
         theory = Theory { item, container, from: moments[(seed + turn) % moments.size] }
         if not theory.applies_to(record) { continue }
-        part = index.all_about(theory)
-        trial = trials.try_theory(theory, part, missing.size, overdrawn: overdrawn)
-        expect trial == trials.try_theory(theory, record, missing.size, overdrawn: overdrawn)
-        expect leads.from_trial(Ledger.after(part.scans), mismatches(part.scans), trial, missing)
-          == leads.from_trial(ledger, mismatches(record.scans), trial, missing)
+        trial = trials.try_theory(theory, index.all_about(theory), losses)
+        expect trial == trials.try_theory(theory, record, losses)
+        for lead in leads.from_trial(index, losses, trial) {
+          overtaken = leads.overtaking(ledger, trial, lead.parcel)
+          expect lead.reason.scan == (overtaken else trial.destination)
+        }
       }
     }
   }

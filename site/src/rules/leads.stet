@@ -1,9 +1,10 @@
 // Turns clues and theories into leads, each of which is one reason to look for one parcel
 // somewhere.
+import ./excerpts { Index }
 import ./items { Item }
 import ./ledger { Ledger }
+import ./losses { Losses }
 import ./meaning { is_in_order, is_recorded_inside }
-import ./mismatches { Mismatch }
 import ./partings { Clue, Parting }
 import ./scans { Scan }
 import ./theories { Theory }
@@ -280,39 +281,30 @@ table why_for(verdict: Verdict) -> Why? {
 }
 
 // A theory about a container is a lead for each missing parcel that's still inside it.
-pub fn from_trial(
-  ledger: Ledger,
-  mismatched: Map<Int, Mismatch>,
-  trial: Trial,
-  missing: [Item],
-) -> List<Lead> {
+pub fn from_trial(index: Index, losses: Losses, trial: Trial) -> List<Lead> {
   claim if trial.verdict() == :contradicted { result.is_empty() }
   claim every lead in result {
-    missing.has(lead.parcel)
+    losses.missing.has(lead.parcel)
       and lead.reason.theories == [trial.theory]
       and (trial.destination == lead.reason.scan or trial.strayed is not none)
       and (lead.reason.why.points >= Why.strayed.points) == (trial.verdict() == :supported)
   }
 
   why = why_for(trial.verdict()) else return []
-  scan = trial.destination else return []
-  item = trial.theory.item
-  reason = Reason { why, item, container: trial.theory.container, scan, theories: [trial.theory] }
-  moved_with(ledger, mismatched, item, missing).map(parcel => Lead {
+  if trial.destination is none { return [] }
+  (theory, item) = (trial.theory, trial.theory.item)
+  destinations(index, trial, losses.moved_with(item)).map((parcel, scan) => Lead {
     parcel,
-    reason: Reason { ..reason, scan: overtaking(ledger, trial, parcel) else scan },
+    reason: Reason { why, item, container: theory.container, scan, theories: [theory] },
   })
 }
 
-// The missing parcels that a theory about this item leads to.
-pub fn moved_with(
-  ledger: Ledger,
-  mismatched: Map<Int, Mismatch>,
-  item: Item,
-  missing: [Item],
-) -> List<Item> {
-  if item.kind == :parcel { return missing.filter(parcel => parcel == item) }
-  partings.still_inside(ledger, mismatched, missing, item)
+// The scan that gives the place where a theory leads, for each of the parcels that it moves.
+pub fn destinations(index: Index, trial: Trial, parcels: [Item]) -> Map<Item, Scan> {
+  reached = trial.destination else panic("a theory that leads nowhere has no destinations")
+  strayed = trial.strayed else return Map.of(parcels, parcel => (parcel, reached))
+  ledger = Ledger.after(index.for_overtaking(trial.theory, strayed).scans)
+  Map.of(parcels, parcel => (parcel, overtaking(ledger, trial, parcel) else reached))
 }
 
 // If a theory leads to a stray, a later scan of something in between takes over, as for a clue.

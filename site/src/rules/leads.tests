@@ -1,12 +1,13 @@
 import random
 import ./examples {
-  Step, all_named, clues_in, counting_day, crowd, leads_in, named, scans_from, scans_in,
+  Step, all_named, clues_in, counting_day, crowd, leads_in, losses_in, named, scans_from, scans_in,
 }
 import ./history { History }
 import ./model
 
-fn theory_leads(record: History, trial: Trial, missing: [Item]) -> List<Lead> {
-  from_trial(Ledger.after(record.scans), mismatches.mismatches(record.scans), trial, missing)
+fn theory_leads(record: History, theory: Theory, missing: [Item]) -> List<Lead> {
+  losses = losses_in(record.scans, missing)
+  from_trial(Index.of(record), losses, trials.try_theory(theory, record, losses))
 }
 
 fn described(found: [Lead]) -> List<Text> {
@@ -43,12 +44,8 @@ test "a theory about a bag leads to its missing parcels alone" {
       "08:00 pack P1 BAG1 Leeds\n08:00 pack P2 BAG1\n08:00 seen VAN1 Leeds\n09:00 seen VAN1 York"
     )
   )
-  trial = trials.try_theory(
-    Theory { item: named("BAG1"), container: named("VAN1"), from: record.scans[0].time },
-    record,
-    2,
-  )
-  found = theory_leads(record, trial, [named("P1"), named("P9")])
+  theory = Theory { item: named("BAG1"), container: named("VAN1"), from: record.scans[0].time }
+  found = theory_leads(record, theory, [named("P1"), named("P9")])
   expect found.map(lead => lead.parcel.name) == ["P1"]
     and described(found) == ["York possible_theory"]
 }
@@ -62,7 +59,7 @@ test "a theory about a cage leads to the parcels in its bags, as strongly as it'
   )
   record = History.of(scans_in(start + later))
   theory = Theory { item: named("CAGE1"), container: named("VAN1"), from: record.scans[0].time }
-  found = theory_leads(record, trials.try_theory(theory, record, 1), [named("P1")])
+  found = theory_leads(record, theory, [named("P1")])
   expect described(found) == [expected]
 }
 
@@ -108,8 +105,7 @@ test "a theory doesn't lead to where a container strayed, past a later scan of w
   (label, place_of_p2) = each(("P1", "Hull"), ("BAG1", "Derby"))
   record = History.of(scans_in("{start}\n11:05 seen {label} Derby"))
   theory = Theory { item: named("BAG1"), container: named("CAGE2"), from: record.scans[0].time }
-  trial = trials.try_theory(theory, record, 2)
-  found = theory_leads(record, trial, [named("P1"), named("P2")])
+  found = theory_leads(record, theory, [named("P1"), named("P2")])
   expect described(found) == ["Derby supported_theory", "{place_of_p2} supported_theory"]
 }
 
@@ -129,7 +125,7 @@ test "a theory about a cage leads to a parcel unless a count shows that it left 
   )
   record = History.of(scans_in("{start} / {vans} / {lines}"))
   theory = Theory { item: named("CAGE1"), container: named("VAN2"), from: record.scans[0].time }
-  found = theory_leads(record, trials.try_theory(theory, record, 1), [named("P1")])
+  found = theory_leads(record, theory, [named("P1")])
   expect found.map(lead => lead.place()) == if is_led_to { ["York"] } else { [] }
 }
 

@@ -148,6 +148,16 @@ pub fn overtaking(log: [Scan], parcel: Item, astray: Scan) -> Scan? {
   if is_overtaken { named.last() } else { none }
 }
 
+// The missing parcels that a theory about the item leads to.
+pub fn moved_with(log: [Scan], item: Item, missing: [Item]) -> List<Item> {
+  ledger = Ledger.after(log)
+  missing.filter(parcel => {
+    chain = [parcel] + ledger.containers_around(parcel)
+    chain.find(item) is some(moved)
+      and not chain[..moved].any(inner => has_left(log, inner, missing: missing))
+  })
+}
+
 // The innermost thing around a parcel that has strayed or is shown to have left, if there is one.
 pub fn surely_lost(log: [Scan], parcel: Item, missing: [Item]) -> Item? {
   chain = [parcel] + Ledger.after(log).containers_around(parcel)

@@ -1,4 +1,4 @@
-import ./examples { named, scans_in }
+import ./examples { named, scans_in, unscanned_losses }
 import ./history { History }
 import ./reading
 import ./theories { Theory }
@@ -18,7 +18,11 @@ fn judge(lines: Str, supposed: [(Str, Int)]) -> (List<Int>, List<Verdict>) {
   record = History.of(scans_in(morning + lines))
   tried = supposed.map(((parcel, minute)) => {
     from = reading.undated.start_of_day() + 6h + 1m * minute
-    trials.try_theory(Theory { item: named(parcel), container: named("BAG3"), from }, record, 2)
+    trials.try_theory(
+      Theory { item: named(parcel), container: named("BAG3"), from },
+      record,
+      unscanned_losses(2),
+    )
   })
 
   all = rooms(high_counts(record.scans, mismatches.mismatches(record.scans)), tried)

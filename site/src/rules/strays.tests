@@ -1,10 +1,8 @@
 // Holds the search list to the README's rule on straying, by a slow model of that rule. These
 // tests try many histories without a browser, and ../drawn.tests tries fewer on the page itself.
-import ./examples { Step, all_named, leads_in, named, places_in, scans_from, scans_in }
+import ./examples { Step, all_named, leads_in, losses_in, named, places_in, scans_from, scans_in }
 import ./history { History }
-import ./mismatches
 import ./model { innermost_astray, overtaking, scan_astray }
-import ./partings
 
 // The histories that lead up to the last step, after P1 has been put three containers deep.
 fn histories(steps: [Step]) -> List<List<Scan>> {
@@ -160,8 +158,7 @@ test "a parcel has the same leads whichever others are missing, unless they over
   set_time_limit(120s)
   parcels = [named("P3"), named("P2"), named("P1")]
   for log in histories(steps) {
-    overdrawn = partings.overdrawn_counts(Ledger.after(log), mismatches.mismatches(log), parcels)
-    if overdrawn.size > 0 { continue }
+    if losses_in(log, parcels).overdrawn.size > 0 { continue }
     together = leads_in(log, missing: parcels)
     for parcel in parcels {
       expect together.filter(lead => lead.parcel == parcel) == leads_in(log, missing: [parcel])

@@ -1,5 +1,5 @@
 import ./candidates { candidates_in }
-import ./examples { all_named, counting_day, crowd, named, scans_in }
+import ./examples { all_named, counting_day, crowd, losses_in, named, scans_in }
 import ./history { History }
 import ./items { Item }
 import ./mismatches { mismatches }
@@ -14,7 +14,8 @@ fn share_out(
   mine: [Theory],
   dismissed: List<Dismissal> = [],
 ) -> (List<Trial>, List<Suggestion>) {
-  alone = mine.map(theory => trials.try_theory(theory, record, missing.size))
+  losses = losses_in(record.scans, missing)
+  alone = mine.map(theory => trials.try_theory(theory, record, losses))
   all = rooms.rooms(rooms.high_counts(record.scans, mismatches(record.scans)), alone)
   (
     alone.map(trial => rooms.with_crowding(trial, all)),

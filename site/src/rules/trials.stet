@@ -2,8 +2,8 @@
 import ./history { History }
 import ./items { Item }
 import ./ledger { Ledger }
+import ./losses { Losses }
 import ./mismatches { Mismatch }
-import ./partings
 import ./placings { Placing }
 import ./scans { Scan }
 import ./theories { Theory }
@@ -75,17 +75,12 @@ pub fn Trial.supporting_counts(self) -> List<Scan> {
   @findings.filter(it => it.point is :explains(:miscount(_, _))).map(it => it.scan)
 }
 
-// `overdrawn` has the record's counts that the missing parcels make only a doubt.
-pub fn try_theory(
-  theory: Theory,
-  record: History,
-  missing_count: Size,
-  overdrawn: Set<Scan> = Set(),
-) -> Trial {
+// `record` may be an excerpt, but `losses` is from the whole history.
+pub fn try_theory(theory: Theory, record: History, losses: Losses) -> Trial {
   start = theory.position_in(record)
   supposed = theory.applied_to(record)
   places = places_of(Ledger.after(record.scans[..start]), theory)
-  var findings = compare(theory, record.scans, supposed, start, missing_count)
+  var findings = compare(theory, record.scans, supposed, start, losses.missing.size)
   has_ended = record.scans[start..].any(scan => scan.moves(theory.item))
   if not has_ended {
     add_openings(edit findings, theory.item, record.scans, supposed, start)
@@ -94,7 +89,7 @@ pub fn try_theory(
   (reached, strayed) = if has_ended {
     (none, none)
   } else {
-    destination(theory, supposed, start, overdrawn)
+    destination(theory, supposed, start, losses)
   }
 
   chance = first_chance(theory, record.scans, start)
@@ -199,17 +194,12 @@ fn left_behind(item: Item, scans: [Scan], start: Size) -> Scan? {
 }
 
 // Also gives the thing that strayed, if that's what the scan shows.
-fn destination(
-  theory: Theory,
-  supposed: [Scan],
-  start: Size,
-  overdrawn: Set<Scan>,
-) -> (Scan?, Item?) {
+fn destination(theory: Theory, supposed: [Scan], start: Size, losses: Losses) -> (Scan?, Item?) {
   later = supposed[start..]
   emptied = later.first_where(scan => scan.item == theory.container and scan.action == :counted(0))
   if emptied is some(scan) { return (scan, none) }
   ledger = Ledger.after(supposed)
-  if partings.straying_with(ledger, theory.container, overdrawn) is some(parting) {
+  if losses.straying_with(ledger, theory.container) is some(parting) {
     return (parting.stray?.found.scan, parting.item)
   }
 

@@ -1,5 +1,8 @@
 import time
-import ./examples { Step, all_named, label_for, labels, named, scans_from, scans_in }
+import ./examples {
+  Step, all_named, label_for, labels, losses_in, named, scans_from, scans_in, unscanned_losses,
+}
+import ./excerpts { Index }
 import ./leads
 import ./model
 import ./trails
@@ -23,7 +26,7 @@ fn trial_after(lines: Str, from: Str = "08:05", missing_count: Size = 1) -> Tria
   try_theory(
     Theory { item: named("P1"), container: named("BAG2"), from: at(from) },
     History.of(scans_in(morning + lines)),
-    missing_count,
+    unscanned_losses(missing_count),
   )
 }
 
@@ -139,7 +142,7 @@ test "a theory is only judged by real scans that come after it" (
     from: at("00:00") + 1m * (minute % 8),
   }
 
-  for finding in try_theory(theory, record, 1).findings {
+  for finding in try_theory(theory, record, unscanned_losses(1)).findings {
     expect record.scans.has(finding.scan) and finding.scan.time > theory.from
   }
 }
@@ -149,7 +152,7 @@ fn verdict_on_change_of_van(line: Str) -> Verdict {
   start =
     "08:00 pack P1 BAG1 Leeds\n08:00 pack BAG1 VAN1\n09:00 seen VAN1 York\n09:00 seen VAN2 York\n"
   theory = Theory { item: named("BAG1"), container: named("VAN2"), from: at("09:00") }
-  try_theory(theory, History.of(scans_in(start + line)), 1).verdict()
+  try_theory(theory, History.of(scans_in(start + line)), unscanned_losses(1)).verdict()
 }
 
 test "a theory that moves a bag doesn't send it back to where it was packed" {
@@ -182,7 +185,7 @@ test "until a moved container is seen again, its parcel's place is no evidence" 
   set_time_limit(120s)
   record = History.of(journey_and(steps) + scans_in("12:00 seen P1 {each("Leeds", "York")}"))
   for theory in theories_at(at("11:00"), record).filter(it => it.item != named("P1")) {
-    expect try_theory(theory, record, 1).findings == []
+    expect try_theory(theory, record, unscanned_losses(1)).findings == []
   }
 }
 
@@ -194,7 +197,7 @@ test "a theory that only repeats the record explains nothing, and clashes with n
   for from in record.moments() {
     ledger = Ledger.after(record.scans.filter(scan => scan.time <= from))
     for theory in theories_at(from, record).filter(it => ledger.holder(it.item) == it.container) {
-      findings = try_theory(theory, record, 1).findings
+      findings = try_theory(theory, record, unscanned_losses(1)).findings
       expect findings.all(it => it.point is not :explains(_) | :clashes(_))
     }
   }
@@ -203,7 +206,11 @@ test "a theory that only repeats the record explains nothing, and clashes with n
 // P1 is recorded in BAG1 at Leeds. Supposes that it went into BAG2 there.
 fn trial_of(lines: Str) -> Trial {
   record = History.of(scans_in("08:00 pack P1 BAG1 Leeds / {lines}"))
-  try_theory(Theory { item: named("P1"), container: named("BAG2"), from: at("08:00") }, record, 1)
+  try_theory(
+    Theory { item: named("P1"), container: named("BAG2"), from: at("08:00") },
+    record,
+    unscanned_losses(1),
+  )
 }
 
 test "a bag that has never been placed explains no place" {
@@ -234,12 +241,12 @@ test "any scan that reads a moved bag says where it was" {
 }
 
 // Calls `check` with each theory that moves something at York, and the scans with it and without.
-fn for_each_trial(later: [Scan], check: fn(Trial, [Scan], [Scan]), missing_count: Size = 1) {
+fn for_each_trial(later: [Scan], check: fn(Trial, History, [Scan]), missing_count: Size = 1) {
   record = History.of(journey_and([]) + scans_in("1969-12-31 09:00 seen BAG2 York") + later)
-  from = at("09:00") - 24h
+  (from, losses) = (at("09:00") - 24h, unscanned_losses(missing_count))
   ledger = Ledger.after(record.scans.filter(scan => scan.time <= from))
   for theory in theories_at(from, record).filter(it => ledger.holder(it.item) != it.container) {
-    check(try_theory(theory, record, missing_count), record.scans, theory.applied_to(record))
+    check(try_theory(theory, record, losses), record, theory.applied_to(record))
   }
 }
 
@@ -254,7 +261,8 @@ fn before(log: [Scan], scan: Scan) -> List<Scan> {
 
 test "a count that a theory changes is weighed by its numbers alone" (steps: FewSteps) {
   set_time_limit(120s)
-  for_each_trial(scans_from(steps), (trial, real, supposed) => {
+  for_each_trial(scans_from(steps), (trial, record, supposed) => {
+    real = record.scans
     for scan in real {
       :counted(count) = scan.action else continue
       over = Int(count) - Ledger.after(before(real, scan)).contents(scan.item).size
@@ -281,7 +289,8 @@ fn was_with_its_container(log: [Scan], scan: Scan, item: Item) -> Bool {
 test "a place is for a theory or against it by where each container was" (steps: FewSteps) {
   set_time_limit(120s)
   later = scans_from(steps).filter(scan => scan.place is not none and scan.action != :counted(0))
-  for_each_trial(later, (trial, real, supposed) => {
+  for_each_trial(later, (trial, record, supposed) => {
+    real = record.scans
     for scan in real.filter(it => it.time > trial.theory.from) {
       ledger = Ledger.after(before(supposed, scan))
       moved = scan.labels().last_where(item => ledger.is_supposed(item)) else continue
@@ -324,12 +333,10 @@ test "a theory's lead gives way to a scan that overtook the stray, as a clue's d
   loading = scans_in(
     "1969-12-31 10:00 pack BAG2 CAGE2 York\n10:00 pack CAGE2 VAN2 York\n11:00 seen CAGE2 Ripon"
   )
-  for_each_trial(loading + scans_from(steps), (trial, real, supposed) => {
+  for_each_trial(loading + scans_from(steps), (trial, record, supposed) => {
     container = trial.theory.container
     if supposed.any(scan => scan.item == container and scan.action == :counted(0)) { return }
-    for lead in leads.from_trial(Ledger.after(real), mismatches.mismatches(real), trial, [
-      named("P1"),
-    ]) {
+    for lead in leads.from_trial(Index.of(record), losses_in(record.scans, [named("P1")]), trial) {
       astray = model.innermost_astray(supposed, container)
       later = if astray is some(scan) {
         model.overtaking(supposed, lead.parcel, scan)
@@ -350,17 +357,11 @@ test "a theory leads to just the parcels that it moves, and that no count shows 
   // With two things in BAG1 and in CAGE1, a drawn count of either is short.
   loading = scans_in("1969-12-31 08:30 pack P2 BAG1 Leeds\n08:30 pack P3 CAGE1 Leeds")
   parcels = [named("P1"), named("P2"), named("P3")]
-  for_each_trial(loading + scans_from(steps), (trial, real, _) => {
+  for_each_trial(loading + scans_from(steps), (trial, record, _) => {
     if trial.verdict() == :contradicted or trial.destination is none { return }
-    ledger = Ledger.after(real)
-    carried = parcels.filter(parcel => {
-      chain = [parcel] + ledger.containers_around(parcel)
-      chain.find(trial.theory.item) is some(moved)
-        and not chain[..moved].any(item => model.has_left(real, item, missing: parcels))
-    })
-
-    found = leads.from_trial(ledger, mismatches.mismatches(real), trial, parcels)
-    expect found.map(lead => lead.parcel) == carried
+    found = leads.from_trial(Index.of(record), losses_in(record.scans, parcels), trial)
+    expect found.map(lead => lead.parcel)
+      == model.moved_with(record.scans, trial.theory.item, parcels)
   })
 }
 
@@ -374,7 +375,8 @@ test "a high count is support just if it comes out right, or the missing parcels
   set_time_limit(120s)
   lines = ["BAG2", "CAGE2", "VAN2"].map(label => "01:00 count {label} {count}")
   counts = scans_in(lines.join("\n"))
-  for_each_trial(scans_from(steps) + counts, (trial, real, supposed) => {
+  for_each_trial(scans_from(steps) + counts, (trial, record, supposed) => {
+    real = record.scans
     for scan in real[real.size - counts.size..] {
       over = Int(count) - Ledger.after(before(real, scan)).contents(scan.item).size
       over_in_theory = Int(count) - Ledger.after(before(supposed, scan)).contents(scan.item).size
