@@ -1,11 +1,11 @@
 // The inquiry that's open, and all that follows from it.
 import storage
 import ./rules/candidates
+import ./rules/clue_leads
 import ./rules/excerpts { Index }
 import ./rules/history { History }
 import ./rules/inquiry { Inquiry }
 import ./rules/items { Item }
-import ./rules/leads
 import ./rules/ledger { Ledger }
 import ./rules/losses { Losses }
 import ./rules/mismatches
@@ -15,6 +15,7 @@ import ./rules/search { Place }
 import ./rules/sharing
 import ./rules/suggestions
 import ./rules/theories { Dismissal, Theory }
+import ./rules/theory_leads
 import ./rules/trials
 import ./sample
 
@@ -67,11 +68,11 @@ live all_candidates = candidates.candidates(@index, @mismatched, @losses, @high_
 pub live dismissed = @saved.value.dismissed
 pub live suggested = suggestions.suggestions(@all_candidates, @count_rooms, @dismissed)
 
-live clue_leads = @clues.flat_map(clue => leads.from_clue(@at_end, clue))
-live theory_leads = @tried.flat_map(trial => leads.from_trial(@index, @losses, trial))
+live from_clues = @clues.flat_map(clue => clue_leads.from_clue(@at_end, clue))
+live from_theories = @tried.flat_map(trial => theory_leads.from_trial(@index, @losses, trial))
 
 // Suggestions come last, so that they lose a tie to any other reason.
-live all_leads = @clue_leads + @theory_leads + suggestions.leads_for(@suggested)
+live all_leads = @from_clues + @from_theories + suggestions.leads_for(@suggested)
 
 pub live ticks = @saved.value.ticks
 pub live places = search.places_to_search(@all_leads, @ticks)

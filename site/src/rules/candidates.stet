@@ -1,7 +1,6 @@
 // Finds the theories that could be suggested: a lost thing in a container that was counted high.
 import ./excerpts { Index }
 import ./items { Item }
-import ./leads
 import ./likeness { Likeness, likeness }
 import ./losses { Losses }
 import ./meetings { Stay }
@@ -10,6 +9,7 @@ import ./partings { Parting }
 import ./rooms { HighCount }
 import ./scans { Scan }
 import ./theories { Theory }
+import ./theory_leads
 import ./trials { Trial }
 
 pub data Candidate {
@@ -53,7 +53,7 @@ pub fn candidates(
         has_left: clue.parting.is_certain(),
         is_supported: trial.verdict() == :supported,
         counts,
-        destinations: leads.destinations(index, trial, parcels),
+        destinations: theory_leads.destinations(index, trial, parcels),
       })
     }
   }

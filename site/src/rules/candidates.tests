@@ -3,6 +3,7 @@ import ./history { History }
 import ./ledger { Ledger }
 import ./mismatches { mismatches }
 import ./model
+import ./overtaking
 
 pub fn candidates_in(record: History, missing: [Item]) -> List<Candidate> {
   (log, mismatched) = (record.scans, mismatches(record.scans))
@@ -163,7 +164,10 @@ fn slow_candidates(record: History, missing: [Item]) -> List<Candidate> {
         has_left: model.has_left(record.scans, item, missing: missing),
         is_supported: trial.verdict() == :supported,
         counts,
-        destinations: Map.of(parcels, it => (it, leads.overtaking(ledger, trial, it) else reached)),
+        destinations: Map.of(
+          parcels,
+          it => (it, overtaking.new_destination(ledger, trial, it) else reached),
+        ),
       })
     }
   }

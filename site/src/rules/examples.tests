@@ -1,5 +1,6 @@
 // Helpers for the tests of the rules.
 import random
+import ./clue_leads
 import ./history { History }
 import ./items { Item, Kind }
 import ./leads { Lead }
@@ -38,7 +39,11 @@ pub fn clues_in(log: [Scan], missing: [Item]) -> List<Clue> { losses_in(log, mis
 // All the leads that the clues give, and not just the strongest.
 pub fn leads_in(log: [Scan], missing: List<Item> = [named("P1")]) -> List<Lead> {
   ledger = Ledger.after(log)
-  clues_in(log, missing).flat_map(clue => leads.from_clue(ledger, clue))
+  clues_in(log, missing).flat_map(clue => clue_leads.from_clue(ledger, clue))
+}
+
+pub fn places_and_whys(found: [Lead]) -> List<Text> {
+  found.map(lead => "{lead.place()} {lead.reason.why.name}")
 }
 
 // The list of places, when P1 alone is missing.

@@ -1,7 +1,8 @@
 import ./examples { all_named, counting_day, crowd, losses_in, named, scans_in, unscanned_losses }
-import ./leads
 import ./ledger { Ledger }
+import ./overtaking
 import ./theories { Theory }
+import ./theory_leads
 import ./trials
 
 test "an excerpt has other things' scans only from while they were in a container that's counted" {
@@ -57,8 +58,8 @@ test "any theory has the same trial and leads from all that's about it as from t
         if not theory.applies_to(record) { continue }
         trial = trials.try_theory(theory, index.all_about(theory), losses)
         expect trial == trials.try_theory(theory, record, losses)
-        for lead in leads.from_trial(index, losses, trial) {
-          overtaken = leads.overtaking(ledger, trial, lead.parcel)
+        for lead in theory_leads.from_trial(index, losses, trial) {
+          overtaken = overtaking.new_destination(ledger, trial, lead.parcel)
           expect lead.reason.scan == (overtaken else trial.destination)
         }
       }

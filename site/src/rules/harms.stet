@@ -1,10 +1,12 @@
 // The things that would mislead a clerk, each proved never to happen. They're worded from the
 // clerk's side, so that a slip in meaning.stet can't hide them.
 import ./candidates { Candidate }
+import ./clue_leads { from_clue }
 import ./history { History }
 import ./inquiry { Inquiry }
 import ./items { Item }
-import ./leads { from_clue, is_stray_overtaken }
+import ./lead_specs { is_stray_overtaken }
+import ./leads
 import ./ledger { Ledger }
 import ./meaning {
   is_in_order, is_recorded_inside, last_scan_reaches, recorded_holder, still_places,

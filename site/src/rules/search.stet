@@ -1,6 +1,6 @@
 // The ordered list of places to search.
 import ./items { Item }
-import ./leads { Lead, stands_for, strongest }
+import ./leads { Lead }
 import ./ticks { Tick, is_covered }
 
 // `searched_for` has the parcels that its ticks cover, even if it has since gained others.
@@ -72,6 +72,43 @@ pub fn places_to_search(all: [Lead], ticks: [Tick]) -> List<Place> {
   var places = names.map(name => place_with(name, best.filter(lead => lead.place() == name), ticks))
   places.sort_by(place => (place.is_searched, -place.points))
   places
+}
+
+// Whether one lead sends the clerk to the same place for the same parcel, and at least as strongly.
+spec fn stands_for(kept: Lead, other: Lead) -> Bool {
+  kept.place() == other.place()
+    and kept.parcel == other.parcel
+    and kept.reason.why.points >= other.reason.why.points
+}
+
+// Keeps a parcel's best lead at each place, so that a place doesn't rise just by scanning often.
+pub fn strongest(all: [Lead]) -> List<Lead> {
+  claim every kept in result { all.has(kept) }
+  claim every lead in all {
+    any kept in result { stands_for(kept, lead) }
+  }
+
+  claim result.all_distinct(kept => (kept.place(), kept.parcel))
+
+  ranked = all.sorted_by(it => -it.reason.why.points)
+  var best = Map<(Text, Item), Lead>()
+  for index, lead in ranked {
+    invariant every key, kept in best { key == (kept.place(), kept.parcel) and all.has(kept) }
+    invariant every _, kept in best {
+      every later in index..ranked.size {
+        kept.reason.why.points >= ranked[later].reason.why.points
+      }
+    }
+
+    invariant every done in ranked[..index] {
+      best.get((done.place(), done.parcel)) is some(kept) and stands_for(kept, done)
+    }
+
+    _ = best.get_or_insert((lead.place(), lead.parcel), lead)
+  }
+
+  prove every index, kept in best.values() { best.keys()[index] == (kept.place(), kept.parcel) }
+  best.values()
 }
 
 // Narrows the whole list to one parcel.

@@ -3,8 +3,8 @@ import ./examples {
   Step, all_named, label_for, labels, losses_in, named, scans_from, scans_in, unscanned_losses,
 }
 import ./excerpts { Index }
-import ./leads
 import ./model
+import ./theory_leads
 import ./trails
 
 // Two bags are packed at Leeds. BAG1 goes to Hull, and BAG2 to York.
@@ -336,7 +336,11 @@ test "a theory's lead gives way to a scan that overtook the stray, as a clue's d
   for_each_trial(loading + scans_from(steps), (trial, record, supposed) => {
     container = trial.theory.container
     if supposed.any(scan => scan.item == container and scan.action == :counted(0)) { return }
-    for lead in leads.from_trial(Index.of(record), losses_in(record.scans, [named("P1")]), trial) {
+    for lead in theory_leads.from_trial(
+      Index.of(record),
+      losses_in(record.scans, [named("P1")]),
+      trial,
+    ) {
       astray = model.innermost_astray(supposed, container)
       later = if astray is some(scan) {
         model.overtaking(supposed, lead.parcel, scan)
@@ -359,7 +363,7 @@ test "a theory leads to just the parcels that it moves, and that no count shows 
   parcels = [named("P1"), named("P2"), named("P3")]
   for_each_trial(loading + scans_from(steps), (trial, record, _) => {
     if trial.verdict() == :contradicted or trial.destination is none { return }
-    found = leads.from_trial(Index.of(record), losses_in(record.scans, parcels), trial)
+    found = theory_leads.from_trial(Index.of(record), losses_in(record.scans, parcels), trial)
     expect found.map(lead => lead.parcel)
       == model.moved_with(record.scans, trial.theory.item, parcels)
   })
