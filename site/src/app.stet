@@ -64,7 +64,7 @@ view Page() {
 view Workspace() {
   <main>
     <div class="across">
-      <DayWarning found={desk.pasted}/>
+      <DayWarning doubt={desk.pasted.day_doubt}/>
       <ContainerWarnings/>
       <Timeline/>
     </div>

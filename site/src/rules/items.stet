@@ -1,5 +1,6 @@
 // The things that get scanned, and what can go inside what.
 import json { Json }
+import unicode
 
 // The kinds are in order of size.
 pub type Kind = parcel | bag | cage | truck
@@ -18,6 +19,9 @@ pub table kind_named(word: Str) -> Kind? {
   "truck" or "van" or "trailer" or "lorry" => :truck
   else                                     => none
 }
+
+// Labels are compared without regard to case.
+pub fn tidy_label(label: Str) -> Text { unicode.trim(label).upper_ascii() }
 
 // A label such as BAG-12 or van3 begins with its kind. Any other label is taken for a parcel's.
 pub fn kind_from_label(label: Str) -> Kind {

@@ -1,4 +1,5 @@
 import ./examples { Step, readable_scans_from, text_of, with_line_breaks }
+import ./items { Item }
 
 fn only_scan(text: Str) -> Scan {
   reading = read_scans(text)
@@ -230,7 +231,9 @@ test "any kind of space separates words" {
   expect problem_with("08:00 seen {space} York") == "Say where YORK was seen."
 }
 
-fn may_be_overnight(lines: Str) -> Bool { read_scans(with_line_breaks(lines)).may_be_overnight }
+fn may_be_overnight(lines: Str) -> Bool {
+  read_scans(with_line_breaks(lines)).day_doubt == :long_lull
+}
 
 test may_be_overnight {
   ""                                         => false
@@ -256,7 +259,7 @@ test "undated times get a warning just if over 12 hours pass with no scan, and n
   found = read_scans(lines.join("\n") + "\n# end")
   has_lull =
     minutes.any(from => minutes.filter(it => it > from).min() is some(next) and next - from > 720)
-  expect found.may_be_overnight == has_lull
+  expect found.day_doubt == if has_lull { DayDoubt.long_lull } else { none }
   expect found.scans.map(scan => scan.time) == minutes.map(it => undated.start_of_day() + 1m * it)
 }
 
@@ -283,8 +286,9 @@ test "the first scan whose day the text doesn't give is named, with the day that
   text = List.filled_by(lines.size, index => "{lines[index].written(index)}\n").join("")
   found = read_scans(text.repeat(each(1, 2)))
   dated = lines.find_where(line => line is :dated_scan | :stamped_scan | :date) else 0
-  expect found.first_undated?.line == lines[..dated].find(:scan).map(index => index + 1)
-  if found.first_undated is some(scan) { expect time.date(scan.time).day == 10 + dated }
+  first: Scan? = if found.day_doubt is some(:undated_scan(scan)) { scan } else { none }
+  expect first?.line == lines[..dated].find(:scan).map(index => index + 1)
+  if first is some(scan) { expect time.date(scan.time).day == 10 + dated }
 }
 
 test "a note that begins with a kind and names a label changes no scan, and is pointed out" (

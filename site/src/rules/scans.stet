@@ -10,6 +10,14 @@ pub type Action =
   // A theory's stand-in for a packing scan. No label was read, so it's a sighting of nothing.
   | supposed(into: Item)
 
+// The second label that's read when something is packed or unpacked.
+pub fn Action.container(self) -> Item? {
+  match self {
+    :packed(container) | :unpacked(container) => container
+    else => none
+  }
+}
+
 pub data Scan {
   line: Int,
   time: Moment,
@@ -32,13 +40,7 @@ pub fn Scan.is_real(self) -> Bool { @action is not :supposed(_) }
 
 pub fn Scan.names_place(self) -> Bool { @place is not none and not @is_place_guessed }
 
-// The second label that's read when something is packed or unpacked.
-pub fn Scan.container(self) -> Item? {
-  match @action {
-    :packed(container) | :unpacked(container) => container
-    else => none
-  }
-}
+pub fn Scan.container(self) -> Item? { @action.container() }
 
 // Whether this item is the thing that's packed or unpacked.
 pub fn Scan.moves(self, item: Item) -> Bool { @item == item and @container() is not none }

@@ -4,7 +4,7 @@ import unicode
 import widgets/combobox { Option }
 import widgets/toasts
 import ../desk
-import ../rules/reading
+import ../rules/items { tidy_label }
 
 const most_suggestions = 30
 
@@ -27,7 +27,7 @@ fn rows_for(typed: Str) -> List<Option> {
 
 // A pasted list may have spaces between its labels.
 fn choose(options: [Option]) {
-  labels = options.flat_map(it => unicode.words(it.value).map(word => reading.tidy_label(word)))
+  labels = options.flat_map(it => unicode.words(it.value).map(word => tidy_label(word)))
   if labels.first_where(label => desk.is_container(label)) is some(container) {
     toasts.show("{container} is a container. Add the parcels that were in it.", kind: :warning)
   }
@@ -62,7 +62,7 @@ pub view MissingPicker() {
 
   // A paste would leave the arrow keys' row active for Enter to take, so it puts the list away.
   var is_offering = true
-  live rows = if @is_offering { rows_for(reading.tidy_label(@typed)) } else { [] }
+  live rows = if @is_offering { rows_for(tidy_label(@typed)) } else { [] }
 
   <div class="picker">
     <h3>"Missing parcels"</h3>

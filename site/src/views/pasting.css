@@ -13,8 +13,8 @@ main.empty { align-content: center; justify-content: center }
   --code-max-height: min(24rem, 45dvh);
 }
 
-.overnight { margin: 0 0 12px }
-.field .overnight { margin: 8px 0 0 }
+.day-doubt { margin: 0 0 12px }
+.field .day-doubt { margin: 8px 0 0 }
 
 .problems { max-height: 6.5rem; margin: 8px 0 0; padding: 0; overflow: auto; list-style: none }
 .problems b { color: var(--missing) }

@@ -8,7 +8,7 @@ import widgets/dialog
 import widgets/toasts
 import ../desk
 import ../rules/inquiry { Inquiry }
-import ../rules/reading { Problem }
+import ../rules/reading { DayDoubt, Problem }
 import ../sample
 import ../viewing
 import ./missing { ContainerWarnings }
@@ -98,21 +98,21 @@ pub view NoScans() {
   </main>
 }
 
-pub view DayWarning(found: reading.Reading) {
-  doubt = doubt_about_days(found) else return
+pub view DayWarning(doubt: DayDoubt?) {
+  text = explain(doubt else return)
 
-  <p class="alert warning overnight" role="status"><Icon name={icons.triangle_alert}/>{doubt}</p>
+  <p class="alert warning day-doubt" role="status"><Icon name={icons.triangle_alert}/>{text}</p>
 }
 
-fn doubt_about_days(found: reading.Reading) -> Text? {
-  if found.may_be_overnight {
-    return "These scans have no date and a gap of over 12 hours. All are taken as one day, so overnight scans need dates."
+fn explain(doubt: DayDoubt) -> Text {
+  match doubt {
+    :long_lull => "These scans have no date and a gap of over 12 hours. All are taken as one day, so overnight scans need dates."
+    :undated_scan(scan) => {
+      date = time.date(scan.time)
+      day = "{date.day} {time.month_names[date.month - 1]} {date.year}"
+      "Line {scan.line} has no date and is taken to be on {day}. If that's wrong, put its date above it."
+    }
   }
-
-  scan = try found.first_undated
-  date = time.date(scan.time)
-  day = "{date.day} {time.month_names[date.month - 1]} {date.year}"
-  "Line {scan.line} has no date and is taken to be on {day}. If that's wrong, put its date above it."
 }
 
 pub view ScanEditor() {
@@ -188,7 +188,7 @@ view Editor(is_new: Bool) {
           value={edit @draft}
           marks={marks_for(@found.problems, @draft)}
         />
-        <DayWarning found={@found}/>
+        <DayWarning doubt={@found.day_doubt}/>
         <Problems problems={@found.problems}/>
       </uploads.DropZone>
       <FormatHelp/>

@@ -139,19 +139,19 @@ const overnight_warning = "These scans have no date and a gap of over 12 hours. 
 
 test "undated scans that seem to run past midnight get a warning, until they have dates" {
   tab = open_with("06:00 seen P1 Leeds\n18:00 seen P1 York", missing: ["P1"])
-  expect tab.count(css(".overnight")) == 0
+  expect tab.count(css(".day-doubt")) == 0
   tab.click("Edit scans")
-  expect tab.count(css(".overnight")) == 0
+  expect tab.count(css(".day-doubt")) == 0
   tab.type("Scans", "23:40 pack P1 BAG1 Leeds\n00:10 seen BAG1 York")
-  expect tab.texts(css(".editor .overnight, .tally")) == [overnight_warning, "2 scans read"]
+  expect tab.texts(css(".editor .day-doubt, .tally")) == [overnight_warning, "2 scans read"]
   tab.click("Save")
-  expect tab.texts(css("main .overnight")) == [overnight_warning]
+  expect tab.texts(css("main .day-doubt")) == [overnight_warning]
   expect place_names(tab) == ["Leeds"] and tab.count(css(".skipped")) == 0
   tab.click("Edit scans")
   tab.type("Scans", "2027-01-08 23:40 pack P1 BAG1 Leeds\n2027-01-09 00:10 seen BAG1 York")
-  expect tab.count(css(".editor .overnight")) == 0
+  expect tab.count(css(".editor .day-doubt")) == 0
   tab.click("Save")
-  expect tab.count(css(".overnight")) == 0 and place_names(tab) == ["York", "Leeds"]
+  expect tab.count(css(".day-doubt")) == 0 and place_names(tab) == ["York", "Leeds"]
 }
 
 const late_date = "23:40 pack P1 BAG1 Leeds\n2027-01-09\n00:10 seen BAG1 York"

@@ -2,15 +2,14 @@
 import icons { Icon }
 import widgets/combobox
 import ../desk
-import ../rules/items { Item }
-import ../rules/reading
+import ../rules/items { Item, tidy_label }
 import ../viewing
 
 fn label_of(choice: Item?) -> Text { choice?.name else "All missing parcels" }
 
 // The shortest labels come first, so Enter picks P1 and not P10 once P1 has been typed.
 fn choices_for(typed: Str) -> List<Item?> {
-  wanted = reading.tidy_label(typed)
+  wanted = tidy_label(typed)
   parcels = desk.missing
     .filter(parcel => parcel.name.contains(wanted))
     .sorted_by(parcel => (parcel.name.size, parcel.name[..]))

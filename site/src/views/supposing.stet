@@ -4,9 +4,8 @@ import widgets/combobox
 import widgets/toasts
 import ../desk
 import ../rules/history
-import ../rules/items { Item }
+import ../rules/items { Item, tidy_label }
 import ../rules/ledger { Ledger }
-import ../rules/reading
 import ../rules/theories { Theory }
 import ../viewing
 import ./marks { KindIcon }
@@ -56,7 +55,7 @@ pub view Banner() {
 // This does the same as a drag, for the keyboard or for a container that's far down the outline.
 pub view ContainerPicker(item: Item) {
   var typed = ""
-  live choices = containers_for(item, reading.tidy_label(@typed))
+  live choices = containers_for(item, tidy_label(@typed))
 
   now = viewing.now else return
 
