@@ -2,6 +2,7 @@
 import ./items { Item }
 import ./ledger { Ledger }
 import ./scans { Scan }
+import ./waiting { Arrival, Waiting }
 
 pub type Placing =
   // The container was last seen there, or was next seen there.
@@ -14,29 +15,20 @@ pub type Placing =
 // under the scan's position. The scans may have a theory in them or not.
 pub fn placings(scans: [Scan], moved: Item) -> Map<Int, Placing> {
   var ledger = Ledger(), before_theory = Ledger(), found = Map<Int, Placing>()
-
-  // The positions of the scans that are waiting for each container's next sighting.
-  var waiting = Map<Item, List<Int>>()
+  var waiting = Waiting()
   for position, scan in scans {
     if not scan.is_real() { before_theory = ledger }
     item = scan.labels().last_where(it => it == moved or ledger.containers_around(it).has(moved))
-    var holder: Item? = none
+    var arrival: Arrival? = none
     if item is some(read_item) and scan.names_place() {
       found[position] = placing(ledger, before_theory, scan, read_item)
-      holder = ledger.holder(read_item)
+      arrival =
+        ledger.holder(read_item).map(it => Arrival { item: read_item, container: it, position })
     }
 
     ledger.add(scan)
-
-    // Things that arrive together are often scanned from the inside out.
-    for container in waiting.keys() {
-      if ledger.last_sighting(container)?.position != position { continue }
-      for earlier in waiting.swap_remove(container) else [] {
-        if scans[earlier].place == scan.place { found[earlier] = :together }
-      }
-    }
-
-    if holder is some(container) { waiting.get_or_insert(container, []).push(position) }
+    for joined in waiting.take_joined(ledger) { found[joined.position] = :together }
+    if arrival is some(new) { waiting.add(new) }
   }
 
   found

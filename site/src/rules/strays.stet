@@ -2,6 +2,7 @@
 import ./items { Item }
 import ./ledger { Ledger }
 import ./scans { Scan, Sighting }
+import ./waiting { Arrival, Waiting }
 
 // `found` is the thing's last scan with a named place, and `expected` is its container's last
 // sighting then.
@@ -9,10 +10,7 @@ pub data Stray { item: Item, container: Item, expected: Sighting, found: Sightin
 
 // Has an entry for each of the suspects that has strayed.
 pub fn strays(scans: [Scan], suspects: Set<Item>) -> Map<Item, Stray> {
-  var ledger = Ledger(), apart = Map<Item, Stray>()
-
-  // The strays that are waiting for each container's next sighting.
-  var waiting = Map<Item, List<Item>>()
+  var ledger = Ledger(), apart = Map<Item, Stray>(), waiting = Waiting()
   for position, scan in scans {
     // A count that comes out right vouches for all that's recorded inside.
     if scan.action is :counted(count) {
@@ -21,23 +19,17 @@ pub fn strays(scans: [Scan], suspects: Set<Item>) -> Map<Item, Stray> {
     }
 
     ledger.add(scan)
-
-    // Things that arrive together are often scanned from the inside out.
-    for container in waiting.keys() {
-      if ledger.last_sighting(container)?.position != position { continue }
-      for item in waiting.swap_remove(container) else [] {
-        if apart.get(item) is some(stray)
-            and stray.container == container
-            and stray.found.scan.place == scan.place {
-          _ = apart.swap_remove(item)
-        }
+    for joined in waiting.take_joined(ledger) {
+      // The thing may have strayed again since.
+      if apart.get(joined.item)?.found.position == joined.position {
+        _ = apart.swap_remove(joined.item)
       }
     }
 
     for item in scan.labels().filter(label => suspects.has(label) and places(scan, label)) {
       _ = apart.swap_remove(item)
       stray = scanned_apart(ledger, item) else continue
-      waiting.get_or_insert(stray.container, []).push(item)
+      waiting.add(Arrival { item, container: stray.container, position })
       apart[item] = stray
     }
   }
