@@ -29,12 +29,14 @@ pub live pasted = reading.read_scans(@log)
 pub live record = History.of(@pasted.scans)
 pub live moments = @record.moments()
 
+// The parcels that are searched for: the saved labels that no scan reads as a container's.
 pub live missing = @saved.value.missing
   .filter(name => not is_container(name))
   .map(name => Item { kind: :parcel, name })
 
-// These stay saved. A label that's declared a container may have had all its scans skipped for it.
-pub live missing_containers = @saved.value.missing.filter(
+// The saved labels that the text makes containers. One that no scan reads is in `missing` too, as a
+// parcel that was never scanned. Its scans may all have been skipped for its being a container.
+pub live labels_to_warn_of = @saved.value.missing.filter(
   label => is_container(label) or @pasted.declared_containers.has(label)
 )
 
@@ -58,7 +60,7 @@ pub live theories = @saved.value.theories.filter(theory => theory.applies_to(@re
 pub live set_aside = @saved.value.theories.filter(theory => not @theories.has(theory))
 
 live tried_alone =
-  @theories.map(theory => trials.try_theory(theory, @index.all_about(theory), @losses))
+  @theories.map(theory => trials.try_theory(theory, @index.for_card(theory), @losses))
 
 pub live high_counts = rooms.high_counts(@record.scans, @mismatched)
 live count_rooms = rooms.rooms(@high_counts, @tried_alone)

@@ -28,9 +28,9 @@ var chosen_theory: Theory? = none
 pub var suggested_for: Item? = none
 
 // The one parcel whose places are listed, or none for them all.
-pub var sought: Item? = none
+pub var chosen_parcel: Item? = none
 
-pub live places = if @sought is some(parcel) {
+pub live places = if @chosen_parcel is some(parcel) {
   search.places_for(parcel, desk.places, desk.ticks)
 } else {
   desk.places
@@ -72,7 +72,7 @@ fn opening_time() -> Moment? {
 pub fn start_over() {
   (@chosen_time, @is_playing) = (opening_time(), false)
   (@selected, @panel, @chosen_theory, @suggested_for) = (none, :clues, none, none)
-  @sought = none
+  @chosen_parcel = none
 }
 
 pub fn go_to(time: Moment) {
@@ -88,14 +88,14 @@ pub fn show_panel(chosen: Panel) { (@panel, @suggested_for) = (chosen, none) }
 
 pub fn show_suggestions(lost: Item?) { (@panel, @suggested_for) = (:theories, lost) }
 
-pub fn seek(parcel: Item?) { @sought = parcel }
+pub fn choose_parcel(parcel: Item?) { @chosen_parcel = parcel }
 
 // A parcel can stop being missing in many ways, and in another tab. It isn't chosen if it comes
 // back.
 task drop_found_parcel {
-  run while @sought is some(parcel) and not desk.is_missing(parcel)
+  run while @chosen_parcel is some(parcel) and not desk.is_missing(parcel)
 
-  @sought = none
+  @chosen_parcel = none
 }
 
 pub fn show_record() { @chosen_theory = none }

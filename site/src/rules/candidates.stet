@@ -42,7 +42,7 @@ pub fn candidates(
     for theory in theories_for(clue.parting, stays, containers) {
       key = likeness(index, mismatched, clue.parting, theory)
       if not tried.has(key) {
-        tried[key] = trials.try_theory(theory, index.bearing_on(theory), losses)
+        tried[key] = trials.try_theory(theory, index.for_verdict(theory), losses)
       }
 
       trial = Trial { ..copy tried[key], theory }

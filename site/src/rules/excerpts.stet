@@ -1,5 +1,5 @@
 // Picks out the few scans that bear on a thing, so that thousands of theories needn't each play the
-// whole day.
+// whole day. Each `for_` function gives an excerpt that answers one question as the whole day does.
 import ./history { History }
 import ./items { Item }
 import ./ledger { Ledger }
@@ -65,14 +65,12 @@ pub fn Index.within(self, item: Item) -> List<Item> {
   Set.of([item] + @entry(item).contents.keys().flat_map(inner => @within(inner))).keys()
 }
 
-// The scans that read any of these things.
-pub fn Index.reading(self, things: [Item]) -> History {
-  @excerpt(things.flat_map(item => @read_at(item)))
-}
+// The scans that say where a thing was at each moment, really or by assumption.
+pub fn Index.for_whereabouts(self, item: Item) -> History { @scans_of(@around(item)) }
 
 // The scans that give a theory the same verdict, supporting counts and destination as the whole
 // history does.
-pub fn Index.bearing_on(self, theory: Theory) -> History {
+pub fn Index.for_verdict(self, theory: Theory) -> History {
   things = @involved(theory)
 
   // An empty scan lacks all that's inside, so only another count depends on what else was there.
@@ -80,9 +78,9 @@ pub fn Index.bearing_on(self, theory: Theory) -> History {
   @excerpt(things.flat_map(it => @read_at(it)) + counted.flat_map(it => @contents_read_at(it)))
 }
 
-// The scans that give a theory the very same trial as the whole history does. Its card
-// says how many things a container should have held, so this has all that was ever in one.
-pub fn Index.all_about(self, theory: Theory) -> History {
+// The scans that give a theory the very same trial as the whole history does. Its card says how
+// many things a container should have held, so this has all that was ever in one.
+pub fn Index.for_card(self, theory: Theory) -> History {
   things = @involved(theory)
   @excerpt(things.flat_map(it => @read_at(it)) + things.flat_map(it => @contents_read_at(it)))
 }
@@ -90,13 +88,17 @@ pub fn Index.all_about(self, theory: Theory) -> History {
 // The scans that could overtake the stray that a theory leads to. `strayed` is its container, or
 // one around that.
 pub fn Index.for_overtaking(self, theory: Theory, strayed: Item) -> History {
-  @reading(@within(theory.item) + @around(theory.container).filter(it => it.fits_in(strayed)))
+  @scans_of(@within(theory.item) + @around(theory.container).filter(it => it.fits_in(strayed)))
 }
 
 // What a theory moves, where it puts that, and all that may ever have been around those.
 fn Index.involved(self, theory: Theory) -> List<Item> {
   inner = @within(theory.item) + [theory.container]
   Set.of(inner.flat_map(it => @around(it))).keys()
+}
+
+fn Index.scans_of(self, things: [Item]) -> History {
+  @excerpt(things.flat_map(item => @read_at(item)))
 }
 
 fn Index.excerpt(self, positions: [Size]) -> History { @record.excerpt(Set.of(positions).keys()) }

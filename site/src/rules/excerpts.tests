@@ -22,7 +22,7 @@ test "an excerpt has other things' scans only from while they were in a containe
   )
   record = History.of(scans_in("{loading}\n08:00 {last}"))
   theory = Theory { item: named("P1"), container: named("BAG1"), from: record.scans[0].time }
-  expect Index.of(record).bearing_on(theory).scans.map(scan => scan.line) == lines
+  expect Index.of(record).for_verdict(theory).scans.map(scan => scan.line) == lines
 }
 
 test "a theory about a counted container fares the same in its excerpt as in the whole history" {
@@ -35,7 +35,7 @@ test "a theory about a counted container fares the same in its excerpt as in the
     for container in Set.of(counted) {
       for turn, item in things.filter(it => it.fits_in(container)) {
         theory = Theory { item, container, from: moments[(seed + turn) % moments.size] }
-        part = trials.try_theory(theory, index.bearing_on(theory), losses)
+        part = trials.try_theory(theory, index.for_verdict(theory), losses)
         whole = trials.try_theory(theory, record, losses)
         expect part.verdict() == whole.verdict()
         expect part.supporting_counts() == whole.supporting_counts()
@@ -56,7 +56,7 @@ test "any theory has the same trial and leads from all that's about it as from t
       for container in things.filter(it => item.fits_in(it)) {
         theory = Theory { item, container, from: moments[(seed + turn) % moments.size] }
         if not theory.applies_to(record) { continue }
-        trial = trials.try_theory(theory, index.all_about(theory), losses)
+        trial = trials.try_theory(theory, index.for_card(theory), losses)
         expect trial == trials.try_theory(theory, record, losses)
         for lead in theory_leads.from_trial(index, losses, trial) {
           overtaken = overtaking.new_destination(ledger, trial, lead.parcel)

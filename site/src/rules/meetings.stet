@@ -9,7 +9,7 @@ pub data Stay { from: Moment, place: Text? }
 
 // A lost thing has no place while it's placed by a scan that its `last_sure` rules out.
 pub fn stays(index: Index, item: Item, last_sure: Scan? = none) -> List<Stay> {
-  scans = index.reading(index.around(item)).scans
+  scans = index.for_whereabouts(item).scans
   var ledger = Ledger(), found = List<Stay>()
   for position, scan in scans {
     ledger.add(scan)

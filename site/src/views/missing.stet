@@ -6,7 +6,7 @@ import widgets/toasts
 import ../desk
 import ../rules/items { tidy_label }
 
-const most_suggestions = 30
+const most_labels_offered = 30
 
 fn option(label: Str) -> Option { Option { value: label, label } }
 
@@ -22,7 +22,7 @@ fn rows_for(typed: Str) -> List<Option> {
     item => item.kind == :parcel and item.name.contains(typed) and not desk.is_missing(item)
   )
   if matches.is_empty() { return [] }
-  [typed_row(typed)] + matches[..min(most_suggestions, matches.size)].map(it => option(it.name))
+  [typed_row(typed)] + matches[..min(most_labels_offered, matches.size)].map(it => option(it.name))
 }
 
 // A pasted list may have spaces between its labels.
@@ -41,9 +41,9 @@ fn choose(options: [Option]) {
 }
 
 pub view ContainerWarnings() {
-  if desk.missing_containers.is_empty() { return }
+  if desk.labels_to_warn_of.is_empty() { return }
   <div class="misread" role="status" tabindex="-1">
-    for label in desk.missing_containers {
+    for label in desk.labels_to_warn_of {
       <div class="alert warning">
         <Icon name={icons.triangle_alert}/>
         <p>

@@ -9,7 +9,7 @@ import ../viewing
 import ./seeking { ParcelPicker }
 import ./words
 
-// The parcels that are sought at one place for the same reason.
+// The parcels that are looked for at one place for the same reason.
 data Errand { why: Why, sentence: Text, parcels: List<Item> = [] }
 
 fn errands(place: Place) -> List<Errand> {
@@ -68,8 +68,8 @@ fn earlier_search(place: Place) -> Text? {
   "Already searched for {place.searched_for.join(", ")}. There's more to look for now."
 }
 
-fn as_text(all: [Place], sought: Item?) -> Text {
-  var text = if sought is some(parcel) {
+fn as_text(all: [Place], chosen: Item?) -> Text {
+  var text = if chosen is some(parcel) {
     "Places to search for {parcel.name}\n"
   } else {
     "Places to search\n"
@@ -89,7 +89,7 @@ fn as_text(all: [Place], sought: Item?) -> Text {
 action copy_list() {
   skip if running
 
-  if await Clipboard.write(as_text(viewing.places, viewing.sought)) {
+  if await Clipboard.write(as_text(viewing.places, viewing.chosen_parcel)) {
     toasts.show("Copied the list.", kind: :success)
   } else {
     toasts.show("This browser wouldn't copy it.", kind: :error)
@@ -107,7 +107,7 @@ pub view Places() {
     </button>
   </header>
   <ParcelPicker/>
-  if viewing.sought is some(parcel) and desk.never_scanned.has(parcel) {
+  if viewing.chosen_parcel is some(parcel) and desk.never_scanned.has(parcel) {
     <p class="hint nowhere">"No scan mentions {parcel.name}, so there's no place to list."</p>
   } else if viewing.places.is_empty() {
     <p class="hint">
@@ -130,7 +130,7 @@ view PlaceRow(place: Place, rank: Int, percent: Int) {
         type="checkbox"
         aria-label="Searched {place.name}"
         checked={place.is_searched}
-        on.change={desk.mark_searched(place, viewing.sought, checked)}
+        on.change={desk.mark_searched(place, viewing.chosen_parcel, checked)}
       />
       "Searched"
     </label>

@@ -26,7 +26,7 @@ pub view ParcelPicker() {
     // Choosing a parcel changes nothing that's saved.
     claim never uses Storage
 
-    viewing.seek(choice)
+    viewing.choose_parcel(choice)
     @typed = ""
   }
 
@@ -34,18 +34,18 @@ pub view ParcelPicker() {
 
   // The focus stays here when "Show all" goes.
   <div class="seeking" tabindex="-1">
-    <label for="sought">"Places for"</label>
+    <label for="chosen-parcel">"Places for"</label>
     <div class="input">
       <Icon name={icons.search}/>
       <combobox.Combobox
-        id="sought"
-        placeholder={label_of(viewing.sought)}
+        id="chosen-parcel"
+        placeholder={label_of(viewing.chosen_parcel)}
         mode={:auto_highlight}
         no_options=""
         popup_label="Missing parcels to choose from"
         text={@typed}
         options={@choices}
-        checked={[viewing.sought]}
+        checked={[viewing.chosen_parcel]}
         on.input={@typed = value}
         on.pick={choose(value)}
         on.blur={@typed = ""}
@@ -53,7 +53,7 @@ pub view ParcelPicker() {
         view row(choice) { {label_of(choice)} }
       </combobox.Combobox>
     </div>
-    if viewing.sought is not none {
+    if viewing.chosen_parcel is not none {
       <button class="small" on.click={choose(none)}>"Show all"</button>
     }
   </div>

@@ -18,6 +18,6 @@ footer { display: flex; justify-content: end; gap: 4px }
 
 li { display: flex; flex-wrap: wrap; justify-content: end; align-items: center; gap: 2px 4px; padding-block: 4px; border-top: 1px solid var(--rule) }
 li p { flex: 1 1 auto; overflow-wrap: anywhere }
-.sought { background: color-mix(in srgb, var(--theory) 10%, transparent) }
+.featured { background: color-mix(in srgb, var(--theory) 10%, transparent) }
 
 .lead-on button { color: var(--theory); overflow-wrap: anywhere }

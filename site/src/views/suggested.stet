@@ -14,14 +14,15 @@ const rivals_at_first = 5
 live all_cards = suggestions.with_rivals_together(desk.suggested)
 live times_suggested = count_each(desk.suggested)
 
-live sought = if viewing.suggested_for is some(item) and @times_suggested.has(item) {
+// The lost thing whose clue has led here, for as long as it has a suggestion.
+live featured = if viewing.suggested_for is some(item) and @times_suggested.has(item) {
   item
 } else {
   none
 }
 
-// If one thing is sought, these are just its cards, and it's first among its rivals.
-live cards = if @sought is some(item) {
+// If one thing is featured, these are just its cards, and it's first among its rivals.
+live cards = if @featured is some(item) {
   @all_cards
     .filter(card => card.any(it => it.candidate.theory.item == item))
     .map(card => card.sorted_by(it => it.candidate.theory.item != item))
@@ -65,9 +66,13 @@ pub view Suggestions() {
   <section class="suggestions" aria-label="Suggestions" tabindex="-1">
     <header>
       <h3 id="suggestions" tabindex="-1">
-        if @sought is some(item) { "Suggested for {item.name}" } else { "Suggested by high counts" }
+        if @featured is some(item) {
+          "Suggested for {item.name}"
+        } else {
+          "Suggested by high counts"
+        }
       </h3>
-      if @sought is not none {
+      if @featured is not none {
         <button class="link" on.click={go_to_suggestions(none)}>"See all suggestions"</button>
       }
     </header>
@@ -142,7 +147,7 @@ view RivalsCard(rivals: [Suggestion]) {
 }
 
 view RivalRow(candidate: Candidate, names_counts: Bool) {
-  <li class.sought={@sought == candidate.theory.item}>
+  <li class.featured={@featured == candidate.theory.item}>
     <p>
       <ItemLink item={candidate.theory.item}/>
       <span class="hint start">

@@ -11,7 +11,7 @@ import ../viewing
 import ./marks { KindIcon }
 import ./words
 
-const most_suggestions = 30
+const most_containers_offered = 30
 
 // Supposes that the item was in the container from the moment that's shown.
 pub fn suppose(item: Item, container: Item) {
@@ -66,7 +66,7 @@ pub view ContainerPicker(item: Item) {
     mode={:auto_highlight}
     no_options="No other container with that label has been scanned by now."
     text={@typed}
-    options={@choices[..min(most_suggestions, @choices.size)]}
+    options={@choices[..min(most_containers_offered, @choices.size)]}
     on.input={@typed = value}
     on.pick={suppose(item, value)}
   >
