@@ -1,7 +1,36 @@
 import test_tabs { css, open_tab, role, wait }
-import ./helpers { open_with, place_names, row_of }
+import ./helpers { list_of, open_with, place_names, row_of }
 
 with test_tabs
+
+test "the example in README.md runs as it's shown there" {
+  log = """
+    2027-01-08
+    06:05 pack P-1 into BAG-1 at Leeds
+    06:10 seen BAG-2 at Leeds
+    06:40 pack BAG-1 into TRUCK-7
+    09:30 seen TRUCK-7 at Derby
+    09:40 unpack BAG-1 from TRUCK-7 at Derby
+    09:45 empty BAG-1 at Derby
+    10:00 count BAG-2 1 at York
+    """
+  tab = open_tab("/")
+  tab.click("Paste new scans")
+  tab.paste("Scans", log)
+  tab.click("Start a new inquiry")
+  tab.type("Missing parcels", "P-1")
+  tab.press("enter")
+  expect list_of(tab) == "York 9, Leeds 5, Derby 3"
+  expect tab.texts(css(".place li")) == [
+    "P-1: look in BAG-2. That's only suggested, by a count that's too high.",
+    "P-1: last known to be in BAG-1 here, at 06:05.",
+    "P-1: didn't turn up in BAG-1 at 09:45.",
+  ]
+
+  tab.click("Theories")
+  tab.click("Keep P-1 in BAG-2")
+  expect list_of(tab) == "York 20, Leeds 5, Derby 3"
+}
 
 test "the page fits a phone, and still says what's assumed" {
   tab = open_tab("/")
